@@ -1,0 +1,4 @@
+// Moves values between D-Bus messages, in which every value is aligned from the start of the
+// message.
+
+pub module
