@@ -2,3 +2,7 @@
 // message.
 
 pub module
+
+import ./src/wire
+
+pub type Problem = wire.Problem
