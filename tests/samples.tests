@@ -1,0 +1,76 @@
+// Makes random values of every type.
+
+import random { Rng }
+import ./plain { Value, signature_of }
+
+// The first value with an alignment of 8 puts a move back in step, and the rest is just copied. So
+// most samples are made without such values, or with few of them.
+const palettes: List<Text> = ["yg", "yqn", "yqsbo", "ynugsbiyqoht", "ynqiuxtdbsog"]
+
+const strings: List<Text> = [
+  "",
+  "a",
+  "ab",
+  "abc",
+  "héllo",
+  "seven b",
+  "eight by",
+  "a string of 20 bytes",
+]
+
+const paths: List<Text> = ["/", "/a", "/org/example_1/Thing"]
+const signatures: List<Text> = ["", "i", "as", `a{sv}`]
+
+// Returns up to four values, which are nested up to four levels deep.
+pub fn values(edit rng: Rng) -> List<Value> {
+  palette = palettes[rng.below(palettes.size)]
+  List.filled_by(rng.below(5), _ => fill(edit rng, shape(edit rng, palette, 4), palette, 4))
+}
+
+fn basic_shape(edit rng: Rng, palette: Str) -> Value {
+  code = palette[rng.below(palette.size)]
+  if "sog".has(code) { :text(code, []) } else { :number(code, 0) }
+}
+
+// Returns a value that stands for a type. Each array in it has one element.
+fn shape(edit rng: Rng, palette: Str, levels: Int) -> Value {
+  if levels <= 0 { return basic_shape(edit rng, palette) }
+  match rng.below(if palette.size > 3 { 12 } else { 10 }) {
+    0..=2 => array_of(shape(edit rng, palette, levels - 1))
+    3..=5 => :variant(:number('y', 0))
+    10 => :structure(List.filled_by(rng.between(1, 3), _ => shape(edit rng, palette, levels - 1)))
+    11 => array_of(:entry([basic_shape(edit rng, palette), shape(edit rng, palette, levels - 1)]))
+    else => basic_shape(edit rng, palette)
+  }
+}
+
+fn array_of(element: Value) -> Value { :array(signature_of([element]), [element]) }
+
+// Returns a random value of the type that `like` stands for.
+fn fill(edit rng: Rng, like: Value, palette: Str, levels: Int) -> Value {
+  match like {
+    :number('b', _) => :number('b', u64(rng.below(2)))
+    :number(code, _) => :number(code, rng.next() >> (64 - 8 * plain.alignment(code)))
+    :text(code, _) => {
+      choices = if code == 's' { strings } else if code == 'o' { paths } else { signatures }
+      :text(code, copy choices[rng.below(choices.size)].bytes)
+    }
+    :array(element, items) => {
+      :array(
+        element,
+        List.filled_by(rng.below(4), _ => fill(edit rng, items[0], palette, levels - 1)),
+      )
+    }
+    :structure(members) => :structure(members.map(m => fill(edit rng, m, palette, levels - 1)))
+    :entry(members) => :entry(members.map(m => fill(edit rng, m, palette, levels - 1)))
+    :variant(_) => {
+      :variant(fill(edit rng, shape(edit rng, palette, levels - 1), palette, levels - 1))
+    }
+  }
+}
+
+test "the samples have every type code" {
+  var rng = random.new(1), seen = ""
+  for _ in 0..300 { seen.add(signature_of(values(edit rng))) }
+  expect `ybnqiuxtdhsogav(){}`.bytes.all(code => seen.has(code))
+}
