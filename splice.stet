@@ -3,6 +3,9 @@
 
 pub module
 
+import ./src/values
 import ./src/wire
 
+pub type Order = wire.Order
 pub type Problem = wire.Problem
+pub type Values = values.Values

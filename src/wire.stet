@@ -7,20 +7,40 @@ pub const max_signature_size = 255
 // The most arrays, structs, dict entries and variants that a value may be inside.
 pub const max_depth = 64
 
-// A position that's counted from the start of a message.
-pub type Offset = Int where 0 <= it <= max_message_size
-
 pub type Alignment = Int where it == 1 or it == 2 or it == 4 or it == 8
 
+pub type Order = little | big
+
 // Why a message or a splice was refused. An Int is an offset in the message that was being read.
-pub type Problem = | bad_signature
+pub type Problem =
+  | bad_signature
+  | overrun(Int)
+  | nonzero_padding(Int)
+  | bad_value(Int)
+  | trailing_bytes(Int)
+  | too_deep
+  | array_too_long
+  | message_too_long
 
 Problem is Shown {
   fn text(self) -> Text {
     match self {
       :bad_signature => "a type signature is malformed, too long or nested too deeply"
+      :overrun(at) => "the value at byte {at} runs past the end of its array or message"
+      :nonzero_padding(at) => "the padding at byte {at} isn't zero"
+      :bad_value(at) => "the value at byte {at} isn't valid for its type"
+      :trailing_bytes(at) => "there's more data after the last value, at byte {at}"
+      :too_deep => "a value is inside more than {max_depth} containers"
+      :array_too_long => "an array is longer than {max_array_size} bytes"
+      :message_too_long => "the message is longer than {max_message_size} bytes"
     }
   }
+}
+
+pub inline fn Order.load32(self, bytes: [u8], at: Size) -> u32 {
+  require at + 4 <= bytes.size
+
+  if self is :little { bytes.load_le32(at) } else { bytes.load_be32(at) }
 }
 
 // The alignment of a value whose type begins with this code.
