@@ -3,9 +3,19 @@
 
 pub module
 
+import ./src/parts as joining
 import ./src/values
 import ./src/wire
 
 pub type Order = wire.Order
+pub type Part = joining.Part
 pub type Problem = wire.Problem
+pub type Spliced = joining.Spliced
 pub type Values = values.Values
+
+// Encodes the parts one after another, after `onto`, which is the start of their new message. To
+// reuse a buffer, clear it and pass it as `onto`.
+pub fn join(parts: [Part], take onto: List<u8> = [], order: Order = :little) -> Spliced
+    fails Problem {
+  joining.join(parts, onto, order)
+}

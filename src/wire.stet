@@ -18,6 +18,7 @@ pub type Problem =
   | nonzero_padding(Int)
   | bad_value(Int)
   | trailing_bytes(Int)
+  | mixed_orders
   | too_deep
   | array_too_long
   | message_too_long
@@ -30,6 +31,7 @@ Problem is Shown {
       :nonzero_padding(at) => "the padding at byte {at} isn't zero"
       :bad_value(at) => "the value at byte {at} isn't valid for its type"
       :trailing_bytes(at) => "there's more data after the last value, at byte {at}"
+      :mixed_orders => "the values are in the other byte order"
       :too_deep => "a value is inside more than {max_depth} containers"
       :array_too_long => "an array is longer than {max_array_size} bytes"
       :message_too_long => "the message is longer than {max_message_size} bytes"
@@ -41,6 +43,12 @@ pub inline fn Order.load32(self, bytes: [u8], at: Size) -> u32 {
   require at + 4 <= bytes.size
 
   if self is :little { bytes.load_le32(at) } else { bytes.load_be32(at) }
+}
+
+pub inline fn Order.store32(self, edit bytes: [u8], at: Size, number: u32) {
+  require at + 4 <= bytes.size
+
+  if self is :little { bytes.store_le32(at, number) } else { bytes.store_be32(at, number) }
 }
 
 // The alignment of a value whose type begins with this code.

@@ -30,15 +30,45 @@ pub fn alignment(code: u8) -> Int {
   8
 }
 
+pub fn largest_alignment(values: [Value]) -> Int {
+  var largest = 1
+  for value in values {
+    inside = match value {
+      :number(_, _) | :text(_, _) => 1
+      :array(element, items) => max(alignment(element[0]), largest_alignment(items))
+      :structure(members) | :entry(members) => largest_alignment(members)
+      :variant(inner) => largest_alignment([inner])
+    }
+
+    largest = max(largest, max(inside, alignment(signature_of([value])[0])))
+  }
+
+  largest
+}
+
+// The size of each value's padding and the length of each array are listed beside the bytes.
+pub data Encoding {
+  is_big: Bool,
+  bytes: List<u8>,
+  paddings: List<Int> = [],
+  lengths: List<Int> = [],
+}
+
 // Encodes the values after `before`, which is the start of their message.
-pub fn encode(values: [Value], before: [u8] = [], is_big: Bool = false) -> List<u8> {
-  var out = copy before
-  for value in values { write(edit out, value, is_big) }
+pub fn encoding(values: [Value], before: [u8] = [], is_big: Bool = false) -> Encoding {
+  var out = Encoding { is_big, bytes: copy before }
+  for value in values { write(edit out, value) }
   out
 }
 
-pub fn pad(edit out: List<u8>, step: Int) {
-  while out.size % step != 0 { out.push(0) }
+pub fn encode(values: [Value], before: [u8] = [], is_big: Bool = false) -> List<u8> {
+  encoding(values, before, is_big).bytes
+}
+
+fn pad(edit out: Encoding, step: Int) {
+  start = out.bytes.size
+  while out.bytes.size % step != 0 { out.bytes.push(0) }
+  out.paddings.push(out.bytes.size - start)
 }
 
 fn number_bytes(number: u64, width: Int, is_big: Bool) -> List<u8> {
@@ -46,27 +76,26 @@ fn number_bytes(number: u64, width: Int, is_big: Bool) -> List<u8> {
   if is_big { bytes.reversed() } else { bytes }
 }
 
-fn write(edit out: List<u8>, value: Value, is_big: Bool) {
+fn write(edit out: Encoding, value: Value) {
   step = alignment(signature_of([value])[0])
   pad(edit out, step)
   match value {
-    :number(_, number) => out.extend(number_bytes(number, step, is_big))
-    :text(_, text) => out.extend(number_bytes(u64(text.size), step, is_big) + text + [0])
+    :number(_, number) => out.bytes.extend(number_bytes(number, step, out.is_big))
+    :text(_, text) => out.bytes.extend(number_bytes(u64(text.size), step, out.is_big) + text + [0])
     :array(element, items) => {
-      length_at = out.size
-      out.extend([0, 0, 0, 0])
+      length_at = out.bytes.size
+      out.bytes.extend([0, 0, 0, 0])
       pad(edit out, alignment(element[0]))
-      start = out.size
-      for item in items { write(edit out, item, is_big) }
-      length = number_bytes(u64(out.size - start), 4, is_big)
-      out[length_at..length_at + 4].copy_from(length)
+      start = out.bytes.size
+      for item in items { write(edit out, item) }
+      length = out.bytes.size - start
+      out.lengths.push(length)
+      out.bytes[length_at..length_at + 4].copy_from(number_bytes(u64(length), 4, out.is_big))
     }
-    :structure(members) | :entry(members) => for member in members {
-      write(edit out, member, is_big)
-    }
+    :structure(members) | :entry(members) => for member in members { write(edit out, member) }
     :variant(inner) => {
-      write(edit out, :text('g', copy signature_of([inner]).bytes), is_big)
-      write(edit out, inner, is_big)
+      write(edit out, :text('g', copy signature_of([inner]).bytes))
+      write(edit out, inner)
     }
   }
 }

@@ -1,0 +1,86 @@
+// Adds to the end of a message, and counts what it copies.
+
+import ./values { Values }
+import ./wire { Alignment, Order, Problem, alignment_of, max_array_size, padding }
+
+pub data Writer {
+  bytes: List<u8>,
+  order: Order,
+  copied_bytes: Size = 0,  // Those that came in a stretch, and weren't rewritten afterward.
+  stretches: Size = 0,
+}
+
+pub inline fn Writer.pad(edit self, alignment: Alignment) {
+  claim @bytes.size % alignment == 0 and @bytes.size - (old @bytes).size < alignment
+  claim @bytes == old @bytes + List.filled(@bytes.size - (old @bytes).size, u8(0))
+
+  for _ in 0..padding(@bytes.size, alignment) { @bytes.push(0) }
+}
+
+pub fn Writer.copy_stretch(edit self, stretch: [u8]) {
+  if stretch.is_empty() { return }
+  @bytes.extend(stretch)
+  @copied_bytes += stretch.size
+  @stretches += 1
+}
+
+// Adds the values, with the padding and lengths that they need in their new place.
+pub fn Writer.add_values(edit self, values: Values) fails Problem {
+  if values.bytes().is_empty() { return }
+  if values.order != @order { fail :mixed_orders }
+  @pad(alignment_of(values.signature[0]))
+  @move(values)
+}
+
+// Adds the values as at most four stretches. The first value's padding is already written.
+fn Writer.move(edit self, values: Values) fails Problem {
+  // Values that are moved by a multiple of their largest alignment are copied whole.
+  claim if ((old @bytes).size - values.start()) % values.largest_alignment() == 0 {
+    succeeds
+      and @bytes == old @bytes + values.bytes()
+      and @copied_bytes == old @copied_bytes + values.bytes().size
+      and @stretches <= old @stretches + 1
+  }
+
+  layout = values.layout
+  if @is_in_step(layout.start, layout.alignment) { return @copy_stretch(values.bytes()) }
+
+  var rest = @cross_seam(values.message, layout.start, layout.seam2, 2)
+  rest = @cross_seam(values.message, rest, layout.seam4, 4)
+  distance = @bytes.size - rest
+  rest = @cross_seam(values.message, rest, layout.seam8, 8)
+  growth = @bytes.size - rest - distance
+  @copy_stretch(values.message[rest..layout.end])
+
+  // Once past seam4, values are only out of step by 4, so seam8 always grows or shrinks by 4.
+  if growth == 0 { return }
+  for at in layout.lengths_at {
+    length = values.order.load32(values.message, at) + growth
+    if length > max_array_size { fail :array_too_long }
+    values.order.store32(edit @bytes, at + distance, u32(length))
+    @copied_bytes -= 4
+  }
+}
+
+// Whether the source's byte at `at` keeps its place within an alignment if it's written next.
+fn Writer.is_in_step(self, at: Size, alignment: Alignment) -> Bool {
+  claim result == ((@bytes.size - at) % alignment == 0)
+
+  (@bytes.size - at) & (alignment - 1) == 0
+}
+
+// If a seam's padding has to change, copies the source from `rest` up to it, and pads afresh.
+// Returns where the part of the source that's still to be copied starts.
+inline fn Writer.cross_seam(
+  edit self,
+  source: [u8],
+  rest: Size,
+  seam: Size?,
+  alignment: Alignment,
+) -> Size {
+  at = seam else return rest
+  if @is_in_step(rest, alignment) { return rest }
+  @copy_stretch(source[rest..at])
+  @pad(alignment)
+  at + padding(at, alignment)
+}

@@ -1,0 +1,89 @@
+import random
+import splice { Order, Values, join }
+import ./plain { Value, encode, encoding, signature_of }
+import ./samples
+
+fn filler(size: Size) -> List<u8> { List.filled(size, u8(0xee)) }
+
+// Moves the values from each of the eight positions to each other, and compares the result and its
+// counts with what encoding them in both places shows.
+fn check_every_move(values: [Value], order: Order) {
+  signature = signature_of(values)
+  encodings = List.filled_by(8, start => encoding(values, filler(start), order == :big))
+  for start, source in encodings {
+    parsed = Values.parse(signature, source.bytes, start, order)
+    for new_start, expected in encodings {
+      spliced = join([:values(parsed)], filler(new_start), order)
+      expect spliced.bytes == expected.bytes and spliced.signature == signature.bytes
+      if values.is_empty() { continue }
+
+      // Nothing is handled but the padding in front, and the paddings and lengths that differ.
+      var handled = expected.paddings[0], changed_paddings = 0
+      for i in 1..expected.paddings.size {
+        if expected.paddings[i] != source.paddings[i] {
+          handled += expected.paddings[i]
+          changed_paddings += 1
+        }
+      }
+
+      for i, length in expected.lengths {
+        if length != source.lengths[i] { handled += 4 }
+      }
+
+      expect spliced.handled_bytes == handled
+      expect 1 <= spliced.stretches <= 1 + changed_paddings <= 4
+
+      distance = (new_start + expected.paddings[0]) - (start + source.paddings[0])
+      if distance % plain.largest_alignment(values) == 0 {
+        expect spliced.stretches == 1 and spliced.handled_bytes == expected.paddings[0]
+      }
+    }
+
+    expect parsed.largest_alignment() == plain.largest_alignment(values)
+  }
+}
+
+test "every move gives a fresh encoding, and handles only what changed" (seed: u64, order: Order) {
+  var rng = random.new(seed)
+  for _ in 0..4 { check_every_move(samples.values(edit rng), order) }
+}
+
+test "every series of three awkward values can be moved" {
+  byte = Value.number('y', 1)
+  long = Value.number('t', 2)
+  awkward: List<Value> = [
+    byte,
+    :number('q', 3),
+    plain.string("ab"),
+    long,
+    :array("t", []),
+    :array("at", [:array("t", []), :array("t", [long])]),
+    :array("av", [:array("v", [:variant(byte)]), :array("v", [:variant(byte), :variant(long)])]),
+  ]
+  check_every_move([each(awkward), each(awkward), each(awkward)], :little)
+}
+
+test "a move by 4, worked by hand" {
+  // An array that holds one variant, whose number needs one byte of padding.
+  source: List<u8> = [12, 0, 0, 0, 1, 't', 0, 0, 9, 0, 0, 0, 0, 0, 0, 0]
+  spliced = join([:values(Values.parse("av", source))], filler(4))
+  expect spliced.bytes[4..] == [16, 0, 0, 0, 1, 't', 0, 0, 0, 0, 0, 0, 9, 0, 0, 0, 0, 0, 0, 0]
+  expect spliced.handled_bytes == 4 + 5 and spliced.stretches == 2
+}
+
+test "bodies are joined as if they'd been encoded together" (seed: u64) {
+  var rng = random.new(seed)
+  bodies = List.filled_by(3, _ => samples.values(edit rng))
+  signatures = bodies.map(body => signature_of(body))
+  sources = bodies.map(body => encode(body))
+  parts = List.filled_by(3, i => splice.Part.values(Values.parse(signatures[i], sources[i])))
+  expect join(parts).bytes == encode(bodies.flatten())
+}
+
+test "a joined signature has at most 255 codes" {
+  signature = "y".repeat(85)
+  bytes = filler(85)
+  third = splice.Part.values(Values.parse(signature, bytes))
+  expect join([third, third, third]).signature.size == 255
+  expect join([third, third, third, :values(Values.parse("y", [1]))]) fails :bad_signature
+}
