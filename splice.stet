@@ -7,6 +7,7 @@ import ./src/parts as joining
 import ./src/values
 import ./src/wire
 
+pub type Items = values.Items
 pub type Order = wire.Order
 pub type Part = joining.Part
 pub type Problem = wire.Problem

@@ -2,7 +2,7 @@
 
 import ./signature as signatures
 import ./values { Values }
-import ./wire { Order, Problem, max_message_size }
+import ./wire { Order, Problem, max_message_size, max_signature_size }
 import ./writer { Writer }
 
 // Something to put in a message.
@@ -39,7 +39,11 @@ pub fn signature_of(parts: [Part]) -> List<u8> fails Problem {
   var signature = List<u8>()
   for part in parts {
     match part {
-      :values(values) => signature.extend(values.signature)
+      :values(values) => {
+        repeats = values.layout.repeats
+        if repeats > max_signature_size { fail :bad_signature }
+        for _ in 0..repeats { signature.extend(values.signature) }
+      }
     }
   }
 

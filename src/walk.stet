@@ -38,6 +38,18 @@ pub fn sequence(bytes: [u8], at: Size, signature: [u8], order: Order) -> Layout 
   layout
 }
 
+// Checks an array's elements, which fill the bytes from `start` on.
+pub fn elements(bytes: [u8], start: Size, element: [u8], order: Order) -> Layout {
+  require start <= bytes.size, element.size > 0
+
+  var layout = Layout { start, end: bytes.size, repeats: 0 }
+  if start < bytes.size {
+    layout.repeats = layout.walk_elements(bytes, start, element, order, 0)
+  }
+
+  layout
+}
+
 // Returns where the values end. Only arrays and variants recurse, as a struct is just its members.
 fn Layout.walk(
   edit self,

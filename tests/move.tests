@@ -1,9 +1,7 @@
 import random
 import splice { Order, Values, join }
 import ./plain { Value, encode, encoding, signature_of }
-import ./samples
-
-fn filler(size: Size) -> List<u8> { List.filled(size, u8(0xee)) }
+import ./samples { filler }
 
 // Moves the values from each of the eight positions to each other, and compares the result and its
 // counts with what encoding them in both places shows.

@@ -21,6 +21,9 @@ const strings: List<Text> = [
 const paths: List<Text> = ["/", "/a", "/org/example_1/Thing"]
 const signatures: List<Text> = ["", "i", "as", `a{sv}`]
 
+// Stands for the start of a message. It isn't zero, so it can't be mistaken for padding.
+pub fn filler(size: Size) -> List<u8> { List.filled(size, u8(0xee)) }
+
 // Returns up to four values, which are nested up to four levels deep.
 pub fn values(edit rng: Rng) -> List<Value> {
   palette = palettes[rng.below(palettes.size)]
