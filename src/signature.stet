@@ -22,6 +22,13 @@ pub fn is_single(signature: [u8]) -> Bool {
   signature.size <= max_signature_size and checked_type_end(signature, 0, 0, 0) == signature.size
 }
 
+// Whether an array can have elements of this type.
+pub fn is_element(element: [u8]) -> Bool {
+  claim if result { element.size > 0 }
+
+  element.size > 0 and is_single(concat(["a", element]))
+}
+
 // Returns where the type that starts at `start` ends, in a signature that's known to be valid.
 pub fn type_end(signature: [u8], start: Size) -> Size {
   claim start < result <= signature.size

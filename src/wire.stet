@@ -18,6 +18,8 @@ pub type Problem =
   | nonzero_padding(Int)
   | bad_value(Int)
   | trailing_bytes(Int)
+  | bad_text
+  | wrong_element_type
   | mixed_orders
   | too_deep
   | array_too_long
@@ -31,6 +33,8 @@ Problem is Shown {
       :nonzero_padding(at) => "the padding at byte {at} isn't zero"
       :bad_value(at) => "the value at byte {at} isn't valid for its type"
       :trailing_bytes(at) => "there's more data after the last value, at byte {at}"
+      :bad_text => "a new string contains a NUL, or a new object path is malformed"
+      :wrong_element_type => "a part of a new array isn't of the array's element type"
       :mixed_orders => "the values are in the other byte order"
       :too_deep => "a value is inside more than {max_depth} containers"
       :array_too_long => "an array is longer than {max_array_size} bytes"

@@ -1,7 +1,10 @@
 // Adds to the end of a message, and counts what it copies.
 
 import ./values { Values }
-import ./wire { Alignment, Order, Problem, alignment_of, max_array_size, padding }
+import ./wire {
+  Alignment, Order, Problem, alignment_of, max_array_size, max_message_size, max_signature_size,
+  padding,
+}
 
 pub data Writer {
   bytes: List<u8>,
@@ -15,6 +18,42 @@ pub inline fn Writer.pad(edit self, alignment: Alignment) {
   claim @bytes == old @bytes + List.filled(@bytes.size - (old @bytes).size, u8(0))
 
   for _ in 0..padding(@bytes.size, alignment) { @bytes.push(0) }
+}
+
+pub inline fn Writer.add_uint32(edit self, number: u32) {
+  @pad(4)
+  if @order is :little { @bytes.put_le32(number) } else { @bytes.put_be32(number) }
+}
+
+pub fn Writer.add_string(edit self, text: [u8]) fails Problem {
+  if text.size > max_message_size { fail :message_too_long }
+  @add_uint32(u32(text.size))
+  @bytes.extend(text)
+  @bytes.push(0)
+}
+
+pub fn Writer.add_signature(edit self, signature: [u8]) {
+  require signature.size <= max_signature_size
+
+  @bytes.push(u8(signature.size))
+  @bytes.extend(signature)
+  @bytes.push(0)
+}
+
+// An array whose length isn't known yet.
+pub type OpenArray { length_at: Size, elements_at: Size }
+
+pub fn Writer.open_array(edit self, element_alignment: Alignment) -> OpenArray {
+  @add_uint32(0)
+  length_at = @bytes.size - 4
+  @pad(element_alignment)
+  OpenArray { length_at, elements_at: @bytes.size }
+}
+
+pub fn Writer.close_array(edit self, array: OpenArray) fails Problem {
+  length = @bytes.size - array.elements_at
+  if length > max_array_size { fail :array_too_long }
+  @order.store32(edit @bytes, array.length_at, u32(length))
 }
 
 pub fn Writer.copy_stretch(edit self, stretch: [u8]) {

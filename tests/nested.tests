@@ -1,15 +1,7 @@
 import random
 import splice { Values, join }
-import ./plain { Value, encode, signature_of }
+import ./plain { Value, contents, encode, signature_of }
 import ./samples { filler }
-
-fn contents(value: Value) -> List<Value>? {
-  match value {
-    :number(_, _) | :text(_, _) => none
-    :array(_, items) | :structure(items) | :entry(items) => items
-    :variant(inner) => [inner]
-  }
-}
 
 // Moves these values, and then each value that's inside them at any depth, to every position.
 fn check_all_within(parsed: Values, values: [Value]) {

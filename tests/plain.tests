@@ -11,6 +11,14 @@ pub type Value =
 
 pub fn string(text: Str) -> Value { :text('s', copy text.bytes) }
 
+pub fn contents(value: Value) -> List<Value>? {
+  match value {
+    :number(_, _) | :text(_, _) => none
+    :array(_, items) | :structure(items) | :entry(items) => items
+    :variant(inner) => [inner]
+  }
+}
+
 pub fn signature_of(values: [Value]) -> Text {
   values
     .map(value => match value {
