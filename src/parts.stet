@@ -1,5 +1,6 @@
 // Describes what to splice, and joins it.
 
+import ./convert
 import ./signature as signatures
 import ./strings
 import ./values { Values }
@@ -90,7 +91,11 @@ pub fn add_part(edit writer: Writer, part: Part, depth: Size) fails Problem {
   match part {
     :values(values) => {
       if depth + values.layout.depth > max_depth { fail :too_deep }
-      writer.add_values(values)
+      if values.reads_the_same_in(writer.order) {
+        writer.add_values(values)
+      } else {
+        convert.add_values(edit writer, values)
+      }
     }
     :structure(members) | :entry(members) => {
       writer.pad(8)

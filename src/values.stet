@@ -38,6 +38,11 @@ pub fn Values.bytes(self) -> [u8] { @message[@layout.start..@layout.end] }
 // they're moved by a multiple of this, they're copied whole.
 pub fn Values.largest_alignment(self) -> Int { @layout.alignment }
 
+// Values whose alignment is 1 hold no number of several bytes, so they suit either byte order.
+internal fn Values.reads_the_same_in(self, order: Order) -> Bool {
+  @order == order or @layout.alignment == 1
+}
+
 // Each of the values in turn.
 pub fn Values.items(self) -> Items {
   Items {

@@ -20,7 +20,6 @@ pub type Problem =
   | trailing_bytes(Int)
   | bad_text
   | wrong_element_type
-  | mixed_orders
   | too_deep
   | array_too_long
   | message_too_long
@@ -35,7 +34,6 @@ Problem is Shown {
       :trailing_bytes(at) => "there's more data after the last value, at byte {at}"
       :bad_text => "a new string contains a NUL, or a new object path is malformed"
       :wrong_element_type => "a part of a new array isn't of the array's element type"
-      :mixed_orders => "the values are in the other byte order"
       :too_deep => "a value is inside more than {max_depth} containers"
       :array_too_long => "an array is longer than {max_array_size} bytes"
       :message_too_long => "the message is longer than {max_message_size} bytes"

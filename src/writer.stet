@@ -65,8 +65,8 @@ pub fn Writer.copy_stretch(edit self, stretch: [u8]) {
 
 // Adds the values, with the padding and lengths that they need in their new place.
 pub fn Writer.add_values(edit self, values: Values) fails Problem {
-  if values.bytes().is_empty() { return }
-  if values.order != @order { fail :mixed_orders }
+  require values.signature.size > 0, values.reads_the_same_in(@order)
+
   @pad(alignment_of(values.signature[0]))
   @move(values)
 }

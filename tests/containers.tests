@@ -36,13 +36,13 @@ fn rebuild(edit rng: Rng, value: Values) -> Part {
   }
 }
 
-test "values that are taken apart and rebuilt give a fresh encoding" (seed: u64, order: Order) {
+test "rebuilt values give a fresh encoding" (seed: u64, source_order: Order, order: Order) {
   var rng = random.new(seed)
   values = samples.values(edit rng)
   signature = signature_of(values)
   source_start = rng.below(8)
-  source = encode(values, filler(source_start), order == :big)
-  parsed = Values.parse(signature, source, source_start, order)
+  source = encode(values, filler(source_start), source_order == :big)
+  parsed = Values.parse(signature, source, source_start, source_order)
   for start in 0..8 {
     spliced = join(describe(edit rng, parsed), filler(start), order)
     expect spliced.bytes == encode(values, filler(start), order == :big)
