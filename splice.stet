@@ -3,11 +3,15 @@
 
 pub module
 
+import ./src/header
+import ./src/message
 import ./src/parts as joining
 import ./src/values
 import ./src/wire
 
+pub type Field = header.Field
 pub type Items = values.Items
+pub type Message = message.Message
 pub type Order = wire.Order
 pub type Part = joining.Part
 pub type Problem = wire.Problem

@@ -61,10 +61,7 @@ pub fn Values.inside(self) -> Values? {
   start = @layout.start
   match @signature[0] {
     '(' | '{' => walk_again(message, start, @signature[1..@signature.size - 1], @order)
-    'v' => {
-      nul_at = start + 1 + Int(message[start])
-      walk_again(message, nul_at + 1, message[start + 1..nul_at], @order)
-    }
+    'v' => in_variant(message, start, @order)
     'a' => {
       element = @signature[1..]
       first = start + 4 + padding(start + 4, alignment_of(element[0]))
@@ -105,6 +102,12 @@ pub Items is Iterator {
     @type_at = if type_end == @signature.size { 0 } else { type_end }
     item
   }
+}
+
+// The value in the variant at `at`, which has been checked.
+internal fn in_variant(message: [u8], at: Size, order: Order) -> Values {
+  nul_at = at + 1 + Int(message[at])
+  walk_again(message, nul_at + 1, message[at + 1..nul_at], order)
 }
 
 const already_checked = "every part of some well-formed values is well formed"

@@ -73,6 +73,39 @@ pub fn encode(values: [Value], before: [u8] = [], is_big: Bool = false) -> List<
   encoding(values, before, is_big).bytes
 }
 
+pub data Mail {
+  is_big: Bool = false,
+  kind: u8 = 1,
+  flags: u8 = 0,
+  serial: u32 = 1,
+  fields: List<(u8, Value)>,  // These should include the body's signature.
+  body: List<Value> = [],
+}
+
+pub fn signature_field(body: [Value]) -> (u8, Value) {
+  (8, :text('g', copy signature_of(body).bytes))
+}
+
+pub fn encode_mail(mail: Mail) -> List<u8> {
+  // The body starts at a multiple of 8, so it's the same size as it would be by itself.
+  body_length = encode(mail.body).size
+  header: List<Value> = [
+    :number('y', if mail.is_big { 'B' } else { 'l' }),
+    :number('y', mail.kind),
+    :number('y', mail.flags),
+    :number('y', 1),
+    :number('u', u64(body_length)),
+    :number('u', mail.serial),
+    :array("(yv)", mail.fields.map(((code, value)) => Value.structure([
+      :number('y', code),
+      :variant(value),
+    ]))),
+  ]
+  var out = encoding(header, [], mail.is_big)
+  pad(edit out, 8)
+  encode(mail.body, out.bytes, mail.is_big)
+}
+
 fn pad(edit out: Encoding, step: Int) {
   start = out.bytes.size
   while out.bytes.size % step != 0 { out.bytes.push(0) }

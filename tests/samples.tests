@@ -1,7 +1,7 @@
 // Makes random values of every type.
 
 import random { Rng }
-import ./plain { Value, signature_of }
+import ./plain { Mail, Value, signature_of }
 
 // The first value with an alignment of 8 puts a move back in step, and the rest is just copied. So
 // most samples are made without such values, or with few of them.
@@ -28,6 +28,41 @@ pub fn filler(size: Size) -> List<u8> { List.filled(size, u8(0xee)) }
 pub fn values(edit rng: Rng) -> List<Value> {
   palette = palettes[rng.below(palettes.size)]
   List.filled_by(rng.below(5), _ => fill(edit rng, shape(edit rng, palette, 4), palette, 4))
+}
+
+// Returns a value that a header field with this code may have.
+pub fn field_value(edit rng: Rng, code: u8) -> Value {
+  palette = palettes[rng.below(palettes.size)]
+  like: Value = match code {
+    1 => :text('o', [])
+    2 | 3 | 4 | 6 | 7 => :text('s', [])
+    5 | 9 => :number('u', 0)
+    else => shape(edit rng, palette, 2)
+  }
+
+  fill(edit rng, like, palette, 2)
+}
+
+// The header fields that samples have, apart from the signature.
+pub const field_codes: List<u8> = [1, 2, 3, 4, 5, 6, 7, 9, 10, 255]
+
+pub fn mail(edit rng: Rng) -> Mail {
+  body = values(edit rng)
+  var fields = List<(u8, Value)>()
+  for code in field_codes + [255] {
+    if rng.chance(0.4) { fields.push((code, field_value(edit rng, code))) }
+  }
+
+  if not body.is_empty() or rng.chance(0.5) { fields.push(plain.signature_field(body)) }
+  rng.shuffle(edit fields)
+  Mail {
+    is_big: rng.chance(0.5),
+    kind: u8(rng.between(1, 255)),
+    flags: u8.wrap(rng.next()),
+    serial: u32.wrap(rng.next()) | 1,
+    fields,
+    body,
+  }
 }
 
 fn basic_shape(edit rng: Rng, palette: Str) -> Value {
