@@ -9,6 +9,7 @@ import ./src/parts as joining
 import ./src/values
 import ./src/wire
 
+pub type Change = message.Change
 pub type Field = header.Field
 pub type Items = values.Items
 pub type Message = message.Message

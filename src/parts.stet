@@ -83,8 +83,6 @@ fn add_types(edit signature: List<u8>, part: Part) fails Problem {
 
 // Writes a part that's inside `depth` containers. Its types have been checked.
 pub fn add_part(edit writer: Writer, part: Part, depth: Size) fails Problem {
-  decreases max_depth - depth
-
   if part is :values(values) and values.bytes().is_empty() { return }
   if depth > max_depth { fail :too_deep }
 
@@ -107,13 +105,7 @@ pub fn add_part(edit writer: Writer, part: Part, depth: Size) fails Problem {
       for item in items { add_part(edit writer, item, depth + 1) }
       writer.close_array(array)
     }
-    :variant(inner) => {
-      var signature = List<u8>()
-      add_types(edit signature, inner)
-      if not signatures.is_single(signature) { fail :bad_signature }
-      writer.add_signature(signature)
-      add_part(edit writer, inner, depth + 1)
-    }
+    :variant(inner) => add_variant(edit writer, inner, depth)
     :byte(byte) => writer.bytes.push(byte)
     :uint32(number) => writer.add_uint32(number)
     :string(text) => {
@@ -132,6 +124,14 @@ pub fn add_part(edit writer: Writer, part: Part, depth: Size) fails Problem {
 
   // Stopping now keeps many copies of a large value from filling the memory.
   if writer.bytes.size > max_message_size { fail :message_too_long }
+}
+
+pub fn add_variant(edit writer: Writer, inner: Part, depth: Size) fails Problem {
+  var signature = List<u8>()
+  add_types(edit signature, inner)
+  if not signatures.is_single(signature) { fail :bad_signature }
+  writer.add_signature(signature)
+  add_part(edit writer, inner, depth + 1)
 }
 
 // Checks that `element` is a type that an array can hold, and that every item is of that type.

@@ -63,6 +63,13 @@ pub fn Writer.copy_stretch(edit self, stretch: [u8]) {
   @stretches += 1
 }
 
+// Rewrites a length that arrived in a stretch, if it's no longer right.
+pub fn Writer.correct_length(edit self, at: Size, length: u32) {
+  if @order.load32(@bytes, at) == length { return }
+  @order.store32(edit @bytes, at, length)
+  @copied_bytes -= 4
+}
+
 // Adds the values, with the padding and lengths that they need in their new place.
 pub fn Writer.add_values(edit self, values: Values) fails Problem {
   require values.signature.size > 0, values.reads_the_same_in(@order)
@@ -96,8 +103,7 @@ fn Writer.move(edit self, values: Values) fails Problem {
   for at in layout.lengths_at {
     length = values.order.load32(values.message, at) + growth
     if length > max_array_size { fail :array_too_long }
-    values.order.store32(edit @bytes, at + distance, u32(length))
-    @copied_bytes -= 4
+    @correct_length(at + distance, u32(length))
   }
 }
 

@@ -1,0 +1,103 @@
+import random
+import splice { Change, Message, Part, Values }
+import ./plain { Mail, Value, encode, encode_mail, signature_field, signature_of }
+import ./samples
+
+test "changed fields and joined bodies give a freshly encoded message" (seed: u64) {
+  var rng = random.new(seed)
+  mail = samples.mail(edit rng)
+  source = encode_mail(mail)
+
+  var new_fields = List<(u8, Value)>(), removed = List<u8>()
+  for code in samples.field_codes {
+    match rng.below(5) {
+      0 => new_fields.push((code, samples.field_value(edit rng, code)))
+      1 => removed.push(code)
+      else => {}
+    }
+  }
+
+  new_values = new_fields.map(field => encode([:variant(field.1)]))
+  var changes = removed.map(code => Change.remove(:other(code)))
+  for i, field in new_fields {
+    changes.push(:set(:other(field.0), :values(try Values.parse("v", new_values[i]).inside())))
+  }
+
+  var expected = copy mail
+  expected.fields.retain(field => not removed.has(field.0))
+  expected.fields.retain(field => not new_fields.any(new => new.0 == field.0))
+  expected.fields.extend(new_fields)
+  expect Message.parse(source).splice(changes).bytes == encode_mail(expected)
+
+  others = List.filled_by(rng.below(4), _ => samples.mail(edit rng))
+  sources = others.map(other => encode_mail(other))
+  body = List.filled_by(others.size, i => Part.values(Message.parse(sources[i]).body))
+  expected.body = others.flat_map(other => other.body)
+  if signature_of(expected.body) != signature_of(mail.body) {
+    expected.fields.retain(field => field.0 != 8)
+    if not expected.body.is_empty() { expected.fields.push(signature_field(expected.body)) }
+  }
+
+  spliced = Message.parse(source).splice(changes, body, buffer: rng.bytes(rng.below(9)))
+  expect spliced.bytes == encode_mail(expected)
+  expect spliced.signature == signature_of(expected.body).bytes
+  expect Message.parse(spliced.bytes) succeeds
+}
+
+// Its fields take 11, 11, 10 and 8 bytes, without their padding.
+fn call() -> List<u8> {
+  body: List<Value> = [plain.string("x".repeat(1000)), :number('t', 1)]
+  encode_mail(Mail {
+    fields: [
+      (1, :text('o', "/a")),
+      (7, plain.string(":9")),
+      (3, plain.string("M")),
+      signature_field(body),
+    ],
+    body,
+  })
+}
+
+test "adding a field handles that field, its padding and one length" {
+  source = call()
+  spliced = Message.parse(source).splice([:set(:destination, :string(":1.42"))])
+  expect spliced.handled_bytes == 14 + 2 + 4 and spliced.stretches == 2
+}
+
+test "a forged sender is replaced, and the fields around it are copied" {
+  source = call()
+  spliced = Message.parse(source).splice([:set(:sender, :string(":1.42"))])
+  expect Message.parse(spliced.bytes).field(:sender)?.text() == ":1.42"
+  expect not spliced.bytes.contains(":9")
+  expect spliced.handled_bytes == 5 + 14 + 2 + 4 and spliced.stretches == 3
+}
+
+test "a splice that changes nothing gives the same message" (seed: u64) {
+  var rng = random.new(seed)
+  source = encode_mail(samples.mail(edit rng))
+  message = Message.parse(source)
+  for spliced in [message.splice([]), message.splice([], [:values(message.body)])] {
+    expect spliced.bytes == source and spliced.handled_bytes < 8 and spliced.stretches <= 2
+  }
+}
+
+test "changes that would spoil the header are refused" {
+  source = call()
+  changes: List<Change> = each(
+    [:set(:sender, :uint32(1))],
+    [:set(:path, :string("/a"))],
+    [:set(:other(0), :byte(1))],
+    [:set(:signature, :signature("st"))],
+    [:remove(:other(8))],
+    [:set(:sender, :string("a")), :set(:other(7), :string("b"))],
+  )
+  expect Message.parse(source).splice(changes) fails :bad_field(_)
+}
+
+test "a new field can't be too deep to read" {
+  source = call()
+  var part = Part.byte(1)
+  for _ in 0..61 { part = :variant(part) }
+  expect Message.parse(Message.parse(source).splice([:set(:other(10), part)]).bytes) succeeds
+  expect Message.parse(source).splice([:set(:other(10), :variant(part))]) fails :too_deep
+}
