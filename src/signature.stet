@@ -31,6 +31,7 @@ pub fn is_element(element: [u8]) -> Bool {
 
 // Returns where the type that starts at `start` ends, in a signature that's known to be valid.
 pub fn type_end(signature: [u8], start: Size) -> Size {
+  require start < signature.size
   claim start < result <= signature.size
 
   var open = 0

@@ -61,6 +61,7 @@ fn Layout.walk(
 ) -> Size fails Problem {
   require start <= bytes.size
   claim if succeeds { start <= result <= bytes.size }
+  decreases (bytes.size - start, 0)
 
   var at = start, depth = outer_depth, index: Size = 0
   while index < signature.size {
@@ -112,6 +113,8 @@ inline fn Layout.array(
   if length == 0 { return end }
 
   was_past_seams = @alignment == 8
+
+  // allow(deep-input): `enter` fails once the walk is inside 64 containers.
   _ = @walk_elements(bytes[..end], start, element, order, @enter(depth))
   if @alignment == 8 and not was_past_seams { @lengths_at.push(length_at) }
   end
@@ -127,6 +130,7 @@ fn Layout.walk_elements(
   depth: Depth,
 ) -> Size fails Problem {
   require start < bytes.size, element.size > 0
+  decreases (bytes.size - start, 1)
 
   // Any bits make a number, and numbers have no padding between them, so one stands for all.
   if element[0] is 'y' | 'n' | 'q' | 'i' | 'u' | 'h' | 'x' | 't' | 'd' {
@@ -213,6 +217,9 @@ inline fn Layout.enter(edit self, depth: Depth) -> Depth fails Problem {
 pub inline fn skip_zeros(bytes: [u8], at: Size, alignment: Alignment) -> Size fails Problem {
   require at <= bytes.size
   claim if succeeds { at <= result <= bytes.size }
+  claim if succeeds {
+    result % alignment == 0 and result - at < alignment and every i in at..result { bytes[i] == 0 }
+  }
 
   end = at + padding(at, alignment)
   if end > bytes.size { fail :overrun(at) }

@@ -88,6 +88,8 @@ fn Writer.move(edit self, values: Values) fails Problem {
       and @stretches <= old @stretches + 1
   }
 
+  claim @stretches <= old @stretches + 4
+
   layout = values.layout
   if @is_in_step(layout.start, layout.alignment) { return @copy_stretch(values.bytes()) }
 
