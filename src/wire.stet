@@ -25,7 +25,7 @@ pub type Problem =
   | array_too_long
   | message_too_long
 
-Problem is Shown {
+pub Problem is Shown {
   fn text(self) -> Text {
     match self {
       :bad_signature => "a type signature is malformed, too long or nested too deeply"
@@ -43,13 +43,13 @@ Problem is Shown {
   }
 }
 
-pub inline fn Order.load32(self, bytes: [u8], at: Size) -> u32 {
+internal inline fn Order.load32(self, bytes: [u8], at: Size) -> u32 {
   require at + 4 <= bytes.size
 
   if self is :little { bytes.load_le32(at) } else { bytes.load_be32(at) }
 }
 
-pub inline fn Order.store32(self, edit bytes: [u8], at: Size, number: u32) {
+internal inline fn Order.store32(self, edit bytes: [u8], at: Size, number: u32) {
   require at + 4 <= bytes.size
 
   if self is :little { bytes.store_le32(at, number) } else { bytes.store_be32(at, number) }

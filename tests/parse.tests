@@ -60,3 +60,7 @@ test "a value may be inside 64 containers, and no more" {
   expect Values.parse("v", encode([value])) succeeds
   expect Values.parse("v", encode([:variant(value)])) fails :too_deep
 }
+
+test "a caller can print a problem" {
+  expect "{splice.Problem.nonzero_padding(2)}" == "the padding at byte 2 isn't zero"
+}
