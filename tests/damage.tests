@@ -1,29 +1,10 @@
 // Compares what the package accepts with what a plain decoder does, on messages that are damaged.
 
-import random { Rng }
+import random
 import splice { Message, Order, Values, join }
 import ./plain { encode, encode_mail, signature_of }
 import ./plain_decoder { decode, decode_mail }
-import ./samples { filler }
-
-// Changes a byte or two, most often to something that could still be a length or a type code.
-fn damage(edit rng: Rng, bytes: [u8]) -> List<u8> {
-  var damaged = copy bytes
-  if damaged.is_empty() { return damaged }
-  for _ in 0..rng.between(1, 2) {
-    edit byte = damaged[rng.below(damaged.size)]
-    codes = `ybnqiuxtdhsogav(){}/`
-    byte = match rng.below(5) {
-      0 => 0
-      1 => codes[rng.below(codes.size)]
-      2 => byte +% u8.wrap(rng.between(-8, 8))
-      3 => byte ^ (1 << rng.below(8))
-      else => u8.wrap(rng.next())
-    }
-  }
-
-  damaged
-}
+import ./samples { damage, filler }
 
 test "damaged values are refused, or else moved correctly" (seed: u64, order: Order) {
   var rng = random.new(seed)

@@ -65,6 +65,25 @@ pub fn mail(edit rng: Rng) -> Mail {
   }
 }
 
+// Changes a byte or two, most often to something that could still be a length or a type code.
+pub fn damage(edit rng: Rng, bytes: [u8]) -> List<u8> {
+  var damaged = copy bytes
+  if damaged.is_empty() { return damaged }
+  for _ in 0..rng.between(1, 2) {
+    edit byte = damaged[rng.below(damaged.size)]
+    codes = `ybnqiuxtdhsogav(){}/`
+    byte = match rng.below(5) {
+      0 => 0
+      1 => codes[rng.below(codes.size)]
+      2 => byte +% u8.wrap(rng.between(-8, 8))
+      3 => byte ^ (1 << rng.below(8))
+      else => u8.wrap(rng.next())
+    }
+  }
+
+  damaged
+}
+
 fn basic_shape(edit rng: Rng, palette: Str) -> Value {
   code = palette[rng.below(palette.size)]
   if "sog".has(code) { :text(code, []) } else { :number(code, 0) }

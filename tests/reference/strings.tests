@@ -1,0 +1,36 @@
+// What strings and object paths may contain.
+
+const low_bits: u64 = 0x0101_0101_0101_0101
+const high_bits: u64 = 0x8080_8080_8080_8080
+
+const name_bytes = ascii_set_where(c => c is 'a'..='z' | 'A'..='Z' | '0'..='9' | '_')
+
+// Whether the bytes are UTF-8 with no NUL.
+pub fn is_string(text: [u8]) -> Bool {
+  (text.size <= 64 and is_plain_ascii(text)) or (not text.has(0) and text.utf8() is not none)
+}
+
+// Whether every byte is from 1 to 127. Most strings are short, and this saves them two calls.
+fn is_plain_ascii(text: [u8]) -> Bool {
+  if text.size < 8 { return text.all(byte => 0 < byte < 128) }
+  for at in 0..text.size - 8 by 8 {
+    if not is_plain_word(text.load_le64(at)) { return false }
+  }
+
+  is_plain_word(text.load_le64(text.size - 8))
+}
+
+fn is_plain_word(word: u64) -> Bool { ((word -% low_bits) | word) & high_bits == 0 }
+
+// Whether the bytes are "/", or a series of names that each follow one slash.
+pub fn is_object_path(path: [u8]) -> Bool {
+  if path == "/" { return true }
+  var at: Size = 0
+  while at < path.size and path[at] == '/' {
+    end = path.skip(at + 1, name_bytes)
+    if end == at + 1 { return false }
+    at = end
+  }
+
+  at > 0 and at == path.size
+}

@@ -1,0 +1,63 @@
+// The D-Bus wire format's limits, byte orders and alignments, and the ways to break its rules.
+
+pub const max_message_size = 1 << 27
+pub const max_array_size = 1 << 26
+pub const max_signature_size = 255
+
+// The most arrays, structs, dict entries and variants that a value may be inside.
+pub const max_depth = 64
+
+pub type Alignment = Int where it == 1 or it == 2 or it == 4 or it == 8
+
+pub type Order = little | big
+
+// Why a message or a splice was refused. An Int is an offset in the message that was being read.
+pub type Problem =
+  | bad_signature
+  | overrun(Int)
+  | nonzero_padding(Int)
+  | bad_value(Int)
+  | trailing_bytes(Int)
+  | bad_field(u8)
+  | bad_text
+  | wrong_element_type
+  | too_deep
+  | array_too_long
+  | message_too_long
+
+pub Problem is Shown {
+  fn text(self) -> Text {
+    match self {
+      :bad_signature => "a type signature is malformed, too long or nested too deeply"
+      :overrun(at) => "the value at byte {at} runs past the end of its array or message"
+      :nonzero_padding(at) => "the padding at byte {at} isn't zero"
+      :bad_value(at) => "the value at byte {at} isn't valid for its type"
+      :trailing_bytes(at) => "there's more data after the last value, at byte {at}"
+      :bad_field(code) => "header field {code} is of the wrong type, repeated or not allowed"
+      :bad_text => "a new string contains a NUL, or a new object path is malformed"
+      :wrong_element_type => "a part of a new array isn't of the array's element type"
+      :too_deep => "a value is inside more than {max_depth} containers"
+      :array_too_long => "an array is longer than {max_array_size} bytes"
+      :message_too_long => "the message is longer than {max_message_size} bytes"
+    }
+  }
+}
+
+pub fn Order.load32(self, bytes: [u8], at: Size) -> u32 {
+  if self is :little { bytes.load_le32(at) } else { bytes.load_be32(at) }
+}
+
+pub fn Order.store32(self, edit bytes: [u8], at: Size, number: u32) {
+  if self is :little { bytes.store_le32(at, number) } else { bytes.store_be32(at, number) }
+}
+
+// The alignment of a value whose type begins with this code.
+pub table alignment_of(code: u8) -> Alignment {
+  'n' or 'q'                      => 2
+  'b' or 'i' or 'u' or 'h' or 's' or 'o' or 'a' => 4
+  'x' or 't' or 'd' or '(' or '{' => 8
+  else                            => 1
+}
+
+// How many zeros go before a value that would otherwise start at `at`.
+pub fn padding(at: Size, alignment: Alignment) -> Int { -at & (alignment - 1) }
