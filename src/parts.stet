@@ -60,8 +60,11 @@ fn add_types(edit signature: List<u8>, part: Part) fails Problem {
   if signature.size > max_signature_size { fail :bad_signature }
   match part {
     :values(values) => {
-      if values.layout.repeats > max_signature_size { fail :bad_signature }
-      for _ in 0..values.layout.repeats { signature.extend(values.signature) }
+      if values.form is not :elements { return signature.extend(values.signature) }
+      for count, _ in values.items() {
+        if count == max_signature_size { fail :bad_signature }
+        signature.extend(values.signature)
+      }
     }
     :structure(members) | :entry(members) => {
       signature.push(if part is :structure(_) { '(' } else { '{' })
@@ -88,7 +91,11 @@ pub fn add_part(edit writer: Writer, part: Part, depth: Size) fails Problem {
 
   match part {
     :values(values) => {
-      if depth + values.layout.depth > max_depth { fail :too_deep }
+      if depth + values.layout.depth > max_depth
+          and depth + values.examine().layout.depth > max_depth {
+        fail :too_deep
+      }
+
       if values.reads_the_same_in(writer.order) {
         writer.add_values(values)
       } else {

@@ -1,14 +1,21 @@
 // Encoded values that have been checked, and are ready to be moved.
 
+import ./layout { Depth, Layout }
 import ./signature as signatures
-import ./walk { Layout }
-import ./wire { Order, Problem, alignment_of, max_message_size, padding }
+import ./survey
+import ./walk { Walker }
+import ./wire { Order, Problem, alignment_of, max_depth, max_message_size }
+
+// How the values relate to their signature. A `series` has one value for each of its types, and
+// `elements` have any number of its one type.
+pub type Form = single | series | elements
 
 // A series of well-formed values, which is borrowed from the message that they're in.
 pub type Values {
   internal readonly message: [u8],
   pub readonly signature: [u8],  // For the elements of an array, this is the type of each.
   pub readonly order: Order,
+  internal readonly form: Form,
   internal readonly layout: Layout,
 }
 
@@ -25,7 +32,7 @@ pub fn Values.parse(
   if not signatures.is_valid(signature) { fail :bad_signature }
   layout = walk.sequence(message, start, signature, order)
   if layout.end < message.size { fail :trailing_bytes(layout.end) }
-  Values { message, signature, order, layout }
+  Values { message, signature, order, form: :series, layout }
 }
 
 // Where the first value starts in its message, after any padding.
@@ -36,20 +43,29 @@ pub fn Values.bytes(self) -> [u8] { @message[@layout.start..@layout.end] }
 
 // The largest alignment of any of the values, including those inside containers and variants. If
 // they're moved by a multiple of this, they're copied whole.
-pub fn Values.largest_alignment(self) -> Int { @layout.alignment }
+pub fn Values.largest_alignment(self) -> Int { @layout.alignment() }
 
 // Values whose alignment is 1 hold no number of several bytes, so they suit either byte order.
 internal fn Values.reads_the_same_in(self, order: Order) -> Bool {
-  @order == order or @layout.alignment == 1
+  @order == order or @layout.alignment() == 1
+}
+
+// Walks the values again, for what their layout leaves out. That's seldom needed.
+internal fn Values.examine(self) -> Walker {
+  walk.repeated(@message[..@layout.end], @layout.start, @signature, @order) catch _ {
+    panic(already_checked)
+  }
 }
 
 // Each of the values in turn.
 pub fn Values.items(self) -> Items {
   Items {
-    message: @message[..@layout.end],
+    message: @message,
     signature: @signature,
     order: @order,
+    depth: @layout.depth,
     at: @layout.start,
+    end: @layout.end,
   }
 }
 
@@ -57,26 +73,29 @@ pub fn Values.items(self) -> Items {
 // value. It's none unless this is exactly one container.
 pub fn Values.inside(self) -> Values? {
   if not @is_single() { return none }
-  message = @message[..@layout.end]
-  start = @layout.start
-  match @signature[0] {
-    '(' | '{' => walk_again(message, start, @signature[1..@signature.size - 1], @order)
-    'v' => in_variant(message, start, @order)
-    'a' => {
-      element = @signature[1..]
-      first = start + 4 + padding(start + 4, alignment_of(element[0]))
-      layout = walk.elements(message, first, element, @order) catch _ { panic(already_checked) }
-      Values { message, signature: element, order: @order, layout }
+  start = Int(@layout.start)
+  (at, signature, form): (Size, [u8], Form) = match @signature[0] {
+    '(' | '{' => (start, @signature[1..@signature.size - 1], :series)
+    'a' => (start + 4, @signature[1..], :elements)
+    'v' => {
+      nul_at = start + 1 + Int(@message[start])
+      (nul_at + 1, @message[start + 1..nul_at], :single)
     }
-    else => none
+    else => return none
   }
+
+  var layout = survey.series(@message, at, @layout.end, signature, @order)
+
+  // An empty array adds nothing to the depth.
+  layout.depth = if layout.start == layout.end { 0 } else { @layout.depth - 1 }
+  Values { message: @message, signature, order: @order, form, layout }
 }
 
 // The contents, if this is exactly one string, object path or signature.
 pub fn Values.text(self) -> Str? {
   if not (@is_single() and @signature[0] is 's' | 'o' | 'g') { return none }
   length_size = alignment_of(@signature[0])
-  @message[@layout.start + length_size..@layout.end - 1].utf8() else panic(already_checked)
+  @message[@start() + length_size..Int(@layout.end) - 1].utf8() else panic(already_checked)
 }
 
 // The number, if this is exactly one value of the type `u`.
@@ -84,36 +103,48 @@ pub fn Values.uint32(self) -> u32? {
   if @is_single() and @signature == "u" { @order.load32(@message, @layout.start) } else { none }
 }
 
-fn Values.is_single(self) -> Bool {
-  @layout.repeats == 1
-    and not @signature.is_empty()
-    and signatures.type_end(@signature, 0) == @signature.size
+inline fn Values.is_single(self) -> Bool { @form is :single or @has_one_item() }
+
+fn Values.has_one_item(self) -> Bool {
+  if @layout.start == @layout.end { return false }
+  if @form is :series { return signatures.type_end(@signature, 0) == @signature.size }
+  survey.one(@message, @layout.start, @signature, 0, @order).0.end == @layout.end
 }
 
-pub type Items { message: [u8], signature: [u8], order: Order, at: Size, type_at: Size = 0 }
+pub type Items {
+  message: [u8],
+  signature: [u8],
+  order: Order,
+  depth: Depth,
+  at: Size,
+  end: Size,
+  type_at: Size = 0,
+}
 
 pub Items is Iterator {
   fn next(edit self) -> Values? {
     // Every value takes at least a byte, so they run out when the bytes do.
-    if @at == @message.size { return none }
-    type_end = signatures.type_end(@signature, @type_at)
-    item = walk_again(@message, @at, @signature[@type_at..type_end], @order)
-    @at = item.layout.end
+    if @at == @end { return none }
+    (layout, type_end) = survey.one(@message, @at, @signature, @type_at, @order)
+    signature = @signature[@type_at..type_end]
+    @at = layout.end
     @type_at = if type_end == @signature.size { 0 } else { type_end }
-    item
+    Values {
+      message: @message,
+      signature,
+      order: @order,
+      form: :single,
+      layout: Layout { ..layout, depth: @depth },
+    }
   }
 }
 
 // The value in the variant at `at`, which has been checked.
 internal fn in_variant(message: [u8], at: Size, order: Order) -> Values {
   nul_at = at + 1 + Int(message[at])
-  walk_again(message, nul_at + 1, message[at + 1..nul_at], order)
+  signature = message[at + 1..nul_at]
+  layout = survey.one(message, nul_at + 1, signature, 0, order).0
+  Values { message, signature, order, form: :single, layout: Layout { ..layout, depth: max_depth } }
 }
 
 const already_checked = "every part of some well-formed values is well formed"
-
-// A part of some values has seams of its own, and it takes another walk to find them.
-fn walk_again(message: [u8], at: Size, signature: [u8], order: Order) -> Values {
-  layout = walk.sequence(message, at, signature, order) catch _ { panic(already_checked) }
-  Values { message, signature, order, layout }
-}

@@ -1,57 +1,32 @@
-// Walks encoded values by their signature, to check them and to find their seams.
-//
-// Say that some values are moved by d bytes. The padding before a value changes only if d isn't a
-// multiple of its alignment, and after that padding the distance is such a multiple. Alignments
-// divide each other, so it then stays one. The only paddings that any move can change are therefore
-// those before a value that's more strictly aligned than all the earlier ones. These are the seams,
-// and there are at most three, for the alignments 2, 4 and 8.
+// Walks encoded values by their signature, to check them and to find their layout.
 
+import ./layout { Depth, Layout }
 import ./signature as signatures
 import ./strings
 import ./wire { Alignment, Order, Problem, alignment_of, max_array_size, max_depth, padding }
 
-pub type Depth = Int where 0 <= it <= max_depth
-
-// All that has to be known about some values in order to move them anywhere. Positions are
-// counted from the start of their message.
-pub data Layout {
-  start: Size,  // The first value's first byte, after any padding.
-  end: Size,
-  repeats: Size = 1,         // How many times the signature repeats, for the elements of an array.
-  alignment: Alignment = 1,  // The largest of any value, even one that's inside a variant.
-  seam2: Size? = none,       // Where each seam's padding starts. The padding may be empty.
-  seam4: Size? = none,
-  seam8: Size? = none,
-  // The lengths of the arrays whose elements include seam8. No other length can change, since an
-  // array's own alignment is 4.
-  lengths_at: List<Size> = [],
-  depth: Depth = 0,  // The most containers that are around any value.
-}
+// The layout's depth is exact, and `lengths_at` has all of the lengths that it counts.
+pub data Walker { layout: Layout, lengths_at: List<Size> = [] }
 
 // Checks the values that follow `at`. The signature has to be a valid one, or a dict entry.
 pub fn sequence(bytes: [u8], at: Size, signature: [u8], order: Order) -> Layout {
   require at <= bytes.size
 
   start = if signature.is_empty() { at } else { skip_zeros(bytes, at, alignment_of(signature[0])) }
-  var layout = Layout { start, end: start }
-  layout.end = layout.walk(bytes, start, signature, order, 0)
-  layout
+  var walker = Walker { layout: Layout.at(start) }
+  walker.layout.end = u32(walker.walk(bytes, start, signature, order, 0))
+  walker.layout
 }
 
-// Checks an array's elements, which fill the bytes from `start` on.
-pub fn elements(bytes: [u8], start: Size, element: [u8], order: Order) -> Layout {
-  require start <= bytes.size, element.size > 0
-
-  var layout = Layout { start, end: bytes.size, repeats: 0 }
-  if start < bytes.size {
-    layout.repeats = layout.walk_elements(bytes, start, element, order, 0)
-  }
-
-  layout
+// Walks values that fill the bytes from `start` on, repeating the signature if need be.
+pub fn repeated(bytes: [u8], start: Size, signature: [u8], order: Order) -> Walker {
+  var walker = Walker { layout: Layout.at(start) }, at = start
+  while at < bytes.size { at = walker.walk(bytes, at, signature, order, 0) }
+  walker
 }
 
 // Returns where the values end. Only arrays and variants recurse, as a struct is just its members.
-fn Layout.walk(
+fn Walker.walk(
   edit self,
   bytes: [u8],
   start: Size,
@@ -72,7 +47,7 @@ fn Layout.walk(
         at = @align(bytes, at, 8)
         depth = @enter(depth)
       }
-      ')' | '}' => depth = Depth.of(depth - 1) else panic("a valid signature's brackets match")
+      ')' | '}' => depth = depth - 1
       'a' => {
         element_end = signatures.type_end(signature, index)
         at = @array(bytes, at, signature[index..element_end], order, depth)
@@ -91,7 +66,7 @@ fn Layout.walk(
   at
 }
 
-inline fn Layout.array(
+inline fn Walker.array(
   edit self,
   bytes: [u8],
   at: Size,
@@ -112,23 +87,27 @@ inline fn Layout.array(
   if end > bytes.size { fail :overrun(length_at) }
   if length == 0 { return end }
 
-  was_past_seams = @alignment == 8
+  was_past_seams = @layout.has(8)
 
   // allow(deep-input): `enter` fails once the walk is inside 64 containers.
-  _ = @walk_elements(bytes[..end], start, element, order, @enter(depth))
-  if @alignment == 8 and not was_past_seams { @lengths_at.push(length_at) }
+  @walk_elements(bytes[..end], start, element, order, @enter(depth))
+  if @layout.has(8) and not was_past_seams {
+    @layout.note_length(length_at)
+    @lengths_at.push(length_at)
+  }
+
   end
 }
 
-// Checks elements up to the end of the bytes, and returns how many there are.
-fn Layout.walk_elements(
+// Checks elements up to the end of the bytes.
+fn Walker.walk_elements(
   edit self,
   bytes: [u8],
   start: Size,
   element: [u8],
   order: Order,
   depth: Depth,
-) -> Size fails Problem {
+) fails Problem {
   require start < bytes.size, element.size > 0
   decreases (bytes.size - start, 1)
 
@@ -138,19 +117,14 @@ fn Layout.walk_elements(
     _ = @basic(bytes, start, element[0], order)
     spare = (bytes.size - start) & (width - 1)
     if spare != 0 { fail :overrun(bytes.size - spare) }
-    return (bytes.size - start) / width
+    return
   }
 
-  var at = start, count: Size = 0
-  while at < bytes.size {
-    at = @walk(bytes, at, element, order, depth)
-    count += 1
-  }
-
-  count
+  var at = start
+  while at < bytes.size { at = @walk(bytes, at, element, order, depth) }
 }
 
-inline fn Layout.basic(edit self, bytes: [u8], at: Size, code: u8, order: Order) -> Size
+inline fn Walker.basic(edit self, bytes: [u8], at: Size, code: u8, order: Order) -> Size
     fails Problem {
   require at <= bytes.size
   claim if succeeds { at < result <= bytes.size }
@@ -184,7 +158,7 @@ inline fn Layout.basic(edit self, bytes: [u8], at: Size, code: u8, order: Order)
 }
 
 // Returns where the number that follows `at` ends.
-inline fn Layout.number(edit self, bytes: [u8], at: Size, width: Alignment) -> Size fails Problem {
+inline fn Walker.number(edit self, bytes: [u8], at: Size, width: Alignment) -> Size fails Problem {
   require at <= bytes.size
   claim if succeeds { at + width <= result <= bytes.size }
 
@@ -194,23 +168,19 @@ inline fn Layout.number(edit self, bytes: [u8], at: Size, width: Alignment) -> S
 }
 
 // Passes over a value's padding, and records it if it's a seam.
-inline fn Layout.align(edit self, bytes: [u8], at: Size, alignment: Alignment) -> Size
+inline fn Walker.align(edit self, bytes: [u8], at: Size, alignment: Alignment) -> Size
     fails Problem {
   require at <= bytes.size
   claim if succeeds { at <= result <= bytes.size }
 
-  if alignment > @alignment {
-    @alignment = alignment
-    if alignment == 2 { @seam2 = at } else if alignment == 4 { @seam4 = at } else { @seam8 = at }
-  }
-
+  @layout.note_value(at, alignment)
   skip_zeros(bytes, at, alignment)
 }
 
 // Returns the depth of the values inside a container.
-inline fn Layout.enter(edit self, depth: Depth) -> Depth fails Problem {
+inline fn Walker.enter(edit self, depth: Depth) -> Depth fails Problem {
   if depth == max_depth { fail :too_deep }
-  @depth = max(@depth, depth + 1)
+  @layout.depth = max(@layout.depth, depth + 1)
   depth + 1
 }
 

@@ -70,6 +70,9 @@ pub fn padding(at: Size, alignment: Alignment) -> Int {
   -at & (alignment - 1)
 }
 
+// Where a value starts if its padding starts at `at`.
+pub inline fn round_up(at: Size, alignment: Alignment) -> Size { (at + alignment - 1) & -alignment }
+
 // This is why a stretch can be copied whole once its source and destination are in step.
 pub proof fn padding_survives_a_move(source: Size, destination: Size, alignment: Alignment) {
   claim (padding(source, alignment) == padding(destination, alignment))

@@ -81,32 +81,44 @@ pub fn Writer.add_values(edit self, values: Values) fails Problem {
 // Adds the values as at most four stretches. The first value's padding is already written.
 fn Writer.move(edit self, values: Values) fails Problem {
   // Values that are moved by a multiple of their largest alignment are copied whole.
-  claim if ((old @bytes).size - values.start()) % values.largest_alignment() == 0 {
+  tested claim if ((old @bytes).size - values.start()) % values.largest_alignment() == 0 {
     succeeds
       and @bytes == old @bytes + values.bytes()
       and @copied_bytes == old @copied_bytes + values.bytes().size
       and @stretches <= old @stretches + 1
   }
 
-  claim @stretches <= old @stretches + 4
+  tested claim @stretches <= old @stretches + 4
 
   layout = values.layout
-  if @is_in_step(layout.start, layout.alignment) { return @copy_stretch(values.bytes()) }
+  if @is_in_step(layout.start, layout.alignment()) { return @copy_stretch(values.bytes()) }
 
-  var rest = @cross_seam(values.message, layout.start, layout.seam2, 2)
-  rest = @cross_seam(values.message, rest, layout.seam4, 4)
+  var rest = @cross_seam(values.message, layout.start, layout.seam(2), 2)
+  rest = @cross_seam(values.message, rest, layout.seam(4), 4)
   distance = @bytes.size - rest
-  rest = @cross_seam(values.message, rest, layout.seam8, 8)
+  rest = @cross_seam(values.message, rest, layout.seam(8), 8)
   growth = @bytes.size - rest - distance
   @copy_stretch(values.message[rest..layout.end])
 
-  // Once past seam4, values are only out of step by 4, so seam8 always grows or shrinks by 4.
+  // Once past the seam for 4, values are only out of step by 4, so the last seam always grows or
+  // shrinks by 4.
   if growth == 0 { return }
-  for at in layout.lengths_at {
-    length = values.order.load32(values.message, at) + growth
-    if length > max_array_size { fail :array_too_long }
-    @correct_length(at + distance, u32(length))
+  if layout.length_count > layout.lengths_at.size {
+    for at in values.examine().lengths_at { @grow_length(values, at, distance, growth) }
+  } else {
+    for at in layout.lengths_at[..layout.length_count] {
+      @grow_length(values, at, distance, growth)
+    }
   }
+}
+
+// Corrects the length that's at `at` in the source, and has been moved by `distance`.
+fn Writer.grow_length(edit self, values: Values, at: Size, distance: Int, growth: Int)
+    fails Problem {
+  length = values.order.load32(values.message, at) + growth
+  if length > max_array_size { fail :array_too_long }
+  @order.store32(edit @bytes, at + distance, u32(length))
+  @copied_bytes -= 4
 }
 
 // Whether the source's byte at `at` keeps its place within an alignment if it's written next.

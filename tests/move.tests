@@ -85,3 +85,11 @@ test "a joined signature has at most 255 codes" {
   expect join([third, third, third]).signature.size == 255
   expect join([third, third, third, :values(Values.parse("y", [1]))]) fails :bad_signature
 }
+
+test "a move corrects the length of every array around the last seam" (order: Order) {
+  var value = Value.variant(:number('t', 2))
+  for _ in 0..6 {
+    value = :variant(:array("v", [:variant(plain.string("a")), value, :variant(:number('y', 1))]))
+    check_every_move([value], order)
+  }
+}

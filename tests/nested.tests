@@ -73,3 +73,22 @@ test "an array's elements can be joined only while their signature fits" {
     expect join([part]) fails :bad_signature
   }
 }
+
+test "a value that's taken from beside a deep one has only its own depth" {
+  var deep = Value.number('y', 1)
+  for _ in 0..62 { deep = :variant(deep) }
+  source = encode([:structure([deep, :array("y", [:number('y', 1)])])])
+  var part = splice.Part.values(try Values.parse("(vay)", source).inside()?.items().last())
+  for _ in 0..63 { part = :variant(part) }
+  expect join([part]) succeeds
+  expect join([:variant(part)]) fails :too_deep
+}
+
+test "the lengths around a seam are corrected in a value that's taken out" {
+  var value = Value.number('t', 2)
+  for _ in 0..4 {
+    value = :array("v", [:variant(:number('q', 1)), :variant(value)])
+  }
+
+  check_all_within(Values.parse("av", encode([value])), [value])
+}

@@ -1,0 +1,65 @@
+// What has to be known about some values in order to move them anywhere.
+//
+// Say that some values are moved by d bytes. The padding before a value changes only if d isn't a
+// multiple of its alignment, and after that padding the distance is such a multiple. Alignments
+// divide each other, so it then stays one. The only paddings that any move can change are therefore
+// those before a value that's more strictly aligned than all the earlier ones. These are the seams,
+// and there are at most three, for the alignments 2, 4 and 8.
+
+import ./wire { Alignment, max_depth }
+
+pub type Depth = u8 where it <= max_depth
+
+const nowhere = u32.max_value()
+
+// Positions are counted from the start of the message. This owns no memory, so it's cheap to copy.
+pub data Layout {
+  start: u32,  // The first value's first byte, after any padding.
+  end: u32,
+  // Where the padding starts before the first value whose alignment is 1, 2, 4 and 8, even one
+  // that's inside a variant. The padding may be empty.
+  firsts: [u32; 4] = [nowhere; 4],
+  // The lengths of the arrays whose elements include the seam for 8. No other length can change,
+  // since an array's own alignment is 4. There are seldom more than two, and only those are kept.
+  lengths_at: [u32; 2] = [0; 2],
+  length_count: u8 = 0,
+  depth: Depth = 0,  // No value has more containers around it than this. It may have fewer.
+}
+
+pub inline fn Layout.at(start: Size) -> Layout { Layout { start: u32(start), end: u32(start) } }
+
+// The largest alignment of any of the values.
+pub inline fn Layout.alignment(self) -> Alignment {
+  var alignment: Alignment = if @has(2) { 2 } else { 1 }
+  alignment = if @has(4) { 4 } else { alignment }
+  if @has(8) { 8 } else { alignment }
+}
+
+// Whether any value has exactly this alignment.
+pub inline fn Layout.has(self, alignment: Alignment) -> Bool { @firsts[rank(alignment)] != nowhere }
+
+// Where the padding of the seam for this alignment starts.
+pub inline fn Layout.seam(self, alignment: Alignment) -> Size? {
+  first = @firsts[rank(alignment)]
+  for stricter in rank(alignment) + 1..4 {
+    if @firsts[stricter] <= first { return none }
+  }
+
+  if first == nowhere { none } else { first }
+}
+
+// Records a value whose padding starts at `at`.
+pub inline fn Layout.note_value(edit self, at: Size, alignment: Alignment) {
+  edit first = @firsts[rank(alignment)]
+  first = u32(min(Int(first), at))
+}
+
+// Records an array whose elements include the seam for 8.
+pub fn Layout.note_length(edit self, length_at: Size) {
+  if @length_count < @lengths_at.size { @lengths_at[@length_count] = u32(length_at) }
+  @length_count += 1
+}
+
+type Rank = Int where 0 <= it < 4
+
+inline fn rank(alignment: Alignment) -> Rank { u64(alignment).trailing_zeros() }
