@@ -50,7 +50,11 @@ pub inline fn Layout.seam(self, alignment: Alignment) -> Size? {
 
 // Records a value whose padding starts at `at`.
 pub inline fn Layout.note_value(edit self, at: Size, alignment: Alignment) {
-  edit first = @firsts[rank(alignment)]
+  @note_rank(at, rank(alignment))
+}
+
+pub inline fn Layout.note_rank(edit self, at: Size, value_rank: Rank) {
+  edit first = @firsts[value_rank]
   first = u32(min(Int(first), at))
 }
 
@@ -60,6 +64,7 @@ pub fn Layout.note_length(edit self, length_at: Size) {
   @length_count += 1
 }
 
-type Rank = Int where 0 <= it < 4
+// An alignment's logarithm.
+pub type Rank = u8 where it < 4
 
-inline fn rank(alignment: Alignment) -> Rank { u64(alignment).trailing_zeros() }
+pub inline fn rank(alignment: Alignment) -> Rank { u8(u64(alignment).trailing_zeros()) }

@@ -6,6 +6,7 @@ import ./wire { Problem, max_signature_size }
 const max_nesting = 32
 
 const basic_codes = ascii_set("ybnqiuxtdhsog")
+const leaf_codes = ascii_set("ybnqiuxtdhsogv")
 
 // Whether the signature is a series of complete types. It may be empty.
 pub fn is_valid(signature: [u8]) -> Bool {
@@ -49,7 +50,19 @@ pub fn type_end(signature: [u8], start: Size) -> Size {
   panic("a valid signature ends with a complete type")
 }
 
-fn is_leaf(code: u8) -> Bool { basic_codes.has(code) or code == 'v' }
+// Returns where the type that starts at `start` ends, or none if it's malformed.
+pub inline fn checked_end(signature: [u8], start: Size) -> Size? {
+  if signature.get(start) == 'a' and signature.get(start + 1) is some(code) and is_leaf(code) {
+    return start + 2
+  }
+
+  checked_type_end(signature, start, 0, 0)
+}
+
+pub inline fn is_basic(code: u8) -> Bool { basic_codes.has(code) }
+
+// Whether the code is a complete type by itself.
+pub inline fn is_leaf(code: u8) -> Bool { leaf_codes.has(code) }
 
 // Returns where the type that starts at `at` ends, or none if it's malformed. It's already inside
 // that many arrays and structs.

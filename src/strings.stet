@@ -1,5 +1,7 @@
 // What strings and object paths may contain.
 
+import ./scan { window }
+
 const low_bits: u64 = 0x0101_0101_0101_0101
 const high_bits: u64 = 0x8080_8080_8080_8080
 
@@ -7,8 +9,32 @@ const name_bytes = ascii_set_where(c => c is 'a'..='z' | 'A'..='Z' | '0'..='9' |
 
 // Whether the bytes are UTF-8 with no NUL.
 pub inline fn is_string(text: [u8]) -> Bool {
-  (text.size <= 64 and is_plain_ascii(text)) or (not text.has(0) and text.utf8() is not none)
+  (text.size <= 64 and is_plain_ascii(text)) or is_utf8_string(text)
 }
+
+// Whether the bytes from `start` to `end` are a string. This reads those around them too.
+pub inline fn has_string(bytes: [u8], start: Size, end: Size) -> Bool {
+  require start <= end < bytes.size
+
+  if bytes.size < window { return is_string(bytes[start..end]) }
+  var at = start
+  loop {
+    length = scan.ascii_length(bytes, at)
+    if at + length >= end { return true }
+    at += length
+    if length < window { return is_utf8_string(bytes[at..end]) }
+  }
+}
+
+// Whether the bytes from `start` to `end` are an object path. This reads those around them too.
+pub inline fn has_object_path(bytes: [u8], start: Size, end: Size) -> Bool {
+  require start <= end < bytes.size
+
+  (bytes.size >= window and scan.is_short_path(bytes, start, end - start))
+    or is_object_path(bytes[start..end])
+}
+
+fn is_utf8_string(text: [u8]) -> Bool { not text.has(0) and text.utf8() is not none }
 
 // Whether every byte is from 1 to 127. Most strings are short, and this saves them two calls.
 inline fn is_plain_ascii(text: [u8]) -> Bool {

@@ -21,7 +21,7 @@ pub type Values {
 
 // Checks the values that fill `message` from `start` to its end. Their alignment is counted from
 // the start of `message`, and nothing before `start` is read.
-pub fn Values.parse(
+pub simd fn Values.parse(
   signature: [u8],
   message: [u8],
   start: Size = 0,

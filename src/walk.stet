@@ -1,159 +1,256 @@
-// Walks encoded values by their signature, to check them and to find their layout.
+// Walks encoded values by their signature, to check them and to find their layout. It tries the
+// quick checks first, and only the careful ones here ever refuse a value.
 
+import hint
 import ./layout { Depth, Layout }
+import ./quick
+import ./scan
 import ./signature as signatures
 import ./strings
 import ./wire { Alignment, Order, Problem, alignment_of, max_array_size, max_depth, padding }
 
 // The layout's depth is exact, and `lengths_at` has all of the lengths that it counts.
-pub data Walker { layout: Layout, lengths_at: List<Size> = [] }
+pub data Walker { order: Order, layout: Layout, lengths_at: List<Size> = [] }
 
-// Checks the values that follow `at`. The signature has to be a valid one, or a dict entry.
-pub fn sequence(bytes: [u8], at: Size, signature: [u8], order: Order) -> Layout {
+// Checks the values that follow `at`. It checks each of the signature's types on reaching it, so a
+// bad value may be reported before a bad signature is.
+pub inline fn sequence(bytes: [u8], at: Size, signature: [u8], order: Order) -> Layout {
   require at <= bytes.size
 
   start = if signature.is_empty() { at } else { skip_zeros(bytes, at, alignment_of(signature[0])) }
-  var walker = Walker { layout: Layout.at(start) }
-  walker.layout.end = u32(walker.walk(bytes, start, signature, order, 0))
+  var walker = Walker { order, layout: Layout.at(start) }
+  walker.layout.end = u32(walker.members(bytes, start, signature, 0, 0))
   walker.layout
 }
 
-// Walks values that fill the bytes from `start` on, repeating the signature if need be.
+// Walks values that fill the bytes from `start` on, repeating the signature if need be. That has to
+// be a valid one, or a dict entry.
 pub fn repeated(bytes: [u8], start: Size, signature: [u8], order: Order) -> Walker {
-  var walker = Walker { layout: Layout.at(start) }, at = start
-  while at < bytes.size { at = walker.walk(bytes, at, signature, order, 0) }
+  var walker = Walker { order, layout: Layout.at(start) }, at = start
+  while at < bytes.size { at = walker.walk(bytes, at, signature, 0) }
   walker
 }
 
-// Returns where the values end. Only arrays and variants recurse, as a struct is just its members.
-fn Walker.walk(
+// Checks one value for each of the types, which are known to be valid, and returns where they end.
+simd fn Walker.walk(edit self, bytes: [u8], start: Size, signature: [u8], depth: Depth) -> Size
+    fails Problem {
+  require start <= bytes.size
+  claim if succeeds { start <= result <= bytes.size }
+
+  @members(bytes, start, signature, signature.size, depth)
+}
+
+// The same, but only the first `valid_codes` codes are known to be valid. Only arrays and variants
+// recurse, as a struct is just its members.
+inline fn Walker.members(
   edit self,
   bytes: [u8],
   start: Size,
   signature: [u8],
-  order: Order,
+  valid_codes: Size,
   outer_depth: Depth,
 ) -> Size fails Problem {
   require start <= bytes.size
   claim if succeeds { start <= result <= bytes.size }
-  decreases (bytes.size - start, 0)
 
-  var at = start, depth = outer_depth, index: Size = 0
+  var at = start, depth = outer_depth, index: Size = 0, valid_end = valid_codes
   while index < signature.size {
     code = signature[index]
     index += 1
+    shape = quick.shapes[code]
+    if shape.size > 0
+        and quick.has_room(bytes, at)
+        and quick.value(bytes, at, shape, @order) is some(end) {
+      @layout.note_rank(at, shape.rank)
+      at = end
+      continue
+    }
+
+    if code == 'a' and signature[index..].starts_with(`{sv}`) {
+      at = @properties(bytes, at, depth)
+      index += 4
+      continue
+    }
+
+    if index > valid_end and not signatures.is_leaf(code) {
+      valid_end = signatures.checked_end(signature, index - 1) else fail :bad_signature
+    }
+
     match code {
       '(' | '{' => {
         at = @align(bytes, at, 8)
         depth = @enter(depth)
       }
-      ')' | '}' => depth = depth - 1
+      ')' | '}' => depth -= 1
       'a' => {
         element_end = signatures.type_end(signature, index)
-        at = @array(bytes, at, signature[index..element_end], order, depth)
+        at = @array(bytes, at, signature[index..element_end], depth)
         index = element_end
       }
-      'v' => {
-        end = signature_end(bytes, at)
-        inner = bytes[at + 1..end - 1]
-        if not signatures.is_single(inner) { fail :bad_value(at) }
-        at = @walk(bytes, end, inner, order, @enter(depth))
-      }
-      else => at = @basic(bytes, at, code, order)
+      'v' => at = @variant(bytes, at, depth)
+      else => at = @basic(bytes, at, code)
     }
   }
 
   at
 }
 
-inline fn Walker.array(
-  edit self,
-  bytes: [u8],
-  at: Size,
-  element: [u8],
-  order: Order,
-  depth: Depth,
-) -> Size fails Problem {
-  require at <= bytes.size, element.size > 0
+simd fn Walker.variant(edit self, bytes: [u8], at: Size, depth: Depth) -> Size fails Problem {
+  require at <= bytes.size
   claim if succeeds { at < result <= bytes.size }
 
+  end = signature_end(bytes, at)
+  inner = bytes[at + 1..end - 1]
+  match inner {
+    [code] if signatures.is_basic(code) => {
+      _ = @enter(depth)
+      shape = quick.shapes[code]
+      if shape.size > 0
+          and quick.has_room(bytes, end)
+          and quick.value(bytes, end, shape, @order) is some(value_end) {
+        @layout.note_rank(end, shape.rank)
+        return value_end
+      }
+
+      @basic(bytes, end, code)
+    }
+    ['a', code] if signatures.is_leaf(code) => @array(bytes, end, inner[1..], @enter(depth))
+    ['a', '{', 's', 'v', '}'] => @properties(bytes, end, @enter(depth))
+    else => {
+      if not signatures.is_single(inner) { fail :bad_value(at) }
+      @walk(bytes, end, inner, @enter(depth))
+    }
+  }
+}
+
+// Checks an array's length, and returns where its elements start and end.
+inline fn Walker.open_array(edit self, bytes: [u8], at: Size, alignment: Alignment) -> (Size, Size)
+    fails Problem {
+  require at <= bytes.size
+  claim if succeeds { at + 4 <= result.0 <= result.1 <= bytes.size }
+
   length_at = @number(bytes, at, 4) - 4
-  length = order.load32(bytes, length_at)
+  length = @order.load32(bytes, length_at)
   if length > max_array_size { fail :array_too_long }
 
   // The first element's padding is there even if the array is empty, and isn't part of its length.
-  start = @align(bytes, length_at + 4, alignment_of(element[0]))
-  end = start + length
-  if end > bytes.size { fail :overrun(length_at) }
-  if length == 0 { return end }
+  start = @align(bytes, length_at + 4, alignment)
+  if start + length > bytes.size { fail :overrun(length_at) }
+  (start, start + length)
+}
 
-  was_past_seams = @layout.has(8)
+simd fn Walker.array(
+  edit self,
+  message: [u8],
+  from: Size,
+  element: [u8],
+  outer_depth: Depth,
+) -> Size fails Problem {
+  require from <= message.size, element.size > 0
+  claim if succeeds { from < result <= message.size }
 
-  // allow(deep-input): `enter` fails once the walk is inside 64 containers.
-  @walk_elements(bytes[..end], start, element, order, @enter(depth))
-  if @layout.has(8) and not was_past_seams {
-    @layout.note_length(length_at)
-    @lengths_at.push(length_at)
+  code = element[0]
+  (start, end) = @open_array(message, from, alignment_of(code))
+  if start == end { return end }
+  depth = @enter(outer_depth)
+  bytes = message[..end]
+  var at = start
+  match code {
+    's' => while at < end {
+      at = if quick.has_room(bytes, at) and quick.string(bytes, at, 4, @order) is some(next) {
+        next
+      } else {
+        @basic(bytes, at, 's')
+      }
+    }
+
+    // Any bits make a number, and numbers have no padding between them.
+    'y' | 'n' | 'q' | 'i' | 'u' | 'h' | 'x' | 't' | 'd' => {
+      spare = (end - start) & (alignment_of(code) - 1)
+      if spare != 0 { fail :overrun(end - spare) }
+    }
+    else => {
+      was_past_seams = @layout.has(8)
+      while at < end { at = @members(bytes, at, element, element.size, depth) }
+      if @layout.has(8) and not was_past_seams {
+        @layout.note_length(start - 4)
+        @lengths_at.push(start - 4)
+      }
+    }
   }
 
   end
 }
 
-// Checks elements up to the end of the bytes.
-fn Walker.walk_elements(
-  edit self,
-  bytes: [u8],
-  start: Size,
-  element: [u8],
-  order: Order,
-  depth: Depth,
-) fails Problem {
-  require start < bytes.size, element.size > 0
-  decreases (bytes.size - start, 1)
+// Checks an `a{sv}`, which is by far the most common container.
+simd fn Walker.properties(edit self, message: [u8], from: Size, outer_depth: Depth) -> Size
+    fails Problem {
+  require from <= message.size
+  claim if succeeds { from < result <= message.size }
 
-  // Any bits make a number, and numbers have no padding between them, so one stands for all.
-  if element[0] is 'y' | 'n' | 'q' | 'i' | 'u' | 'h' | 'x' | 't' | 'd' {
-    width = alignment_of(element[0])
-    _ = @basic(bytes, start, element[0], order)
-    spare = (bytes.size - start) & (width - 1)
-    if spare != 0 { fail :overrun(bytes.size - spare) }
-    return
+  (start, end) = @open_array(message, from, 8)
+  if start == end { return end }
+  depth = @enter(outer_depth)
+  bytes = message[..end]
+  var at = start
+  if not quick.has_room(bytes, at) or depth + 2 > max_depth {
+    while at < end { at = @walk(bytes, at, `{sv}`, depth) }
+    return end
   }
 
-  var at = start
-  while at < bytes.size { at = @walk(bytes, at, element, order, depth) }
+  @layout.depth = max(@layout.depth, depth + 2)
+  order = @order
+  while at < end {
+    variant_at = quick.string(bytes, at, 8, order) else {
+      hint.cold_path()
+      at = @walk(bytes, at, `{sv}`, depth)
+      continue
+    }
+
+    // The key's NUL is followed by a signature of one code.
+    if variant_at + 3 <= end and bytes.load_le32(variant_at - 1) & 0xff00_ffff == 0x100 {
+      shape = quick.shapes[bytes[variant_at + 1]]
+      if shape.size > 0 and quick.value(bytes, variant_at + 3, shape, order) is some(next) {
+        at = next
+        continue
+      }
+    }
+
+    at = @variant(bytes, variant_at, depth + 1)
+  }
+
+  end
 }
 
-inline fn Walker.basic(edit self, bytes: [u8], at: Size, code: u8, order: Order) -> Size
-    fails Problem {
+simd fn Walker.basic(edit self, bytes: [u8], at: Size, code: u8) -> Size fails Problem {
   require at <= bytes.size
   claim if succeeds { at < result <= bytes.size }
 
   match code {
-    'y' => @number(bytes, at, 1)
-    'n' | 'q' => @number(bytes, at, 2)
-    'i' | 'u' | 'h' => @number(bytes, at, 4)
-    'x' | 't' | 'd' => @number(bytes, at, 8)
-    'b' => {
-      end = @number(bytes, at, 4)
-      if order.load32(bytes, end - 4) > 1 { fail :bad_value(end - 4) }
-      end
-    }
     's' | 'o' => {
       start = @number(bytes, at, 4)
-      nul_at = start + order.load32(bytes, start - 4)
+      nul_at = start + @order.load32(bytes, start - 4)
       if nul_at >= bytes.size { fail :overrun(start - 4) }
-      text = bytes[start..nul_at]
-      is_valid = if code == 's' { strings.is_string(text) } else { strings.is_object_path(text) }
+      is_valid = if code == 's' {
+        strings.has_string(bytes, start, nul_at)
+      } else {
+        strings.has_object_path(bytes, start, nul_at)
+      }
+
       if not is_valid or bytes[nul_at] != 0 { fail :bad_value(start - 4) }
       nul_at + 1
+    }
+    'b' => {
+      end = @number(bytes, at, 4)
+      if @order.load32(bytes, end - 4) > 1 { fail :bad_value(end - 4) }
+      end
     }
     'g' => {
       end = signature_end(bytes, at)
       if not signatures.is_valid(bytes[at + 1..end - 1]) { fail :bad_value(at) }
       end
     }
-    else => panic("a valid signature has no other codes")
+    else => @number(bytes, at, alignment_of(code))
   }
 }
 
@@ -187,17 +284,26 @@ inline fn Walker.enter(edit self, depth: Depth) -> Depth fails Problem {
 pub inline fn skip_zeros(bytes: [u8], at: Size, alignment: Alignment) -> Size fails Problem {
   require at <= bytes.size
   claim if succeeds { at <= result <= bytes.size }
-  claim if succeeds {
+  tested claim if succeeds {
     result % alignment == 0 and result - at < alignment and every i in at..result { bytes[i] == 0 }
   }
 
   end = at + padding(at, alignment)
   if end > bytes.size { fail :overrun(at) }
-  for i in at..end {
-    if bytes[i] != 0 { fail :nonzero_padding(i) }
+  if end < 8 or scan.stray_bits(bytes, at, end) != 0 { check_zeros(bytes, at, end) }
+  end
+}
+
+fn check_zeros(bytes: [u8], start: Size, end: Size) fails Problem {
+  require end <= bytes.size
+  claim if succeeds {
+    every i in start..end { bytes[i] == 0 }
   }
 
-  end
+  hint.no_inline()
+  for i in start..end {
+    if bytes[i] != 0 { fail :nonzero_padding(i) }
+  }
 }
 
 // Returns where the signature at `at` ends, after its length, its codes and its NUL.

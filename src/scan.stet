@@ -1,0 +1,56 @@
+// Checks text and padding without a branch that depends on their length. In mixed traffic a
+// processor can't predict those, and each wrong guess costs more than checking a whole value.
+//
+// These read a fixed number of bytes around the ones that they check, and ignore the others.
+
+import masks
+
+// Text is read this many bytes at a time, so the bytes have to be at least this long.
+pub const window = 64
+
+// How many bytes there are from `start` to the first one that's NUL or isn't ASCII. If there's none
+// in the window, it's `window`, or some number that reaches the end of the bytes.
+pub inline fn ascii_length(bytes: [u8], start: Size) -> Int {
+  require window <= bytes.size, start <= bytes.size
+
+  base = min(start, bytes.size - window)
+  stops = masks.bitmask_x64(k => i8.wrap(bytes[base + k]) <= 0)
+  stops.rotate_right(start - base).trailing_zeros()
+}
+
+// Whether the text is an object path that's shorter than a window, other than "/".
+pub inline fn is_short_path(bytes: [u8], start: Size, length: Size) -> Bool {
+  require window <= bytes.size, start + length < bytes.size
+
+  if length >= window { return false }
+  base = min(start, bytes.size - window)
+  allowed = masks.bitmask_x64(k => is_path_byte(bytes[base + k])) >> (start - base)
+  slashes = masks.bitmask_x64(k => bytes[base + k] == '/') >> (start - base)
+
+  // No slash may be followed by another, or by the end.
+  empty_names = slashes & ((slashes | (1 << length)) >> 1)
+  (~allowed | empty_names).trailing_zeros() == length and slashes & 1 == 1
+}
+
+// The digits follow the slash in ASCII.
+inline fn is_path_byte(byte: u8) -> Bool {
+  ((byte | 0x20) -% 'a' < 26) | (byte -% '/' < 11) | (byte == '_')
+}
+
+const last_bytes: [u64; 8] = [
+  0,
+  0xff00_0000_0000_0000,
+  0xffff_0000_0000_0000,
+  0xffff_ff00_0000_0000,
+  0xffff_ffff_0000_0000,
+  0xffff_ffff_ff00_0000,
+  0xffff_ffff_ffff_0000,
+  0xffff_ffff_ffff_ff00,
+]
+
+// The bits that are set in the padding from `start` to `end`.
+pub inline fn stray_bits(bytes: [u8], start: Size, end: Size) -> u64 {
+  require 8 <= end <= bytes.size, 0 <= end - start < 8
+
+  bytes.load_le64(end - 8) & last_bytes[end - start]
+}
