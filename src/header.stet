@@ -1,7 +1,10 @@
 // A message's header: twelve fixed bytes, and then an array of fields, each a code and a variant.
 
+import ./scan
+import ./strings
+import ./survey
 import ./walk
-import ./wire { Order, Problem, max_array_size, max_depth }
+import ./wire { Order, Problem, max_array_size, max_depth, round_up }
 
 pub const body_length_at = 4
 pub const serial_at = 8
@@ -20,7 +23,7 @@ pub type Field =
   | unix_fds
   | other(u8)  // Any field, by its code.
 
-pub fn Field.code(self) -> u8 {
+pub inline fn Field.code(self) -> u8 {
   match self {
     :path => 1
     :interface => 2
@@ -38,55 +41,167 @@ pub fn Field.code(self) -> u8 {
 // The types of the fields whose codes are 1 to 9. Later fields may have any type, and may repeat.
 const field_types = "osssussgu"
 
-// Where a field is, without its padding. Every field starts at a multiple of 8.
-pub data Span { code: u8, start: Size, end: Size }
+pub const last_known_code = field_types.size
 
-pub data Header { order: Order, fields: List<Span>, body_at: Size }
+// The signature of the field with one of the codes 1 to 9.
+pub inline fn type_of(code: u8) -> [u8] { field_types.bytes[code - 1..code] }
 
-// Checks the header at the start of the bytes.
-pub fn parse(bytes: [u8]) -> Header fails Problem {
-  claim if succeeds { fields_at <= result.body_at <= bytes.size }
+// Where a header's fields are.
+pub data Index {
+  // For each of the codes 1 to 9, where the padding before that field starts, or 0 if there's no
+  // such field. That's also where the previous field ends.
+  padding_at: [u32; last_known_code + 1] = [0; last_known_code + 1],
+  end: u32 = 0,  // Where the last field ends.
+}
 
-  if bytes.size < fields_at { fail :overrun(0) }
-  order: Order = match bytes[0] {
-    'l' => :little
-    'B' => :big
-    else => fail :bad_value(0)
+// Where the field with one of the codes 1 to 9 starts. Every field starts at a multiple of 8.
+pub inline fn Index.find_known(self, code: u8) -> Size? {
+  require code <= last_known_code
+
+  if @padding_at[code] == 0 { none } else { round_up(@padding_at[code], 8) }
+}
+
+// Where the first field with this code starts.
+pub fn Index.search(self, bytes: [u8], code: u8, order: Order) -> Size? {
+  var at: Size = fields_at
+  while at < @end {
+    if bytes[at] == code { return at }
+    at = round_up(field_end(bytes, at, bytes[at], order), 8)
   }
 
+  none
+}
+
+// Where the field with this code that starts at `at` ends, in a header that has been checked.
+pub inline fn field_end(bytes: [u8], at: Size, code: u8, order: Order) -> Size {
+  if code > last_known_code { return survey.one(bytes, at + 1, "v", 0, order).0.end }
+  shape = field_shapes[code]
+  at + shape.size + shape.text_length(bytes, at, order)
+}
+
+// The body's signature, in a header that has been checked.
+pub inline fn Index.signature(self, bytes: [u8]) -> [u8] {
+  from bytes
+
+  // Its codes follow the field's code, the variant's type and their own length.
+  at = @find_known(Field.signature.code()) else return bytes[..0]
+  bytes[at + 5..at + 5 + Int(bytes[at + 4])]
+}
+
+// How to check a field without branching on its type. Each mask is all ones or all zeros.
+type FieldShape {
+  tag: u32,              // The first four bytes: the code, and the variant's signature.
+  long_mask: u32 = 0,    // For a string or a path, whose length takes four bytes.
+  string_mask: u32 = 0,  // For a string alone.
+  short_mask: u8 = 0,    // For a signature, whose length takes one.
+  nul_mask: u8 = 0,      // For all three.
+  size: u8 = 0,          // Without the text.
+}
+
+// These are indexed by a code's low four bits. The tag of an unknown code matches no field.
+const field_shapes: [FieldShape; 16] = all_field_shapes()
+
+fn all_field_shapes() -> [FieldShape; 16] {
+  var all = [FieldShape { tag: 1 }; 16]
+  for index, type_code in field_types.bytes {
+    tag = u32(index + 1) | (1 << 8) | (u32(type_code) << 16)
+    ones = u32.max_value()
+    all[index + 1] = match type_code {
+      's' => FieldShape { tag, size: 9, long_mask: ones, string_mask: ones, nul_mask: 0xff }
+      'o' => FieldShape { tag, size: 9, long_mask: ones, nul_mask: 0xff }
+      'g' => FieldShape { tag, size: 6, short_mask: 0xff, nul_mask: 0xff }
+      else => FieldShape { tag, size: 8 }
+    }
+  }
+
+  all
+}
+
+inline fn FieldShape.text_length(self, bytes: [u8], at: Size, order: Order) -> u32 {
+  require at + 8 <= bytes.size
+
+  (order.load32(bytes, at + 4) & @long_mask) | (bytes[at + 4] & @short_mask)
+}
+
+// Indexes the fields, if they all have known codes and their strings are short and ASCII. It checks
+// everything about them but the signature's codes. If it returns false, they may or may not be well
+// formed.
+pub inline fn Index.try_quickly(edit self, bytes: [u8], order: Order) -> Bool {
+  require fields_at <= bytes.size
+
+  length = order.load32(bytes, fields_length_at)
+  end = fields_at + Int(length)
+  if length > max_array_size or round_up(end, 8) > bytes.size { return false }
+
+  var at: Size = fields_at
+  while at < end {
+    start = round_up(at, 8)
+    if start + 8 > bytes.size { return false }
+    tag = bytes.load_le32(start)
+    shape = field_shapes[tag & 15]
+    text_length = shape.text_length(bytes, start, order)
+    next = start + shape.size + text_length
+    if tag != shape.tag or next > end { return false }
+
+    edit padding_at = @padding_at[tag & 15]
+    faults = ((u32(scan.any_ascii_length(bytes, start + 8)) ^ text_length) & shape.string_mask)
+      | (bytes[next - 1] & shape.nul_mask)
+      | padding_at
+    if scan.stray_bits(bytes, at, start) | faults != 0 { return false }
+    padding_at = u32(at)
+    at = next
+  }
+
+  @end = u32(end)
+  path_at = @find_known(Field.path.code()) else return true
+  strings.has_object_path(bytes, path_at + 8, path_at + 8 + order.load32(bytes, path_at + 4))
+}
+
+// Checks the twelve fixed bytes, and returns the message's byte order.
+pub inline fn parse_fixed(bytes: [u8]) -> Order fails Problem {
+  claim if succeeds { fields_at <= bytes.size }
+
+  if bytes.size < fields_at { fail :overrun(0) }
+  order: Order = if bytes[0] == 'l' { :little } else { :big }
+  if bytes[0] is not 'l' | 'B' { fail :bad_value(0) }
   if bytes[1] == 0 { fail :bad_value(1) }  // The kind of message.
   if bytes[3] != 1 { fail :bad_value(3) }  // The protocol's version.
   if order.load32(bytes, serial_at) == 0 { fail :bad_value(serial_at) }
 
-  length = order.load32(bytes, fields_length_at)
-  if length > max_array_size { fail :array_too_long }
-  end = fields_at + length
-  if end > bytes.size { fail :overrun(fields_length_at) }
-  fields = parse_fields(bytes[..end], order)
-  Header { order, fields, body_at: walk.skip_zeros(bytes, end, 8) }
+  order
 }
 
-simd fn parse_fields(bytes: [u8], order: Order) -> List<Span> fails Problem {
-  var fields = List<Span>(), at: Size = fields_at, is_seen = [false; field_types.size + 1]
-  fields.reserve(field_types.size)
+// Checks and indexes any fields.
+pub fn parse_fields(message: [u8], order: Order) -> Index fails Problem {
+  require fields_at <= message.size
+
+  length = order.load32(message, fields_length_at)
+  if length > max_array_size { fail :array_too_long }
+  end = fields_at + length
+  if end > message.size { fail :overrun(fields_length_at) }
+
+  bytes = message[..end]
+  var index = Index { end }, at: Size = fields_at
   while at < bytes.size {
-    layout = walk.sequence(bytes, at, "(yv)", order)
+    layout = walk.trusted_sequence(bytes, at, "(yv)", order)
     if layout.depth == max_depth { fail :too_deep }  // The array of fields is one more level.
     check_field(bytes[layout.start..])
 
     code = bytes[layout.start]
-    if code < is_seen.size and replace(edit is_seen[code], true) { fail :bad_field(code) }
-    fields.push(Span { code, start: layout.start, end: layout.end })
+    if code <= last_known_code and replace(edit index.padding_at[code], u32(at)) != 0 {
+      fail :bad_field(code)
+    }
+
     at = layout.end
   }
 
-  fields
+  index
 }
 
 // Checks that the well-formed field at the start of the bytes has the type that its code calls for.
 pub fn check_field(field: [u8]) fails Problem {
   [code, _, type_code, ..] = field else panic("a field has a code and a signature")
-  if code == 0 or (code <= field_types.size and type_code != field_types[code - 1]) {
+  if code == 0 or (code <= last_known_code and type_code != field_types[code - 1]) {
     fail :bad_field(code)
   }
 }

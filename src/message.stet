@@ -1,9 +1,11 @@
 // Whole messages: a header of routing fields, and then a body.
 
-import ./header { Field, Span, body_length_at, fields_at, fields_length_at }
+import ./header { Field, Index, body_length_at, fields_at, fields_length_at, last_known_code }
 import ./parts { Part, Spliced }
+import ./signature as signatures
 import ./values { Values }
-import ./wire { Order, Problem, max_array_size, max_message_size }
+import ./walk
+import ./wire { Order, Problem, max_array_size, max_message_size, round_up }
 import ./writer { Writer }
 
 // A change to a header. A field that's set goes after the fields that are kept.
@@ -16,32 +18,52 @@ fn Change.code(self) -> u8 {
 }
 
 // A well-formed message, which borrows its bytes.
-pub type Message { pub readonly bytes: [u8], pub readonly body: Values, fields: List<Span> }
+pub type Message { pub readonly bytes: [u8], pub readonly body: Values, fields: Index }
 
 // Checks that the bytes are exactly one message.
-pub fn Message.parse(bytes: [u8]) -> Message fails Problem {
+pub simd fn Message.parse(bytes: [u8]) -> Message fails Problem {
   if bytes.size > max_message_size { fail :message_too_long }
-  head = header.parse(bytes)
-  end = head.body_at + head.order.load32(bytes, body_length_at)
-  if end > bytes.size { fail :overrun(body_length_at) }
-  if end < bytes.size { fail :trailing_bytes(end) }
+  order = header.parse_fixed(bytes)
+  var fields = Index {}
+  if not fields.try_quickly(bytes, order) { fields = header.parse_fields(bytes, order) }
 
-  // The signature's codes follow the field's code, the variant's type and their own length.
-  signature = match head.fields.first_where(span => span.code == Field.signature.code()) {
-    some(span) => bytes[span.start + 5..span.end - 1]
-    none => bytes[..0]
+  signature = fields.signature(bytes)
+  body = parse_body(bytes, fields.end, signature, order) catch problem {
+    // The signature may not have been checked yet, and a fault in it comes before any other.
+    if fields.find_known(Field.signature.code()) is some(at)
+        and not signatures.is_valid(signature) {
+      fail :bad_value(at + 4)
+    }
+
+    fail problem
   }
 
-  body = Values.parse(signature, bytes, head.body_at, head.order)
-  Message { bytes, body, fields: take head.fields }
+  Message { bytes, body, fields }
+}
+
+inline fn parse_body(bytes: [u8], fields_end: Size, signature: [u8], order: Order) -> Values
+    fails Problem {
+  start = walk.skip_zeros(bytes, fields_end, 8)
+  end = start + order.load32(bytes, body_length_at)
+  if end > bytes.size { fail :overrun(body_length_at) }
+  if end < bytes.size { fail :trailing_bytes(end) }
+  values.checked(signature, bytes, start, order)
 }
 
 pub fn Message.order(self) -> Order { @body.order }
 
 // The value of a header field, or of the first one if it's repeated.
-pub fn Message.field(self, field: Field) -> Values? {
-  span = try @fields.first_where(span => span.code == field.code())
-  values.in_variant(@bytes, span.start + 1, @order())
+pub inline fn Message.field(self, field: Field) -> Values? {
+  code = field.code()
+  if code > last_known_code { return @unknown_field(code) }
+  at = try @fields.find_known(code)
+  end = header.field_end(@bytes, at, code, @order())
+  values.basic(@bytes, at + 4, end, header.type_of(code), @order())
+}
+
+fn Message.unknown_field(self, code: u8) -> Values? {
+  at = try @fields.search(@bytes, code, @order())
+  values.in_variant(@bytes, at + 1, @order())
 }
 
 // Makes a copy of the message with some fields changed, and with a new body if one is given. The
@@ -96,16 +118,20 @@ pub fn Message.splice(
 // Copies the fixed bytes and the fields that are kept. Every field is aligned to 8, so they're all
 // still in step, and a stretch only ends where a field is dropped.
 fn Message.copy_header(self, edit writer: Writer, is_dropped: [Bool; 256]) {
-  var start: Size = 0, end: Size = fields_at
-  for span in @fields {
-    if is_dropped[span.code] { continue }
-    if span.start >= end + 8 {
-      writer.copy_stretch(@bytes[start..end])
-      writer.pad(8)
-      start = span.start
+  var start: Size = 0, end: Size = fields_at, at: Size = fields_at
+  while at < @fields.end {
+    field_end = header.field_end(@bytes, at, @bytes[at], @order())
+    if not is_dropped[@bytes[at]] {
+      if at >= end + 8 {
+        writer.copy_stretch(@bytes[start..end])
+        writer.pad(8)
+        start = at
+      }
+
+      end = field_end
     }
 
-    end = span.end
+    at = round_up(field_end, 8)
   }
 
   writer.copy_stretch(@bytes[start..end])

@@ -18,6 +18,19 @@ pub inline fn ascii_length(bytes: [u8], start: Size) -> Int {
   stops.rotate_right(start - base).trailing_zeros()
 }
 
+const ascii_text = ascii_set_where(c => c != 0)
+
+// The same, for bytes of any size.
+pub inline fn any_ascii_length(bytes: [u8], start: Size) -> Int {
+  require start <= bytes.size
+
+  if bytes.size >= window {
+    ascii_length(bytes, start)
+  } else {
+    bytes.skip(start, ascii_text) - start
+  }
+}
+
 // Whether the text is an object path that's shorter than a window, other than "/".
 pub inline fn is_short_path(bytes: [u8], start: Size, length: Size) -> Bool {
   require window <= bytes.size, start + length < bytes.size

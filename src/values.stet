@@ -30,6 +30,14 @@ pub simd fn Values.parse(
   if message.size > max_message_size { fail :message_too_long }
   if start > message.size { fail :overrun(start) }
   if not signatures.is_valid(signature) { fail :bad_signature }
+  checked(signature, message, start, order)
+}
+
+// Checks the values, and the types in the signature as it reaches them.
+internal inline fn checked(signature: [u8], message: [u8], start: Size, order: Order) -> Values
+    fails Problem {
+  require start <= message.size
+
   layout = walk.sequence(message, start, signature, order)
   if layout.end < message.size { fail :trailing_bytes(layout.end) }
   Values { message, signature, order, form: :series, layout }
@@ -92,7 +100,7 @@ pub fn Values.inside(self) -> Values? {
 }
 
 // The contents, if this is exactly one string, object path or signature.
-pub fn Values.text(self) -> Str? {
+pub inline fn Values.text(self) -> Str? {
   if not (@is_single() and @signature[0] is 's' | 'o' | 'g') { return none }
   length_size = alignment_of(@signature[0])
   @message[@start() + length_size..Int(@layout.end) - 1].utf8() else panic(already_checked)
@@ -137,6 +145,20 @@ pub Items is Iterator {
       layout: Layout { ..layout, depth: @depth },
     }
   }
+}
+
+// The basic value from `start` to `end`, which has been checked.
+internal inline fn basic(
+  message: [u8],
+  start: Size,
+  end: Size,
+  signature: [u8],
+  order: Order,
+) -> Values {
+  var layout = Layout.at(start)
+  layout.note_value(start, alignment_of(signature[0]))
+  layout.end = u32(end)
+  Values { message, signature, order, form: :single, layout }
 }
 
 // The value in the variant at `at`, which has been checked.

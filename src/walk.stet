@@ -23,6 +23,16 @@ pub inline fn sequence(bytes: [u8], at: Size, signature: [u8], order: Order) -> 
   walker.layout
 }
 
+// The same, for a signature that's known to be valid and isn't empty.
+pub fn trusted_sequence(bytes: [u8], at: Size, signature: [u8], order: Order) -> Layout {
+  require at <= bytes.size
+
+  start = skip_zeros(bytes, at, alignment_of(signature[0]))
+  var walker = Walker { order, layout: Layout.at(start) }
+  walker.layout.end = u32(walker.walk(bytes, start, signature, 0))
+  walker.layout
+}
+
 // Walks values that fill the bytes from `start` on, repeating the signature if need be. That has to
 // be a valid one, or a dict entry.
 pub fn repeated(bytes: [u8], start: Size, signature: [u8], order: Order) -> Walker {
