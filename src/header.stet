@@ -46,6 +46,13 @@ pub const last_known_code = field_types.size
 // The signature of the field with one of the codes 1 to 9.
 pub inline fn type_of(code: u8) -> [u8] { field_types.bytes[code - 1..code] }
 
+pub inline fn takes_string(code: u8) -> Bool {
+  code <= last_known_code and field_shapes[code].string_mask != 0
+}
+
+// The first four bytes of the field with one of the codes 1 to 9, as a little-endian number.
+pub inline fn tag_of(code: u8) -> u32 { field_shapes[code].tag }
+
 // Where a header's fields are.
 pub data Index {
   // For each of the codes 1 to 9, where the padding before that field starts, or 0 if there's no
@@ -59,6 +66,19 @@ pub inline fn Index.find_known(self, code: u8) -> Size? {
   require code <= last_known_code
 
   if @padding_at[code] == 0 { none } else { round_up(@padding_at[code], 8) }
+}
+
+// Where the padding starts before the first field from `start` on whose code is one of these bits.
+// The codes are at most 9.
+pub inline fn Index.first_from(self, start: Size, codes: u64) -> Size? {
+  var first = @end, rest = codes
+  while rest != 0 {
+    at = @padding_at[rest.trailing_zeros()]
+    first = min(first, if at >= max(start, fields_at) { at } else { @end })
+    rest &= rest - 1
+  }
+
+  if first < @end { first } else { none }
 }
 
 // Where the first field with this code starts.

@@ -3,6 +3,7 @@
 import ./header { Field, Index, body_length_at, fields_at, fields_length_at, last_known_code }
 import ./parts { Part, Spliced }
 import ./signature as signatures
+import ./strings
 import ./values { Values }
 import ./walk
 import ./wire { Order, Problem, max_array_size, max_message_size, round_up }
@@ -11,7 +12,7 @@ import ./writer { Writer }
 // A change to a header. A field that's set goes after the fields that are kept.
 pub type Change = set(Field, Part) | remove(Field)
 
-fn Change.code(self) -> u8 {
+inline fn Change.code(self) -> u8 {
   match self {
     :set(field, _) | :remove(field) => field.code()
   }
@@ -76,71 +77,117 @@ pub fn Message.splice(
 ) -> Spliced fails Problem {
   claim if succeeds { result.bytes.size <= max_message_size }
 
-  var is_dropped = [false; 256]
+  var dropped = Codes {}, size: Size = @fields.end
   for change in changes {
     code = change.code()
-    if code == Field.signature.code() or replace(edit is_dropped[code], true) {
-      fail :bad_field(code)
-    }
+    if code == Field.signature.code() or dropped.has(code) { fail :bad_field(code) }
+    dropped.add(code)
+    if change is :set(_, value) { size += parts.likely_part_size(value) }
   }
 
-  signature = if body is some(list) { parts.signature_of(list) } else { copy @body.signature }
-  has_new_signature = signature != @body.signature
-  is_dropped[Field.signature.code()] = has_new_signature
+  var signature = List<u8>(), has_new_signature = false
+  if body is some(list) {
+    signature = parts.signature_of(list)
+    has_new_signature = signature != @body.signature
+    if has_new_signature { dropped.add(Field.signature.code()) }
+    size += signature.size + 16 + parts.likely_size(list)
+  } else {
+    signatures.append(edit signature, @body.signature)
+    size += @body.bytes().size + 8
+  }
 
   buffer.clear()
   var writer = Writer { bytes: buffer, order: @order() }
-  @copy_header(edit writer, is_dropped)
+  writer.reserve(min(size, max_message_size))
+  @copy_header(edit writer, dropped)
   for change in changes {
-    if change is :set(field, value) { add_field(edit writer, field, value) }
+    if change is :set(field, value) { add_field(edit writer, field.code(), value) }
   }
 
   if has_new_signature and not signature.is_empty() {
-    add_field(edit writer, :signature, :signature(signature))
+    writer.pad(8)
+    writer.bytes.put_le32(header.tag_of(Field.signature.code()))
+    writer.add_signature(signature)
+    if writer.bytes.size > max_message_size { fail :message_too_long }
   }
 
   fields_length = writer.bytes.size - fields_at
   if fields_length > max_array_size { fail :array_too_long }
-  writer.correct_length(fields_length_at, u32(fields_length))
+  writer.correct_length(fields_length_at, @fields.end - fields_at, u32(fields_length))
 
   writer.pad(8)
-  body_at = writer.bytes.size
   if body is some(list) {
-    for part in list { parts.add_part(edit writer, part, 0) }
+    body_at = writer.bytes.size
+    parts.add_parts(edit writer, list, 0)
+    writer.correct_length(body_length_at, @body.bytes().size, u32(writer.bytes.size - body_at))
   } else {
     writer.copy_stretch(@body.bytes())
   }
 
-  writer.correct_length(body_length_at, u32(writer.bytes.size - body_at))
   parts.finish(writer, 0, signature)
+}
+
+// A set of fields' codes.
+type Codes { words: [u64; 4] = [0; 4] }
+
+inline fn Codes.has(self, code: u8) -> Bool { (@words[code >> 6] >> (code & 63)) & 1 == 1 }
+
+inline fn Codes.add(edit self, code: u8) { @words[code >> 6] |= 1 << (code & 63) }
+
+inline fn Codes.has_unknown(self) -> Bool {
+  (@words[0] >> (last_known_code + 1)) | @words[1] | @words[2] | @words[3] != 0
 }
 
 // Copies the fixed bytes and the fields that are kept. Every field is aligned to 8, so they're all
 // still in step, and a stretch only ends where a field is dropped.
-fn Message.copy_header(self, edit writer: Writer, is_dropped: [Bool; 256]) {
-  var start: Size = 0, end: Size = fields_at, at: Size = fields_at
-  while at < @fields.end {
-    field_end = header.field_end(@bytes, at, @bytes[at], @order())
-    if not is_dropped[@bytes[at]] {
-      if at >= end + 8 {
-        writer.copy_stretch(@bytes[start..end])
-        writer.pad(8)
-        start = at
-      }
-
-      end = field_end
+inline fn Message.copy_header(self, edit writer: Writer, dropped: Codes) {
+  var rest: Size = 0
+  if dropped.has_unknown() {
+    var at: Size = fields_at
+    while at < @fields.end {
+      is_dropped = dropped.has(@bytes[round_up(at, 8)])
+      if is_dropped { rest = @drop_field(edit writer, rest, at) }
+      at = @end_of_field(at)
     }
-
-    at = round_up(field_end, 8)
+  } else {
+    while @fields.first_from(rest, dropped.words[0]) is some(at) {
+      rest = @drop_field(edit writer, rest, at)
+    }
   }
 
-  writer.copy_stretch(@bytes[start..end])
+  @copy_fields(edit writer, rest, @fields.end)
 }
 
-fn add_field(edit writer: Writer, field: Field, value: Part) fails Problem {
+// Copies the header from `rest` up to the field whose padding starts at `at`. Returns where that
+// field ends.
+inline fn Message.drop_field(self, edit writer: Writer, rest: Size, at: Size) -> Size {
+  @copy_fields(edit writer, rest, at)
+  @end_of_field(at)
+}
+
+inline fn Message.end_of_field(self, padding_at: Size) -> Size {
+  start = round_up(padding_at, 8)
+  header.field_end(@bytes, start, @bytes[start], @order())
+}
+
+// Copies the fields whose padding starts at `start`, up to `end`.
+inline fn Message.copy_fields(self, edit writer: Writer, start: Size, end: Size) {
+  if start == end { return }
   writer.pad(8)
+  writer.copy_stretch(@bytes[round_up(start, 8)..end])
+}
+
+inline fn add_field(edit writer: Writer, code: u8, value: Part) fails Problem {
+  writer.pad(8)
+  if value is :string(text) and header.takes_string(code) and strings.is_string(text) {
+    writer.bytes.put_le32(header.tag_of(code))
+    writer.add_string(text)
+    if writer.bytes.size > max_message_size { fail :message_too_long }
+    return
+  }
+
   start = writer.bytes.size
-  writer.bytes.push(field.code())
+  writer.bytes.push(code)
   parts.add_variant(edit writer, value, 2)  // It's in a struct, which is in an array.
   header.check_field(writer.bytes[start..])
 }

@@ -37,21 +37,59 @@ pub fn join(parts: [Part], take onto: List<u8>, order: Order) -> Spliced fails P
   signature = signature_of(parts)
   start = onto.size
   var writer = Writer { bytes: onto, order }
-  for part in parts { add_part(edit writer, part, 0) }
+  writer.reserve(likely_size(parts))
+  add_parts(edit writer, parts, 0)
   finish(writer, start, signature)
 }
 
 // The writer held `start` bytes to begin with, which aren't counted.
-pub fn finish(take writer: Writer, start: Size, take signature: List<u8>) -> Spliced fails Problem {
+pub inline fn finish(take writer: Writer, start: Size, take signature: List<u8>) -> Spliced
+    fails Problem {
   if writer.bytes.size > max_message_size { fail :message_too_long }
   handled_bytes = writer.bytes.size - start - writer.copied_bytes
   Spliced { handled_bytes, stretches: writer.stretches, bytes: writer.bytes, signature }
 }
 
-pub fn signature_of(parts: [Part]) -> List<u8> fails Problem {
-  var signature = List<u8>()
-  for part in parts { add_types(edit signature, part) }
-  if not signatures.is_valid(signature) { fail :bad_signature }
+// About how many bytes the parts will take, so that room for them can be made all at once.
+pub inline fn likely_size(parts: [Part]) -> Size {
+  var size: Size = 0
+  for part in parts { size = min(size + likely_part_size(part), max_message_size) }
+  size
+}
+
+// This leaves out what's in a new container.
+pub inline fn likely_part_size(part: Part) -> Size {
+  match part {
+    :values(values) => values.bytes().size + 16
+    :string(text) | :object_path(text) => min(text.size, max_message_size) + 16
+    else => 32
+  }
+}
+
+pub inline fn signature_of(parts: [Part]) -> List<u8> fails Problem {
+  var signature = List<u8>(), valid_size: Size = 0
+  if not parts.is_empty() { signature.reserve(48) }
+  for part in parts {
+    // The types of whole values need no checking, unless they're a dict entry's.
+    was_valid = valid_size == signature.size
+    if part is :values(values) and values.form is :series {
+      if signature.size > max_signature_size { fail :bad_signature }
+      signatures.append(edit signature, values.signature)
+    } else if part is :string(_) {
+      signature.push('s')
+    } else {
+      add_types(edit signature, part)
+      continue
+    }
+
+    if was_valid { valid_size = signature.size }
+  }
+
+  if signature.size > max_signature_size { fail :bad_signature }
+  if valid_size < signature.size and not signatures.is_valid(signature[valid_size..]) {
+    fail :bad_signature
+  }
+
   signature
 }
 
@@ -60,7 +98,7 @@ fn add_types(edit signature: List<u8>, part: Part) fails Problem {
   if signature.size > max_signature_size { fail :bad_signature }
   match part {
     :values(values) => {
-      if values.form is not :elements { return signature.extend(values.signature) }
+      if values.form is not :elements { return signatures.append(edit signature, values.signature) }
       for count, _ in values.items() {
         if count == max_signature_size { fail :bad_signature }
         signature.extend(values.signature)
@@ -73,7 +111,7 @@ fn add_types(edit signature: List<u8>, part: Part) fails Problem {
     }
     :array(element, _) => {
       signature.push('a')
-      signature.extend(element)
+      signatures.append(edit signature, element)
     }
     :variant(_) => signature.push('v')
     :byte(_) => signature.push('y')
@@ -84,32 +122,46 @@ fn add_types(edit signature: List<u8>, part: Part) fails Problem {
   }
 }
 
-// Writes a part that's inside `depth` containers. Its types have been checked.
-pub fn add_part(edit writer: Writer, part: Part, depth: Size) fails Problem {
-  if part is :values(values) and values.bytes().is_empty() { return }
-  if depth > max_depth { fail :too_deep }
+// Writes parts that are inside `depth` containers. Their types have been checked.
+pub fn add_parts(edit writer: Writer, parts: [Part], depth: Size) fails Problem {
+  for part in parts { add_part(edit writer, part, depth) }
+}
 
-  match part {
-    :values(values) => {
-      if depth + values.layout.depth > max_depth
-          and depth + values.examine().layout.depth > max_depth {
-        fail :too_deep
-      }
-
-      if values.reads_the_same_in(writer.order) {
-        writer.add_values(values)
-      } else {
-        convert.add_values(edit writer, values)
-      }
+inline fn add_part(edit writer: Writer, part: Part, depth: Size) fails Problem {
+  if part is :values(values) {
+    if values.bytes().is_empty() { return }
+    if depth + values.layout.depth > max_depth
+        and depth + values.examine().layout.depth > max_depth {
+      fail :too_deep
     }
+
+    if values.reads_the_same_in(writer.order) {
+      writer.add_values(values)
+    } else {
+      convert.add_values(edit writer, values)
+    }
+  } else {
+    add_new(edit writer, part, depth)
+  }
+
+  // Stopping now keeps many copies of a large value from filling the memory.
+  if writer.bytes.size > max_message_size { fail :message_too_long }
+}
+
+fn add_new(edit writer: Writer, part: Part, depth: Size) fails Problem {
+  require part is not :values(_)
+
+  if depth > max_depth { fail :too_deep }
+  match part {
+    :values(_) => {}
     :structure(members) | :entry(members) => {
       writer.pad(8)
-      for member in members { add_part(edit writer, member, depth + 1) }
+      add_parts(edit writer, members, depth + 1)
     }
     :array(element, items) => {
       check_elements(element, items)
       array = writer.open_array(alignment_of(element[0]))
-      for item in items { add_part(edit writer, item, depth + 1) }
+      add_parts(edit writer, items, depth + 1)
       writer.close_array(array)
     }
     :variant(inner) => add_variant(edit writer, inner, depth)
@@ -128,16 +180,18 @@ pub fn add_part(edit writer: Writer, part: Part, depth: Size) fails Problem {
       writer.add_signature(signature)
     }
   }
-
-  // Stopping now keeps many copies of a large value from filling the memory.
-  if writer.bytes.size > max_message_size { fail :message_too_long }
 }
 
 pub fn add_variant(edit writer: Writer, inner: Part, depth: Size) fails Problem {
-  var signature = List<u8>()
-  add_types(edit signature, inner)
-  if not signatures.is_single(signature) { fail :bad_signature }
-  writer.add_signature(signature)
+  if inner is :values(values) and values.form is :single and values.signature[0] != '{' {
+    writer.add_signature(values.signature)
+  } else {
+    var signature = List<u8>()
+    add_types(edit signature, inner)
+    if not signatures.is_single(signature) { fail :bad_signature }
+    writer.add_signature(signature)
+  }
+
   add_part(edit writer, inner, depth + 1)
 }
 
@@ -146,15 +200,21 @@ fn check_elements(element: [u8], items: [Part]) fails Problem {
   if not signatures.is_element(element) { fail :bad_signature }
   var types = List<u8>()
   for item in items {
-    types.clear()
-
     // Values can stand for more elements than a signature could list.
     if item is :values(values) {
-      types.extend(values.signature)
+      check_repeats(element, values.signature)
     } else {
+      types.clear()
       add_types(edit types, item)
+      check_repeats(element, types)
     }
+  }
+}
 
-    if not types.chunks(element.size).all(chunk => chunk == element) { fail :wrong_element_type }
+inline fn check_repeats(element: [u8], types: [u8]) fails Problem {
+  require element.size > 0
+
+  if types != element and not types.chunks(element.size).all(chunk => chunk == element) {
+    fail :wrong_element_type
   }
 }

@@ -12,7 +12,9 @@ const leaf_codes = ascii_set("ybnqiuxtdhsogv")
 pub fn is_valid(signature: [u8]) -> Bool {
   if signature.size > max_signature_size { return false }
   var at: Size = 0
-  while at < signature.size { at = checked_type_end(signature, at, 0, 0) else return false }
+  while at < signature.size {
+    at = if is_leaf(signature[at]) { at + 1 } else { checked_end(signature, at) else return false }
+  }
 
   true
 }
@@ -27,7 +29,7 @@ pub fn is_single(signature: [u8]) -> Bool {
 pub fn is_element(element: [u8]) -> Bool {
   claim if result { element.size > 0 }
 
-  element.size > 0 and is_single(concat(["a", element]))
+  element.size < max_signature_size and element_end(element, 0, 1, 0) == element.size
 }
 
 // Returns where the type that starts at `start` ends, in a signature that's known to be valid.
@@ -59,6 +61,16 @@ pub inline fn checked_end(signature: [u8], start: Size) -> Size? {
   checked_type_end(signature, start, 0, 0)
 }
 
+// Adds the codes to a list. Most signatures are short, and those take no branch on their size.
+pub inline fn append(edit list: List<u8>, codes: [u8]) {
+  if not (1 <= codes.size <= 8) { return list.extend(codes) }
+  var word: u64 = 0
+  for k in 0..8 { word |= u64(codes[min(k, codes.size - 1)]) << (8 * k) }
+  size = list.size + codes.size
+  list.put_le64(word)
+  list.truncate(size)
+}
+
 pub inline fn is_basic(code: u8) -> Bool { basic_codes.has(code) }
 
 // Whether the code is a complete type by itself.
@@ -75,13 +87,7 @@ fn checked_type_end(signature: [u8], at: Size, arrays: Size, structs: Size) -> S
   if is_leaf(code) { return at + 1 }
 
   if code == 'a' and arrays < max_nesting {
-    if signature.get(at + 1) != '{' {
-      return checked_type_end(signature, at + 1, arrays + 1, structs)
-    }
-
-    if not basic_codes.has(try signature.get(at + 2)) { return none }
-    value_end = try checked_type_end(signature, at + 3, arrays + 1, structs)
-    return if signature.get(value_end) == '}' { value_end + 1 } else { none }
+    return element_end(signature, at + 1, arrays + 1, structs)
   }
 
   if code == '(' and structs < max_nesting {
@@ -93,4 +99,15 @@ fn checked_type_end(signature: [u8], at: Size, arrays: Size, structs: Size) -> S
   }
 
   none
+}
+
+// The same for an array's element, which may also be a dict entry.
+inline fn element_end(signature: [u8], at: Size, arrays: Size, structs: Size) -> Size? {
+  require arrays <= max_nesting, structs <= max_nesting
+  claim if result is some(end) { at < end <= signature.size }
+
+  if signature.get(at) != '{' { return checked_type_end(signature, at, arrays, structs) }
+  if not basic_codes.has(try signature.get(at + 1)) { return none }
+  value_end = try checked_type_end(signature, at + 2, arrays, structs)
+  if signature.get(value_end) == '}' { value_end + 1 } else { none }
 }

@@ -8,9 +8,7 @@ const high_bits: u64 = 0x8080_8080_8080_8080
 const name_bytes = ascii_set_where(c => c is 'a'..='z' | 'A'..='Z' | '0'..='9' | '_')
 
 // Whether the bytes are UTF-8 with no NUL.
-pub inline fn is_string(text: [u8]) -> Bool {
-  (text.size <= 64 and is_plain_ascii(text)) or is_utf8_string(text)
-}
+pub inline fn is_string(text: [u8]) -> Bool { is_plain_ascii(text) or is_utf8_string(text) }
 
 // Whether the bytes from `start` to `end` are a string. This reads those around them too.
 pub inline fn has_string(bytes: [u8], start: Size, end: Size) -> Bool {
@@ -36,14 +34,21 @@ pub inline fn has_object_path(bytes: [u8], start: Size, end: Size) -> Bool {
 
 fn is_utf8_string(text: [u8]) -> Bool { not text.has(0) and text.utf8() is not none }
 
-// Whether every byte is from 1 to 127. Most strings are short, and this saves them two calls.
+// Whether the text is short, and every byte is from 1 to 127. The words that are read may overlap,
+// which lets one branch serve many sizes.
 inline fn is_plain_ascii(text: [u8]) -> Bool {
-  if text.size < 8 { return text.all(byte => 0 < byte < 128) }
-  for at in 0..text.size - 8 by 8 {
-    if not is_plain_word(text.load_le64(at)) { return false }
+  size = text.size
+  if size < 4 { return text.all(byte => 0 < byte < 128) }
+  if size <= 16 {
+    step = size / 8 * 4
+    front = u64(text.load_le32(0)) | (u64(text.load_le32(step)) << 32)
+    back = u64(text.load_le32(size - 4 - step)) | (u64(text.load_le32(size - 4)) << 32)
+    return is_plain_word(front) & is_plain_word(back)
   }
 
-  is_plain_word(text.load_le64(text.size - 8))
+  var is_plain = size <= 64
+  for at in 0..64 by 8 { is_plain &= is_plain_word(text.load_le64(min(at, size - 8))) }
+  is_plain
 }
 
 fn is_plain_word(word: u64) -> Bool {

@@ -1,5 +1,6 @@
 // Adds to the end of a message, and counts what it copies.
 
+import ./signature as signatures
 import ./values { Values }
 import ./wire {
   Alignment, Order, Problem, alignment_of, max_array_size, max_message_size, max_signature_size,
@@ -13,11 +14,17 @@ pub data Writer {
   stretches: Size = 0,
 }
 
-pub inline fn Writer.pad(edit self, alignment: Alignment) {
-  claim @bytes.size % alignment == 0 and @bytes.size - (old @bytes).size < alignment
-  claim @bytes == old @bytes + List.filled(@bytes.size - (old @bytes).size, u8(0))
+// Makes room for this many more bytes, and for the few that are written and taken back.
+pub inline fn Writer.reserve(edit self, size: Size) { @bytes.reserve(size + 8) }
 
-  for _ in 0..padding(@bytes.size, alignment) { @bytes.push(0) }
+pub inline fn Writer.pad(edit self, alignment: Alignment) {
+  tested claim @bytes.size % alignment == 0 and @bytes.size - (old @bytes).size < alignment
+  tested claim @bytes == old @bytes + List.filled(@bytes.size - (old @bytes).size, u8(0))
+
+  // Writing too many and taking some back needs no branch.
+  size = @bytes.size + padding(@bytes.size, alignment)
+  @bytes.put_le64(0)
+  @bytes.truncate(size)
 }
 
 pub inline fn Writer.add_uint32(edit self, number: u32) {
@@ -25,18 +32,18 @@ pub inline fn Writer.add_uint32(edit self, number: u32) {
   if @order is :little { @bytes.put_le32(number) } else { @bytes.put_be32(number) }
 }
 
-pub fn Writer.add_string(edit self, text: [u8]) fails Problem {
+pub inline fn Writer.add_string(edit self, text: [u8]) fails Problem {
   if text.size > max_message_size { fail :message_too_long }
   @add_uint32(u32(text.size))
   @bytes.extend(text)
   @bytes.push(0)
 }
 
-pub fn Writer.add_signature(edit self, signature: [u8]) {
+pub inline fn Writer.add_signature(edit self, signature: [u8]) {
   require signature.size <= max_signature_size
 
   @bytes.push(u8(signature.size))
-  @bytes.extend(signature)
+  signatures.append(edit @bytes, signature)
   @bytes.push(0)
 }
 
@@ -56,7 +63,7 @@ pub fn Writer.close_array(edit self, array: OpenArray) fails Problem {
   @order.store32(edit @bytes, array.length_at, u32(length))
 }
 
-pub fn Writer.copy_stretch(edit self, stretch: [u8]) {
+pub inline fn Writer.copy_stretch(edit self, stretch: [u8]) {
   if stretch.is_empty() { return }
   @bytes.extend(stretch)
   @copied_bytes += stretch.size
@@ -64,14 +71,14 @@ pub fn Writer.copy_stretch(edit self, stretch: [u8]) {
 }
 
 // Rewrites a length that arrived in a stretch, if it's no longer right.
-pub fn Writer.correct_length(edit self, at: Size, length: u32) {
-  if @order.load32(@bytes, at) == length { return }
+pub inline fn Writer.correct_length(edit self, at: Size, old_length: Size, length: u32) {
+  if length == old_length { return }
   @order.store32(edit @bytes, at, length)
   @copied_bytes -= 4
 }
 
 // Adds the values, with the padding and lengths that they need in their new place.
-pub fn Writer.add_values(edit self, values: Values) fails Problem {
+pub inline fn Writer.add_values(edit self, values: Values) fails Problem {
   require values.signature.size > 0, values.reads_the_same_in(@order)
 
   @pad(alignment_of(values.signature[0]))
@@ -79,7 +86,7 @@ pub fn Writer.add_values(edit self, values: Values) fails Problem {
 }
 
 // Adds the values as at most four stretches. The first value's padding is already written.
-fn Writer.move(edit self, values: Values) fails Problem {
+inline fn Writer.move(edit self, values: Values) fails Problem {
   // Values that are moved by a multiple of their largest alignment are copied whole.
   tested claim if ((old @bytes).size - values.start()) % values.largest_alignment() == 0 {
     succeeds
@@ -93,8 +100,12 @@ fn Writer.move(edit self, values: Values) fails Problem {
   layout = values.layout
   if @is_in_step(layout.start, layout.alignment()) { return @copy_stretch(values.bytes()) }
 
-  var rest = @cross_seam(values.message, layout.start, layout.seam(2), 2)
-  rest = @cross_seam(values.message, rest, layout.seam(4), 4)
+  var rest: Size = layout.start
+  if not @is_in_step(rest, 4) {
+    rest = @cross_seam(values.message, rest, layout.seam(2), 2)
+    rest = @cross_seam(values.message, rest, layout.seam(4), 4)
+  }
+
   distance = @bytes.size - rest
   rest = @cross_seam(values.message, rest, layout.seam(8), 8)
   growth = @bytes.size - rest - distance
@@ -102,7 +113,7 @@ fn Writer.move(edit self, values: Values) fails Problem {
 
   // Once past the seam for 4, values are only out of step by 4, so the last seam always grows or
   // shrinks by 4.
-  if growth == 0 { return }
+  if layout.length_count == 0 or growth == 0 { return }
   if layout.length_count > layout.lengths_at.size {
     for at in values.examine().lengths_at { @grow_length(values, at, distance, growth) }
   } else {
