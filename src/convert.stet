@@ -1,84 +1,170 @@
-// Moves values into a message of the other byte order. Every number changes, so only text and
-// arrays of bytes can be copied.
+// Moves values into a message of the other byte order. They're moved as they would be in their own
+// order, and then each number is reversed in place. Only text and arrays of bytes count as copied.
 
 import ./signature as signatures
 import ./values { Values }
-import ./wire { Alignment, Order, Problem, alignment_of, padding }
+import ./wire { Alignment, Order, Problem, alignment_of, padding, round_up }
 import ./writer { Writer }
 
-pub fn add_values(edit writer: Writer, values: Values) fails Problem {
+pub simd fn add_values(edit writer: Writer, values: Values) fails Problem {
   require values.order != writer.order
 
-  source = values.message[..values.layout.end]
-  add_repeated(edit writer, source, values.start(), values.signature, values.order)
-}
-
-// Converts values of these types until the source ends. `start` is after the first one's padding.
-fn add_repeated(edit writer: Writer, source: [u8], start: Size, signature: [u8], order: Order)
-    fails Problem {
-  if signature is ['y'] { return writer.copy_stretch(source[start..]) }
-  if signature is ['n' | 'q' | 'b' | 'i' | 'u' | 'h' | 'x' | 't' | 'd'] {
-    return add_numbers(edit writer, source[start..], alignment_of(signature[0]))
+  var cursor = Cursor {
+    at: values.start(),
+    to: round_up(writer.bytes.size, alignment_of(values.signature[0])),
+    copied_bytes: writer.copied_bytes,
+    stretches: writer.stretches,
   }
 
-  var at = start
-  while at < source.size { at = add_once(edit writer, source, at, signature, order) }
+  writer.add_values(values)
+
+  // A number of any width is reversed as a part of eight bytes, which may reach past the end.
+  size = writer.bytes.size
+  writer.bytes.put_le64(0)
+  cursor.reverse_all(values, values.layout.end, values.signature, edit writer.bytes)
+  writer.bytes.truncate(size)
+  writer.copied_bytes = cursor.copied_bytes
+  writer.stretches = cursor.stretches
 }
 
-// Converts one value for each of the types, and returns where they end in the source.
+// The same place in the source and in its copy, and the counts so far.
+type Cursor { at: Size, to: Size, copied_bytes: Size, stretches: Size }
+
+// Converts values of these types until `end`. The cursor is past the first one's padding.
 // allow(may-not-terminate): the values have been checked, so they're at most 64 containers deep.
-fn add_once(edit writer: Writer, source: [u8], start: Size, signature: [u8], order: Order) -> Size
-    fails Problem {
-  var at = start, index: Size = 0
+simd fn Cursor.reverse_all(edit self, values: Values, end: Size, signature: [u8], edit out: [u8]) {
+  source = values.message
+  order = values.order
+  match signature {
+    ['y'] => @pass_stretch(end - @at)
+    ['n' | 'q' | 'b' | 'i' | 'u' | 'h' | 'x' | 't' | 'd'] => {
+      size = end - @at
+      reverse_numbers(edit out[@to..@to + size], alignment_of(signature[0]))
+      @pass(size)
+    }
+    ['{', 's', 'v', '}'] => {
+      var cursor = copy self
+      while cursor.at < end {
+        cursor.align(8)
+        cursor.reverse_basic(source, order, shapes['s'], edit out)
+        shape = shapes[source[cursor.at + 1]]
+        if shape.width > 0 {
+          cursor.pass_stretch(3)
+          cursor.reverse_basic(source, order, shape, edit out)
+        } else {
+          self = cursor
+          @reverse_variant(values, edit out)
+          cursor = self
+        }
+      }
+
+      self = cursor
+    }
+    else => while @at < end { @reverse_once(values, signature, edit out) }
+  }
+}
+
+inline fn Cursor.reverse_variant(edit self, values: Values, edit out: [u8]) {
+  inner = values.message[@at + 1..@at + 1 + values.message[@at]]
+  @pass_stretch(inner.size + 2)
+  @reverse_once(values, inner, edit out)
+}
+
+// Converts one value for each of the types.
+simd fn Cursor.reverse_once(edit self, values: Values, signature: [u8], edit out: [u8]) {
+  source = values.message
+  var index: Size = 0
   while index < signature.size {
     code = signature[index]
     index += 1
-    alignment = alignment_of(code)
-    at += padding(at, alignment)
+    if shapes[code].width > 0 {
+      @reverse_basic(source, values.order, shapes[code], edit out)
+      continue
+    }
+
     match code {
-      '(' | '{' => writer.pad(8)
-      ')' | '}' => {}
-      's' | 'o' => {
-        length = order.load32(source, at)
-        writer.add_uint32(length)
-        writer.copy_stretch(source[at + 4..at + 5 + length])
-        at += 5 + length
-      }
-      'g' | 'v' => {
-        end = at + 2 + source[at]
-        writer.copy_stretch(source[at..end])
-        inner = source[at + 1..end - 1]
-        at = if code == 'v' { add_once(edit writer, source, end, inner, order) } else { end }
-      }
+      '(' | '{' => @align(8)
+      'g' => @pass_stretch(2 + Int(source[@at]))
+      'v' => @reverse_variant(values, edit out)
       'a' => {
         element = signature[index..signatures.type_end(signature, index)]
         index += element.size
-        first = at + 4 + padding(at + 4, alignment_of(element[0]))
-        at = first + order.load32(source, at)
-        array = writer.open_array(alignment_of(element[0]))
-        add_repeated(edit writer, source[..at], first, element, order)
-        writer.close_array(array)
+        @align(4)
+        length = values.order.load32(source, @at)
+        out.store_le32(@to, out.load_be32(@to))
+        @pass(4)
+        @align(alignment_of(element[0]))
+        if length > 0 { @reverse_all(values, @at + length, element, edit out) }
       }
-      else => {
-        writer.pad(alignment)
-        for i in reverse 0..alignment { writer.bytes.push(source[at + i]) }
-        at += alignment
-      }
+      else => {}
+    }
+  }
+}
+
+// A number, or a string or path, which starts with one. The width is 0 for every other type.
+type Shape { width: Width = 0, text_mask: u32 = 0, other_bytes: u64 = 0 }
+type Width = u8 where it <= 8
+
+const shapes: [Shape; 256] = all_shapes()
+
+fn all_shapes() -> [Shape; 256] {
+  var all = [Shape {}; 256]
+  for code in "ybnqiuxtdhso".bytes {
+    width = alignment_of(code)
+    all[code] = Shape {
+      width: u8(width),
+      text_mask: if code is 's' | 'o' { u32.max_value() } else { 0 },
+      other_bytes: ~(u64.max_value() >> (64 - 8 * width)),
     }
   }
 
-  at
+  all
 }
 
-// Adds numbers of one width, with the bytes of each reversed.
-fn add_numbers(edit writer: Writer, numbers: [u8], width: Alignment) {
-  writer.pad(width)
-  start = writer.bytes.size
-  writer.bytes.extend(numbers)
-  edit added = writer.bytes[start..]
+// Converts a number, a string or a path, without branching on which it is.
+inline fn Cursor.reverse_basic(
+  edit self,
+  source: [u8],
+  order: Order,
+  shape: Shape,
+  edit out: [u8],
+) {
+  require shape.width > 0
+
+  width = Int(shape.width)
+  @at += -@at & (width - 1)
+  @to += -@to & (width - 1)
+  word = out.load_le64(@to)
+  out.store_le64(@to, (word.swap_bytes() >> (64 - 8 * width)) | (word & shape.other_bytes))
+
+  length = if @at + 4 <= source.size { order.load32(source, @at) } else { 0 }
+  text_size = (Int(length) + 1) & shape.text_mask
+  @pass(width + text_size)
+  @copied_bytes += text_size
+  @stretches += shape.text_mask & 1
+}
+
+inline fn Cursor.align(edit self, alignment: Alignment) {
+  @at += padding(@at, alignment)
+  @to += padding(@to, alignment)
+}
+
+inline fn Cursor.pass(edit self, size: Size) {
+  @at += size
+  @to += size
+}
+
+// Passes over bytes that stay as they were copied.
+inline fn Cursor.pass_stretch(edit self, size: Size) {
+  @pass(size)
+  @copied_bytes += size
+  @stretches += 1
+}
+
+simd fn reverse_numbers(edit numbers: [u8], width: Alignment) {
   match width {
-    2 => for i in 0..added.size / 2 { added.store_le16(2 * i, added.load_be16(2 * i)) }
-    4 => for i in 0..added.size / 4 { added.store_le32(4 * i, added.load_be32(4 * i)) }
-    else => for i in 0..added.size / 8 { added.store_le64(8 * i, added.load_be64(8 * i)) }
+    2 => for i in 0..numbers.size / 2 { numbers.store_le16(2 * i, numbers.load_be16(2 * i)) }
+    4 => for i in 0..numbers.size / 4 { numbers.store_le32(4 * i, numbers.load_be32(4 * i)) }
+    else => for i in 0..numbers.size / 8 { numbers.store_le64(8 * i, numbers.load_be64(8 * i)) }
   }
 }

@@ -77,9 +77,10 @@ pub inline fn Writer.correct_length(edit self, at: Size, old_length: Size, lengt
   @copied_bytes -= 4
 }
 
-// Adds the values, with the padding and lengths that they need in their new place.
+// Adds the values, with the padding and lengths that they need in their new place. They keep
+// their own byte order.
 pub inline fn Writer.add_values(edit self, values: Values) fails Problem {
-  require values.signature.size > 0, values.reads_the_same_in(@order)
+  require values.signature.size > 0
 
   @pad(alignment_of(values.signature[0]))
   @move(values)
@@ -128,7 +129,7 @@ fn Writer.grow_length(edit self, values: Values, at: Size, distance: Int, growth
     fails Problem {
   length = values.order.load32(values.message, at) + growth
   if length > max_array_size { fail :array_too_long }
-  @order.store32(edit @bytes, at + distance, u32(length))
+  values.order.store32(edit @bytes, at + distance, u32(length))
   @copied_bytes -= 4
 }
 
