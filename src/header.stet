@@ -24,18 +24,20 @@ pub type Field =
   | other(u8)  // Any field, by its code.
 
 pub inline fn Field.code(self) -> u8 {
-  match self {
-    :path => 1
-    :interface => 2
-    :member => 3
-    :error_name => 4
-    :reply_serial => 5
-    :destination => 6
-    :sender => 7
-    :signature => 8
-    :unix_fds => 9
-    :other(code) => code
-  }
+  if self is :other(code) { code } else { known_code(self) }
+}
+
+table known_code(field: Field) -> u8 {
+  :path         => 1
+  :interface    => 2
+  :member       => 3
+  :error_name   => 4
+  :reply_serial => 5
+  :destination  => 6
+  :sender       => 7
+  :signature    => 8
+  :unix_fds     => 9
+  else          => 0
 }
 
 // The types of the fields whose codes are 1 to 9. Later fields may have any type, and may repeat.
@@ -47,11 +49,11 @@ pub const last_known_code = field_types.size
 pub inline fn type_of(code: u8) -> [u8] { field_types.bytes[code - 1..code] }
 
 pub inline fn takes_string(code: u8) -> Bool {
-  code <= last_known_code and field_shapes[code].string_mask != 0
+  code <= last_known_code and u8.wrap(tags[code] >> 16) == 's'
 }
 
 // The first four bytes of the field with one of the codes 1 to 9, as a little-endian number.
-pub inline fn tag_of(code: u8) -> u32 { field_shapes[code].tag }
+pub inline fn tag_of(code: u8) -> u32 { tags[code] }
 
 // Where a header's fields are.
 pub data Index {
@@ -95,8 +97,11 @@ pub fn Index.search(self, bytes: [u8], code: u8, order: Order) -> Size? {
 // Where the field with this code that starts at `at` ends, in a header that has been checked.
 pub inline fn field_end(bytes: [u8], at: Size, code: u8, order: Order) -> Size {
   if code > last_known_code { return survey.one(bytes, at + 1, "v", 0, order).0.end }
-  shape = field_shapes[code]
-  at + shape.size + shape.text_length(bytes, at, order)
+  match field_types[code - 1] {
+    'u' => at + 8
+    'g' => at + 6 + bytes[at + 4]
+    else => at + 9 + order.load32(bytes, at + 4)
+  }
 }
 
 // The body's signature, in a header that has been checked.
@@ -108,44 +113,21 @@ pub inline fn Index.signature(self, bytes: [u8]) -> [u8] {
   bytes[at + 5..at + 5 + Int(bytes[at + 4])]
 }
 
-// How to check a field without branching on its type. Each mask is all ones or all zeros.
-type FieldShape {
-  tag: u32,              // The first four bytes: the code, and the variant's signature.
-  long_mask: u32 = 0,    // For a string or a path, whose length takes four bytes.
-  string_mask: u32 = 0,  // For a string alone.
-  short_mask: u8 = 0,    // For a signature, whose length takes one.
-  nul_mask: u8 = 0,      // For all three.
-  size: u8 = 0,          // Without the text.
-}
+// Each field starts with its code and its variant's signature. These are indexed by a code's low
+// four bits, and the tag of an unknown code matches no field.
+const tags: [u32; 16] = all_tags()
 
-// These are indexed by a code's low four bits. The tag of an unknown code matches no field.
-const field_shapes: [FieldShape; 16] = all_field_shapes()
-
-fn all_field_shapes() -> [FieldShape; 16] {
-  var all = [FieldShape { tag: 1 }; 16]
+fn all_tags() -> [u32; 16] {
+  var all = [u32(1); 16]
   for index, type_code in field_types.bytes {
-    tag = u32(index + 1) | (1 << 8) | (u32(type_code) << 16)
-    ones = u32.max_value()
-    all[index + 1] = match type_code {
-      's' => FieldShape { tag, size: 9, long_mask: ones, string_mask: ones, nul_mask: 0xff }
-      'o' => FieldShape { tag, size: 9, long_mask: ones, nul_mask: 0xff }
-      'g' => FieldShape { tag, size: 6, short_mask: 0xff, nul_mask: 0xff }
-      else => FieldShape { tag, size: 8 }
-    }
+    all[index + 1] = u32(index + 1) | (1 << 8) | (u32(type_code) << 16)
   }
 
   all
 }
 
-inline fn FieldShape.text_length(self, bytes: [u8], at: Size, order: Order) -> u32 {
-  require at + 8 <= bytes.size
-
-  (order.load32(bytes, at + 4) & @long_mask) | (bytes[at + 4] & @short_mask)
-}
-
-// Indexes the fields, if they all have known codes and their strings are short and ASCII. It checks
-// everything about them but the signature's codes. If it returns false, they may or may not be well
-// formed.
+// Indexes the fields, if they all have known codes. It checks everything about them but the
+// signature's codes. If it returns false, they may or may not be well formed.
 pub inline fn Index.try_quickly(edit self, bytes: [u8], order: Order) -> Bool {
   require fields_at <= bytes.size
 
@@ -158,23 +140,35 @@ pub inline fn Index.try_quickly(edit self, bytes: [u8], order: Order) -> Bool {
     start = round_up(at, 8)
     if start + 8 > bytes.size { return false }
     tag = bytes.load_le32(start)
-    shape = field_shapes[tag & 15]
-    text_length = shape.text_length(bytes, start, order)
-    next = start + shape.size + text_length
-    if tag != shape.tag or next > end { return false }
-
+    if tag != tags[tag & 15] { return false }
     edit padding_at = @padding_at[tag & 15]
-    faults = ((u32(scan.any_ascii_length(bytes, start + 8)) ^ text_length) & shape.string_mask)
-      | (bytes[next - 1] & shape.nul_mask)
-      | padding_at
-    if scan.stray_bits(bytes, at, start) | faults != 0 { return false }
+    if scan.stray_bits(bytes, at, start) | padding_at != 0 { return false }
     padding_at = u32(at)
-    at = next
+
+    type_code = u8.wrap(tag >> 16)
+    if type_code == 'u' {
+      at = start + 8
+      continue
+    }
+
+    nul_at = if type_code == 'g' {
+      start + 5 + bytes[start + 4]
+    } else {
+      start + 8 + order.load32(bytes, start + 4)
+    }
+
+    if nul_at >= bytes.size or bytes[nul_at] != 0 { return false }
+    if type_code == 's' {
+      if not strings.has_string(bytes, start + 8, nul_at) { return false }
+    } else if type_code == 'o' and not strings.has_object_path(bytes, start + 8, nul_at) {
+      return false
+    }
+
+    at = nul_at + 1
   }
 
   @end = u32(end)
-  path_at = @find_known(Field.path.code()) else return true
-  strings.has_object_path(bytes, path_at + 8, path_at + 8 + order.load32(bytes, path_at + 4))
+  at == end
 }
 
 // Checks the twelve fixed bytes, and returns the message's byte order.

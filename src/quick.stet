@@ -3,7 +3,8 @@
 
 import ./layout { Rank, rank }
 import ./scan { window }
-import ./wire { Order, alignment_of }
+import ./strings
+import ./wire { Order, alignment_of, max_array_size }
 
 // How to check a value of one type. The word is the four bytes at the next multiple of 4.
 pub data Shape {
@@ -40,8 +41,8 @@ pub inline fn value(bytes: [u8], at: Size, shape: Shape, order: Order) -> Size? 
   require window <= bytes.size, 8 <= at <= bytes.size, shape.size > 0
   claim if result is some(end) { at < end <= bytes.size }
 
-  // A number that's too near the end to have a word doesn't use it.
-  word_at = min((at + 3) & ~3, bytes.size - 4)
+  word_at = (at + 3) & ~3
+  if word_at + 4 > bytes.size { return none }
   word = order.load32(bytes, word_at)
   length = word & shape.length_bits
   padding = -at & shape.slack
@@ -53,18 +54,52 @@ pub inline fn value(bytes: [u8], at: Size, shape: Shape, order: Order) -> Size? 
   if scan.stray_bits(bytes, at, at + padding) | faults == 0 { end } else { none }
 }
 
-// Checks the string whose padding starts at `at`. That padding is for this alignment, which is 8
-// for the key of a dict entry.
-pub inline fn string(bytes: [u8], at: Size, alignment: Size, order: Order) -> Size? {
-  require window <= bytes.size, 8 <= at <= bytes.size, alignment == 4 or alignment == 8
+// Checks the string or the object path whose padding starts at `at`.
+pub inline fn text(bytes: [u8], at: Size, is_path: Bool, order: Order) -> Size? {
+  require window <= bytes.size, 8 <= at <= bytes.size
   claim if result is some(end) { at < end <= bytes.size }
 
-  start = at + (-at & (alignment - 1))
+  start = (at + 3) & ~3
   if start + 4 > bytes.size { return none }
   length = order.load32(bytes, start)
   nul_at = start + 4 + length
-  is_sound = nul_at < bytes.size
+  if nul_at >= bytes.size or scan.stray_bits(bytes, at, start) | bytes[nul_at] != 0 { return none }
+  is_valid = if is_path {
+    scan.is_short_path(bytes, start + 4, length)
+  } else {
+    strings.has_string(bytes, start + 4, nul_at)
+  }
+
+  if is_valid { nul_at + 1 } else { none }
+}
+
+// Checks the string that starts a dict entry, whose padding starts at `at`. This returns where its
+// NUL should be, and leaves that and the three bytes after it to the caller.
+pub inline fn key(bytes: [u8], at: Size, order: Order) -> Size? {
+  require window <= bytes.size, 8 <= at <= bytes.size
+  claim if result is some(nul_at) { at < nul_at and nul_at + 4 <= bytes.size }
+
+  start = (at + 7) & ~7
+  if start + 4 > bytes.size { return none }
+  length = order.load32(bytes, start)
+  nul_at = start + 4 + length
+  is_sound = nul_at + 4 <= bytes.size
     and scan.ascii_length(bytes, start + 4) == length
-    and scan.stray_bits(bytes, at, start) | bytes[nul_at] == 0
-  if is_sound { nul_at + 1 } else { none }
+    and scan.stray_bits(bytes, at, start) == 0
+  if is_sound { nul_at } else { none }
+}
+
+// Checks the length of an array whose elements need no padding after it. This returns where they
+// start and end, and doesn't check them.
+pub inline fn array_bounds(bytes: [u8], at: Size, order: Order) -> (Size, Size)? {
+  require 8 <= at <= bytes.size
+  claim if result is some((start, end)) { at < start <= end <= bytes.size }
+
+  start = ((at + 3) & ~3) + 4
+  if start > bytes.size { return none }
+  length = order.load32(bytes, start - 4)
+  is_sound = length <= max_array_size
+    and start + length <= bytes.size
+    and scan.stray_bits(bytes, at, start - 4) == 0
+  if is_sound { (start, start + length) } else { none }
 }

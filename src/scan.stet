@@ -4,31 +4,20 @@
 // These read a fixed number of bytes around the ones that they check, and ignore the others.
 
 import masks
+import cpu/simd512
 
 // Text is read this many bytes at a time, so the bytes have to be at least this long.
 pub const window = 64
 
-// How many bytes there are from `start` to the first one that's NUL or isn't ASCII. If there's none
-// in the window, it's `window`, or some number that reaches the end of the bytes.
+// How many bytes there are from `start` to the first one that's NUL or isn't ASCII. It's `window`
+// if there's none that near, and means nothing if `start` is the end of the bytes.
 pub inline fn ascii_length(bytes: [u8], start: Size) -> Int {
   require window <= bytes.size, start <= bytes.size
 
+  simd512.enable()
   base = min(start, bytes.size - window)
-  stops = masks.bitmask_x64(k => i8.wrap(bytes[base + k]) <= 0)
-  stops.rotate_right(start - base).trailing_zeros()
-}
-
-const ascii_text = ascii_set_where(c => c != 0)
-
-// The same, for bytes of any size.
-pub inline fn any_ascii_length(bytes: [u8], start: Size) -> Int {
-  require start <= bytes.size
-
-  if bytes.size >= window {
-    ascii_length(bytes, start)
-  } else {
-    bytes.skip(start, ascii_text) - start
-  }
+  stops = masks.bitmask_x64(k => i8.wrap(bytes[base + k]) < 1)
+  (stops >> ((start - base) & 63)).trailing_zeros()
 }
 
 // Whether the text is an object path that's shorter than a window, other than "/".

@@ -1,5 +1,6 @@
 // What strings and object paths may contain.
 
+import hint
 import ./scan { window }
 
 const low_bits: u64 = 0x0101_0101_0101_0101
@@ -14,7 +15,14 @@ pub inline fn is_string(text: [u8]) -> Bool { is_plain_ascii(text) or is_utf8_st
 pub inline fn has_string(bytes: [u8], start: Size, end: Size) -> Bool {
   require start <= end < bytes.size
 
-  if bytes.size < window { return is_string(bytes[start..end]) }
+  if bytes.size < window { return is_utf8_string(bytes[start..end]) }
+  scan.ascii_length(bytes, start) == end - start or has_long_string(bytes, start, end)
+}
+
+simd fn has_long_string(bytes: [u8], start: Size, end: Size) -> Bool {
+  require start <= end < bytes.size, window <= bytes.size
+
+  hint.no_inline()
   var at = start
   loop {
     length = scan.ascii_length(bytes, at)

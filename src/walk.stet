@@ -7,7 +7,9 @@ import ./quick
 import ./scan
 import ./signature as signatures
 import ./strings
-import ./wire { Alignment, Order, Problem, alignment_of, max_array_size, max_depth, padding }
+import ./wire {
+  Alignment, Order, Problem, alignment_of, max_array_size, max_depth, padding, round_up,
+}
 
 // The layout's depth is exact, and `lengths_at` has all of the lengths that it counts.
 pub data Walker { order: Order, layout: Layout, lengths_at: List<Size> = [] }
@@ -79,6 +81,14 @@ inline fn Walker.members(
     if code == 'a' and signature[index..].starts_with(`{sv}`) {
       at = @properties(bytes, at, depth)
       index += 4
+      continue
+    }
+
+    if code == 'o'
+        and quick.has_room(bytes, at)
+        and quick.text(bytes, at, true, @order) is some(end) {
+      @layout.note_value(at, 4)
+      at = end
       continue
     }
 
@@ -164,15 +174,8 @@ simd fn Walker.array(
   if start == end { return end }
   depth = @enter(outer_depth)
   bytes = message[..end]
-  var at = start
   match code {
-    's' => while at < end {
-      at = if quick.has_room(bytes, at) and quick.string(bytes, at, 4, @order) is some(next) {
-        next
-      } else {
-        @basic(bytes, at, 's')
-      }
-    }
+    's' => @strings(bytes, start)
 
     // Any bits make a number, and numbers have no padding between them.
     'y' | 'n' | 'q' | 'i' | 'u' | 'h' | 'x' | 't' | 'd' => {
@@ -181,6 +184,7 @@ simd fn Walker.array(
     }
     else => {
       was_past_seams = @layout.has(8)
+      var at = start
       while at < end { at = @members(bytes, at, element, element.size, depth) }
       if @layout.has(8) and not was_past_seams {
         @layout.note_length(start - 4)
@@ -190,6 +194,19 @@ simd fn Walker.array(
   }
 
   end
+}
+
+// Checks strings up to the end of the bytes.
+inline fn Walker.strings(edit self, bytes: [u8], start: Size) fails Problem {
+  var at = start
+  while at < bytes.size {
+    if quick.has_room(bytes, at) and quick.text(bytes, at, false, @order) is some(next) {
+      at = next
+    } else {
+      hint.cold_path()
+      at = @basic(bytes, at, 's')
+    }
+  }
 }
 
 // Checks an `a{sv}`, which is by far the most common container.
@@ -203,7 +220,7 @@ simd fn Walker.properties(edit self, message: [u8], from: Size, outer_depth: Dep
   depth = @enter(outer_depth)
   bytes = message[..end]
   var at = start
-  if not quick.has_room(bytes, at) or depth + 2 > max_depth {
+  if not quick.has_room(bytes, at) or depth + 3 > max_depth {
     while at < end { at = @walk(bytes, at, `{sv}`, depth) }
     return end
   }
@@ -211,26 +228,48 @@ simd fn Walker.properties(edit self, message: [u8], from: Size, outer_depth: Dep
   @layout.depth = max(@layout.depth, depth + 2)
   order = @order
   while at < end {
-    variant_at = quick.string(bytes, at, 8, order) else {
+    nul_at = quick.key(bytes, at, order) else {
       hint.cold_path()
       at = @walk(bytes, at, `{sv}`, depth)
       continue
     }
 
-    // The key's NUL is followed by a signature of one code.
-    if variant_at + 3 <= end and bytes.load_le32(variant_at - 1) & 0xff00_ffff == 0x100 {
-      shape = quick.shapes[bytes[variant_at + 1]]
-      if shape.size > 0 and quick.value(bytes, variant_at + 3, shape, order) is some(next) {
+    // These are the key's NUL, and the first three bytes of the variant's signature.
+    tag = bytes.load_le32(nul_at)
+    if tag & 0xff00_ffff == 0x100 {
+      code = u8.wrap(tag >> 16)
+      shape = quick.shapes[code]
+      if shape.size > 0 {
+        if quick.value(bytes, nul_at + 4, shape, order) is some(next) {
+          at = next
+        } else {
+          at = @basic(bytes, nul_at + 4, code)
+        }
+
+        continue
+      }
+
+      if code == 'o' and quick.text(bytes, nul_at + 4, true, order) is some(next) {
         at = next
         continue
       }
+    } else if (tag == tag_of_array('s') or tag == tag_of_array('y'))
+        and bytes.get(nul_at + 4) == 0
+        and quick.array_bounds(bytes, nul_at + 5, order) is some((first, next)) {
+      @layout.depth = max(@layout.depth, depth + 2 + u8(first < next))
+      if tag == tag_of_array('s') { @strings(bytes[..next], first) }
+      at = next
+      continue
     }
 
-    at = @variant(bytes, variant_at, depth + 1)
+    if bytes[nul_at] != 0 { fail :bad_value(round_up(at, 8)) }
+    at = @variant(bytes, nul_at + 1, depth + 1)
   }
 
   end
 }
+
+inline fn tag_of_array(element: u8) -> u32 { (2 << 8) | (u32('a') << 16) | (u32(element) << 24) }
 
 simd fn Walker.basic(edit self, bytes: [u8], at: Size, code: u8) -> Size fails Problem {
   require at <= bytes.size
