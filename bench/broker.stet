@@ -58,11 +58,11 @@ fn descend(edit rng: Rng, values: Values, levels: Int) -> Values {
   from values
   decreases levels
 
-  var chosen = values, left = rng.between(1, 8)
+  var chosen = values, left = rng.between(2, 8)
   for item in values.items() {
     chosen = item
     left -= 1
-    if item.signature[0] is 'a' | 'v' or (left <= 0 and item.signature.size > 1) { break }
+    if item.signature[0] is 'a' | 'v' or left == 0 { break }
   }
 
   if levels > 0 and chosen.inside() is some(inside) and not inside.bytes().is_empty() {
