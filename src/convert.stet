@@ -20,7 +20,7 @@ pub simd fn add_values(edit writer: Writer, values: Values) fails Problem {
 
   // A number of any width is reversed as a part of eight bytes, which may reach past the end.
   size = writer.bytes.size
-  writer.bytes.put_le64(0)
+  writer.bytes.extend([u8(0); 8])
   cursor.reverse_all(values, values.layout.end, values.signature, edit writer.bytes)
   writer.bytes.truncate(size)
   writer.copied_bytes = cursor.copied_bytes

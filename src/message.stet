@@ -24,6 +24,9 @@ pub type Message { pub readonly bytes: [u8], pub readonly body: Values, fields: 
 // Checks that the bytes are exactly one message.
 pub simd fn Message.parse(bytes: [u8]) -> Message fails Problem {
   if bytes.size > max_message_size { fail :message_too_long }
+
+  // Messages usually follow each other in a buffer, so this starts to load the next few.
+  for line in 0..8 { bytes.prefetch(1024 + 64 * line) }
   order = header.parse_fixed(bytes)
   var fields = Index {}
   if not fields.try_quickly(bytes, order) { fields = header.parse_fields(bytes, order) }
@@ -69,12 +72,71 @@ fn Message.unknown_field(self, code: u8) -> Values? {
 
 // Makes a copy of the message with some fields changed, and with a new body if one is given. The
 // signature field follows the body. The copy is written over `buffer`, to save allocating one.
-pub fn Message.splice(
+pub inline fn Message.splice(
   self,
   changes: [Change],
   body: [Part]? = none,
   take buffer: List<u8> = [],
 ) -> Spliced fails Problem {
+  claim if succeeds { result.bytes.size <= max_message_size }
+
+  // A broker does this to every message, and where it's inlined the compiler can see that it does.
+  if body is none
+      and changes is [:set(field, :string(text))]
+      and header.takes_string(field.code()) {
+    return @set_string(field.code(), text, buffer)
+  }
+
+  @rebuild(changes, body, buffer)
+}
+
+// Sets one field whose type is a string, and keeps the body.
+simd fn Message.set_string(self, code: u8, text: [u8], take buffer: List<u8>) -> Spliced
+    fails Problem {
+  require code <= last_known_code
+  claim if succeeds { result.bytes.size <= max_message_size }
+
+  if not strings.is_string(text) { fail :bad_text }
+  if text.size > max_message_size { fail :message_too_long }
+  buffer.clear()
+  var writer = Writer { bytes: buffer, order: @order() }
+  writer.reserve(@bytes.size + text.size + 16)
+  at = @fields.padding_at[code]
+  if at == 0 {
+    writer.copy_stretch(@bytes[..@fields.end])
+  } else {
+    @copy_fields(edit writer, @drop_field(edit writer, 0, at), @fields.end)
+  }
+
+  writer.add_string_field(header.tag_of(code), text)
+  @end_header(edit writer)
+  writer.copy_stretch(@body.bytes())
+  parts.finish(writer, 0, @copy_signature())
+}
+
+inline fn Message.copy_signature(self) -> List<u8> {
+  signature = @body.signature
+  if signature.is_empty() { return [] }
+
+  // Copying a fixed number of bytes takes no branch on the signature's size.
+  start = round_up(@fields.padding_at[Field.signature.code()], 8) + 5
+  if signature.size > 16 or start + 16 > @bytes.size { return copy signature }
+  var codes = copy @bytes[start..start + 16]
+  codes.truncate(signature.size)
+  codes
+}
+
+// Corrects the length of the fields, and pads up to the body.
+inline fn Message.end_header(self, edit writer: Writer) fails Problem {
+  if writer.bytes.size > max_message_size { fail :message_too_long }
+  length = writer.bytes.size - fields_at
+  if length > max_array_size { fail :array_too_long }
+  writer.correct_length(fields_length_at, @fields.end - fields_at, u32(length))
+  writer.pad(8)
+}
+
+simd fn Message.rebuild(self, changes: [Change], body: [Part]?, take buffer: List<u8>) -> Spliced
+    fails Problem {
   claim if succeeds { result.bytes.size <= max_message_size }
 
   var dropped = Codes {}, size: Size = @fields.end
@@ -92,7 +154,7 @@ pub fn Message.splice(
     if has_new_signature { dropped.add(Field.signature.code()) }
     size += signature.size + 16 + parts.likely_size(list)
   } else {
-    signatures.append(edit signature, @body.signature)
+    signature = @copy_signature()
     size += @body.bytes().size + 8
   }
 
@@ -106,16 +168,11 @@ pub fn Message.splice(
 
   if has_new_signature and not signature.is_empty() {
     writer.pad(8)
-    writer.bytes.put_le32(header.tag_of(Field.signature.code()))
+    writer.bytes.extend(header.tag_of(Field.signature.code()).le_bytes())
     writer.add_signature(signature)
-    if writer.bytes.size > max_message_size { fail :message_too_long }
   }
 
-  fields_length = writer.bytes.size - fields_at
-  if fields_length > max_array_size { fail :array_too_long }
-  writer.correct_length(fields_length_at, @fields.end - fields_at, u32(fields_length))
-
-  writer.pad(8)
+  @end_header(edit writer)
   if body is some(list) {
     body_at = writer.bytes.size
     parts.add_parts(edit writer, list, 0)
@@ -178,14 +235,14 @@ inline fn Message.copy_fields(self, edit writer: Writer, start: Size, end: Size)
 }
 
 inline fn add_field(edit writer: Writer, code: u8, value: Part) fails Problem {
-  writer.pad(8)
   if value is :string(text) and header.takes_string(code) and strings.is_string(text) {
-    writer.bytes.put_le32(header.tag_of(code))
-    writer.add_string(text)
+    if writer.bytes.size + text.size > max_message_size { fail :message_too_long }
+    writer.add_string_field(header.tag_of(code), text)
     if writer.bytes.size > max_message_size { fail :message_too_long }
     return
   }
 
+  writer.pad(8)
   start = writer.bytes.size
   writer.bytes.push(code)
   parts.add_variant(edit writer, value, 2)  // It's in a struct, which is in an array.

@@ -123,7 +123,7 @@ fn add_types(edit signature: List<u8>, part: Part) fails Problem {
 }
 
 // Writes parts that are inside `depth` containers. Their types have been checked.
-pub fn add_parts(edit writer: Writer, parts: [Part], depth: Size) fails Problem {
+pub simd fn add_parts(edit writer: Writer, parts: [Part], depth: Size) fails Problem {
   for part in parts { add_part(edit writer, part, depth) }
 }
 

@@ -67,7 +67,7 @@ pub inline fn append(edit list: List<u8>, codes: [u8]) {
   var word: u64 = 0
   for k in 0..8 { word |= u64(codes[min(k, codes.size - 1)]) << (8 * k) }
   size = list.size + codes.size
-  list.put_le64(word)
+  list.extend(word.le_bytes())
   list.truncate(size)
 }
 

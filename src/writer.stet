@@ -4,18 +4,18 @@ import ./signature as signatures
 import ./values { Values }
 import ./wire {
   Alignment, Order, Problem, alignment_of, max_array_size, max_message_size, max_signature_size,
-  padding,
+  padding, round_up,
 }
 
 pub data Writer {
   bytes: List<u8>,
   order: Order,
-  copied_bytes: Size = 0,  // Those that came in a stretch, and weren't rewritten afterward.
-  stretches: Size = 0,
+  copied_bytes: Int = 0,  // Those that came in a stretch, and weren't rewritten afterward.
+  stretches: Int = 0,
 }
 
 // Makes room for this many more bytes, and for the few that are written and taken back.
-pub inline fn Writer.reserve(edit self, size: Size) { @bytes.reserve(size + 8) }
+pub inline fn Writer.reserve(edit self, size: Size) { @bytes.reserve(size + 16) }
 
 pub inline fn Writer.pad(edit self, alignment: Alignment) {
   tested claim @bytes.size % alignment == 0 and @bytes.size - (old @bytes).size < alignment
@@ -23,13 +23,15 @@ pub inline fn Writer.pad(edit self, alignment: Alignment) {
 
   // Writing too many and taking some back needs no branch.
   size = @bytes.size + padding(@bytes.size, alignment)
-  @bytes.put_le64(0)
+  @bytes.extend([u8(0); 8])
   @bytes.truncate(size)
 }
 
 pub inline fn Writer.add_uint32(edit self, number: u32) {
-  @pad(4)
-  if @order is :little { @bytes.put_le32(number) } else { @bytes.put_be32(number) }
+  start = round_up(@bytes.size, 4)
+  @bytes.extend([u8(0); 8])
+  @order.store32(edit @bytes, start, number)
+  @bytes.truncate(start + 4)
 }
 
 pub inline fn Writer.add_string(edit self, text: [u8]) fails Problem {
@@ -44,6 +46,19 @@ pub inline fn Writer.add_signature(edit self, signature: [u8]) {
 
   @bytes.push(u8(signature.size))
   signatures.append(edit @bytes, signature)
+  @bytes.push(0)
+}
+
+// Adds a header field whose value is a string. The tag is its first four bytes.
+pub inline fn Writer.add_string_field(edit self, tag: u32, text: [u8]) {
+  require text.size <= max_message_size
+
+  start = round_up(@bytes.size, 8)
+  @bytes.extend([u8(0); 16])
+  @bytes.store_le32(start, tag)
+  @order.store32(edit @bytes, start + 4, u32(text.size))
+  @bytes.truncate(start + 8)
+  @bytes.extend(text)
   @bytes.push(0)
 }
 
