@@ -104,13 +104,10 @@ pub inline fn field_end(bytes: [u8], at: Size, code: u8, order: Order) -> Size {
   }
 }
 
-// The body's signature, in a header that has been checked.
-pub inline fn Index.signature(self, bytes: [u8]) -> [u8] {
-  from bytes
-
-  // Its codes follow the field's code, the variant's type and their own length.
-  at = @find_known(Field.signature.code()) else return bytes[..0]
-  bytes[at + 5..at + 5 + Int(bytes[at + 4])]
+// Where the codes of the body's signature start, after the field's tag and their own length. It's 0
+// if there's no signature field.
+pub inline fn Index.signature_at(self) -> Size {
+  if @find_known(Field.signature.code()) is some(at) { at + 5 } else { 0 }
 }
 
 // Each field starts with its code and its variant's signature. These are indexed by a code's low

@@ -31,27 +31,29 @@ pub simd fn Message.parse(bytes: [u8]) -> Message fails Problem {
   var fields = Index {}
   if not fields.try_quickly(bytes, order) { fields = header.parse_fields(bytes, order) }
 
-  signature = fields.signature(bytes)
-  body = parse_body(bytes, fields.end, signature, order) catch problem {
+  at = fields.signature_at()
+  signature = if at == 0 { bytes[..0] } else { bytes[at..at + bytes[at - 1]] }
+  body = parse_body(bytes, fields.end, signature, at, order) catch problem {
     // The signature may not have been checked yet, and a fault in it comes before any other.
-    if fields.find_known(Field.signature.code()) is some(at)
-        and not signatures.is_valid(signature) {
-      fail :bad_value(at + 4)
-    }
-
+    if not signatures.is_valid(signature) { fail :bad_value(at - 1) }
     fail problem
   }
 
   Message { bytes, body, fields }
 }
 
-inline fn parse_body(bytes: [u8], fields_end: Size, signature: [u8], order: Order) -> Values
-    fails Problem {
+inline fn parse_body(
+  bytes: [u8],
+  fields_end: Size,
+  signature: [u8],
+  signature_at: Size,
+  order: Order,
+) -> Values fails Problem {
   start = walk.skip_zeros(bytes, fields_end, 8)
   end = start + order.load32(bytes, body_length_at)
   if end > bytes.size { fail :overrun(body_length_at) }
   if end < bytes.size { fail :trailing_bytes(end) }
-  values.checked(signature, bytes, start, order)
+  values.checked(signature, signature_at, bytes, start, order)
 }
 
 pub fn Message.order(self) -> Order { @body.order }
@@ -115,14 +117,10 @@ simd fn Message.set_string(self, code: u8, text: [u8], take buffer: List<u8>) ->
 }
 
 inline fn Message.copy_signature(self) -> List<u8> {
-  signature = @body.signature
-  if signature.is_empty() { return [] }
-
-  // Copying a fixed number of bytes takes no branch on the signature's size.
-  start = round_up(@fields.padding_at[Field.signature.code()], 8) + 5
-  if signature.size > 16 or start + 16 > @bytes.size { return copy signature }
-  var codes = copy @bytes[start..start + 16]
-  codes.truncate(signature.size)
+  var codes = List<u8>()
+  if @body.signature.is_empty() { return codes }
+  codes.reserve(16)
+  @body.add_signature_to(edit codes)
   codes
 }
 

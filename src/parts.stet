@@ -74,7 +74,7 @@ pub inline fn signature_of(parts: [Part]) -> List<u8> fails Problem {
     was_valid = valid_size == signature.size
     if part is :values(values) and values.form is :series {
       if signature.size > max_signature_size { fail :bad_signature }
-      signatures.append(edit signature, values.signature)
+      values.add_signature_to(edit signature)
     } else if part is :string(_) {
       signature.push('s')
     } else {
@@ -98,7 +98,7 @@ fn add_types(edit signature: List<u8>, part: Part) fails Problem {
   if signature.size > max_signature_size { fail :bad_signature }
   match part {
     :values(values) => {
-      if values.form is not :elements { return signatures.append(edit signature, values.signature) }
+      if values.form is not :elements { return signature.extend(values.signature) }
       for count, _ in values.items() {
         if count == max_signature_size { fail :bad_signature }
         signature.extend(values.signature)
@@ -111,7 +111,7 @@ fn add_types(edit signature: List<u8>, part: Part) fails Problem {
     }
     :array(element, _) => {
       signature.push('a')
-      signatures.append(edit signature, element)
+      signature.extend(element)
     }
     :variant(_) => signature.push('v')
     :byte(_) => signature.push('y')

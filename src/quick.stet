@@ -47,7 +47,7 @@ pub inline fn value(bytes: [u8], at: Size, shape: Shape, order: Order) -> Size? 
   length = word & shape.length_bits
   padding = -at & shape.slack
   end = at + padding + shape.size + length
-  if end > bytes.size { return none }
+  if end > bytes.size or length >= window { return none }
 
   text_faults = (u32(scan.ascii_length(bytes, word_at + 4)) ^ length) | bytes[end - 1]
   faults = (text_faults & shape.length_bits) | (word & shape.forbidden_bits)

@@ -61,16 +61,6 @@ pub inline fn checked_end(signature: [u8], start: Size) -> Size? {
   checked_type_end(signature, start, 0, 0)
 }
 
-// Adds the codes to a list. Most signatures are short, and those take no branch on their size.
-pub inline fn append(edit list: List<u8>, codes: [u8]) {
-  if not (1 <= codes.size <= 8) { return list.extend(codes) }
-  var word: u64 = 0
-  for k in 0..8 { word |= u64(codes[min(k, codes.size - 1)]) << (8 * k) }
-  size = list.size + codes.size
-  list.extend(word.le_bytes())
-  list.truncate(size)
-}
-
 pub inline fn is_basic(code: u8) -> Bool { basic_codes.has(code) }
 
 // Whether the code is a complete type by itself.

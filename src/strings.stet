@@ -16,7 +16,8 @@ pub inline fn has_string(bytes: [u8], start: Size, end: Size) -> Bool {
   require start <= end < bytes.size
 
   if bytes.size < window { return is_utf8_string(bytes[start..end]) }
-  scan.ascii_length(bytes, start) == end - start or has_long_string(bytes, start, end)
+  (end - start < window and scan.ascii_length(bytes, start) == end - start)
+    or has_long_string(bytes, start, end)
 }
 
 simd fn has_long_string(bytes: [u8], start: Size, end: Size) -> Bool {
@@ -27,8 +28,8 @@ simd fn has_long_string(bytes: [u8], start: Size, end: Size) -> Bool {
   loop {
     length = scan.ascii_length(bytes, at)
     if at + length >= end { return true }
-    at += length
-    if length < window { return is_utf8_string(bytes[at..end]) }
+    if length < window { return is_utf8_string(bytes[at + length..end]) }
+    at += window
   }
 }
 

@@ -10,6 +10,8 @@ import ./wire { Order, Problem, alignment_of, max_depth, max_message_size }
 // `elements` have any number of its one type.
 pub type Form = single | series | elements
 
+const signature_span = 8
+
 // A series of well-formed values, which is borrowed from the message that they're in.
 pub type Values {
   internal readonly message: [u8],
@@ -17,6 +19,9 @@ pub type Values {
   pub readonly order: Order,
   internal readonly form: Form,
   internal readonly layout: Layout,
+  // Where the signature is in the message, if it's within the `signature_span` bytes from there and
+  // the message has that many. Otherwise this is 0.
+  signature_at: u16 = 0,
 }
 
 // Checks the values that fill `message` from `start` to its end. Their alignment is counted from
@@ -30,17 +35,32 @@ pub simd fn Values.parse(
   if message.size > max_message_size { fail :message_too_long }
   if start > message.size { fail :overrun(start) }
   if not signatures.is_valid(signature) { fail :bad_signature }
-  checked(signature, message, start, order)
+  checked(signature, 0, message, start, order)
 }
 
-// Checks the values, and the types in the signature as it reaches them.
-internal inline fn checked(signature: [u8], message: [u8], start: Size, order: Order) -> Values
-    fails Problem {
+// Checks the values, and the types in the signature as it reaches them. If the signature is a part
+// of the message, it starts at `signature_at`, which is otherwise 0.
+internal inline fn checked(
+  signature: [u8],
+  signature_at: Size,
+  message: [u8],
+  start: Size,
+  order: Order,
+) -> Values fails Problem {
   require start <= message.size
 
   layout = walk.sequence(message, start, signature, order)
   if layout.end < message.size { fail :trailing_bytes(layout.end) }
-  Values { message, signature, order, form: :series, layout }
+  has_span = signature.size <= signature_span
+    and signature_at + signature_span <= min(message.size, u16.max_value())
+  Values {
+    message,
+    signature,
+    order,
+    form: :series,
+    layout,
+    signature_at: if has_span { u16(signature_at) } else { 0 },
+  }
 }
 
 // Where the first value starts in its message, after any padding.
@@ -56,6 +76,15 @@ pub fn Values.largest_alignment(self) -> Int { @layout.alignment() }
 // Values whose alignment is 1 hold no number of several bytes, so they suit either byte order.
 internal fn Values.reads_the_same_in(self, order: Order) -> Bool {
   @order == order or @layout.alignment() == 1
+}
+
+internal inline fn Values.add_signature_to(self, edit codes: List<u8>) {
+  if @signature_at == 0 { return codes.extend(@signature) }
+
+  // Copying a fixed number of bytes takes no branch on the signature's size.
+  size = codes.size + @signature.size
+  codes.extend(@message[@signature_at..Int(@signature_at) + signature_span])
+  codes.truncate(size)
 }
 
 // Walks the values again, for what their layout leaves out. That's seldom needed.
@@ -102,8 +131,16 @@ pub fn Values.inside(self) -> Values? {
 // The contents, if this is exactly one string, object path or signature.
 pub inline fn Values.text(self) -> Str? {
   if not (@is_single() and @signature[0] is 's' | 'o' | 'g') { return none }
-  length_size = alignment_of(@signature[0])
-  @message[@start() + length_size..Int(@layout.end) - 1].utf8() else panic(already_checked)
+  start = @start() + alignment_of(@signature[0])
+  size = Int(@layout.end) - 1 - start
+
+  // It has to be checked again to be a Str. Most names are short and have only ASCII after them,
+  // and checking a fixed number of bytes takes no branch on the size.
+  if size <= 32 and @message.slice(start, start + 32)?.ascii() is some(ascii) {
+    return ascii[..size].as_str()
+  }
+
+  @message[start..start + size].utf8() else panic(already_checked)
 }
 
 // The number, if this is exactly one value of the type `u`.

@@ -56,7 +56,20 @@ internal inline fn Order.store32(self, edit bytes: [u8], at: Size, number: u32) 
 }
 
 // The alignment of a value whose type begins with this code.
-pub table alignment_of(code: u8) -> Alignment {
+pub inline fn alignment_of(code: u8) -> Alignment { alignments[code] }
+
+// Reading an array takes no branch, and the table would.
+const alignments: [SmallAlignment; 256] = all_alignments()
+
+type SmallAlignment = u8 where it == 1 or it == 2 or it == 4 or it == 8
+
+fn all_alignments() -> [SmallAlignment; 256] {
+  var all: [SmallAlignment; 256] = [1; 256]
+  for code in 0..256 { all[code] = u8(alignment_by_code(u8(code))) }
+  all
+}
+
+table alignment_by_code(code: u8) -> Alignment {
   'n' or 'q'                      => 2
   'b' or 'i' or 'u' or 'h' or 's' or 'o' or 'a' => 4
   'x' or 't' or 'd' or '(' or '{' => 8

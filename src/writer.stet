@@ -1,6 +1,5 @@
 // Adds to the end of a message, and counts what it copies.
 
-import ./signature as signatures
 import ./values { Values }
 import ./wire {
   Alignment, Order, Problem, alignment_of, max_array_size, max_message_size, max_signature_size,
@@ -45,7 +44,7 @@ pub inline fn Writer.add_signature(edit self, signature: [u8]) {
   require signature.size <= max_signature_size
 
   @bytes.push(u8(signature.size))
-  signatures.append(edit @bytes, signature)
+  @bytes.extend(signature)
   @bytes.push(0)
 }
 
