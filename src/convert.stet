@@ -21,18 +21,24 @@ pub simd fn add_values(edit writer: Writer, values: Values) fails Problem {
   // A number of any width is reversed as a part of eight bytes, which may reach past the end.
   size = writer.bytes.size
   writer.bytes.extend([u8(0); 8])
-  cursor.reverse_all(values, values.layout.end, values.signature, edit writer.bytes)
+  cursor = cursor.after_all(values, values.layout.end, values.signature, edit writer.bytes)
   writer.bytes.truncate(size)
   writer.copied_bytes = cursor.copied_bytes
   writer.stretches = cursor.stretches
 }
 
 // The same place in the source and in its copy, and the counts so far.
-type Cursor { at: Size, to: Size, copied_bytes: Size, stretches: Size }
+type Cursor { at: Size, to: Size, copied_bytes: Int, stretches: Int }
 
 // Converts values of these types until `end`. The cursor is past the first one's padding.
 // allow(may-not-terminate): the values have been checked, so they're at most 64 containers deep.
-simd fn Cursor.reverse_all(edit self, values: Values, end: Size, signature: [u8], edit out: [u8]) {
+simd fn Cursor.after_all(
+  take self,
+  values: Values,
+  end: Size,
+  signature: [u8],
+  edit out: [u8],
+) -> Cursor {
   source = values.message
   order = values.order
   match signature {
@@ -42,36 +48,43 @@ simd fn Cursor.reverse_all(edit self, values: Values, end: Size, signature: [u8]
       reverse_numbers(edit out[@to..@to + size], alignment_of(signature[0]))
       @pass(size)
     }
-    ['{', 's', 'v', '}'] => {
-      var cursor = copy self
-      while cursor.at < end {
-        cursor.align(8)
-        cursor.reverse_basic(source, order, shapes['s'], edit out)
-        shape = shapes[source[cursor.at + 1]]
-        if shape.width > 0 {
-          cursor.pass_stretch(3)
-          cursor.reverse_basic(source, order, shape, edit out)
-        } else {
-          self = cursor
-          @reverse_variant(values, edit out)
-          cursor = self
-        }
-      }
-
-      self = cursor
+    ['s' | 'o'] => {
+      while @at < end { @reverse_string(source, order, edit out) }
     }
-    else => while @at < end { @reverse_once(values, signature, edit out) }
+    ['{', 's', 'v', '}'] => {
+      while @at < end {
+        @align(8)
+        @reverse_string(source, order, edit out)
+        @reverse_variant(values, edit out)
+      }
+    }
+    else => {
+      while @at < end { @reverse_members(values, signature, edit out) }
+    }
   }
+
+  self
 }
 
 inline fn Cursor.reverse_variant(edit self, values: Values, edit out: [u8]) {
   inner = values.message[@at + 1..@at + 1 + values.message[@at]]
   @pass_stretch(inner.size + 2)
-  @reverse_once(values, inner, edit out)
+  shape = shapes[inner[0]]
+  if shape.width > 0 {
+    return @reverse_basic(values.message, values.order, shape, edit out)
+  }
+
+  self = @after_one(values, inner, edit out)
+}
+
+// Converts one value. Taking a copy of the cursor lets the caller keep its own in registers.
+simd fn Cursor.after_one(take self, values: Values, signature: [u8], edit out: [u8]) -> Cursor {
+  @reverse_members(values, signature, edit out)
+  self
 }
 
 // Converts one value for each of the types.
-simd fn Cursor.reverse_once(edit self, values: Values, signature: [u8], edit out: [u8]) {
+inline fn Cursor.reverse_members(edit self, values: Values, signature: [u8], edit out: [u8]) {
   source = values.message
   var index: Size = 0
   while index < signature.size {
@@ -79,26 +92,33 @@ simd fn Cursor.reverse_once(edit self, values: Values, signature: [u8], edit out
     index += 1
     if shapes[code].width > 0 {
       @reverse_basic(source, values.order, shapes[code], edit out)
-      continue
-    }
-
-    match code {
-      '(' | '{' => @align(8)
-      'g' => @pass_stretch(2 + Int(source[@at]))
-      'v' => @reverse_variant(values, edit out)
-      'a' => {
-        element = signature[index..signatures.type_end(signature, index)]
-        index += element.size
-        @align(4)
-        length = values.order.load32(source, @at)
-        out.store_le32(@to, out.load_be32(@to))
-        @pass(4)
-        @align(alignment_of(element[0]))
-        if length > 0 { @reverse_all(values, @at + length, element, edit out) }
-      }
-      else => {}
+    } else if code == 'a' {
+      element = signature[index..signatures.type_end(signature, index)]
+      index += element.size
+      length = @reverse_length(source, values.order, edit out)
+      @align(alignment_of(element[0]))
+      if length > 0 { self = @after_all(values, @at + length, element, edit out) }
+    } else if code == 'v' {
+      @reverse_variant(values, edit out)
+    } else if code == 'g' {
+      @pass_stretch(2 + Int(source[@at]))
+    } else {
+      @align(alignment_of(code))
     }
   }
+}
+
+inline fn Cursor.reverse_string(edit self, source: [u8], order: Order, edit out: [u8]) {
+  @pass_stretch(Int(@reverse_length(source, order, edit out)) + 1)
+}
+
+// Converts the length of a string or an array, and returns it.
+inline fn Cursor.reverse_length(edit self, source: [u8], order: Order, edit out: [u8]) -> u32 {
+  @align(4)
+  length = order.load32(source, @at)
+  out.store_le32(@to, out.load_be32(@to))
+  @pass(4)
+  length
 }
 
 // A number, or a string or path, which starts with one. The width is 0 for every other type.

@@ -83,7 +83,13 @@ fn checked_type_end(signature: [u8], at: Size, arrays: Size, structs: Size) -> S
   if code == '(' and structs < max_nesting {
     var next: Size = at + 1
     loop {
-      next = try checked_type_end(signature, next, arrays, structs + 1)
+      is_member_leaf = is_leaf(try signature.get(next))
+      next = if is_member_leaf {
+        next + 1
+      } else {
+        try checked_type_end(signature, next, arrays, structs + 1)
+      }
+
       if signature.get(next) == ')' { return next + 1 }
     }
   }

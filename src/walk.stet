@@ -119,6 +119,14 @@ simd fn Walker.variant(edit self, bytes: [u8], at: Size, depth: Depth) -> Size f
   require at <= bytes.size
   claim if succeeds { at < result <= bytes.size }
 
+  @inline_variant(bytes, at, depth)
+}
+
+inline fn Walker.inline_variant(edit self, bytes: [u8], at: Size, depth: Depth) -> Size
+    fails Problem {
+  require at <= bytes.size
+  claim if succeeds { at < result <= bytes.size }
+
   end = signature_end(bytes, at)
   inner = bytes[at + 1..end - 1]
   match inner {
@@ -185,7 +193,12 @@ simd fn Walker.array(
     else => {
       was_past_seams = @layout.has(8)
       var at = start
-      while at < end { at = @members(bytes, at, element, element.size, depth) }
+      if code == 'v' {
+        while at < end { at = @inline_variant(bytes, at, depth) }
+      } else {
+        while at < end { at = @members(bytes, at, element, element.size, depth) }
+      }
+
       if @layout.has(8) and not was_past_seams {
         @layout.note_length(start - 4)
         @lengths_at.push(start - 4)
