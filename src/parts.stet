@@ -149,11 +149,9 @@ inline fn add_part(edit writer: Writer, part: Part, depth: Size) fails Problem {
 }
 
 fn add_new(edit writer: Writer, part: Part, depth: Size) fails Problem {
-  require part is not :values(_)
-
   if depth > max_depth { fail :too_deep }
   match part {
-    :values(_) => {}
+    :values(_) => panic("add_part moves values itself")
     :structure(members) | :entry(members) => {
       writer.pad(8)
       add_parts(edit writer, members, depth + 1)

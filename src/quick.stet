@@ -1,15 +1,16 @@
-// Checks the most common values without branching on their type. Each function returns where a
-// value ends, or none if it isn't sure that the value is well formed. The caller then looks closer.
+// Checks the most common values with as few branches as possible. Each function returns none if it
+// isn't sure that the value is well formed, and the caller then looks closer.
 
 import ./layout { Rank, rank }
 import ./scan { window }
 import ./strings
 import ./wire { Order, alignment_of, max_array_size }
 
-// How to check a value of one type. The word is the four bytes at the next multiple of 4.
+// How to check a value of one type. The word is the four bytes at the next multiple of 4. The next
+// value's position waits for this to be looked up, which is quickest while it's eight bytes long.
 pub data Shape {
-  length_bits: u32 = 0,     // The bits of the word that give a string's length.
   forbidden_bits: u32 = 0,  // The bits of the word that have to be zero.
+  string_mask: i8 = 0,      // All ones if the word is a string's length.
   size: u8 = 0,             // Without a string's text. It's 0 if the type isn't checked here.
   slack: Slack = 0,
   rank: Rank = 0,
@@ -28,7 +29,7 @@ fn all_shapes() -> [Shape; 256] {
   }
 
   all['b'].forbidden_bits = ~1
-  all['s'].length_bits = u32.max_value()
+  all['s'].string_mask = -1
   all['s'].size = 5
   all
 }
@@ -36,7 +37,8 @@ fn all_shapes() -> [Shape; 256] {
 // Whether the bytes are long enough to be read around `at`.
 pub inline fn has_room(bytes: [u8], at: Size) -> Bool { window <= bytes.size and 8 <= at }
 
-// Checks the number, boolean or string whose padding starts at `at`.
+// Checks the number, boolean or short string whose padding starts at `at`, without branching on
+// which it is. Returns where it ends.
 pub inline fn value(bytes: [u8], at: Size, shape: Shape, order: Order) -> Size? {
   require window <= bytes.size, 8 <= at <= bytes.size, shape.size > 0
   claim if result is some(end) { at < end <= bytes.size }
@@ -44,17 +46,18 @@ pub inline fn value(bytes: [u8], at: Size, shape: Shape, order: Order) -> Size? 
   word_at = (at + 3) & ~3
   if word_at + 4 > bytes.size { return none }
   word = order.load32(bytes, word_at)
-  length = word & shape.length_bits
+  string_mask = u32.wrap(shape.string_mask)
+  length = word & string_mask
   padding = -at & shape.slack
   end = at + padding + shape.size + length
   if end > bytes.size or length >= window { return none }
 
   text_faults = (u32(scan.ascii_length(bytes, word_at + 4)) ^ length) | bytes[end - 1]
-  faults = (text_faults & shape.length_bits) | (word & shape.forbidden_bits)
+  faults = (text_faults & string_mask) | (word & shape.forbidden_bits)
   if scan.stray_bits(bytes, at, at + padding) | faults == 0 { end } else { none }
 }
 
-// Checks the string or the object path whose padding starts at `at`.
+// Checks the string or the object path whose padding starts at `at`, and returns where it ends.
 pub inline fn text(bytes: [u8], at: Size, is_path: Bool, order: Order) -> Size? {
   require window <= bytes.size, 8 <= at <= bytes.size
   claim if result is some(end) { at < end <= bytes.size }

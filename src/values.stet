@@ -25,7 +25,7 @@ pub type Values {
 }
 
 // Checks the values that fill `message` from `start` to its end. Their alignment is counted from
-// the start of `message`, and nothing before `start` is read.
+// the start of `message`, and the bytes before `start` are ignored.
 pub simd fn Values.parse(
   signature: [u8],
   message: [u8],

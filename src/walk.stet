@@ -250,7 +250,7 @@ simd fn Walker.properties(edit self, message: [u8], from: Size, outer_depth: Dep
     // These are the key's NUL, and the first three bytes of the variant's signature.
     tag = bytes.load_le32(nul_at)
     if tag & 0xff00_ffff == 0x100 {
-      code = u8.wrap(tag >> 16)
+      code = bytes[nul_at + 2]
       shape = quick.shapes[code]
       if shape.size > 0 {
         if quick.value(bytes, nul_at + 4, shape, order) is some(next) {
