@@ -54,6 +54,7 @@ fn route(stream: Stream, edit outbox: Outbox) {
 }
 
 // Returns one of the first few values, or a value that's up to `levels` containers inside it.
+// allow(deep-input): it's asked for at most four levels.
 fn descend(edit rng: Rng, values: Values, levels: Int) -> Values {
   from values
   decreases levels

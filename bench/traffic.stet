@@ -153,6 +153,7 @@ fn Encoder.text(edit self) -> Text {
 }
 
 // Writes a random value of each type. They're inside this many variants.
+// allow(may-not-terminate): a variant that's inside two others holds no container.
 fn Encoder.values(edit self, signature: Str, variants: Int) {
   var at: Size = 0
   while at < signature.size {

@@ -78,6 +78,7 @@ inline fn Cursor.reverse_variant(edit self, values: Values, edit out: [u8]) {
 }
 
 // Converts one value. Taking a copy of the cursor lets the caller keep its own in registers.
+// allow(may-not-terminate): the values have been checked, so they're at most 64 containers deep.
 simd fn Cursor.after_one(take self, values: Values, signature: [u8], edit out: [u8]) -> Cursor {
   @reverse_members(values, signature, edit out)
   self

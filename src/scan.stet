@@ -53,6 +53,7 @@ const last_bytes: [u64; 8] = [
 // The bits that are set in the padding from `start` to `end`.
 pub inline fn stray_bits(bytes: [u8], start: Size, end: Size) -> u64 {
   require 8 <= end <= bytes.size, 0 <= end - start < 8
+  claim (result == 0) == every i in start..end { bytes[i] == 0 }
 
   bytes.load_le64(end - 8) & last_bytes[end - start]
 }

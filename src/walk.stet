@@ -44,10 +44,12 @@ pub fn repeated(bytes: [u8], start: Size, signature: [u8], order: Order) -> Walk
 }
 
 // Checks one value for each of the types, which are known to be valid, and returns where they end.
+// allow(deep-input): `enter` fails once the walk is inside 64 containers.
 simd fn Walker.walk(edit self, bytes: [u8], start: Size, signature: [u8], depth: Depth) -> Size
     fails Problem {
   require start <= bytes.size
   claim if succeeds { start <= result <= bytes.size }
+  decreases (bytes.size - start, 2)
 
   @members(bytes, start, signature, signature.size, depth)
 }
@@ -118,6 +120,7 @@ inline fn Walker.members(
 simd fn Walker.variant(edit self, bytes: [u8], at: Size, depth: Depth) -> Size fails Problem {
   require at <= bytes.size
   claim if succeeds { at < result <= bytes.size }
+  decreases (bytes.size - at, 1)
 
   @inline_variant(bytes, at, depth)
 }
@@ -176,6 +179,7 @@ simd fn Walker.array(
 ) -> Size fails Problem {
   require from <= message.size, element.size > 0
   claim if succeeds { from < result <= message.size }
+  decreases (message.size - from, 1)
 
   code = element[0]
   (start, end) = @open_array(message, from, alignment_of(code))
@@ -227,6 +231,7 @@ simd fn Walker.properties(edit self, message: [u8], from: Size, outer_depth: Dep
     fails Problem {
   require from <= message.size
   claim if succeeds { from < result <= message.size }
+  decreases (message.size - from, 1)
 
   (start, end) = @open_array(message, from, 8)
   if start == end { return end }
@@ -346,7 +351,7 @@ inline fn Walker.enter(edit self, depth: Depth) -> Depth fails Problem {
 pub inline fn skip_zeros(bytes: [u8], at: Size, alignment: Alignment) -> Size fails Problem {
   require at <= bytes.size
   claim if succeeds { at <= result <= bytes.size }
-  tested claim if succeeds {
+  claim if succeeds {
     result % alignment == 0 and result - at < alignment and every i in at..result { bytes[i] == 0 }
   }
 

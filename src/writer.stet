@@ -17,8 +17,8 @@ pub data Writer {
 pub inline fn Writer.reserve(edit self, size: Size) { @bytes.reserve(size + 16) }
 
 pub inline fn Writer.pad(edit self, alignment: Alignment) {
-  tested claim @bytes.size % alignment == 0 and @bytes.size - (old @bytes).size < alignment
-  tested claim @bytes == old @bytes + List.filled(@bytes.size - (old @bytes).size, u8(0))
+  claim @bytes.size % alignment == 0 and @bytes.size - (old @bytes).size < alignment
+  claim @bytes == old @bytes + List.filled(@bytes.size - (old @bytes).size, u8(0))
 
   // Writing too many and taking some back needs no branch.
   size = @bytes.size + padding(@bytes.size, alignment)
@@ -103,14 +103,14 @@ pub inline fn Writer.add_values(edit self, values: Values) fails Problem {
 // Adds the values as at most four stretches. The first value's padding is already written.
 inline fn Writer.move(edit self, values: Values) fails Problem {
   // Values that are moved by a multiple of their largest alignment are copied whole.
-  tested claim if ((old @bytes).size - values.start()) % values.largest_alignment() == 0 {
+  claim if ((old @bytes).size - values.start()) % values.largest_alignment() == 0 {
     succeeds
       and @bytes == old @bytes + values.bytes()
       and @copied_bytes == old @copied_bytes + values.bytes().size
       and @stretches <= old @stretches + 1
   }
 
-  tested claim @stretches <= old @stretches + 4
+  claim @stretches <= old @stretches + 4
 
   layout = values.layout
   if @is_in_step(layout.start, layout.alignment()) { return @copy_stretch(values.bytes()) }
