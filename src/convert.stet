@@ -31,7 +31,6 @@ pub simd fn add_values(edit writer: Writer, values: Values) fails Problem {
 type Cursor { at: Size, to: Size, copied_bytes: Int, stretches: Int }
 
 // Converts values of these types until `end`. The cursor is past the first one's padding.
-// allow(may-not-terminate): the values have been checked, so they're at most 64 containers deep.
 simd fn Cursor.after_all(
   take self,
   values: Values,
@@ -74,11 +73,11 @@ inline fn Cursor.reverse_variant(edit self, values: Values, edit out: [u8]) {
     return @reverse_basic(values.message, values.order, shape, edit out)
   }
 
+  // allow(may-not-terminate): the values have been checked, so they're at most 64 containers deep.
   self = @after_one(values, inner, edit out)
 }
 
 // Converts one value. Taking a copy of the cursor lets the caller keep its own in registers.
-// allow(may-not-terminate): the values have been checked, so they're at most 64 containers deep.
 simd fn Cursor.after_one(take self, values: Values, signature: [u8], edit out: [u8]) -> Cursor {
   @reverse_members(values, signature, edit out)
   self

@@ -44,7 +44,6 @@ pub fn repeated(bytes: [u8], start: Size, signature: [u8], order: Order) -> Walk
 }
 
 // Checks one value for each of the types, which are known to be valid, and returns where they end.
-// allow(deep-input): `enter` fails once the walk is inside 64 containers.
 simd fn Walker.walk(edit self, bytes: [u8], start: Size, signature: [u8], depth: Depth) -> Size
     fails Problem {
   require start <= bytes.size
@@ -81,6 +80,7 @@ inline fn Walker.members(
     }
 
     if code == 'a' and signature[index..].starts_with(`{sv}`) {
+      // allow(deep-input): `enter` fails once the walk is inside 64 containers.
       at = @properties(bytes, at, depth)
       index += 4
       continue

@@ -53,6 +53,9 @@ fn check_messages() {
     Message.parse(large_call(message_limit + 1)).bytes.size
   })
 
+  stamp: List<splice.Change> = [:set(:sender, :string(":1.42"))]
+  check_refused("a sender too many", :message_too_long, () => message.splice(stamp).bytes.size)
+
   spliced_size = Message.parse(large_call(message_limit - 8)).splice(changes).bytes.size
   check("a message can grow to the limit", spliced_size == message_limit)
 }
@@ -70,6 +73,10 @@ fn check_headers() {
   check("a header can grow to the limit", full.size == 16 + array_limit)
   check_refused("a longer header", :array_too_long, () => {
     Message.parse(full).splice([:set(:unix_fds, :uint32(1))]).bytes.size
+  })
+
+  check_refused("a sender in a full header", :array_too_long, () => {
+    Message.parse(full).splice([:set(:sender, :string(":1.42"))]).bytes.size
   })
 }
 
@@ -113,9 +120,27 @@ fn check_new_arrays() {
   })
 }
 
+// An `a{sv}` whose one property is an array of bytes, which has its own check.
+fn one_property(size: Size) -> List<u8> {
+  var bytes = List<u8>()
+  bytes.put_le32(u32(size + 16))
+  bytes.extend([0, 0, 0, 0, 1, 0, 0, 0, 'k', 0, 2, 'a', 'y', 0, 0, 0])
+  add_byte_array(edit bytes, size)
+  bytes
+}
+
+fn check_properties() {
+  full = one_property(array_limit - 16)
+  check("a property can fill an array", Values.parse(`a{sv}`, full).bytes().size == full.size)
+  check_refused("a longer property", :array_too_long, () => {
+    Values.parse(`a{sv}`, one_property(array_limit - 15)).bytes().size
+  })
+}
+
 fn main() {
   check_messages()
   check_headers()
   for order in Order.all { check_growing_arrays(order) }
   check_new_arrays()
+  check_properties()
 }

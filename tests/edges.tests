@@ -1,0 +1,100 @@
+// Tries the sizes at which the quick checks hand over to the careful ones.
+
+import splice { Message, Values, join }
+import ./plain { Mail, Value, encode, encode_mail, signature_field, signature_of, string }
+import ./samples { filler }
+
+fn properties(key: Value, value: Value) -> Value {
+  :array(`{sv}`, [:entry([key, :variant(value)])])
+}
+
+// Each place that has its own code for checking a string or a path.
+fn in_every_place(text: Value) -> List<List<u8>> {
+  is_path = text is :text('o', _)
+  in_array = Value.array(signature_of([text]), [text])
+  var bodies: List<Value> = [text, in_array, :variant(text)]
+  bodies.extend([properties(string("k"), text), properties(string("k"), in_array)])
+  if not is_path { bodies.push(properties(text, :number('u', 1))) }
+
+  member: (u8, Value) = (3, string("m".repeat(30)))
+  var mails: List<Mail> = [Mail { fields: [(if is_path { 1 } else { 2 }, text)] }]
+  for value in bodies {
+    mails.push(Mail { fields: [member, signature_field([value])], body: [value] })
+  }
+
+  mails.map(mail => encode_mail(mail))
+}
+
+const sizes: List<Size> = [2, 3, 8, 31, 32, 33, 62, 63, 64, 65, 127, 128, 129, 200]
+
+test "a bad byte is found anywhere in a string or a path of any size" {
+  size = each(sizes)
+  (code, bad_bytes): (u8, List<u8>) = each(('s', [0, 0x80]), ('o', [0, '-', ':', '`', '{', 0xe1]))
+  good = concat(["/", "x".repeat(size - 1)])
+  for bytes in in_every_place(:text(code, good)) {
+    expect Message.parse(bytes) succeeds
+    start = try bytes.find_bytes(good)
+    var damaged = copy bytes
+    for at in start..start + size {
+      for bad in bad_bytes {
+        damaged[at] = bad
+        expect Message.parse(damaged) fails :bad_value(_)
+      }
+
+      damaged[at] = bytes[at]
+    }
+
+    damaged[start + size] = 'x'
+    expect Message.parse(damaged) fails :bad_value(_)
+  }
+}
+
+test "a path has no empty name, wherever that is" {
+  size = each(sizes)
+  for at in 1..size {
+    var path = concat(["/", "x".repeat(size - 1)])
+    path[at] = '/'
+    for bytes in in_every_place(:text('o', path)) {
+      if 1 < at < size - 1 {
+        expect Message.parse(bytes) succeeds
+      } else {
+        expect Message.parse(bytes) fails :bad_value(_)
+      }
+    }
+  }
+}
+
+test "a string can be read whatever its size, and whatever it ends with" {
+  text = "x".repeat(each(sizes) - 2) + each("yz", "é")
+  for bytes in in_every_place(string(text)) { expect Message.parse(bytes) succeeds }
+  body = [string("é".repeat(each(0, 20)))]
+  bytes = encode_mail(Mail { fields: [signature_field(body), (6, string(text))], body })
+  expect Message.parse(bytes).field(:destination)?.text() == text
+}
+
+test "properties are too deep exactly when other values would be" {
+  byte = Value.number('y', 1)
+  (inner, depth) = each(
+    (byte, 3),
+    (Value.array("y", []), 3),
+    (Value.array("y", [byte]), 4),
+    (Value.array("s", [string("a")]), 4),
+  )
+  var value = properties(string("k"), inner)
+  source = encode([value], filler(64))
+  var part = splice.Part.values(Values.parse(`a{sv}`, source, 64))
+  for _ in depth..64 { (value, part) = (:variant(value), :variant(part)) }
+  expect Values.parse("v", encode([value])) succeeds
+  expect Values.parse("v", encode([:variant(value)])) fails :too_deep
+  expect join([part]).bytes == encode([value])
+  expect join([:variant(part)]) fails :too_deep
+}
+
+test "a signature of any size is kept, wherever it is in the header" {
+  body = List.filled(each(1, 7, 8, 9, 255), Value.number('y', 1))
+  before: (u8, Value) = (2, string("x".repeat(each(0, 65_490, 65_510, 70_000))))
+  bytes = encode_mail(Mail { fields: [before, signature_field(body)], body })
+  message = Message.parse(bytes)
+  expect message.splice([:set(:sender, :string(":1.2"))]).signature == signature_of(body).bytes
+  expect join([:values(message.body)]).signature == signature_of(body).bytes
+}
