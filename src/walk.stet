@@ -4,6 +4,7 @@
 import hint
 import ./layout { Depth, Layout }
 import ./quick
+import ./rows
 import ./scan
 import ./signature as signatures
 import ./strings
@@ -170,6 +171,9 @@ inline fn Walker.open_array(edit self, bytes: [u8], at: Size, alignment: Alignme
   (start, start + length)
 }
 
+// In a shorter array, it isn't worth studying the members first.
+const min_rows_size = 128
+
 simd fn Walker.array(
   edit self,
   message: [u8],
@@ -193,6 +197,15 @@ simd fn Walker.array(
     'y' | 'n' | 'q' | 'i' | 'u' | 'h' | 'x' | 't' | 'd' => {
       spare = (end - start) & (alignment_of(code) - 1)
       if spare != 0 { fail :overrun(end - spare) }
+    }
+    '(' | '{' if end - start >= min_rows_size and rows.are_flat(element[1..element.size - 1]) => {
+      members = element[1..element.size - 1]
+      _ = @enter(depth)
+      var at = rows.pass_fixed(bytes, start, members, @order)
+      while at < end {
+        at = rows.pass(bytes, at, members, @order)
+        if at < end { at = @walk(bytes, at, element, depth) }
+      }
     }
     else => {
       was_past_seams = @layout.has(8)

@@ -98,3 +98,10 @@ test "a signature of any size is kept, wherever it is in the header" {
   expect message.splice([:set(:sender, :string(":1.2"))]).signature == signature_of(body).bytes
   expect join([:values(message.body)]).signature == signature_of(body).bytes
 }
+
+test "a long array of structs is too deep exactly when a short one would be" {
+  var value = Value.array("(y)", List.filled(each(1, 40), Value.structure([:number('y', 1)])))
+  for _ in 2..64 { value = :variant(value) }
+  expect Values.parse("v", encode([value])) succeeds
+  expect Values.parse("v", encode([:variant(value)])) fails :too_deep
+}

@@ -211,3 +211,49 @@ test "every byte of a broker's message is checked" {
     bytes[at] = original
   }
 }
+
+// Returns a number, a boolean, a string or a path.
+fn flat_member(edit rng: Rng, code: u8) -> plain.Value {
+  match code {
+    's' => plain.string("é".repeat(rng.below(2)) + "x".repeat(rng.below(70)))
+    'o' => :text('o', concat(["/", "x".repeat(rng.below(70))]))
+    'b' => :number('b', u64(rng.below(2)))
+    else => :number(code, rng.next() >> (64 - 8 * plain.alignment(code)))
+  }
+}
+
+test "long arrays of flat structs and entries, whole or damaged" (seed: u64, is_big: Bool) {
+  var rng = random.new(seed)
+  palette = if rng.chance(0.6) { "yqbuit" } else { "yqbutso" }
+  is_entry = rng.chance(0.2)
+  count = if is_entry {
+    2
+  } else {
+    rng.between(1, if rng.chance(0.2) { 16 } else { 4 })
+  }
+
+  codes = List.filled_by(count, _ => palette[rng.below(palette.size)])
+  rows = List.filled_by(rng.between(8, 24), _ => {
+    members = codes.map(code => flat_member(edit rng, code))
+    if is_entry { plain.Value.entry(members) } else { plain.Value.structure(members) }
+  })
+
+  values = [plain.Value.array(signature_of(rows[..1]), rows)]
+  signature = signature_of(values)
+  start = rng.below(8)
+  bytes = encode(values, filler(start), is_big)
+  compare_bare(edit rng, signature, bytes, start, is_big)
+  for _ in 0..8 {
+    compare_bare(edit rng, signature, damage(edit rng, bytes), start, is_big)
+  }
+
+  // The array's length now ends it in the middle of a row, or in the padding before one.
+  length_at = start.round_up(4)
+  first = (length_at + 4).round_up(8)
+  for cut in 1..=16 {
+    var short = copy bytes[..bytes.size - cut]
+    length = u32(short.size - first)
+    if is_big { short.store_be32(length_at, length) } else { short.store_le32(length_at, length) }
+    compare_bare(edit rng, signature, short, start, is_big)
+  }
+}
