@@ -1,6 +1,5 @@
 // What strings and object paths may contain.
 
-import hint
 import ./scan { window }
 
 const low_bits: u64 = 0x0101_0101_0101_0101
@@ -23,7 +22,6 @@ pub inline fn has_string(bytes: [u8], start: Size, end: Size) -> Bool {
 simd fn has_long_string(bytes: [u8], start: Size, end: Size) -> Bool {
   require start <= end < bytes.size, window <= bytes.size
 
-  hint.no_inline()
   var at = start
   loop {
     length = scan.ascii_length(bytes, at)

@@ -1,7 +1,6 @@
 // Walks encoded values by their signature, to check them and to find their layout. It tries the
 // quick checks first, and only the careful ones here ever refuse a value.
 
-import hint
 import ./layout { Depth, Layout }
 import ./quick
 import ./rows
@@ -233,7 +232,6 @@ inline fn Walker.strings(edit self, bytes: [u8], start: Size) fails Problem {
     if quick.has_room(bytes, at) and quick.text(bytes, at, false, @order) is some(next) {
       at = next
     } else {
-      hint.cold_path()
       at = @basic(bytes, at, 's')
     }
   }
@@ -260,7 +258,6 @@ simd fn Walker.properties(edit self, message: [u8], from: Size, outer_depth: Dep
   order = @order
   while at < end {
     nul_at = quick.key(bytes, at, order) else {
-      hint.cold_path()
       at = @walk(bytes, at, `{sv}`, depth)
       continue
     }
@@ -380,7 +377,6 @@ fn check_zeros(bytes: [u8], start: Size, end: Size) fails Problem {
     every i in start..end { bytes[i] == 0 }
   }
 
-  hint.no_inline()
   for i in start..end {
     if bytes[i] != 0 { fail :nonzero_padding(i) }
   }
