@@ -1,5 +1,7 @@
 // The D-Bus wire format's limits, byte orders and alignments, and the ways to break its rules.
 
+import ./format { aligned, alignment_for, in_order, word }
+
 pub const max_message_size = 1 << 27
 pub const max_array_size = 1 << 26
 pub const max_signature_size = 255
@@ -45,18 +47,24 @@ pub Problem is Shown {
 
 internal inline fn Order.load32(self, bytes: [u8], at: Size) -> u32 {
   require at + 4 <= bytes.size
+  claim bytes[at..at + 4] == in_order(word(result), self)
 
   if self is :little { bytes.load_le32(at) } else { bytes.load_be32(at) }
 }
 
 internal inline fn Order.store32(self, edit bytes: [u8], at: Size, number: u32) {
   require at + 4 <= bytes.size
+  claim bytes == (old bytes)[..at] + in_order(word(number), self) + (old bytes)[at + 4..]
 
   if self is :little { bytes.store_le32(at, number) } else { bytes.store_be32(at, number) }
 }
 
 // The alignment of a value whose type begins with this code.
-pub inline fn alignment_of(code: u8) -> Alignment { alignments[code] }
+pub inline fn alignment_of(code: u8) -> Alignment {
+  claim result == alignment_for(code)
+
+  alignments[code]
+}
 
 // Reading an array takes no branch, and the table would.
 const alignments: [SmallAlignment; 256] = all_alignments()
@@ -79,12 +87,17 @@ table alignment_by_code(code: u8) -> Alignment {
 // How many zeros go before a value that would otherwise start at `at`.
 pub fn padding(at: Size, alignment: Alignment) -> Int {
   claim 0 <= result < alignment and (at + result) % alignment == 0
+  claim at + result == aligned(at, alignment)
 
   -at & (alignment - 1)
 }
 
 // Where a value starts if its padding starts at `at`.
-pub inline fn round_up(at: Size, alignment: Alignment) -> Size { (at + alignment - 1) & -alignment }
+pub inline fn round_up(at: Size, alignment: Alignment) -> Size {
+  claim result == aligned(at, alignment)
+
+  (at + alignment - 1) & -alignment
+}
 
 // This is why a stretch can be copied whole once its source and destination are in step.
 pub proof fn padding_survives_a_move(source: Size, destination: Size, alignment: Alignment) {

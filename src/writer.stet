@@ -1,5 +1,6 @@
 // Adds to the end of a message, and counts what it copies.
 
+import ./format { in_order, piece_encoding, word, zeros }
 import ./values { Values }
 import ./wire {
   Alignment, Order, Problem, alignment_of, max_array_size, max_message_size, max_signature_size,
@@ -19,6 +20,7 @@ pub inline fn Writer.reserve(edit self, size: Size) { @bytes.reserve(size + 16) 
 pub inline fn Writer.pad(edit self, alignment: Alignment) {
   claim @bytes.size % alignment == 0 and @bytes.size - (old @bytes).size < alignment
   claim @bytes == old @bytes + List.filled(@bytes.size - (old @bytes).size, u8(0))
+  claim @bytes == old @bytes + zeros(old @bytes.size, alignment)
 
   // Writing too many and taking some back needs no branch.
   size = @bytes.size + padding(@bytes.size, alignment)
@@ -27,6 +29,8 @@ pub inline fn Writer.pad(edit self, alignment: Alignment) {
 }
 
 pub inline fn Writer.add_uint32(edit self, number: u32) {
+  claim @bytes == old @bytes + piece_encoding(format.uint32(number), old @bytes.size, @order)
+
   start = round_up(@bytes.size, 4)
   @bytes.extend([u8(0); 8])
   @order.store32(edit @bytes, start, number)
@@ -34,6 +38,10 @@ pub inline fn Writer.add_uint32(edit self, number: u32) {
 }
 
 pub inline fn Writer.add_string(edit self, text: [u8]) fails Problem {
+  claim if succeeds {
+    @bytes == old @bytes + piece_encoding(format.string(text), old @bytes.size, @order)
+  }
+
   if text.size > max_message_size { fail :message_too_long }
   @add_uint32(u32(text.size))
   @bytes.extend(text)
@@ -42,6 +50,7 @@ pub inline fn Writer.add_string(edit self, text: [u8]) fails Problem {
 
 pub inline fn Writer.add_signature(edit self, signature: [u8]) {
   require signature.size <= max_signature_size
+  claim @bytes == old @bytes + piece_encoding(format.signature(signature), old @bytes.size, @order)
 
   @bytes.push(u8(signature.size))
   @bytes.extend(signature)
@@ -51,6 +60,13 @@ pub inline fn Writer.add_signature(edit self, signature: [u8]) {
 // Adds a header field whose value is a string. The tag is its first four bytes.
 pub inline fn Writer.add_string_field(edit self, tag: u32, text: [u8]) {
   require text.size <= max_message_size
+  claim @bytes
+    == old @bytes
+      + zeros(old @bytes.size, 8)
+      + word(tag)
+      + in_order(word(text.size), @order)
+      + text
+      + [0]
 
   start = round_up(@bytes.size, 8)
   @bytes.extend([u8(0); 16])
