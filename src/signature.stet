@@ -1,5 +1,6 @@
 // Type signatures, such as "sa{sv}": a string, and then a dictionary from strings to variants.
 
+import ./types { are_types, end_of_type, has_type, has_types, is_leaf_code, is_type, level }
 import ./wire { Problem, max_signature_size }
 
 // A signature may nest this many arrays, and this many structs.
@@ -10,9 +11,15 @@ const leaf_codes = ascii_set("ybnqiuxtdhsogv")
 
 // Whether the signature is a series of complete types. It may be empty.
 pub fn is_valid(signature: [u8]) -> Bool {
+  claim if result {
+    are_types(signature) and signature.size <= max_signature_size
+  }
+
   if signature.size > max_signature_size { return false }
   var at: Size = 0
   while at < signature.size {
+    invariant has_types(signature, 0, at)
+
     at = if is_leaf(signature[at]) { at + 1 } else { checked_end(signature, at) else return false }
   }
 
@@ -21,6 +28,8 @@ pub fn is_valid(signature: [u8]) -> Bool {
 
 // Whether the signature is exactly one complete type, as a variant's has to be.
 pub fn is_single(signature: [u8]) -> Bool {
+  claim if result { is_type(signature) and signature.size <= max_signature_size }
+
   if signature.size == 1 { return is_leaf(signature[0]) }
   signature.size <= max_signature_size and checked_type_end(signature, 0, 0, 0) == signature.size
 }
@@ -28,6 +37,7 @@ pub fn is_single(signature: [u8]) -> Bool {
 // Whether an array can have elements of this type.
 pub fn is_element(element: [u8]) -> Bool {
   claim if result { element.size > 0 }
+  claim if result { is_type(element) }
 
   element.size < max_signature_size and element_end(element, 0, 1, 0) == element.size
 }
@@ -35,10 +45,15 @@ pub fn is_element(element: [u8]) -> Bool {
 // Returns where the type that starts at `start` ends, in a signature that's known to be valid.
 pub fn type_end(signature: [u8], start: Size) -> Size {
   require start < signature.size
+  spec is_whole = has_type(signature, start, end_of_type(signature, start))
   claim start < result <= signature.size
+  claim if is_whole { result == end_of_type(signature, start) }
 
   var open = 0
   for at in start..signature.size {
+    invariant if is_whole { at < end_of_type(signature, start) }
+    invariant open == level(signature, at) - level(signature, start)
+
     match signature[at] {
       'a' => continue
       '(' | '{' => open += 1
@@ -54,6 +69,8 @@ pub fn type_end(signature: [u8], start: Size) -> Size {
 
 // Returns where the type that starts at `start` ends, or none if it's malformed.
 pub inline fn checked_end(signature: [u8], start: Size) -> Size? {
+  claim if result is some(end) { has_type(signature, start, end) }
+
   if signature.get(start) == 'a' and signature.get(start + 1) is some(code) and is_leaf(code) {
     return start + 2
   }
@@ -61,16 +78,25 @@ pub inline fn checked_end(signature: [u8], start: Size) -> Size? {
   checked_type_end(signature, start, 0, 0)
 }
 
-pub inline fn is_basic(code: u8) -> Bool { basic_codes.has(code) }
+pub inline fn is_basic(code: u8) -> Bool {
+  claim result == (is_leaf_code(code) and code != 'v')
+
+  basic_codes.has(code)
+}
 
 // Whether the code is a complete type by itself.
-pub inline fn is_leaf(code: u8) -> Bool { leaf_codes.has(code) }
+pub inline fn is_leaf(code: u8) -> Bool {
+  claim result == is_leaf_code(code)
+
+  leaf_codes.has(code)
+}
 
 // Returns where the type that starts at `at` ends, or none if it's malformed. It's already inside
 // that many arrays and structs.
 fn checked_type_end(signature: [u8], at: Size, arrays: Size, structs: Size) -> Size? {
   require arrays <= max_nesting, structs <= max_nesting
   claim if result is some(end) { at < end <= signature.size }
+  claim if result is some(end) { has_type(signature, at, end) }
   decreases 2 * max_nesting - arrays - structs
 
   code = try signature.get(at)
@@ -83,6 +109,8 @@ fn checked_type_end(signature: [u8], at: Size, arrays: Size, structs: Size) -> S
   if code == '(' and structs < max_nesting {
     var next: Size = at + 1
     loop {
+      invariant has_types(signature, at + 1, next)
+
       is_member_leaf = is_leaf(try signature.get(next))
       next = if is_member_leaf {
         next + 1
@@ -101,6 +129,7 @@ fn checked_type_end(signature: [u8], at: Size, arrays: Size, structs: Size) -> S
 inline fn element_end(signature: [u8], at: Size, arrays: Size, structs: Size) -> Size? {
   require arrays <= max_nesting, structs <= max_nesting
   claim if result is some(end) { at < end <= signature.size }
+  claim if result is some(end) { has_type(signature, at, end) }
 
   if signature.get(at) != '{' { return checked_type_end(signature, at, arrays, structs) }
   if not basic_codes.has(try signature.get(at + 1)) { return none }
