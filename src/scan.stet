@@ -5,6 +5,7 @@
 
 import masks
 import cpu/simd512
+import ./reading { is_path }
 
 // Text is read this many bytes at a time, so the bytes have to be at least this long.
 pub const window = 64
@@ -13,6 +14,14 @@ pub const window = 64
 // if there's none that near, and means nothing if `start` is the end of the bytes.
 pub inline fn ascii_length(bytes: [u8], start: Size) -> Int {
   require window <= bytes.size, start <= bytes.size
+  claim 0 <= result <= window
+  claim if start < bytes.size {
+    every i in start..min(start + result, bytes.size) { 0 < bytes[i] < 128 }
+  }
+
+  claim if start < bytes.size and result < window {
+    start + result < bytes.size and (bytes[start + result] == 0 or bytes[start + result] >= 128)
+  }
 
   simd512.enable()
   base = min(start, bytes.size - window)
@@ -20,9 +29,11 @@ pub inline fn ascii_length(bytes: [u8], start: Size) -> Int {
   (stops >> ((start - base) & 63)).trailing_zeros()
 }
 
-// Whether the text is an object path that's shorter than a window, other than "/".
+// Whether the text is an object path that's shorter than a window, other than "/". The caller has
+// to check that a NUL follows it.
 pub inline fn is_short_path(bytes: [u8], start: Size, length: Size) -> Bool {
   require window <= bytes.size, start + length < bytes.size
+  claim if result and bytes[start + length] == 0 { is_path(bytes[start..start + length]) }
 
   if length >= window { return false }
   base = min(start, bytes.size - window)
@@ -36,6 +47,8 @@ pub inline fn is_short_path(bytes: [u8], start: Size, length: Size) -> Bool {
 
 // The digits follow the slash in ASCII.
 inline fn is_path_byte(byte: u8) -> Bool {
+  claim result == (byte is 'a'..='z' | 'A'..='Z' | '0'..='9' | '_' | '/')
+
   ((byte | 0x20) -% 'a' < 26) | (byte -% '/' < 11) | (byte == '_')
 }
 

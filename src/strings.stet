@@ -1,5 +1,6 @@
 // What strings and object paths may contain.
 
+import ./reading { is_path }
 import ./scan { window }
 
 const low_bits: u64 = 0x0101_0101_0101_0101
@@ -8,11 +9,16 @@ const high_bits: u64 = 0x8080_8080_8080_8080
 const name_bytes = ascii_set_where(c => c is 'a'..='z' | 'A'..='Z' | '0'..='9' | '_')
 
 // Whether the bytes are UTF-8 with no NUL.
-pub inline fn is_string(text: [u8]) -> Bool { is_plain_ascii(text) or is_utf8_string(text) }
+pub inline fn is_string(text: [u8]) -> Bool {
+  claim result == reading.is_string(text)
+
+  is_plain_ascii(text) or is_utf8_string(text)
+}
 
 // Whether the bytes from `start` to `end` are a string. This reads those around them too.
 pub inline fn has_string(bytes: [u8], start: Size, end: Size) -> Bool {
   require start <= end < bytes.size
+  claim if result { reading.is_string(bytes[start..end]) }
 
   if bytes.size < window { return is_utf8_string(bytes[start..end]) }
   (end - start < window and scan.ascii_length(bytes, start) == end - start)
@@ -21,29 +27,46 @@ pub inline fn has_string(bytes: [u8], start: Size, end: Size) -> Bool {
 
 simd fn has_long_string(bytes: [u8], start: Size, end: Size) -> Bool {
   require start <= end < bytes.size, window <= bytes.size
+  claim if result { reading.is_string(bytes[start..end]) }
 
   var at = start
   loop {
+    invariant start <= at <= end and every i in start..at { 0 < bytes[i] < 128 }
+
     length = scan.ascii_length(bytes, at)
     if at + length >= end { return true }
-    if length < window { return is_utf8_string(bytes[at + length..end]) }
+    if length < window {
+      proof ascii_before(bytes, start, at + length, end)
+      return is_utf8_string(bytes[at + length..end])
+    }
+
     at += window
   }
 }
 
-// Whether the bytes from `start` to `end` are an object path. This reads those around them too.
+// Whether the bytes from `start` to `end` are an object path, given that a NUL follows them. This
+// reads those around them too.
 pub inline fn has_object_path(bytes: [u8], start: Size, end: Size) -> Bool {
   require start <= end < bytes.size
+  claim if result and bytes[end] == 0 { is_path(bytes[start..end]) }
 
   (bytes.size >= window and scan.is_short_path(bytes, start, end - start))
     or is_object_path(bytes[start..end])
 }
 
-fn is_utf8_string(text: [u8]) -> Bool { not text.has(0) and text.utf8() is not none }
+fn is_utf8_string(text: [u8]) -> Bool {
+  claim result == reading.is_string(text)
+
+  not text.has(0) and text.utf8() is not none
+}
 
 // Whether the text is short, and every byte is from 1 to 127. The words that are read may overlap,
 // which lets one branch serve many sizes.
 inline fn is_plain_ascii(text: [u8]) -> Bool {
+  claim if result {
+    every byte in text { 0 < byte < 128 }
+  }
+
   size = text.size
   if size < 4 { return text.all(byte => 0 < byte < 128) }
   if size <= 16 {
@@ -66,13 +89,28 @@ fn is_plain_word(word: u64) -> Bool {
 
 // Whether the bytes are "/", or a series of names that each follow one slash.
 pub fn is_object_path(path: [u8]) -> Bool {
+  claim result == is_path(path)
+
   if path == "/" { return true }
   var at: Size = 0
   while at < path.size and path[at] == '/' {
+    invariant at <= path.size and (at == 0 or (at > 1 and is_path(path[..at])))
+    invariant at == 0 or at == path.size or not name_bytes.has(path[at])
+
     end = path.skip(at + 1, name_bytes)
     if end == at + 1 { return false }
     at = end
   }
 
   at > 0 and at == path.size
+}
+
+proof fn ascii_before(bytes: [u8], start: Int, middle: Int, end: Int) {
+  require 0 <= start <= middle <= end <= bytes.size
+  require every i in start..middle { 0 < bytes[i] < 128 }
+  claim if reading.is_string(bytes[middle..end]) { reading.is_string(bytes[start..end]) } by {
+    utf8_ascii(bytes[start..middle])
+    utf8_join(bytes[start..middle], bytes[middle..end])
+    prove bytes[start..end] == bytes[start..middle] + bytes[middle..end]
+  }
 }

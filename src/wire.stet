@@ -1,6 +1,7 @@
 // The D-Bus wire format's limits, byte orders and alignments, and the ways to break its rules.
 
 import ./format { aligned, alignment_for, in_order, word }
+import ./reading { uint32_at }
 
 pub const max_message_size = 1 << 27
 pub const max_array_size = 1 << 26
@@ -48,6 +49,7 @@ pub Problem is Shown {
 internal inline fn Order.load32(self, bytes: [u8], at: Size) -> u32 {
   require at + 4 <= bytes.size
   claim bytes[at..at + 4] == in_order(word(result), self)
+  claim result == uint32_at(bytes, self, at)
 
   if self is :little { bytes.load_le32(at) } else { bytes.load_be32(at) }
 }
