@@ -1,9 +1,12 @@
 // Checks the most common values with as few branches as possible. Each function returns none if it
 // isn't sure that the value is well formed, and the caller then looks closer.
 
+import ./format { aligned, alignment_for }
 import ./layout { Rank, rank }
+import ./reading { are_zeros, basic_end }
 import ./scan { window }
 import ./strings
+import ./types { is_leaf_code }
 import ./wire { Order, alignment_of, max_array_size }
 
 // How to check a value of one type. The word is the four bytes at the next multiple of 4. The next
@@ -34,15 +37,31 @@ fn all_shapes() -> [Shape; 256] {
   all
 }
 
+// What the table holds.
+pub proof fn shape_of(code: u8) {
+  spec shape = shapes[code]
+  claim (shape.size > 0) == (is_leaf_code(code) and code is not 'o' | 'g' | 'v')
+  claim if shape.size > 0 {
+    shape.slack + 1 == alignment_for(code)
+      and shape.rank == rank(alignment_for(code))
+      and shape.size == (if code == 's' { 5 } else { alignment_for(code) })
+      and shape.string_mask == (if code == 's' { -1 } else { 0 })
+      and shape.forbidden_bits == (if code == 'b' { 0xffff_fffe } else { 0 })
+  }
+}
+
 // Whether the bytes are long enough to be read around `at`.
 pub inline fn has_room(bytes: [u8], at: Size) -> Bool { window <= bytes.size and 8 <= at }
 
 // Checks the number, boolean or short string whose padding starts at `at`, without branching on
 // which it is. Returns where it ends.
-pub inline fn value(bytes: [u8], at: Size, shape: Shape, order: Order) -> Size? {
-  require window <= bytes.size, 8 <= at <= bytes.size, shape.size > 0
+pub inline fn value(bytes: [u8], at: Size, code: u8, order: Order) -> Size? {
+  require window <= bytes.size, 8 <= at <= bytes.size, shapes[code].size > 0
   claim if result is some(end) { at < end <= bytes.size }
+  claim if result is some(end) { basic_end(bytes, order, at, code) == end }
 
+  proof shape_of(code)
+  shape = shapes[code]
   word_at = (at + 3) & ~3
   if word_at + 4 > bytes.size { return none }
   word = order.load32(bytes, word_at)
@@ -54,13 +73,28 @@ pub inline fn value(bytes: [u8], at: Size, shape: Shape, order: Order) -> Size? 
 
   text_faults = (u32(scan.ascii_length(bytes, word_at + 4)) ^ length) | bytes[end - 1]
   faults = (text_faults & string_mask) | (word & shape.forbidden_bits)
-  if scan.stray_bits(bytes, at, at + padding) | faults == 0 { end } else { none }
+  if scan.stray_bits(bytes, at, at + padding) | faults != 0 { return none }
+
+  prove word_at == aligned(at, 4) and at + padding == aligned(at, alignment_for(code))
+  prove are_zeros(bytes, at, at + padding) and faults == 0
+  prove if code == 'b' { word <= 1 }
+  prove if code != 's' { length == 0 }
+  prove if code == 's' { length == word and text_faults == 0 }
+  prove if code == 's' {
+    bytes[end - 1] == 0 and scan.ascii_length(bytes, word_at + 4) == length
+  }
+
+  prove if code == 's' { reading.is_string(bytes[word_at + 4..end - 1]) }
+  end
 }
 
 // Checks the string or the object path whose padding starts at `at`, and returns where it ends.
 pub inline fn text(bytes: [u8], at: Size, is_path: Bool, order: Order) -> Size? {
   require window <= bytes.size, 8 <= at <= bytes.size
   claim if result is some(end) { at < end <= bytes.size }
+  claim if result is some(end) {
+    basic_end(bytes, order, at, if is_path { 'o' } else { 's' }) == end
+  }
 
   start = (at + 3) & ~3
   if start + 4 > bytes.size { return none }
@@ -81,6 +115,10 @@ pub inline fn text(bytes: [u8], at: Size, is_path: Bool, order: Order) -> Size? 
 pub inline fn key(bytes: [u8], at: Size, order: Order) -> Size? {
   require window <= bytes.size, 8 <= at <= bytes.size
   claim if result is some(nul_at) { at < nul_at and nul_at + 4 <= bytes.size }
+  claim if result is some(nul_at) and bytes[nul_at] == 0 {
+    are_zeros(bytes, at, aligned(at, 8))
+      and basic_end(bytes, order, aligned(at, 8), 's') == nul_at + 1
+  }
 
   start = (at + 7) & ~7
   if start + 4 > bytes.size { return none }
@@ -97,6 +135,9 @@ pub inline fn key(bytes: [u8], at: Size, order: Order) -> Size? {
 pub inline fn array_bounds(bytes: [u8], at: Size, order: Order) -> (Size, Size)? {
   require 8 <= at <= bytes.size
   claim if result is some((start, end)) { at < start <= end <= bytes.size }
+  claim if result is some((start, end)) {
+    reading.array_bounds(bytes, order, at, 4) == (start, end)
+  }
 
   start = ((at + 3) & ~3) + 4
   if start > bytes.size { return none }

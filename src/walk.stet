@@ -73,7 +73,7 @@ inline fn Walker.members(
     shape = quick.shapes[code]
     if shape.size > 0
         and quick.has_room(bytes, at)
-        and quick.value(bytes, at, shape, @order) is some(end) {
+        and quick.value(bytes, at, code, @order) is some(end) {
       @layout.note_rank(at, shape.rank)
       at = end
       continue
@@ -138,7 +138,7 @@ inline fn Walker.inline_variant(edit self, bytes: [u8], at: Size, depth: Depth) 
       shape = quick.shapes[code]
       if shape.size > 0
           and quick.has_room(bytes, end)
-          and quick.value(bytes, end, shape, @order) is some(value_end) {
+          and quick.value(bytes, end, code, @order) is some(value_end) {
         @layout.note_rank(end, shape.rank)
         return value_end
       }
@@ -197,12 +197,11 @@ simd fn Walker.array(
       spare = (end - start) & (alignment_of(code) - 1)
       if spare != 0 { fail :overrun(end - spare) }
     }
-    '(' | '{' if end - start >= min_rows_size and rows.are_flat(element[1..element.size - 1]) => {
-      members = element[1..element.size - 1]
+    '(' | '{' if end - start >= min_rows_size and rows.are_flat(element) => {
       _ = @enter(depth)
-      var at = rows.pass_fixed(bytes, start, members, @order)
+      var at = rows.pass_fixed(bytes, start, element, @order)
       while at < end {
-        at = rows.pass(bytes, at, members, @order)
+        at = rows.pass(bytes, at, element, @order)
         if at < end { at = @walk(bytes, at, element, depth) }
       }
     }
@@ -266,9 +265,8 @@ simd fn Walker.properties(edit self, message: [u8], from: Size, outer_depth: Dep
     tag = bytes.load_le32(nul_at)
     if tag & 0xff00_ffff == 0x100 {
       code = bytes[nul_at + 2]
-      shape = quick.shapes[code]
-      if shape.size > 0 {
-        if quick.value(bytes, nul_at + 4, shape, order) is some(next) {
+      if quick.shapes[code].size > 0 {
+        if quick.value(bytes, nul_at + 4, code, order) is some(next) {
           at = next
         } else {
           at = @basic(bytes, nul_at + 4, code)
