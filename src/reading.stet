@@ -1,8 +1,10 @@
 // What the claims mean by well-formed bytes, and which values those hold. Like format.stet, this is
 // never built. It leaves out the format's limits on size and depth.
 
+part proofs/reading
+
 import ./format { Piece, aligned, alignment_for, in_order }
-import ./types { are_types, end_of_type, is_type, opening }
+import ./types { are_types, end_of_type, has_type, has_types, is_in_place, is_type, level, opening }
 import ./wire { Alignment, Order }
 
 pub spec data Reading { pieces: List<Piece>, end: Int }

@@ -80,8 +80,8 @@ pub proof fn types_of_slice(codes: [u8], start: Int, end: Int) {
 }
 
 // Any code but a closing bracket starts a type.
-pub proof fn type_starts(codes: [u8], start: Int, end: Int) {
-  require has_types(codes, 0, end), 0 <= start < end, opening(codes[start]) >= 0
+pub proof fn type_starts(codes: [u8], first: Int, start: Int, end: Int) {
+  require has_types(codes, first, end), first <= start < end, opening(codes[start]) >= 0
   claim end_of_type(codes, start) <= end and has_type(codes, start, end_of_type(codes, start))
 }
 
@@ -109,4 +109,27 @@ pub proof fn struct_is_type(codes: [u8], at: Int, end: Int) {
   require 0 <= at < end <= codes.size, opening(codes[at]) > 0
   claim has_type(codes, at, end)
     == (at + 2 < end and has_types(codes, at + 1, end - 1) and opening(codes[end - 1]) < 0)
+}
+
+// A type is the same size wherever it's seen from.
+pub proof fn type_in_slice(codes: [u8], start: Int, type_end: Int, end: Int) {
+  require has_type(codes, start, type_end), type_end <= end <= codes.size
+  claim end_of_type(codes, start) == type_end
+  claim end_of_type(codes[start..end], 0) == type_end - start
+  claim is_type(codes[start..type_end])
+  claim if codes[start] == 'a' { is_type(codes[start + 1..type_end]) }
+
+  levels_of_slice(codes, start, end)
+  types_of_slice(codes, start, type_end)
+  if codes[start] == 'a' {
+    array_is_type(codes, start, type_end)
+    types_of_slice(codes, start + 1, type_end)
+  }
+}
+
+pub proof fn first_code(codes: [u8]) {
+  require are_types(codes), codes.size > 0
+  claim opening(codes[0]) >= 0
+
+  prove level(codes, 1) >= 0
 }

@@ -1,0 +1,120 @@
+part of reading
+
+// Values read the same whatever follows them.
+pub proof fn values_in_prefix(prefix: [u8], bytes: [u8], order: Order, at: Int, codes: [u8]) {
+  require prefix.is_prefix_of(bytes), 0 <= at <= prefix.size
+  claim if read_values(prefix, order, at, codes) is some(found) {
+    read_values(bytes, order, at, codes) == found
+  }
+
+  decreases (prefix.size - at, codes.size, 1)
+
+  if codes.size == 0 { return }
+  count = if codes[0] == 'a' { end_of_type(codes, 0) } else { 1 }
+  if codes[0] == 'a' {
+    array_in_prefix(prefix, bytes, order, at, codes[1..count])
+    if read_array(prefix, order, at, codes[1..count]) is some(first) {
+      values_in_prefix(prefix, bytes, order, first.end, codes[count..])
+    }
+  } else if codes[0] == 'v' {
+    variant_in_prefix(prefix, bytes, order, at)
+    if read_variant(prefix, order, at) is some(first) {
+      values_in_prefix(prefix, bytes, order, first.end, codes[count..])
+    }
+  } else {
+    basic_in_prefix(prefix, bytes, order, at, codes[0])
+    if read_basic(prefix, order, at, codes[0]) is some(first) {
+      values_in_prefix(prefix, bytes, order, first.end, codes[count..])
+    }
+  }
+}
+
+pub proof fn until_in_prefix(
+  prefix: [u8],
+  bytes: [u8],
+  order: Order,
+  at: Int,
+  end: Int,
+  codes: [u8],
+) {
+  require prefix.is_prefix_of(bytes), 0 <= at <= prefix.size
+  claim if read_until(prefix, order, at, end, codes) is some(found) {
+    read_until(bytes, order, at, end, codes) == found
+  }
+
+  decreases (prefix.size - at, codes.size, 2)
+
+  values_in_prefix(prefix, bytes, order, at, codes)
+  if read_values(prefix, order, at, codes) is some(first) and first.end > at {
+    until_in_prefix(prefix, bytes, order, first.end, end, codes)
+  }
+}
+
+proof fn array_in_prefix(prefix: [u8], bytes: [u8], order: Order, at: Int, element: [u8]) {
+  require prefix.is_prefix_of(bytes), 0 <= at <= prefix.size
+  claim if read_array(prefix, order, at, element) is some(found) {
+    read_array(bytes, order, at, element) == found
+  }
+
+  decreases (prefix.size - at, 0, 0)
+
+  if element.size > 0
+      and array_bounds(prefix, order, at, alignment_for(element[0])) is some((start, end)) {
+    prove array_bounds(bytes, order, at, alignment_for(element[0])) == (start, end)
+    until_in_prefix(prefix, bytes, order, start, end, element)
+  }
+}
+
+proof fn variant_in_prefix(prefix: [u8], bytes: [u8], order: Order, at: Int) {
+  require prefix.is_prefix_of(bytes), 0 <= at <= prefix.size
+  claim if read_variant(prefix, order, at) is some(found) {
+    read_variant(bytes, order, at) == found
+  }
+
+  decreases (prefix.size - at, 0, 0)
+
+  if signature_end(prefix, at) is some(end) {
+    prove prefix[at + 1..end - 1] == bytes[at + 1..end - 1] and prefix[at..end] == bytes[at..end]
+    values_in_prefix(prefix, bytes, order, end, prefix[at + 1..end - 1])
+  }
+}
+
+pub proof fn basic_in_prefix(prefix: [u8], bytes: [u8], order: Order, at: Int, code: u8) {
+  require prefix.is_prefix_of(bytes), 0 <= at
+  claim if basic_end(prefix, order, at, code) is some(end) {
+    basic_end(bytes, order, at, code) == end
+  }
+
+  claim if read_basic(prefix, order, at, code) is some(found) {
+    read_basic(bytes, order, at, code) == found
+  }
+
+  if basic_end(prefix, order, at, code) is some(end) {
+    start = aligned(at, alignment_for(code))
+    text_at = start + number_size(code)
+    prove prefix[start..text_at] == bytes[start..text_at]
+      and prefix[text_at..end] == bytes[text_at..end]
+    prove if code == 'g' { prefix[at + 1..end - 1] == bytes[at + 1..end - 1] }
+    prove if code is 's' | 'o' { prefix[text_at..end - 1] == bytes[text_at..end - 1] }
+  }
+}
+
+// Every value takes at least a byte.
+pub proof fn values_take_bytes(bytes: [u8], order: Order, at: Int, codes: [u8]) {
+  require 0 <= at <= bytes.size, codes.size > 0, opening(codes[0]) >= 0
+  require every i in 0..codes.size { is_in_place(codes, i, codes.size) }
+  claim if read_values(bytes, order, at, codes) is some(found) {
+    aligned(at, alignment_for(codes[0])) < found.end
+  }
+
+  decreases codes.size
+
+  if opening(codes[0]) > 0 and read_basic(bytes, order, at, codes[0]) is some(first) {
+    prove is_in_place(codes, 0, codes.size)
+    prove every i in 0..codes.size - 1 { is_in_place(codes[1..], i, codes.size - 1) } by {
+      prove is_in_place(codes, i + 1, codes.size)
+    }
+
+    values_take_bytes(bytes, order, first.end, codes[1..])
+  }
+}

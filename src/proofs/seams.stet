@@ -1,0 +1,193 @@
+part of seams
+
+pub proof fn after_both(seams: Seams, a: [Piece], b: [Piece]) {
+  claim seams.after(a + b) == seams.after(a).after(b)
+  decreases b.size
+
+  if b.size > 0 {
+    prove (a + b)[..a.size + b.size - 1] == a + b[..b.size - 1]
+    after_both(seams, a, b[..b.size - 1])
+  }
+}
+
+// Finding the seams while reading gives what finding them afterward does.
+pub proof fn values_agree(seams: Seams, bytes: [u8], order: Order, codes: [u8]) {
+  require 0 <= seams.at <= bytes.size
+
+  spec found = read_values(bytes, order, seams.at, codes)
+  claim (found is none) == (seams.over_values(bytes, order, codes) is none)
+  claim if found is some(all) {
+    seams.over_values(bytes, order, codes) == seams.after(all.pieces)
+      and seams.after(all.pieces).at == all.end
+  }
+
+  decreases (bytes.size - seams.at, codes.size, 1)
+
+  if codes.size == 0 { return }
+  count = if codes[0] == 'a' { end_of_type(codes, 0) } else { 1 }
+  one = match codes[0] {
+    'a' => read_array(bytes, order, seams.at, codes[1..count])
+    'v' => read_variant(bytes, order, seams.at)
+    else => read_basic(bytes, order, seams.at, codes[0])
+  }
+
+  array_agrees(seams, bytes, order, codes[1..count])
+  variant_agrees(seams, bytes, order)
+  basic_agrees(seams, bytes, order, codes[0])
+  if one is some(first) {
+    prove seams.after(first.pieces).at == first.end
+    values_agree(seams.after(first.pieces), bytes, order, codes[count..])
+    if read_values(bytes, order, first.end, codes[count..]) is some(rest) {
+      after_both(seams, first.pieces, rest.pieces)
+    }
+  }
+}
+
+pub proof fn until_agrees(seams: Seams, bytes: [u8], order: Order, end: Int, codes: [u8]) {
+  require 0 <= seams.at <= bytes.size
+
+  spec found = read_until(bytes, order, seams.at, end, codes)
+  claim (found is none) == (seams.over_until(bytes, order, end, codes) is none)
+  claim if found is some(pieces) {
+    seams.over_until(bytes, order, end, codes) == seams.after(pieces)
+  }
+
+  decreases (bytes.size - seams.at, codes.size, 2)
+
+  values_agree(seams, bytes, order, codes)
+  if seams.at != end
+      and read_values(bytes, order, seams.at, codes) is some(first)
+      and first.end > seams.at {
+    until_agrees(seams.after(first.pieces), bytes, order, end, codes)
+    if read_until(bytes, order, first.end, end, codes) is some(rest) {
+      after_both(seams, first.pieces, rest)
+    }
+  }
+}
+
+pub proof fn array_agrees(seams: Seams, bytes: [u8], order: Order, element: [u8]) {
+  require 0 <= seams.at <= bytes.size
+
+  spec found = read_array(bytes, order, seams.at, element)
+  claim (found is none) == (seams.over_array(bytes, order, element) is none)
+  claim if found is some(one) {
+    seams.over_array(bytes, order, element) == seams.after(one.pieces)
+      and seams.after(one.pieces).at == one.end
+  }
+
+  decreases (bytes.size - seams.at, 0, 0)
+
+  if element.size > 0
+      and array_bounds(bytes, order, seams.at, alignment_for(element[0])) is some((start, end)) {
+    prove seams.opened(alignment_for(element[0])).at == start
+    until_agrees(seams.opened(alignment_for(element[0])), bytes, order, end, element)
+    if read_until(bytes, order, start, end, element) is some(items) {
+      after_one(seams, :array(alignment_for(element[0]), items))
+    }
+  }
+}
+
+pub proof fn variant_agrees(seams: Seams, bytes: [u8], order: Order) {
+  require 0 <= seams.at <= bytes.size
+
+  spec found = read_variant(bytes, order, seams.at)
+  claim (found is none) == (seams.over_variant(bytes, order) is none)
+  claim if found is some(one) {
+    seams.over_variant(bytes, order) == seams.after(one.pieces)
+      and seams.after(one.pieces).at == one.end
+  }
+
+  decreases (bytes.size - seams.at, 0, 0)
+
+  if signature_end(bytes, seams.at) is some(end) {
+    codes = bytes[seams.at + 1..end - 1]
+    piece = Piece.basic(1, [], bytes[seams.at..end])
+    after_one(seams, piece)
+    prove seams.after([piece]) == seams.moved_to(end)
+    values_agree(seams.moved_to(end), bytes, order, codes)
+    if read_values(bytes, order, end, codes) is some(inner) {
+      after_both(seams, [piece], inner.pieces)
+    }
+  }
+}
+
+pub proof fn basic_agrees(seams: Seams, bytes: [u8], order: Order, code: u8) {
+  require 0 <= seams.at
+
+  spec found = read_basic(bytes, order, seams.at, code)
+  claim (found is none) == (seams.over_basic(bytes, order, code) is none)
+  claim if found is some(one) {
+    seams.over_basic(bytes, order, code) == seams.after(one.pieces)
+      and seams.after(one.pieces).at == one.end
+  }
+
+  if found is some(one) { after_one(seams, one.pieces[0]) }
+}
+
+pub proof fn after_one(seams: Seams, piece: Piece) {
+  claim seams.after([piece]) == seams.after_piece(piece)
+}
+
+// One step through the codes from `index` to `end`, as a loop takes it.
+pub proof fn step(seams: Seams, bytes: [u8], order: Order, codes: [u8], index: Int, end: Int) {
+  require 0 <= seams.at <= bytes.size, 0 <= index < end <= codes.size
+
+  spec all = seams.over_values(bytes, order, codes[index..end])
+  spec type_end = end_of_type(codes, index)
+  claim if codes[index] == 'v' {
+    all == seams.over_variant(bytes, order)?.over_values(bytes, order, codes[index + 1..end])
+  }
+
+  claim if codes[index] is not 'a' | 'v' {
+    all == seams.over_basic(bytes, order, codes[index])
+      ?.over_values(bytes, order, codes[index + 1..end])
+  }
+
+  claim if codes[index] == 'a' and has_type(codes, index, type_end) and type_end <= end {
+    is_type(codes[index + 1..type_end])
+      and has_type(codes, index + 1, type_end)
+      and end_of_type(codes, index + 1) == type_end
+      and all == seams.over_array(bytes, order, codes[index + 1..type_end])
+        ?.over_values(bytes, order, codes[type_end..end])
+  }
+
+  prove codes[index..end][1..] == codes[index + 1..end]
+  if codes[index] == 'a' and has_type(codes, index, type_end) and type_end <= end {
+    types.type_in_slice(codes, index, type_end, end)
+    types.array_is_type(codes, index, type_end)
+    types.type_has_one_end(codes, index + 1, type_end)
+    prove codes[index..end][1..type_end - index] == codes[index + 1..type_end]
+    prove codes[index..end][type_end - index..] == codes[type_end..end]
+  }
+}
+
+// One step through an array's elements.
+pub proof fn next_element(seams: Seams, bytes: [u8], order: Order, end: Int, codes: [u8]) {
+  require 0 <= seams.at <= bytes.size, seams.at != end, are_types(codes), codes.size > 0
+  claim if seams.over_values(bytes, order, codes) is some(next) {
+    seams.at < next.at
+      and seams.over_until(bytes, order, end, codes) == next.over_until(bytes, order, end, codes)
+  }
+
+  values_agree(seams, bytes, order, codes)
+  types.first_code(codes)
+  reading.values_take_bytes(bytes, order, seams.at, codes)
+}
+
+pub proof fn until_in_prefix(
+  seams: Seams,
+  prefix: [u8],
+  bytes: [u8],
+  order: Order,
+  end: Int,
+  codes: [u8],
+) {
+  require prefix.is_prefix_of(bytes), 0 <= seams.at <= prefix.size
+  claim if seams.over_until(prefix, order, end, codes) is some(last) {
+    seams.over_until(bytes, order, end, codes) == last
+  }
+
+  until_agrees(seams, prefix, order, end, codes)
+  until_agrees(seams, bytes, order, end, codes)
+  reading.until_in_prefix(prefix, bytes, order, seams.at, end, codes)
+}
