@@ -6,6 +6,8 @@
 // those before a value that's more strictly aligned than all the earlier ones. These are the seams,
 // and there are at most three, for the alignments 2, 4 and 8.
 
+import ./format
+import ./seams { Seams }
 import ./wire { Alignment, max_depth }
 
 pub type Depth = u8 where it <= max_depth
@@ -13,20 +15,34 @@ pub type Depth = u8 where it <= max_depth
 const nowhere = u32.max_value()
 
 // Positions are counted from the start of the message. This owns no memory, so it's cheap to copy.
-pub data Layout {
-  start: u32,  // The first value's first byte, after any padding.
-  end: u32,
+pub type Layout {
+  pub start: u32,  // The first value's first byte, after any padding.
+  pub end: u32,
   // Where the padding starts before the first value whose alignment is 1, 2, 4 and 8, even one
   // that's inside a variant. The padding may be empty.
-  firsts: [u32; 4] = [nowhere; 4],
+  pub readonly firsts: [u32; 4] = [nowhere; 4],
   // The lengths of the arrays whose elements include the seam for 8. No other length can change,
   // since an array's own alignment is 4. There are seldom more than two, and only those are kept.
-  lengths_at: [u32; 2] = [0; 2],
-  length_count: u8 = 0,
-  depth: Depth = 0,  // No value has more containers around it than this. It may have fewer.
+  pub readonly lengths_at: [u32; 2] = [0; 2],
+  pub readonly length_count: u8 = 0,  // It stops at 3, which stands for any more than two.
+  pub readonly all_lengths_at: ProofOnly<List<Int>> = proof_only([]),
+  pub depth: Depth = 0,  // No value has more containers around it than this. It may have fewer.
+}
+  claim @length_count == min(@all_lengths_at.size, 3)
+  claim every i in 0..min(@all_lengths_at.size, 2) { @lengths_at[i] == @all_lengths_at[i] }
+
+// What this has recorded, if the values have been read up to `at`.
+pub spec fn Layout.seams(self, at: Int) -> Seams {
+  eight = Int(@firsts[3])
+  four = min(Int(@firsts[2]), eight)
+  Seams { at, two: min(Int(@firsts[1]), four), four, eight, lengths: @all_lengths_at }
 }
 
-pub inline fn Layout.at(start: Size) -> Layout { Layout { start: u32(start), end: u32(start) } }
+pub inline fn Layout.at(start: Size) -> Layout {
+  claim result.start == start and result.end == start and result.seams(start) == Seams { at: start }
+
+  Layout { start: u32(start), end: u32(start) }
+}
 
 // The largest alignment of any of the values.
 pub inline fn Layout.alignment(self) -> Alignment {
@@ -50,6 +66,8 @@ pub inline fn Layout.seam(self, alignment: Alignment) -> Size? {
 
 // Records a value whose padding starts at `at`.
 pub inline fn Layout.note_value(edit self, at: Size, alignment: Alignment) {
+  claim @seams(format.aligned(at, alignment)) == (old self).seams(at).padded(alignment)
+
   @note_rank(at, rank(alignment))
 }
 
@@ -60,11 +78,19 @@ pub inline fn Layout.note_rank(edit self, at: Size, value_rank: Rank) {
 
 // Records an array whose elements include the seam for 8.
 pub fn Layout.note_length(edit self, length_at: Size) {
+  proved require length_at < nowhere
+  claim @all_lengths_at == old @all_lengths_at + [length_at]
+
   if @length_count < @lengths_at.size { @lengths_at[@length_count] = u32(length_at) }
-  @length_count += 1
+  @length_count = min(@length_count, 2) + 1
+  @all_lengths_at = proof_only(@all_lengths_at + [length_at])
 }
 
 // An alignment's logarithm.
 pub type Rank = u8 where it < 4
 
-pub inline fn rank(alignment: Alignment) -> Rank { u8(u64(alignment).trailing_zeros()) }
+pub inline fn rank(alignment: Alignment) -> Rank {
+  claim 1 << result == alignment
+
+  u8(u64(alignment).trailing_zeros())
+}

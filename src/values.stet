@@ -170,17 +170,12 @@ pub Items is Iterator {
   fn next(edit self) -> Values? {
     // Every value takes at least a byte, so they run out when the bytes do.
     if @at == @end { return none }
-    (layout, type_end) = survey.one(@message, @at, @signature, @type_at, @order)
+    var (layout, type_end) = survey.one(@message, @at, @signature, @type_at, @order)
+    layout.depth = @depth
     signature = @signature[@type_at..type_end]
     @at = layout.end
     @type_at = if type_end == @signature.size { 0 } else { type_end }
-    Values {
-      message: @message,
-      signature,
-      order: @order,
-      form: :single,
-      layout: Layout { ..layout, depth: @depth },
-    }
+    Values { message: @message, signature, order: @order, form: :single, layout }
   }
 }
 
@@ -202,8 +197,9 @@ internal inline fn basic(
 internal fn in_variant(message: [u8], at: Size, order: Order) -> Values {
   nul_at = at + 1 + Int(message[at])
   signature = message[at + 1..nul_at]
-  layout = survey.one(message, nul_at + 1, signature, 0, order).0
-  Values { message, signature, order, form: :single, layout: Layout { ..layout, depth: max_depth } }
+  var layout = survey.one(message, nul_at + 1, signature, 0, order).0
+  layout.depth = max_depth
+  Values { message, signature, order, form: :single, layout }
 }
 
 const already_checked = "every part of some well-formed values is well formed"

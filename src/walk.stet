@@ -1,23 +1,54 @@
 // Walks encoded values by their signature, to check them and to find their layout. It tries the
 // quick checks first, and only the careful ones here ever refuse a value.
 
+part proofs/walk
+
+import ./format { aligned, alignment_for }
 import ./layout { Depth, Layout }
 import ./quick
+import ./reading { are_zeros, basic_end }
 import ./rows
 import ./scan
+import ./seams { Seams }
 import ./signature as signatures
 import ./strings
+import ./types { are_types, end_of_type, has_type, has_types, is_leaf_code, is_type, level }
 import ./wire {
-  Alignment, Order, Problem, alignment_of, max_array_size, max_depth, padding, round_up,
+  max_message_size, Alignment, Order, Problem, alignment_of, max_array_size, max_depth, padding,
+  round_up,
 }
 
 // The layout's depth is exact, and `lengths_at` has all of the lengths that it counts.
-pub data Walker { order: Order, layout: Layout, lengths_at: List<Size> = [] }
+pub type Walker {
+  order: Order,
+  pub readonly layout: Layout,
+  pub readonly lengths_at: List<Size> = [],
+}
+  claim @lengths_at == @layout.all_lengths_at
+
+spec fn Walker.seams(self, at: Int) -> Seams { @layout.seams(at) }
+
+// Whether the layout is that of one value for each of the types, which follow `at`.
+pub spec fn is_sequence(
+  layout: Layout,
+  bytes: [u8],
+  at: Int,
+  signature: [u8],
+  order: Order,
+) -> Bool {
+  start = if signature.size == 0 { at } else { aligned(at, alignment_for(signature[0])) }
+  layout.start == start
+    and are_zeros(bytes, at, start)
+    and are_types(signature)
+    and Seams { at: start }.over_values(bytes, order, signature) == layout.seams(layout.end)
+}
 
 // Checks the values that follow `at`. It checks each of the signature's types on reaching it, so a
 // bad value may be reported before a bad signature is.
 pub inline fn sequence(bytes: [u8], at: Size, signature: [u8], order: Order) -> Layout {
   require at <= bytes.size
+  proved require bytes.size <= max_message_size
+  claim if succeeds { is_sequence(result, bytes, at, signature, order) }
 
   start = if signature.is_empty() { at } else { skip_zeros(bytes, at, alignment_of(signature[0])) }
   var walker = Walker { order, layout: Layout.at(start) }
@@ -28,6 +59,8 @@ pub inline fn sequence(bytes: [u8], at: Size, signature: [u8], order: Order) -> 
 // The same, for a signature that's known to be valid and isn't empty.
 pub fn trusted_sequence(bytes: [u8], at: Size, signature: [u8], order: Order) -> Layout {
   require at <= bytes.size
+  proved require bytes.size <= max_message_size and signature.size > 0 and are_types(signature)
+  claim if succeeds { is_sequence(result, bytes, at, signature, order) }
 
   start = skip_zeros(bytes, at, alignment_of(signature[0]))
   var walker = Walker { order, layout: Layout.at(start) }
@@ -38,8 +71,20 @@ pub fn trusted_sequence(bytes: [u8], at: Size, signature: [u8], order: Order) ->
 // Walks values that fill the bytes from `start` on, repeating the signature if need be. That has to
 // be a valid one, or a dict entry.
 pub fn repeated(bytes: [u8], start: Size, signature: [u8], order: Order) -> Walker {
+  proved require start <= bytes.size <= max_message_size
+  proved require are_types(signature) and (signature.size > 0 or start == bytes.size)
+  spec all = Seams { at: start }.over_until(bytes, order, bytes.size, signature)
+  claim if succeeds { all == result.layout.seams(bytes.size) }
+
   var walker = Walker { order, layout: Layout.at(start) }, at = start
-  while at < bytes.size { at = walker.walk(bytes, at, signature, 0) }
+  while at < bytes.size {
+    invariant at <= bytes.size and walker.order == order
+    invariant all == walker.seams(at).over_until(bytes, order, bytes.size, signature)
+
+    proof seams.next_element(walker.seams(at), bytes, order, bytes.size, signature)
+    at = walker.walk(bytes, at, signature, 0)
+  }
+
   walker
 }
 
@@ -47,7 +92,12 @@ pub fn repeated(bytes: [u8], start: Size, signature: [u8], order: Order) -> Walk
 simd fn Walker.walk(edit self, bytes: [u8], start: Size, signature: [u8], depth: Depth) -> Size
     fails Problem {
   require start <= bytes.size
+  proved require bytes.size <= max_message_size and are_types(signature)
   claim if succeeds { start <= result <= bytes.size }
+  claim if succeeds {
+    (old self).seams(start).over_values(bytes, @order, signature) == @seams(result)
+  }
+
   decreases (bytes.size - start, 2)
 
   @members(bytes, start, signature, signature.size, depth)
@@ -64,10 +114,21 @@ inline fn Walker.members(
   outer_depth: Depth,
 ) -> Size fails Problem {
   require start <= bytes.size
+  proved require bytes.size <= max_message_size and has_types(signature, 0, valid_codes)
+  spec all = (old self).seams(start).over_values(bytes, old @order, signature)
   claim if succeeds { start <= result <= bytes.size }
+  claim if succeeds { are_types(signature) and all == @seams(result) }
 
   var at = start, depth = outer_depth, index: Size = 0, valid_end = valid_codes
   while index < signature.size {
+    invariant start <= at <= bytes.size and index <= signature.size
+    invariant has_types(signature, 0, max(index, valid_end))
+    invariant depth == outer_depth + level(signature, index)
+    invariant all == @seams(at).over_values(bytes, @order, signature[index..])
+
+    proof next_code(signature, index, valid_end)
+    proof seams.step(@seams(at), bytes, @order, signature, index, signature.size)
+    proof quick.shape_of(signature[index])
     code = signature[index]
     index += 1
     shape = quick.shapes[code]
@@ -80,6 +141,8 @@ inline fn Walker.members(
     }
 
     if code == 'a' and signature[index..].starts_with(`{sv}`) {
+      proof properties_are_a_type(signature, index - 1, valid_end)
+
       // allow(deep-input): `enter` fails once the walk is inside 64 containers.
       at = @properties(bytes, at, depth)
       index += 4
@@ -96,6 +159,8 @@ inline fn Walker.members(
 
     if index > valid_end and not signatures.is_leaf(code) {
       valid_end = signatures.checked_end(signature, index - 1) else fail :bad_signature
+      proof types.types_join(signature, 0, index - 1, valid_end)
+      proof types.type_has_one_end(signature, index - 1, valid_end)
     }
 
     match code {
@@ -119,7 +184,12 @@ inline fn Walker.members(
 
 simd fn Walker.variant(edit self, bytes: [u8], at: Size, depth: Depth) -> Size fails Problem {
   require at <= bytes.size
+  proved require bytes.size <= max_message_size
   claim if succeeds { at < result <= bytes.size }
+  claim if succeeds {
+    (old self).seams(at).over_variant(bytes, @order) == @seams(result)
+  }
+
   decreases (bytes.size - at, 1)
 
   @inline_variant(bytes, at, depth)
@@ -128,13 +198,19 @@ simd fn Walker.variant(edit self, bytes: [u8], at: Size, depth: Depth) -> Size f
 inline fn Walker.inline_variant(edit self, bytes: [u8], at: Size, depth: Depth) -> Size
     fails Problem {
   require at <= bytes.size
+  proved require bytes.size <= max_message_size
   claim if succeeds { at < result <= bytes.size }
+  claim if succeeds {
+    (old self).seams(at).over_variant(bytes, @order) == @seams(result)
+  }
 
   end = signature_end(bytes, at)
   inner = bytes[at + 1..end - 1]
+  proof usual_variants(@seams(end), bytes, @order, inner)
   match inner {
     [code] if signatures.is_basic(code) => {
       _ = @enter(depth)
+      proof quick.shape_of(code)
       shape = quick.shapes[code]
       if shape.size > 0
           and quick.has_room(bytes, end)
@@ -159,6 +235,8 @@ inline fn Walker.open_array(edit self, bytes: [u8], at: Size, alignment: Alignme
     fails Problem {
   require at <= bytes.size
   claim if succeeds { at + 4 <= result.0 <= result.1 <= bytes.size }
+  claim if succeeds { reading.array_bounds(bytes, @order, at, alignment) == result }
+  claim if succeeds { @seams(result.0) == (old self).seams(at).opened(alignment) }
 
   length_at = @number(bytes, at, 4) - 4
   length = @order.load32(bytes, length_at)
@@ -181,7 +259,12 @@ simd fn Walker.array(
   outer_depth: Depth,
 ) -> Size fails Problem {
   require from <= message.size, element.size > 0
+  proved require message.size <= max_message_size and is_type(element)
   claim if succeeds { from < result <= message.size }
+  claim if succeeds {
+    (old self).seams(from).over_array(message, @order, element) == @seams(result)
+  }
+
   decreases (message.size - from, 1)
 
   code = element[0]
@@ -189,6 +272,10 @@ simd fn Walker.array(
   if start == end { return end }
   depth = @enter(outer_depth)
   bytes = message[..end]
+  spec first = @seams(start)
+  spec all = first.over_until(bytes, @order, end, element)
+  proof seams.until_in_prefix(first, bytes, message, @order, end, element)
+  proof element_shapes(element)
   match code {
     's' => @strings(bytes, start)
 
@@ -196,22 +283,43 @@ simd fn Walker.array(
     'y' | 'n' | 'q' | 'i' | 'u' | 'h' | 'x' | 't' | 'd' => {
       spare = (end - start) & (alignment_of(code) - 1)
       if spare != 0 { fail :overrun(end - spare) }
+      proof numbers_fill(first, bytes, @order, element)
     }
     '(' | '{' if end - start >= min_rows_size and rows.are_flat(element) => {
       _ = @enter(depth)
       var at = rows.pass_fixed(bytes, start, element, @order)
       while at < end {
+        invariant start <= at <= end and @seams(start) == first
+        invariant if rows.are_rows(bytes, @order, at, element) {
+          rows.are_rows(bytes, @order, start, element)
+        }
+
         at = rows.pass(bytes, at, element, @order)
-        if at < end { at = @walk(bytes, at, element, depth) }
+        if at < end {
+          proof next_row(@seams(at), bytes, @order, element)
+          at = @walk(bytes, at, element, depth)
+        }
       }
+
+      proof seams.until_agrees(first, bytes, @order, end, element)
     }
     else => {
       was_past_seams = @layout.has(8)
       var at = start
       if code == 'v' {
-        while at < end { at = @inline_variant(bytes, at, depth) }
+        while at < end {
+          invariant start <= at <= end and all == @seams(at).over_until(bytes, @order, end, element)
+
+          proof usual_variants(@seams(at), bytes, @order, element)
+          at = @inline_variant(bytes, at, depth)
+        }
       } else {
-        while at < end { at = @members(bytes, at, element, element.size, depth) }
+        while at < end {
+          invariant start <= at <= end and all == @seams(at).over_until(bytes, @order, end, element)
+
+          proof seams.next_element(@seams(at), bytes, @order, end, element)
+          at = @members(bytes, at, element, element.size, depth)
+        }
       }
 
       if @layout.has(8) and not was_past_seams {
@@ -226,8 +334,18 @@ simd fn Walker.array(
 
 // Checks strings up to the end of the bytes.
 inline fn Walker.strings(edit self, bytes: [u8], start: Size) fails Problem {
+  proved require start <= bytes.size and @seams(start).four <= start
+  spec all = (old self).seams(start).over_until(bytes, old @order, bytes.size, "s")
+  claim if succeeds {
+    all == @seams(bytes.size) and @seams(start) == (old self).seams(start)
+  }
+
   var at = start
   while at < bytes.size {
+    invariant start <= at <= bytes.size and @seams(start) == (old self).seams(start)
+    invariant all == @seams(at).over_until(bytes, @order, bytes.size, "s")
+
+    proof usual_variants(@seams(at), bytes, @order, "s")
     if quick.has_room(bytes, at) and quick.text(bytes, at, false, @order) is some(next) {
       at = next
     } else {
@@ -240,22 +358,42 @@ inline fn Walker.strings(edit self, bytes: [u8], start: Size) fails Problem {
 simd fn Walker.properties(edit self, message: [u8], from: Size, outer_depth: Depth) -> Size
     fails Problem {
   require from <= message.size
+  proved require message.size <= max_message_size
   claim if succeeds { from < result <= message.size }
+  claim if succeeds {
+    (old self).seams(from).over_array(message, @order, `{sv}`) == @seams(result)
+  }
+
   decreases (message.size - from, 1)
 
   (start, end) = @open_array(message, from, 8)
   if start == end { return end }
   depth = @enter(outer_depth)
   bytes = message[..end]
+  spec first = @seams(start)
+  spec all = first.over_until(bytes, @order, end, `{sv}`)
+  proof seams.until_in_prefix(first, bytes, message, @order, end, `{sv}`)
+  proof property_is_a_type()
   var at = start
   if not quick.has_room(bytes, at) or depth + 3 > max_depth {
-    while at < end { at = @walk(bytes, at, `{sv}`, depth) }
+    while at < end {
+      invariant start <= at <= end and @seams(start) == first
+      invariant all == @seams(at).over_until(bytes, @order, end, `{sv}`)
+
+      proof seams.next_element(@seams(at), bytes, @order, end, `{sv}`)
+      at = @walk(bytes, at, `{sv}`, depth)
+    }
+
     return end
   }
 
   @layout.depth = max(@layout.depth, depth + 2)
   order = @order
   while at < end {
+    invariant start <= at <= end and @seams(start) == first
+    invariant all == @seams(at).over_until(bytes, order, end, `{sv}`)
+
+    proof seams.next_element(@seams(at), bytes, order, end, `{sv}`)
     nul_at = quick.key(bytes, at, order) else {
       at = @walk(bytes, at, `{sv}`, depth)
       continue
@@ -263,8 +401,12 @@ simd fn Walker.properties(edit self, message: [u8], from: Size, outer_depth: Dep
 
     // These are the key's NUL, and the first three bytes of the variant's signature.
     tag = bytes.load_le32(nul_at)
+    proof tag_bytes(bytes, nul_at)
+    proof after_key(@seams(at), bytes, order, nul_at + 1)
     if tag & 0xff00_ffff == 0x100 {
       code = bytes[nul_at + 2]
+      proof quick.shape_of(code)
+      proof basic_variant(@seams(nul_at + 1), bytes, order)
       if quick.shapes[code].size > 0 {
         if quick.value(bytes, nul_at + 4, code, order) is some(next) {
           at = next
@@ -281,9 +423,10 @@ simd fn Walker.properties(edit self, message: [u8], from: Size, outer_depth: Dep
       }
     } else if (tag == tag_of_array('s') or tag == tag_of_array('y'))
         and bytes.get(nul_at + 4) == 0
-        and quick.array_bounds(bytes, nul_at + 5, order) is some((first, next)) {
-      @layout.depth = max(@layout.depth, depth + 2 + u8(first < next))
-      if tag == tag_of_array('s') { @strings(bytes[..next], first) }
+        and quick.array_bounds(bytes, nul_at + 5, order) is some((first_item, next)) {
+      @layout.depth = max(@layout.depth, depth + 2 + u8(first_item < next))
+      if tag == tag_of_array('s') { @strings(bytes[..next], first_item) }
+      proof array_variant(first.moved_to(nul_at + 1), bytes, order, first_item, next)
       at = next
       continue
     }
@@ -299,7 +442,12 @@ inline fn tag_of_array(element: u8) -> u32 { (2 << 8) | (u32('a') << 16) | (u32(
 
 simd fn Walker.basic(edit self, bytes: [u8], at: Size, code: u8) -> Size fails Problem {
   require at <= bytes.size
+  proved require is_leaf_code(code) and code != 'v'
   claim if succeeds { at < result <= bytes.size }
+  claim if succeeds { basic_end(bytes, @order, at, code) == result }
+  claim if succeeds {
+    @seams(result) == (old self).seams(at).padded(alignment_for(code)).moved_to(result)
+  }
 
   match code {
     's' | 'o' => {
@@ -333,6 +481,11 @@ simd fn Walker.basic(edit self, bytes: [u8], at: Size, code: u8) -> Size fails P
 inline fn Walker.number(edit self, bytes: [u8], at: Size, width: Alignment) -> Size fails Problem {
   require at <= bytes.size
   claim if succeeds { at + width <= result <= bytes.size }
+  claim if succeeds {
+    result == aligned(at, width) + width and are_zeros(bytes, at, result - width)
+  }
+
+  claim @seams(aligned(at, width)) == (old self).seams(at).padded(width)
 
   start = @align(bytes, at, width)
   if start + width > bytes.size { fail :overrun(start) }
@@ -344,6 +497,11 @@ inline fn Walker.align(edit self, bytes: [u8], at: Size, alignment: Alignment) -
     fails Problem {
   require at <= bytes.size
   claim if succeeds { at <= result <= bytes.size }
+  claim if succeeds {
+    result == aligned(at, alignment) and are_zeros(bytes, at, result)
+  }
+
+  claim @seams(aligned(at, alignment)) == (old self).seams(at).padded(alignment)
 
   @layout.note_value(at, alignment)
   skip_zeros(bytes, at, alignment)
@@ -383,6 +541,7 @@ fn check_zeros(bytes: [u8], start: Size, end: Size) fails Problem {
 // Returns where the signature at `at` ends, after its length, its codes and its NUL.
 inline fn signature_end(bytes: [u8], at: Size) -> Size fails Problem {
   claim if succeeds { at + 2 <= result <= bytes.size }
+  claim if succeeds { reading.signature_end(bytes, at) == result }
 
   nul_at = at + 1 + Int(bytes.get(at) else fail :overrun(at))
   if nul_at >= bytes.size { fail :overrun(at) }
