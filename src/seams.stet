@@ -80,6 +80,8 @@ pub spec fn Seams.is_sorted(self) -> Bool {
 // What holds however many values lie between the two.
 pub spec fn Seams.follows(self, earlier: Seams) -> Bool {
   earlier.at <= @at
+    and @two <= earlier.two
+    and @four <= earlier.four
     and (not earlier.is_past() or self == earlier.moved_to(@at))
     and (not earlier.is_sorted() or @is_sorted())
 }
@@ -141,4 +143,19 @@ pub spec fn Seams.over_basic(self, bytes: [u8], order: Order, code: u8) -> Seams
   require 0 <= @at
 
   @padded(alignment_for(code)).moved_to(try basic_end(bytes, order, @at, code))
+}
+
+// Like `over_until`, but the first time through the types starts at `type_at`.
+pub spec fn Seams.over_rest(
+  self,
+  bytes: [u8],
+  order: Order,
+  end: Int,
+  codes: [u8],
+  type_at: Int,
+) -> Seams? {
+  require 0 <= @at <= bytes.size, 0 <= type_at <= codes.size
+
+  if type_at == 0 { return @over_until(bytes, order, end, codes) }
+  (try @over_values(bytes, order, codes[type_at..])).over_until(bytes, order, end, codes)
 }

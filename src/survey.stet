@@ -1,9 +1,15 @@
 // Finds the layout of values that have already been checked. It jumps over an array by its length,
 // unless there could be a seam inside. It doesn't find their depth.
 
+part proofs/survey
+
+import ./format { aligned, alignment_for }
 import ./layout { Layout }
+import ./reading { read_until, read_values }
+import ./seams { Seams, nowhere }
 import ./signature as signatures
-import ./wire { Order, alignment_of, round_up }
+import ./types { are_types, end_of_type, has_type, has_types, is_type, level }
+import ./wire { Order, alignment_of, max_message_size, round_up }
 
 // Surveys the value that follows `at`, whose type starts at `type_at`. Also returns where that type
 // ends.
@@ -14,8 +20,21 @@ pub inline fn one(
   type_at: Size,
   order: Order,
 ) -> (Layout, Size) {
+  spec codes = signature[type_at..end_of_type(signature, type_at)]
+  proved require at <= bytes.size <= max_message_size and type_at < signature.size
+  proved require has_type(signature, type_at, end_of_type(signature, type_at))
+  proved require read_values(bytes, order, at, codes) is not none
+  claim result.1 == end_of_type(signature, type_at)
+  claim result.0.start == aligned(at, alignment_for(signature[type_at]))
+  claim read_values(bytes, order, at, codes)?.end == Int(result.0.end)
+  claim result.0.start <= bytes.size
+    and Seams { at: result.0.start }.over_values(bytes, order, codes)
+      == result.0.seams(result.0.end)
+
+  proof reading.after_padding(bytes, order, at, codes)
   start = round_up(at, alignment_of(signature[type_at]))
   var layout = Layout.at(start)
+  proof seams.values_agree(layout.seams(start), bytes, order, codes)
   (end, type_end) = pass(edit layout, bytes, start, signature, type_at, order)
   layout.end = u32(end)
   (layout, type_end)
@@ -24,8 +43,17 @@ pub inline fn one(
 // Surveys the values of these types, which follow `at` and end at `end`. The types repeat if the
 // values are an array's elements.
 pub fn series(bytes: [u8], at: Size, end: Size, signature: [u8], order: Order) -> Layout {
+  spec first = aligned(at, alignment_for(signature[0]))
+  proved require signature.size > 0
+    and are_types(signature)
+    and first <= bytes.size <= max_message_size
+  proved require read_until(bytes, order, first, end, signature) is not none
+  claim result.start == first and result.end == end
+  claim Seams { at: first }.over_until(bytes, order, end, signature) == result.seams(end)
+
   start = round_up(at, alignment_of(signature[0]))
   var layout = Layout.at(start)
+  proof seams.until_agrees(layout.seams(start), bytes, order, end, signature)
   layout.end = u32(end)
   find_seams(edit layout, bytes, start, end, signature, order)
   layout
@@ -40,8 +68,23 @@ fn find_seams(
   signature: [u8],
   order: Order,
 ) {
+  spec all = (old layout).seams(start).over_until(bytes, order, end, signature)
+  proved require start <= bytes.size <= max_message_size and layout.seams(start).is_sorted()
+  proved require signature.size > 0 and are_types(signature) and all is not none
+  claim all == layout.seams(end)
+  decreases (bytes.size - start, 1)
+
   var at = start, type_at: Size = 0
   while at < end and not layout.has(8) {
+    invariant start <= at <= end
+      and type_at < signature.size
+      and has_types(signature, type_at, signature.size)
+    invariant layout.seams(at).is_sorted() and (type_at == 0 or at < end)
+    invariant all == layout.seams(at).over_rest(bytes, order, end, signature, type_at)
+    invariant if is_narrow(signature) { covers(layout.seams(at), signature[..type_at]) }
+    decreases end - at
+
+    proof next_seams(layout.seams(at), bytes, order, end, signature, type_at)
     if alignment_of(signature[type_at]) == 8 { return layout.note_value(at, 8) }
     (at, type_at) = pass(edit layout, bytes, at, signature, type_at, order)
     if type_at == signature.size {
@@ -54,11 +97,13 @@ fn find_seams(
 // Whether an element of this type could be more strictly aligned than both an earlier one and the
 // array around them.
 inline fn may_hold_seams(element: [u8]) -> Bool {
+  claim result == not is_narrow(element)
+
   element.any(code => code == 'v' or alignment_of(code) == 8)
 }
 
 // Passes over one value, and returns where it and its type end.
-// allow(may-not-terminate): the values have been checked, so they're at most 64 containers deep.
+// allow(deep-input): the values have been checked, so they're at most 64 containers deep.
 fn pass(
   edit layout: Layout,
   bytes: [u8],
@@ -67,8 +112,26 @@ fn pass(
   type_at: Size,
   order: Order,
 ) -> (Size, Size) {
+  spec type_end = end_of_type(signature, type_at)
+  spec all = (old layout).seams(start).over_values(bytes, order, signature[type_at..type_end])
+  proved require start <= bytes.size <= max_message_size and layout.seams(start).is_sorted()
+  proved require type_at < signature.size
+    and has_type(signature, type_at, type_end)
+    and all is not none
+  claim all == layout.seams(result.0) and result.1 == type_end
+  decreases (bytes.size - start, 0)
+
   var at = start, index = type_at, open = 0
   loop {
+    invariant start <= at <= bytes.size and type_at <= index < type_end
+    invariant open == level(signature, index) - level(signature, type_at)
+    invariant layout.seams(at).is_sorted()
+    invariant all == layout.seams(at).over_values(bytes, order, signature[index..type_end])
+    decreases type_end - index
+
+    proof next_code(signature, type_at, index, type_end)
+    proof seams.step(layout.seams(at), bytes, order, signature, index, type_end)
+    spec before = layout.seams(at)
     code = signature[index]
     index += 1
     alignment = alignment_of(code)
@@ -81,6 +144,7 @@ fn pass(
       'g' => at += 2 + Int(bytes[at])
       'v' => {
         nul_at = at + 1 + Int(bytes[at])
+        proof variant_holds(before, bytes, order)
         at = pass(edit layout, bytes, nul_at + 1, bytes[at + 1..nul_at], 0, order).0
       }
       'a' => {
@@ -90,14 +154,20 @@ fn pass(
         layout.note_value(length_at + 4, alignment_of(element[0]))
         first = round_up(length_at + 4, alignment_of(element[0]))
         at = first + order.load32(bytes, length_at)
+        prove layout.seams(first) == before.opened(alignment_for(element[0]))
+        prove layout.seams(first).over_until(bytes, order, at, element) is not none
+        proof elements_keep(layout.seams(first), bytes, order, at, element)
         if not layout.has(8) and may_hold_seams(element) {
           find_seams(edit layout, bytes, first, at, element, order)
           if layout.has(8) { layout.note_length(length_at) }
         }
+
+        prove before.over_array(bytes, order, element) == layout.seams(at)
       }
       else => at += alignment
     }
 
+    prove if code is not 'a' | 'v' { before.over_basic(bytes, order, code) == layout.seams(at) }
     if open == 0 { return (at, index) }
   }
 }

@@ -133,3 +133,16 @@ pub proof fn first_code(codes: [u8]) {
 
   prove level(codes, 1) >= 0
 }
+
+pub proof fn first_type(codes: [u8], start: Int, end: Int) {
+  require has_types(codes, start, end), start < end
+
+  spec type_end = end_of_type(codes, start)
+  claim has_type(codes, start, type_end)
+    and has_types(codes, type_end, end)
+    and is_type(codes[start..type_end])
+
+  prove level(codes, start + 1) >= level(codes, start)
+  type_starts(codes, start, start, end)
+  types_of_slice(codes, start, type_end)
+}

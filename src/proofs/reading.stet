@@ -118,3 +118,29 @@ pub proof fn values_take_bytes(bytes: [u8], order: Order, at: Int, codes: [u8]) 
     values_take_bytes(bytes, order, first.end, codes[1..])
   }
 }
+
+// The padding before the first value can be passed over first.
+pub proof fn after_padding(bytes: [u8], order: Order, at: Int, codes: [u8]) {
+  require 0 <= at <= bytes.size, codes.size > 0
+
+  spec start = aligned(at, alignment_for(codes[0]))
+  claim if read_values(bytes, order, at, codes) is some(found) {
+    start <= bytes.size
+      and are_zeros(bytes, at, start)
+      and read_values(bytes, order, start, codes) == found
+  }
+
+  claim if are_zeros(bytes, at, start) {
+    read_values(bytes, order, at, codes) == read_values(bytes, order, start, codes)
+  }
+
+  prove aligned(start, alignment_for(codes[0])) == start
+  if are_zeros(bytes, at, start) {
+    if codes[0] == 'a' {
+      element = codes[1..end_of_type(codes, 0)]
+      prove read_array(bytes, order, at, element) == read_array(bytes, order, start, element)
+    } else if codes[0] != 'v' {
+      prove read_basic(bytes, order, at, codes[0]) == read_basic(bytes, order, start, codes[0])
+    }
+  }
+}

@@ -191,3 +191,121 @@ pub proof fn until_in_prefix(
   until_agrees(seams, bytes, order, end, codes)
   reading.until_in_prefix(prefix, bytes, order, seams.at, end, codes)
 }
+
+// Types can be read in two goes, if none is cut in two.
+pub proof fn split(
+  seams: Seams,
+  bytes: [u8],
+  order: Order,
+  codes: [u8],
+  first: Int,
+  index: Int,
+  middle: Int,
+  end: Int,
+) {
+  require 0 <= seams.at <= bytes.size,
+    has_types(codes, first, middle),
+    first <= index <= middle <= end <= codes.size
+  claim seams.over_values(bytes, order, codes[index..end])
+    == seams
+      .over_values(bytes, order, codes[index..middle])
+      ?.over_values(bytes, order, codes[middle..end])
+  decreases middle - index
+
+  if index == middle { return }
+  step(seams, bytes, order, codes, index, end)
+  step(seams, bytes, order, codes, index, middle)
+  if codes[index] == 'a' {
+    types.type_starts(codes, first, index, middle)
+    type_end = end_of_type(codes, index)
+    if seams.over_array(bytes, order, codes[index + 1..type_end]) is some(next) {
+      split(next, bytes, order, codes, first, type_end, middle, end)
+    }
+  } else if codes[index] == 'v' {
+    if seams.over_variant(bytes, order) is some(next) {
+      split(next, bytes, order, codes, first, index + 1, middle, end)
+    }
+  } else if seams.over_basic(bytes, order, codes[index]) is some(next) {
+    split(next, bytes, order, codes, first, index + 1, middle, end)
+  }
+}
+
+// One step through well-formed values, to the end of the one whose type starts at `type_at`.
+pub proof fn next_item(
+  seams: Seams,
+  bytes: [u8],
+  order: Order,
+  end: Int,
+  codes: [u8],
+  type_at: Int,
+) {
+  require 0 <= seams.at <= bytes.size, are_types(codes), has_types(codes, type_at, codes.size)
+  require type_at > 0 or seams.at != end, type_at == 0 or type_at < codes.size
+  require seams.over_rest(bytes, order, end, codes, type_at) is not none
+
+  spec type_end = end_of_type(codes, type_at)
+  claim type_at < codes.size
+  claim has_type(codes, type_at, type_end)
+    and has_types(codes, type_end, codes.size)
+    and is_type(codes[type_at..type_end])
+  claim seams.over_values(bytes, order, codes[type_at..type_end]) is some(next)
+    and seams.at < next.at <= end
+    and next.over_rest(bytes, order, end, codes, if type_end == codes.size { 0 } else { type_end })
+      == seams.over_rest(bytes, order, end, codes, type_at)
+
+  prove type_at < codes.size
+  types.first_type(codes, type_at, codes.size)
+  split(seams, bytes, order, codes, type_at, type_at, type_end, codes.size)
+  prove codes[0..codes.size] == codes
+  values_agree(seams, bytes, order, codes[type_at..type_end])
+  types.first_code(codes[type_at..type_end])
+  reading.values_take_bytes(bytes, order, seams.at, codes[type_at..type_end])
+}
+
+// Whether values are well formed doesn't depend on the seams before them.
+pub proof fn rest_agrees(
+  seams: Seams,
+  bytes: [u8],
+  order: Order,
+  end: Int,
+  codes: [u8],
+  type_at: Int,
+) {
+  require 0 <= seams.at <= bytes.size, 0 <= type_at <= codes.size
+
+  spec fresh = Seams { at: seams.at }
+  claim (seams.over_rest(bytes, order, end, codes, type_at) is none)
+    == (fresh.over_rest(bytes, order, end, codes, type_at) is none)
+
+  until_agrees(seams, bytes, order, end, codes)
+  until_agrees(fresh, bytes, order, end, codes)
+  values_agree(seams, bytes, order, codes[type_at..])
+  values_agree(fresh, bytes, order, codes[type_at..])
+  if seams.over_values(bytes, order, codes[type_at..]) is some(a)
+      and fresh.over_values(bytes, order, codes[type_at..]) is some(b) {
+    until_agrees(a, bytes, order, end, codes)
+    until_agrees(b, bytes, order, end, codes)
+  }
+}
+
+// Values that are read once are also read until their end.
+pub proof fn once(seams: Seams, bytes: [u8], order: Order, codes: [u8]) {
+  require 0 <= seams.at <= bytes.size, are_types(codes)
+  claim if seams.over_values(bytes, order, codes) is some(last) {
+    seams.over_until(bytes, order, last.at, codes) == last
+      and read_values(bytes, order, seams.at, codes)?.end == last.at
+      and read_until(bytes, order, seams.at, last.at, codes)
+        == read_values(bytes, order, seams.at, codes)?.pieces
+      and (codes.size == 0 or seams.at < last.at)
+  }
+
+  claim if read_values(bytes, order, seams.at, codes) is not none {
+    seams.over_values(bytes, order, codes) is not none
+  }
+
+  values_agree(seams, bytes, order, codes)
+  if codes.size > 0 {
+    types.first_code(codes)
+    reading.values_take_bytes(bytes, order, seams.at, codes)
+  }
+}
