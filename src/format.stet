@@ -67,3 +67,16 @@ pub spec fn uint32(number: Int) -> Piece { :basic(4, word(number), []) }
 pub spec fn string(text: [u8]) -> Piece { :basic(4, word(text.size), text + [0]) }
 
 pub spec fn signature(codes: [u8]) -> Piece { :basic(1, [], [u8.wrap(codes.size)] + codes + [0]) }
+
+// The largest alignment of any of the pieces. An array has both its own and its element type's.
+pub spec fn largest_alignment(pieces: [Piece]) -> Int {
+  claim result is 1 | 2 | 4 | 8
+
+  if pieces.size == 0 { return 1 }
+  last = match pieces[pieces.size - 1] {
+    :basic(alignment, _, _) => alignment
+    :array(alignment, items) => max(max(4, alignment), largest_alignment(items))
+  }
+
+  max(largest_alignment(pieces[..pieces.size - 1]), last)
+}

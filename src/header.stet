@@ -1,10 +1,18 @@
 // A message's header: twelve fixed bytes, and then an array of fields, each a code and a variant.
 
+part proofs/header
+
+import ./fields { are_fields, code_at, next_field, required_type }
+import ./format { aligned }
+import ./layout { Layout }
+import ./reading
 import ./scan
+import ./seams { Seams }
 import ./strings
 import ./survey
+import ./types
 import ./walk
-import ./wire { Order, Problem, max_array_size, max_depth, round_up }
+import ./wire { Order, Problem, max_array_size, max_depth, max_message_size, round_up }
 
 pub const body_length_at = 4
 pub const serial_at = 8
@@ -46,14 +54,26 @@ const field_types = "osssussgu"
 pub const last_known_code = field_types.size
 
 // The signature of the field with one of the codes 1 to 9.
-pub inline fn type_of(code: u8) -> [u8] { field_types.bytes[code - 1..code] }
+pub inline fn type_of(code: u8) -> [u8] {
+  require 1 <= code <= last_known_code
+  claim result == [required_type(code)]
+
+  field_types.bytes[code - 1..code]
+}
 
 pub inline fn takes_string(code: u8) -> Bool {
+  claim result == (1 <= code <= last_known_code and required_type(code) == 's')
+
   code <= last_known_code and u8.wrap(tags[code] >> 16) == 's'
 }
 
 // The first four bytes of the field with one of the codes 1 to 9, as a little-endian number.
-pub inline fn tag_of(code: u8) -> u32 { tags[code] }
+pub inline fn tag_of(code: u8) -> u32 {
+  require code <= last_known_code
+  claim if code > 0 { format.word(result) == [code, 1, required_type(code), 0] }
+
+  tags[code]
+}
 
 // Where a header's fields are.
 pub data Index {
@@ -61,6 +81,41 @@ pub data Index {
   // such field. That's also where the previous field ends.
   padding_at: [u32; last_known_code + 1] = [0; last_known_code + 1],
   end: u32 = 0,  // Where the last field ends.
+}
+
+// Whether the fields up to `end` are well formed, and those with known codes are where this says.
+// So none of those is repeated.
+pub spec fn is_index(padding_at: [u32; 10], bytes: [u8], order: Order, end: Int) -> Bool {
+  are_fields(bytes, order, fields_at, end)
+    and padding_at[0] == 0
+    and (every code in 1..10 {
+      padding_at[code] == 0
+        or (fields_at <= padding_at[code] < end
+          and are_fields(bytes, order, fields_at, padding_at[code])
+          and code_at(bytes, padding_at[code]) == code)
+    })
+    and (every at in fields_at..end {
+      if are_fields(bytes, order, fields_at, at) and code_at(bytes, at) <= 9 {
+        padding_at[code_at(bytes, at)] == at
+      }
+    })
+}
+
+pub spec fn Index.is_true(self, bytes: [u8], order: Order) -> Bool {
+  fields_at <= @end <= bytes.size
+    and @end == fields_at + reading.uint32_at(bytes, order, fields_length_at)
+    and is_index(@padding_at, bytes, order, @end)
+}
+
+// The codes in the signature field, or none if that runs past the bytes.
+pub spec fn Index.signature_in(self, bytes: [u8]) -> [u8]? {
+  if @padding_at[8] == 0 { return bytes[..0] }
+  at = aligned(@padding_at[8], 8) + 5
+  if at <= bytes.size and at + bytes[at - 1] <= bytes.size {
+    bytes[at..at + bytes[at - 1]]
+  } else {
+    none
+  }
 }
 
 // Where the field with one of the codes 1 to 9 starts. Every field starts at a multiple of 8.
@@ -73,8 +128,30 @@ pub inline fn Index.find_known(self, code: u8) -> Size? {
 // Where the padding starts before the first field from `start` on whose code is one of these bits.
 // The codes are at most 9.
 pub inline fn Index.first_from(self, start: Size, codes: u64) -> Size? {
+  proved require codes < 1 << 10
+  spec from = max(start, fields_at)
+  claim if result is some(at) {
+    from <= at < @end and any code in 0..10 { has_bit(codes, code) and @padding_at[code] == at }
+  }
+
+  claim every code in 0..10 {
+    if has_bit(codes, code) and @padding_at[code] >= from {
+      @padding_at[code] >= (result else @end)
+    }
+  }
+
   var first = @end, rest = codes
   while rest != 0 {
+    invariant rest & codes == rest and first <= @end
+    invariant first == @end
+      or (from <= first
+        and any code in 0..10 { has_bit(codes, code) and @padding_at[code] == first })
+    invariant every code in 0..10 {
+      if has_bit(codes, code) and not has_bit(rest, code) and @padding_at[code] >= from {
+        @padding_at[code] >= first
+      }
+    }
+
     at = @padding_at[rest.trailing_zeros()]
     first = min(first, if at >= max(start, fields_at) { at } else { @end })
     rest &= rest - 1
@@ -85,9 +162,20 @@ pub inline fn Index.first_from(self, start: Size, codes: u64) -> Size? {
 
 // Where the first field with this code starts.
 pub fn Index.search(self, bytes: [u8], code: u8, order: Order) -> Size? {
+  proved require bytes.size <= max_message_size and @is_true(bytes, order)
+  claim if result is some(at) {
+    next_field(bytes, order, at) is not none and at % 8 == 0 and bytes[at] == code
+  }
+
   var at: Size = fields_at
+  spec var padding_at = fields_at
   while at < @end {
+    invariant at == aligned(padding_at, 8) and are_fields(bytes, order, fields_at, padding_at)
+    decreases @end - at
+
+    proof fields.step(bytes, order, fields_at, padding_at, @end)
     if bytes[at] == code { return at }
+    spec padding_at = next_field(bytes, order, at) else 0
     at = round_up(field_end(bytes, at, bytes[at], order), 8)
   }
 
@@ -96,6 +184,16 @@ pub fn Index.search(self, bytes: [u8], code: u8, order: Order) -> Size? {
 
 // Where the field with this code that starts at `at` ends, in a header that has been checked.
 pub inline fn field_end(bytes: [u8], at: Size, code: u8, order: Order) -> Size {
+  proved require bytes.size <= max_message_size and at % 8 == 0
+  proved require next_field(bytes, order, at) is not none and code == code_at(bytes, at)
+  claim next_field(bytes, order, at) == result
+
+  proof variant_as_values(bytes, order, at + 1)
+  proof if code <= last_known_code {
+    fields.known_field(bytes, order, at)
+    tag_table(code)
+  }
+
   if code > last_known_code { return survey.one(bytes, at + 1, "v", 0, order).0.end }
   match field_types[code - 1] {
     'u' => at + 8
@@ -127,6 +225,11 @@ fn all_tags() -> [u32; 16] {
 // signature's codes. If it returns false, they may or may not be well formed.
 pub inline fn Index.try_quickly(edit self, bytes: [u8], order: Order) -> Bool {
   require fields_at <= bytes.size
+  proved require self == Index {}
+  claim if result { @end <= bytes.size and @signature_in(bytes) is not none }
+  claim if result and @signature_in(bytes) is some(codes) and types.are_types(codes) {
+    @is_true(bytes, order)
+  }
 
   length = order.load32(bytes, fields_length_at)
   end = fields_at + Int(length)
@@ -134,10 +237,18 @@ pub inline fn Index.try_quickly(edit self, bytes: [u8], order: Order) -> Bool {
 
   var at: Size = fields_at
   while at < end {
+    invariant fields_at <= at <= bytes.size and @signature_in(bytes) is not none
+    invariant if @signature_in(bytes) is some(codes) and types.are_types(codes) {
+      is_index(@padding_at, bytes, order, at)
+    }
+
+    spec (before, field_at) = (@padding_at, at)
     start = round_up(at, 8)
     if start + 8 > bytes.size { return false }
     tag = bytes.load_le32(start)
     if tag != tags[tag & 15] { return false }
+    proof tag_bytes(bytes, start)
+    proof fields.known_field(bytes, order, at)
     edit padding_at = @padding_at[tag & 15]
     if scan.stray_bits(bytes, at, start) | padding_at != 0 { return false }
     padding_at = u32(at)
@@ -145,6 +256,8 @@ pub inline fn Index.try_quickly(edit self, bytes: [u8], order: Order) -> Bool {
     type_code = u8.wrap(tag >> 16)
     if type_code == 'u' {
       at = start + 8
+      prove next_field(bytes, order, field_at) == at
+      proof index_grows(before, @padding_at, bytes, order, field_at)
       continue
     }
 
@@ -162,6 +275,11 @@ pub inline fn Index.try_quickly(edit self, bytes: [u8], order: Order) -> Bool {
     }
 
     at = nul_at + 1
+    prove if type_code != 'g' or types.are_types(bytes[start + 5..nul_at]) {
+      next_field(bytes, order, field_at) == at
+    }
+
+    proof index_grows(before, @padding_at, bytes, order, field_at)
   }
 
   @end = u32(end)
@@ -185,6 +303,8 @@ pub inline fn parse_fixed(bytes: [u8]) -> Order fails Problem {
 // Checks and indexes any fields.
 pub fn parse_fields(message: [u8], order: Order) -> Index fails Problem {
   require fields_at <= message.size
+  proved require message.size <= max_message_size
+  claim if succeeds { result.is_true(message, order) }
 
   length = order.load32(message, fields_length_at)
   if length > max_array_size { fail :array_too_long }
@@ -194,7 +314,15 @@ pub fn parse_fields(message: [u8], order: Order) -> Index fails Problem {
   bytes = message[..end]
   var index = Index { end }, at: Size = fields_at
   while at < bytes.size {
+    invariant fields_at <= at <= bytes.size
+      and index.end == end
+      and is_index(index.padding_at, message, order, at)
+    decreases bytes.size - at
+
+    spec before = index.padding_at
+    proof field_is_types()
     layout = walk.trusted_sequence(bytes, at, "(yv)", order)
+    proof walked_field(bytes, message, order, at, layout)
     if layout.depth == max_depth { fail :too_deep }  // The array of fields is one more level.
     check_field(bytes[layout.start..])
 
@@ -203,6 +331,8 @@ pub fn parse_fields(message: [u8], order: Order) -> Index fails Problem {
       fail :bad_field(code)
     }
 
+    prove next_field(message, order, at) == Int(layout.end)
+    proof index_grows(before, index.padding_at, message, order, at)
     at = layout.end
   }
 
@@ -211,8 +341,31 @@ pub fn parse_fields(message: [u8], order: Order) -> Index fails Problem {
 
 // Checks that the well-formed field at the start of the bytes has the type that its code calls for.
 pub fn check_field(field: [u8]) fails Problem {
+  proved require field.size >= 3
+  claim succeeds
+    == (field[0] != 0 and (field[0] > last_known_code or field[2] == required_type(field[0])))
+
   [code, _, type_code, ..] = field else panic("a field has a code and a signature")
   if code == 0 or (code <= last_known_code and type_code != field_types[code - 1]) {
     fail :bad_field(code)
+  }
+}
+
+// What the index says of a known field that's there.
+pub proof fn indexed_field(index: Index, bytes: [u8], order: Order, code: u8) {
+  require index.is_true(bytes, order), code <= last_known_code
+
+  spec (at, start) = (Int(index.padding_at[code]), aligned(index.padding_at[code], 8))
+  claim if at != 0 {
+    code > 0
+      and code_at(bytes, start) == code
+      and next_field(bytes, order, start) is some(end)
+      and end <= index.end
+      and reading.basic_end(bytes, order, start + 4, required_type(code)) == end
+  }
+
+  if at != 0 {
+    fields.step(bytes, order, fields_at, at, index.end)
+    fields.known_field(bytes, order, at)
   }
 }

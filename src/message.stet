@@ -1,12 +1,15 @@
 // Whole messages: a header of routing fields, and then a body.
 
+import ./fields as header_fields { are_fields, code_at, next_field }
+import ./format { aligned }
 import ./header { Field, Index, body_length_at, fields_at, fields_length_at, last_known_code }
 import ./parts { Part, Spliced }
+import ./reading { are_zeros, uint32_at }
 import ./signature as signatures
 import ./strings
 import ./values { Values }
 import ./walk
-import ./wire { Order, Problem, max_array_size, max_message_size, round_up }
+import ./wire { Order, Problem, max_array_size, max_message_size, max_signature_size, round_up }
 import ./writer { Writer }
 
 // A change to a header. A field that's set goes after the fields that are kept.
@@ -20,9 +23,22 @@ inline fn Change.code(self) -> u8 {
 
 // A well-formed message, which borrows its bytes.
 pub type Message { pub readonly bytes: [u8], pub readonly body: Values, fields: Index }
+  claim @bytes.size <= max_message_size and @fields.is_true(@bytes, @body.order)
+
+  // The body starts after the header and its zero padding, and fills the rest of the bytes.
+  claim fields_at <= @fields.end <= @body.start() <= @bytes.size
+  claim @body.start() == aligned(@fields.end, 8) and are_zeros(@bytes, @fields.end, @body.start())
+  claim @body.start() + uint32_at(@bytes, @body.order, body_length_at) == @bytes.size
+  claim @fields.signature_in(@bytes) is some(codes)
+    and @body.are_all_of(codes, @bytes, @body.start(), @body.order)
 
 // Checks that the bytes are exactly one message.
 pub simd fn Message.parse(bytes: [u8]) -> Message fails Problem {
+  claim if succeeds {
+    result.bytes == bytes
+      and result.order() == (if bytes[0] == 'l' { Order.little } else { Order.big })
+  }
+
   if bytes.size > max_message_size { fail :message_too_long }
 
   // Messages usually follow each other in a buffer, so this starts to load the next few.
@@ -31,6 +47,7 @@ pub simd fn Message.parse(bytes: [u8]) -> Message fails Problem {
   var fields = Index {}
   if not fields.try_quickly(bytes, order) { fields = header.parse_fields(bytes, order) }
 
+  proof if fields.is_true(bytes, order) { header.indexed_field(fields, bytes, order, 8) }
   at = fields.signature_at()
   signature = if at == 0 { bytes[..0] } else { bytes[at..at + bytes[at - 1]] }
   body = parse_body(bytes, fields.end, signature, at, order) catch problem {
@@ -49,6 +66,19 @@ inline fn parse_body(
   signature_at: Size,
   order: Order,
 ) -> Values fails Problem {
+  require fields_at <= bytes.size, fields_end <= bytes.size
+  proved require bytes.size <= max_message_size and signature.size <= max_signature_size
+  proved require signature_at == 0 or appears_at(bytes, signature, signature_at)
+  spec body_at = aligned(fields_end, 8)
+  claim if succeeds {
+    result.start() == body_at and result.are_all_of(signature, bytes, body_at, order)
+  }
+
+  claim if succeeds {
+    are_zeros(bytes, fields_end, body_at)
+      and body_at + uint32_at(bytes, order, body_length_at) == bytes.size
+  }
+
   start = walk.skip_zeros(bytes, fields_end, 8)
   end = start + order.load32(bytes, body_length_at)
   if end > bytes.size { fail :overrun(body_length_at) }
@@ -63,6 +93,7 @@ pub inline fn Message.field(self, field: Field) -> Values? {
   code = field.code()
   if code > last_known_code { return @unknown_field(code) }
   at = try @fields.find_known(code)
+  proof header.indexed_field(@fields, @bytes, @order(), code)
   end = header.field_end(@bytes, at, code, @order())
   values.basic(@bytes, at + 4, end, header.type_of(code), @order())
 }

@@ -66,6 +66,10 @@ pub spec fn Seams.closed(self, first: Seams) -> Seams {
   Seams { ..self, lengths: @lengths + [first.at - 4] }
 }
 
+pub spec fn Seams.alignment(self) -> Int {
+  if @eight < nowhere { 8 } else if @four < nowhere { 4 } else if @two < nowhere { 2 } else { 1 }
+}
+
 // Whether there can be no more seams.
 pub spec fn Seams.is_past(self) -> Bool { @two <= @four <= @eight <= @at and @eight < nowhere }
 

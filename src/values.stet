@@ -1,10 +1,16 @@
 // Encoded values that have been checked, and are ready to be moved.
 
+part proofs/values
+
+import ./format { Piece, aligned, alignment_for }
 import ./layout { Depth, Layout }
+import ./reading { basic_end, read_until, read_values, read_variant }
+import ./seams { Seams }
 import ./signature as signatures
 import ./survey
+import ./types { are_types, end_of_type, has_types, is_leaf_code, is_type }
 import ./walk { Walker }
-import ./wire { Order, Problem, alignment_of, max_depth, max_message_size }
+import ./wire { Order, Problem, alignment_of, max_depth, max_message_size, max_signature_size }
 
 // How the values relate to their signature. A `series` has one value for each of its types, and
 // `elements` have any number of its one type.
@@ -23,6 +29,27 @@ pub type Values {
   // the message has that many. Otherwise this is 0.
   signature_at: u16 = 0,
 }
+  claim @layout.start <= @layout.end <= @message.size <= max_message_size
+  claim @signature.size <= max_signature_size
+    and (@signature.size > 0 or @layout.start == @layout.end)
+
+  // However they were found, the values are well formed, and their layout is the true one.
+  claim are_types(@signature)
+    and (@signature.size == 0 or @layout.start % alignment_for(@signature[0]) == 0)
+  claim Seams { at: @layout.start }.over_until(@message, @order, @layout.end, @signature)
+    == @layout.seams(@layout.end)
+  claim @form is :series or is_type(@signature)
+  claim @form is :elements
+    or read_values(@message, @order, @layout.start, @signature)?.end == Int(@layout.end)
+  claim @signature_at == 0
+    or (@signature.size <= signature_span
+      and @signature_at + signature_span <= @message.size
+      and appears_at(@message, @signature, @signature_at))
+
+// What the values are, as they're read from their message by the format's rules.
+internal spec fn Values.pieces(self) -> List<Piece> {
+  read_until(@message, @order, @layout.start, @layout.end, @signature) else []
+}
 
 // Checks the values that fill `message` from `start` to its end. Their alignment is counted from
 // the start of `message`, and the bytes before `start` are ignored.
@@ -32,10 +59,32 @@ pub simd fn Values.parse(
   start: Size = 0,
   order: Order = :little,
 ) -> Values fails Problem {
+  claim if succeeds { result.are_all_of(signature, message, start, order) }
+
   if message.size > max_message_size { fail :message_too_long }
   if start > message.size { fail :overrun(start) }
   if not signatures.is_valid(signature) { fail :bad_signature }
   checked(signature, 0, message, start, order)
+}
+
+// Whether these are one value for each of the types, which fill `message` from `start` to its end.
+internal spec fn Values.are_all_of(
+  self,
+  signature: [u8],
+  message: [u8],
+  start: Int,
+  order: Order,
+) -> Bool {
+  0 <= start <= message.size
+    and @signature == signature
+    and @order == order
+    and @message == message
+    and @form is :series
+    and @layout.end == message.size
+    and @layout.start
+      == (if signature.size == 0 { start } else { aligned(start, alignment_for(signature[0])) })
+    and read_values(message, order, start, signature)
+      == reading.Reading { pieces: @pieces(), end: message.size }
 }
 
 // Checks the values, and the types in the signature as it reaches them. If the signature is a part
@@ -48,8 +97,13 @@ internal inline fn checked(
   order: Order,
 ) -> Values fails Problem {
   require start <= message.size
+  proved require message.size <= max_message_size and signature.size <= max_signature_size
+  proved require signature_at == 0 or appears_at(message, signature, signature_at)
+  claim if succeeds { result.are_all_of(signature, message, start, order) }
 
   layout = walk.sequence(message, start, signature, order)
+  proof seams.once(Seams { at: layout.start }, message, order, signature)
+  proof if signature.size > 0 { reading.after_padding(message, order, start, signature) }
   if layout.end < message.size { fail :trailing_bytes(layout.end) }
   has_span = signature.size <= signature_span
     and signature_at + signature_span <= min(message.size, u16.max_value())
@@ -71,7 +125,12 @@ pub fn Values.bytes(self) -> [u8] { @message[@layout.start..@layout.end] }
 
 // The largest alignment of any of the values, including those inside containers and variants. If
 // they're moved by a multiple of this, they're copied whole.
-pub fn Values.largest_alignment(self) -> Int { @layout.alignment() }
+pub fn Values.largest_alignment(self) -> Int {
+  claim result == format.largest_alignment(@pieces())
+
+  proof layout_is_true(self)
+  @layout.alignment()
+}
 
 // Values whose alignment is 1 hold no number of several bytes, so they suit either byte order.
 internal fn Values.reads_the_same_in(self, order: Order) -> Bool {
@@ -79,6 +138,8 @@ internal fn Values.reads_the_same_in(self, order: Order) -> Bool {
 }
 
 internal inline fn Values.add_signature_to(self, edit codes: List<u8>) {
+  claim codes == old codes + @signature
+
   if @signature_at == 0 { return codes.extend(@signature) }
 
   // Copying a fixed number of bytes takes no branch on the signature's size.
@@ -89,6 +150,16 @@ internal inline fn Values.add_signature_to(self, edit codes: List<u8>) {
 
 // Walks the values again, for what their layout leaves out. That's seldom needed.
 internal fn Values.examine(self) -> Walker {
+  claim result.lengths_at == @layout.all_lengths_at
+
+  proof seams.until_in_prefix(
+    Seams { at: @layout.start },
+    @message[..@layout.end],
+    @message,
+    @order,
+    @layout.end,
+    @signature,
+  )
   walk.repeated(@message[..@layout.end], @layout.start, @signature, @order) catch _ {
     panic(already_checked)
   }
@@ -111,6 +182,7 @@ pub fn Values.items(self) -> Items {
 pub fn Values.inside(self) -> Values? {
   if not @is_single() { return none }
   start = Int(@layout.start)
+  proof contents(@message, @order, start, @layout.end, @signature)
   (at, signature, form): (Size, [u8], Form) = match @signature[0] {
     '(' | '{' => (start, @signature[1..@signature.size - 1], :series)
     'a' => (start + 4, @signature[1..], :elements)
@@ -123,6 +195,8 @@ pub fn Values.inside(self) -> Values? {
 
   var layout = survey.series(@message, at, @layout.end, signature, @order)
 
+  proof seams.once(Seams { at: layout.start }, @message, @order, signature)
+
   // An empty array adds nothing to the depth.
   layout.depth = if layout.start == layout.end { 0 } else { @layout.depth - 1 }
   Values { message: @message, signature, order: @order, form, layout }
@@ -133,6 +207,7 @@ pub inline fn Values.text(self) -> Str? {
   if not (@is_single() and @signature[0] is 's' | 'o' | 'g') { return none }
   start = @start() + alignment_of(@signature[0])
   size = Int(@layout.end) - 1 - start
+  proof text_is_valid(@message, @order, @start(), @layout.end, @signature)
 
   // It has to be checked again to be a Str. Most names are short and have only ASCII after them,
   // and checking a fixed number of bytes takes no branch on the size.
@@ -148,10 +223,25 @@ pub fn Values.uint32(self) -> u32? {
   if @is_single() and @signature == "u" { @order.load32(@message, @layout.start) } else { none }
 }
 
-inline fn Values.is_single(self) -> Bool { @form is :single or @has_one_item() }
+inline fn Values.is_single(self) -> Bool {
+  claim if result { @is_one_value() }
+
+  @form is :single or @has_one_item()
+}
+
+spec fn Values.is_one_value(self) -> Bool {
+  is_type(@signature)
+    and read_values(@message, @order, @layout.start, @signature)?.end == Int(@layout.end)
+}
 
 fn Values.has_one_item(self) -> Bool {
+  claim if result { @is_one_value() }
+
   if @layout.start == @layout.end { return false }
+  proof types.first_type(@signature, 0, @signature.size)
+  proof if @form is not :series { types.type_has_one_end(@signature, 0, @signature.size) }
+  proof seams.values_agree(Seams { at: @layout.start }, @message, @order, @signature)
+  prove @signature[0..@signature.size] == @signature
   if @form is :series { return signatures.type_end(@signature, 0) == @signature.size }
   survey.one(@message, @layout.start, @signature, 0, @order).0.end == @layout.end
 }
@@ -165,14 +255,23 @@ pub type Items {
   end: Size,
   type_at: Size = 0,
 }
+  claim @at <= @end <= @message.size <= max_message_size and @signature.size <= max_signature_size
+  claim are_types(@signature)
+    and has_types(@signature, @type_at, @signature.size)
+    and (@type_at == 0 or @type_at < @signature.size)
+  claim Seams { at: @at }.over_rest(@message, @order, @end, @signature, @type_at) is not none
 
 pub Items is Iterator {
   fn next(edit self) -> Values? {
+    claim if result is not none { @end - @at < (old self).end - (old self).at }
+
     // Every value takes at least a byte, so they run out when the bytes do.
     if @at == @end { return none }
+    proof next_item(@message, @order, @at, @end, @signature, @type_at)
     var (layout, type_end) = survey.one(@message, @at, @signature, @type_at, @order)
     layout.depth = @depth
     signature = @signature[@type_at..type_end]
+    proof seams.once(Seams { at: layout.start }, @message, @order, signature)
     @at = layout.end
     @type_at = if type_end == @signature.size { 0 } else { type_end }
     Values { message: @message, signature, order: @order, form: :single, layout }
@@ -187,6 +286,13 @@ internal inline fn basic(
   signature: [u8],
   order: Order,
 ) -> Values {
+  proved require message.size <= max_message_size and signature.size == 1
+  proved require is_leaf_code(signature[0])
+    and signature[0] != 'v'
+    and start % alignment_for(signature[0]) == 0
+  proved require basic_end(message, order, start, signature[0]) == end
+
+  proof one_basic(message, order, start, signature)
   var layout = Layout.at(start)
   layout.note_value(start, alignment_of(signature[0]))
   layout.end = u32(end)
@@ -195,10 +301,16 @@ internal inline fn basic(
 
 // The value in the variant at `at`, which has been checked.
 internal fn in_variant(message: [u8], at: Size, order: Order) -> Values {
+  proved require at <= message.size <= max_message_size
+    and read_variant(message, order, at) is not none
+
   nul_at = at + 1 + Int(message[at])
   signature = message[at + 1..nul_at]
+  proof types.type_has_one_end(signature, 0, signature.size)
+  prove signature[0..signature.size] == signature
   var layout = survey.one(message, nul_at + 1, signature, 0, order).0
   layout.depth = max_depth
+  proof seams.once(Seams { at: layout.start }, message, order, signature)
   Values { message, signature, order, form: :single, layout }
 }
 

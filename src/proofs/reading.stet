@@ -65,7 +65,7 @@ proof fn array_in_prefix(prefix: [u8], bytes: [u8], order: Order, at: Int, eleme
   }
 }
 
-proof fn variant_in_prefix(prefix: [u8], bytes: [u8], order: Order, at: Int) {
+pub proof fn variant_in_prefix(prefix: [u8], bytes: [u8], order: Order, at: Int) {
   require prefix.is_prefix_of(bytes), 0 <= at <= prefix.size
   claim if read_variant(prefix, order, at) is some(found) {
     read_variant(bytes, order, at) == found

@@ -309,3 +309,15 @@ pub proof fn once(seams: Seams, bytes: [u8], order: Order, codes: [u8]) {
     reading.values_take_bytes(bytes, order, seams.at, codes)
   }
 }
+
+pub proof fn alignment_is_largest(seams: Seams, pieces: [Piece]) {
+  require seams.after(pieces).at < nowhere
+  claim seams.after(pieces).alignment() == max(seams.alignment(), format.largest_alignment(pieces))
+
+  if pieces.size == 0 { return }
+  earlier = pieces[..pieces.size - 1]
+  alignment_is_largest(seams, earlier)
+  if pieces[pieces.size - 1] is :array(alignment, items) {
+    alignment_is_largest(seams.after(earlier).opened(alignment), items)
+  }
+}

@@ -1,0 +1,106 @@
+// What the claims mean by a well-formed header field. This is never built. A field's position is
+// where its padding starts, which is where the field before it ends.
+
+import ./format { aligned }
+import ./reading { are_zeros, basic_end, read_variant }
+import ./types
+import ./wire { Order }
+
+// The type of the field with one of the codes 1 to 9.
+pub spec fn required_type(code: u8) -> u8 {
+  match code {
+    1 => 'o'
+    5 | 9 => 'u'
+    8 => 'g'
+    else => 's'
+  }
+}
+
+pub spec fn code_at(bytes: [u8], at: Int) -> u8 { bytes.get(aligned(at, 8)) else 0 }
+
+// Where the field at `at` ends, or none if it or its padding is malformed.
+pub spec fn next_field(bytes: [u8], order: Order, at: Int) -> Int? {
+  claim if result is some(end) { 0 <= at and aligned(at, 8) + 4 <= end <= bytes.size }
+
+  start = aligned(at, 8)
+  code = code_at(bytes, at)
+  if code == 0 or start + 4 > bytes.size or not are_zeros(bytes, at, start) { return none }
+  if code <= 9 and (bytes[start + 1] != 1 or bytes[start + 2] != required_type(code)) {
+    return none
+  }
+
+  (try read_variant(bytes, order, start + 1)).end
+}
+
+// Whether the bytes from `at` to `end` are any number of well-formed fields.
+pub spec fn are_fields(bytes: [u8], order: Order, at: Int, end: Int) -> Bool {
+  claim if result { at == end or 0 <= at < end <= bytes.size }
+  decreases bytes.size - at
+
+  at == end or (next_field(bytes, order, at) is some(next) and are_fields(bytes, order, next, end))
+}
+
+pub proof fn fields_join(bytes: [u8], order: Order, at: Int, middle: Int, end: Int) {
+  require are_fields(bytes, order, at, middle), middle <= end
+  claim are_fields(bytes, order, at, end) == are_fields(bytes, order, middle, end)
+  decreases bytes.size - at
+
+  if at != middle and next_field(bytes, order, at) is some(next) {
+    fields_join(bytes, order, next, middle, end)
+  }
+}
+
+// The field after `at` is the next one that's reached from `start`.
+pub proof fn one_more(bytes: [u8], order: Order, start: Int, at: Int) {
+  require are_fields(bytes, order, start, at)
+  claim if next_field(bytes, order, at) is some(next) {
+    are_fields(bytes, order, start, next)
+      and every p in at + 1..next { not are_fields(bytes, order, start, p) }
+  }
+
+  if next_field(bytes, order, at) is some(next) {
+    fields_join(bytes, order, start, at, next)
+    prove every p in at + 1..next { not are_fields(bytes, order, start, p) } by {
+      fields_join(bytes, order, start, at, p)
+    }
+  }
+}
+
+// One step through well-formed fields.
+pub proof fn step(bytes: [u8], order: Order, start: Int, at: Int, end: Int) {
+  require are_fields(bytes, order, start, at), are_fields(bytes, order, start, end), at < end
+  claim next_field(bytes, order, at) is some(next)
+    and next <= end
+    and next_field(bytes, order, aligned(at, 8)) == next
+    and are_fields(bytes, order, start, next)
+    and (next == end or aligned(next, 8) < end)
+    and every p in at + 1..next { not are_fields(bytes, order, start, p) }
+
+  fields_join(bytes, order, start, at, end)
+  one_more(bytes, order, start, at)
+  prove aligned(aligned(at, 8), 8) == aligned(at, 8)
+  if next_field(bytes, order, at) is some(next) { prove are_fields(bytes, order, next, end) }
+}
+
+// A field with one of the codes 1 to 9 is four fixed bytes, and then a basic value.
+pub proof fn known_field(bytes: [u8], order: Order, at: Int) {
+  spec (start, code) = (aligned(at, 8), code_at(bytes, at))
+
+  require 0 <= at, 1 <= code <= 9, start + 4 <= bytes.size
+
+  spec has_tag =
+    bytes[start + 1] == 1 and bytes[start + 2] == required_type(code) and bytes[start + 3] == 0
+  claim next_field(bytes, order, at)
+    == if has_tag and are_zeros(bytes, at, start) {
+      basic_end(bytes, order, start + 4, required_type(code))
+    } else {
+      none
+    }
+
+  if has_tag {
+    codes = bytes[start + 2..start + 3]
+    types.leaf_is_type(codes, 0)
+    prove reading.read_values(bytes, order, start + 4, codes)?.end
+      == basic_end(bytes, order, start + 4, required_type(code))
+  }
+}

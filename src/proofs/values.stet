@@ -1,0 +1,160 @@
+part of values
+
+pub proof fn layout_is_true(values: Values) {
+  spec (start, end) = (Int(values.layout.start), Int(values.layout.end))
+  claim read_until(values.message, values.order, start, end, values.signature) == values.pieces()
+  claim Seams { at: start }.after(values.pieces()) == values.layout.seams(end)
+  claim values.layout.seams(end).alignment() == format.largest_alignment(values.pieces())
+
+  seams.until_agrees(Seams { at: start }, values.message, values.order, end, values.signature)
+  seams.alignment_is_largest(Seams { at: start }, values.pieces())
+}
+
+// Whether there's one value for each of the types between `at` and `end`, with and without the
+// first one's padding.
+spec fn fills(bytes: [u8], order: Order, at: Int, end: Int, codes: [u8]) -> Bool {
+  codes.size > 0
+    and are_types(codes)
+    and 0 <= at
+    and aligned(at, alignment_for(codes[0])) < end <= bytes.size
+    and read_values(bytes, order, aligned(at, alignment_for(codes[0])), codes)?.end == end
+    and read_until(bytes, order, aligned(at, alignment_for(codes[0])), end, codes) is not none
+}
+
+proof fn values_fill(bytes: [u8], order: Order, at: Int, end: Int, codes: [u8]) {
+  require 0 <= at <= bytes.size,
+    codes.size > 0,
+    are_types(codes),
+    read_values(bytes, order, at, codes)?.end == end
+  claim fills(bytes, order, at, end, codes)
+
+  reading.after_padding(bytes, order, at, codes)
+  seams.once(Seams { at: aligned(at, alignment_for(codes[0])) }, bytes, order, codes)
+}
+
+// What's in a well-formed container is well formed.
+proof fn contents(bytes: [u8], order: Order, start: Int, end: Int, codes: [u8]) {
+  require 0 <= start <= bytes.size, is_type(codes), start % alignment_for(codes[0]) == 0
+  require read_values(bytes, order, start, codes)?.end == end
+  claim if codes[0] is '(' | '{' {
+    codes.size > 2 and fills(bytes, order, start, end, codes[1..codes.size - 1])
+  }
+
+  claim if codes[0] == 'a' {
+    is_type(codes[1..])
+      and aligned(start + 4, alignment_for(codes[1])) <= end
+      and read_until(bytes, order, aligned(start + 4, alignment_for(codes[1])), end, codes[1..])
+        is not none
+  }
+
+  claim if codes[0] == 'v' {
+    start < bytes.size
+      and start + 1 + bytes[start] < bytes.size
+      and is_type(bytes[start + 1..start + 1 + bytes[start]])
+      and fills(
+        bytes,
+        order,
+        start + 2 + bytes[start],
+        end,
+        bytes[start + 1..start + 1 + bytes[start]],
+      )
+  }
+
+  size = codes.size
+  if codes[0] is '(' | '{' {
+    types.struct_is_type(codes, 0, size)
+    types.types_of_slice(codes, 1, size - 1)
+    first = Seams { at: start }.padded(8)
+    seams.values_agree(Seams { at: start }, bytes, order, codes)
+    prove first.over_values(bytes, order, codes[1..size])?.at == end
+    seams.split(first, bytes, order, codes, 1, 1, size - 1, size)
+    if first.over_values(bytes, order, codes[1..size - 1]) is some(last) {
+      seams.step(last, bytes, order, codes, size - 1, size)
+      prove last.at == end
+    }
+
+    seams.values_agree(first, bytes, order, codes[1..size - 1])
+    values_fill(bytes, order, start, end, codes[1..size - 1])
+  } else if codes[0] == 'a' {
+    types.type_in_slice(codes, 0, size, size)
+  } else if codes[0] == 'v' {
+    prove types.level(codes, 1) == 0 and size == 1
+    prove read_variant(bytes, order, start)?.end == end
+    values_fill(
+      bytes,
+      order,
+      start + 2 + bytes[start],
+      end,
+      bytes[start + 1..start + 1 + bytes[start]],
+    )
+  }
+}
+
+proof fn text_is_valid(bytes: [u8], order: Order, start: Int, end: Int, codes: [u8]) {
+  require 0 <= start <= bytes.size,
+    is_type(codes),
+    codes[0] is 's' | 'o' | 'g',
+    start % alignment_for(codes[0]) == 0
+  require read_values(bytes, order, start, codes)?.end == end
+
+  spec text_at = start + alignment_for(codes[0])
+  claim text_at < end <= bytes.size and is_utf8(bytes[text_at..end - 1])
+
+  prove types.level(codes, 1) == 0 and codes.size == 1
+  prove basic_end(bytes, order, start, codes[0]) == end
+  text = bytes[text_at..end - 1]
+  if codes[0] == 'g' {
+    prove every i in 0..text.size { text[i] < 128 } by {
+      prove types.is_in_place(text, i, text.size)
+    }
+  }
+
+  if codes[0] != 's' { utf8_ascii(text) }
+}
+
+proof fn next_item(bytes: [u8], order: Order, at: Int, end: Int, codes: [u8], type_at: Int) {
+  require 0 <= at < end <= bytes.size, are_types(codes), has_types(codes, type_at, codes.size)
+  require type_at == 0 or type_at < codes.size,
+    Seams { at }.over_rest(bytes, order, end, codes, type_at) is not none
+
+  spec type_end = end_of_type(codes, type_at)
+  claim type_at < codes.size
+  claim types.has_type(codes, type_at, type_end)
+    and has_types(codes, type_end, codes.size)
+    and is_type(codes[type_at..type_end])
+  claim read_values(bytes, order, at, codes[type_at..type_end]) is some(item)
+    and at < item.end <= end
+    and Seams { at: item.end }.over_rest(
+      bytes,
+      order,
+      end,
+      codes,
+      if type_end == codes.size { 0 } else { type_end },
+    ) is not none
+
+  seams.next_item(Seams { at }, bytes, order, end, codes, type_at)
+  seams.values_agree(Seams { at }, bytes, order, codes[type_at..type_end])
+  if Seams { at }.over_values(bytes, order, codes[type_at..type_end]) is some(next) {
+    seams.rest_agrees(
+      next,
+      bytes,
+      order,
+      end,
+      codes,
+      if type_end == codes.size { 0 } else { type_end },
+    )
+  }
+}
+
+proof fn one_basic(bytes: [u8], order: Order, at: Int, codes: [u8]) {
+  require 0 <= at, codes.size == 1, is_leaf_code(codes[0]), codes[0] != 'v'
+  claim is_type(codes)
+  claim if basic_end(bytes, order, at, codes[0]) is some(end) {
+    read_values(bytes, order, at, codes)?.end == end
+      and Seams { at }.over_until(bytes, order, end, codes)
+        == Seams { at }.padded(alignment_for(codes[0])).moved_to(end)
+  }
+
+  types.leaf_is_type(codes, 0)
+  if at <= bytes.size { seams.once(Seams { at }, bytes, order, codes) }
+}
