@@ -1,6 +1,8 @@
 // What the claims mean by a fresh encoding. None of this is built, and it uses none of the
 // package's code, so that it can be checked against the D-Bus specification by itself.
 
+part proofs/format
+
 import ./wire { Alignment, Order }
 
 // Values, without their position or byte order. A struct is a piece that only has an alignment,

@@ -66,6 +66,17 @@ pub spec fn Seams.closed(self, first: Seams) -> Seams {
   Seams { ..self, lengths: @lengths + [first.at - 4] }
 }
 
+// Where the padding starts before the first value of this alignment, unless a stricter one is
+// first.
+pub spec fn Seams.seam(self, alignment: Alignment) -> Int? {
+  match alignment {
+    2 if @two < @four => @two
+    4 if @four < @eight => @four
+    8 if @eight < nowhere => @eight
+    else => none
+  }
+}
+
 pub spec fn Seams.alignment(self) -> Int {
   if @eight < nowhere { 8 } else if @four < nowhere { 4 } else if @two < nowhere { 2 } else { 1 }
 }

@@ -144,3 +144,8 @@ pub proof fn after_padding(bytes: [u8], order: Order, at: Int, codes: [u8]) {
     }
   }
 }
+
+pub proof fn uint32_is_word(bytes: [u8], order: Order, at: Int) {
+  require 0 <= at, at + 4 <= bytes.size
+  claim bytes[at..at + 4] == in_order(format.word(uint32_at(bytes, order, at)), order)
+}
