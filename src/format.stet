@@ -82,3 +82,7 @@ pub spec fn largest_alignment(pieces: [Piece]) -> Int {
 
   max(largest_alignment(pieces[..pieces.size - 1]), last)
 }
+
+pub spec fn Piece.alignment(self) -> Alignment {
+  if self is :basic(alignment, _, _) { alignment } else { 4 }
+}

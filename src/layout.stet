@@ -46,6 +46,8 @@ pub inline fn Layout.at(start: Size) -> Layout {
 
 // The largest alignment of any of the values.
 pub inline fn Layout.alignment(self) -> Alignment {
+  claim result == @seams(0).alignment()
+
   var alignment: Alignment = if @has(2) { 2 } else { 1 }
   alignment = if @has(4) { 4 } else { alignment }
   if @has(8) { 8 } else { alignment }
@@ -56,6 +58,8 @@ pub inline fn Layout.has(self, alignment: Alignment) -> Bool { @firsts[rank(alig
 
 // Where the padding of the seam for this alignment starts.
 pub inline fn Layout.seam(self, alignment: Alignment) -> Size? {
+  claim if alignment > 1 { result == @seams(0).seam(alignment) }
+
   first = @firsts[rank(alignment)]
   for stricter in rank(alignment) + 1..4 {
     if @firsts[stricter] <= first { return none }

@@ -1,7 +1,11 @@
 // Adds to the end of a message, and counts what it copies.
 
-import ./format { in_order, piece_encoding, word, zeros }
-import ./values { Values }
+part proofs/writer
+
+import ./format { Piece, aligned, alignment_for, encoding, in_order, piece_encoding, word, zeros }
+import ./moving { Move, Progress }
+import ./reading { uint32_at }
+import ./values as checked { Values }
 import ./wire {
   Alignment, Order, Problem, alignment_of, max_array_size, max_message_size, max_signature_size,
   padding, round_up,
@@ -12,6 +16,26 @@ pub data Writer {
   order: Order,
   copied_bytes: Int = 0,  // Those that came in a stretch, and weren't rewritten afterward.
   stretches: Int = 0,
+}
+
+// Whether this is `before` with these bytes added. No more was counted as copied than was added.
+pub spec fn Writer.has_added(self, before: Writer, added: [u8]) -> Bool {
+  @bytes == before.bytes + added
+    and @order == before.order
+    and 0 <= @copied_bytes - before.copied_bytes <= added.size
+    and 0 <= @stretches - before.stretches <= added.size
+}
+
+// Whether the values would be moved by a multiple of their largest alignment, if their padding
+// started at `at`.
+pub spec fn lands_in_step(values: Values, at: Int) -> Bool {
+  start = if values.signature.size == 0 {
+    at
+  } else {
+    aligned(at, alignment_for(values.signature[0]))
+  }
+
+  (start - values.start()) % format.largest_alignment(values.pieces()) == 0
 }
 
 // Makes room for this many more bytes, and for the few that are written and taken back.
@@ -111,7 +135,22 @@ pub inline fn Writer.correct_length(edit self, at: Size, old_length: Size, lengt
 // their own byte order.
 pub inline fn Writer.add_values(edit self, values: Values) fails Problem {
   require values.signature.size > 0
+  proved require values.layout.start < values.layout.end
+  claim if succeeds {
+    @has_added(old self, encoding(values.pieces(), old @bytes.size, values.order))
+  }
 
+  claim if lands_in_step(values, old @bytes.size) {
+    succeeds
+      and @bytes
+        == old @bytes + zeros(old @bytes.size, alignment_for(values.signature[0])) + values.bytes()
+      and @copied_bytes == old @copied_bytes + values.bytes().size
+      and @stretches <= old @stretches + 1
+  }
+
+  claim @stretches <= old @stretches + 4
+
+  proof first_padding(values, @bytes.size)
   @pad(alignment_of(values.signature[0]))
   @move(values)
 }
@@ -128,6 +167,15 @@ inline fn Writer.move(edit self, values: Values) fails Problem {
 
   claim @stretches <= old @stretches + 4
 
+  // Wherever they're moved to, they're written as a fresh encoding would be.
+  claim if succeeds {
+    @has_added(old self, encoding(values.pieces(), old @bytes.size, values.order))
+  }
+
+  spec plan = plan_for(values, @bytes)
+  spec found = values.layout.seams(values.layout.end)
+  proof plan_is_right(values, @bytes)
+  proof moving.distances(plan, found)
   layout = values.layout
   if @is_in_step(layout.start, layout.alignment()) { return @copy_stretch(values.bytes()) }
 
@@ -137,18 +185,28 @@ inline fn Writer.move(edit self, values: Values) fails Problem {
     rest = @cross_seam(values.message, rest, layout.seam(4), 4)
   }
 
+  prove Progress { bytes: @bytes, rest } == plan.past_four(found)
   distance = @bytes.size - rest
   rest = @cross_seam(values.message, rest, layout.seam(8), 8)
+  prove Progress { bytes: @bytes, rest } == plan.past_eight(found)
   growth = @bytes.size - rest - distance
   @copy_stretch(values.message[rest..layout.end])
+  prove @bytes == plan.repadded(found)
+  spec before = self
 
   // Once past the seam for 4, values are only out of step by 4, so the last seam always grows or
   // shrinks by 4.
   if layout.length_count == 0 or growth == 0 { return }
   if layout.length_count > layout.lengths_at.size {
-    for at in values.examine().lengths_at { @grow_length(values, at, distance, growth) }
+    for done, at in values.examine().lengths_at {
+      invariant @has_corrected(before, plan, found.lengths, done, distance, growth)
+
+      @grow_length(values, at, distance, growth)
+    }
   } else {
-    for at in layout.lengths_at[..layout.length_count] {
+    for done, at in layout.lengths_at[..layout.length_count] {
+      invariant @has_corrected(before, plan, found.lengths, done, distance, growth)
+
       @grow_length(values, at, distance, growth)
     }
   }
@@ -157,6 +215,17 @@ inline fn Writer.move(edit self, values: Values) fails Problem {
 // Corrects the length that's at `at` in the source, and has been moved by `distance`.
 fn Writer.grow_length(edit self, values: Values, at: Size, distance: Int, growth: Int)
     fails Problem {
+  spec to = at + distance
+  proved require at + 4 <= values.message.size and 0 <= to and to + 4 <= @bytes.size
+  proved require -8 < growth < 8 and uint32_at(values.message, values.order, at) + growth >= 0
+  claim if succeeds {
+    @bytes
+        == (old @bytes)[..to]
+          + in_order(word(uint32_at(values.message, values.order, at) + growth), values.order)
+          + (old @bytes)[to + 4..]
+      and @copied_bytes == old @copied_bytes - 4
+  }
+
   length = values.order.load32(values.message, at) + growth
   if length > max_array_size { fail :array_too_long }
   values.order.store32(edit @bytes, at + distance, u32(length))
@@ -179,6 +248,15 @@ inline fn Writer.cross_seam(
   seam: Size?,
   alignment: Alignment,
 ) -> Size {
+  proved require if seam is some(at) { rest <= at <= source.size }
+  claim Progress { bytes: @bytes, rest: result }
+    == Progress { bytes: old @bytes, rest }.across(source, seam, alignment)
+  claim @order == old @order
+    and 0 <= @stretches - old @stretches <= min(1, @copied_bytes - old @copied_bytes)
+  claim @copied_bytes - old @copied_bytes <= @bytes.size - old @bytes.size
+  claim @copied_bytes - old @copied_bytes
+    == if seam is some(at) and (old @bytes.size - rest) % alignment != 0 { at - rest } else { 0 }
+
   at = seam else return rest
   if @is_in_step(rest, alignment) { return rest }
   @copy_stretch(source[rest..at])

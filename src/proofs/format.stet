@@ -14,3 +14,20 @@ pub proof fn encoding_of_both(a: [Piece], b: [Piece], at: Int, order: Order) {
     encoding_of_both(a, b[..b.size - 1], at, order)
   }
 }
+
+pub proof fn leading_padding(pieces: [Piece], at: Int, order: Order) {
+  require pieces.size > 0
+
+  spec alignment = pieces[0].alignment()
+  claim encoding(pieces, at, order)
+    == zeros(at, alignment) + encoding(pieces, aligned(at, alignment), order)
+
+  start = aligned(at, alignment)
+  prove pieces == [pieces[0]] + pieces[1..] and aligned(start, alignment) == start
+  encoding_of_both([pieces[0]], pieces[1..], at, order)
+  encoding_of_both([pieces[0]], pieces[1..], start, order)
+  encoding_of_one(pieces[0], at, order)
+  encoding_of_one(pieces[0], start, order)
+  prove piece_encoding(pieces[0], at, order)
+    == zeros(at, alignment) + piece_encoding(pieces[0], start, order)
+}

@@ -96,6 +96,7 @@ pub proof fn distances(move: Move, found: Seams) {
 
   claim move.repadded(found) == eight.bytes + move.source[eight.rest..found.at]
   claim move.result(found).size == found.at + eight.distance()
+  claim -8 < move.growth(found) < 8 and move.onto.size <= four.bytes.size
 }
 
 proof fn copies(move: Move, found: Seams, end: Int) {

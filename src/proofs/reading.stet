@@ -149,3 +149,14 @@ pub proof fn uint32_is_word(bytes: [u8], order: Order, at: Int) {
   require 0 <= at, at + 4 <= bytes.size
   claim bytes[at..at + 4] == in_order(format.word(uint32_at(bytes, order, at)), order)
 }
+
+pub proof fn first_piece(bytes: [u8], order: Order, at: Int, end: Int, codes: [u8]) {
+  require 0 <= at <= bytes.size, at != end
+  claim if read_until(bytes, order, at, end, codes) is some(pieces) {
+    codes.size > 0 and pieces.size > 0 and pieces[0].alignment() == alignment_for(codes[0])
+  }
+
+  prove if read_values(bytes, order, at, codes) is some(first) and codes.size > 0 {
+    first.pieces.size > 0 and first.pieces[0].alignment() == alignment_for(codes[0])
+  }
+}
