@@ -1,13 +1,23 @@
 // Moves values into a message of the other byte order. They're moved as they would be in their own
 // order, and then each number is reversed in place. Only text and arrays of bytes count as copied.
 
+part proofs/convert
+
+import ./format { aligned, alignment_for, encoding }
+import ./reading
+import ./reversing { Place, flipped, other }
 import ./signature as signatures
-import ./values { Values }
-import ./wire { Alignment, Order, Problem, alignment_of, padding, round_up }
-import ./writer { Writer }
+import ./types { are_types }
+import ./values as checked { Values }
+import ./wire { Alignment, Order, Problem, alignment_of, max_message_size, padding, round_up }
+import ./writer as writing { Writer }
 
 pub simd fn add_values(edit writer: Writer, values: Values) fails Problem {
   require values.order != writer.order
+  proved require values.layout.start < values.layout.end
+  claim if succeeds {
+    writer.has_added(old writer, encoding(values.pieces(), old writer.bytes.size, writer.order))
+  }
 
   var cursor = Cursor {
     at: values.start(),
@@ -21,6 +31,7 @@ pub simd fn add_values(edit writer: Writer, values: Values) fails Problem {
   // A number of any width is reversed as a part of eight bytes, which may reach past the end.
   size = writer.bytes.size
   writer.bytes.extend([u8(0); 8])
+  proof first_place(values, old writer.bytes, writer.bytes)
   cursor = cursor.after_all(values, values.layout.end, values.signature, edit writer.bytes)
   writer.bytes.truncate(size)
   writer.copied_bytes = cursor.copied_bytes
@@ -38,65 +49,133 @@ simd fn Cursor.after_all(
   signature: [u8],
   edit out: [u8],
 ) -> Cursor {
+  spec all = (old self).place(old out).past_until(values.message, values.order, end, signature)
+  proved require all is not none and are_types(signature) and signature.size > 0 and @at < end
+  proved require @at % alignment_for(signature[0]) == 0 and @to % alignment_for(signature[0]) == 0
+  claim all == result.place(out) and result.counts_from(old self)
+  claim terminates
+  decreases (values.message.size - @at, 2)
+
+  proof reversing.element_step(@place(out), values.message, values.order, end, signature)
   source = values.message
   order = values.order
   match signature {
-    ['y'] => @pass_stretch(end - @at)
+    ['y'] => {
+      proof only_numbers(@place(out), source, order, end, signature)
+      @pass_stretch(end - @at)
+    }
     ['n' | 'q' | 'b' | 'i' | 'u' | 'h' | 'x' | 't' | 'd'] => {
+      proof only_numbers(@place(out), source, order, end, signature)
       size = end - @at
       reverse_numbers(edit out[@to..@to + size], alignment_of(signature[0]))
       @pass(size)
     }
     ['s' | 'o'] => {
-      while @at < end { @reverse_string(source, order, edit out) }
+      while @at < end {
+        invariant all == @place(out).past_until(source, order, end, signature)
+          and @counts_from(old self)
+        decreases end - @at
+
+        proof reversing.element_step(@place(out), source, order, end, signature)
+        proof reversing.only_basic(@place(out), source, order, signature)
+        @reverse_string(source, order, edit out)
+      }
     }
     ['{', 's', 'v', '}'] => {
       while @at < end {
+        invariant all == @place(out).past_until(source, order, end, signature)
+          and @counts_from(old self)
+        invariant old @at <= @at
+        decreases end - @at
+
+        proof reversing.element_step(@place(out), source, order, end, signature)
+        proof property(@place(out), source, order, signature)
         @align(8)
         @reverse_string(source, order, edit out)
         @reverse_variant(values, edit out)
       }
     }
     else => {
-      while @at < end { @reverse_members(values, signature, edit out) }
+      while @at < end {
+        invariant all == @place(out).past_until(source, order, end, signature)
+          and @counts_from(old self)
+        invariant old @at <= @at
+        decreases end - @at
+
+        proof reversing.element_step(@place(out), source, order, end, signature)
+        @reverse_members(values, signature, edit out)
+      }
     }
+  }
+
+  proof if all == @place(out).past_until(source, order, end, signature) {
+    reversing.element_step(@place(out), source, order, end, signature)
   }
 
   self
 }
 
 inline fn Cursor.reverse_variant(edit self, values: Values, edit out: [u8]) {
+  spec all = (old self).place(old out).past_variant(values.message, values.order)
+  proved require all is not none
+  claim all == @place(out) and @counts_from(old self)
+  decreases (values.message.size - @at, 0)
+
+  proof reversing.variant_step(@place(out), values.message, values.order)
   inner = values.message[@at + 1..@at + 1 + values.message[@at]]
   @pass_stretch(inner.size + 2)
-  shape = shapes[inner[0]]
-  if shape.width > 0 {
-    return @reverse_basic(values.message, values.order, shape, edit out)
+  proof shape_of(inner[0])
+  if shapes[inner[0]].width > 0 {
+    prove types.level(inner, 1) == 0 and inner.size == 1
+    proof reversing.only_basic(@place(out), values.message, values.order, inner)
+    return @reverse_basic(values.message, values.order, inner[0], edit out)
   }
 
-  // allow(may-not-terminate): the values have been checked, so they're at most 64 containers deep.
+  // allow(deep-input): the values have been checked, so they're at most 64 containers deep.
   self = @after_one(values, inner, edit out)
 }
 
 // Converts one value. Taking a copy of the cursor lets the caller keep its own in registers.
 simd fn Cursor.after_one(take self, values: Values, signature: [u8], edit out: [u8]) -> Cursor {
+  spec all = (old self).place(old out).past_values(values.message, values.order, signature)
+  proved require all is not none and are_types(signature)
+  claim all == result.place(out) and result.counts_from(old self)
+  decreases (values.message.size - @at, 2)
+
   @reverse_members(values, signature, edit out)
   self
 }
 
 // Converts one value for each of the types.
 inline fn Cursor.reverse_members(edit self, values: Values, signature: [u8], edit out: [u8]) {
+  spec all = (old self).place(old out).past_values(values.message, values.order, signature)
+  proved require all is not none and are_types(signature)
+  claim all == @place(out) and @counts_from(old self)
+  decreases (values.message.size - @at, 1)
+
   source = values.message
   var index: Size = 0
   while index < signature.size {
+    invariant index <= signature.size and old @at <= @at and @counts_from(old self)
+    invariant all == @place(out).past_values(source, values.order, signature[index..])
+
+    proof reversing.step(@place(out), source, values.order, signature, index)
+    proof if signature[index] == 'a' {
+      reversing.array_step(@place(out), source, values.order, signature, index)
+    }
+
+    proof shape_of(signature[index])
+    prove types.is_in_place(signature, index, signature.size)
     code = signature[index]
     index += 1
     if shapes[code].width > 0 {
-      @reverse_basic(source, values.order, shapes[code], edit out)
+      @reverse_basic(source, values.order, code, edit out)
     } else if code == 'a' {
       element = signature[index..signatures.type_end(signature, index)]
       index += element.size
       length = @reverse_length(source, values.order, edit out)
       @align(alignment_of(element[0]))
+      proof reversing.element_step(@place(out), source, values.order, @at + length, element)
       if length > 0 { self = @after_all(values, @at + length, element, edit out) }
     } else if code == 'v' {
       @reverse_variant(values, edit out)
@@ -106,14 +185,27 @@ inline fn Cursor.reverse_members(edit self, values: Values, signature: [u8], edi
       @align(alignment_of(code))
     }
   }
+
+  proof reversing.step(@place(out), source, values.order, signature, index)
 }
 
 inline fn Cursor.reverse_string(edit self, source: [u8], order: Order, edit out: [u8]) {
+  spec place = (old self).place(old out)
+  spec all = place.past_basic(source, order, 's') else place.past_basic(source, order, 'o')
+  proved require all is not none
+  claim all == @place(out) and @counts_from(old self)
+
   @pass_stretch(Int(@reverse_length(source, order, edit out)) + 1)
 }
 
 // Converts the length of a string or an array, and returns it.
 inline fn Cursor.reverse_length(edit self, source: [u8], order: Order, edit out: [u8]) -> u32 {
+  spec at = aligned(old @at, 4)
+  spec to = aligned(old @to, 4)
+  proved require at + 4 <= source.size and to + 4 <= out.size
+  claim self == Cursor { ..old self, at: at + 4, to: to + 4 }
+  claim out == flipped(old out, to, 4) and result == reading.uint32_at(source, order, at)
+
   @align(4)
   length = order.load32(source, @at)
   out.store_le32(@to, out.load_be32(@to))
@@ -142,26 +234,53 @@ fn all_shapes() -> [Shape; 256] {
 }
 
 // Converts a number, a string or a path, without branching on which it is.
-inline fn Cursor.reverse_basic(
-  edit self,
-  source: [u8],
-  order: Order,
-  shape: Shape,
-  edit out: [u8],
-) {
-  require shape.width > 0
+inline fn Cursor.reverse_basic(edit self, source: [u8], order: Order, code: u8, edit out: [u8]) {
+  require shapes[code].width > 0
+  spec all = (old self).place(old out).past_basic(source, order, code)
+  proved require all is not none and source.size <= max_message_size
+  claim all == @place(out) and @counts_from(old self)
 
+  proof shape_of(code)
+  shape = shapes[code]
   width = Int(shape.width)
   @at += -@at & (width - 1)
   @to += -@to & (width - 1)
-  word = out.load_le64(@to)
-  out.store_le64(@to, (word.swap_bytes() >> (64 - 8 * width)) | (word & shape.other_bytes))
+  prove @at == aligned(old @at, alignment_for(code))
+    and @to == aligned(old @to, alignment_for(code))
+  reverse_number(edit out, @to, shape)
 
   length = if @at + 4 <= source.size { order.load32(source, @at) } else { 0 }
   text_size = (Int(length) + 1) & shape.text_mask
   @pass(width + text_size)
   @copied_bytes += text_size
   @stretches += shape.text_mask & 1
+}
+
+// Reverses a number as a part of eight bytes, and leaves the others as they were.
+inline fn reverse_number(edit out: [u8], at: Size, shape: Shape) {
+  require shape.width > 0
+  proved require at + 8 <= out.size and shape.other_bytes == (1 << 64) - (1 << (8 * shape.width))
+  proved require shape.width is 1 | 2 | 4 | 8
+  claim out == flipped(old out, at, shape.width)
+
+  word = out.load_le64(at)
+  reversed = (word.swap_bytes() >> (64 - 8 * Int(shape.width))) | (word & shape.other_bytes)
+  out.store_le64(at, reversed)
+  proof {
+    loaded_word_has_bytes(old out, at)
+    loaded_word_has_bytes(out, at)
+    prove every k in 0..8 {
+      byte_of(reversed, k) == byte_of(word, if k < shape.width { shape.width - 1 - k } else { k })
+    } by {
+      cases shape.width
+    }
+
+    prove every i in at..at + 8 {
+      out[i] == (old out)[if i < at + shape.width { 2 * at + shape.width - 1 - i } else { i }]
+    } by {
+      prove byte_of(reversed, i - at) == out[i]
+    }
+  }
 }
 
 inline fn Cursor.align(edit self, alignment: Alignment) {
@@ -182,9 +301,24 @@ inline fn Cursor.pass_stretch(edit self, size: Size) {
 }
 
 simd fn reverse_numbers(edit numbers: [u8], width: Alignment) {
+  proved require width > 1 and numbers.size % width == 0
+  claim are_reversed(numbers, old numbers, numbers.size, width)
+
   match width {
-    2 => for i in 0..numbers.size / 2 { numbers.store_le16(2 * i, numbers.load_be16(2 * i)) }
-    4 => for i in 0..numbers.size / 4 { numbers.store_le32(4 * i, numbers.load_be32(4 * i)) }
-    else => for i in 0..numbers.size / 8 { numbers.store_le64(8 * i, numbers.load_be64(8 * i)) }
+    2 => for i in 0..numbers.size / 2 {
+      invariant are_reversed(numbers, old numbers, 2 * i, 2)
+
+      numbers.store_le16(2 * i, numbers.load_be16(2 * i))
+    }
+    4 => for i in 0..numbers.size / 4 {
+      invariant are_reversed(numbers, old numbers, 4 * i, 4)
+
+      numbers.store_le32(4 * i, numbers.load_be32(4 * i))
+    }
+    else => for i in 0..numbers.size / 8 {
+      invariant are_reversed(numbers, old numbers, 8 * i, 8)
+
+      numbers.store_le64(8 * i, numbers.load_be64(8 * i))
+    }
   }
 }
