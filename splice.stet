@@ -4,6 +4,7 @@
 pub module
 
 import ./src/header
+import ./src/joined
 import ./src/message
 import ./src/parts as joining
 import ./src/values
@@ -23,5 +24,12 @@ pub type Values = values.Values
 // reuse a buffer, clear it and pass it as `onto`.
 pub fn join(parts: [Part], take onto: List<u8> = [], order: Order = :little) -> Spliced
     fails Problem {
+  // The result is what encoding the values afresh would give, so its padding is zero and its
+  // lengths are correct.
+  claim if succeeds { joined.is_fresh_encoding(result, parts, onto, order) }
+
+  // Values that are moved by a multiple of their largest alignment are copied whole.
+  claim if succeeds { joined.copies_whole(result, parts, onto.size, order) }
+
   joining.join(parts, onto, order)
 }

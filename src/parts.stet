@@ -1,9 +1,14 @@
 // Describes what to splice, and joins it.
 
+part proofs/parts
+
 import ./convert
+import ./format { Piece, encoding }
+import ./joined { Work, part_pieces, part_types, part_work, pieces_of, types_of, work_for }
+import ./reading
 import ./signature as signatures
 import ./strings
-import ./values { Values }
+import ./values as checked { Values }
 import ./wire { Order, Problem, alignment_of, max_depth, max_message_size, max_signature_size }
 import ./writer { Writer }
 
@@ -33,6 +38,8 @@ pub data Spliced {
 
 pub fn join(parts: [Part], take onto: List<u8>, order: Order) -> Spliced fails Problem {
   claim if succeeds { result.bytes.size <= max_message_size }
+  claim if succeeds { joined.is_fresh_encoding(result, parts, onto, order) }
+  claim if succeeds { joined.copies_whole(result, parts, onto.size, order) }
 
   signature = signature_of(parts)
   start = onto.size
@@ -45,6 +52,9 @@ pub fn join(parts: [Part], take onto: List<u8>, order: Order) -> Spliced fails P
 // The writer held `start` bytes to begin with, which aren't counted.
 pub inline fn finish(take writer: Writer, start: Size, take signature: List<u8>) -> Spliced
     fails Problem {
+  proved require 0 <= writer.copied_bytes <= writer.bytes.size - start
+    and 0 <= writer.stretches <= writer.bytes.size
+
   if writer.bytes.size > max_message_size { fail :message_too_long }
   handled_bytes = writer.bytes.size - start - writer.copied_bytes
   Spliced { handled_bytes, stretches: writer.stretches, bytes: writer.bytes, signature }
@@ -67,9 +77,17 @@ pub inline fn likely_part_size(part: Part) -> Size {
 }
 
 pub inline fn signature_of(parts: [Part]) -> List<u8> fails Problem {
+  claim if succeeds {
+    result == types_of(parts) and result.size <= max_signature_size
+  }
+
   var signature = List<u8>(), valid_size: Size = 0
   if not parts.is_empty() { signature.reserve(48) }
-  for part in parts {
+  for done, part in parts {
+    invariant signature == types_of(parts[..done])
+
+    proof one_more_type(parts, done)
+
     // The types of whole values need no checking, unless they're a dict entry's.
     was_valid = valid_size == signature.size
     if part is :values(values) and values.form is :series {
@@ -95,18 +113,32 @@ pub inline fn signature_of(parts: [Part]) -> List<u8> fails Problem {
 
 // Adds the part's types. What's inside an array or a variant is checked when that's written.
 fn add_types(edit signature: List<u8>, part: Part) fails Problem {
+  claim if succeeds { signature == old signature + part_types(part) }
+
   if signature.size > max_signature_size { fail :bad_signature }
   match part {
     :values(values) => {
       if values.form is not :elements { return signature.extend(values.signature) }
       for count, _ in values.items() {
+        invariant count >= 0 and _rest.are_elements(values.rounds() - count)
+        invariant signature == old signature + joined.repeated(values.signature, count)
+
+        prove joined.repeated(values.signature, count + 1)
+          == joined.repeated(values.signature, count) + values.signature
         if count == max_signature_size { fail :bad_signature }
         signature.extend(values.signature)
       }
     }
     :structure(members) | :entry(members) => {
       signature.push(if part is :structure(_) { '(' } else { '{' })
-      for member in members { add_types(edit signature, member) }
+      spec opened = signature
+      for done, member in members {
+        invariant signature == opened + types_of(members[..done])
+
+        proof one_more_type(members, done)
+        add_types(edit signature, member)
+      }
+
       signature.push(if part is :structure(_) { ')' } else { '}' })
     }
     :array(element, _) => {
@@ -124,11 +156,31 @@ fn add_types(edit signature: List<u8>, part: Part) fails Problem {
 
 // Writes parts that are inside `depth` containers. Their types have been checked.
 pub simd fn add_parts(edit writer: Writer, parts: [Part], depth: Size) fails Problem {
-  for part in parts { add_part(edit writer, part, depth) }
+  proved require depth <= max_depth + 1
+  claim if succeeds { has_written_parts(writer, old writer, parts) }
+  claim if succeeds {
+    writer.bytes.size <= max(old writer.bytes.size, max_message_size)
+  }
+
+  for done, part in parts {
+    invariant has_written_parts(writer, old writer, parts[..done])
+    invariant writer.bytes.size <= max(old writer.bytes.size, max_message_size)
+
+    spec before = writer
+    add_part(edit writer, part, depth)
+    proof one_more_part(old writer, before, writer, parts, done)
+  }
 }
 
 inline fn add_part(edit writer: Writer, part: Part, depth: Size) fails Problem {
+  proved require depth <= max_depth + 1
+  claim if succeeds { has_written_part(writer, old writer, part) }
+  claim if succeeds {
+    writer.bytes.size <= max(old writer.bytes.size, max_message_size)
+  }
+
   if part is :values(values) {
+    proof in_either_order(values, writer.bytes.size)
     if values.bytes().is_empty() { return }
     if depth + values.layout.depth > max_depth
         and depth + values.examine().layout.depth > max_depth {
@@ -149,10 +201,16 @@ inline fn add_part(edit writer: Writer, part: Part, depth: Size) fails Problem {
 }
 
 fn add_new(edit writer: Writer, part: Part, depth: Size) fails Problem {
+  proved require part is not :values(_)
+  spec at = old writer.bytes.size
+  claim if succeeds { has_written_part(writer, old writer, part) }
+
   if depth > max_depth { fail :too_deep }
+  proof if part_pieces(part) is [piece] { format.encoding_of_one(piece, at, writer.order) }
   match part {
     :values(_) => panic("add_part moves values itself")
     :structure(members) | :entry(members) => {
+      proof piece_and_rest(:basic(8, [], []), pieces_of(members), at, writer.order)
       writer.pad(8)
       add_parts(edit writer, members, depth + 1)
     }
@@ -181,6 +239,17 @@ fn add_new(edit writer: Writer, part: Part, depth: Size) fails Problem {
 }
 
 pub fn add_variant(edit writer: Writer, inner: Part, depth: Size) fails Problem {
+  proved require depth <= max_depth
+  claim if succeeds {
+    has_written_part(writer, old writer, :variant(inner)) and part_types(inner).size > 0
+  }
+
+  proof piece_and_rest(
+    format.signature(part_types(inner)),
+    part_pieces(inner),
+    writer.bytes.size,
+    writer.order,
+  )
   if inner is :values(values) and values.form is :single and values.signature[0] != '{' {
     writer.add_signature(values.signature)
   } else {
@@ -195,6 +264,8 @@ pub fn add_variant(edit writer: Writer, inner: Part, depth: Size) fails Problem 
 
 // Checks that `element` is a type that an array can hold, and that every item is of that type.
 fn check_elements(element: [u8], items: [Part]) fails Problem {
+  claim if succeeds { element.size > 0 }
+
   if not signatures.is_element(element) { fail :bad_signature }
   var types = List<u8>()
   for item in items {

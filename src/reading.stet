@@ -39,6 +39,16 @@ pub spec fn read_until(bytes: [u8], order: Order, at: Int, end: Int, codes: [u8]
   first.pieces + try read_until(bytes, order, first.end, end, codes)
 }
 
+// How many times that goes through the types.
+pub spec fn count_until(bytes: [u8], order: Order, at: Int, end: Int, codes: [u8]) -> Int {
+  claim result >= 0
+  decreases bytes.size - at
+
+  if at == end or not (0 <= at <= bytes.size) { return 0 }
+  first = read_values(bytes, order, at, codes) else return 0
+  if first.end <= at { 0 } else { 1 + count_until(bytes, order, first.end, end, codes) }
+}
+
 pub spec fn read_array(bytes: [u8], order: Order, at: Int, element: [u8]) -> Reading? {
   require 0 <= at <= bytes.size
   claim if result is some(reading) { at < reading.end <= bytes.size }

@@ -51,6 +51,11 @@ internal spec fn Values.pieces(self) -> List<Piece> {
   read_until(@message, @order, @layout.start, @layout.end, @signature) else []
 }
 
+// How many times they go through their signature. For an array's elements, that's their number.
+internal spec fn Values.rounds(self) -> Int {
+  reading.count_until(@message, @order, @layout.start, @layout.end, @signature)
+}
+
 // Checks the values that fill `message` from `start` to its end. Their alignment is counted from
 // the start of `message`, and the bytes before `start` are ignored.
 pub simd fn Values.parse(
@@ -134,6 +139,9 @@ pub fn Values.largest_alignment(self) -> Int {
 
 // Values whose alignment is 1 hold no number of several bytes, so they suit either byte order.
 internal fn Values.reads_the_same_in(self, order: Order) -> Bool {
+  claim result == (@order == order or format.largest_alignment(@pieces()) == 1)
+
+  proof layout_is_true(self)
   @order == order or @layout.alignment() == 1
 }
 
@@ -167,6 +175,8 @@ internal fn Values.examine(self) -> Walker {
 
 // Each of the values in turn.
 pub fn Values.items(self) -> Items {
+  claim if @form is :elements { result.are_elements(@rounds()) }
+
   Items {
     message: @message,
     signature: @signature,
@@ -261,12 +271,25 @@ pub type Items {
     and (@type_at == 0 or @type_at < @signature.size)
   claim Seams { at: @at }.over_rest(@message, @order, @end, @signature, @type_at) is not none
 
+// Whether these are so many values of one type.
+internal spec fn Items.are_elements(self, count: Int) -> Bool {
+  is_type(@signature)
+    and @type_at == 0
+    and count == reading.count_until(@message, @order, @at, @end, @signature)
+}
+
 pub Items is Iterator {
   fn next(edit self) -> Values? {
     claim if result is not none { @end - @at < (old self).end - (old self).at }
+    spec left = reading.count_until(old @message, old @order, old @at, old @end, old @signature)
+    claim if (old self).are_elements(left) {
+      if result is none { left == 0 } else { left > 0 and @are_elements(left - 1) }
+    }
 
     // Every value takes at least a byte, so they run out when the bytes do.
     if @at == @end { return none }
+    proof if is_type(@signature) { types.type_has_one_end(@signature, 0, @signature.size) }
+    prove @signature[0..@signature.size] == @signature
     proof next_item(@message, @order, @at, @end, @signature, @type_at)
     var (layout, type_end) = survey.one(@message, @at, @signature, @type_at, @order)
     layout.depth = @depth

@@ -102,9 +102,16 @@ pub inline fn Writer.add_string_field(edit self, tag: u32, text: [u8]) {
 }
 
 // An array whose length isn't known yet.
-pub type OpenArray { length_at: Size, elements_at: Size }
+pub type OpenArray { pub readonly length_at: Size, pub readonly elements_at: Size }
 
 pub fn Writer.open_array(edit self, element_alignment: Alignment) -> OpenArray {
+  spec start = aligned(old @bytes.size, 4)
+  claim result.length_at == start and result.elements_at == @bytes.size
+  claim @has_added(
+    old self,
+    zeros(old @bytes.size, 4) + in_order(word(0), @order) + zeros(start + 4, element_alignment),
+  )
+
   @add_uint32(0)
   length_at = @bytes.size - 4
   @pad(element_alignment)
@@ -112,6 +119,14 @@ pub fn Writer.open_array(edit self, element_alignment: Alignment) -> OpenArray {
 }
 
 pub fn Writer.close_array(edit self, array: OpenArray) fails Problem {
+  proved require array.length_at + 4 <= array.elements_at <= @bytes.size
+  claim if succeeds {
+    @bytes
+      == (old @bytes)[..array.length_at]
+        + in_order(word(@bytes.size - array.elements_at), @order)
+        + (old @bytes)[array.length_at + 4..]
+  }
+
   length = @bytes.size - array.elements_at
   if length > max_array_size { fail :array_too_long }
   @order.store32(edit @bytes, array.length_at, u32(length))

@@ -160,3 +160,44 @@ pub proof fn first_piece(bytes: [u8], order: Order, at: Int, end: Int, codes: [u
     first.pieces.size > 0 and first.pieces[0].alignment() == alignment_for(codes[0])
   }
 }
+
+// Whether no number is wider than its alignment, outside of arrays.
+pub spec fn have_narrow_numbers(pieces: [Piece]) -> Bool {
+  every piece in pieces {
+    if piece is :basic(alignment, number, _) { number.size <= alignment }
+  }
+}
+
+proof fn narrow_values(bytes: [u8], order: Order, at: Int, codes: [u8]) {
+  require 0 <= at <= bytes.size
+  claim if read_values(bytes, order, at, codes) is some(found) { have_narrow_numbers(found.pieces) }
+  decreases (bytes.size - at, codes.size)
+
+  if codes.size == 0 { return }
+  count = if codes[0] == 'a' { end_of_type(codes, 0) } else { 1 }
+  one = match codes[0] {
+    'a' => read_array(bytes, order, at, codes[1..count])
+    'v' => read_variant(bytes, order, at)
+    else => read_basic(bytes, order, at, codes[0])
+  }
+
+  if signature_end(bytes, at) is some(end) {
+    narrow_values(bytes, order, end, bytes[at + 1..end - 1])
+  }
+
+  if one is some(first) {
+    prove have_narrow_numbers(first.pieces)
+    narrow_values(bytes, order, first.end, codes[count..])
+  }
+}
+
+pub proof fn numbers_are_narrow(bytes: [u8], order: Order, at: Int, end: Int, codes: [u8]) {
+  require 0 <= at <= bytes.size
+  claim if read_until(bytes, order, at, end, codes) is some(pieces) { have_narrow_numbers(pieces) }
+  decreases bytes.size - at
+
+  narrow_values(bytes, order, at, codes)
+  if read_values(bytes, order, at, codes) is some(first) and first.end > at {
+    numbers_are_narrow(bytes, order, first.end, end, codes)
+  }
+}

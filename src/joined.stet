@@ -1,0 +1,112 @@
+// What the claims mean by the values that some parts stand for, their types, and the work that
+// joining them may take. None of this is built.
+
+import ./format { Piece, aligned, alignment_for, encoding }
+import ./parts { Part, Spliced }
+import ./values { Values }
+import ./wire { Order }
+import ./writer { lands_in_step }
+
+// Whether this is `onto`, and then what encoding the parts' values afresh would give.
+pub spec fn is_fresh_encoding(spliced: Spliced, parts: [Part], onto: [u8], order: Order) -> Bool {
+  spliced.bytes == onto + encoding(pieces_of(parts), onto.size, order)
+    and spliced.signature == types_of(parts)
+}
+
+pub spec fn pieces_of(parts: [Part]) -> List<Piece> {
+  if parts.size == 0 {
+    []
+  } else {
+    pieces_of(parts[..parts.size - 1]) + part_pieces(parts[parts.size - 1])
+  }
+}
+
+pub spec fn part_pieces(part: Part) -> List<Piece> {
+  match part {
+    :values(values) => values.pieces()
+    :structure(members) | :entry(members) => [:basic(8, [], [])] + pieces_of(members)
+    :array(element, items) => [:array(alignment_for(element.first() else 0), pieces_of(items))]
+    :variant(inner) => [format.signature(part_types(inner))] + part_pieces(inner)
+    :byte(byte) => [:basic(1, [byte], [])]
+    :uint32(number) => [format.uint32(number)]
+    :string(text) | :object_path(text) => [format.string(text)]
+    :signature(codes) => [format.signature(codes)]
+  }
+}
+
+pub spec fn types_of(parts: [Part]) -> List<u8> {
+  if parts.size == 0 {
+    []
+  } else {
+    types_of(parts[..parts.size - 1]) + part_types(parts[parts.size - 1])
+  }
+}
+
+pub spec fn part_types(part: Part) -> List<u8> {
+  match part {
+    :values(values) => if values.form is :elements {
+      repeated(values.signature, values.rounds())
+    } else {
+      values.signature
+    }
+    :structure(members) => ['('] + types_of(members) + [')']
+    :entry(members) => ['{'] + types_of(members) + ['}']
+    :array(element, _) => ['a'] + element
+    :variant(_) => ['v']
+    :byte(_) => ['y']
+    :uint32(_) => ['u']
+    :string(_) => ['s']
+    :object_path(_) => ['o']
+    :signature(_) => ['g']
+  }
+}
+
+pub spec fn repeated(codes: [u8], count: Int) -> List<u8> {
+  decreases count
+
+  if count <= 0 { [] } else { repeated(codes, count - 1) + codes }
+}
+
+// The bytes that have to arrive in copied stretches, and the most stretches that there may be.
+pub spec data Work { copied_bytes: Int = 0, stretches: Int = 0 }
+
+pub spec fn Work.plus(self, more: Work) -> Work {
+  Work { copied_bytes: @copied_bytes + more.copied_bytes, stretches: @stretches + more.stretches }
+}
+
+// Values that are moved by a multiple of their largest alignment are copied whole, and any others
+// in at most four stretches, unless their byte order has to change.
+pub spec fn values_work(values: Values, at: Int, order: Order) -> Work {
+  if values.order != order and format.largest_alignment(values.pieces()) > 1 {
+    return Work { stretches: encoding(values.pieces(), at, order).size }
+  }
+
+  if not lands_in_step(values, at) { return Work { stretches: 4 } }
+  Work { copied_bytes: values.layout.end - values.layout.start, stretches: 1 }
+}
+
+// That's added up for all of the values in some parts that start at `at`, however deep they are.
+pub spec fn work_for(parts: [Part], at: Int, order: Order) -> Work {
+  if parts.size == 0 { return Work {} }
+  earlier = parts[..parts.size - 1]
+  last_at = at + encoding(pieces_of(earlier), at, order).size
+  work_for(earlier, at, order).plus(part_work(parts[parts.size - 1], last_at, order))
+}
+
+pub spec fn part_work(part: Part, at: Int, order: Order) -> Work {
+  match part {
+    :values(values) => values_work(values, at, order)
+    :structure(members) | :entry(members) => work_for(members, aligned(at, 8), order)
+    :array(element, items) =>
+      work_for(items, aligned(aligned(at, 4) + 4, alignment_for(element.first() else 0)), order)
+    :variant(inner) => part_work(inner, at + part_types(inner).size + 2, order)
+    else => Work {}
+  }
+}
+
+// Whether the counts show that all was copied whole that should be, after the first `start` bytes.
+pub spec fn copies_whole(spliced: Spliced, parts: [Part], start: Int, order: Order) -> Bool {
+  work = work_for(parts, start, order)
+  spliced.handled_bytes <= spliced.bytes.size - start - work.copied_bytes
+    and spliced.stretches <= work.stretches
+}

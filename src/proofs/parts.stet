@@ -1,0 +1,73 @@
+part of parts
+
+// Whether the writer is `before` with these pieces added, and has copied what it should.
+pub spec fn has_written(writer: Writer, before: Writer, pieces: [Piece], work: Work) -> Bool {
+  writer.has_added(before, encoding(pieces, before.bytes.size, before.order))
+    and writer.copied_bytes >= before.copied_bytes + work.copied_bytes
+    and writer.stretches <= before.stretches + work.stretches
+}
+
+pub spec fn has_written_part(writer: Writer, before: Writer, part: Part) -> Bool {
+  has_written(writer, before, part_pieces(part), part_work(part, before.bytes.size, before.order))
+}
+
+pub spec fn has_written_parts(writer: Writer, before: Writer, parts: [Part]) -> Bool {
+  has_written(writer, before, pieces_of(parts), work_for(parts, before.bytes.size, before.order))
+}
+
+proof fn one_more_part(first: Writer, middle: Writer, last: Writer, parts: [Part], done: Int) {
+  require 0 <= done < parts.size,
+    has_written_parts(middle, first, parts[..done]),
+    has_written_part(last, middle, parts[done])
+  claim has_written_parts(last, first, parts[..done + 1])
+
+  prove parts[..done + 1][..done] == parts[..done]
+
+  format.encoding_of_both(
+    pieces_of(parts[..done]),
+    part_pieces(parts[done]),
+    first.bytes.size,
+    first.order,
+  )
+}
+
+proof fn one_more_type(parts: [Part], done: Int) {
+  require 0 <= done < parts.size
+  claim types_of(parts[..done + 1]) == types_of(parts[..done]) + part_types(parts[done])
+
+  prove parts[..done + 1][..done] == parts[..done]
+}
+
+pub proof fn piece_and_rest(piece: Piece, rest: [Piece], at: Int, order: Order) {
+  spec first = format.piece_encoding(piece, at, order)
+  claim encoding([piece] + rest, at, order) == first + encoding(rest, at + first.size, order)
+
+  format.encoding_of_one(piece, at, order)
+  format.encoding_of_both([piece], rest, at, order)
+}
+
+// Values whose alignment is 1 have no number of several bytes.
+proof fn either_order(pieces: [Piece], at: Int) {
+  require format.largest_alignment(pieces) == 1, reading.have_narrow_numbers(pieces)
+  claim encoding(pieces, at, :little) == encoding(pieces, at, :big)
+  decreases pieces.size
+
+  if pieces.size > 0 {
+    either_order(pieces[..pieces.size - 1], at)
+    if pieces[pieces.size - 1] is :basic(_, number, _) {
+      prove number.size <= 1 and number.reversed() == number
+    }
+  }
+}
+
+proof fn in_either_order(values: Values, at: Int) {
+  claim if format.largest_alignment(values.pieces()) == 1 {
+    encoding(values.pieces(), at, :little) == encoding(values.pieces(), at, :big)
+  }
+
+  checked.layout_is_true(values)
+  reading.numbers_are_narrow(
+    values.message, values.order, values.layout.start, values.layout.end, values.signature,
+  )
+  if format.largest_alignment(values.pieces()) == 1 { either_order(values.pieces(), at) }
+}
