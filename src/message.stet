@@ -1,8 +1,13 @@
 // Whole messages: a header of routing fields, and then a body.
 
+part proofs/message
+
+import ./edited { Header, changed_codes, changes_work, code_of, field_work, new_field, new_fields }
 import ./fields as header_fields { are_fields, code_at, next_field }
-import ./format { aligned }
+import ./format { Piece, aligned, encoding, zeros }
 import ./header { Field, Index, body_length_at, fields_at, fields_length_at, last_known_code }
+import ./joined { Work }
+import ./moving
 import ./parts { Part, Spliced }
 import ./reading { are_zeros, uint32_at }
 import ./signature as signatures
@@ -16,6 +21,8 @@ import ./writer { Writer }
 pub type Change = set(Field, Part) | remove(Field)
 
 inline fn Change.code(self) -> u8 {
+  claim result == code_of(self)
+
   match self {
     :set(field, _) | :remove(field) => field.code()
   }
@@ -113,10 +120,19 @@ pub inline fn Message.splice(
 ) -> Spliced fails Problem {
   claim if succeeds { result.bytes.size <= max_message_size }
 
+  // The result is what encoding the changed message afresh would give, so its padding is zero and
+  // its lengths are correct.
+  claim if succeeds { edited.is_fresh_message(result, self, changes, body) }
+
+  // What's kept, and any values that are moved by a multiple of their largest alignment, are copied
+  // whole.
+  claim if succeeds { edited.copies_whole(result, self, changes, body) }
+
   // A broker does this to every message, and where it's inlined the compiler can see that it does.
   if body is none
       and changes is [:set(field, :string(text))]
       and header.takes_string(field.code()) {
+    proof one_string(self, changes, field.code(), text)
     return @set_string(field.code(), text, buffer)
   }
 
@@ -127,7 +143,10 @@ pub inline fn Message.splice(
 simd fn Message.set_string(self, code: u8, text: [u8], take buffer: List<u8>) -> Spliced
     fails Problem {
   require code <= last_known_code
+  proved require header.takes_string(code)
+  spec head = Header { bytes: @bytes, order: @body.order, dropped: [code] }
   claim if succeeds { result.bytes.size <= max_message_size }
+  claim if succeeds { is_stamped(result, self, head, string_field(code, text)) }
 
   if not strings.is_string(text) { fail :bad_text }
   if text.size > max_message_size { fail :message_too_long }
@@ -136,18 +155,36 @@ simd fn Message.set_string(self, code: u8, text: [u8], take buffer: List<u8>) ->
   writer.reserve(@bytes.size + text.size + 16)
   at = @fields.padding_at[code]
   if at == 0 {
+    spec empty = writer
     writer.copy_stretch(@bytes[..@fields.end])
+    proof run_copied(head, empty, writer, 0, @fields.end)
   } else {
-    @copy_fields(edit writer, @drop_field(edit writer, 0, at), @fields.end)
+    rest = @drop_field(edit writer, 0, at, proof_only(head))
+    @copy_fields(edit writer, rest, @fields.end, proof_only(head))
   }
 
+  spec kept = writer
+  spec all = head.kept_fields() + string_field(code, text)
   writer.add_string_field(header.tag_of(code), text)
-  @end_header(edit writer)
+  proof basic_field(code, "s", format.string(text), kept.bytes.size, head.order)
+  proof fields_added(
+    head,
+    kept,
+    writer,
+    head.kept_fields(),
+    head.work(16, head.end()),
+    string_field(code, text),
+    Work {},
+  )
+  @end_header(edit writer, proof_only(head), proof_only(all))
+  proof body_is_kept(self, head, all, writer.bytes)
   writer.copy_stretch(@body.bytes())
   parts.finish(writer, 0, @copy_signature())
 }
 
 inline fn Message.copy_signature(self) -> List<u8> {
+  claim result == @body.signature
+
   var codes = List<u8>()
   if @body.signature.is_empty() { return codes }
   codes.reserve(16)
@@ -156,20 +193,43 @@ inline fn Message.copy_signature(self) -> List<u8> {
 }
 
 // Corrects the length of the fields, and pads up to the body.
-inline fn Message.end_header(self, edit writer: Writer) fails Problem {
+inline fn Message.end_header(
+  self,
+  edit writer: Writer,
+  head: ProofOnly<Header>,
+  all: ProofOnly<List<Piece>>,
+) fails Problem {
+  proved require @has(head) and writer.order == head.order
+  proved require writer.bytes == head.bytes[..16] + encoding(all, 16, head.order)
+  claim if succeeds {
+    is_header(writer.bytes, head, all)
+      and writer.bytes.size == aligned(old writer.bytes.size, 8)
+      and writer.bytes[..12] == head.bytes[..12]
+      and writer.bytes.size <= max_message_size
+  }
+
+  claim old writer.copied_bytes - 4 <= writer.copied_bytes <= old writer.copied_bytes
+
+  proof reading.uint32_is_word(@bytes, head.order, fields_length_at)
   if writer.bytes.size > max_message_size { fail :message_too_long }
   length = writer.bytes.size - fields_at
   if length > max_array_size { fail :array_too_long }
   writer.correct_length(fields_length_at, @fields.end - fields_at, u32(length))
   writer.pad(8)
+  proof header_ends(head, all, old writer.bytes, writer.bytes)
 }
 
 simd fn Message.rebuild(self, changes: [Change], body: [Part]?, take buffer: List<u8>) -> Spliced
     fails Problem {
   claim if succeeds { result.bytes.size <= max_message_size }
+  claim if succeeds { edited.is_fresh_message(result, self, changes, body) }
+  claim if succeeds { edited.copies_whole(result, self, changes, body) }
 
   var dropped = Codes {}, size: Size = @fields.end
-  for change in changes {
+  for done, change in changes {
+    invariant dropped.are(changed_codes(changes[..done]))
+
+    prove changes[..done + 1][..done] == changes[..done]
     code = change.code()
     if code == Field.signature.code() or dropped.has(code) { fail :bad_field(code) }
     dropped.add(code)
@@ -190,23 +250,27 @@ simd fn Message.rebuild(self, changes: [Change], body: [Part]?, take buffer: Lis
   buffer.clear()
   var writer = Writer { bytes: buffer, order: @order() }
   writer.reserve(min(size, max_message_size))
-  @copy_header(edit writer, dropped)
-  for change in changes {
-    if change is :set(field, value) { add_field(edit writer, field.code(), value) }
-  }
+  spec head = edited.header_for(self, changes, body)
+  @copy_header(edit writer, dropped, proof_only(head))
+  spec kept = writer
+  add_fields(edit writer, changes)
+  spec changed = writer
+  if has_new_signature and not signature.is_empty() { add_signature_field(edit writer, signature) }
 
-  if has_new_signature and not signature.is_empty() {
-    writer.pad(8)
-    writer.bytes.extend(header.tag_of(Field.signature.code()).le_bytes())
-    writer.add_signature(signature)
-  }
-
-  @end_header(edit writer)
+  spec last = edited.signature_field(self, signature)
+  spec all = head.kept_fields() + new_fields(changes) + last
+  proof all_fields(head, changes, last, kept, changed, writer)
+  @end_header(edit writer, proof_only(head), proof_only(all))
+  spec front = writer.bytes
   if body is some(list) {
     body_at = writer.bytes.size
     parts.add_parts(edit writer, list, 0)
+    proof reading.uint32_is_word(@bytes, head.order, body_length_at)
+    prove writer.bytes[4..8] == @bytes[4..8]
     writer.correct_length(body_length_at, @body.bytes().size, u32(writer.bytes.size - body_at))
+    proof message_ends(head, all, joined.pieces_of(list), front, writer.bytes)
   } else {
+    proof body_is_kept(self, head, all, front)
     writer.copy_stretch(@body.bytes())
   }
 
@@ -218,59 +282,168 @@ type Codes { words: [u64; 4] = [0; 4] }
 
 inline fn Codes.has(self, code: u8) -> Bool { (@words[code >> 6] >> (code & 63)) & 1 == 1 }
 
-inline fn Codes.add(edit self, code: u8) { @words[code >> 6] |= 1 << (code & 63) }
+inline fn Codes.add(edit self, code: u8) {
+  claim every other: u8 { @has(other) == (other == code or (old self).has(other)) }
+
+  @words[code >> 6] |= 1 << (code & 63)
+}
 
 inline fn Codes.has_unknown(self) -> Bool {
+  claim result
+    or (@words[0] < 1 << 10
+      and every code: u8 { @has(code) == (code < 10 and has_bit(@words[0], code)) })
+
   (@words[0] >> (last_known_code + 1)) | @words[1] | @words[2] | @words[3] != 0
 }
 
 // Copies the fixed bytes and the fields that are kept. Every field is aligned to 8, so they're all
 // still in step, and a stretch only ends where a field is dropped.
-inline fn Message.copy_header(self, edit writer: Writer, dropped: Codes) {
+inline fn Message.copy_header(self, edit writer: Writer, dropped: Codes, head: ProofOnly<Header>) {
+  proved require @has(head) and dropped.are(head.dropped) and has_header(writer, head, 0, 0)
+  claim has_header(writer, head, @fields.end, 1)
+
   var rest: Size = 0
   if dropped.has_unknown() {
     var at: Size = fields_at
     while at < @fields.end {
+      invariant rest <= at and is_boundary(head, at) and (rest == 0 or is_boundary(head, rest))
+      invariant has_header(writer, head, rest, 0) and keeps_all(head, rest, at)
+      decreases @fields.end - at
+
+      proof header_fields.step(@bytes, head.order, fields_at, at, @fields.end)
       is_dropped = dropped.has(@bytes[round_up(at, 8)])
-      if is_dropped { rest = @drop_field(edit writer, rest, at) }
+      if is_dropped { rest = @drop_field(edit writer, rest, at, head) }
       at = @end_of_field(at)
     }
   } else {
     while @fields.first_from(rest, dropped.words[0]) is some(at) {
-      rest = @drop_field(edit writer, rest, at)
+      invariant has_header(writer, head, rest, 0) and (rest == 0 or is_boundary(head, rest))
+      decreases @fields.end - rest
+
+      rest = @drop_field(edit writer, rest, at, head)
     }
   }
 
-  @copy_fields(edit writer, rest, @fields.end)
+  @copy_fields(edit writer, rest, @fields.end, head)
 }
 
 // Copies the header from `rest` up to the field whose padding starts at `at`. Returns where that
 // field ends.
-inline fn Message.drop_field(self, edit writer: Writer, rest: Size, at: Size) -> Size {
-  @copy_fields(edit writer, rest, at)
+inline fn Message.drop_field(
+  self,
+  edit writer: Writer,
+  rest: Size,
+  at: Size,
+  head: ProofOnly<Header>,
+) -> Size {
+  proved require @has(head) and has_header(writer, head, rest, 0) and keeps_all(head, rest, at)
+  proved require rest <= at < @fields.end
+    and is_boundary(head, at)
+    and head.dropped.has(code_at(@bytes, at))
+  claim next_field(@bytes, head.order, at) == result
+    and is_boundary(head, result)
+    and has_header(writer, head, result, 0)
+
+  @copy_fields(edit writer, rest, at, head)
+  proof field_dropped(head, writer, at)
   @end_of_field(at)
 }
 
 inline fn Message.end_of_field(self, padding_at: Size) -> Size {
+  proved require padding_at < @fields.end and are_fields(@bytes, @body.order, fields_at, padding_at)
+  claim next_field(@bytes, @body.order, padding_at) == result
+
+  proof header_fields.step(@bytes, @body.order, fields_at, padding_at, @fields.end)
   start = round_up(padding_at, 8)
   header.field_end(@bytes, start, @bytes[start], @order())
 }
 
 // Copies the fields whose padding starts at `start`, up to `end`.
-inline fn Message.copy_fields(self, edit writer: Writer, start: Size, end: Size) {
+inline fn Message.copy_fields(
+  self,
+  edit writer: Writer,
+  start: Size,
+  end: Size,
+  head: ProofOnly<Header>,
+) {
+  proved require @has(head) and has_header(writer, head, start, 0) and keeps_all(head, start, end)
+  proved require start <= end and is_boundary(head, end)
+  claim has_header(writer, head, end, 1)
+
   if start == end { return }
+  proof run_fits(head, start, end)
   writer.pad(8)
   writer.copy_stretch(@bytes[round_up(start, 8)..end])
+  proof run_copied(head, old writer, writer, start, end)
+}
+
+inline fn add_fields(edit writer: Writer, changes: [Change]) fails Problem {
+  spec at = old writer.bytes.size
+  claim if succeeds {
+    parts.has_written(
+      writer,
+      old writer,
+      new_fields(changes),
+      changes_work(changes, at, writer.order),
+    )
+  }
+
+  for done, change in changes {
+    invariant parts.has_written(
+      writer,
+      old writer,
+      new_fields(changes[..done]),
+      changes_work(changes[..done], at, writer.order),
+    )
+
+    spec before = writer
+    if change is :set(field, value) { add_field(edit writer, field.code(), value) }
+    proof one_more_change(old writer, before, writer, changes, done)
+  }
+}
+
+inline fn add_signature_field(edit writer: Writer, signature: [u8]) {
+  proved require signature.size <= max_signature_size
+  claim parts.has_written(
+    writer,
+    old writer,
+    edited.field(8, [format.signature("g")] + [format.signature(signature)]),
+    Work {},
+  )
+
+  proof basic_field(8, "g", format.signature(signature), writer.bytes.size, writer.order)
+  writer.pad(8)
+  writer.bytes.extend(header.tag_of(Field.signature.code()).le_bytes())
+  writer.add_signature(signature)
 }
 
 inline fn add_field(edit writer: Writer, code: u8, value: Part) fails Problem {
+  spec at = old writer.bytes.size
+  claim if succeeds {
+    parts.has_written(
+      writer,
+      old writer,
+      new_field(code, value),
+      field_work(value, at, writer.order),
+    )
+  }
+
   if value is :string(text) and header.takes_string(code) and strings.is_string(text) {
     if writer.bytes.size + text.size > max_message_size { fail :message_too_long }
+    proof basic_field(code, "s", format.string(text), at, writer.order)
+    prove new_field(code, value) == string_field(code, text)
     writer.add_string_field(header.tag_of(code), text)
     if writer.bytes.size > max_message_size { fail :message_too_long }
     return
   }
 
+  proof field_encoding(code, joined.part_pieces(:variant(value)), at, writer.order)
+  proof parts.piece_and_rest(
+    format.signature(joined.part_types(value)),
+    joined.part_pieces(value),
+    aligned(at, 8) + 1,
+    writer.order,
+  )
   writer.pad(8)
   start = writer.bytes.size
   writer.bytes.push(code)

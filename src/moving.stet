@@ -113,3 +113,29 @@ pub proof fn gives_a_fresh_encoding(move: Move, end: Int, codes: [u8]) {
   prove move.result(first) == move.onto
   until_moved(move, first, end, codes)
 }
+
+// In particular, values that are moved by a multiple of 8 stay as they are.
+pub proof fn in_step_is_a_copy(
+  source: [u8],
+  order: Order,
+  start: Int,
+  end: Int,
+  codes: [u8],
+  at: Int,
+) {
+  require 0 <= start <= source.size < nowhere, 0 <= at, (at - start) % 8 == 0
+  claim if read_until(source, order, start, end, codes) is some(pieces) {
+    encoding(pieces, at, order) == source[start..end]
+  }
+
+  if read_until(source, order, start, end, codes) is some(pieces) {
+    move = Move { source, order, start, onto: repeated_byte(0, at) }
+    found = Seams { at: start }.after(pieces)
+    gives_a_fresh_encoding(move, end, codes)
+    seams.until_agrees(Seams { at: start }, source, order, end, codes)
+    prove move.past_four(found) == Progress { bytes: move.onto, rest: start }
+      and move.past_eight(found) == move.past_four(found)
+    prove move.result(found) == move.onto + source[start..end]
+    prove encoding(pieces, at, order) == move.result(found)[at..]
+  }
+}

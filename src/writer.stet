@@ -141,6 +141,10 @@ pub inline fn Writer.copy_stretch(edit self, stretch: [u8]) {
 
 // Rewrites a length that arrived in a stretch, if it's no longer right.
 pub inline fn Writer.correct_length(edit self, at: Size, old_length: Size, length: u32) {
+  proved require at + 4 <= @bytes.size and @bytes[at..at + 4] == in_order(word(old_length), @order)
+  claim @bytes == (old @bytes)[..at] + in_order(word(length), @order) + (old @bytes)[at + 4..]
+  claim old @copied_bytes - 4 <= @copied_bytes <= old @copied_bytes
+
   if length == old_length { return }
   @order.store32(edit @bytes, at, length)
   @copied_bytes -= 4

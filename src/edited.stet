@@ -1,0 +1,175 @@
+// What the claims mean by a message with some fields changed. None of this is built.
+
+import ./fields { code_at, next_field }
+import ./format { Piece, aligned, encoding, in_order, piece_encoding, word, zeros }
+import ./joined { Work, part_pieces, part_types, part_work, pieces_of, types_of, work_for }
+import ./message { Change, Message }
+import ./parts { Part, Spliced }
+import ./reading { read_variant, uint32_at }
+import ./wire { Order }
+
+// Whether this is what encoding the changed message afresh would give.
+pub spec fn is_fresh_message(
+  spliced: Spliced,
+  message: Message,
+  changes: [Change],
+  body: [Part]?,
+) -> Bool {
+  signature = new_signature(message, body)
+  pieces = if body is some(parts) { pieces_of(parts) } else { message.body.pieces() }
+  all = header_for(message, changes, body).kept_fields()
+    + new_fields(changes)
+    + signature_field(message, signature)
+  spliced.bytes == message_encoding(message.bytes, message.body.order, all, pieces)
+    and spliced.signature == signature
+}
+
+// A message with these fields and this body, whose kind, flags and serial are the original's.
+pub spec fn message_encoding(
+  original: [u8],
+  order: Order,
+  all: [Piece],
+  body: [Piece],
+) -> List<u8> {
+  if original.size < 12 { return [] }
+  array = piece_encoding(:array(8, all), 12, order)
+  values = encoding(body, aligned(12 + array.size, 8), order)
+  original[..4]
+    + in_order(word(values.size), order)
+    + original[8..12]
+    + array
+    + zeros(12 + array.size, 8)
+    + values
+}
+
+// A field is a struct of a code and a variant.
+pub spec fn field(code: u8, variant: [Piece]) -> List<Piece> {
+  [:basic(8, [], []), :basic(1, [code], [])] + variant
+}
+
+// A message's header, and the codes of the fields that are left out of its copy.
+pub spec data Header { bytes: List<u8>, order: Order, dropped: List<u8> }
+
+pub spec fn header_for(message: Message, changes: [Change], body: [Part]?) -> Header {
+  has_new_signature = new_signature(message, body) != message.body.signature
+  dropped = changed_codes(changes) + if has_new_signature { [8] } else { [] }
+  Header { bytes: message.bytes, order: message.body.order, dropped }
+}
+
+pub spec fn Header.end(self) -> Int {
+  if @bytes.size < 16 { 16 } else { 16 + uint32_at(@bytes, @order, 12) }
+}
+
+pub spec fn Header.kept_fields(self) -> List<Piece> { @kept(16, @end()) }
+
+// The fields from `at` to `end` that aren't dropped, in their order.
+pub spec fn Header.kept(self, at: Int, end: Int) -> List<Piece> {
+  decreases @bytes.size - at
+
+  if at >= end { return [] }
+  next = next_field(@bytes, @order, at) else return []
+  code = code_at(@bytes, at)
+  variant = read_variant(@bytes, @order, aligned(at, 8) + 1)?.pieces else []
+  (if @dropped.has(code) { [] } else { field(code, variant) }) + @kept(next, end)
+}
+
+pub spec fn changed_codes(changes: [Change]) -> List<u8> {
+  if changes.size == 0 { return [] }
+  changed_codes(changes[..changes.size - 1]) + [code_of(changes[changes.size - 1])]
+}
+
+pub spec fn code_of(change: Change) -> u8 {
+  named = match change {
+    :set(named, _) | :remove(named) => named
+  }
+
+  match named {
+    :path => 1
+    :interface => 2
+    :member => 3
+    :error_name => 4
+    :reply_serial => 5
+    :destination => 6
+    :sender => 7
+    :signature => 8
+    :unix_fds => 9
+    :other(code) => code
+  }
+}
+
+// The fields that are set, in the order given.
+pub spec fn new_fields(changes: [Change]) -> List<Piece> {
+  if changes.size == 0 { return [] }
+  last = changes[changes.size - 1]
+  new_fields(changes[..changes.size - 1])
+    + if last is :set(_, value) { new_field(code_of(last), value) } else { [] }
+}
+
+pub spec fn new_field(code: u8, value: Part) -> List<Piece> {
+  field(code, [format.signature(part_types(value))] + part_pieces(value))
+}
+
+pub spec fn new_signature(message: Message, body: [Part]?) -> List<u8> {
+  if body is some(parts) { types_of(parts) } else { message.body.signature }
+}
+
+// A signature that has changed goes last, or is left out if it's empty.
+pub spec fn signature_field(message: Message, signature: [u8]) -> List<Piece> {
+  if signature == message.body.signature or signature.size == 0 { return [] }
+  field(8, [format.signature("g")] + [format.signature(signature)])
+}
+
+// Whether the counts show that all was copied whole that should be. That's the fields that are
+// kept, in one stretch for each run of them, a body that's kept, and any values that land in step.
+pub spec fn copies_whole(
+  spliced: Spliced,
+  message: Message,
+  changes: [Change],
+  body: [Part]?,
+) -> Bool {
+  (header, order) = (header_for(message, changes, body), message.body.order)
+  kept_end = 16 + encoding(header.kept_fields(), 16, order).size
+  added = new_fields(changes) + signature_field(message, new_signature(message, body))
+  body_at = aligned(kept_end + encoding(added, kept_end, order).size, 8)
+  body_work = if body is some(parts) {
+    work_for(parts, body_at, order)
+  } else {
+    Work { copied_bytes: message.body.bytes().size, stretches: 1 }
+  }
+
+  // Two lengths in the first 16 bytes may be corrected.
+  work = Work { copied_bytes: 8, stretches: 1 }
+    .plus(header.work(16, header.end()))
+    .plus(changes_work(changes, kept_end, order))
+    .plus(body_work)
+  spliced.handled_bytes <= spliced.bytes.size - work.copied_bytes
+    and spliced.stretches <= work.stretches
+}
+
+// A field that's kept is copied, and one that's dropped may start another stretch.
+pub spec fn Header.work(self, at: Int, end: Int) -> Work {
+  claim result.copied_bytes >= 0 and result.stretches >= 0
+  decreases @bytes.size - at
+
+  if at >= end { return Work {} }
+  next = next_field(@bytes, @order, at) else return Work {}
+  first = if @dropped.has(code_at(@bytes, at)) {
+    Work { stretches: 1 }
+  } else {
+    Work { copied_bytes: next - aligned(at, 8) }
+  }
+
+  first.plus(@work(next, end))
+}
+
+pub spec fn changes_work(changes: [Change], at: Int, order: Order) -> Work {
+  if changes.size == 0 { return Work {} }
+  earlier = changes[..changes.size - 1]
+  :set(_, value) = changes[changes.size - 1] else return changes_work(earlier, at, order)
+  changes_work(earlier, at, order)
+    .plus(field_work(value, at + encoding(new_fields(earlier), at, order).size, order))
+}
+
+pub spec fn field_work(value: Part, at: Int, order: Order) -> Work {
+  part_work(value, aligned(at, 8) + part_types(value).size + 3, order)
+}
