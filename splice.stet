@@ -3,6 +3,11 @@
 
 pub module
 
+// No input may crash the broker or hang it.
+must only panic explicitly
+must terminate
+must be proved
+
 import ./src/header
 import ./src/joined
 import ./src/message

@@ -14,7 +14,7 @@ import ./writer as writing { Writer }
 
 pub simd fn add_values(edit writer: Writer, values: Values) fails Problem {
   require values.order != writer.order
-  proved require values.layout.start < values.layout.end
+  proved require writer.has_counts() and values.layout.start < values.layout.end
   claim if succeeds {
     writer.has_added(old writer, encoding(values.pieces(), old writer.bytes.size, writer.order))
   }
@@ -50,10 +50,13 @@ simd fn Cursor.after_all(
   edit out: [u8],
 ) -> Cursor {
   spec all = (old self).place(old out).past_until(values.message, values.order, end, signature)
-  proved require all is not none and are_types(signature) and signature.size > 0 and @at < end
+  proved require @has_counts()
+    and all is not none
+    and are_types(signature)
+    and signature.size > 0
+    and @at < end
   proved require @at % alignment_for(signature[0]) == 0 and @to % alignment_for(signature[0]) == 0
   claim all == result.place(out) and result.counts_from(old self)
-  claim terminates
   decreases (values.message.size - @at, 2)
 
   proof reversing.element_step(@place(out), values.message, values.order, end, signature)
@@ -117,7 +120,7 @@ simd fn Cursor.after_all(
 
 inline fn Cursor.reverse_variant(edit self, values: Values, edit out: [u8]) {
   spec all = (old self).place(old out).past_variant(values.message, values.order)
-  proved require all is not none
+  proved require @has_counts() and all is not none
   claim all == @place(out) and @counts_from(old self)
   decreases (values.message.size - @at, 0)
 
@@ -131,14 +134,14 @@ inline fn Cursor.reverse_variant(edit self, values: Values, edit out: [u8]) {
     return @reverse_basic(values.message, values.order, inner[0], edit out)
   }
 
-  // allow(deep-input): the values have been checked, so they're at most 64 containers deep.
+  // allow(may-not-terminate): that's proved under the `must terminate` in splice.stet.
   self = @after_one(values, inner, edit out)
 }
 
 // Converts one value. Taking a copy of the cursor lets the caller keep its own in registers.
 simd fn Cursor.after_one(take self, values: Values, signature: [u8], edit out: [u8]) -> Cursor {
   spec all = (old self).place(old out).past_values(values.message, values.order, signature)
-  proved require all is not none and are_types(signature)
+  proved require @has_counts() and all is not none and are_types(signature)
   claim all == result.place(out) and result.counts_from(old self)
   decreases (values.message.size - @at, 2)
 
@@ -149,7 +152,7 @@ simd fn Cursor.after_one(take self, values: Values, signature: [u8], edit out: [
 // Converts one value for each of the types.
 inline fn Cursor.reverse_members(edit self, values: Values, signature: [u8], edit out: [u8]) {
   spec all = (old self).place(old out).past_values(values.message, values.order, signature)
-  proved require all is not none and are_types(signature)
+  proved require @has_counts() and all is not none and are_types(signature)
   claim all == @place(out) and @counts_from(old self)
   decreases (values.message.size - @at, 1)
 
@@ -192,7 +195,7 @@ inline fn Cursor.reverse_members(edit self, values: Values, signature: [u8], edi
 inline fn Cursor.reverse_string(edit self, source: [u8], order: Order, edit out: [u8]) {
   spec place = (old self).place(old out)
   spec all = place.past_basic(source, order, 's') else place.past_basic(source, order, 'o')
-  proved require all is not none
+  proved require @has_counts() and all is not none
   claim all == @place(out) and @counts_from(old self)
 
   @pass_stretch(Int(@reverse_length(source, order, edit out)) + 1)
@@ -237,7 +240,7 @@ fn all_shapes() -> [Shape; 256] {
 inline fn Cursor.reverse_basic(edit self, source: [u8], order: Order, code: u8, edit out: [u8]) {
   require shapes[code].width > 0
   spec all = (old self).place(old out).past_basic(source, order, code)
-  proved require all is not none and source.size <= max_message_size
+  proved require @has_counts() and all is not none and source.size <= max_message_size
   claim all == @place(out) and @counts_from(old self)
 
   proof shape_of(code)

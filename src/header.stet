@@ -345,7 +345,7 @@ pub fn check_field(field: [u8]) fails Problem {
   claim succeeds
     == (field[0] != 0 and (field[0] > last_known_code or field[2] == required_type(field[0])))
 
-  [code, _, type_code, ..] = field else panic("a field has a code and a signature")
+  [code, _, type_code, ..] = field else never
   if code == 0 or (code <= last_known_code and type_code != field_types[code - 1]) {
     fail :bad_field(code)
   }

@@ -39,6 +39,7 @@ pub spec fn Layout.seams(self, at: Int) -> Seams {
 }
 
 pub inline fn Layout.at(start: Size) -> Layout {
+  proved require start < nowhere
   claim result.start == start and result.end == start and result.seams(start) == Seams { at: start }
 
   Layout { start: u32(start), end: u32(start) }

@@ -199,7 +199,7 @@ inline fn Message.end_header(
   head: ProofOnly<Header>,
   all: ProofOnly<List<Piece>>,
 ) fails Problem {
-  proved require @has(head) and writer.order == head.order
+  proved require @has(head) and writer.order == head.order and writer.has_counts()
   proved require writer.bytes == head.bytes[..16] + encoding(all, 16, head.order)
   claim if succeeds {
     is_header(writer.bytes, head, all)
@@ -227,13 +227,15 @@ simd fn Message.rebuild(self, changes: [Change], body: [Part]?, take buffer: Lis
 
   var dropped = Codes {}, size: Size = @fields.end
   for done, change in changes {
-    invariant dropped.are(changed_codes(changes[..done]))
+    invariant dropped.are(changed_codes(changes[..done])) and size <= max_message_size
 
     prove changes[..done + 1][..done] == changes[..done]
     code = change.code()
     if code == Field.signature.code() or dropped.has(code) { fail :bad_field(code) }
     dropped.add(code)
-    if change is :set(_, value) { size += parts.likely_part_size(value) }
+    if change is :set(_, value) {
+      size = min(size + parts.likely_part_size(value), max_message_size)
+    }
   }
 
   var signature = List<u8>(), has_new_signature = false
@@ -379,6 +381,7 @@ inline fn Message.copy_fields(
 
 inline fn add_fields(edit writer: Writer, changes: [Change]) fails Problem {
   spec at = old writer.bytes.size
+  proved require writer.has_counts()
   claim if succeeds {
     parts.has_written(
       writer,
@@ -419,6 +422,7 @@ inline fn add_signature_field(edit writer: Writer, signature: [u8]) {
 
 inline fn add_field(edit writer: Writer, code: u8, value: Part) fails Problem {
   spec at = old writer.bytes.size
+  proved require writer.has_counts()
   claim if succeeds {
     parts.has_written(
       writer,

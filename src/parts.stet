@@ -62,6 +62,8 @@ pub inline fn finish(take writer: Writer, start: Size, take signature: List<u8>)
 
 // About how many bytes the parts will take, so that room for them can be made all at once.
 pub inline fn likely_size(parts: [Part]) -> Size {
+  claim result <= max_message_size
+
   var size: Size = 0
   for part in parts { size = min(size + likely_part_size(part), max_message_size) }
   size
@@ -69,6 +71,8 @@ pub inline fn likely_size(parts: [Part]) -> Size {
 
 // This leaves out what's in a new container.
 pub inline fn likely_part_size(part: Part) -> Size {
+  claim result <= max_message_size + 16
+
   match part {
     :values(values) => values.bytes().size + 16
     :string(text) | :object_path(text) => min(text.size, max_message_size) + 16
@@ -156,7 +160,7 @@ fn add_types(edit signature: List<u8>, part: Part) fails Problem {
 
 // Writes parts that are inside `depth` containers. Their types have been checked.
 pub simd fn add_parts(edit writer: Writer, parts: [Part], depth: Size) fails Problem {
-  proved require depth <= max_depth + 1
+  proved require writer.has_counts() and depth <= max_depth + 1
   claim if succeeds { has_written_parts(writer, old writer, parts) }
   claim if succeeds {
     writer.bytes.size <= max(old writer.bytes.size, max_message_size)
@@ -173,7 +177,7 @@ pub simd fn add_parts(edit writer: Writer, parts: [Part], depth: Size) fails Pro
 }
 
 inline fn add_part(edit writer: Writer, part: Part, depth: Size) fails Problem {
-  proved require depth <= max_depth + 1
+  proved require writer.has_counts() and depth <= max_depth + 1
   claim if succeeds { has_written_part(writer, old writer, part) }
   claim if succeeds {
     writer.bytes.size <= max(old writer.bytes.size, max_message_size)
@@ -201,14 +205,14 @@ inline fn add_part(edit writer: Writer, part: Part, depth: Size) fails Problem {
 }
 
 fn add_new(edit writer: Writer, part: Part, depth: Size) fails Problem {
-  proved require part is not :values(_)
+  proved require writer.has_counts() and part is not :values(_)
   spec at = old writer.bytes.size
   claim if succeeds { has_written_part(writer, old writer, part) }
 
   if depth > max_depth { fail :too_deep }
   proof if part_pieces(part) is [piece] { format.encoding_of_one(piece, at, writer.order) }
   match part {
-    :values(_) => panic("add_part moves values itself")
+    :values(_) => never  // `add_part` moves those itself.
     :structure(members) | :entry(members) => {
       proof piece_and_rest(:basic(8, [], []), pieces_of(members), at, writer.order)
       writer.pad(8)
@@ -239,7 +243,7 @@ fn add_new(edit writer: Writer, part: Part, depth: Size) fails Problem {
 }
 
 pub fn add_variant(edit writer: Writer, inner: Part, depth: Size) fails Problem {
-  proved require depth <= max_depth
+  proved require writer.has_counts() and depth <= max_depth
   claim if succeeds {
     has_written_part(writer, old writer, :variant(inner)) and part_types(inner).size > 0
   }

@@ -45,13 +45,14 @@ pub fn is_element(element: [u8]) -> Bool {
 // Returns where the type that starts at `start` ends, in a signature that's known to be valid.
 pub fn type_end(signature: [u8], start: Size) -> Size {
   require start < signature.size
-  spec is_whole = has_type(signature, start, end_of_type(signature, start))
+  proved require has_type(signature, start, end_of_type(signature, start))
   claim start < result <= signature.size
-  claim if is_whole { result == end_of_type(signature, start) }
+  claim result == end_of_type(signature, start)
+  claim never panics
 
   var open = 0
   for at in start..signature.size {
-    invariant if is_whole { at < end_of_type(signature, start) }
+    invariant at < end_of_type(signature, start)
     invariant open == level(signature, at) - level(signature, start)
 
     match signature[at] {
@@ -97,7 +98,7 @@ fn checked_type_end(signature: [u8], at: Size, arrays: Size, structs: Size) -> S
   require arrays <= max_nesting, structs <= max_nesting
   claim if result is some(end) { at < end <= signature.size }
   claim if result is some(end) { has_type(signature, at, end) }
-  decreases 2 * max_nesting - arrays - structs
+  decreases 2 * (2 * max_nesting - arrays - structs)
 
   code = try signature.get(at)
   if is_leaf(code) { return at + 1 }
@@ -130,6 +131,7 @@ inline fn element_end(signature: [u8], at: Size, arrays: Size, structs: Size) ->
   require arrays <= max_nesting, structs <= max_nesting
   claim if result is some(end) { at < end <= signature.size }
   claim if result is some(end) { has_type(signature, at, end) }
+  decreases 2 * (2 * max_nesting - arrays - structs) + 1
 
   if signature.get(at) != '{' { return checked_type_end(signature, at, arrays, structs) }
   if not basic_codes.has(try signature.get(at + 1)) { return none }

@@ -103,7 +103,7 @@ inline fn may_hold_seams(element: [u8]) -> Bool {
 }
 
 // Passes over one value, and returns where it and its type end.
-// allow(deep-input): the values have been checked, so they're at most 64 containers deep.
+// allow(may-not-terminate): that's proved under the `must terminate` in splice.stet.
 fn pass(
   edit layout: Layout,
   bytes: [u8],

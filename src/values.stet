@@ -169,7 +169,7 @@ internal fn Values.examine(self) -> Walker {
     @signature,
   )
   walk.repeated(@message[..@layout.end], @layout.start, @signature, @order) catch _ {
-    panic(already_checked)
+    panic("every part of some well-formed values is well formed")
   }
 }
 
@@ -208,7 +208,12 @@ pub fn Values.inside(self) -> Values? {
   proof seams.once(Seams { at: layout.start }, @message, @order, signature)
 
   // An empty array adds nothing to the depth.
-  layout.depth = if layout.start == layout.end { 0 } else { @layout.depth - 1 }
+  layout.depth = if layout.start == layout.end {
+    0
+  } else {
+    Depth.of(Int(@layout.depth) - 1) else panic("a container counts toward the depth")
+  }
+
   Values { message: @message, signature, order: @order, form, layout }
 }
 
@@ -225,7 +230,7 @@ pub inline fn Values.text(self) -> Str? {
     return ascii[..size].as_str()
   }
 
-  @message[start..start + size].utf8() else panic(already_checked)
+  @message[start..start + size].utf8() else never
 }
 
 // The number, if this is exactly one value of the type `u`.
@@ -330,11 +335,8 @@ internal fn in_variant(message: [u8], at: Size, order: Order) -> Values {
   nul_at = at + 1 + Int(message[at])
   signature = message[at + 1..nul_at]
   proof types.type_has_one_end(signature, 0, signature.size)
-  prove signature[0..signature.size] == signature
   var layout = survey.one(message, nul_at + 1, signature, 0, order).0
   layout.depth = max_depth
   proof seams.once(Seams { at: layout.start }, message, order, signature)
   Values { message, signature, order, form: :single, layout }
 }
-
-const already_checked = "every part of some well-formed values is well formed"

@@ -98,7 +98,7 @@ simd fn Walker.walk(edit self, bytes: [u8], start: Size, signature: [u8], depth:
     (old self).seams(start).over_values(bytes, @order, signature) == @seams(result)
   }
 
-  decreases (bytes.size - start, 2)
+  decreases (bytes.size - start, 3)
 
   @members(bytes, start, signature, signature.size, depth)
 }
@@ -118,6 +118,7 @@ inline fn Walker.members(
   spec all = (old self).seams(start).over_values(bytes, old @order, signature)
   claim if succeeds { start <= result <= bytes.size }
   claim if succeeds { are_types(signature) and all == @seams(result) }
+  decreases (bytes.size - start, 2)
 
   var at = start, depth = outer_depth, index: Size = 0, valid_end = valid_codes
   while index < signature.size {
@@ -203,6 +204,8 @@ inline fn Walker.inline_variant(edit self, bytes: [u8], at: Size, depth: Depth) 
   claim if succeeds {
     (old self).seams(at).over_variant(bytes, @order) == @seams(result)
   }
+
+  decreases (bytes.size - at, 0)
 
   end = signature_end(bytes, at)
   inner = bytes[at + 1..end - 1]

@@ -18,6 +18,11 @@ pub data Writer {
   stretches: Int = 0,
 }
 
+// Whether the counts are no more than the bytes, so that they can't overflow.
+pub spec fn Writer.has_counts(self) -> Bool {
+  0 <= @copied_bytes <= @bytes.size and 0 <= @stretches <= @bytes.size
+}
+
 // Whether this is `before` with these bytes added. No more was counted as copied than was added.
 pub spec fn Writer.has_added(self, before: Writer, added: [u8]) -> Bool {
   @bytes == before.bytes + added
@@ -133,6 +138,8 @@ pub fn Writer.close_array(edit self, array: OpenArray) fails Problem {
 }
 
 pub inline fn Writer.copy_stretch(edit self, stretch: [u8]) {
+  proved require @has_counts()
+
   if stretch.is_empty() { return }
   @bytes.extend(stretch)
   @copied_bytes += stretch.size
@@ -141,6 +148,7 @@ pub inline fn Writer.copy_stretch(edit self, stretch: [u8]) {
 
 // Rewrites a length that arrived in a stretch, if it's no longer right.
 pub inline fn Writer.correct_length(edit self, at: Size, old_length: Size, length: u32) {
+  proved require @has_counts()
   proved require at + 4 <= @bytes.size and @bytes[at..at + 4] == in_order(word(old_length), @order)
   claim @bytes == (old @bytes)[..at] + in_order(word(length), @order) + (old @bytes)[at + 4..]
   claim old @copied_bytes - 4 <= @copied_bytes <= old @copied_bytes
@@ -154,7 +162,7 @@ pub inline fn Writer.correct_length(edit self, at: Size, old_length: Size, lengt
 // their own byte order.
 pub inline fn Writer.add_values(edit self, values: Values) fails Problem {
   require values.signature.size > 0
-  proved require values.layout.start < values.layout.end
+  proved require @has_counts() and values.layout.start < values.layout.end
   claim if succeeds {
     @has_added(old self, encoding(values.pieces(), old @bytes.size, values.order))
   }
@@ -176,6 +184,8 @@ pub inline fn Writer.add_values(edit self, values: Values) fails Problem {
 
 // Adds the values as at most four stretches. The first value's padding is already written.
 inline fn Writer.move(edit self, values: Values) fails Problem {
+  proved require @has_counts()
+
   // Values that are moved by a multiple of their largest alignment are copied whole.
   claim if ((old @bytes).size - values.start()) % values.largest_alignment() == 0 {
     succeeds
@@ -236,6 +246,7 @@ fn Writer.grow_length(edit self, values: Values, at: Size, distance: Int, growth
     fails Problem {
   spec to = at + distance
   proved require at + 4 <= values.message.size and 0 <= to and to + 4 <= @bytes.size
+  proved require @copied_bytes >= -max_message_size
   proved require -8 < growth < 8 and uint32_at(values.message, values.order, at) + growth >= 0
   claim if succeeds {
     @bytes
@@ -267,6 +278,7 @@ inline fn Writer.cross_seam(
   seam: Size?,
   alignment: Alignment,
 ) -> Size {
+  proved require @has_counts()
   proved require if seam is some(at) { rest <= at <= source.size }
   claim Progress { bytes: @bytes, rest: result }
     == Progress { bytes: old @bytes, rest }.across(source, seam, alignment)

@@ -2,6 +2,8 @@ part of convert
 
 spec fn Cursor.place(self, out: [u8]) -> Place { Place { at: @at, to: @to, out } }
 
+spec fn Cursor.has_counts(self) -> Bool { 0 <= @copied_bytes <= @to and 0 <= @stretches <= @to }
+
 // Whether no more has been counted as copied since `before` than has been passed over.
 spec fn Cursor.counts_from(self, before: Cursor) -> Bool {
   0 <= @copied_bytes - before.copied_bytes <= @to - before.to
