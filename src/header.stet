@@ -102,7 +102,7 @@ pub spec fn is_index(padding_at: [u32; 10], bytes: [u8], order: Order, end: Int)
 }
 
 pub spec fn Index.is_true(self, bytes: [u8], order: Order) -> Bool {
-  fields_at <= @end <= bytes.size
+  fields_at <= @end <= min(bytes.size, fields_at + max_array_size)
     and @end == fields_at + reading.uint32_at(bytes, order, fields_length_at)
     and is_index(@padding_at, bytes, order, @end)
 }

@@ -67,7 +67,23 @@ fn many_fields(size: Size) -> List<u8> {
   bytes
 }
 
+// A call whose fields are one interface name of this many bytes, so they get the quick check.
+fn one_long_field(size: Size) -> List<u8> {
+  var bytes = fixed_header(0, size)
+  bytes.extend([2, 1, 's', 0])
+  bytes.put_le32(u32(size - 9))
+  bytes.grow_by(size - 9, 'x')
+  bytes.grow_to((bytes.size + 1).round_up(8), 0)
+  bytes
+}
+
 fn check_headers() {
+  longest = one_long_field(array_limit)
+  check("one field can fill a header", Message.parse(longest).splice([]).bytes == longest)
+  check_refused("a longer field", :array_too_long, () => {
+    Message.parse(one_long_field(array_limit + 1)).bytes.size
+  })
+
   changes: List<splice.Change> = [:set(:reply_serial, :uint32(1))]
   full = Message.parse(many_fields(array_limit - 8)).splice(changes).bytes
   check("a header can grow to the limit", full.size == 16 + array_limit)

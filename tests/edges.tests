@@ -105,3 +105,30 @@ test "a long array of structs is too deep exactly when a short one would be" {
   expect Values.parse("v", encode([value])) succeeds
   expect Values.parse("v", encode([:variant(value)])) fails :too_deep
 }
+
+// No proof limits how deep the recursion goes, so these try the deepest that input can make it.
+test "the deepest values can be taken out, moved and converted" {
+  var value = Value.number('t', 1)
+  has_arrays = each(true, false)
+  for level in 0..64 {
+    is_array = has_arrays and level % 2 == 0
+    value = if is_array { :array(signature_of([value]), [value]) } else { :variant(value) }
+  }
+
+  source = encode([value])
+  item = try Values.parse("v", source).items().first()
+  for order in splice.Order.all {
+    expect join([:values(item)], filler(4), order).bytes
+      == encode([value], filler(4), order == :big)
+  }
+}
+
+test "a million variants inside each other are refused before they fill the stack" {
+  var value = List<u8>()
+  for _ in 0..1_000_000 { value.extend([1, 'v', 0]) }
+  expect Values.parse("v", value) fails :too_deep
+
+  var bytes = encode_mail(Mail { fields: [] }) + [10] + value
+  bytes.store_le32(12, u32(bytes.size - 16))
+  expect Message.parse(bytes) fails :too_deep
+}

@@ -31,3 +31,14 @@ pub proof fn leading_padding(pieces: [Piece], at: Int, order: Order) {
   prove piece_encoding(pieces[0], at, order)
     == zeros(at, alignment) + piece_encoding(pieces[0], start, order)
 }
+
+// The examples in the D-Bus specification, which tests can't try since none of this is built.
+pub proof fn gives_the_examples() {
+  spec five = Piece.basic(8, [5, 0, 0, 0, 0, 0, 0, 0], [])
+  claim encoding([string("foo"), string("+")], 0, :little)
+    == [3, 0, 0, 0, 'f', 'o', 'o', 0, 1, 0, 0, 0, '+', 0]
+  claim encoding([string("bar")], 14, :little) == [0, 0, 3, 0, 0, 0, 'b', 'a', 'r', 0]
+  claim encoding([:array(8, [five])], 0, :big) == [0, 0, 0, 8, 0, 0, 0, 0, 0, 0, 0, 0, 0, 0, 0, 5]
+  claim encoding([signature("t"), five], 0, :big)
+    == [1, 't', 0, 0, 0, 0, 0, 0, 0, 0, 0, 0, 0, 0, 0, 5]
+}
