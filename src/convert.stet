@@ -274,14 +274,6 @@ inline fn reverse_number(edit out: [u8], at: Size, shape: Shape) {
     loaded_word_has_bytes(out, at)
     prove every k in 0..8 {
       byte_of(reversed, k) == byte_of(word, if k < shape.width { shape.width - 1 - k } else { k })
-    } by {
-      cases shape.width
-    }
-
-    prove every i in at..at + 8 {
-      out[i] == (old out)[if i < at + shape.width { 2 * at + shape.width - 1 - i } else { i }]
-    } by {
-      prove byte_of(reversed, i - at) == out[i]
     }
   }
 }
@@ -308,20 +300,8 @@ simd fn reverse_numbers(edit numbers: [u8], width: Alignment) {
   claim are_reversed(numbers, old numbers, numbers.size, width)
 
   match width {
-    2 => for i in 0..numbers.size / 2 {
-      invariant are_reversed(numbers, old numbers, 2 * i, 2)
-
-      numbers.store_le16(2 * i, numbers.load_be16(2 * i))
-    }
-    4 => for i in 0..numbers.size / 4 {
-      invariant are_reversed(numbers, old numbers, 4 * i, 4)
-
-      numbers.store_le32(4 * i, numbers.load_be32(4 * i))
-    }
-    else => for i in 0..numbers.size / 8 {
-      invariant are_reversed(numbers, old numbers, 8 * i, 8)
-
-      numbers.store_le64(8 * i, numbers.load_be64(8 * i))
-    }
+    2 => for i in 0..numbers.size / 2 { numbers.store_le16(2 * i, numbers.load_be16(2 * i)) }
+    4 => for i in 0..numbers.size / 4 { numbers.store_le32(4 * i, numbers.load_be32(4 * i)) }
+    else => for i in 0..numbers.size / 8 { numbers.store_le64(8 * i, numbers.load_be64(8 * i)) }
   }
 }

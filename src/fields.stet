@@ -57,13 +57,6 @@ pub proof fn one_more(bytes: [u8], order: Order, start: Int, at: Int) {
     are_fields(bytes, order, start, next)
       and every p in at + 1..next { not are_fields(bytes, order, start, p) }
   }
-
-  if next_field(bytes, order, at) is some(next) {
-    fields_join(bytes, order, start, at, next)
-    prove every p in at + 1..next { not are_fields(bytes, order, start, p) } by {
-      fields_join(bytes, order, start, at, p)
-    }
-  }
 }
 
 // One step through well-formed fields.
@@ -78,8 +71,6 @@ pub proof fn step(bytes: [u8], order: Order, start: Int, at: Int, end: Int) {
 
   fields_join(bytes, order, start, at, end)
   one_more(bytes, order, start, at)
-  prove aligned(aligned(at, 8), 8) == aligned(at, 8)
-  if next_field(bytes, order, at) is some(next) { prove are_fields(bytes, order, next, end) }
 }
 
 // A field with one of the codes 1 to 9 is four fixed bytes, and then a basic value.
@@ -96,11 +87,4 @@ pub proof fn known_field(bytes: [u8], order: Order, at: Int) {
     } else {
       none
     }
-
-  if has_tag {
-    codes = bytes[start + 2..start + 3]
-    types.leaf_is_type(codes, 0)
-    prove reading.read_values(bytes, order, start + 4, codes)?.end
-      == basic_end(bytes, order, start + 4, required_type(code))
-  }
 }

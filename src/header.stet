@@ -143,9 +143,6 @@ pub inline fn Index.first_from(self, start: Size, codes: u64) -> Size? {
   var first = @end, rest = codes
   while rest != 0 {
     invariant rest & codes == rest and first <= @end
-    invariant first == @end
-      or (from <= first
-        and any code in 0..10 { has_bit(codes, code) and @padding_at[code] == first })
     invariant every code in 0..10 {
       if has_bit(codes, code) and not has_bit(rest, code) and @padding_at[code] >= from {
         @padding_at[code] >= first
@@ -188,11 +185,7 @@ pub inline fn field_end(bytes: [u8], at: Size, code: u8, order: Order) -> Size {
   proved require next_field(bytes, order, at) is not none and code == code_at(bytes, at)
   claim next_field(bytes, order, at) == result
 
-  proof variant_as_values(bytes, order, at + 1)
-  proof if code <= last_known_code {
-    fields.known_field(bytes, order, at)
-    tag_table(code)
-  }
+  proof if code <= last_known_code { fields.known_field(bytes, order, at) }
 
   if code > last_known_code { return survey.one(bytes, at + 1, "v", 0, order).0.end }
   match field_types[code - 1] {
@@ -364,8 +357,5 @@ pub proof fn indexed_field(index: Index, bytes: [u8], order: Order, code: u8) {
       and reading.basic_end(bytes, order, start + 4, required_type(code)) == end
   }
 
-  if at != 0 {
-    fields.step(bytes, order, fields_at, at, index.end)
-    fields.known_field(bytes, order, at)
-  }
+  if at != 0 { fields.step(bytes, order, fields_at, at, index.end) }
 }

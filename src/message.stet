@@ -216,7 +216,6 @@ inline fn Message.end_header(
   if length > max_array_size { fail :array_too_long }
   writer.correct_length(fields_length_at, @fields.end - fields_at, u32(length))
   writer.pad(8)
-  proof header_ends(head, all, old writer.bytes, writer.bytes)
 }
 
 simd fn Message.rebuild(self, changes: [Change], body: [Part]?, take buffer: List<u8>) -> Spliced
@@ -392,13 +391,6 @@ inline fn add_fields(edit writer: Writer, changes: [Change]) fails Problem {
   }
 
   for done, change in changes {
-    invariant parts.has_written(
-      writer,
-      old writer,
-      new_fields(changes[..done]),
-      changes_work(changes[..done], at, writer.order),
-    )
-
     spec before = writer
     if change is :set(field, value) { add_field(edit writer, field.code(), value) }
     proof one_more_change(old writer, before, writer, changes, done)
@@ -435,7 +427,6 @@ inline fn add_field(edit writer: Writer, code: u8, value: Part) fails Problem {
   if value is :string(text) and header.takes_string(code) and strings.is_string(text) {
     if writer.bytes.size + text.size > max_message_size { fail :message_too_long }
     proof basic_field(code, "s", format.string(text), at, writer.order)
-    prove new_field(code, value) == string_field(code, text)
     writer.add_string_field(header.tag_of(code), text)
     if writer.bytes.size > max_message_size { fail :message_too_long }
     return

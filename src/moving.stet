@@ -130,12 +130,7 @@ pub proof fn in_step_is_a_copy(
 
   if read_until(source, order, start, end, codes) is some(pieces) {
     move = Move { source, order, start, onto: repeated_byte(0, at) }
-    found = Seams { at: start }.after(pieces)
     gives_a_fresh_encoding(move, end, codes)
     seams.until_agrees(Seams { at: start }, source, order, end, codes)
-    prove move.past_four(found) == Progress { bytes: move.onto, rest: start }
-      and move.past_eight(found) == move.past_four(found)
-    prove move.result(found) == move.onto + source[start..end]
-    prove encoding(pieces, at, order) == move.result(found)[at..]
   }
 }

@@ -87,11 +87,7 @@ pub inline fn signature_of(parts: [Part]) -> List<u8> fails Problem {
 
   var signature = List<u8>(), valid_size: Size = 0
   if not parts.is_empty() { signature.reserve(48) }
-  for done, part in parts {
-    invariant signature == types_of(parts[..done])
-
-    proof one_more_type(parts, done)
-
+  for part in parts {
     // The types of whole values need no checking, unless they're a dict entry's.
     was_valid = valid_size == signature.size
     if part is :values(values) and values.form is :series {
@@ -127,8 +123,6 @@ fn add_types(edit signature: List<u8>, part: Part) fails Problem {
         invariant count >= 0 and _rest.are_elements(values.rounds() - count)
         invariant signature == old signature + joined.repeated(values.signature, count)
 
-        prove joined.repeated(values.signature, count + 1)
-          == joined.repeated(values.signature, count) + values.signature
         if count == max_signature_size { fail :bad_signature }
         signature.extend(values.signature)
       }
@@ -139,7 +133,6 @@ fn add_types(edit signature: List<u8>, part: Part) fails Problem {
       for done, member in members {
         invariant signature == opened + types_of(members[..done])
 
-        proof one_more_type(members, done)
         add_types(edit signature, member)
       }
 
@@ -167,8 +160,8 @@ pub simd fn add_parts(edit writer: Writer, parts: [Part], depth: Size) fails Pro
   }
 
   for done, part in parts {
+    // Each part is encoded from where the one before it ended.
     invariant has_written_parts(writer, old writer, parts[..done])
-    invariant writer.bytes.size <= max(old writer.bytes.size, max_message_size)
 
     spec before = writer
     add_part(edit writer, part, depth)

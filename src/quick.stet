@@ -84,7 +84,6 @@ pub inline fn value(bytes: [u8], at: Size, code: u8, order: Order) -> Size? {
     bytes[end - 1] == 0 and scan.ascii_length(bytes, word_at + 4) == length
   }
 
-  prove if code == 's' { reading.is_string(bytes[word_at + 4..end - 1]) }
   end
 }
 

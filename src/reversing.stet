@@ -77,31 +77,14 @@ pub proof fn same_size(pieces: [Piece], at: Int) {
   }
 }
 
-proof fn past_nothing(place: Place, order: Order) {
-  claim if place.past([], place.at, order) is some(last) { last == place }
-}
-
 proof fn past_both(place: Place, a: [Piece], middle: Int, b: [Piece], end: Int, order: Order) {
   claim if place.past(a + b, end, order) is some(last) {
     place.past(a, middle, order) is some(next) and next.past(b, end, order) == last
   }
 
   if place.past(a + b, end, order) is none { return }
-  first = encoding(a, place.to, order)
-  to = place.to + first.size
-  second = encoding(b, to, order)
   same_size(a, place.to)
   format.encoding_of_both(a, b, place.to, order)
-  format.encoding_of_both(a, b, place.to, other(order))
-  prove place.out[place.to..to + second.size] == first + second
-  prove place.out[place.to..to] == first and place.out[to..to + second.size] == second
-  out = place.out[..place.to] + encoding(a, place.to, other(order)) + place.out[to..]
-  prove place.past(a, middle, order) == Place { at: middle, to, out }
-  prove out[to..to + second.size] == second
-  prove out[..to] + encoding(b, to, other(order)) + out[to + second.size..]
-    == place.out[..place.to]
-      + encoding(a + b, place.to, other(order))
-      + place.out[to + second.size..]
 }
 
 proof fn past_one_basic(
@@ -116,18 +99,6 @@ proof fn past_one_basic(
   claim if place.past([:basic(alignment, number, text)], end, order) is some(next) {
     next.to == start + number.size + text.size
       and next.out == flipped(place.out, start, number.size)
-  }
-
-  piece = Piece.basic(alignment, number, text)
-  format.encoding_of_one(piece, place.to, order)
-  format.encoding_of_one(piece, place.to, other(order))
-  if place.past([piece], end, order) is some(next) {
-    prove place.out[place.to..next.to]
-      == zeros(place.to, alignment) + in_order(number, order) + text
-    prove place.out[place.to..start] == zeros(place.to, alignment)
-    prove place.out[start..start + number.size] == in_order(number, order)
-    prove place.out[start + number.size..next.to] == text
-    prove in_order(number, order).reversed() == in_order(number, other(order))
   }
 }
 
@@ -159,8 +130,6 @@ proof fn past_one_array(
     prove place.out[place.to..length_at] == zeros(place.to, 4)
     prove place.out[length_at..length_at + 4] == in_order(length, order)
     prove place.out[length_at + 4..to] == zeros(length_at + 4, alignment)
-    prove place.out[to..next.to] == elements
-    prove in_order(length, order).reversed() == in_order(length, other(order))
     out = flipped(place.out, length_at, 4)
     prove out[to..next.to] == elements and out[next.to..] == place.out[next.to..]
     prove out[..to]
@@ -190,12 +159,8 @@ pub proof fn step(place: Place, source: [u8], order: Order, codes: [u8], index: 
     place.past_variant(source, order)?.past_values(source, order, codes[index + 1..]) == all
   }
 
-  if index == codes.size {
-    past_nothing(place, order)
-    return
-  }
+  if index == codes.size { return }
 
-  prove codes[index..][1..] == codes[index + 1..]
   if codes[index] == 'a' { return }
   one = if codes[index] == 'v' {
     read_variant(source, order, place.at)
@@ -207,10 +172,7 @@ pub proof fn step(place: Place, source: [u8], order: Order, codes: [u8], index: 
       and read_values(source, order, first.end, codes[index + 1..]) is some(rest) {
     past_both(place, first.pieces, first.end, rest.pieces, rest.end, order)
     if codes[index] != 'v' and first.pieces[0] is :basic(alignment, number, text) {
-      prove first.pieces == [Piece.basic(alignment, number, text)]
       past_one_basic(place, alignment, number, text, first.end, order)
-      prove place.past_basic(source, order, codes[index])
-        == place.past(first.pieces, first.end, order)
     }
   }
 }
@@ -241,10 +203,6 @@ pub proof fn array_step(place: Place, source: [u8], order: Order, codes: [u8], i
 
   types.type_starts(codes, 0, index, codes.size)
   types.type_in_slice(codes, index, type_end, codes.size)
-  types.array_is_type(codes, index, type_end)
-  types.type_has_one_end(codes, index + 1, type_end)
-  prove codes[index..][1..type_end - index] == element
-    and codes[index..][type_end - index..] == codes[type_end..]
   prove read_array(source, order, place.at, element) is not none
   if array_bounds(source, order, place.at, alignment) is some((start, end))
       and read_until(source, order, start, end, element) is some(items)
@@ -269,7 +227,6 @@ pub proof fn variant_step(place: Place, source: [u8], order: Order) {
       and read_values(source, order, end, source[place.at + 1..end - 1]) is some(inner) {
     past_both(place, [:basic(1, [], source[place.at..end])], end, inner.pieces, inner.end, order)
     past_one_basic(place, 1, [], source[place.at..end], end, order)
-    prove flipped(place.out, place.to, 0) == place.out
   }
 }
 
@@ -288,7 +245,6 @@ pub proof fn element_step(place: Place, source: [u8], order: Order, end: Int, co
       and next.past_until(source, order, end, codes) == all
   }
 
-  past_nothing(place, order)
   if place.at != end
       and read_values(source, order, place.at, codes) is some(first)
       and read_until(source, order, first.end, end, codes) is some(rest) {
@@ -303,12 +259,5 @@ pub proof fn only_basic(place: Place, source: [u8], order: Order, codes: [u8]) {
     place.past_basic(source, order, codes[0]) == last
   }
 
-  prove codes[0..] == codes
-
-  if place.past_values(source, order, codes) is not none {
-    step(place, source, order, codes, 0)
-    if place.past_basic(source, order, codes[0]) is some(next) {
-      step(next, source, order, codes, 1)
-    }
-  }
+  if place.past_values(source, order, codes) is not none { step(place, source, order, codes, 0) }
 }

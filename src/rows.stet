@@ -33,10 +33,10 @@ pub simd fn pass(bytes: [u8], start: Size, element: [u8], order: Order) -> Size 
   if not quick.has_room(bytes, start) { return start }
   var at = start
   while at < bytes.size {
+    // The rows so far are well formed, so all of them are if the rest are.
     invariant if are_rows(bytes, order, at, element) { are_rows(bytes, order, start, element) }
 
-    next = row(bytes, at, element, order) else break
-    at = next
+    at = row(bytes, at, element, order) else break
   }
 
   at
@@ -47,12 +47,6 @@ pub inline fn are_flat(element: [u8]) -> Bool {
   require element.size > 2
   claim if result and opening(element[0]) > 0 and opening(element[element.size - 1]) < 0 {
     is_flat(element)
-  }
-
-  prove every code: u8 {
-    if shapes[code].size > 0 { is_leaf_code(code) and code is not 'g' | 'v' }
-  } by {
-    quick.shape_of(code)
   }
 
   members(element).all(code => shapes[code].size > 0 or code == 'o')
@@ -69,13 +63,9 @@ inline fn row(bytes: [u8], start: Size, element: [u8], order: Order) -> Size? {
   var at = (start + 7) & ~7
   if at > bytes.size or scan.stray_bits(bytes, start, at) != 0 { return none }
   for done, code in members(element) {
-    invariant start <= at <= bytes.size and (done == 0 or start < at)
     invariant members_end(bytes, order, aligned(start, 8), element, done) == at
 
     proof quick.shape_of(code)
-    prove code == element[done + 1]
-    prove members_end(bytes, order, aligned(start, 8), element, done + 1)
-      == basic_end(bytes, order, at, code)
     if code is 's' | 'o' {
       at = try quick.text(bytes, at, code == 'o', order)
       continue
@@ -86,7 +76,6 @@ inline fn row(bytes: [u8], start: Size, element: [u8], order: Order) -> Size? {
     if end > bytes.size or scan.stray_bits(bytes, at, number_at) != 0 { return none }
     if code == 'b' and order.load32(bytes, number_at) > 1 { return none }
     prove number_at == aligned(at, format.alignment_for(code))
-    prove basic_end(bytes, order, at, code) == end
     at = end
   }
 
@@ -110,7 +99,6 @@ pub simd fn pass_fixed(bytes: [u8], start: Size, element: [u8], order: Order) ->
     invariant done <= size <= max_fixed_size and every i in size..zeros.size { zeros[i] == 0xff }
     invariant is_mask(bytes, order, element, done, zeros, size)
 
-    proof quick.shape_of(code)
     spec (old_zeros, old_size) = (zeros, size)
     at = size + (-size & shapes[code].slack)
     size = at + shapes[code].size

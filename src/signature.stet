@@ -18,8 +18,6 @@ pub fn is_valid(signature: [u8]) -> Bool {
   if signature.size > max_signature_size { return false }
   var at: Size = 0
   while at < signature.size {
-    invariant has_types(signature, 0, at)
-
     at = if is_leaf(signature[at]) { at + 1 } else { checked_end(signature, at) else return false }
   }
 

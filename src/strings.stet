@@ -95,7 +95,6 @@ pub fn is_object_path(path: [u8]) -> Bool {
   var at: Size = 0
   while at < path.size and path[at] == '/' {
     invariant at <= path.size and (at == 0 or (at > 1 and is_path(path[..at])))
-    invariant at == 0 or at == path.size or not name_bytes.has(path[at])
 
     end = path.skip(at + 1, name_bytes)
     if end == at + 1 { return false }
@@ -108,9 +107,5 @@ pub fn is_object_path(path: [u8]) -> Bool {
 proof fn ascii_before(bytes: [u8], start: Int, middle: Int, end: Int) {
   require 0 <= start <= middle <= end <= bytes.size
   require every i in start..middle { 0 < bytes[i] < 128 }
-  claim if reading.is_string(bytes[middle..end]) { reading.is_string(bytes[start..end]) } by {
-    utf8_ascii(bytes[start..middle])
-    utf8_join(bytes[start..middle], bytes[middle..end])
-    prove bytes[start..end] == bytes[start..middle] + bytes[middle..end]
-  }
+  claim if reading.is_string(bytes[middle..end]) { reading.is_string(bytes[start..end]) }
 }

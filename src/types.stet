@@ -121,17 +121,12 @@ pub proof fn type_in_slice(codes: [u8], start: Int, type_end: Int, end: Int) {
 
   levels_of_slice(codes, start, end)
   types_of_slice(codes, start, type_end)
-  if codes[start] == 'a' {
-    array_is_type(codes, start, type_end)
-    types_of_slice(codes, start + 1, type_end)
-  }
+  if codes[start] == 'a' { types_of_slice(codes, start + 1, type_end) }
 }
 
 pub proof fn first_code(codes: [u8]) {
   require are_types(codes), codes.size > 0
   claim opening(codes[0]) >= 0
-
-  prove level(codes, 1) >= 0
 }
 
 pub proof fn first_type(codes: [u8], start: Int, end: Int) {
@@ -142,7 +137,5 @@ pub proof fn first_type(codes: [u8], start: Int, end: Int) {
     and has_types(codes, type_end, end)
     and is_type(codes[start..type_end])
 
-  prove level(codes, start + 1) >= level(codes, start)
-  type_starts(codes, start, start, end)
   types_of_slice(codes, start, type_end)
 }

@@ -205,8 +205,6 @@ pub fn Values.inside(self) -> Values? {
 
   var layout = survey.series(@message, at, @layout.end, signature, @order)
 
-  proof seams.once(Seams { at: layout.start }, @message, @order, signature)
-
   // An empty array adds nothing to the depth.
   layout.depth = if layout.start == layout.end {
     0
@@ -222,7 +220,6 @@ pub inline fn Values.text(self) -> Str? {
   if not (@is_single() and @signature[0] is 's' | 'o' | 'g') { return none }
   start = @start() + alignment_of(@signature[0])
   size = Int(@layout.end) - 1 - start
-  proof text_is_valid(@message, @order, @start(), @layout.end, @signature)
 
   // It has to be checked again to be a Str. Most names are short and have only ASCII after them,
   // and checking a fixed number of bytes takes no branch on the size.
@@ -253,10 +250,7 @@ fn Values.has_one_item(self) -> Bool {
   claim if result { @is_one_value() }
 
   if @layout.start == @layout.end { return false }
-  proof types.first_type(@signature, 0, @signature.size)
-  proof if @form is not :series { types.type_has_one_end(@signature, 0, @signature.size) }
   proof seams.values_agree(Seams { at: @layout.start }, @message, @order, @signature)
-  prove @signature[0..@signature.size] == @signature
   if @form is :series { return signatures.type_end(@signature, 0) == @signature.size }
   survey.one(@message, @layout.start, @signature, 0, @order).0.end == @layout.end
 }
@@ -293,8 +287,6 @@ pub Items is Iterator {
 
     // Every value takes at least a byte, so they run out when the bytes do.
     if @at == @end { return none }
-    proof if is_type(@signature) { types.type_has_one_end(@signature, 0, @signature.size) }
-    prove @signature[0..@signature.size] == @signature
     proof next_item(@message, @order, @at, @end, @signature, @type_at)
     var (layout, type_end) = survey.one(@message, @at, @signature, @type_at, @order)
     layout.depth = @depth

@@ -122,7 +122,6 @@ inline fn Walker.members(
 
   var at = start, depth = outer_depth, index: Size = 0, valid_end = valid_codes
   while index < signature.size {
-    invariant start <= at <= bytes.size and index <= signature.size
     invariant has_types(signature, 0, max(index, valid_end))
     invariant depth == outer_depth + level(signature, index)
     invariant all == @seams(at).over_values(bytes, @order, signature[index..])
@@ -213,7 +212,6 @@ inline fn Walker.inline_variant(edit self, bytes: [u8], at: Size, depth: Depth) 
   match inner {
     [code] if signatures.is_basic(code) => {
       _ = @enter(depth)
-      proof quick.shape_of(code)
       shape = quick.shapes[code]
       if shape.size > 0
           and quick.has_room(bytes, end)

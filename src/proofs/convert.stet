@@ -62,15 +62,8 @@ proof fn only_numbers(place: Place, source: [u8], order: Order, end: Int, codes:
     }
 
     only_numbers(next, source, order, end, codes)
-    prove every i in 0..next.out.size {
-      place.out.get(if place.to <= i < next.to { mirror(i, width) } else { i }) == next.out[i]
-    } by {
-      cases width
-    }
 
-    prove every i in next.to..place.to + size { next.to <= mirror(i, width) < place.to + size } by {
-      cases width
-    }
+    prove every i in next.to..place.to + size { next.to <= mirror(i, width) < place.to + size }
   }
 }
 
@@ -82,9 +75,7 @@ proof fn property(place: Place, source: [u8], order: Order, codes: [u8]) {
   claim key.past_basic(source, order, 's')?.past_variant(source, order)
     == place.past_values(source, order, codes)
 
-  prove codes[0..] == codes
   reversing.step(place, source, order, codes, 0)
-  prove place.past_basic(source, order, '{') == key
   reversing.step(key, source, order, codes, 1)
   if key.past_basic(source, order, 's') is some(value) {
     reversing.step(value, source, order, codes, 2)

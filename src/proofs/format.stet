@@ -9,10 +9,7 @@ pub proof fn encoding_of_both(a: [Piece], b: [Piece], at: Int, order: Order) {
     == encoding(a, at, order) + encoding(b, at + encoding(a, at, order).size, order)
   decreases b.size
 
-  if b.size > 0 {
-    prove (a + b)[..a.size + b.size - 1] == a + b[..b.size - 1]
-    encoding_of_both(a, b[..b.size - 1], at, order)
-  }
+  if b.size > 0 { encoding_of_both(a, b[..b.size - 1], at, order) }
 }
 
 pub proof fn leading_padding(pieces: [Piece], at: Int, order: Order) {
@@ -24,8 +21,6 @@ pub proof fn leading_padding(pieces: [Piece], at: Int, order: Order) {
 
   start = aligned(at, alignment)
   prove pieces == [pieces[0]] + pieces[1..] and aligned(start, alignment) == start
-  encoding_of_both([pieces[0]], pieces[1..], at, order)
-  encoding_of_both([pieces[0]], pieces[1..], start, order)
   encoding_of_one(pieces[0], at, order)
   encoding_of_one(pieces[0], start, order)
   prove piece_encoding(pieces[0], at, order)

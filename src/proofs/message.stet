@@ -59,7 +59,6 @@ proof fn field_encoding(code: u8, variant: [Piece], at: Int, order: Order) {
     == zeros(at, 8) + [code] + encoding(variant, aligned(at, 8) + 1, order)
 
   rest = [Piece.basic(1, [code], [])] + variant
-  prove edited.field(code, variant) == [Piece.basic(8, [], [])] + rest
   parts.piece_and_rest(:basic(8, [], []), rest, at, order)
   parts.piece_and_rest(:basic(1, [code], []), variant, aligned(at, 8), order)
 }
@@ -76,7 +75,6 @@ proof fn kept_field(head: Header, start: Int, end: Int, at: Int) {
 
   value_at = aligned(start, 8) + 1
   if reading.read_variant(head.bytes, head.order, value_at) is some(variant) {
-    prove head.kept(start, end) == edited.field(code_at(head.bytes, start), variant.pieces)
     field_encoding(code_at(head.bytes, start), variant.pieces, at, head.order)
     prove reading.read_values(head.bytes, head.order, value_at, "v") == variant
     prove reading.read_until(head.bytes, head.order, value_at, end, "v") == variant.pieces
@@ -104,11 +102,9 @@ proof fn kept_run(head: Header, start: Int, end: Int, at: Int) {
     kept_field(head, start, next, at)
     if next < end {
       to = aligned(at, 8) + next - aligned(start, 8)
-      prove are_fields(head.bytes, head.order, start, next)
       kept_both(head, start, next, end)
       kept_run(head, next, end, to)
       format.encoding_of_both(head.kept(start, next), head.kept(next, end), at, head.order)
-      moving.same_padding(head.bytes, next, to, 8)
     }
   }
 }
@@ -130,7 +126,6 @@ proof fn run_copied(head: Header, before: Writer, writer: Writer, start: Int, en
 
   if start == 0 {
     if end > 16 { kept_run(head, 16, end, 16) }
-    prove writer.bytes == head.bytes[..16] + encoding(head.kept(16, end), 16, head.order)
   } else if start < end {
     kept_run(head, start, end, before.bytes.size)
     kept_both(head, 16, start, end)
@@ -149,10 +144,7 @@ proof fn field_dropped(head: Header, writer: Writer, at: Int) {
     and has_header(writer, head, next, 0)
 
   header_fields.step(head.bytes, head.order, 16, at, head.end())
-  if next_field(head.bytes, head.order, at) is some(next) {
-    kept_both(head, 16, at, next)
-    prove head.kept(at, next) == [] and head.work(at, next) == Work { stretches: 1 }
-  }
+  if next_field(head.bytes, head.order, at) is some(next) { kept_both(head, 16, at, next) }
 }
 
 // Whether the writer holds the fixed bytes as they were, and then these fields.
@@ -214,7 +206,6 @@ proof fn one_more_change(
     changes_work(changes[..done + 1], at, order),
   )
 
-  prove changes[..done + 1][..done] == changes[..done]
   if changes[done] is :set(_, value) {
     format.encoding_of_both(
       new_fields(changes[..done]),
@@ -232,10 +223,6 @@ proof fn basic_field(code: u8, codes: [u8], value: Piece, at: Int, order: Order)
     == zeros(at, 8)
       + [code, 1, codes[0], 0]
       + format.piece_encoding(value, aligned(at, 8) + 4, order)
-
-  field_encoding(code, [format.signature(codes)] + [value], at, order)
-  parts.piece_and_rest(format.signature(codes), [value], aligned(at, 8) + 1, order)
-  format.encoding_of_one(value, aligned(at, 8) + 4, order)
 }
 
 spec fn string_field(code: u8, text: [u8]) -> List<Piece> {
@@ -249,20 +236,6 @@ spec fn is_header(bytes: [u8], head: Header, all: [Piece]) -> Bool {
   12 <= head.bytes.size and bytes == head.bytes[..12] + array + zeros(12 + array.size, 8)
 }
 
-proof fn header_ends(head: Header, all: [Piece], fields: [u8], bytes: [u8]) {
-  require 16 <= head.bytes.size, fields == head.bytes[..16] + encoding(all, 16, head.order)
-  require bytes
-    == fields[..12]
-      + format.in_order(format.word(fields.size - 16), head.order)
-      + fields[16..]
-      + zeros(fields.size, 8)
-  claim is_header(bytes, head, all)
-    and bytes.size == aligned(fields.size, 8)
-    and bytes[..12] == head.bytes[..12]
-
-  prove fields[16..] == encoding(all, 16, head.order) and fields[..12] == head.bytes[..12]
-}
-
 proof fn message_ends(head: Header, all: [Piece], body: [Piece], front: [u8], bytes: [u8]) {
   spec values = encoding(body, front.size, head.order)
 
@@ -271,11 +244,6 @@ proof fn message_ends(head: Header, all: [Piece], body: [Piece], front: [u8], by
     == front[..4] + format.in_order(format.word(values.size), head.order) + front[8..] + values
 
   claim bytes == edited.message_encoding(head.bytes, head.order, all, body)
-
-  array = format.piece_encoding(:array(8, all), 12, head.order)
-  prove front.size == aligned(12 + array.size, 8)
-  prove front[..4] == head.bytes[..4]
-    and front[8..] == head.bytes[8..12] + array + zeros(12 + array.size, 8)
 }
 
 // A body starts at a multiple of 8, so a fresh encoding of one that's kept is a copy of it.
@@ -290,7 +258,6 @@ proof fn body_is_kept(message: Message, head: Header, all: [Piece], front: [u8])
     body.message, body.order, body.layout.start, body.layout.end, body.signature, front.size,
   )
   reading.uint32_is_word(head.bytes, head.order, 4)
-  prove front[4..8] == head.bytes[4..8]
   message_ends(head, all, body.pieces(), front, front + body.bytes())
 }
 
@@ -339,15 +306,6 @@ proof fn all_fields(
     new_fields(changes),
     work,
   )
-  fields_added(
-    head,
-    changed,
-    writer,
-    head.kept_fields() + new_fields(changes),
-    head.work(16, head.end()).plus(work),
-    last,
-    Work {},
-  )
   format.encoding_of_both(new_fields(changes), last, kept.bytes.size, head.order)
 }
 
@@ -379,6 +337,4 @@ proof fn one_string(message: Message, changes: [Change], code: u8, text: [u8]) {
     == head.kept_fields() + string_field(code, text)
   claim changes_work(changes, 16 + encoding(head.kept_fields(), 16, head.order).size, head.order)
     == Work {}
-
-  prove changed_codes(changes) == [code] and new_fields(changes) == string_field(code, text)
 }

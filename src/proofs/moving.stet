@@ -106,9 +106,6 @@ proof fn copies(move: Move, found: Seams, end: Int) {
   claim move.has_seams(next) and move.has_lengths(next)
   claim move.result(next) == move.result(found) + move.source[found.at..end]
 
-  distances(move, found)
-  prove move.past_four(next) == move.past_four(found)
-    and move.past_eight(next) == move.past_eight(found)
   prove move.repadded(next) == move.repadded(found) + move.source[found.at..end]
   corrected_with_more(
     move,
@@ -121,25 +118,9 @@ proof fn copies(move: Move, found: Seams, end: Int) {
   )
 }
 
-// Crossing a seam that's at the end so far gives fresh padding, whether or not the move is in step.
-proof fn crosses(before: Progress, source: [u8], at: Int, alignment: Alignment) {
-  require 0 <= before.rest <= at, are_zeros(source, at, aligned(at, alignment))
-
-  spec after = before.across(source, at, alignment)
-  claim 0 <= after.rest <= aligned(at, alignment)
-  claim after.bytes + source[after.rest..aligned(at, alignment)]
-    == before.bytes + source[before.rest..at] + zeros(at + before.distance(), alignment)
-
-  if before.distance() % alignment == 0 {
-    same_padding(source, at, at + before.distance(), alignment)
-  }
-}
-
 pub proof fn same_padding(source: [u8], at: Int, to: Int, alignment: Alignment) {
   require are_zeros(source, at, aligned(at, alignment)), (to - at) % alignment == 0
   claim source[at..aligned(at, alignment)] == zeros(to, alignment)
-
-  prove aligned(to, alignment) - to == aligned(at, alignment) - at by { cases alignment }
 }
 
 proof fn pads(move: Move, found: Seams, alignment: Alignment) {
@@ -153,19 +134,14 @@ proof fn pads(move: Move, found: Seams, alignment: Alignment) {
   last = move.past_eight(found)
   if alignment <= found.alignment() {
     prove next == found.moved_to(next.at)
-    prove last.distance() % alignment == 0 by { cases alignment }
+    prove last.distance() % alignment == 0
     copies(move, found, next.at)
     same_padding(move.source, found.at, move.result(found).size, alignment)
   } else {
     prove found.lengths.size == 0 and move.has_seams(next)
     prove next.seam(alignment) == found.at
     prove every other: Alignment { other == alignment or next.seam(other) == found.seam(other) }
-    prove move.past_eight(next) == last.across(move.source, found.at, alignment) by {
-      cases alignment
-    }
-
-    crosses(last, move.source, found.at, alignment)
-    distances(move, next)
+    prove move.past_eight(next) == last.across(move.source, found.at, alignment)
   }
 }
 
@@ -178,13 +154,11 @@ proof fn basic_moved(move: Move, found: Seams, code: u8) {
   if read_basic(move.source, move.order, found.at, code) is some(one) {
     padded = found.padded(alignment_for(code))
     text_at = padded.at + reading.number_size(code)
-    seams.basic_agrees(found, move.source, move.order, code)
     pads(move, found, alignment_for(code))
     copies(move, padded, one.end)
     format.encoding_of_one(one.pieces[0], move.result(found).size, move.order)
     number = move.source[padded.at..text_at]
     prove in_order(in_order(number, move.order), move.order) == number
-    prove move.source[padded.at..one.end] == number + move.source[text_at..one.end]
     prove one.pieces == [one.pieces[0]] and found.after(one.pieces) == padded.moved_to(one.end)
     prove move.is_between(padded.moved_to(one.end)) and are_later(padded.moved_to(one.end), found)
   }
@@ -201,11 +175,7 @@ proof fn variant_moved(move: Move, found: Seams) {
   if reading.signature_end(move.source, found.at) is some(end) {
     piece = Piece.basic(1, [], move.source[found.at..end])
     codes = move.source[found.at + 1..end - 1]
-    seams.after_one(found, piece)
-    format.encoding_of_one(piece, move.result(found).size, move.order)
     copies(move, found, end)
-    prove found.after([piece]) == found.moved_to(end)
-    prove move.adds(found, [piece])
     values_moved(move, found.moved_to(end), codes)
     if read_values(move.source, move.order, end, codes) is some(inner) {
       adds_both(move, found, [piece], inner.pieces)
@@ -233,7 +203,6 @@ proof fn opens(move: Move, found: Seams, alignment: Alignment) {
   pads(move, found, 4)
   copies(move, found.padded(4), length_at + 4)
   reading.uint32_is_word(move.source, move.order, length_at)
-  prove move.is_between(found.padded(4).skip(4))
   pads(move, found.padded(4).skip(4), alignment)
 }
 
@@ -266,20 +235,15 @@ proof fn closes(move: Move, first: Seams, last: Seams, length_at: Int) {
 
   distances(move, first)
   distances(move, last)
-  prove move.past_four(next) == move.past_four(last)
-    and move.past_eight(next) == move.past_eight(last)
   prove move.repadded(next) == move.repadded(last) and move.growth(next) == move.growth(last)
   if first.eight < nowhere or last.eight == nowhere {
     prove last.seam(2) == first.seam(2)
       and last.seam(4) == first.seam(4)
       and last.seam(8) == first.seam(8)
-    prove move.past_eight(last) == move.past_eight(first)
   } else {
     prove last.seam(2) == first.seam(2) and last.seam(4) == first.seam(4)
     prove move.past_four(last) == move.past_eight(first)
-    prove bytes.size - before == last.at - first.at + move.growth(last)
     prove next.lengths == last.lengths + [length_at]
-    prove last.lengths.size == 0 or first.at <= last.lengths[last.lengths.size - 1]
     prove move.has_lengths(next)
     corrected_ignores_later(
       move,
@@ -306,10 +270,8 @@ proof fn array_moved(move: Move, found: Seams, element: [u8]) {
   if array_bounds(move.source, move.order, found.at, alignment) is some((start, end))
       and read_until(move.source, move.order, start, end, element) is some(items) {
     first = found.opened(alignment)
-    opens(move, found, alignment)
     until_moved(move, first, end, element)
     seams.until_agrees(first, move.source, move.order, end, element)
-    prove first.at == start and first.after(items).at == end
     array_adds(move, found, alignment, items)
   }
 }
@@ -333,13 +295,10 @@ proof fn array_adds(move: Move, found: Seams, alignment: Alignment, items: [Piec
     and are_later(last, first)
     and move.result(last) == move.result(first) + elements
   closes(move, first, last, aligned(found.at, 4))
-  seams.after_one(found, piece)
   format.encoding_of_one(piece, size, move.order)
   prove are_later(last.closed(first), found)
   prove move.result(last.closed(first))
-      == move.result(found) + piece_encoding(piece, size, move.order) by {
-    cases elements.size == last.at - first.at
-  }
+    == move.result(found) + piece_encoding(piece, size, move.order)
 }
 
 proof fn values_moved(move: Move, found: Seams, codes: [u8]) {
@@ -389,7 +348,6 @@ proof fn until_moved(move: Move, found: Seams, end: Int, codes: [u8]) {
 
   decreases (move.source.size - found.at, codes.size, 2)
 
-  adds_nothing(move, found)
   if found.at != end
       and read_values(move.source, move.order, found.at, codes) is some(first)
       and first.end > found.at

@@ -21,8 +21,6 @@ proof fn one_more_part(first: Writer, middle: Writer, last: Writer, parts: [Part
     has_written_part(last, middle, parts[done])
   claim has_written_parts(last, first, parts[..done + 1])
 
-  prove parts[..done + 1][..done] == parts[..done]
-
   format.encoding_of_both(
     pieces_of(parts[..done]),
     part_pieces(parts[done]),
@@ -31,19 +29,9 @@ proof fn one_more_part(first: Writer, middle: Writer, last: Writer, parts: [Part
   )
 }
 
-proof fn one_more_type(parts: [Part], done: Int) {
-  require 0 <= done < parts.size
-  claim types_of(parts[..done + 1]) == types_of(parts[..done]) + part_types(parts[done])
-
-  prove parts[..done + 1][..done] == parts[..done]
-}
-
 pub proof fn piece_and_rest(piece: Piece, rest: [Piece], at: Int, order: Order) {
   spec first = format.piece_encoding(piece, at, order)
   claim encoding([piece] + rest, at, order) == first + encoding(rest, at + first.size, order)
-
-  format.encoding_of_one(piece, at, order)
-  format.encoding_of_both([piece], rest, at, order)
 }
 
 // Values whose alignment is 1 have no number of several bytes.
@@ -52,12 +40,7 @@ proof fn either_order(pieces: [Piece], at: Int) {
   claim encoding(pieces, at, :little) == encoding(pieces, at, :big)
   decreases pieces.size
 
-  if pieces.size > 0 {
-    either_order(pieces[..pieces.size - 1], at)
-    if pieces[pieces.size - 1] is :basic(_, number, _) {
-      prove number.size <= 1 and number.reversed() == number
-    }
-  }
+  if pieces.size > 0 { either_order(pieces[..pieces.size - 1], at) }
 }
 
 proof fn in_either_order(values: Values, at: Int) {
@@ -65,7 +48,6 @@ proof fn in_either_order(values: Values, at: Int) {
     encoding(values.pieces(), at, :little) == encoding(values.pieces(), at, :big)
   }
 
-  checked.layout_is_true(values)
   reading.numbers_are_narrow(
     values.message, values.order, values.layout.start, values.layout.end, values.signature,
   )

@@ -17,12 +17,10 @@ pub proof fn values_in_prefix(prefix: [u8], bytes: [u8], order: Order, at: Int, 
       values_in_prefix(prefix, bytes, order, first.end, codes[count..])
     }
   } else if codes[0] == 'v' {
-    variant_in_prefix(prefix, bytes, order, at)
     if read_variant(prefix, order, at) is some(first) {
       values_in_prefix(prefix, bytes, order, first.end, codes[count..])
     }
   } else {
-    basic_in_prefix(prefix, bytes, order, at, codes[0])
     if read_basic(prefix, order, at, codes[0]) is some(first) {
       values_in_prefix(prefix, bytes, order, first.end, codes[count..])
     }
@@ -60,7 +58,6 @@ proof fn array_in_prefix(prefix: [u8], bytes: [u8], order: Order, at: Int, eleme
 
   if element.size > 0
       and array_bounds(prefix, order, at, alignment_for(element[0])) is some((start, end)) {
-    prove array_bounds(bytes, order, at, alignment_for(element[0])) == (start, end)
     until_in_prefix(prefix, bytes, order, start, end, element)
   }
 }
@@ -74,7 +71,6 @@ pub proof fn variant_in_prefix(prefix: [u8], bytes: [u8], order: Order, at: Int)
   decreases (prefix.size - at, 0, 0)
 
   if signature_end(prefix, at) is some(end) {
-    prove prefix[at + 1..end - 1] == bytes[at + 1..end - 1] and prefix[at..end] == bytes[at..end]
     values_in_prefix(prefix, bytes, order, end, prefix[at + 1..end - 1])
   }
 }
@@ -87,15 +83,6 @@ pub proof fn basic_in_prefix(prefix: [u8], bytes: [u8], order: Order, at: Int, c
 
   claim if read_basic(prefix, order, at, code) is some(found) {
     read_basic(bytes, order, at, code) == found
-  }
-
-  if basic_end(prefix, order, at, code) is some(end) {
-    start = aligned(at, alignment_for(code))
-    text_at = start + number_size(code)
-    prove prefix[start..text_at] == bytes[start..text_at]
-      and prefix[text_at..end] == bytes[text_at..end]
-    prove if code == 'g' { prefix[at + 1..end - 1] == bytes[at + 1..end - 1] }
-    prove if code is 's' | 'o' { prefix[text_at..end - 1] == bytes[text_at..end - 1] }
   }
 }
 
@@ -110,11 +97,6 @@ pub proof fn values_take_bytes(bytes: [u8], order: Order, at: Int, codes: [u8]) 
   decreases codes.size
 
   if opening(codes[0]) > 0 and read_basic(bytes, order, at, codes[0]) is some(first) {
-    prove is_in_place(codes, 0, codes.size)
-    prove every i in 0..codes.size - 1 { is_in_place(codes[1..], i, codes.size - 1) } by {
-      prove is_in_place(codes, i + 1, codes.size)
-    }
-
     values_take_bytes(bytes, order, first.end, codes[1..])
   }
 }
@@ -133,16 +115,6 @@ pub proof fn after_padding(bytes: [u8], order: Order, at: Int, codes: [u8]) {
   claim if are_zeros(bytes, at, start) {
     read_values(bytes, order, at, codes) == read_values(bytes, order, start, codes)
   }
-
-  prove aligned(start, alignment_for(codes[0])) == start
-  if are_zeros(bytes, at, start) {
-    if codes[0] == 'a' {
-      element = codes[1..end_of_type(codes, 0)]
-      prove read_array(bytes, order, at, element) == read_array(bytes, order, start, element)
-    } else if codes[0] != 'v' {
-      prove read_basic(bytes, order, at, codes[0]) == read_basic(bytes, order, start, codes[0])
-    }
-  }
 }
 
 pub proof fn uint32_is_word(bytes: [u8], order: Order, at: Int) {
@@ -154,10 +126,6 @@ pub proof fn first_piece(bytes: [u8], order: Order, at: Int, end: Int, codes: [u
   require 0 <= at <= bytes.size, at != end
   claim if read_until(bytes, order, at, end, codes) is some(pieces) {
     codes.size > 0 and pieces.size > 0 and pieces[0].alignment() == alignment_for(codes[0])
-  }
-
-  prove if read_values(bytes, order, at, codes) is some(first) and codes.size > 0 {
-    first.pieces.size > 0 and first.pieces[0].alignment() == alignment_for(codes[0])
   }
 }
 
@@ -185,10 +153,7 @@ proof fn narrow_values(bytes: [u8], order: Order, at: Int, codes: [u8]) {
     narrow_values(bytes, order, end, bytes[at + 1..end - 1])
   }
 
-  if one is some(first) {
-    prove have_narrow_numbers(first.pieces)
-    narrow_values(bytes, order, first.end, codes[count..])
-  }
+  if one is some(first) { narrow_values(bytes, order, first.end, codes[count..]) }
 }
 
 pub proof fn numbers_are_narrow(bytes: [u8], order: Order, at: Int, end: Int, codes: [u8]) {

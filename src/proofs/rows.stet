@@ -22,10 +22,7 @@ proof fn members_read(bytes: [u8], order: Order, start: Int, element: [u8], coun
 
   decreases count
 
-  if count > 0 {
-    members_read(bytes, order, start, element, count - 1)
-    prove element[count..][1..] == element[count + 1..]
-  }
+  if count > 0 { members_read(bytes, order, start, element, count - 1) }
 }
 
 proof fn row_reads(bytes: [u8], order: Order, start: Int, element: [u8]) {
@@ -90,8 +87,6 @@ proof fn mask_grows(
       members_end(bytes, order, at, element, count + 1) == at + end
     }
   } by {
-    prove is_clear(bytes, at, mask, size)
-    prove members_end(bytes, order, at, element, count) == at + size
     member_is_clear(bytes, order, at, size, code, grown)
   }
 }
@@ -108,7 +103,6 @@ proof fn member_is_clear(bytes: [u8], order: Order, at: Int, size: Int, code: u8
   claim basic_end(bytes, order, at + size, code) == at + end
 
   prove aligned(at + size, format.alignment_for(code)) == at + start
-  prove every i in at + size..at + start { bytes[i] & mask[i - at] == 0 }
   prove are_zeros(bytes, at + size, at + start)
 }
 
@@ -116,9 +110,6 @@ proof fn member_is_clear(bytes: [u8], order: Order, at: Int, size: Int, code: u8
 proof fn rows_after_padding(bytes: [u8], order: Order, element: [u8], at: Int) {
   require is_flat(element), are_zeros(bytes, at, aligned(at, 8)), aligned(at, 8) < bytes.size
   claim if are_rows(bytes, order, aligned(at, 8), element) { are_rows(bytes, order, at, element) }
-
-  prove read_values(bytes, order, at, element)?.end
-    == read_values(bytes, order, aligned(at, 8), element)?.end
 }
 
 proof fn masked_row(bytes: [u8], order: Order, element: [u8], mask: [u8], size: Int, at: Int) {
@@ -131,9 +122,7 @@ proof fn masked_row(bytes: [u8], order: Order, element: [u8], mask: [u8], size: 
 
   claim if are_rows(bytes, order, at + stride, element) { are_rows(bytes, order, at, element) }
 
-  prove is_clear(bytes, at, mask, size)
   row_reads(bytes, order, at, element)
-  prove every i in at + size..at + stride { bytes[i] & mask[i - at] == 0 }
   rows_after_padding(bytes, order, element, at + size)
 }
 
@@ -160,11 +149,6 @@ proof fn masked_rows(
 
   if count > 0 and every i in 0..count * stride { bytes[start + i] & mask[i % stride] == 0 } {
     before = (count - 1) * stride
-    prove before % 8 == 0 and before + stride == count * stride and before >= 0
-    prove every i in 0..stride { (before + i) % stride == i }
-    prove every i in 0..stride {
-      bytes[start + (before + i)] & mask[(before + i) % stride] == 0
-    }
 
     masked_row(bytes, order, element, mask, size, start + before)
     masked_rows(bytes, order, element, mask, size, stride, start, count - 1)

@@ -4,10 +4,7 @@ pub proof fn after_both(seams: Seams, a: [Piece], b: [Piece]) {
   claim seams.after(a + b) == seams.after(a).after(b)
   decreases b.size
 
-  if b.size > 0 {
-    prove (a + b)[..a.size + b.size - 1] == a + b[..b.size - 1]
-    after_both(seams, a, b[..b.size - 1])
-  }
+  if b.size > 0 { after_both(seams, a, b[..b.size - 1]) }
 }
 
 // Finding the seams while reading gives what finding them afterward does.
@@ -35,7 +32,6 @@ pub proof fn values_agree(seams: Seams, bytes: [u8], order: Order, codes: [u8]) 
   variant_agrees(seams, bytes, order)
   basic_agrees(seams, bytes, order, codes[0])
   if one is some(first) {
-    prove seams.after(first.pieces).at == first.end
     values_agree(seams.after(first.pieces), bytes, order, codes[count..])
     if read_values(bytes, order, first.end, codes[count..]) is some(rest) {
       after_both(seams, first.pieces, rest.pieces)
@@ -79,11 +75,7 @@ pub proof fn array_agrees(seams: Seams, bytes: [u8], order: Order, element: [u8]
 
   if element.size > 0
       and array_bounds(bytes, order, seams.at, alignment_for(element[0])) is some((start, end)) {
-    prove seams.opened(alignment_for(element[0])).at == start
     until_agrees(seams.opened(alignment_for(element[0])), bytes, order, end, element)
-    if read_until(bytes, order, start, end, element) is some(items) {
-      after_one(seams, :array(alignment_for(element[0]), items))
-    }
   }
 }
 
@@ -102,8 +94,6 @@ pub proof fn variant_agrees(seams: Seams, bytes: [u8], order: Order) {
   if signature_end(bytes, seams.at) is some(end) {
     codes = bytes[seams.at + 1..end - 1]
     piece = Piece.basic(1, [], bytes[seams.at..end])
-    after_one(seams, piece)
-    prove seams.after([piece]) == seams.moved_to(end)
     values_agree(seams.moved_to(end), bytes, order, codes)
     if read_values(bytes, order, end, codes) is some(inner) {
       after_both(seams, [piece], inner.pieces)
@@ -120,8 +110,6 @@ pub proof fn basic_agrees(seams: Seams, bytes: [u8], order: Order, code: u8) {
     seams.over_basic(bytes, order, code) == seams.after(one.pieces)
       and seams.after(one.pieces).at == one.end
   }
-
-  if found is some(one) { after_one(seams, one.pieces[0]) }
 }
 
 pub proof fn after_one(seams: Seams, piece: Piece) {
@@ -151,13 +139,8 @@ pub proof fn step(seams: Seams, bytes: [u8], order: Order, codes: [u8], index: I
         ?.over_values(bytes, order, codes[type_end..end])
   }
 
-  prove codes[index..end][1..] == codes[index + 1..end]
   if codes[index] == 'a' and has_type(codes, index, type_end) and type_end <= end {
     types.type_in_slice(codes, index, type_end, end)
-    types.array_is_type(codes, index, type_end)
-    types.type_has_one_end(codes, index + 1, type_end)
-    prove codes[index..end][1..type_end - index] == codes[index + 1..type_end]
-    prove codes[index..end][type_end - index..] == codes[type_end..end]
   }
 }
 
@@ -170,7 +153,6 @@ pub proof fn next_element(seams: Seams, bytes: [u8], order: Order, end: Int, cod
   }
 
   values_agree(seams, bytes, order, codes)
-  types.first_code(codes)
   reading.values_take_bytes(bytes, order, seams.at, codes)
 }
 
@@ -253,12 +235,9 @@ pub proof fn next_item(
     and next.over_rest(bytes, order, end, codes, if type_end == codes.size { 0 } else { type_end })
       == seams.over_rest(bytes, order, end, codes, type_at)
 
-  prove type_at < codes.size
   types.first_type(codes, type_at, codes.size)
   split(seams, bytes, order, codes, type_at, type_at, type_end, codes.size)
-  prove codes[0..codes.size] == codes
   values_agree(seams, bytes, order, codes[type_at..type_end])
-  types.first_code(codes[type_at..type_end])
   reading.values_take_bytes(bytes, order, seams.at, codes[type_at..type_end])
 }
 
@@ -277,8 +256,6 @@ pub proof fn rest_agrees(
   claim (seams.over_rest(bytes, order, end, codes, type_at) is none)
     == (fresh.over_rest(bytes, order, end, codes, type_at) is none)
 
-  until_agrees(seams, bytes, order, end, codes)
-  until_agrees(fresh, bytes, order, end, codes)
   values_agree(seams, bytes, order, codes[type_at..])
   values_agree(fresh, bytes, order, codes[type_at..])
   if seams.over_values(bytes, order, codes[type_at..]) is some(a)
@@ -304,10 +281,7 @@ pub proof fn once(seams: Seams, bytes: [u8], order: Order, codes: [u8]) {
   }
 
   values_agree(seams, bytes, order, codes)
-  if codes.size > 0 {
-    types.first_code(codes)
-    reading.values_take_bytes(bytes, order, seams.at, codes)
-  }
+  if codes.size > 0 { reading.values_take_bytes(bytes, order, seams.at, codes) }
 }
 
 pub proof fn alignment_is_largest(seams: Seams, pieces: [Piece]) {

@@ -30,13 +30,10 @@ proof fn values_keep(found: Seams, bytes: [u8], order: Order, codes: [u8]) {
     element = codes[1..count]
     if found.over_array(bytes, order, element) is some(next) {
       first = found.opened(alignment_for(element[0]))
-      prove first == found.moved_to(first.at)
       elements_keep(first, bytes, order, next.at, element)
-      prove next == found.moved_to(next.at)
       values_keep(next, bytes, order, codes[count..])
     }
   } else if found.over_basic(bytes, order, codes[0]) is some(next) {
-    prove next == found.moved_to(next.at)
     values_keep(next, bytes, order, codes[1..])
   }
 }
@@ -67,13 +64,8 @@ proof fn values_cover(found: Seams, bytes: [u8], order: Order, codes: [u8]) {
   decreases codes.size
 
   if codes.size == 0 or not is_narrow(codes) { return }
-  if codes[0] == 'a' {
-    if found.over_array(bytes, order, codes[1..end_of_type(codes, 0)]) is some(next) {
-      prove next.four < nowhere
-    }
-  } else if found.over_basic(bytes, order, codes[0]) is some(next) {
+  if codes[0] == 'a' {} else if found.over_basic(bytes, order, codes[0]) is some(next) {
     values_cover(next, bytes, order, codes[1..])
-    prove every i in 1..codes.size { codes[i] == codes[1..][i - 1] }
   }
 }
 
@@ -103,11 +95,7 @@ proof fn next_seams(found: Seams, bytes: [u8], order: Order, end: Int, codes: [u
   values_cover(found, bytes, order, item)
   if found.over_values(bytes, order, item) is some(next) {
     if type_end < codes.size { seams.next_item(next, bytes, order, end, codes, type_end) }
-    if is_narrow(codes) {
-      prove every i in type_at..type_end { codes[i] == item[i - type_at] }
-      prove covers(next, codes[..type_end])
-      elements_keep(next, bytes, order, end, codes)
-    }
+    if is_narrow(codes) { elements_keep(next, bytes, order, end, codes) }
 
     if alignment_for(codes[type_at]) == 8 { prove next == found.padded(8).moved_to(next.at) }
   }
@@ -122,11 +110,6 @@ proof fn next_code(codes: [u8], start: Int, index: Int, end: Int) {
   claim if codes[index] == 'a' { has_type(codes, index, next) and next <= end }
   claim level(codes, next) == level(codes, index) + types.opening(codes[index])
   claim (next == end) == (level(codes, next) == level(codes, start))
-
-  if codes[index] == 'a' {
-    types.type_starts(codes, start, index, end)
-    prove types.is_in_place(codes, next - 1, next)
-  }
 }
 
 proof fn variant_holds(found: Seams, bytes: [u8], order: Order) {
@@ -140,7 +123,4 @@ proof fn variant_holds(found: Seams, bytes: [u8], order: Order) {
     and end_of_type(codes, 0) == codes.size
   claim found.over_variant(bytes, order)
     == found.moved_to(nul_at + 1).over_values(bytes, order, codes[0..codes.size])
-
-  types.type_has_one_end(codes, 0, codes.size)
-  prove codes[0..codes.size] == codes
 }

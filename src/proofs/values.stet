@@ -90,28 +90,6 @@ proof fn contents(bytes: [u8], order: Order, start: Int, end: Int, codes: [u8]) 
   }
 }
 
-proof fn text_is_valid(bytes: [u8], order: Order, start: Int, end: Int, codes: [u8]) {
-  require 0 <= start <= bytes.size,
-    is_type(codes),
-    codes[0] is 's' | 'o' | 'g',
-    start % alignment_for(codes[0]) == 0
-  require read_values(bytes, order, start, codes)?.end == end
-
-  spec text_at = start + alignment_for(codes[0])
-  claim text_at < end <= bytes.size and is_utf8(bytes[text_at..end - 1])
-
-  prove types.level(codes, 1) == 0 and codes.size == 1
-  prove basic_end(bytes, order, start, codes[0]) == end
-  text = bytes[text_at..end - 1]
-  if codes[0] == 'g' {
-    prove every i in 0..text.size { text[i] < 128 } by {
-      prove types.is_in_place(text, i, text.size)
-    }
-  }
-
-  if codes[0] != 's' { utf8_ascii(text) }
-}
-
 proof fn next_item(bytes: [u8], order: Order, at: Int, end: Int, codes: [u8], type_at: Int) {
   require 0 <= at < end <= bytes.size, are_types(codes), has_types(codes, type_at, codes.size)
   require type_at == 0 or type_at < codes.size,
@@ -154,7 +132,4 @@ proof fn one_basic(bytes: [u8], order: Order, at: Int, codes: [u8]) {
       and Seams { at }.over_until(bytes, order, end, codes)
         == Seams { at }.padded(alignment_for(codes[0])).moved_to(end)
   }
-
-  types.leaf_is_type(codes, 0)
-  if at <= bytes.size { seams.once(Seams { at }, bytes, order, codes) }
 }

@@ -14,19 +14,9 @@ proof fn next_code(codes: [u8], index: Int, valid_end: Int) {
   claim if index < valid_end and codes[index] == 'a' {
     has_type(codes, index, type_end) and type_end <= valid_end
   }
-
-  if index < valid_end and codes[index] == 'a' { types.type_starts(codes, 0, index, valid_end) }
 }
 
-proof fn property_is_a_type() {
-  claim is_type(`{sv}`) and is_type(`a{sv}`)
-
-  prove level(`{sv}`, 1) == 1 and level(`{sv}`, 2) == 1 and level(`{sv}`, 3) == 1
-  prove level(`a{sv}`, 1) == 0
-    and level(`a{sv}`, 2) == 1
-    and level(`a{sv}`, 3) == 1
-    and level(`a{sv}`, 4) == 1
-}
+proof fn property_is_a_type() { claim is_type(`{sv}`) and is_type(`a{sv}`) }
 
 proof fn properties_are_a_type(codes: [u8], index: Int, valid_end: Int) {
   require 0 <= index < codes.size, has_types(codes, 0, max(index, valid_end))
@@ -34,18 +24,6 @@ proof fn properties_are_a_type(codes: [u8], index: Int, valid_end: Int) {
   claim has_type(codes, index, index + 5) and end_of_type(codes, index) == index + 5
   claim codes[index + 1..index + 5] == `{sv}`
   claim has_types(codes, 0, max(index + 5, valid_end))
-
-  prove codes[index + 1] == '{'
-    and codes[index + 2] == 's'
-    and codes[index + 3] == 'v'
-    and codes[index + 4] == '}'
-
-  outer = level(codes, index)
-  prove level(codes, index + 1) == outer and level(codes, index + 2) == outer + 1
-  prove level(codes, index + 3) == outer + 1 and level(codes, index + 4) == outer + 1
-  prove has_type(codes, index, index + 5)
-  types.type_has_one_end(codes, index, index + 5)
-  next_code(codes, index, valid_end)
 }
 
 // The types that have their own code, when they're the whole signature.
@@ -70,17 +48,6 @@ proof fn usual_variants(seams: Seams, bytes: [u8], order: Order, codes: [u8]) {
   claim if codes == `a{sv}` {
     is_type(codes) and all == seams.over_array(bytes, order, `{sv}`)
   }
-
-  if codes.size == 2 and codes[0] == 'a' and is_leaf_code(codes[1]) {
-    prove level(codes, 1) == 0 and is_type(codes)
-    types.type_in_slice(codes, 0, 2, 2)
-  }
-
-  if codes == `a{sv}` {
-    property_is_a_type()
-    types.type_has_one_end(codes, 0, 5)
-    prove codes[1..5] == `{sv}`
-  }
 }
 
 proof fn element_shapes(element: [u8]) {
@@ -90,10 +57,6 @@ proof fn element_shapes(element: [u8]) {
   claim if types.opening(element[0]) > 0 {
     element.size > 2 and types.opening(element[element.size - 1]) < 0
   }
-
-  prove level(element, 1) == types.opening(element[0])
-
-  if types.opening(element[0]) > 0 { types.struct_is_type(element, 0, element.size) }
 }
 
 proof fn numbers_fill(seams: Seams, bytes: [u8], order: Order, element: [u8]) {
@@ -109,12 +72,7 @@ proof fn numbers_fill(seams: Seams, bytes: [u8], order: Order, element: [u8]) {
 
   decreases bytes.size - seams.at
 
-  if seams.at < bytes.size {
-    prove seams.at + width <= bytes.size
-    prove basic_end(bytes, order, seams.at, element[0]) == seams.at + width
-    usual_variants(seams, bytes, order, element)
-    numbers_fill(seams.skip(width), bytes, order, element)
-  }
+  if seams.at < bytes.size { numbers_fill(seams.skip(width), bytes, order, element) }
 }
 
 proof fn next_row(before: Seams, bytes: [u8], order: Order, element: [u8]) {
@@ -159,11 +117,6 @@ proof fn after_key(before: Seams, bytes: [u8], order: Order, key_end: Int) {
     prove before.over_basic(bytes, order, '{') == before.moved_to(start)
     seams.step(before.moved_to(start), bytes, order, `{sv}`, 1, 4)
     prove before.moved_to(start).over_basic(bytes, order, 's') == before.moved_to(key_end)
-    seams.step(before.moved_to(key_end), bytes, order, `{sv}`, 2, 4)
-    if before.moved_to(key_end).over_variant(bytes, order) is some(last) {
-      seams.step(last, bytes, order, `{sv}`, 3, 4)
-      prove last.over_basic(bytes, order, '}') == last
-    }
   }
 }
 
@@ -177,8 +130,6 @@ proof fn basic_variant(before: Seams, bytes: [u8], order: Order) {
       and basic_end(bytes, order, at + 3, bytes[at + 1]) is some(end) {
     before.over_variant(bytes, order) == before.moved_to(end)
   }
-
-  usual_variants(before.skip(3), bytes, order, bytes[at + 1..at + 2])
 }
 
 proof fn array_variant(before: Seams, bytes: [u8], order: Order, start: Int, end: Int) {
@@ -196,9 +147,6 @@ proof fn array_variant(before: Seams, bytes: [u8], order: Order, start: Int, end
   element = codes[1..]
   first = before.moved_to(start)
   usual_variants(before.skip(4), bytes, order, codes)
-  element_shapes(element)
   if element[0] == 'y' { numbers_fill(first, bytes[..end], order, element) }
   seams.until_in_prefix(first, bytes[..end], bytes, order, end, element)
-  prove reading.array_bounds(bytes, order, at + 4, alignment_for(element[0])) == (start, end)
-  prove before.skip(4).opened(alignment_for(element[0])) == first
 }

@@ -26,12 +26,7 @@ proof fn plan_is_right(values: Values, onto: [u8]) {
 
   if (onto.size - values.layout.start) % found.alignment() == 0 {
     prove plan.past_four(found) == Progress { bytes: onto, rest: plan.start }
-        and plan.past_eight(found) == plan.past_four(found) by {
-      cases found.alignment()
-    }
-
-    prove plan.result(found) == onto + values.message[values.layout.start..values.layout.end]
-    prove encoding(values.pieces(), onto.size, values.order) == plan.result(found)[onto.size..]
+      and plan.past_eight(found) == plan.past_four(found)
   }
 }
 
@@ -45,9 +40,6 @@ pub proof fn first_padding(values: Values, at: Int) {
   }
 
   checked.layout_is_true(values)
-  reading.first_piece(
-    values.message, values.order, values.layout.start, values.layout.end, values.signature,
-  )
   format.leading_padding(values.pieces(), at, :little)
   format.leading_padding(values.pieces(), at, :big)
 }
