@@ -35,3 +35,15 @@ test "values that have no byte order are copied whole" {
   spliced = join([:values(Values.parse("yvy", [1, 1, 'y', 0, 2, 3], order: :big))], filler(3))
   expect spliced.handled_bytes == 0 and spliced.stretches == 1
 }
+
+test "a byte and padding that keep their place aren't handled when a number is reversed" {
+  source = encode([:number('y', 1), :number('t', 2)], is_big: true)
+  spliced = join([:values(Values.parse("yt", source, order: :big))])
+  expect spliced.handled_bytes == 8 and spliced.stretches == 1
+}
+
+test "a thousand variants of bytes are one stretch in either byte order" {
+  source = encode([:array("v", List.filled(1000, Value.variant(:number('y', 1))))], is_big: true)
+  spliced = join([:values(Values.parse("av", source, order: :big))])
+  expect spliced.handled_bytes == 4 and spliced.stretches == 1
+}
