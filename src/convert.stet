@@ -10,7 +10,7 @@ import ./signature as signatures
 import ./types { are_types }
 import ./values as checked { Values }
 import ./wire { Alignment, Order, Problem, alignment_of, max_message_size, padding, round_up }
-import ./writer as writing { Writer }
+import ./writer as writing { Writer, lands_in_step }
 
 pub simd fn add_values(edit writer: Writer, values: Values) fails Problem {
   require values.order != writer.order
@@ -18,6 +18,10 @@ pub simd fn add_values(edit writer: Writer, values: Values) fails Problem {
   claim if succeeds {
     writer.has_added(old writer, encoding(values.pieces(), old writer.bytes.size, writer.order))
   }
+
+  // Reversing the numbers takes no more copies than the move did.
+  claim writer.stretches
+    <= old writer.stretches + if lands_in_step(values, old writer.bytes.size) { 1 } else { 4 }
 
   var cursor = Cursor {
     at: values.start(),

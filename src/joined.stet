@@ -74,14 +74,14 @@ pub spec fn Work.plus(self, more: Work) -> Work {
   Work { copied_bytes: @copied_bytes + more.copied_bytes, stretches: @stretches + more.stretches }
 }
 
-// Values that are moved by a multiple of their largest alignment are copied whole, and any others
-// in at most four stretches, unless their byte order has to change.
+// Values that are moved by a multiple of their largest alignment are copied in one stretch, and any
+// others in at most four. None of that one is handled afterward, unless the byte order changes.
 pub spec fn values_work(values: Values, at: Int, order: Order) -> Work {
+  if not lands_in_step(values, at) { return Work { stretches: 4 } }
   if values.order != order and format.largest_alignment(values.pieces()) > 1 {
-    return Work { stretches: encoding(values.pieces(), at, order).size }
+    return Work { stretches: 1 }
   }
 
-  if not lands_in_step(values, at) { return Work { stretches: 4 } }
   Work { copied_bytes: values.layout.end - values.layout.start, stretches: 1 }
 }
 

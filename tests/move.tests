@@ -5,18 +5,21 @@ import ./samples { filler }
 
 // Moves the values from each of the eight positions to each other, and compares the result and its
 // counts with what encoding them in both places shows.
-fn check_every_move(values: [Value], order: Order) {
+fn check_every_move(values: [Value], source_order: Order, order: Order) {
   signature = signature_of(values)
   encodings = List.filled_by(8, start => encoding(values, filler(start), order == :big))
-  for start, source in encodings {
-    parsed = Values.parse(signature, source.bytes, start, order)
+  reversed = if source_order == order { 0 } else { plain.ordered_size(values) }
+  for start in 0..8 {
+    source = encoding(values, filler(start), source_order == :big)
+    parsed = Values.parse(signature, source.bytes, start, source_order)
     for new_start, expected in encodings {
       spliced = join([:values(parsed)], filler(new_start), order)
       expect spliced.bytes == expected.bytes and spliced.signature == signature.bytes
       if values.is_empty() { continue }
 
-      // Nothing is handled but the padding in front, and the paddings and lengths that differ.
-      var handled = expected.paddings[0], changed_paddings = 0
+      // Nothing is handled but the padding in front, the numbers that are reversed, and the
+      // paddings and lengths that differ. A length that's also reversed counts once.
+      var handled = expected.paddings[0] + reversed, changed_paddings = 0
       for i in 1..expected.paddings.size {
         if expected.paddings[i] != source.paddings[i] {
           handled += expected.paddings[i]
@@ -25,7 +28,7 @@ fn check_every_move(values: [Value], order: Order) {
       }
 
       for i, length in expected.lengths {
-        if length != source.lengths[i] { handled += 4 }
+        if length != source.lengths[i] and source_order == order { handled += 4 }
       }
 
       expect spliced.handled_bytes == handled
@@ -33,7 +36,7 @@ fn check_every_move(values: [Value], order: Order) {
 
       distance = (new_start + expected.paddings[0]) - (start + source.paddings[0])
       if distance % plain.largest_alignment(values) == 0 {
-        expect spliced.stretches == 1 and spliced.handled_bytes == expected.paddings[0]
+        expect spliced.stretches == 1 and spliced.handled_bytes == expected.paddings[0] + reversed
       }
     }
 
@@ -43,7 +46,10 @@ fn check_every_move(values: [Value], order: Order) {
 
 test "every move gives a fresh encoding, and handles only what changed" (seed: u64, order: Order) {
   var rng = random.new(seed)
-  for _ in 0..4 { check_every_move(samples.values(edit rng), order) }
+  for _ in 0..4 {
+    values = samples.values(edit rng)
+    for source_order in Order.all { check_every_move(values, source_order, order) }
+  }
 }
 
 test "every series of three awkward values can be moved" {
@@ -58,7 +64,7 @@ test "every series of three awkward values can be moved" {
     :array("at", [:array("t", []), :array("t", [long])]),
     :array("av", [:array("v", [:variant(byte)]), :array("v", [:variant(byte), :variant(long)])]),
   ]
-  check_every_move([each(awkward), each(awkward), each(awkward)], :little)
+  check_every_move([each(awkward), each(awkward), each(awkward)], each(Order.all), :little)
 }
 
 test "a move by 4, worked by hand" {
@@ -90,6 +96,6 @@ test "a move corrects the length of every array around the last seam" (order: Or
   var value = Value.variant(:number('t', 2))
   for _ in 0..6 {
     value = :variant(:array("v", [:variant(plain.string("a")), value, :variant(:number('y', 1))]))
-    check_every_move([value], order)
+    for source_order in Order.all { check_every_move([value], source_order, order) }
   }
 }

@@ -54,6 +54,16 @@ pub fn largest_alignment(values: [Value]) -> Int {
   largest
 }
 
+// How many bytes are in numbers and lengths that have a byte order, as a single byte doesn't.
+pub fn ordered_size(values: [Value]) -> Int {
+  values.sum(value => match value {
+    :number(code, _) | :text(code, _) => if alignment(code) > 1 { alignment(code) } else { 0 }
+    :array(_, items) => 4 + ordered_size(items)
+    :structure(members) | :entry(members) => ordered_size(members)
+    :variant(inner) => ordered_size([inner])
+  })
+}
+
 // The size of each value's padding and the length of each array are listed beside the bytes.
 pub data Encoding {
   is_big: Bool,
