@@ -16,6 +16,7 @@
 - The limits are the format's: 128 MiB for a message, 64 MiB for an array, 255 codes, 32 nested arrays and 32 nested structs for a signature, and 64 containers around a value. A move that grows an array past its limit is refused.
 - A value's largest alignment includes what's in its variants, and the element type of an empty array.
 - The padding in front of a moved value isn't part of it. It's written afresh, and counts as handled.
+- Values in the other byte order take the same stretches as they would in their own. Their numbers and lengths of two or more bytes count as handled, once each. Their text, single bytes and unchanged padding don't.
 - A spliced message keeps its byte order. `join` writes little-endian unless it's told otherwise.
 - The fields that are kept stay in their order, including unknown ones. Those that are set follow in the order given, and replace every field with the same code. Removing a field that isn't there does nothing. Two changes to one field are refused.
 - The signature field follows the body, and a caller can't change it. If the body's types change it goes last, or is left out for an empty body.

@@ -1,5 +1,6 @@
 // Moves values into a message of the other byte order. They're moved as they would be in their own
-// order, and then each number is reversed in place. Only text and arrays of bytes count as copied.
+// order, and then each number is reversed in place. Text, single bytes and padding that's the
+// same size in both places are left as they were copied.
 
 part proofs/convert
 
@@ -23,27 +24,25 @@ pub simd fn add_values(edit writer: Writer, values: Values) fails Problem {
   claim writer.stretches
     <= old writer.stretches + if lands_in_step(values, old writer.bytes.size) { 1 } else { 4 }
 
-  var cursor = Cursor {
-    at: values.start(),
-    to: round_up(writer.bytes.size, alignment_of(values.signature[0])),
-    copied_bytes: writer.copied_bytes,
-    stretches: writer.stretches,
-  }
-
+  start = round_up(writer.bytes.size, alignment_of(values.signature[0]))
+  copied_before = writer.copied_bytes
   writer.add_values(values)
 
   // A number of any width is reversed as a part of eight bytes, which may reach past the end.
   size = writer.bytes.size
   writer.bytes.extend([u8(0); 8])
   proof first_place(values, old writer.bytes, writer.bytes)
-  cursor = cursor.after_all(values, values.layout.end, values.signature, edit writer.bytes)
+  first = Cursor { at: values.start(), to: start }
+  last = first.after_all(values, values.layout.end, values.signature, edit writer.bytes)
   writer.bytes.truncate(size)
-  writer.copied_bytes = cursor.copied_bytes
-  writer.stretches = cursor.stretches
+
+  // This replaces the move's own count, so that a length that it corrected counts only once.
+  writer.copied_bytes = copied_before + (size - start - last.handled_bytes)
 }
 
-// The same place in the source and in its copy, and the counts so far.
-type Cursor { at: Size, to: Size, copied_bytes: Int, stretches: Int }
+// The same place in the source and in its copy, and how many of the copy's bytes so far are new
+// padding or reversed numbers.
+type Cursor { at: Size, to: Size, handled_bytes: Int = 0 }
 
 // Converts values of these types until `end`. The cursor is past the first one's padding.
 simd fn Cursor.after_all(
@@ -69,13 +68,13 @@ simd fn Cursor.after_all(
   match signature {
     ['y'] => {
       proof only_numbers(@place(out), source, order, end, signature)
-      @pass_stretch(end - @at)
+      @pass(end - @at)
     }
     ['n' | 'q' | 'b' | 'i' | 'u' | 'h' | 'x' | 't' | 'd'] => {
       proof only_numbers(@place(out), source, order, end, signature)
       size = end - @at
       reverse_numbers(edit out[@to..@to + size], alignment_of(signature[0]))
-      @pass(size)
+      @pass_reversed(size)
     }
     ['s' | 'o'] => {
       while @at < end {
@@ -130,7 +129,7 @@ inline fn Cursor.reverse_variant(edit self, values: Values, edit out: [u8]) {
 
   proof reversing.variant_step(@place(out), values.message, values.order)
   inner = values.message[@at + 1..@at + 1 + values.message[@at]]
-  @pass_stretch(inner.size + 2)
+  @pass(inner.size + 2)
   proof shape_of(inner[0])
   if shapes[inner[0]].width > 0 {
     prove types.level(inner, 1) == 0 and inner.size == 1
@@ -187,7 +186,7 @@ inline fn Cursor.reverse_members(edit self, values: Values, signature: [u8], edi
     } else if code == 'v' {
       @reverse_variant(values, edit out)
     } else if code == 'g' {
-      @pass_stretch(2 + Int(source[@at]))
+      @pass(2 + Int(source[@at]))
     } else {
       @align(alignment_of(code))
     }
@@ -202,7 +201,7 @@ inline fn Cursor.reverse_string(edit self, source: [u8], order: Order, edit out:
   proved require @has_counts() and all is not none
   claim all == @place(out) and @counts_from(old self)
 
-  @pass_stretch(Int(@reverse_length(source, order, edit out)) + 1)
+  @pass(Int(@reverse_length(source, order, edit out)) + 1)
 }
 
 // Converts the length of a string or an array, and returns it.
@@ -210,13 +209,14 @@ inline fn Cursor.reverse_length(edit self, source: [u8], order: Order, edit out:
   spec at = aligned(old @at, 4)
   spec to = aligned(old @to, 4)
   proved require at + 4 <= source.size and to + 4 <= out.size
-  claim self == Cursor { ..old self, at: at + 4, to: to + 4 }
+  proved require @has_counts()
+  claim @at == at + 4 and @to == to + 4 and @counts_from(old self)
   claim out == flipped(old out, to, 4) and result == reading.uint32_at(source, order, at)
 
   @align(4)
   length = order.load32(source, @at)
   out.store_le32(@to, out.load_be32(@to))
-  @pass(4)
+  @pass_reversed(4)
   length
 }
 
@@ -250,8 +250,7 @@ inline fn Cursor.reverse_basic(edit self, source: [u8], order: Order, code: u8, 
   proof shape_of(code)
   shape = shapes[code]
   width = Int(shape.width)
-  @at += -@at & (width - 1)
-  @to += -@to & (width - 1)
+  @pass_padding(-@at & (width - 1), -@to & (width - 1))
   prove @at == aligned(old @at, alignment_for(code))
     and @to == aligned(old @to, alignment_for(code))
   reverse_number(edit out, @to, shape)
@@ -259,8 +258,7 @@ inline fn Cursor.reverse_basic(edit self, source: [u8], order: Order, code: u8, 
   length = if @at + 4 <= source.size { order.load32(source, @at) } else { 0 }
   text_size = (Int(length) + 1) & shape.text_mask
   @pass(width + text_size)
-  @copied_bytes += text_size
-  @stretches += shape.text_mask & 1
+  @handled_bytes += width & ~1  // A single byte has no order.
 }
 
 // Reverses a number as a part of eight bytes, and leaves the others as they were.
@@ -283,8 +281,14 @@ inline fn reverse_number(edit out: [u8], at: Size, shape: Shape) {
 }
 
 inline fn Cursor.align(edit self, alignment: Alignment) {
-  @at += padding(@at, alignment)
-  @to += padding(@to, alignment)
+  @pass_padding(padding(@at, alignment), padding(@to, alignment))
+}
+
+// A move writes a padding afresh only if its size changes.
+inline fn Cursor.pass_padding(edit self, old_size: Size, size: Size) {
+  @at += old_size
+  @to += size
+  @handled_bytes += if size == old_size { 0 } else { size }
 }
 
 inline fn Cursor.pass(edit self, size: Size) {
@@ -292,11 +296,9 @@ inline fn Cursor.pass(edit self, size: Size) {
   @to += size
 }
 
-// Passes over bytes that stay as they were copied.
-inline fn Cursor.pass_stretch(edit self, size: Size) {
+inline fn Cursor.pass_reversed(edit self, size: Size) {
   @pass(size)
-  @copied_bytes += size
-  @stretches += 1
+  @handled_bytes += size
 }
 
 simd fn reverse_numbers(edit numbers: [u8], width: Alignment) {

@@ -28,7 +28,7 @@ test "swapped numbers count as handled, and text and bytes don't" {
     is_big: true,
   )
   spliced = join([:values(Values.parse("sayaq", source, order: :big))])
-  expect spliced.handled_bytes == 4 + 4 + 4 + 5 * 2 and spliced.stretches == 2
+  expect spliced.handled_bytes == 4 + 4 + 4 + 5 * 2 and spliced.stretches == 1
 }
 
 test "values that have no byte order are copied whole" {

@@ -2,12 +2,11 @@ part of convert
 
 spec fn Cursor.place(self, out: [u8]) -> Place { Place { at: @at, to: @to, out } }
 
-spec fn Cursor.has_counts(self) -> Bool { 0 <= @copied_bytes <= @to and 0 <= @stretches <= @to }
+spec fn Cursor.has_counts(self) -> Bool { 0 <= @handled_bytes <= @to }
 
-// Whether no more has been counted as copied since `before` than has been passed over.
+// Whether no more has been counted as handled since `before` than has been passed over.
 spec fn Cursor.counts_from(self, before: Cursor) -> Bool {
-  0 <= @copied_bytes - before.copied_bytes <= @to - before.to
-    and 0 <= @stretches - before.stretches <= @to - before.to
+  0 <= @handled_bytes - before.handled_bytes <= @to - before.to
 }
 
 // Where the byte at `at` comes from, when numbers of this width are reversed.

@@ -1,5 +1,5 @@
-// Moves values into a message of the other byte order. Every number changes, so only text and
-// arrays of bytes can be copied.
+// Moves values into a message of the other byte order. It writes each value afresh, but counts
+// as copied what a move leaves as it was: text, single bytes, and padding that keeps its size.
 
 import ./signature as signatures
 import ./values { Values }
@@ -7,8 +7,21 @@ import ./wire { Alignment, Order, Problem, alignment_of, padding }
 import ./writer { Writer }
 
 pub fn add_values(edit writer: Writer, values: Values) fails Problem {
+  // The stretches are those of a move to the same place in the values' own order.
+  var moved = Writer { bytes: List.filled(writer.bytes.size % 8, u8(0)), order: values.order }
+  moved.add_values(values)
+  stretches = writer.stretches + moved.stretches
+
   source = values.message[..values.layout.end]
+  writer.pad(alignment_of(values.signature[0]))
   add_repeated(edit writer, source, values.start(), values.signature, values.order)
+  writer.stretches = stretches
+}
+
+// Counts the padding that starts at `at` in the source, if it's the same size at `to` in the copy.
+fn count_padding(edit writer: Writer, at: Size, to: Size, alignment: Alignment) {
+  size = padding(at, alignment)
+  if size == padding(to, alignment) { writer.copied_bytes += size }
 }
 
 // Converts values of these types until the source ends. `start` is after the first one's padding.
@@ -31,10 +44,15 @@ fn add_once(edit writer: Writer, source: [u8], start: Size, signature: [u8], ord
     code = signature[index]
     index += 1
     alignment = alignment_of(code)
+    count_padding(edit writer, at, writer.bytes.size, alignment)
     at += padding(at, alignment)
     match code {
       '(' | '{' => writer.pad(8)
       ')' | '}' => {}
+      'y' => {
+        writer.copy_stretch(source[at..at + 1])
+        at += 1
+      }
       's' | 'o' => {
         length = order.load32(source, at)
         writer.add_uint32(length)
@@ -51,8 +69,9 @@ fn add_once(edit writer: Writer, source: [u8], start: Size, signature: [u8], ord
         element = signature[index..signatures.type_end(signature, index)]
         index += element.size
         first = at + 4 + padding(at + 4, alignment_of(element[0]))
-        at = first + order.load32(source, at)
         array = writer.open_array(alignment_of(element[0]))
+        count_padding(edit writer, at + 4, array.length_at + 4, alignment_of(element[0]))
+        at = first + order.load32(source, at)
         add_repeated(edit writer, source[..at], first, element, order)
         writer.close_array(array)
       }

@@ -36,7 +36,7 @@ pub fn Writer.add_signature(edit self, signature: [u8]) {
 }
 
 // An array whose length isn't known yet.
-pub type OpenArray { length_at: Size, elements_at: Size }
+pub data OpenArray { length_at: Size, elements_at: Size }
 
 pub fn Writer.open_array(edit self, element_alignment: Alignment) -> OpenArray {
   @add_uint32(0)
