@@ -3,6 +3,10 @@
 ## Open questions
 - **Which format?** SPEC.md doesn't name one. Its description (type signatures, routing fields, list lengths, alignment from the start of the message) fits the D-Bus wire format, so that's what this implements, with that format's limits.
 - **What is "individual handling"?** Here it's each byte of the result that was worked out and written, and didn't just arrive in a copied stretch: new padding, corrected or new lengths, new values, and numbers whose byte order was changed. Bytes that were only read aren't counted.
+- **Should combining bodies that hold file descriptors be refused?** Today it succeeds. Two bodies that each hold descriptor 0 give 0 and 0, and `unix_fds` stays 1, so the receiver gets the first one twice. Renumbering them would mean that such values aren't copied whole.
+- **Should a header get more checks?** Today a splice passes on a misspelled name, a `reply_serial` of 0 and a field 10 that isn't a path, all of which libdbus refuses. It also keeps unknown fields, so a client could forge one that its receiver trusts, unless the broker removes it.
+- **Does an empty array count as a level?** Here and in libdbus it doesn't, so one can be inside 64 containers. GLib counts it and its element type, and refuses such a message. Counting it here would refuse some input that libdbus accepts.
+- **Does descending into deep values have to be fast?** Today `items()` and `inside()` may read a value again at each level (README.md has the times). Finding seams only when a value is moved would avoid most of that, but would change what a `Values` holds, and its proofs.
 
 ## Rules that must always hold
 1. The spliced message is byte for byte what encoding the combined values afresh would give.
