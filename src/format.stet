@@ -10,6 +10,7 @@ import ./wire { Alignment, Order }
 pub spec type Piece =
   // A number with its lowest byte first, and then some text. Either may be empty.
   | basic(Alignment, List<u8>, List<u8>)
+  | descriptor(Int)                // The index of a file that comes with the message.
   | array(Alignment, List<Piece>)  // The alignment is that of the element type.
 
 // The bytes of these pieces, if they start at `at` in a message of this order.
@@ -22,6 +23,7 @@ pub spec fn encoding(pieces: [Piece], at: Int, order: Order) -> List<u8> {
 pub spec fn piece_encoding(piece: Piece, at: Int, order: Order) -> List<u8> {
   match piece {
     :basic(alignment, number, text) => zeros(at, alignment) + in_order(number, order) + text
+    :descriptor(number) => zeros(at, 4) + in_order(word(number), order)
     :array(alignment, items) => {
       length_end = aligned(at, 4) + 4
       elements = encoding(items, aligned(length_end, alignment), order)
@@ -77,6 +79,7 @@ pub spec fn largest_alignment(pieces: [Piece]) -> Int {
   if pieces.size == 0 { return 1 }
   last = match pieces[pieces.size - 1] {
     :basic(alignment, _, _) => alignment
+    :descriptor(_) => 4
     :array(alignment, items) => max(max(4, alignment), largest_alignment(items))
   }
 
@@ -85,4 +88,30 @@ pub spec fn largest_alignment(pieces: [Piece]) -> Int {
 
 pub spec fn Piece.alignment(self) -> Alignment {
   if self is :basic(alignment, _, _) { alignment } else { 4 }
+}
+
+// The pieces, with `offset` added to every descriptor in them and nothing else changed.
+pub spec fn renumbered(pieces: [Piece], offset: Int) -> List<Piece> {
+  if pieces.size == 0 { return [] }
+  last: Piece = match pieces[pieces.size - 1] {
+    :basic(alignment, number, text) => :basic(alignment, number, text)
+    :descriptor(number) => :descriptor(number + offset)
+    :array(alignment, items) => :array(alignment, renumbered(items, offset))
+  }
+
+  renumbered(pieces[..pieces.size - 1], offset) + [last]
+}
+
+// How many descriptors the pieces hold, at any depth.
+pub spec fn descriptor_count(pieces: [Piece]) -> Int {
+  claim result >= 0
+
+  if pieces.size == 0 { return 0 }
+  last = match pieces[pieces.size - 1] {
+    :basic(_, _, _) => 0
+    :descriptor(_) => 1
+    :array(_, items) => descriptor_count(items)
+  }
+
+  descriptor_count(pieces[..pieces.size - 1]) + last
 }

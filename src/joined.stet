@@ -24,6 +24,7 @@ pub spec fn pieces_of(parts: [Part]) -> List<Piece> {
 pub spec fn part_pieces(part: Part) -> List<Piece> {
   match part {
     :values(values) => values.pieces()
+    :renumbered(values, offset) => format.renumbered(values.pieces(), offset)
     :structure(members) | :entry(members) => [:basic(8, [], [])] + pieces_of(members)
     :array(element, items) => [:array(alignment_for(element.first() else 0), pieces_of(items))]
     :variant(inner) => [format.signature(part_types(inner))] + part_pieces(inner)
@@ -44,7 +45,7 @@ pub spec fn types_of(parts: [Part]) -> List<u8> {
 
 pub spec fn part_types(part: Part) -> List<u8> {
   match part {
-    :values(values) => if values.form is :elements {
+    :values(values) | :renumbered(values, _) => if values.form is :elements {
       repeated(values.signature, values.rounds())
     } else {
       values.signature
@@ -75,14 +76,16 @@ pub spec fn Work.plus(self, more: Work) -> Work {
 }
 
 // Values that are moved by a multiple of their largest alignment are copied in one stretch, and any
-// others in at most four. None of that one is handled afterward, unless the byte order changes.
-pub spec fn values_work(values: Values, at: Int, order: Order) -> Work {
+// others in at most four. Unless the byte order changes, all that's handled afterward in that one
+// is each descriptor that changes.
+pub spec fn values_work(values: Values, offset: Int, at: Int, order: Order) -> Work {
   if not lands_in_step(values, at) { return Work { stretches: 4 } }
   if values.order != order and format.largest_alignment(values.pieces()) > 1 {
     return Work { stretches: 1 }
   }
 
-  Work { copied_bytes: values.layout.end - values.layout.start, stretches: 1 }
+  changed = if offset == 0 { 0 } else { format.descriptor_count(values.pieces()) }
+  Work { copied_bytes: values.layout.end - values.layout.start - 4 * changed, stretches: 1 }
 }
 
 // That's added up for all of the values in some parts that start at `at`, however deep they are.
@@ -95,7 +98,8 @@ pub spec fn work_for(parts: [Part], at: Int, order: Order) -> Work {
 
 pub spec fn part_work(part: Part, at: Int, order: Order) -> Work {
   match part {
-    :values(values) => values_work(values, at, order)
+    :values(values) => values_work(values, 0, at, order)
+    :renumbered(values, offset) => values_work(values, offset, at, order)
     :structure(members) | :entry(members) => work_for(members, aligned(at, 8), order)
     :array(element, items) =>
       work_for(items, aligned(aligned(at, 4) + 4, alignment_for(element.first() else 0)), order)

@@ -3,6 +3,7 @@
 part proofs/parts
 
 import ./convert
+import ./descriptors
 import ./format { Piece, encoding }
 import ./joined { Work, part_pieces, part_types, part_work, pieces_of, types_of, work_for }
 import ./reading
@@ -16,6 +17,7 @@ import ./writer { Writer }
 // one of the types that routing fields have.
 pub type Part =
   | values(Values)
+  | renumbered(Values, u32)  // The values, with this added to every file descriptor in them.
   | structure(List<Part>)
   | array([u8], List<Part>)  // The element type. Each part may be any number of elements.
   | entry(List<Part>)        // A key and a value, which can only be an element of an array.
@@ -74,7 +76,7 @@ pub inline fn likely_part_size(part: Part) -> Size {
   claim result <= max_message_size + 16
 
   match part {
-    :values(values) => values.bytes().size + 16
+    :values(values) | :renumbered(values, _) => values.bytes().size + 16
     :string(text) | :object_path(text) => min(text.size, max_message_size) + 16
     else => 32
   }
@@ -90,7 +92,7 @@ pub inline fn signature_of(parts: [Part]) -> List<u8> fails Problem {
   for part in parts {
     // The types of whole values need no checking, unless they're a dict entry's.
     was_valid = valid_size == signature.size
-    if part is :values(values) and values.form is :series {
+    if part is :values(values) | :renumbered(values, _) and values.form is :series {
       if signature.size > max_signature_size { fail :bad_signature }
       values.add_signature_to(edit signature)
     } else if part is :string(_) {
@@ -117,7 +119,7 @@ fn add_types(edit signature: List<u8>, part: Part) fails Problem {
 
   if signature.size > max_signature_size { fail :bad_signature }
   match part {
-    :values(values) => {
+    :values(values) | :renumbered(values, _) => {
       if values.form is not :elements { return signature.extend(values.signature) }
       for count, _ in values.items() {
         invariant count >= 0 and _rest.are_elements(values.rounds() - count)
@@ -176,7 +178,7 @@ inline fn add_part(edit writer: Writer, part: Part, depth: Size) fails Problem {
     writer.bytes.size <= max(old writer.bytes.size, max_message_size)
   }
 
-  if part is :values(values) {
+  if part is :values(values) | :renumbered(values, _) {
     proof in_either_order(values, writer.bytes.size)
     if values.bytes().is_empty() { return }
     if depth + values.layout.depth > max_depth
@@ -184,11 +186,14 @@ inline fn add_part(edit writer: Writer, part: Part, depth: Size) fails Problem {
       fail :too_deep
     }
 
+    start = writer.bytes.size
     if values.reads_the_same_in(writer.order) {
       writer.add_values(values)
     } else {
       convert.add_values(edit writer, values)
     }
+
+    if part is :renumbered(_, offset) { descriptors.renumber(edit writer, values, start, offset) }
   } else {
     add_new(edit writer, part, depth)
   }
@@ -198,14 +203,14 @@ inline fn add_part(edit writer: Writer, part: Part, depth: Size) fails Problem {
 }
 
 fn add_new(edit writer: Writer, part: Part, depth: Size) fails Problem {
-  proved require writer.has_counts() and part is not :values(_)
+  proved require writer.has_counts() and part is not :values(_) | :renumbered(_, _)
   spec at = old writer.bytes.size
   claim if succeeds { has_written_part(writer, old writer, part) }
 
   if depth > max_depth { fail :too_deep }
   proof if part_pieces(part) is [piece] { format.encoding_of_one(piece, at, writer.order) }
   match part {
-    :values(_) => never  // `add_part` moves those itself.
+    :values(_) | :renumbered(_, _) => never  // `add_part` moves those itself.
     :structure(members) | :entry(members) => {
       proof piece_and_rest(:basic(8, [], []), pieces_of(members), at, writer.order)
       writer.pad(8)
@@ -247,7 +252,9 @@ pub fn add_variant(edit writer: Writer, inner: Part, depth: Size) fails Problem 
     writer.bytes.size,
     writer.order,
   )
-  if inner is :values(values) and values.form is :single and values.signature[0] != '{' {
+  if inner is :values(values) | :renumbered(values, _)
+      and values.form is :single
+      and values.signature[0] != '{' {
     writer.add_signature(values.signature)
   } else {
     var signature = List<u8>()
@@ -267,7 +274,7 @@ fn check_elements(element: [u8], items: [Part]) fails Problem {
   var types = List<u8>()
   for item in items {
     // Values can stand for more elements than a signature could list.
-    if item is :values(values) {
+    if item is :values(values) | :renumbered(values, _) {
       check_repeats(element, values.signature)
     } else {
       types.clear()

@@ -78,6 +78,10 @@ pub spec fn read_basic(bytes: [u8], order: Order, at: Int, code: u8) -> Reading?
 
   end = try basic_end(bytes, order, at, code)
   start = aligned(at, alignment_for(code))
+  if code == 'h' {
+    return Reading { pieces: [:descriptor(uint32_at(bytes, order, start))], end }
+  }
+
   text_at = start + number_size(code)
   number = in_order(bytes[start..text_at], order)
   Reading { pieces: [:basic(alignment_for(code), number, bytes[text_at..end])], end }

@@ -36,6 +36,7 @@ pub spec fn Seams.after_piece(self, piece: Piece) -> Seams {
 
   match piece {
     :basic(alignment, number, text) => @padded(alignment).skip(number.size + text.size)
+    :descriptor(_) => @padded(4).skip(4)
     :array(alignment, items) => @opened(alignment).after(items).closed(@opened(alignment))
   }
 }

@@ -27,6 +27,7 @@ pub type Problem =
   | too_deep
   | array_too_long
   | message_too_long
+  | descriptor_too_large
 
 pub Problem is Shown {
   fn text(self) -> Text {
@@ -42,6 +43,7 @@ pub Problem is Shown {
       :too_deep => "a value is inside more than {max_depth} containers"
       :array_too_long => "an array is longer than {max_array_size} bytes"
       :message_too_long => "the message is longer than {max_message_size} bytes"
+      :descriptor_too_large => "a renumbered file descriptor would be above {u32.max_value()}"
     }
   }
 }

@@ -64,6 +64,24 @@ pub fn ordered_size(values: [Value]) -> Int {
   })
 }
 
+// The numbers of the file descriptors in the values, at any depth.
+pub fn descriptors(values: [Value]) -> List<u64> {
+  values.flat_map(value => {
+    if value is :number('h', number) { [number] } else { descriptors(contents(value) else []) }
+  })
+}
+
+pub fn renumbered(values: [Value], offset: u32) -> List<Value> {
+  values.map(value => match value {
+    :number('h', number) => Value.number('h', number + offset)
+    :number(_, _) | :text(_, _) => value
+    :array(element, items) => :array(element, renumbered(items, offset))
+    :structure(members) => :structure(renumbered(members, offset))
+    :entry(members) => :entry(renumbered(members, offset))
+    :variant(inner) => :variant(renumbered([inner], offset)[0])
+  })
+}
+
 // The size of each value's padding and the length of each array are listed beside the bytes.
 pub data Encoding {
   is_big: Bool,

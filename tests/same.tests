@@ -40,6 +40,14 @@ fn wrap(edit rng: Rng, values: ValuesPair) -> PartPair {
   from values
 
   var part = PartPair { fast: :values(values.fast), slow: :values(values.slow) }
+  if rng.chance(0.4) {
+    offset = [0, 1, u32.max_value()][rng.below(3)]
+    part = PartPair {
+      fast: :renumbered(values.fast, offset),
+      slow: :renumbered(values.slow, offset),
+    }
+  }
+
   for _ in 0..if rng.below(20) == 0 { rng.between(58, 64) } else { 0 } {
     part = PartPair { fast: :variant(part.fast), slow: :variant(part.slow) }
   }
@@ -155,7 +163,12 @@ fn compare_bare(edit rng: Rng, signature: [u8], bytes: [u8], start: Size, is_big
 
 test "values of every type, whole or damaged" (seed: u64, is_big: Bool) {
   var rng = random.new(seed)
-  values = samples.values(edit rng)
+  values = if rng.chance(0.2) {
+    samples.values_with_descriptors(edit rng)
+  } else {
+    samples.values(edit rng)
+  }
+
   signature = signature_of(values)
 
   // The fast code reads 64 bytes at a time, if there are that many.

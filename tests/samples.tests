@@ -26,7 +26,15 @@ pub fn filler(size: Size) -> List<u8> { List.filled(size, u8(0xee)) }
 
 // Returns up to four values, which are nested up to four levels deep.
 pub fn values(edit rng: Rng) -> List<Value> {
-  palette = palettes[rng.below(palettes.size)]
+  values_of(edit rng, palettes[rng.below(palettes.size)])
+}
+
+// The same, with many file descriptors.
+pub fn values_with_descriptors(edit rng: Rng) -> List<Value> {
+  values_of(edit rng, ["yhh", "yqsghh", "yqusothh"][rng.below(3)])
+}
+
+fn values_of(edit rng: Rng, palette: Str) -> List<Value> {
   List.filled_by(rng.below(5), _ => fill(edit rng, shape(edit rng, palette, 4), palette, 4))
 }
 
@@ -107,6 +115,7 @@ fn array_of(element: Value) -> Value { :array(signature_of([element]), [element]
 fn fill(edit rng: Rng, like: Value, palette: Str, levels: Int) -> Value {
   match like {
     :number('b', _) => :number('b', u64(rng.below(2)))
+    :number('h', _) if rng.chance(0.9) => :number('h', u64(rng.below(4)))
     :number(code, _) => :number(code, rng.next() >> (64 - 8 * plain.alignment(code)))
     :text(code, _) => {
       choices = if code == 's' { strings } else if code == 'o' { paths } else { signatures }

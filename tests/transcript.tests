@@ -47,6 +47,7 @@ fn describe(edit rng: Rng, bytes: [u8]) -> Text {
     before = filler(rng.below(8))
     for order in Order.all {
       line.add(outcome(() => join([:values(values)], before, order)))
+      line.add(outcome(() => join([:renumbered(values, 3)], before, order)))
     }
   }
 

@@ -1,6 +1,7 @@
 // Describes what to splice, and joins it.
 
 import ./convert
+import ./descriptors
 import ./signature as signatures
 import ./strings
 import ./values { Values }
@@ -11,6 +12,7 @@ import ./writer { Writer }
 // one of the types that routing fields have.
 pub type Part =
   | values(Values)
+  | renumbered(Values, u32)  // The values, with this added to every file descriptor in them.
   | structure(List<Part>)
   | array([u8], List<Part>)  // The element type. Each part may be any number of elements.
   | entry(List<Part>)        // A key and a value, which can only be an element of an array.
@@ -57,7 +59,7 @@ pub fn signature_of(parts: [Part]) -> List<u8> fails Problem {
 fn add_types(edit signature: List<u8>, part: Part) fails Problem {
   if signature.size > max_signature_size { fail :bad_signature }
   match part {
-    :values(values) => {
+    :values(values) | :renumbered(values, _) => {
       if values.layout.repeats > max_signature_size { fail :bad_signature }
       for _ in 0..values.layout.repeats { signature.extend(values.signature) }
     }
@@ -81,17 +83,20 @@ fn add_types(edit signature: List<u8>, part: Part) fails Problem {
 
 // Writes a part that's inside `depth` containers. Its types have been checked.
 pub fn add_part(edit writer: Writer, part: Part, depth: Size) fails Problem {
-  if part is :values(values) and values.bytes().is_empty() { return }
+  if part is :values(values) | :renumbered(values, _) and values.bytes().is_empty() { return }
   if depth > max_depth { fail :too_deep }
 
   match part {
-    :values(values) => {
+    :values(values) | :renumbered(values, _) => {
       if depth + values.layout.depth > max_depth { fail :too_deep }
+      start = writer.bytes.size
       if values.reads_the_same_in(writer.order) {
         writer.add_values(values)
       } else {
         convert.add_values(edit writer, values)
       }
+
+      if part is :renumbered(_, offset) { descriptors.renumber(edit writer, values, start, offset) }
     }
     :structure(members) | :entry(members) => {
       writer.pad(8)
@@ -140,7 +145,7 @@ fn check_elements(element: [u8], items: [Part]) fails Problem {
     types.clear()
 
     // Values can stand for more elements than a signature could list.
-    if item is :values(values) {
+    if item is :values(values) | :renumbered(values, _) {
       types.extend(values.signature)
     } else {
       add_types(edit types, item)

@@ -25,6 +25,7 @@ pub data Layout {
   // The lengths of the arrays whose elements include seam8. No other length can change, since an
   // array's own alignment is 4.
   lengths_at: List<Size> = [],
+  descriptors_at: List<Size> = [],
   depth: Depth = 0,  // The most containers that are around any value.
 }
 
@@ -112,7 +113,7 @@ fn Layout.walk_elements(
   depth: Depth,
 ) -> Size fails Problem {
   // Any bits make a number, and numbers have no padding between them, so one stands for all.
-  if element[0] is 'y' | 'n' | 'q' | 'i' | 'u' | 'h' | 'x' | 't' | 'd' {
+  if element[0] is 'y' | 'n' | 'q' | 'i' | 'u' | 'x' | 't' | 'd' {
     width = alignment_of(element[0])
     _ = @basic(bytes, start, element[0], order)
     spare = (bytes.size - start) & (width - 1)
@@ -133,7 +134,12 @@ fn Layout.basic(edit self, bytes: [u8], at: Size, code: u8, order: Order) -> Siz
   match code {
     'y' => @number(bytes, at, 1)
     'n' | 'q' => @number(bytes, at, 2)
-    'i' | 'u' | 'h' => @number(bytes, at, 4)
+    'i' | 'u' => @number(bytes, at, 4)
+    'h' => {
+      end = @number(bytes, at, 4)
+      @descriptors_at.push(end - 4)
+      end
+    }
     'x' | 't' | 'd' => @number(bytes, at, 8)
     'b' => {
       end = @number(bytes, at, 4)
