@@ -1,6 +1,11 @@
 // Finds the file descriptors in values that have just been moved, and renumbers them in the copy.
 
-import ./format { encoding }
+part proofs/descriptors
+
+import ./format { aligned, alignment_for, descriptor_count, encoding, renumbered }
+import ./reading
+import ./renumbering { Pass, Place }
+import ./types { are_types }
 import ./signature as signatures
 import ./values as checked { Values }
 import ./wire { Alignment, Order, Problem, alignment_of, round_up }
@@ -8,8 +13,27 @@ import ./writer { Writer }
 
 // Adds `offset` to each descriptor in the copy of the values whose padding starts at `start`.
 pub fn renumber(edit writer: Writer, values: Values, start: Size, offset: u32) fails Problem {
+  proved require values.layout.start < values.layout.end and start <= writer.bytes.size
+  proved require writer.bytes[start..] == encoding(values.pieces(), start, writer.order)
+    and writer.has_counts()
+  claim if succeeds {
+    writer.bytes
+        == (old writer.bytes)[..start]
+          + encoding(renumbered(values.pieces(), offset), start, writer.order)
+      and writer.bytes.size == old writer.bytes.size
+  }
+
+  spec changed = if offset > 0 and values.order == old writer.order {
+    descriptor_count(values.pieces())
+  } else {
+    0
+  }
+
+  claim if succeeds { writer.copied_bytes == old writer.copied_bytes - 4 * changed }
+
   to = round_up(start, alignment_of(values.signature[0]))
   var cursor = Cursor { offset, order: writer.order, at: values.start(), to }
+  proof whole_pass(values, cursor.place(writer.bytes), start)
   cursor.pass_until(values, values.layout.end, values.signature, edit writer.bytes)
 
   // A descriptor that was reversed has been counted already.
@@ -20,9 +44,31 @@ pub fn renumber(edit writer: Writer, values: Values, start: Size, offset: u32) f
 type Cursor { offset: u32, order: Order, at: Size, to: Size, count: Size = 0 }
 
 // Passes over values of these types until `end`.
+// allow(may-not-terminate): that's proved under the `must terminate` in splice.stet.
 fn Cursor.pass_until(edit self, values: Values, end: Size, codes: [u8], edit out: [u8])
     fails Problem {
+  spec all = (old self).place(old out).past_until(values.message, values.order, end, codes)
+  proved require @can_reach(all) and are_types(codes)
+  claim if succeeds { all == @place(out) }
+  decreases (values.message.size - @at, 1)
+
   while @at < end {
+    invariant all == @place(out).past_until(values.message, values.order, end, codes)
+    invariant old @at <= @at and 4 * @count <= @to
+    decreases end - @at
+
+    proof renumbering.element_step(@place(out), values.message, values.order, end, codes)
+    proof if renumbering.are_plain(codes, @to - @at) {
+      renumbering.elements_are_plain(
+        @place(out).pass,
+        values.message,
+        values.order,
+        @at,
+        end,
+        codes,
+      )
+    }
+
     if can_jump(codes, @to - @at) { return @pass(end - @at) }
     @pass_values(values, codes, edit out)
   }
@@ -31,17 +77,29 @@ fn Cursor.pass_until(edit self, values: Values, end: Size, codes: [u8], edit out
 // Whether values of these types hold no descriptor, and keep their size when they're moved this
 // far.
 inline fn can_jump(codes: [u8], distance: Int) -> Bool {
+  claim result == renumbering.are_plain(codes, distance)
+
   codes.all(code => code is not 'h' | 'v' and distance % alignment_of(code) == 0)
 }
 
 // Passes over one value for each of the types.
+// allow(may-not-terminate): that's proved under the `must terminate` in splice.stet.
 fn Cursor.pass_values(edit self, values: Values, codes: [u8], edit out: [u8]) fails Problem {
+  spec all = (old self).place(old out).past_values(values.message, values.order, codes)
+  proved require @can_reach(all) and are_types(codes)
+  claim if succeeds { all == @place(out) }
+  decreases (values.message.size - @at, 0)
+
   source = values.message
   var index: Size = 0
   while index < codes.size {
+    invariant index <= codes.size and old @at <= @at and 4 * @count <= @to
+    invariant all == @place(out).past_values(source, values.order, codes[index..])
+
     code = codes[index]
     index += 1
     if code == 'a' {
+      proof renumbering.array_step(@place(out), source, values.order, codes, index - 1)
       element = codes[index..signatures.type_end(codes, index)]
       index += element.size
       @align(4)
@@ -50,10 +108,12 @@ fn Cursor.pass_values(edit self, values: Values, codes: [u8], edit out: [u8]) fa
       @align(alignment_of(element[0]))
       @pass_until(values, @at + length, element, edit out)
     } else if code == 'v' {
+      proof renumbering.variant_step(@place(out), source, values.order, codes, index - 1)
       inner = source[@at + 1..@at + 1 + source[@at]]
       @pass(inner.size + 2)
       @pass_values(values, inner, edit out)
     } else {
+      proof renumbering.basic_step(@place(out), source, values.order, codes, index - 1)
       @pass_basic(source, values.order, code, edit out)
     }
   }
@@ -61,6 +121,10 @@ fn Cursor.pass_values(edit self, values: Values, codes: [u8], edit out: [u8]) fa
 
 inline fn Cursor.pass_basic(edit self, source: [u8], order: Order, code: u8, edit out: [u8])
     fails Problem {
+  spec all = (old self).place(old out).past_basic(source, order, code)
+  proved require @can_reach(all)
+  claim if succeeds { all == @place(out) }
+
   @align(alignment_of(code))
   match code {
     '(' | '{' | ')' | '}' => {}

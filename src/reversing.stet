@@ -102,6 +102,15 @@ proof fn past_one_basic(
   }
 }
 
+proof fn past_one_descriptor(place: Place, number: Int, end: Int, order: Order) {
+  spec start = aligned(place.to, 4)
+  claim if place.past([:descriptor(number)], end, order) is some(next) {
+    next.to == start + 4 and next.out == flipped(place.out, start, 4)
+  }
+
+  past_one_basic(place, 4, word(number), [], end, order)
+}
+
 proof fn past_one_array(
   place: Place,
   alignment: Alignment,
@@ -173,6 +182,10 @@ pub proof fn step(place: Place, source: [u8], order: Order, codes: [u8], index: 
     past_both(place, first.pieces, first.end, rest.pieces, rest.end, order)
     if codes[index] != 'v' and first.pieces[0] is :basic(alignment, number, text) {
       past_one_basic(place, alignment, number, text, first.end, order)
+    }
+
+    if codes[index] == 'h' and first.pieces[0] is :descriptor(number) {
+      past_one_descriptor(place, number, first.end, order)
     }
   }
 }

@@ -5,6 +5,7 @@ part proofs/writer
 import ./format { Piece, aligned, alignment_for, encoding, in_order, piece_encoding, word, zeros }
 import ./moving { Move, Progress }
 import ./reading { uint32_at }
+import ./seams
 import ./values as checked { Values }
 import ./wire {
   Alignment, Order, Problem, alignment_of, max_array_size, max_message_size, max_signature_size,
@@ -177,6 +178,11 @@ pub inline fn Writer.add_values(edit self, values: Values) fails Problem {
 
   claim @stretches <= old @stretches + 4
 
+  // Every descriptor arrives in a stretch.
+  claim if succeeds {
+    @copied_bytes >= old @copied_bytes + 4 * format.descriptor_count(values.pieces())
+  }
+
   proof first_padding(values, @bytes.size)
   @pad(alignment_of(values.signature[0]))
   @move(values)
@@ -195,6 +201,9 @@ inline fn Writer.move(edit self, values: Values) fails Problem {
   }
 
   claim @stretches <= old @stretches + 4
+  claim if succeeds {
+    @copied_bytes >= old @copied_bytes + 4 * format.descriptor_count(values.pieces())
+  }
 
   // Wherever they're moved to, they're written as a fresh encoding would be.
   claim if succeeds {
@@ -205,6 +214,7 @@ inline fn Writer.move(edit self, values: Values) fails Problem {
   spec found = values.layout.seams(values.layout.end)
   proof plan_is_right(values, @bytes)
   proof moving.distances(plan, found)
+  proof descriptors_are_not_mended(values)
   layout = values.layout
   if @is_in_step(layout.start, layout.alignment()) { return @copy_stretch(values.bytes()) }
 

@@ -157,6 +157,7 @@ proof fn basic_moved(move: Move, found: Seams, code: u8) {
     pads(move, found, alignment_for(code))
     copies(move, padded, one.end)
     format.encoding_of_one(one.pieces[0], move.result(found).size, move.order)
+    if code == 'h' { reading.uint32_is_word(move.source, move.order, padded.at) }
     number = move.source[padded.at..text_at]
     prove in_order(in_order(number, move.order), move.order) == number
     prove one.pieces == [one.pieces[0]] and found.after(one.pieces) == padded.moved_to(one.end)

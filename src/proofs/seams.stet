@@ -295,3 +295,39 @@ pub proof fn alignment_is_largest(seams: Seams, pieces: [Piece]) {
     alignment_is_largest(seams.after(earlier).opened(alignment), items)
   }
 }
+
+// How many of the source's bytes a move may have to mend: the seams' paddings, and the lengths.
+pub spec fn Seams.mended_size(self) -> Int {
+  claim result >= 0
+
+  two = if @seam(2) is some(at) { aligned(at, 2) - at } else { 0 }
+  four = if @seam(4) is some(at) { aligned(at, 4) - at } else { 0 }
+  eight = if @seam(8) is some(at) { aligned(at, 8) - at } else { 0 }
+  two + four + eight + 4 * @lengths.size
+}
+
+proof fn padding_is_mended(seams: Seams, alignment: Alignment) {
+  require seams.is_sorted(), seams.at < nowhere
+  claim seams.padded(alignment).mended_size() - seams.mended_size()
+    <= aligned(seams.at, alignment) - seams.at
+}
+
+// None of those is a descriptor's.
+pub proof fn room_for_descriptors(seams: Seams, pieces: [Piece]) {
+  spec last = seams.after(pieces)
+
+  require seams.is_sorted(), last.at < nowhere
+
+  claim 4 * format.descriptor_count(pieces)
+    <= last.at - seams.at - (last.mended_size() - seams.mended_size())
+
+  if pieces.size == 0 { return }
+  (earlier, piece) = (pieces[..pieces.size - 1], pieces[pieces.size - 1])
+  middle = seams.after(earlier)
+  room_for_descriptors(seams, earlier)
+  padding_is_mended(middle, piece.alignment())
+  if piece is :array(alignment, items) {
+    padding_is_mended(middle.padded(4).skip(4), alignment)
+    room_for_descriptors(middle.opened(alignment), items)
+  }
+}

@@ -59,3 +59,13 @@ spec fn Writer.has_corrected(
     and @stretches == before.stretches
     and @order == before.order
 }
+
+proof fn descriptors_are_not_mended(values: Values) {
+  claim 4 * format.descriptor_count(values.pieces())
+    <= values.layout.end
+      - values.layout.start
+      - values.layout.seams(values.layout.end).mended_size()
+
+  checked.layout_is_true(values)
+  seams.room_for_descriptors(seams.Seams { at: values.layout.start }, values.pieces())
+}
