@@ -8,6 +8,7 @@ must only panic explicitly
 must terminate
 must be proved
 
+import ./src/format
 import ./src/header
 import ./src/joined
 import ./src/message
@@ -35,6 +36,10 @@ pub fn join(parts: [Part], take onto: List<u8> = [], order: Order = :little) -> 
 
   // Values that are moved by a multiple of their largest alignment are copied whole.
   claim if succeeds { joined.copies_whole(result, parts, onto.size, order) }
+
+  // Descriptors from two parts can't be mistaken for each other, and none wraps around.
+  claim if succeeds { joined.holders_in(parts) <= 1 }
+  claim if succeeds { format.files_needed(joined.pieces_of(parts)) <= 1 << 32 }
 
   joining.join(parts, onto, order)
 }

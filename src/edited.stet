@@ -119,6 +119,40 @@ pub spec fn signature_field(message: Message, signature: [u8]) -> List<Piece> {
   field(8, [format.signature("g")] + [format.signature(signature)])
 }
 
+// The value that the changed message has for one of the codes 1 to 9 other than the signature's, or
+// none if it has no such field.
+pub spec fn new_value(message: Message, changes: [Change], code: u8) -> List<Piece>? {
+  if changes.size == 0 {
+    return fields.value_of(message.bytes, message.body.order, code)
+  }
+
+  last = changes[changes.size - 1]
+  if code_of(last) != code { return new_value(message, changes[..changes.size - 1], code) }
+  if last is :set(_, value) { part_pieces(value) } else { none }
+}
+
+// Whether every descriptor in a new body is below the changed message's `unix_fds`.
+pub spec fn declares_its_files(message: Message, changes: [Change], body: [Part]?) -> Bool {
+  parts = body else return true
+  needed = format.files_needed(pieces_of(parts))
+  needed == 0
+    or (new_value(message, changes, 9) is some(value)
+      and needed <= (fields.number_in(value) else 0))
+}
+
+// How many `:values` parts hold a descriptor, in the new fields and the new body.
+pub spec fn holders(changes: [Change], body: [Part]?) -> Int {
+  holders_in_fields(changes) + if body is some(parts) { joined.holders_in(parts) } else { 0 }
+}
+
+pub spec fn holders_in_fields(changes: [Change]) -> Int {
+  claim result >= 0
+
+  if changes.size == 0 { return 0 }
+  holders_in_fields(changes[..changes.size - 1])
+    + if changes[changes.size - 1] is :set(_, value) { joined.part_holders(value) } else { 0 }
+}
+
 // Whether the counts show that all was copied whole that should be. That's the fields that are
 // kept, in one stretch for each run of them, a body that's kept, and any values that land in step.
 pub spec fn copies_whole(

@@ -1,8 +1,8 @@
 // What the claims mean by a well-formed header field. This is never built. A field's position is
 // where its padding starts, which is where the field before it ends.
 
-import ./format { aligned }
-import ./reading { are_zeros, basic_end, read_variant }
+import ./format { Piece, aligned }
+import ./reading { are_zeros, basic_end, read_basic, read_variant, uint32_at }
 import ./types
 import ./wire { Order }
 
@@ -38,6 +38,26 @@ pub spec fn are_fields(bytes: [u8], order: Order, at: Int, end: Int) -> Bool {
   decreases bytes.size - at
 
   at == end or (next_field(bytes, order, at) is some(next) and are_fields(bytes, order, next, end))
+}
+
+// Where a message's first field with this code is.
+pub spec fn find(bytes: [u8], order: Order, code: u8) -> Int? {
+  if bytes.size < 16 { return none }
+  range_list(16, 16 + uint32_at(bytes, order, 12))
+    .first_where(at => are_fields(bytes, order, 16, at) and code_at(bytes, at) == code)
+}
+
+// The value of a message's field with one of the codes 1 to 9, or none if it has no such field.
+pub spec fn value_of(bytes: [u8], order: Order, code: u8) -> List<Piece>? {
+  at = try find(bytes, order, code)
+  if at < 0 { return none }
+  (try read_basic(bytes, order, aligned(at, 8) + 4, required_type(code))).pieces
+}
+
+// The number in a field's value, if that's a 32-bit one.
+pub spec fn number_in(value: [Piece]) -> Int? {
+  [:basic(4, number, [])] = value else return none
+  if number.size == 4 { uint32_at(number, :little, 0) } else { none }
 }
 
 pub proof fn fields_join(bytes: [u8], order: Order, at: Int, middle: Int, end: Int) {

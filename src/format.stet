@@ -115,3 +115,17 @@ pub spec fn descriptor_count(pieces: [Piece]) -> Int {
 
   descriptor_count(pieces[..pieces.size - 1]) + last
 }
+
+// How many files have to come with the pieces, which is one more than their largest descriptor.
+pub spec fn files_needed(pieces: [Piece]) -> Int {
+  claim result >= 0
+
+  if pieces.size == 0 { return 0 }
+  last = match pieces[pieces.size - 1] {
+    :basic(_, _, _) => 0
+    :descriptor(number) => number + 1
+    :array(_, items) => files_needed(items)
+  }
+
+  max(files_needed(pieces[..pieces.size - 1]), last)
+}

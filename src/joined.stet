@@ -68,6 +68,25 @@ pub spec fn repeated(codes: [u8], count: Int) -> List<u8> {
   if count <= 0 { [] } else { repeated(codes, count - 1) + codes }
 }
 
+// How many `:values` parts hold a descriptor, however deep they are.
+pub spec fn holders_in(parts: [Part]) -> Int {
+  claim result >= 0
+
+  if parts.size == 0 { return 0 }
+  holders_in(parts[..parts.size - 1]) + part_holders(parts[parts.size - 1])
+}
+
+pub spec fn part_holders(part: Part) -> Int {
+  claim result >= 0
+
+  match part {
+    :values(values) => min(format.descriptor_count(values.pieces()), 1)
+    :structure(members) | :entry(members) | :array(_, members) => holders_in(members)
+    :variant(inner) => part_holders(inner)
+    else => 0
+  }
+}
+
 // The bytes that have to arrive in copied stretches, and the most stretches that there may be.
 pub spec data Work { copied_bytes: Int = 0, stretches: Int = 0 }
 

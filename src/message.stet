@@ -128,6 +128,12 @@ pub inline fn Message.splice(
   // whole.
   claim if succeeds { edited.copies_whole(result, self, changes, body) }
 
+  // Descriptors from two parts can't be mistaken for each other.
+  claim if succeeds { edited.holders(changes, body) <= 1 }
+
+  // A new body never names a file that the header doesn't declare.
+  claim if succeeds { edited.declares_its_files(self, changes, body) }
+
   // A broker does this to every message, and where it's inlined the compiler can see that it does.
   if body is none
       and changes is [:set(field, :string(text))]

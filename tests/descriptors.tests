@@ -1,7 +1,12 @@
 // A receiver finds each file by its descriptor, so a splice mustn't change which file that is.
 
-import splice { Change, Message }
-import ./plain { Mail, Value, encode_mail, signature_field, string }
+import random { Rng }
+import splice { Change, Message, Order, Part, Values, join }
+import ./plain {
+  Mail, Value, descriptors, encode, encode_mail, signature_field, signature_of, string,
+}
+import ./plain_decoder { decode_mail }
+import ./samples
 
 fn descriptor(number: u64) -> Value { :number('h', number) }
 
@@ -15,11 +20,92 @@ test "two bodies that each hold descriptor 0 can't be combined as they are" {
   sources = ["a", "b"].map(text => call([string(text), descriptor(0)], 1))
   (a, b) = (Message.parse(sources[0]), Message.parse(sources[1]))
   changes: List<Change> = each([], [:set(:unix_fds, :uint32(2))])
-  expect a.splice(changes, [:values(a.body), :values(b.body)]) fails _
+  expect a.splice(changes, [:values(a.body), :values(b.body)]) fails :clashing_descriptors
 }
 
 test "a body can't name a file that the header doesn't declare" {
   sources = [call([string("a")]), call([string("b"), descriptor(0)], 1)]
   (c, b) = (Message.parse(sources[0]), Message.parse(sources[1]))
-  expect c.splice([], [:values(c.body), :values(b.body)]) fails _
+  expect c.splice([], [:values(c.body), :values(b.body)]) fails :undeclared_descriptor(0)
+}
+
+// Some parts, the values that they stand for, and how many `:values` among them hold a descriptor.
+type Drawn { parts: List<Part> = [], values: List<Value> = [], holders: Int = 0 }
+
+// Adds the values, or some that are inside them. They may be renumbered, or go in new containers.
+fn draw(edit rng: Rng, parsed: Values, values: [Value]) -> Drawn {
+  from parsed
+
+  if values.size > 1 and rng.chance(0.6) {
+    index = rng.below(values.size)
+    return draw(edit rng, parsed.items().list()[index], [values[index]])
+  }
+
+  if parsed.inside() is some(inside)
+      and plain.contents(values[0]) is some(contents)
+      and rng.chance(0.5) {
+    return draw(edit rng, inside, contents)
+  }
+
+  var drawn = Drawn { parts: [:values(parsed)], values: copy values }
+  if rng.chance(0.3) and descriptors(values).all(number => number < 4) {
+    offset = u32(rng.below(3))
+    drawn = Drawn { parts: [:renumbered(parsed, offset)], values: plain.renumbered(values, offset) }
+  } else if not descriptors(values).is_empty() {
+    drawn.holders = 1
+  }
+
+  if parsed.signature.starts_with(`{`) {
+    drawn.parts = [:array(parsed.signature, drawn.parts)]
+    drawn.values = [:array(parsed.signature.utf8_lossy(), drawn.values)]
+  }
+
+  while not drawn.values.is_empty() and rng.chance(0.3) {
+    drawn.parts = [:variant(:structure(drawn.parts))]
+    drawn.values = [:variant(:structure(drawn.values))]
+  }
+
+  drawn
+}
+
+test "parts are refused just when their descriptors clash or aren't declared" (seed: u64) {
+  var rng = random.new(seed)
+  for _ in 0..8 {
+    bodies = List.filled_by(rng.between(1, 3), _ => samples.values_with_descriptors(edit rng))
+    signatures = bodies.map(body => signature_of(body))
+    order = Order.all[rng.below(2)]
+    start = 64 * rng.below(2)  // The quick checks need that many bytes.
+    sources = bodies.map(body => encode(body, samples.filler(start), order == :big))
+    var all = Drawn {}
+    for i, body in bodies {
+      drawn = draw(edit rng, Values.parse(signatures[i], sources[i], start, order), body)
+      all.parts.extend(drawn.parts)
+      all.values.extend(drawn.values)
+      all.holders += drawn.holders
+    }
+
+    // The header has its own count of files, or none, and that's kept, removed or replaced.
+    old_files: u64? = if rng.chance(0.8) { u64(rng.below(7)) } else { none }
+    new_files = u32(rng.below(7))
+    (changes, files): (List<Change>, u64) = match rng.below(5) {
+      0 => ([:remove(:unix_fds)], 0)
+      1 | 2 => ([:set(:unix_fds, :uint32(new_files))], new_files)
+      else => ([], old_files else 0)
+    }
+
+    source = call([], old_files)
+    message = Message.parse(source)
+    if all.holders > 1 {
+      expect join(all.parts) fails :clashing_descriptors
+      expect message.splice(changes, all.parts) fails :clashing_descriptors
+      continue
+    }
+
+    expect join(all.parts).bytes == encode(all.values)
+    if descriptors(all.values).max() is some(largest) and largest >= files {
+      expect message.splice(changes, all.parts) fails :undeclared_descriptor(n) and n == largest
+    } else {
+      expect decode_mail(message.splice(changes, all.parts).bytes)?.body == all.values
+    }
+  }
 }

@@ -25,6 +25,8 @@ pub type Problem =
   | array_too_long
   | message_too_long
   | descriptor_too_large
+  | clashing_descriptors
+  | undeclared_descriptor(u32)  // The largest descriptor in the body.
 
 pub Problem is Shown {
   fn text(self) -> Text {
@@ -41,6 +43,8 @@ pub Problem is Shown {
       :array_too_long => "an array is longer than {max_array_size} bytes"
       :message_too_long => "the message is longer than {max_message_size} bytes"
       :descriptor_too_large => "a renumbered file descriptor would be above {u32.max_value()}"
+      :clashing_descriptors => "two parts hold file descriptors, and neither is renumbered"
+      :undeclared_descriptor(number) => "the body's file descriptor {number} isn't below unix_fds"
     }
   }
 }
