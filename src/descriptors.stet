@@ -1,4 +1,5 @@
-// Finds the file descriptors in values that have just been moved, and renumbers them in the copy.
+// Finds the file descriptors in values that have just been moved, to record them and to renumber
+// them in the copy.
 
 part proofs/descriptors
 
@@ -12,7 +13,9 @@ import ./wire { Alignment, Order, Problem, alignment_of, round_up }
 import ./writer { Writer }
 
 // Adds `offset` to each descriptor in the copy of the values whose padding starts at `start`.
-pub fn renumber(edit writer: Writer, values: Values, start: Size, offset: u32) fails Problem {
+// Returns whether there are any.
+pub fn renumber(edit writer: Writer, values: Values, start: Size, offset: u32) -> Bool
+    fails Problem {
   proved require values.layout.start < values.layout.end and start <= writer.bytes.size
   proved require writer.bytes[start..] == encoding(values.pieces(), start, writer.order)
     and writer.has_counts()
@@ -38,10 +41,19 @@ pub fn renumber(edit writer: Writer, values: Values, start: Size, offset: u32) f
 
   // A descriptor that was reversed has been counted already.
   if offset > 0 and values.order == writer.order { writer.copied_bytes -= 4 * cursor.count }
+  writer.files_needed = max(writer.files_needed, cursor.files_needed)
+  cursor.count > 0
 }
 
-// The same place in the source and in its copy, and how many descriptors come before it.
-type Cursor { offset: u32, order: Order, at: Size, to: Size, count: Size = 0 }
+// The same place in the source and in its copy, and the descriptors that come before it.
+type Cursor {
+  offset: u32,
+  order: Order,
+  at: Size,
+  to: Size,
+  count: Size = 0,
+  files_needed: Int = 0,
+}
 
 // Passes over values of these types until `end`.
 // allow(may-not-terminate): that's proved under the `must terminate` in splice.stet.
@@ -134,6 +146,7 @@ inline fn Cursor.pass_basic(edit self, source: [u8], order: Order, code: u8, edi
       number = order.load32(source, @at).checked_add(@offset) else fail :descriptor_too_large
       if @offset > 0 { @order.store32(edit out, @to, number) }
       @count += 1
+      @files_needed = max(@files_needed, Int(number) + 1)
       @pass(4)
     }
     else => @pass(alignment_of(code))

@@ -27,6 +27,8 @@ pub type Layout {
   pub readonly length_count: u8 = 0,  // It stops at 3, which stands for any more than two.
   pub readonly all_lengths_at: ProofOnly<List<Int>> = proof_only([]),
   pub depth: Depth = 0,  // No value has more containers around it than this. It may have fewer.
+  // If this is false, no value is a descriptor or holds one.
+  pub may_hold_descriptors: Bool = false,
 }
   claim @length_count == min(@all_lengths_at.size, 3)
   claim every i in 0..min(@all_lengths_at.size, 2) { @lengths_at[i] == @all_lengths_at[i] }

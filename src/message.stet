@@ -271,7 +271,12 @@ simd fn Message.rebuild(self, changes: [Change], body: [Part]?, take buffer: Lis
   spec front = writer.bytes
   if body is some(list) {
     body_at = writer.bytes.size
+    writer.files_needed = 0  // Only the body's descriptors have to be declared.
     parts.add_parts(edit writer, list, 0)
+    if writer.files_needed > 0 and writer.files_needed > @declared_files(changes) {
+      fail :undeclared_descriptor(u32(writer.files_needed - 1))
+    }
+
     proof reading.uint32_is_word(@bytes, head.order, body_length_at)
     prove writer.bytes[4..8] == @bytes[4..8]
     writer.correct_length(body_length_at, @body.bytes().size, u32(writer.bytes.size - body_at))
@@ -282,6 +287,19 @@ simd fn Message.rebuild(self, changes: [Change], body: [Part]?, take buffer: Lis
   }
 
   parts.finish(writer, 0, signature)
+}
+
+// The `unix_fds` of the changed message, which is 0 if it has none.
+fn Message.declared_files(self, changes: [Change]) -> u32 fails Problem {
+  code = Field.unix_fds.code()
+  for change in reverse changes {
+    if change.code() != code { continue }
+    :set(_, value) = change else return 0
+    return value.as_uint32() else fail :bad_field(code)
+  }
+
+  at = @fields.find_known(code) else return 0
+  @order().load32(@bytes, at + 4)
 }
 
 // A set of fields' codes.

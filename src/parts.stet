@@ -28,6 +28,15 @@ pub type Part =
   | object_path(Str)
   | signature([u8])
 
+// The number, if the part is exactly one value of the type `u`.
+internal fn Part.as_uint32(self) -> u32? {
+  match self {
+    :values(values) | :renumbered(values, _) => values.uint32()
+    :uint32(number) => number
+    else => none
+  }
+}
+
 // A message that has been spliced, and the work that it took.
 pub data Spliced {
   bytes: List<u8>,
@@ -193,7 +202,15 @@ inline fn add_part(edit writer: Writer, part: Part, depth: Size) fails Problem {
       convert.add_values(edit writer, values)
     }
 
-    if part is :renumbered(_, offset) { descriptors.renumber(edit writer, values, start, offset) }
+    if values.layout.may_hold_descriptors {
+      offset = if part is :renumbered(_, given) { given } else { 0 }
+      holds_any = descriptors.renumber(edit writer, values, start, offset)
+
+      // Each part's numbers may be indexes into a list of files of its own.
+      if holds_any and part is :values(_) and replace(edit writer.has_holder, true) {
+        fail :clashing_descriptors
+      }
+    }
   } else {
     add_new(edit writer, part, depth)
   }

@@ -24,9 +24,10 @@ type Slack = u8 where it < 8
 
 pub const shapes: [Shape; 256] = all_shapes()
 
+// Descriptors are left to the careful checks, which record them.
 fn all_shapes() -> [Shape; 256] {
   var all = [Shape {}; 256]
-  for code in "ybnqiuxtdhs".bytes {
+  for code in "ybnqiuxtds".bytes {
     alignment = u8(alignment_of(code))
     all[code] = Shape { size: alignment, slack: alignment - 1, rank: rank(alignment_of(code)) }
   }
@@ -40,7 +41,7 @@ fn all_shapes() -> [Shape; 256] {
 // What the table holds.
 pub proof fn shape_of(code: u8) {
   spec shape = shapes[code]
-  claim (shape.size > 0) == (is_leaf_code(code) and code is not 'o' | 'g' | 'v')
+  claim (shape.size > 0) == (is_leaf_code(code) and code is not 'h' | 'o' | 'g' | 'v')
   claim if shape.size > 0 {
     shape.slack + 1 == alignment_for(code)
       and shape.rank == rank(alignment_for(code))

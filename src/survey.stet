@@ -1,5 +1,6 @@
 // Finds the layout of values that have already been checked. It jumps over an array by its length,
-// unless there could be a seam inside. It doesn't find their depth.
+// unless there could be a seam inside. It doesn't find their depth, or whether they hold
+// descriptors.
 
 part proofs/survey
 

@@ -182,6 +182,7 @@ pub fn Values.items(self) -> Items {
     signature: @signature,
     order: @order,
     depth: @layout.depth,
+    may_hold_descriptors: @layout.may_hold_descriptors,
     at: @layout.start,
     end: @layout.end,
   }
@@ -204,6 +205,7 @@ pub fn Values.inside(self) -> Values? {
   }
 
   var layout = survey.series(@message, at, @layout.end, signature, @order)
+  layout.may_hold_descriptors = @layout.may_hold_descriptors
 
   // An empty array adds nothing to the depth.
   layout.depth = if layout.start == layout.end {
@@ -260,6 +262,7 @@ pub type Items {
   signature: [u8],
   order: Order,
   depth: Depth,
+  may_hold_descriptors: Bool,
   at: Size,
   end: Size,
   type_at: Size = 0,
@@ -290,6 +293,7 @@ pub Items is Iterator {
     proof next_item(@message, @order, @at, @end, @signature, @type_at)
     var (layout, type_end) = survey.one(@message, @at, @signature, @type_at, @order)
     layout.depth = @depth
+    layout.may_hold_descriptors = @may_hold_descriptors
     signature = @signature[@type_at..type_end]
     proof seams.once(Seams { at: layout.start }, @message, @order, signature)
     @at = layout.end
@@ -308,7 +312,7 @@ internal inline fn basic(
 ) -> Values {
   proved require message.size <= max_message_size and signature.size == 1
   proved require is_leaf_code(signature[0])
-    and signature[0] != 'v'
+    and signature[0] is not 'h' | 'v'
     and start % alignment_for(signature[0]) == 0
   proved require basic_end(message, order, start, signature[0]) == end
 
@@ -329,6 +333,7 @@ internal fn in_variant(message: [u8], at: Size, order: Order) -> Values {
   proof types.type_has_one_end(signature, 0, signature.size)
   var layout = survey.one(message, nul_at + 1, signature, 0, order).0
   layout.depth = max_depth
+  layout.may_hold_descriptors = true
   proof seams.once(Seams { at: layout.start }, message, order, signature)
   Values { message, signature, order, form: :single, layout }
 }

@@ -284,6 +284,7 @@ simd fn Walker.array(
     'y' | 'n' | 'q' | 'i' | 'u' | 'h' | 'x' | 't' | 'd' => {
       spare = (end - start) & (alignment_of(code) - 1)
       if spare != 0 { fail :overrun(end - spare) }
+      if code == 'h' { @layout.may_hold_descriptors = true }
       proof numbers_fill(first, bytes, @order, element)
     }
     '(' | '{' if end - start >= min_rows_size and rows.are_flat(element) => {
@@ -473,6 +474,10 @@ simd fn Walker.basic(edit self, bytes: [u8], at: Size, code: u8) -> Size fails P
       end = signature_end(bytes, at)
       if not signatures.is_valid(bytes[at + 1..end - 1]) { fail :bad_value(at) }
       end
+    }
+    'h' => {
+      @layout.may_hold_descriptors = true
+      @number(bytes, at, 4)
     }
     else => @number(bytes, at, alignment_of(code))
   }

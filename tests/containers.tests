@@ -36,6 +36,20 @@ fn rebuild(edit rng: Rng, value: Values) -> Part {
   }
 }
 
+// Says of all the values in a part that their descriptors are meant as they are.
+fn as_meant(part: Part) -> Part {
+  from part
+
+  match part {
+    :values(values) => :renumbered(values, 0)
+    :structure(members) => :structure(members.map(member => as_meant(member)))
+    :entry(members) => :entry(members.map(member => as_meant(member)))
+    :array(element, items) => :array(element, items.map(item => as_meant(item)))
+    :variant(inner) => :variant(as_meant(inner))
+    else => part
+  }
+}
+
 test "rebuilt values give a fresh encoding" (seed: u64, source_order: Order, order: Order) {
   var rng = random.new(seed)
   values = samples.values(edit rng)
@@ -44,7 +58,9 @@ test "rebuilt values give a fresh encoding" (seed: u64, source_order: Order, ord
   source = encode(values, filler(source_start), source_order == :big)
   parsed = Values.parse(signature, source, source_start, source_order)
   for start in 0..8 {
-    spliced = join(describe(edit rng, parsed), filler(start), order)
+    var parts = describe(edit rng, parsed)
+    if plain.descriptors(values).size > 1 { parts = parts.map(part => as_meant(part)) }
+    spliced = join(parts, filler(start), order)
     expect spliced.bytes == encode(values, filler(start), order == :big)
     expect spliced.signature == signature.bytes
   }

@@ -1,5 +1,6 @@
 // A receiver finds each file by its descriptor, so a splice mustn't change which file that is.
 
+import codec
 import random { Rng }
 import splice { Change, Message, Order, Part, Values, join }
 import ./plain {
@@ -27,6 +28,90 @@ test "a body can't name a file that the header doesn't declare" {
   sources = [call([string("a")]), call([string("b"), descriptor(0)], 1)]
   (c, b) = (Message.parse(sources[0]), Message.parse(sources[1]))
   expect c.splice([], [:values(c.body), :values(b.body)]) fails :undeclared_descriptor(0)
+
+  spliced = c.splice([:set(:unix_fds, :uint32(1))], [:values(c.body), :values(b.body)])
+  expect decode_mail(spliced.bytes)?.body == [string("a"), string("b"), descriptor(0)]
+}
+
+test "a second body's descriptors follow the first's, if unix_fds has room for them" {
+  sources = ["a", "b"].map(text => call([string(text), descriptor(0)], 1))
+  (a, b) = (Message.parse(sources[0]), Message.parse(sources[1]))
+  body: List<Part> = [:values(a.body), :renumbered(b.body, 1)]
+  expect a.splice([], body) fails :undeclared_descriptor(1)
+
+  // The new count is a new number, or one from another message.
+  two = Values.parse("u", [0, 0, 0, 2], order: :big)
+  count: Part = each(:uint32(2), :values(two), :renumbered(two, 5))
+  spliced = a.splice([:set(:unix_fds, count)], body)
+  expect spliced.signature == "shsh"
+  expect codec.hex(Message.parse(spliced.bytes).body.bytes())
+    == "010000006100000000000000010000006200000001000000"
+}
+
+test "parsing, and a splice that keeps its body, don't check descriptors" {
+  source = call([descriptor(5)])
+  message = Message.parse(source)
+  expect message.splice([:set(:sender, :string(":1.42"))]) succeeds
+  expect message.splice([:remove(:unix_fds), :set(:sender, :string(":1.42"))]) succeeds
+  expect message.splice([], [:values(message.body)]) fails :undeclared_descriptor(5)
+}
+
+test "an empty array holds no descriptor, and renumbering by 0 says that the numbers are meant" {
+  zeros = [u8(0); 8]
+  (empty, pair) = (Values.parse("ah", zeros[..4]), Values.parse("hh", zeros))
+  [a, b] = pair.items().list() else panic("there are two")
+  expect join([:values(empty), :values(a)]) succeeds
+  expect join([:values(a), :structure([:values(b)])]) fails :clashing_descriptors
+  expect join([:renumbered(a, 0), :structure([:values(b)])]) succeeds
+  expect join([:values(a), :structure([:renumbered(b, 0)])]) succeeds
+}
+
+test "a new field's descriptors can clash, but needn't be declared" {
+  source = call([descriptor(0)], 1)
+  message = Message.parse(source)
+  body = Part.values(message.body)
+  expect message.splice([:set(:other(77), body)], [body]) fails :clashing_descriptors
+  expect message.splice([
+    :set(:other(77), body),
+    :set(:other(78), body),
+  ]) fails :clashing_descriptors
+
+  spliced = message.splice([:set(:other(77), :renumbered(message.body, 9))], [body]).bytes
+  field = try Message.parse(spliced).field(:other(77))
+  expect field.bytes() == [9, 0, 0, 0]
+  expect message.splice([], [:values(field)]) fails :undeclared_descriptor(9)
+}
+
+test "a descriptor is found in every place that has its own check" {
+  one = descriptor(3)
+  long = string("x".repeat(64))
+  value = each(
+    one,
+    :variant(one),
+    :array("h", [one]),
+    :variant(:array("h", [one])),
+    :array("v", [:variant(one)]),
+    :array("(uh)", List.filled(40, Value.structure([:number('u', 9), one]))),
+    :array(`{hs}`, List.filled(40, Value.entry([one, long]))),
+    :array(`{sv}`, [:entry([string("k"), :variant(one)])]),
+    :array(`{sv}`, [:entry([string("k"), :variant(:array("h", [one]))])]),
+  )
+  source = call([long, value, long], 3)
+  message = Message.parse(source)
+  expect message.splice([], [:values(message.body)]) fails :undeclared_descriptor(3)
+}
+
+test "each refusal says what was wrong" {
+  problems: List<splice.Problem> = [
+    :descriptor_too_large,
+    :clashing_descriptors,
+    :undeclared_descriptor(5),
+  ]
+  expect problems.map(problem => "{problem}") == [
+    "a renumbered file descriptor would be above 4294967295",
+    "two parts hold file descriptors, and neither is renumbered",
+    "the body's file descriptor 5 isn't below unix_fds",
+  ]
 }
 
 // Some parts, the values that they stand for, and how many `:values` among them hold a descriptor.

@@ -80,7 +80,12 @@ test "bodies are joined as if they'd been encoded together" (seed: u64) {
   bodies = List.filled_by(3, _ => samples.values(edit rng))
   signatures = bodies.map(body => signature_of(body))
   sources = bodies.map(body => encode(body))
-  parts = List.filled_by(3, i => splice.Part.values(Values.parse(signatures[i], sources[i])))
+  parts = List.filled_by(3, i => {
+    values = Values.parse(signatures[i], sources[i])
+    may_clash = not plain.descriptors(bodies[..i].flatten()).is_empty()
+    if may_clash { splice.Part.renumbered(values, 0) } else { splice.Part.values(values) }
+  })
+
   expect join(parts).bytes == encode(bodies.flatten())
 }
 

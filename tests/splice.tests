@@ -3,6 +3,20 @@ import splice { Change, Message, Part, Values }
 import ./plain { Mail, Value, encode, encode_mail, signature_field, signature_of }
 import ./samples
 
+// The part for some values. If they hold descriptors, those are meant as they are.
+fn part_for(parsed: Values, values: [Value]) -> Part {
+  from parsed
+
+  if plain.descriptors(values).is_empty() { :values(parsed) } else { :renumbered(parsed, 0) }
+}
+
+// Makes the fields declare just as many files as the body needs, if it needs any.
+fn declare_files(edit fields: List<(u8, Value)>, body: [Value]) {
+  largest = plain.descriptors(body).max() else return
+  fields.retain(field => field.0 != 9)
+  fields.push((9, :number('u', largest + 1)))
+}
+
 test "changed fields and joined bodies give a freshly encoded message" (seed: u64) {
   var rng = random.new(seed)
   mail = samples.mail(edit rng)
@@ -17,10 +31,15 @@ test "changed fields and joined bodies give a freshly encoded message" (seed: u6
     }
   }
 
+  others = List.filled_by(rng.below(4), _ => samples.mail(edit rng))
+  declare_files(edit new_fields, others.flat_map(other => other.body))
+  removed.retain(code => not new_fields.any(field => field.0 == code))
+
   new_values = new_fields.map(field => encode([:variant(field.1)]))
   var changes = removed.map(code => Change.remove(:other(code)))
   for i, field in new_fields {
-    changes.push(:set(:other(field.0), :values(try Values.parse("v", new_values[i]).inside())))
+    parsed = try Values.parse("v", new_values[i]).inside()
+    changes.push(:set(:other(field.0), part_for(parsed, [field.1])))
   }
 
   var expected = copy mail
@@ -29,9 +48,8 @@ test "changed fields and joined bodies give a freshly encoded message" (seed: u6
   expected.fields.extend(new_fields)
   expect Message.parse(source).splice(changes).bytes == encode_mail(expected)
 
-  others = List.filled_by(rng.below(4), _ => samples.mail(edit rng))
   sources = others.map(other => encode_mail(other))
-  body = List.filled_by(others.size, i => Part.values(Message.parse(sources[i]).body))
+  body = List.filled_by(others.size, i => part_for(Message.parse(sources[i]).body, others[i].body))
   expected.body = others.flat_map(other => other.body)
   if signature_of(expected.body) != signature_of(mail.body) {
     expected.fields.retain(field => field.0 != 8)
@@ -74,7 +92,9 @@ test "a forged sender is replaced, and the fields around it are copied" {
 
 test "a splice that changes nothing gives the same message" (seed: u64) {
   var rng = random.new(seed)
-  source = encode_mail(samples.mail(edit rng))
+  var mail = samples.mail(edit rng)
+  declare_files(edit mail.fields, mail.body)
+  source = encode_mail(mail)
   message = Message.parse(source)
   for spliced in [message.splice([]), message.splice([], [:values(message.body)])] {
     expect spliced.bytes == source and spliced.handled_bytes < 8 and spliced.stretches <= 2

@@ -1,4 +1,4 @@
-// Finds the file descriptors in values that have just been written, and renumbers them.
+// Finds the file descriptors in values that have just been written, and lists and renumbers them.
 
 import ./values { Values }
 import ./walk
@@ -14,6 +14,7 @@ pub fn renumber(edit writer: Writer, values: Values, start: Size, offset: u32) f
     for at in layout.descriptors_at {
       old_number = writer.order.load32(writer.bytes, at)
       number = old_number.checked_add(offset) else fail :descriptor_too_large
+      writer.descriptors.push(number)
       writer.order.store32(edit writer.bytes, at, number)
       if number != old_number and values.order == writer.order { writer.copied_bytes -= 4 }
     }

@@ -64,7 +64,7 @@ pub fn parse(bytes: [u8]) -> Header fails Problem {
   Header { order, fields, body_at: walk.skip_zeros(bytes, end, 8) }
 }
 
-fn parse_fields(bytes: [u8], order: Order) -> List<Span> fails Problem {
+pub fn parse_fields(bytes: [u8], order: Order) -> List<Span> fails Problem {
   var fields = List<Span>(), at: Size = fields_at, is_seen = [false; field_types.size + 1]
   fields.reserve(field_types.size)
   while at < bytes.size {

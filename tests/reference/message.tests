@@ -82,13 +82,25 @@ pub fn Message.splice(
   writer.pad(8)
   body_at = writer.bytes.size
   if body is some(list) {
+    writer.descriptors.clear()
     for part in list { parts.add_part(edit writer, part, 0) }
+    if writer.descriptors.max() is some(largest)
+        and largest >= declared_files(writer.bytes[..fields_at + fields_length], @order()) {
+      fail :undeclared_descriptor(largest)
+    }
   } else {
     writer.copy_stretch(@body.bytes())
   }
 
   writer.correct_length(body_length_at, u32(writer.bytes.size - body_at))
   parts.finish(writer, 0, signature)
+}
+
+// Reads `unix_fds` from a new header, which ends with its last field.
+fn declared_files(bytes: [u8], order: Order) -> u32 fails Problem {
+  fields = header.parse_fields(bytes, order)
+  span = fields.first_where(span => span.code == Field.unix_fds.code()) else return 0
+  order.load32(bytes, span.start + 4)
 }
 
 // Copies the fixed bytes and the fields that are kept. Every field is aligned to 8, so they're all

@@ -96,7 +96,10 @@ pub fn add_part(edit writer: Writer, part: Part, depth: Size) fails Problem {
         convert.add_values(edit writer, values)
       }
 
-      if part is :renumbered(_, offset) { descriptors.renumber(edit writer, values, start, offset) }
+      offset = if part is :renumbered(_, given) { given } else { 0 }
+      descriptors.renumber(edit writer, values, start, offset)
+      if part is :values(_) and not values.layout.descriptors_at.is_empty() { writer.holders += 1 }
+      if writer.holders > 1 { fail :clashing_descriptors }
     }
     :structure(members) | :entry(members) => {
       writer.pad(8)

@@ -11,6 +11,8 @@ pub data Writer {
   order: Order,
   copied_bytes: Size = 0,  // Those that came in a stretch, and weren't rewritten afterward.
   stretches: Size = 0,
+  descriptors: List<u32> = [],
+  holders: Size = 0,  // How many `:values` parts have held a descriptor.
 }
 
 pub fn Writer.pad(edit self, alignment: Alignment) {
