@@ -10,7 +10,7 @@ import ./types { are_types }
 import ./signature as signatures
 import ./values as checked { Values }
 import ./wire { Alignment, Order, Problem, alignment_of, round_up }
-import ./writer { Writer }
+import ./writer { FileCount, Writer }
 
 // Adds `offset` to each descriptor in the copy of the values whose padding starts at `start`.
 // Returns whether there are any.
@@ -33,6 +33,11 @@ pub fn renumber(edit writer: Writer, values: Values, start: Size, offset: u32) -
   }
 
   claim if succeeds { writer.copied_bytes == old writer.copied_bytes - 4 * changed }
+  claim if succeeds {
+    result == (descriptor_count(values.pieces()) > 0)
+      and writer.files_needed
+        == max(old writer.files_needed, format.files_needed(renumbered(values.pieces(), offset)))
+  }
 
   to = round_up(start, alignment_of(values.signature[0]))
   var cursor = Cursor { offset, order: writer.order, at: values.start(), to }
@@ -52,7 +57,7 @@ type Cursor {
   at: Size,
   to: Size,
   count: Size = 0,
-  files_needed: Int = 0,
+  files_needed: FileCount = 0,
 }
 
 // Passes over values of these types until `end`.

@@ -40,17 +40,28 @@ pub spec fn are_fields(bytes: [u8], order: Order, at: Int, end: Int) -> Bool {
   at == end or (next_field(bytes, order, at) is some(next) and are_fields(bytes, order, next, end))
 }
 
-// Where a message's first field with this code is.
-pub spec fn find(bytes: [u8], order: Order, code: u8) -> Int? {
-  if bytes.size < 16 { return none }
-  range_list(16, 16 + uint32_at(bytes, order, 12))
-    .first_where(at => are_fields(bytes, order, 16, at) and code_at(bytes, at) == code)
+// Where the last field with this code is, among those before `end`.
+pub spec fn find(bytes: [u8], order: Order, code: u8, end: Int) -> Int? {
+  claim if result is some(at) {
+    16 <= at < end and are_fields(bytes, order, 16, at) and code_at(bytes, at) == code
+  } else {
+    every at in 16..end {
+      not are_fields(bytes, order, 16, at) or code_at(bytes, at) != code
+    }
+  }
+
+  decreases end
+
+  at = end - 1
+  if at < 16 { return none }
+  if are_fields(bytes, order, 16, at) and code_at(bytes, at) == code { return at }
+  find(bytes, order, code, at)
 }
 
 // The value of a message's field with one of the codes 1 to 9, or none if it has no such field.
 pub spec fn value_of(bytes: [u8], order: Order, code: u8) -> List<Piece>? {
-  at = try find(bytes, order, code)
-  if at < 0 { return none }
+  if bytes.size < 16 { return none }
+  at = try find(bytes, order, code, 16 + uint32_at(bytes, order, 12))
   (try read_basic(bytes, order, aligned(at, 8) + 4, required_type(code))).pieces
 }
 

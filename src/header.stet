@@ -359,3 +359,18 @@ pub proof fn indexed_field(index: Index, bytes: [u8], order: Order, code: u8) {
 
   if at != 0 { fields.step(bytes, order, fields_at, at, index.end) }
 }
+
+// The value that it leads to is the field's.
+pub proof fn indexed_value(index: Index, bytes: [u8], order: Order, code: u8) {
+  require index.is_true(bytes, order), 1 <= code <= last_known_code
+
+  spec (at, start) = (Int(index.padding_at[code]), aligned(index.padding_at[code], 8) + 4)
+  spec value = fields.value_of(bytes, order, code)
+  claim (value is none) == (at == 0)
+  claim if value is some(pieces) and required_type(code) == 'u' {
+    start + 4 <= bytes.size and fields.number_in(pieces) == reading.uint32_at(bytes, order, start)
+  }
+
+  indexed_field(index, bytes, order, code)
+  prove fields.find(bytes, order, code, index.end) == if at == 0 { none } else { at }
+}

@@ -229,6 +229,8 @@ simd fn Message.rebuild(self, changes: [Change], body: [Part]?, take buffer: Lis
   claim if succeeds { result.bytes.size <= max_message_size }
   claim if succeeds { edited.is_fresh_message(result, self, changes, body) }
   claim if succeeds { edited.copies_whole(result, self, changes, body) }
+  claim if succeeds { edited.holders(changes, body) <= 1 }
+  claim if succeeds { edited.declares_its_files(self, changes, body) }
 
   var dropped = Codes {}, size: Size = @fields.end
   for done, change in changes {
@@ -291,13 +293,20 @@ simd fn Message.rebuild(self, changes: [Change], body: [Part]?, take buffer: Lis
 
 // The `unix_fds` of the changed message, which is 0 if it has none.
 fn Message.declared_files(self, changes: [Change]) -> u32 fails Problem {
+  claim if succeeds and result > 0 {
+    edited.new_value(self, changes, 9) is some(value) and header_fields.number_in(value) == result
+  }
+
   code = Field.unix_fds.code()
-  for change in reverse changes {
+  for at, change in reverse changes {
+    invariant edited.new_value(self, changes, 9) == edited.new_value(self, changes[..at], 9)
+
     if change.code() != code { continue }
     :set(_, value) = change else return 0
     return value.as_uint32() else fail :bad_field(code)
   }
 
+  proof header.indexed_value(@fields, @bytes, @order(), code)
   at = @fields.find_known(code) else return 0
   @order().load32(@bytes, at + 4)
 }
@@ -414,7 +423,14 @@ inline fn add_fields(edit writer: Writer, changes: [Change]) fails Problem {
     )
   }
 
+  claim if succeeds {
+    Int(writer.has_holder) == Int(old writer.has_holder) + edited.holders_in_fields(changes)
+  }
+
   for done, change in changes {
+    invariant Int(writer.has_holder)
+      == Int(old writer.has_holder) + edited.holders_in_fields(changes[..done])
+
     spec before = writer
     if change is :set(field, value) { add_field(edit writer, field.code(), value) }
     proof one_more_change(old writer, before, writer, changes, done)
@@ -446,6 +462,10 @@ inline fn add_field(edit writer: Writer, code: u8, value: Part) fails Problem {
       new_field(code, value),
       field_work(value, at, writer.order),
     )
+  }
+
+  claim if succeeds {
+    Int(writer.has_holder) == Int(old writer.has_holder) + joined.part_holders(value)
   }
 
   if value is :string(text) and header.takes_string(code) and strings.is_string(text) {

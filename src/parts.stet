@@ -5,7 +5,9 @@ part proofs/parts
 import ./convert
 import ./descriptors
 import ./format { Piece, encoding }
-import ./joined { Work, part_pieces, part_types, part_work, pieces_of, types_of, work_for }
+import ./joined {
+  Work, holders_in, part_holders, part_pieces, part_types, part_work, pieces_of, types_of, work_for,
+}
 import ./reading
 import ./signature as signatures
 import ./strings
@@ -30,6 +32,8 @@ pub type Part =
 
 // The number, if the part is exactly one value of the type `u`.
 internal fn Part.as_uint32(self) -> u32? {
+  claim if result is some(number) { part_pieces(self) == [format.uint32(number)] }
+
   match self {
     :values(values) | :renumbered(values, _) => values.uint32()
     :uint32(number) => number
@@ -51,6 +55,9 @@ pub fn join(parts: [Part], take onto: List<u8>, order: Order) -> Spliced fails P
   claim if succeeds { result.bytes.size <= max_message_size }
   claim if succeeds { joined.is_fresh_encoding(result, parts, onto, order) }
   claim if succeeds { joined.copies_whole(result, parts, onto.size, order) }
+  claim if succeeds {
+    holders_in(parts) <= 1 and format.files_needed(pieces_of(parts)) <= 1 << 32
+  }
 
   signature = signature_of(parts)
   start = onto.size
@@ -167,16 +174,22 @@ pub simd fn add_parts(edit writer: Writer, parts: [Part], depth: Size) fails Pro
   proved require writer.has_counts() and depth <= max_depth + 1
   claim if succeeds { has_written_parts(writer, old writer, parts) }
   claim if succeeds {
+    has_recorded(writer, old writer, pieces_of(parts), holders_in(parts))
+  }
+
+  claim if succeeds {
     writer.bytes.size <= max(old writer.bytes.size, max_message_size)
   }
 
   for done, part in parts {
     // Each part is encoded from where the one before it ended.
     invariant has_written_parts(writer, old writer, parts[..done])
+    invariant has_recorded(writer, old writer, pieces_of(parts[..done]), holders_in(parts[..done]))
 
     spec before = writer
     add_part(edit writer, part, depth)
     proof one_more_part(old writer, before, writer, parts, done)
+    proof one_more_record(old writer, before, writer, parts, done)
   }
 }
 
@@ -184,11 +197,16 @@ inline fn add_part(edit writer: Writer, part: Part, depth: Size) fails Problem {
   proved require writer.has_counts() and depth <= max_depth + 1
   claim if succeeds { has_written_part(writer, old writer, part) }
   claim if succeeds {
+    has_recorded(writer, old writer, part_pieces(part), part_holders(part))
+  }
+
+  claim if succeeds {
     writer.bytes.size <= max(old writer.bytes.size, max_message_size)
   }
 
   if part is :values(values) | :renumbered(values, _) {
     proof in_either_order(values, writer.bytes.size)
+    proof unchanged(values, if part is :renumbered(_, given) { given } else { 0 })
     if values.bytes().is_empty() { return }
     if depth + values.layout.depth > max_depth
         and depth + values.examine().layout.depth > max_depth {
@@ -223,6 +241,9 @@ fn add_new(edit writer: Writer, part: Part, depth: Size) fails Problem {
   proved require writer.has_counts() and part is not :values(_) | :renumbered(_, _)
   spec at = old writer.bytes.size
   claim if succeeds { has_written_part(writer, old writer, part) }
+  claim if succeeds {
+    has_recorded(writer, old writer, part_pieces(part), part_holders(part))
+  }
 
   if depth > max_depth { fail :too_deep }
   proof if part_pieces(part) is [piece] { format.encoding_of_one(piece, at, writer.order) }
@@ -261,6 +282,10 @@ pub fn add_variant(edit writer: Writer, inner: Part, depth: Size) fails Problem 
   proved require writer.has_counts() and depth <= max_depth
   claim if succeeds {
     has_written_part(writer, old writer, :variant(inner)) and part_types(inner).size > 0
+  }
+
+  claim if succeeds {
+    has_recorded(writer, old writer, part_pieces(:variant(inner)), part_holders(inner))
   }
 
   proof piece_and_rest(

@@ -15,7 +15,14 @@ import ./types { end_of_type, has_type, is_type }
 import ./wire { Alignment, Order }
 
 // The bytes that the copy is in, how far the pass has got there, and what it has found.
-pub spec data Pass { offset: Int, order: Order, out: List<u8>, to: Int, count: Int }
+pub spec data Pass {
+  offset: Int,
+  order: Order,
+  out: List<u8>,
+  to: Int,
+  count: Int,
+  files_needed: Int,
+}
 
 pub spec fn Pass.after(self, pieces: [Piece]) -> Pass {
   claim result.follows(self)
@@ -46,7 +53,13 @@ pub spec fn Pass.after_descriptor(self, number: Int) -> Pass {
     @out
   }
 
-  Pass { ..self, out, to: start + 4, count: @count + 1 }
+  Pass {
+    ..self,
+    out,
+    to: start + 4,
+    count: @count + 1,
+    files_needed: max(@files_needed, number + @offset + 1),
+  }
 }
 
 // What holds however many values lie between the two.
@@ -54,6 +67,7 @@ pub spec fn Pass.follows(self, earlier: Pass) -> Bool {
   @offset == earlier.offset
     and @order == earlier.order
     and @out.size == earlier.out.size
+    and @files_needed >= earlier.files_needed
     and 0 <= 4 * (@count - earlier.count) <= @to - earlier.to
 }
 
@@ -104,11 +118,13 @@ pub proof fn gives_a_fresh_encoding(pass: Pass, pieces: [Piece], before: [u8], r
   spec was = encoding(pieces, before.size, pass.order)
   spec now = encoding(renumbered(pieces, pass.offset), before.size, pass.order)
 
-  require pass.to == before.size, pass.out == before + was + rest
+  require pass.to == before.size, pass.out == before + was + rest, pass.files_needed >= 0
 
   claim now.size == was.size and pass.after(pieces).to == pass.to + was.size
   claim pass.after(pieces).out == before + now + rest
   claim pass.after(pieces).count == pass.count + descriptor_count(pieces)
+  claim pass.after(pieces).files_needed
+    == max(pass.files_needed, format.files_needed(renumbered(pieces, pass.offset)))
 
   if pieces.size == 0 { return }
   (earlier, last) = (pieces[..pieces.size - 1], pieces[pieces.size - 1])
@@ -125,6 +141,13 @@ pub proof fn gives_a_fresh_encoding(pass: Pass, pieces: [Piece], before: [u8], r
     opened =
       front + zeros(at, 4) + in_order(word(length), pass.order) + zeros(length_end, alignment)
     gives_a_fresh_encoding(middle.skip(4, 4).skip(alignment, 0), items, opened, rest)
+    elements = encoding(renumbered(items, pass.offset), opened.size, pass.order)
+    prove front + piece_encoding(new[new.size - 1], at, pass.order) == opened + elements
+  } else if last is :descriptor(number) {
+    padded = front + zeros(at, 4)
+    prove middle.out[..aligned(at, 4)] == padded and middle.out[aligned(at, 4) + 4..] == rest
+    prove middle.after_piece(last).out
+      == padded + in_order(word(number + pass.offset), pass.order) + rest
   }
 
   prove piece_encoding(new[new.size - 1], at, pass.order).size

@@ -19,7 +19,9 @@ pub spec fn is_flat(element: [u8]) -> Bool {
   element.size > 2
     and opening(element[0]) > 0
     and opening(element[element.size - 1]) < 0
-    and every i in 1..element.size - 1 { is_leaf_code(element[i]) and element[i] is not 'g' | 'v' }
+    and every i in 1..element.size - 1 {
+      is_leaf_code(element[i]) and element[i] is not 'h' | 'g' | 'v'
+    }
 }
 
 // Passes over rows of this type, and returns where the next one's padding starts. It stops at

@@ -2,6 +2,7 @@
 
 part proofs/values
 
+import ./clear { Clear }
 import ./format { Piece, aligned, alignment_for }
 import ./layout { Depth, Layout }
 import ./reading { basic_end, read_until, read_values, read_variant }
@@ -38,6 +39,8 @@ pub type Values {
     and (@signature.size == 0 or @layout.start % alignment_for(@signature[0]) == 0)
   claim Seams { at: @layout.start }.over_until(@message, @order, @layout.end, @signature)
     == @layout.seams(@layout.end)
+  claim @layout.may_hold_descriptors
+    or Clear { at: @layout.start }.over_until(@message, @order, @layout.end, @signature) is not none
   claim @form is :series or is_type(@signature)
   claim @form is :elements
     or read_values(@message, @order, @layout.start, @signature)?.end == Int(@layout.end)
@@ -109,6 +112,7 @@ internal inline fn checked(
   layout = walk.sequence(message, start, signature, order)
   proof seams.once(Seams { at: layout.start }, message, order, signature)
   proof if signature.size > 0 { reading.after_padding(message, order, start, signature) }
+  proof clear.once(layout.start, message, order, signature)
   if layout.end < message.size { fail :trailing_bytes(layout.end) }
   has_span = signature.size <= signature_span
     and signature_at + signature_span <= min(message.size, u16.max_value())
@@ -194,6 +198,10 @@ pub fn Values.inside(self) -> Values? {
   if not @is_single() { return none }
   start = Int(@layout.start)
   proof contents(@message, @order, start, @layout.end, @signature)
+  proof if not @layout.may_hold_descriptors {
+    clear.contents(start, @message, @order, @layout.end, @signature)
+  }
+
   (at, signature, form): (Size, [u8], Form) = match @signature[0] {
     '(' | '{' => (start, @signature[1..@signature.size - 1], :series)
     'a' => (start + 4, @signature[1..], :elements)
@@ -234,6 +242,9 @@ pub inline fn Values.text(self) -> Str? {
 
 // The number, if this is exactly one value of the type `u`.
 pub fn Values.uint32(self) -> u32? {
+  claim if result is some(number) { @pieces() == [format.uint32(number)] }
+
+  proof if @is_one_value() { one_piece(self) }
   if @is_single() and @signature == "u" { @order.load32(@message, @layout.start) } else { none }
 }
 
@@ -272,6 +283,8 @@ pub type Items {
     and has_types(@signature, @type_at, @signature.size)
     and (@type_at == 0 or @type_at < @signature.size)
   claim Seams { at: @at }.over_rest(@message, @order, @end, @signature, @type_at) is not none
+  claim @may_hold_descriptors
+    or Clear { at: @at }.over_rest(@message, @order, @end, @signature, @type_at) is not none
 
 // Whether these are so many values of one type.
 internal spec fn Items.are_elements(self, count: Int) -> Bool {
@@ -296,6 +309,8 @@ pub Items is Iterator {
     layout.may_hold_descriptors = @may_hold_descriptors
     signature = @signature[@type_at..type_end]
     proof seams.once(Seams { at: layout.start }, @message, @order, signature)
+    proof clear.next_item(@at, @message, @order, @end, @signature, @type_at)
+    proof clear.once(@at, @message, @order, signature)
     @at = layout.end
     @type_at = if type_end == @signature.size { 0 } else { type_end }
     Values { message: @message, signature, order: @order, form: :single, layout }
@@ -317,6 +332,7 @@ internal inline fn basic(
   proved require basic_end(message, order, start, signature[0]) == end
 
   proof one_basic(message, order, start, signature)
+  proof clear.elements_by_types(Seams { at: start }, message, order, end, signature)
   var layout = Layout.at(start)
   layout.note_value(start, alignment_of(signature[0]))
   layout.end = u32(end)

@@ -3,6 +3,7 @@
 
 part proofs/walk
 
+import ./clear { Clear }
 import ./format { aligned, alignment_for }
 import ./layout { Depth, Layout }
 import ./quick
@@ -28,6 +29,9 @@ pub type Walker {
 
 spec fn Walker.seams(self, at: Int) -> Seams { @layout.seams(at) }
 
+// Whether no descriptor has been met.
+spec fn Walker.is_clear(self) -> Bool { not @layout.may_hold_descriptors }
+
 // Whether the layout is that of one value for each of the types, which follow `at`.
 pub spec fn is_sequence(
   layout: Layout,
@@ -41,6 +45,8 @@ pub spec fn is_sequence(
     and are_zeros(bytes, at, start)
     and are_types(signature)
     and Seams { at: start }.over_values(bytes, order, signature) == layout.seams(layout.end)
+    and (layout.may_hold_descriptors
+      or Clear { at: start }.over_values(bytes, order, signature) == Clear { at: layout.end })
 }
 
 // Checks the values that follow `at`. It checks each of the signature's types on reaching it, so a
@@ -98,6 +104,11 @@ simd fn Walker.walk(edit self, bytes: [u8], start: Size, signature: [u8], depth:
     (old self).seams(start).over_values(bytes, @order, signature) == @seams(result)
   }
 
+  claim if succeeds and @is_clear() {
+    (old self).is_clear()
+      and Clear { at: start }.over_values(bytes, @order, signature) == Clear { at: result }
+  }
+
   decreases (bytes.size - start, 3)
 
   @members(bytes, start, signature, signature.size, depth)
@@ -118,6 +129,9 @@ inline fn Walker.members(
   spec all = (old self).seams(start).over_values(bytes, old @order, signature)
   claim if succeeds { start <= result <= bytes.size }
   claim if succeeds { are_types(signature) and all == @seams(result) }
+  spec all_clear = Clear { at: start }.over_values(bytes, old @order, signature)
+  claim if succeeds and @is_clear() { (old self).is_clear() and all_clear == Clear { at: result } }
+
   decreases (bytes.size - start, 2)
 
   var at = start, depth = outer_depth, index: Size = 0, valid_end = valid_codes
@@ -125,7 +139,12 @@ inline fn Walker.members(
     invariant has_types(signature, 0, max(index, valid_end))
     invariant depth == outer_depth + level(signature, index)
     invariant all == @seams(at).over_values(bytes, @order, signature[index..])
+    invariant if @is_clear() {
+      (old self).is_clear()
+        and all_clear == Clear { at }.over_values(bytes, @order, signature[index..])
+    }
 
+    proof clear.step(at, bytes, @order, signature, index, signature.size)
     proof next_code(signature, index, valid_end)
     proof seams.step(@seams(at), bytes, @order, signature, index, signature.size)
     proof quick.shape_of(signature[index])
@@ -179,6 +198,7 @@ inline fn Walker.members(
     }
   }
 
+  proof clear.no_values(at, bytes, @order, signature[index..])
   at
 }
 
@@ -188,6 +208,10 @@ simd fn Walker.variant(edit self, bytes: [u8], at: Size, depth: Depth) -> Size f
   claim if succeeds { at < result <= bytes.size }
   claim if succeeds {
     (old self).seams(at).over_variant(bytes, @order) == @seams(result)
+  }
+
+  claim if succeeds and @is_clear() {
+    (old self).is_clear() and Clear { at }.over_variant(bytes, @order) == Clear { at: result }
   }
 
   decreases (bytes.size - at, 1)
@@ -204,11 +228,18 @@ inline fn Walker.inline_variant(edit self, bytes: [u8], at: Size, depth: Depth) 
     (old self).seams(at).over_variant(bytes, @order) == @seams(result)
   }
 
+  claim if succeeds and @is_clear() {
+    (old self).is_clear() and Clear { at }.over_variant(bytes, @order) == Clear { at: result }
+  }
+
   decreases (bytes.size - at, 0)
 
   end = signature_end(bytes, at)
   inner = bytes[at + 1..end - 1]
   proof usual_variants(@seams(end), bytes, @order, inner)
+  proof clear.in_variant(at, bytes, @order)
+  proof clear.only_type(end, bytes, @order, inner)
+  proof quick.shape_of(inner.first() else 0)
   match inner {
     [code] if signatures.is_basic(code) => {
       _ = @enter(depth)
@@ -266,8 +297,14 @@ simd fn Walker.array(
     (old self).seams(from).over_array(message, @order, element) == @seams(result)
   }
 
+  claim if succeeds and @is_clear() {
+    (old self).is_clear()
+      and Clear { at: from }.over_array(message, @order, element) == Clear { at: result }
+  }
+
   decreases (message.size - from, 1)
 
+  proof clear.in_array(from, message, @order, element)
   code = element[0]
   (start, end) = @open_array(message, from, alignment_of(code))
   if start == end { return end }
@@ -276,6 +313,8 @@ simd fn Walker.array(
   spec first = @seams(start)
   spec all = first.over_until(bytes, @order, end, element)
   proof seams.until_in_prefix(first, bytes, message, @order, end, element)
+  spec all_clear = Clear { at: start }.over_until(bytes, @order, end, element)
+  proof clear.elements_by_types(first, bytes, @order, end, element)
   proof element_shapes(element)
   match code {
     's' => @strings(bytes, start)
@@ -292,6 +331,7 @@ simd fn Walker.array(
       var at = rows.pass_fixed(bytes, start, element, @order)
       while at < end {
         invariant start <= at <= end and @seams(start) == first
+        invariant (old self).is_clear() or not @is_clear()
         invariant if rows.are_rows(bytes, @order, at, element) {
           rows.are_rows(bytes, @order, start, element)
         }
@@ -311,14 +351,25 @@ simd fn Walker.array(
       if code == 'v' {
         while at < end {
           invariant start <= at <= end and all == @seams(at).over_until(bytes, @order, end, element)
+          invariant if @is_clear() {
+            (old self).is_clear()
+              and all_clear == Clear { at }.over_until(bytes, @order, end, element)
+          }
 
+          proof clear.next_element(at, bytes, @order, end, element)
+          proof clear.only_type(at, bytes, @order, element)
           proof usual_variants(@seams(at), bytes, @order, element)
           at = @inline_variant(bytes, at, depth)
         }
       } else {
         while at < end {
           invariant start <= at <= end and all == @seams(at).over_until(bytes, @order, end, element)
+          invariant if @is_clear() {
+            (old self).is_clear()
+              and all_clear == Clear { at }.over_until(bytes, @order, end, element)
+          }
 
+          proof clear.next_element(at, bytes, @order, end, element)
           proof seams.next_element(@seams(at), bytes, @order, end, element)
           at = @members(bytes, at, element, element.size, depth)
         }
@@ -342,8 +393,11 @@ inline fn Walker.strings(edit self, bytes: [u8], start: Size) fails Problem {
     all == @seams(bytes.size) and @seams(start) == (old self).seams(start)
   }
 
+  claim @is_clear() == (old self).is_clear()
+
   var at = start
   while at < bytes.size {
+    invariant @is_clear() == (old self).is_clear()
     invariant start <= at <= bytes.size and @seams(start) == (old self).seams(start)
     invariant all == @seams(at).over_until(bytes, @order, bytes.size, "s")
 
@@ -366,8 +420,14 @@ simd fn Walker.properties(edit self, message: [u8], from: Size, outer_depth: Dep
     (old self).seams(from).over_array(message, @order, `{sv}`) == @seams(result)
   }
 
+  claim if succeeds and @is_clear() {
+    (old self).is_clear()
+      and Clear { at: from }.over_array(message, @order, `{sv}`) == Clear { at: result }
+  }
+
   decreases (message.size - from, 1)
 
+  proof clear.in_array(from, message, @order, `{sv}`)
   (start, end) = @open_array(message, from, 8)
   if start == end { return end }
   depth = @enter(outer_depth)
@@ -375,13 +435,18 @@ simd fn Walker.properties(edit self, message: [u8], from: Size, outer_depth: Dep
   spec first = @seams(start)
   spec all = first.over_until(bytes, @order, end, `{sv}`)
   proof seams.until_in_prefix(first, bytes, message, @order, end, `{sv}`)
+  spec all_clear = Clear { at: start }.over_until(bytes, @order, end, `{sv}`)
   proof property_is_a_type()
   var at = start
   if not quick.has_room(bytes, at) or depth + 3 > max_depth {
     while at < end {
       invariant start <= at <= end and @seams(start) == first
       invariant all == @seams(at).over_until(bytes, @order, end, `{sv}`)
+      invariant if @is_clear() {
+        (old self).is_clear() and all_clear == Clear { at }.over_until(bytes, @order, end, `{sv}`)
+      }
 
+      proof clear.next_element(at, bytes, @order, end, `{sv}`)
       proof seams.next_element(@seams(at), bytes, @order, end, `{sv}`)
       at = @walk(bytes, at, `{sv}`, depth)
     }
@@ -394,7 +459,11 @@ simd fn Walker.properties(edit self, message: [u8], from: Size, outer_depth: Dep
   while at < end {
     invariant start <= at <= end and @seams(start) == first
     invariant all == @seams(at).over_until(bytes, order, end, `{sv}`)
+    invariant if @is_clear() {
+      (old self).is_clear() and all_clear == Clear { at }.over_until(bytes, order, end, `{sv}`)
+    }
 
+    proof clear.next_element(at, bytes, order, end, `{sv}`)
     proof seams.next_element(@seams(at), bytes, order, end, `{sv}`)
     nul_at = quick.key(bytes, at, order) else {
       at = @walk(bytes, at, `{sv}`, depth)
@@ -405,6 +474,8 @@ simd fn Walker.properties(edit self, message: [u8], from: Size, outer_depth: Dep
     tag = bytes.load_le32(nul_at)
     proof tag_bytes(bytes, nul_at)
     proof after_key(@seams(at), bytes, order, nul_at + 1)
+    proof clear.after_key(at, bytes, order, nul_at + 1)
+    proof clear.variant_by_type(first.moved_to(nul_at + 1), bytes, order)
     if tag & 0xff00_ffff == 0x100 {
       code = bytes[nul_at + 2]
       proof quick.shape_of(code)
@@ -450,6 +521,8 @@ simd fn Walker.basic(edit self, bytes: [u8], at: Size, code: u8) -> Size fails P
   claim if succeeds {
     @seams(result) == (old self).seams(at).padded(alignment_for(code)).moved_to(result)
   }
+
+  claim @is_clear() == ((old self).is_clear() and code != 'h')
 
   match code {
     's' | 'o' => {

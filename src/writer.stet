@@ -12,13 +12,15 @@ import ./wire {
   padding, round_up,
 }
 
+pub type FileCount = Int where 0 <= it <= 1 << 32
+
 pub data Writer {
   bytes: List<u8>,
   order: Order,
   copied_bytes: Int = 0,  // Those that came in a stretch, and weren't rewritten afterward.
   stretches: Int = 0,
-  files_needed: Int = 0,     // One more than the largest descriptor that has been written.
-  has_holder: Bool = false,  // Whether a `:values` part has held one.
+  files_needed: FileCount = 0,  // One more than the largest descriptor that has been written.
+  has_holder: Bool = false,     // Whether a `:values` part has held one.
 }
 
 // Whether the counts are no more than the bytes, so that they can't overflow.

@@ -1,7 +1,17 @@
 part of descriptors
 
 spec fn Cursor.place(self, out: [u8]) -> Place {
-  Place { at: @at, pass: Pass { offset: @offset, order: @order, out, to: @to, count: @count } }
+  Place {
+    at: @at,
+    pass: Pass {
+      offset: @offset,
+      order: @order,
+      out,
+      to: @to,
+      count: @count,
+      files_needed: @files_needed,
+    },
+  }
 }
 
 // Whether the cursor can get to this place without leaving the copy.
@@ -15,7 +25,9 @@ proof fn whole_pass(values: Values, first: Place, start: Int) {
   spec alignment = alignment_for(values.signature[0])
 
   require values.layout.start < values.layout.end, 0 <= start <= out.size
-  require first.at == values.layout.start, first.pass.to == aligned(start, alignment)
+  require first.at == values.layout.start,
+    first.pass.to == aligned(start, alignment),
+    first.pass.files_needed == 0
   require out[start..] == encoding(values.pieces(), start, order)
 
   claim first.past_until(values.message, values.order, values.layout.end, values.signature)
@@ -24,6 +36,8 @@ proof fn whole_pass(values: Values, first: Place, start: Int) {
     and last.pass.out
       == out[..start] + encoding(renumbered(values.pieces(), first.pass.offset), start, order)
     and last.pass.count == first.pass.count + descriptor_count(values.pieces())
+    and last.pass.files_needed
+      == format.files_needed(renumbered(values.pieces(), first.pass.offset))
 
   checked.layout_is_true(values)
   reading.first_piece(

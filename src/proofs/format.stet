@@ -12,6 +12,40 @@ pub proof fn encoding_of_both(a: [Piece], b: [Piece], at: Int, order: Order) {
   if b.size > 0 { encoding_of_both(a, b[..b.size - 1], at, order) }
 }
 
+pub proof fn descriptors_of_one(piece: Piece) {
+  claim descriptor_count([piece]) == match piece {
+    :basic(_, _, _) => 0
+    :descriptor(_) => 1
+    :array(_, items) => descriptor_count(items)
+  }
+}
+
+pub proof fn descriptors_of_both(a: [Piece], b: [Piece]) {
+  claim descriptor_count(a + b) == descriptor_count(a) + descriptor_count(b)
+  claim files_needed(a + b) == max(files_needed(a), files_needed(b))
+  decreases b.size
+
+  if b.size > 0 { descriptors_of_both(a, b[..b.size - 1]) }
+}
+
+// Renumbering leaves values that hold no descriptor as they are.
+pub proof fn without_descriptors(pieces: [Piece], offset: Int) {
+  require descriptor_count(pieces) == 0
+  claim renumbered(pieces, offset) == pieces and files_needed(pieces) == 0
+
+  if pieces.size == 0 { return }
+  without_descriptors(pieces[..pieces.size - 1], offset)
+  if pieces[pieces.size - 1] is :array(_, items) { without_descriptors(items, offset) }
+}
+
+pub proof fn renumbered_by_0(pieces: [Piece]) {
+  claim renumbered(pieces, 0) == pieces
+
+  if pieces.size == 0 { return }
+  renumbered_by_0(pieces[..pieces.size - 1])
+  if pieces[pieces.size - 1] is :array(_, items) { renumbered_by_0(items) }
+}
+
 pub proof fn leading_padding(pieces: [Piece], at: Int, order: Order) {
   require pieces.size > 0
 

@@ -36,8 +36,8 @@ spec fn has_run(writer: Writer, before: Writer, bytes: [u8], start: Int, end: In
   if start == end { return writer == before }
   0 <= aligned(start, 8) < end <= bytes.size
     and writer == Writer {
+      ..before,
       bytes: before.bytes + zeros(before.bytes.size, 8) + bytes[aligned(start, 8)..end],
-      order: before.order,
       copied_bytes: before.copied_bytes + end - aligned(start, 8),
       stretches: before.stretches + 1,
     }

@@ -15,6 +15,37 @@ pub spec fn has_written_parts(writer: Writer, before: Writer, parts: [Part]) -> 
   has_written(writer, before, pieces_of(parts), work_for(parts, before.bytes.size, before.order))
 }
 
+// Whether the writer is `before` with the descriptors in these pieces recorded. They came from this
+// many `:values` parts.
+pub spec fn has_recorded(writer: Writer, before: Writer, pieces: [Piece], holders: Int) -> Bool {
+  writer.files_needed == max(before.files_needed, format.files_needed(pieces))
+    and Int(writer.has_holder) == Int(before.has_holder) + holders
+}
+
+proof fn one_more_record(first: Writer, middle: Writer, last: Writer, parts: [Part], done: Int) {
+  require 0 <= done < parts.size,
+    has_recorded(middle, first, pieces_of(parts[..done]), holders_in(parts[..done])),
+    has_recorded(last, middle, part_pieces(parts[done]), part_holders(parts[done]))
+  claim has_recorded(last, first, pieces_of(parts[..done + 1]), holders_in(parts[..done + 1]))
+
+  format.descriptors_of_both(pieces_of(parts[..done]), part_pieces(parts[done]))
+}
+
+// Renumbering changes nothing if there's no descriptor, or if it adds 0.
+proof fn unchanged(values: Values, offset: Int) {
+  spec pieces = values.pieces()
+  claim format.renumbered(pieces, 0) == pieces
+  claim if not values.layout.may_hold_descriptors or values.layout.start == values.layout.end {
+    format.renumbered(pieces, offset) == pieces
+      and format.descriptor_count(pieces) == 0
+      and format.files_needed(pieces) == 0
+  }
+
+  checked.layout_is_true(values)
+  format.renumbered_by_0(pieces)
+  if format.descriptor_count(pieces) == 0 { format.without_descriptors(pieces, offset) }
+}
+
 proof fn one_more_part(first: Writer, middle: Writer, last: Writer, parts: [Part], done: Int) {
   require 0 <= done < parts.size,
     has_written_parts(middle, first, parts[..done]),
@@ -32,6 +63,12 @@ proof fn one_more_part(first: Writer, middle: Writer, last: Writer, parts: [Part
 pub proof fn piece_and_rest(piece: Piece, rest: [Piece], at: Int, order: Order) {
   spec first = format.piece_encoding(piece, at, order)
   claim encoding([piece] + rest, at, order) == first + encoding(rest, at + first.size, order)
+  claim if piece is :basic(_, _, _) {
+    format.files_needed([piece] + rest) == format.files_needed(rest)
+  }
+
+  format.encoding_of_both([piece], rest, at, order)
+  format.descriptors_of_both([piece], rest)
 }
 
 // Values whose alignment is 1 have no number of several bytes.

@@ -5,6 +5,7 @@ pub proof fn layout_is_true(values: Values) {
   claim read_until(values.message, values.order, start, end, values.signature) == values.pieces()
   claim Seams { at: start }.after(values.pieces()) == values.layout.seams(end)
   claim values.layout.seams(end).alignment() == format.largest_alignment(values.pieces())
+  claim values.layout.may_hold_descriptors or format.descriptor_count(values.pieces()) == 0
 
   seams.until_agrees(Seams { at: start }, values.message, values.order, end, values.signature)
   seams.alignment_is_largest(Seams { at: start }, values.pieces())
@@ -131,5 +132,22 @@ proof fn one_basic(bytes: [u8], order: Order, at: Int, codes: [u8]) {
     read_values(bytes, order, at, codes)?.end == end
       and Seams { at }.over_until(bytes, order, end, codes)
         == Seams { at }.padded(alignment_for(codes[0])).moved_to(end)
+  }
+}
+
+// What a single number or string is.
+proof fn one_piece(values: Values) {
+  require values.is_one_value()
+
+  spec (bytes, order, start) = (values.message, values.order, Int(values.layout.start))
+  claim if values.signature == "u" {
+    start + 4 <= bytes.size
+      and values.pieces() == [format.uint32(reading.uint32_at(bytes, order, start))]
+  }
+
+  seams.once(Seams { at: start }, bytes, order, values.signature)
+  if values.signature == "u" {
+    prove values.pieces() == reading.read_basic(bytes, order, start, 'u')?.pieces
+    reading.uint32_is_word(bytes, order, start)
   }
 }
