@@ -175,6 +175,15 @@ pub proof fn in_variant(at: Int, bytes: [u8], order: Order) {
   }
 }
 
+pub proof fn variant_in_prefix(at: Int, prefix: [u8], bytes: [u8], order: Order) {
+  require prefix.is_prefix_of(bytes), 0 <= at <= prefix.size
+  claim if Clear { at }.over_variant(prefix, order) is some(next) {
+    Clear { at }.over_variant(bytes, order) == next
+  }
+
+  reading.variant_in_prefix(prefix, bytes, order, at)
+}
+
 // The same steps, for a signature that's exactly one type.
 pub proof fn only_type(at: Int, bytes: [u8], order: Order, codes: [u8]) {
   require 0 <= at <= bytes.size

@@ -2,6 +2,7 @@
 
 part proofs/header
 
+import ./clear { Clear }
 import ./fields { are_fields, code_at, next_field, required_type }
 import ./format { aligned }
 import ./layout { Layout }
@@ -80,7 +81,8 @@ pub data Index {
   // For each of the codes 1 to 9, where the padding before that field starts, or 0 if there's no
   // such field. That's also where the previous field ends.
   padding_at: [u32; last_known_code + 1] = [0; last_known_code + 1],
-  end: u32 = 0,  // Where the last field ends.
+  end: u32 = 0,                        // Where the last field ends.
+  may_hold_descriptors: Bool = false,  // Only a field with an unknown code can hold one.
 }
 
 // Whether the fields up to `end` are well formed, and those with known codes are where this says.
@@ -105,6 +107,16 @@ pub spec fn Index.is_true(self, bytes: [u8], order: Order) -> Bool {
   fields_at <= @end <= min(bytes.size, fields_at + max_array_size)
     and @end == fields_at + reading.uint32_at(bytes, order, fields_length_at)
     and is_index(@padding_at, bytes, order, @end)
+    and (@may_hold_descriptors or are_clear(bytes, order, @end))
+}
+
+// Whether the fields up to `end` whose codes are unknown hold no descriptor.
+spec fn are_clear(bytes: [u8], order: Order, end: Int) -> Bool {
+  every at in fields_at..end {
+    if are_fields(bytes, order, fields_at, at) and code_at(bytes, at) > last_known_code {
+      Clear { at: aligned(at, 8) + 1 }.over_variant(bytes, order) is not none
+    }
+  }
 }
 
 // The codes in the signature field, or none if that runs past the bytes.
@@ -162,6 +174,10 @@ pub fn Index.search(self, bytes: [u8], code: u8, order: Order) -> Size? {
   proved require bytes.size <= max_message_size and @is_true(bytes, order)
   claim if result is some(at) {
     next_field(bytes, order, at) is not none and at % 8 == 0 and bytes[at] == code
+  }
+
+  claim if result is some(at) and code > last_known_code and not @may_hold_descriptors {
+    Clear { at: at + 1 }.over_variant(bytes, order) is not none
   }
 
   var at: Size = fields_at
@@ -232,7 +248,7 @@ pub inline fn Index.try_quickly(edit self, bytes: [u8], order: Order) -> Bool {
   while at < end {
     invariant fields_at <= at <= bytes.size and @signature_in(bytes) is not none
     invariant if @signature_in(bytes) is some(codes) and types.are_types(codes) {
-      is_index(@padding_at, bytes, order, at)
+      is_index(@padding_at, bytes, order, at) and are_clear(bytes, order, at)
     }
 
     spec (before, field_at) = (@padding_at, at)
@@ -310,6 +326,7 @@ pub fn parse_fields(message: [u8], order: Order) -> Index fails Problem {
     invariant fields_at <= at <= bytes.size
       and index.end == end
       and is_index(index.padding_at, message, order, at)
+    invariant index.may_hold_descriptors or are_clear(message, order, at)
     decreases bytes.size - at
 
     spec before = index.padding_at
@@ -326,6 +343,7 @@ pub fn parse_fields(message: [u8], order: Order) -> Index fails Problem {
 
     prove next_field(message, order, at) == Int(layout.end)
     proof index_grows(before, index.padding_at, message, order, at)
+    index.may_hold_descriptors |= layout.may_hold_descriptors
     at = layout.end
   }
 

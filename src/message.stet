@@ -107,7 +107,7 @@ pub inline fn Message.field(self, field: Field) -> Values? {
 
 fn Message.unknown_field(self, code: u8) -> Values? {
   at = try @fields.search(@bytes, code, @order())
-  values.in_variant(@bytes, at + 1, @order())
+  values.in_variant(@bytes, at + 1, @order(), @fields.may_hold_descriptors)
 }
 
 // Makes a copy of the message with some fields changed, and with a new body if one is given. The

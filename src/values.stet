@@ -340,16 +340,24 @@ internal inline fn basic(
 }
 
 // The value in the variant at `at`, which has been checked.
-internal fn in_variant(message: [u8], at: Size, order: Order) -> Values {
+internal fn in_variant(
+  message: [u8],
+  at: Size,
+  order: Order,
+  may_hold_descriptors: Bool,
+) -> Values {
   proved require at <= message.size <= max_message_size
     and read_variant(message, order, at) is not none
+  proved require may_hold_descriptors or Clear { at }.over_variant(message, order) is not none
 
   nul_at = at + 1 + Int(message[at])
   signature = message[at + 1..nul_at]
   proof types.type_has_one_end(signature, 0, signature.size)
   var layout = survey.one(message, nul_at + 1, signature, 0, order).0
   layout.depth = max_depth
-  layout.may_hold_descriptors = true
+  layout.may_hold_descriptors = may_hold_descriptors
+  proof clear.in_variant(at, message, order)
+  proof clear.once(nul_at + 1, message, order, signature)
   proof seams.once(Seams { at: layout.start }, message, order, signature)
   Values { message, signature, order, form: :single, layout }
 }

@@ -24,6 +24,14 @@ proof fn index_grows(before: [u32; 10], after: [u32; 10], bytes: [u8], order: Or
     is_index(after, bytes, order, next)
   }
 
+  claim if is_index(before, bytes, order, at)
+      and are_clear(bytes, order, at)
+      and next_field(bytes, order, at) is some(next)
+      and (code <= last_known_code
+        or Clear { at: aligned(at, 8) + 1 }.over_variant(bytes, order) is not none) {
+    are_clear(bytes, order, next)
+  }
+
   if is_index(before, bytes, order, at) { fields.one_more(bytes, order, fields_at, at) }
 }
 
@@ -37,6 +45,8 @@ proof fn walked_field(bytes: [u8], message: [u8], order: Order, at: Int, layout:
     and reading.are_zeros(message, at, start)
   claim reading.read_variant(message, order, start + 1)?.end == Int(layout.end)
   claim if types.is_leaf_code(message[start + 2]) { message[start + 1] == 1 }
+  claim layout.may_hold_descriptors
+    or Clear { at: start + 1 }.over_variant(message, order) is not none
 
   first = Seams { at: start }
   seams.step(first, bytes, order, "(yv)", 0, 4)
@@ -49,6 +59,10 @@ proof fn walked_field(bytes: [u8], message: [u8], order: Order, at: Int, layout:
 
   seams.variant_agrees(value, bytes, order)
   reading.variant_in_prefix(bytes, message, order, start + 1)
+  clear.step(start, bytes, order, "(yv)", 0, 4)
+  clear.step(start, bytes, order, "(yv)", 1, 4)
+  clear.step(start + 1, bytes, order, "(yv)", 2, 4)
+  clear.variant_in_prefix(start + 1, bytes, message, order)
   codes = message[start + 2..start + 2 + message[start + 1]]
   prove types.is_type(codes) and types.level(codes, 1) == types.opening(codes[0])
 }
