@@ -131,6 +131,23 @@ pub spec fn new_value(message: Message, changes: [Change], code: u8) -> List<Pie
   if last is :set(_, value) { part_pieces(value) } else { none }
 }
 
+// Whether the changed message has the fields that its kind needs, its names are spelled correctly,
+// and its reply serial isn't 0.
+pub spec fn suits_its_kind(message: Message, changes: [Change]) -> Bool {
+  every code: u8 {
+    if 1 <= code <= 7 {
+      fields.suits(message.bytes[1], code, new_value(message, changes, code))
+    }
+  }
+}
+
+// Whether no field is changed twice, so that the value from `new_value` is the field's only one.
+pub spec fn are_distinct(changes: [Change]) -> Bool {
+  every later in 0..changes.size {
+    not changed_codes(changes[..later]).has(code_of(changes[later]))
+  }
+}
+
 // Whether every descriptor in a new body is below the changed message's `unix_fds`.
 pub spec fn declares_its_files(message: Message, changes: [Change], body: [Part]?) -> Bool {
   parts = body else return true

@@ -71,6 +71,57 @@ pub spec fn number_in(value: [Piece]) -> Int? {
   if number.size == 4 { uint32_at(number, :little, 0) } else { none }
 }
 
+// Whether a message of this kind may have this value, or none, for one of the codes 1 to 7.
+pub spec fn suits(kind: u8, code: u8, value: List<Piece>?) -> Bool {
+  if value is some(pieces) { is_allowed(code, pieces) } else { not is_needed(kind, code) }
+}
+
+pub spec fn is_needed(kind: u8, code: u8) -> Bool {
+  match kind {
+    1 => code is 1 | 3      // A call needs a path and a member.
+    2 => code == 5          // A return needs a reply serial.
+    3 => code is 4 | 5      // An error needs its name and a reply serial.
+    4 => code is 1 | 2 | 3  // A signal needs a path, an interface and a member.
+    else => false
+  }
+}
+
+pub spec fn is_allowed(code: u8, value: [Piece]) -> Bool {
+  if code == 5 { return number_in(value) is some(serial) and serial != 0 }
+  code is not 2 | 3 | 4 | 6 | 7 or (text_in(value) is some(text) and is_name(code, text))
+}
+
+// The text in a field's value, without its NUL.
+pub spec fn text_in(value: [Piece]) -> [u8]? {
+  [:basic(4, _, text)] = value else return none
+  if text.size > 0 { text[..text.size - 1] } else { none }
+}
+
+// A member (3) is one element, and any other name is two or more. A destination (6) or a sender (7)
+// may hold hyphens, and if it begins with a colon, its elements may begin with digits.
+pub spec fn is_name(code: u8, text: [u8]) -> Bool {
+  is_bus_name = code is 6 | 7
+  has_colon = is_bus_name and text.size > 0 and text[0] == ':'
+  start = if has_colon { 1 } else { 0 }
+  start < text.size <= 255
+    and text[text.size - 1] != '.'
+    and (any i in start..text.size { text[i] == '.' }) == (code != 3)
+    and every i in start..text.size {
+      fits_in_name(text[i], i == start or text[i - 1] == '.', is_bus_name, has_colon)
+    }
+}
+
+// Whether the byte can be first in an element, or else can follow one of an element's bytes.
+pub spec fn fits_in_name(byte: u8, is_first: Bool, is_bus_name: Bool, has_colon: Bool) -> Bool {
+  match byte {
+    'a'..='z' | 'A'..='Z' | '_' => true
+    '0'..='9' => has_colon or not is_first
+    '-' => is_bus_name
+    '.' => not is_first
+    else => false
+  }
+}
+
 pub proof fn fields_join(bytes: [u8], order: Order, at: Int, middle: Int, end: Int) {
   require are_fields(bytes, order, at, middle), middle <= end
   claim are_fields(bytes, order, at, end) == are_fields(bytes, order, middle, end)

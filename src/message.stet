@@ -39,6 +39,14 @@ pub type Message { pub readonly bytes: [u8], pub readonly body: Values, fields: 
   claim @fields.signature_in(@bytes) is some(codes)
     and @body.are_all_of(codes, @bytes, @body.start(), @body.order)
 
+  // It has the fields that its kind needs, its names are spelled correctly, and its reply serial
+  // isn't 0.
+  claim every code: u8 {
+    if 1 <= code <= 7 {
+      header_fields.suits(@bytes[1], code, header_fields.value_of(@bytes, @body.order, code))
+    }
+  }
+
 // Checks that the bytes are exactly one message.
 pub simd fn Message.parse(bytes: [u8]) -> Message fails Problem {
   claim if succeeds {
@@ -133,6 +141,11 @@ pub inline fn Message.splice(
 
   // A new body never names a file that the header doesn't declare.
   claim if succeeds { edited.declares_its_files(self, changes, body) }
+
+  // No name is misspelled, and no field is missing that the message's kind needs.
+  claim if succeeds {
+    edited.suits_its_kind(self, changes) and edited.are_distinct(changes)
+  }
 
   // A broker does this to every message, and where it's inlined the compiler can see that it does.
   if body is none

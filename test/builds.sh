@@ -13,7 +13,7 @@ for version in tuned untuned; do
   mkdir "$work/$version" "$work/$version/src" "$work/$version/tests" "$work/$version/bench"
   cp package.stet "$work/$version"
   cp bench/traffic.stet "$work/$version/bench"
-  for name in plain samples transcript; do
+  for name in plain plain_decoder samples transcript; do
     copy_as_module "tests/$name.tests" "$work/$version/tests"
   done
 

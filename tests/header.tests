@@ -1,7 +1,10 @@
 // Receivers refuse a header that has a misspelled name, or lacks a field that its kind needs.
 
-import splice { Message }
-import ./plain { Mail, Value, encode_mail, string }
+import random { Rng }
+import splice { Change, Message, Part, Values }
+import ./plain { Mail, Value, encode, encode_mail, string }
+import ./plain_decoder { faulty_fields }
+import ./samples
 
 const path: (u8, Value) = (1, :text('o', "/a"))
 const member: (u8, Value) = (3, :text('s', "M"))
@@ -18,4 +21,102 @@ test "a call with a dotted member or none, and a reply to serial 0, aren't passe
 test "a sender that isn't a name can't be set" {
   source = encode_mail(Mail { fields: [path, member] })
   expect Message.parse(source).splice([:set(:sender, :string("not a name"))]) fails :bad_field(7)
+}
+
+// Expects the attempt to give the mail's bytes if its header is right, and otherwise to name a
+// field that's wrong.
+fn expect_verdict(mail: Mail, attempt: fn() -> List<u8> fails splice.Problem) {
+  faulty = faulty_fields(mail)
+  bytes = attempt() catch :bad_field(code) { return expect_faulty(faulty, code) }
+  expect faulty.is_empty() and bytes == encode_mail(mail)
+}
+
+fn expect_faulty(faulty: [u8], code: u8) { expect faulty.has(code) }
+
+// Gives a message of a kind that needs no fields this name, in every way that it can get one.
+fn try_name(code: u8, name: Str) {
+  field: (u8, Value) = (code, string(name))
+
+  // The quick checks need 64 bytes, and read them from before a name that's near the end.
+  long: (u8, Value) = (1, :text('o', concat(["/", "x".repeat(62)])))
+  for fields in [[field][..], [field, long], [long, field]] {
+    mail = Mail { kind: 5, fields }
+    expect_verdict(mail, () => copy Message.parse(encode_mail(mail)).bytes)
+  }
+
+  source = encode_mail(Mail { kind: 5, fields: [] })
+  message = Message.parse(source)
+  encoded = encode([field.1], is_big: true)
+  moved = Values.parse("s", encoded, order: :big)
+  for part in [Part.string(name), :values(moved), :renumbered(moved, 1)] {
+    changes: List<Change> = [:set(:other(code), part)]
+    expected = Mail { kind: 5, fields: [field] }
+    expect_verdict(expected, () => message.splice(changes).bytes)
+    expect_verdict(expected, () => message.splice(changes, []).bytes)
+  }
+}
+
+const name_codes: List<u8> = [2, 3, 4, 6, 7]
+
+test "every short name is accepted just when it's spelled correctly" {
+  set_time_limit(120s)
+  code = each(name_codes)
+  var names: List<Text> = [""]
+  for _ in 0..=4 {
+    for name in names { try_name(code, name) }
+    names = names.flat_map(name => ["a", "9", "-", ".", ":"].map(next => "{name}{next}"))
+  }
+}
+
+test "a name takes only its own characters" {
+  code = each(name_codes)
+  for byte in 1..=128 {
+    character = if byte < 128 { "{Char(u8(byte))}" } else { "é" }
+    for name in ["{character}a.b", "a.{character}", "a{character}"] { try_name(code, name) }
+  }
+}
+
+test "a name of any size is checked to its end" {
+  (code, start): (u8, Text) = each((2, "a.b"), (3, "abc"), (7, ":1.2"))
+  for size in [31, 32, 33, 62, 63, 64, 65, 66, 128, 255, 256] {
+    for end in ["xx", "x.", ".x", ".9", "x-", "x "] {
+      try_name(code, "{start}{"x".repeat(size - start.size - 2)}{end}")
+    }
+
+    try_name(code, "x".repeat(size))
+  }
+}
+
+// Returns a value of the field's type, which may not be one that the field can have.
+fn doubtful_value(edit rng: Rng, code: u8) -> Value {
+  if code == 1 or rng.chance(0.8) { return samples.field_value(edit rng, code) }
+  if code == 5 { return :number('u', 0) }
+  name = samples.name(edit rng, name_codes[rng.below(name_codes.size)])
+  at = rng.below(name.size)
+  string("{name[..at]}{["", ".", "-", ":", "0", "/"][rng.below(6)]}{name[at + rng.below(2)..]}")
+}
+
+test "a header is accepted or made just when its kind and its names allow it" (seed: u64) {
+  var rng = random.new(seed)
+  mail = samples.mail(edit rng)
+  source = encode_mail(mail)
+  for _ in 0..8 {
+    codes = rng.sample(List.filled_by(7, i => u8(i + 1)), rng.between(1, 3))
+    new_values = codes.map(code => doubtful_value(edit rng, code))
+    encoded = new_values.map(value => encode([:variant(value)]))
+    var expected = copy mail, changes = List<Change>()
+    expected.fields.retain(field => not codes.has(field.0))
+    for i, code in codes {
+      if rng.chance(0.4) {
+        changes.push(:remove(:other(code)))
+        continue
+      }
+
+      changes.push(:set(:other(code), :values(try Values.parse("v", encoded[i]).inside())))
+      expected.fields.push((code, new_values[i]))
+    }
+
+    expect_verdict(expected, () => Message.parse(source).splice(changes).bytes)
+    expect_verdict(expected, () => copy Message.parse(encode_mail(expected)).bytes)
+  }
 }

@@ -38,7 +38,41 @@ pub fn decode_mail(bytes: [u8]) -> Mail? {
   reader.align(8)
   body = try reader.values(signature)
   mail = Mail { is_big, kind: u8(kind), flags: u8(flags), serial: u32(serial), fields, body }
-  if encode_mail(mail) == bytes { mail } else { none }
+  if encode_mail(mail) == bytes and faulty_fields(mail).is_empty() { mail } else { none }
+}
+
+// The codes of the fields that are misspelled, 0 where they can't be, or needed and missing.
+pub fn faulty_fields(mail: Mail) -> List<u8> {
+  needed: List<u8> = match mail.kind {
+    1 => [1, 3]
+    2 => [5]
+    3 => [4, 5]
+    4 => [1, 2, 3]
+    else => []
+  }
+
+  wrong = mail.fields.filter(field => match field {
+    (2 | 3 | 4 | 6 | 7, :text(_, text)) => not is_name(field.0, text)
+    (5, :number(_, serial)) => serial == 0
+    else => false
+  })
+
+  wrong.map(field => field.0) + needed.filter(code => not mail.fields.any(field => field.0 == code))
+}
+
+fn is_name(code: u8, name: [u8]) -> Bool {
+  is_bus_name = code is 6 | 7
+  has_colon = is_bus_name and name.starts_with(":")
+  elements = name[if has_colon { 1 } else { 0 }..].split('.').list()
+  name.size <= 255
+    and (if code == 3 { elements.size == 1 } else { elements.size >= 2 })
+    and elements.all(element => {
+      not element.is_empty()
+        and (has_colon or not element[0].is_digit())
+        and element.all(
+          c => c.is_letter() or c.is_digit() or c == '_' or (is_bus_name and c == '-')
+        )
+    })
 }
 
 // Splits a signature into its complete types, or returns none if it's malformed.

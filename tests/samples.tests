@@ -2,6 +2,7 @@
 
 import random { Rng }
 import ./plain { Mail, Value, signature_of }
+import ./plain_decoder { faulty_fields }
 
 // The first value with an alignment of 8 puts a move back in step, and the rest is just copied. So
 // most samples are made without such values, or with few of them.
@@ -43,29 +44,51 @@ pub fn field_value(edit rng: Rng, code: u8) -> Value {
   palette = palettes[rng.below(palettes.size)]
   like: Value = match code {
     1 => :text('o', [])
-    2 | 3 | 4 | 6 | 7 => :text('s', [])
-    5 | 9 => :number('u', 0)
+    2 | 3 | 4 | 6 | 7 => return plain.string(name(edit rng, code))
+    5 => return :number('u', u64(rng.between(1, u32.max_value())))
+    9 => :number('u', 0)
     else => shape(edit rng, palette, 2)
   }
 
   fill(edit rng, like, palette, 2)
 }
 
+// Returns a name for the field with this code. A few are too long for the quick checks.
+pub fn name(edit rng: Rng, code: u8) -> Text {
+  has_colon = code >= 6 and rng.chance(0.5)
+  words: List<Text> = [
+    "a",
+    "Zz",
+    "_09",
+    "A_longer_element",
+    if code >= 6 { "-b-" } else { "b" },
+    if has_colon { "42" } else { "x42" },
+  ]
+  count = if rng.chance(0.2) { rng.between(2, 14) } else { 2 }
+  elements = List.filled_by(count, _ => words[rng.below(words.size)])
+  "{if has_colon { ":" } else { "" }}{elements.join(if code == 3 { "" } else { "." })}"
+}
+
 // The header fields that samples have, apart from the signature.
 pub const field_codes: List<u8> = [1, 2, 3, 4, 5, 6, 7, 9, 10, 255]
 
+pub fn needed_codes(kind: u8) -> List<u8> { faulty_fields(Mail { kind, fields: [] }) }
+
 pub fn mail(edit rng: Rng) -> Mail {
   body = values(edit rng)
+  kind = u8(rng.between(1, if rng.chance(0.5) { 4 } else { 255 }))
   var fields = List<(u8, Value)>()
   for code in field_codes + [255] {
-    if rng.chance(0.4) { fields.push((code, field_value(edit rng, code))) }
+    if rng.chance(0.4) or needed_codes(kind).has(code) {
+      fields.push((code, field_value(edit rng, code)))
+    }
   }
 
   if not body.is_empty() or rng.chance(0.5) { fields.push(plain.signature_field(body)) }
   rng.shuffle(edit fields)
   Mail {
     is_big: rng.chance(0.5),
-    kind: u8(rng.between(1, 255)),
+    kind,
     flags: u8.wrap(rng.next()),
     serial: u32.wrap(rng.next()) | 1,
     fields,
