@@ -2,7 +2,12 @@
 import extra/timing
 import ../splice { Message, Part, Values, join }
 
-const empty_call: [u8; 16] = ['l', 1, 0, 1, 0, 0, 0, 0, 1, 0, 0, 0, 0, 0, 0, 0]
+// This is the shortest call. It has the path "/" and the member "M", and no body.
+const shortest_call: List<u8> = concat([
+  "l\x01\0\x01\0\0\0\0\x01\0\0\0\x1a\0\0\0",
+  "\x01\x01o\0\x01\0\0\0/\0\0\0\0\0\0\0",
+  "\x03\x01s\0\x01\0\0\0M\0\0\0\0\0\0\0",
+])
 
 fn property(name: Str, take value: Part) -> Part { :entry([:string(name), :variant(value)]) }
 
@@ -15,7 +20,7 @@ fn properties() -> List<Part> {
 }
 
 fn time_small_call() {
-  bytes = Message.parse(empty_call)
+  bytes = Message.parse(shortest_call)
     .splice(
       [
         :set(:path, :object_path("/org/example/lamps/12")),

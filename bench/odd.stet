@@ -2,10 +2,11 @@
 import extra/timing
 import ../splice { Change, Message, Part, Values, join }
 
-const empty_call: [u8; 16] = ['l', 1, 0, 1, 0, 0, 0, 0, 1, 0, 0, 0, 0, 0, 0, 0]
+// Its kind, 5, needs no fields.
+const empty_message: [u8; 16] = ['l', 5, 0, 1, 0, 0, 0, 0, 1, 0, 0, 0, 0, 0, 0, 0]
 
-fn call(changes: [Change], body: [Part] = []) -> List<u8> {
-  Message.parse(empty_call).splice(changes, body).bytes
+fn message(changes: [Change], body: [Part] = []) -> List<u8> {
+  Message.parse(empty_message).splice(changes, body).bytes
 }
 
 fn repeated(element: Str, take part: Part) -> Part { :array(element, List.filled(10_000, part)) }
@@ -15,16 +16,16 @@ fn main() {
   long_type = "({"y".repeat(250)})"
   array_type = "a{long_type}"
   samples: List<(Str, List<u8>)> = [
-    ("no fields", copy empty_call[..]),
+    ("no fields", copy empty_message[..]),
     (
       "an empty reply",
-      call([:set(:reply_serial, :uint32(7)), :set(:destination, :string(":1.9"))]),
+      message([:set(:reply_serial, :uint32(7)), :set(:destination, :string(":1.9"))]),
     ),
-    ("an unknown field", call([:set(:member, :string("Get")), :set(:other(77), :uint32(1))])),
-    ("a long path", call([:set(:path, :object_path(long_path))], [:string("on")])),
-    ("10,000 strings that aren't ASCII", call([], [repeated("s", :string("Büro in 東京"))])),
-    ("10,000 small structs", call([], [repeated("(yu)", :structure([:byte(1), :uint32(2)]))])),
-    ("10,000 arrays of a long type", call([], [repeated(array_type, :array(long_type, []))])),
+    ("an unknown field", message([:set(:member, :string("Get")), :set(:other(77), :uint32(1))])),
+    ("a long path", message([:set(:path, :object_path(long_path))], [:string("on")])),
+    ("10,000 strings that aren't ASCII", message([], [repeated("s", :string("Büro in 東京"))])),
+    ("10,000 small structs", message([], [repeated("(yu)", :structure([:byte(1), :uint32(2)]))])),
+    ("10,000 arrays of a long type", message([], [repeated(array_type, :array(long_type, []))])),
   ]
 
   report = timing.run(timing.Options { rounds: 20 }, (edit bench) => {

@@ -2,8 +2,12 @@
 // then moves some values about.
 import ../splice { Message, Part, Spliced, join }
 
-// This is the shortest message: a call, with no fields and no body.
-const empty_call: [u8; 16] = ['l', 1, 0, 1, 0, 0, 0, 0, 1, 0, 0, 0, 0, 0, 0, 0]
+// This is the shortest call. It has the path "/" and the member "M", and no body.
+const shortest_call: List<u8> = concat([
+  "l\x01\0\x01\0\0\0\0\x01\0\0\0\x1a\0\0\0",
+  "\x01\x01o\0\x01\0\0\0/\0\0\0\0\0\0\0",
+  "\x03\x01s\0\x01\0\0\0M\0\0\0\0\0\0\0",
+])
 
 // A broker would read such calls from its clients.
 fn make_call(argument: Part) -> List<u8> {
@@ -11,7 +15,7 @@ fn make_call(argument: Part) -> List<u8> {
     :set(:path, :object_path("/lamps")),
     :set(:member, :string("Dim")),
   ]
-  Message.parse(empty_call).splice(changes, [argument]).bytes
+  Message.parse(shortest_call).splice(changes, [argument]).bytes
 }
 
 fn report(title: Str, spliced: Spliced) {

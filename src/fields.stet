@@ -71,6 +71,14 @@ pub spec fn number_in(value: [Piece]) -> Int? {
   if number.size == 4 { uint32_at(number, :little, 0) } else { none }
 }
 
+// Whether a message has the fields that its kind needs, its names are spelled correctly, and its
+// reply serial isn't 0.
+pub spec fn suit_their_kind(bytes: [u8], order: Order) -> Bool {
+  bytes.size > 1 and every code: u8 {
+    if 1 <= code <= 7 { suits(bytes[1], code, value_of(bytes, order, code)) }
+  }
+}
+
 // Whether a message of this kind may have this value, or none, for one of the codes 1 to 7.
 pub spec fn suits(kind: u8, code: u8, value: List<Piece>?) -> Bool {
   if value is some(pieces) { is_allowed(code, pieces) } else { not is_needed(kind, code) }

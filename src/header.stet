@@ -6,6 +6,7 @@ import ./clear { Clear }
 import ./fields { are_fields, code_at, next_field, required_type }
 import ./format { aligned }
 import ./layout { Layout }
+import ./names
 import ./reading
 import ./scan
 import ./seams { Seams }
@@ -15,6 +16,7 @@ import ./types
 import ./walk
 import ./wire { Order, Problem, max_array_size, max_depth, max_message_size, round_up }
 
+pub const kind_at = 1
 pub const body_length_at = 4
 pub const serial_at = 8
 pub const fields_length_at = 12
@@ -302,7 +304,7 @@ pub inline fn parse_fixed(bytes: [u8]) -> Order fails Problem {
   if bytes.size < fields_at { fail :overrun(0) }
   order: Order = if bytes[0] == 'l' { :little } else { :big }
   if bytes[0] is not 'l' | 'B' { fail :bad_value(0) }
-  if bytes[1] == 0 { fail :bad_value(1) }  // The kind of message.
+  if bytes[kind_at] == 0 { fail :bad_value(kind_at) }
   if bytes[3] != 1 { fail :bad_value(3) }  // The protocol's version.
   if order.load32(bytes, serial_at) == 0 { fail :bad_value(serial_at) }
 
@@ -359,6 +361,43 @@ pub fn check_field(field: [u8]) fails Problem {
   [code, _, type_code, ..] = field else never
   if code == 0 or (code <= last_known_code and type_code != field_types[code - 1]) {
     fail :bad_field(code)
+  }
+}
+
+// Whether a message of this kind has to have the field.
+pub inline fn is_needed(kind: u8, code: u8) -> Bool {
+  claim result == fields.is_needed(kind, code)
+
+  code < 8 and kind < needs.size and (needs[kind] >> code) & 1 == 1
+}
+
+// For a call, a return, an error and a signal, a bit for the code of each field that's needed.
+const needs: [u8; 5] = [0, 0b1010, 0b10_0000, 0b11_0000, 0b1110]
+
+// Checks that the message has the fields that its kind needs, that its names are spelled correctly,
+// and that its reply serial isn't 0.
+pub inline fn Index.check_values(self, bytes: [u8], order: Order) fails Problem {
+  proved require @is_true(bytes, order)
+  claim if succeeds { fields.suit_their_kind(bytes, order) }
+
+  var present: u8 = 0
+  for code in 1..8 { present |= u8(@padding_at[code] != 0) << code }
+  missing = if bytes[kind_at] < needs.size { needs[bytes[kind_at]] & ~present } else { 0 }
+  if missing != 0 { fail :bad_field(u8(missing.trailing_zeros())) }
+
+  var rest = present & 0b1111_1100
+  while rest != 0 {
+    code = u8(rest.trailing_zeros())
+    rest &= rest - 1
+    at = round_up(@padding_at[code], 8) + 4
+    number = order.load32(bytes, at)
+    is_allowed = if code == 5 {
+      number != 0
+    } else {
+      names.has_name(code, bytes, at + 4, at + 4 + number)
+    }
+
+    if not is_allowed { fail :bad_field(code) }
   }
 }
 

@@ -8,10 +8,10 @@ import ./format { Piece, aligned, encoding, zeros }
 import ./header { Field, Index, body_length_at, fields_at, fields_length_at, last_known_code }
 import ./joined { Work }
 import ./moving
+import ./names
 import ./parts { Part, Spliced }
 import ./reading { are_zeros, uint32_at }
 import ./signature as signatures
-import ./strings
 import ./values { Values }
 import ./walk
 import ./wire { Order, Problem, max_array_size, max_message_size, max_signature_size, round_up }
@@ -38,14 +38,7 @@ pub type Message { pub readonly bytes: [u8], pub readonly body: Values, fields: 
   claim @body.start() + uint32_at(@bytes, @body.order, body_length_at) == @bytes.size
   claim @fields.signature_in(@bytes) is some(codes)
     and @body.are_all_of(codes, @bytes, @body.start(), @body.order)
-
-  // It has the fields that its kind needs, its names are spelled correctly, and its reply serial
-  // isn't 0.
-  claim every code: u8 {
-    if 1 <= code <= 7 {
-      header_fields.suits(@bytes[1], code, header_fields.value_of(@bytes, @body.order, code))
-    }
-  }
+  claim header_fields.suit_their_kind(@bytes, @body.order)
 
 // Checks that the bytes are exactly one message.
 pub simd fn Message.parse(bytes: [u8]) -> Message fails Problem {
@@ -71,6 +64,7 @@ pub simd fn Message.parse(bytes: [u8]) -> Message fails Problem {
     fail problem
   }
 
+  fields.check_values(bytes, order)
   Message { bytes, body, fields }
 }
 
@@ -150,7 +144,8 @@ pub inline fn Message.splice(
   // A broker does this to every message, and where it's inlined the compiler can see that it does.
   if body is none
       and changes is [:set(field, :string(text))]
-      and header.takes_string(field.code()) {
+      and header.takes_string(field.code())
+      and names.is_name(field.code(), text) {
     proof one_string(self, changes, field.code(), text)
     return @set_string(field.code(), text, buffer)
   }
@@ -158,17 +153,15 @@ pub inline fn Message.splice(
   @rebuild(changes, body, buffer)
 }
 
-// Sets one field whose type is a string, and keeps the body.
+// Sets one name that has been checked, and keeps the body.
 simd fn Message.set_string(self, code: u8, text: [u8], take buffer: List<u8>) -> Spliced
     fails Problem {
-  require code <= last_known_code
+  require code <= last_known_code, text.size <= names.max_name_size
   proved require header.takes_string(code)
   spec head = Header { bytes: @bytes, order: @body.order, dropped: [code] }
   claim if succeeds { result.bytes.size <= max_message_size }
   claim if succeeds { is_stamped(result, self, head, string_field(code, text)) }
 
-  if not strings.is_string(text) { fail :bad_text }
-  if text.size > max_message_size { fail :message_too_long }
   buffer.clear()
   var writer = Writer { bytes: buffer, order: @order() }
   writer.reserve(@bytes.size + text.size + 16)
@@ -275,7 +268,7 @@ simd fn Message.rebuild(self, changes: [Change], body: [Part]?, take buffer: Lis
   spec head = edited.header_for(self, changes, body)
   @copy_header(edit writer, dropped, proof_only(head))
   spec kept = writer
-  add_fields(edit writer, changes)
+  add_fields(edit writer, changes, @bytes[header.kind_at])
   spec changed = writer
   if has_new_signature and not signature.is_empty() { add_signature_field(edit writer, signature) }
 
@@ -424,7 +417,7 @@ inline fn Message.copy_fields(
   proof run_copied(head, old writer, writer, start, end)
 }
 
-inline fn add_fields(edit writer: Writer, changes: [Change]) fails Problem {
+inline fn add_fields(edit writer: Writer, changes: [Change], kind: u8) fails Problem {
   spec at = old writer.bytes.size
   proved require writer.has_counts()
   claim if succeeds {
@@ -445,7 +438,13 @@ inline fn add_fields(edit writer: Writer, changes: [Change]) fails Problem {
       == Int(old writer.has_holder) + edited.holders_in_fields(changes[..done])
 
     spec before = writer
-    if change is :set(field, value) { add_field(edit writer, field.code(), value) }
+    code = change.code()
+    if change is :set(_, value) {
+      add_field(edit writer, code, value)
+    } else if header.is_needed(kind, code) {
+      fail :bad_field(code)
+    }
+
     proof one_more_change(old writer, before, writer, changes, done)
   }
 }
@@ -481,8 +480,7 @@ inline fn add_field(edit writer: Writer, code: u8, value: Part) fails Problem {
     Int(writer.has_holder) == Int(old writer.has_holder) + joined.part_holders(value)
   }
 
-  if value is :string(text) and header.takes_string(code) and strings.is_string(text) {
-    if writer.bytes.size + text.size > max_message_size { fail :message_too_long }
+  if value is :string(text) and header.takes_string(code) and names.is_name(code, text) {
     proof basic_field(code, "s", format.string(text), at, writer.order)
     writer.add_string_field(header.tag_of(code), text)
     if writer.bytes.size > max_message_size { fail :message_too_long }
@@ -501,4 +499,13 @@ inline fn add_field(edit writer: Writer, code: u8, value: Part) fails Problem {
   writer.bytes.push(code)
   parts.add_variant(edit writer, value, 2)  // It's in a struct, which is in an array.
   header.check_field(writer.bytes[start..])
+  if not is_allowed(code, value) { fail :bad_field(code) }
+}
+
+// Whether a new name is spelled correctly, and a new reply serial isn't 0.
+fn is_allowed(code: u8, value: Part) -> Bool {
+  claim if result { header_fields.is_allowed(code, joined.part_pieces(value)) }
+
+  if code == Field.reply_serial.code() { return value.as_uint32() is some(serial) and serial != 0 }
+  not header.takes_string(code) or (value.as_string() is some(text) and names.is_name(code, text))
 }

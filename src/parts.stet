@@ -41,6 +41,17 @@ internal fn Part.as_uint32(self) -> u32? {
   }
 }
 
+// The text, if the part is exactly one string.
+internal fn Part.as_string(self) -> [u8]? {
+  claim if result is some(text) { part_pieces(self) == [format.string(text)] }
+
+  match self {
+    :values(values) | :renumbered(values, _) => values.as_string()
+    :string(text) => text.bytes
+    else => none
+  }
+}
+
 // A message that has been spliced, and the work that it took.
 pub data Spliced {
   bytes: List<u8>,

@@ -240,6 +240,15 @@ pub inline fn Values.text(self) -> Str? {
   @message[start..start + size].utf8() else never
 }
 
+// The text, if this is exactly one value of the type `s`.
+internal fn Values.as_string(self) -> [u8]? {
+  claim if result is some(text) { @pieces() == [format.string(text)] }
+
+  if not (@is_single() and @signature == "s") { return none }
+  proof one_piece(self)
+  @message[@start() + 4..@layout.end - 1]
+}
+
 // The number, if this is exactly one value of the type `u`.
 pub fn Values.uint32(self) -> u32? {
   claim if result is some(number) { @pieces() == [format.uint32(number)] }

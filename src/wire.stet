@@ -39,7 +39,7 @@ pub Problem is Shown {
       :nonzero_padding(at) => "the padding at byte {at} isn't zero"
       :bad_value(at) => "the value at byte {at} isn't valid for its type"
       :trailing_bytes(at) => "there's more data after the last value, at byte {at}"
-      :bad_field(code) => "header field {code} is of the wrong type, repeated or not allowed"
+      :bad_field(code) => "header field {code} is missing, malformed, repeated or not allowed"
       :bad_text => "a new string contains a NUL, or a new object path is malformed"
       :wrong_element_type => "a part of a new array isn't of the array's element type"
       :too_deep => "a value is inside more than {max_depth} containers"

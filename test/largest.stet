@@ -21,15 +21,15 @@ fn add_byte_array(edit bytes: List<u8>, size: Size) {
   bytes.grow_by(size, 7)
 }
 
-// The bytes that come before the fields of a call.
+// The bytes that come before the fields of a message whose kind, 5, needs none.
 fn fixed_header(body_size: Size, fields_size: Size) -> List<u8> {
-  var bytes: List<u8> = ['l', 1, 0, 1]
+  var bytes: List<u8> = ['l', 5, 0, 1]
   for number in [body_size, 1, fields_size] { bytes.put_le32(u32(number)) }
   bytes
 }
 
-// A call of this size, whose body is two arrays of bytes.
-fn large_call(size: Size) -> List<u8> {
+// A message of this size, whose body is two arrays of bytes.
+fn large_message(size: Size) -> List<u8> {
   var bytes = fixed_header(size - 32, 10)
   bytes.extend([8, 1, 'g', 0, 4, 'a', 'y', 'a', 'y', 0, 0, 0, 0, 0, 0, 0])
   add_byte_array(edit bytes, array_limit)
@@ -38,7 +38,7 @@ fn large_call(size: Size) -> List<u8> {
 }
 
 fn check_messages() {
-  largest = large_call(message_limit)
+  largest = large_message(message_limit)
   message = Message.parse(largest)
   spliced = message.splice([], [:values(message.body)])
   check("the largest message is copied", spliced.bytes == largest and spliced.handled_bytes == 6)
@@ -50,29 +50,30 @@ fn check_messages() {
   })
 
   check_refused("a longer message", :message_too_long, () => {
-    Message.parse(large_call(message_limit + 1)).bytes.size
+    Message.parse(large_message(message_limit + 1)).bytes.size
   })
 
   stamp: List<splice.Change> = [:set(:sender, :string(":1.42"))]
   check_refused("a sender too many", :message_too_long, () => message.splice(stamp).bytes.size)
 
-  spliced_size = Message.parse(large_call(message_limit - 8)).splice(changes).bytes.size
+  spliced_size = Message.parse(large_message(message_limit - 8)).splice(changes).bytes.size
   check("a message can grow to the limit", spliced_size == message_limit)
 }
 
-// A call that has only fields of 8 bytes, whose code the format doesn't define.
+// A message that has only fields of 8 bytes, whose code the format doesn't define.
 fn many_fields(size: Size) -> List<u8> {
   var bytes = fixed_header(0, size)
   for _ in 0..size / 8 { bytes.extend([99, 1, 'u', 0, 1, 2, 3, 4]) }
   bytes
 }
 
-// A call whose fields are one interface name of this many bytes, so they get the quick check.
+// A message whose fields are one path of this many bytes, so they get the quick check.
 fn one_long_field(size: Size) -> List<u8> {
   var bytes = fixed_header(0, size)
-  bytes.extend([2, 1, 's', 0])
+  bytes.extend([1, 1, 'o', 0])
   bytes.put_le32(u32(size - 9))
-  bytes.grow_by(size - 9, 'x')
+  bytes.push('/')
+  bytes.grow_by(size - 10, 'x')
   bytes.grow_to((bytes.size + 1).round_up(8), 0)
   bytes
 }

@@ -8,7 +8,8 @@ fn properties(key: Value, value: Value) -> Value {
   :array(`{sv}`, [:entry([key, :variant(value)])])
 }
 
-// Each place that has its own code for checking a string or a path.
+// Each place that has its own code for checking a string or a path. In the header, a string is the
+// member, so it's left out unless it could be one.
 fn in_every_place(text: Value) -> List<List<u8>> {
   is_path = text is :text('o', _)
   in_array = Value.array(signature_of([text]), [text])
@@ -17,9 +18,13 @@ fn in_every_place(text: Value) -> List<List<u8>> {
   if not is_path { bodies.push(properties(text, :number('u', 1))) }
 
   member: (u8, Value) = (3, string("m".repeat(30)))
-  var mails: List<Mail> = [Mail { fields: [(if is_path { 1 } else { 2 }, text)] }]
+  var mails = List<Mail>()
+  if is_path or (text is :text(_, bytes) and bytes.is_ascii()) {
+    mails.push(Mail { kind: 5, fields: [(if is_path { 1 } else { 3 }, text)] })
+  }
+
   for value in bodies {
-    mails.push(Mail { fields: [member, signature_field([value])], body: [value] })
+    mails.push(Mail { kind: 5, fields: [member, signature_field([value])], body: [value] })
   }
 
   mails.map(mail => encode_mail(mail))
@@ -30,7 +35,7 @@ const sizes: List<Size> = [2, 3, 8, 31, 32, 33, 62, 63, 64, 65, 127, 128, 129, 2
 test "a bad byte is found anywhere in a string or a path of any size" {
   size = each(sizes)
   (code, bad_bytes): (u8, List<u8>) = each(('s', [0, 0x80]), ('o', [0, '-', ':', '`', '{', 0xe1]))
-  good = concat(["/", "x".repeat(size - 1)])
+  good = concat([if code == 'o' { "/" } else { "_" }, "x".repeat(size - 1)])
   for bytes in in_every_place(:text(code, good)) {
     expect Message.parse(bytes) succeeds
     start = try bytes.find_bytes(good)
@@ -68,8 +73,9 @@ test "a string can be read whatever its size, and whatever it ends with" {
   text = "x".repeat(each(sizes) - 2) + each("yz", "é")
   for bytes in in_every_place(string(text)) { expect Message.parse(bytes) succeeds }
   body = [string("é".repeat(each(0, 20)))]
-  bytes = encode_mail(Mail { fields: [signature_field(body), (6, string(text))], body })
-  expect Message.parse(bytes).field(:destination)?.text() == text
+  code: u8 = if text.is_ascii() { 3 } else { 77 }
+  bytes = encode_mail(Mail { kind: 5, fields: [signature_field(body), (code, string(text))], body })
+  expect Message.parse(bytes).field(:other(code))?.text() == text
 }
 
 test "properties are too deep exactly when other values would be" {
@@ -92,8 +98,8 @@ test "properties are too deep exactly when other values would be" {
 
 test "a signature of any size is kept, wherever it is in the header" {
   body = List.filled(each(1, 7, 8, 9, 255), Value.number('y', 1))
-  before: (u8, Value) = (2, string("x".repeat(each(0, 65_490, 65_510, 70_000))))
-  bytes = encode_mail(Mail { fields: [before, signature_field(body)], body })
+  before: (u8, Value) = (1, :text('o', concat(["/", "x".repeat(each(0, 65_489, 65_509, 70_000))])))
+  bytes = encode_mail(Mail { kind: 5, fields: [before, signature_field(body)], body })
   message = Message.parse(bytes)
   expect message.splice([:set(:sender, :string(":1.2"))]).signature == signature_of(body).bytes
   expect join([:values(message.body)]).signature == signature_of(body).bytes
@@ -128,7 +134,7 @@ test "a million variants inside each other are refused before they fill the stac
   for _ in 0..1_000_000 { value.extend([1, 'v', 0]) }
   expect Values.parse("v", value) fails :too_deep
 
-  var bytes = encode_mail(Mail { fields: [] }) + [10] + value
+  var bytes = encode_mail(Mail { kind: 5, fields: [] }) + [10] + value
   bytes.store_le32(12, u32(bytes.size - 16))
   expect Message.parse(bytes) fails :too_deep
 }

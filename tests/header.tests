@@ -23,6 +23,54 @@ test "a sender that isn't a name can't be set" {
   expect Message.parse(source).splice([:set(:sender, :string("not a name"))]) fails :bad_field(7)
 }
 
+test "a misspelled name is refused" {
+  (code, name): (u8, Text) = each(
+    (3, "a.b"),
+    (3, ""),
+    (3, "9a"),
+    (3, "m".repeat(256)),
+    (2, "nodots"),
+    (2, "a..b"),
+    (2, "a.b-c"),
+    (6, "a.9b"),
+    (6, ":1"),
+  )
+  fields = [path, member].filter(field => field.0 != code) + [(code, string(name))]
+  expect Message.parse(encode_mail(Mail { fields })) fails :bad_field(bad) and bad == code
+}
+
+test "a member may have 255 letters, and a destination may have hyphens or a colon" {
+  fields: List<(u8, Value)> = each(
+    [path, (3, string("m".repeat(255)))],
+    [path, member, (6, string("a.b-c"))],
+    [path, member, (6, string(":1.9"))],
+  )
+  expect Message.parse(encode_mail(Mail { fields })) succeeds
+}
+
+test "an error needs its name, and an unknown kind needs nothing" {
+  expect Message.parse(encode_mail(Mail {
+    kind: 3,
+    fields: [(5, :number('u', 1))],
+  })) fails :bad_field(4)
+
+  expect Message.parse(encode_mail(Mail { kind: 5, fields: [] })) succeeds
+}
+
+test "the interface can be removed from a call, but not from a signal" {
+  fields: List<(u8, Value)> = [path, (2, string("a.b")), member]
+  (call, signal) = (encode_mail(Mail { fields }), encode_mail(Mail { kind: 4, fields }))
+  expect Message.parse(call).splice([:remove(:interface)]).bytes
+    == encode_mail(Mail { fields: [path, member] })
+  expect Message.parse(signal).splice([:remove(:interface)]) fails :bad_field(2)
+}
+
+test "a new reply serial can't be 0" {
+  source = encode_mail(Mail { fields: [path, member] })
+  expect Message.parse(source).splice([:set(:reply_serial, :uint32(0))]) fails :bad_field(5)
+  expect Message.parse(source).splice([:set(:reply_serial, :uint32(1))]) succeeds
+}
+
 // Expects the attempt to give the mail's bytes if its header is right, and otherwise to name a
 // field that's wrong.
 fn expect_verdict(mail: Mail, attempt: fn() -> List<u8> fails splice.Problem) {

@@ -40,7 +40,7 @@ test "the fields have the codes that the format gives them" {
 
 test "a bad byte order, kind, version or serial is refused" {
   (at, byte) = each((0, u8('L')), (1, u8(0)), (3, u8(2)), (8, u8(0)))
-  var bytes = encode_mail(Mail { fields: [] })
+  var bytes = encode_mail(Mail { kind: 5, fields: [] })
   expect Message.parse(bytes) succeeds
   bytes[at] = byte
   expect Message.parse(bytes) fails :bad_value(_)
@@ -56,19 +56,20 @@ test "a field that a receiver could misread is refused" {
     [(9, :number('i', 1))],
     [(7, :variant(name))],
   )
-  expect Message.parse(encode_mail(Mail { fields })) fails :bad_field(_)
+  expect Message.parse(encode_mail(Mail { kind: 5, fields })) fails :bad_field(_)
 }
 
 test "the body has to match the signature field" {
   body: List<Value> = [:number('u', 1)]
-  expect Message.parse(encode_mail(Mail { fields: [], body })) fails :trailing_bytes(_)
-  expect Message.parse(encode_mail(Mail { fields: [plain.signature_field(body)] })) fails :overrun(
-    _
-  )
+  expect Message.parse(encode_mail(Mail { kind: 5, fields: [], body })) fails :trailing_bytes(_)
+  expect Message.parse(encode_mail(Mail {
+    kind: 5,
+    fields: [plain.signature_field(body)],
+  })) fails :overrun(_)
 }
 
 test "the padding before the body has to be zero" {
-  var bytes = encode_mail(Mail { fields: [(7, plain.string("a"))] })
+  var bytes = encode_mail(Mail { kind: 5, fields: [(7, plain.string("a"))] })
   bytes[bytes.size - 1] = 1
   expect Message.parse(bytes) fails :nonzero_padding(31)
 }
@@ -76,6 +77,9 @@ test "the padding before the body has to be zero" {
 test "a field's value is already inside three containers" {
   var value = Value.number('y', 1)
   for _ in 0..61 { value = :variant(value) }
-  expect Message.parse(encode_mail(Mail { fields: [(10, value)] })) succeeds
-  expect Message.parse(encode_mail(Mail { fields: [(10, :variant(value))] })) fails :too_deep
+  expect Message.parse(encode_mail(Mail { kind: 5, fields: [(10, value)] })) succeeds
+  expect Message.parse(encode_mail(Mail {
+    kind: 5,
+    fields: [(10, :variant(value))],
+  })) fails :too_deep
 }

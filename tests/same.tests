@@ -95,6 +95,16 @@ fn field_part(edit rng: Rng, code: u8) -> PartPair {
     5 | 9 => PartPair { fast: :uint32(77), slow: :uint32(77) }
     8 => PartPair { fast: :signature("as"), slow: :signature("as") }
     10 => PartPair { fast: :byte(1), slow: :byte(1) }
+    2 | 3 | 4 | 6 | 7 if rng.chance(0.9) => {
+      name = "org.example.A_rather_long_name.that.goes.on.and.on.for.a.good.while"
+      part = if code == 3 {
+        name[12..rng.between(12, 31)]
+      } else {
+        name[..rng.between(3, name.size)]
+      }
+
+      PartPair { fast: :string(part), slow: :string(part) }
+    }
     else => PartPair { fast: :string(text), slow: :string(text) }
   }
 }

@@ -26,7 +26,7 @@ test "changed fields and joined bodies give a freshly encoded message" (seed: u6
   for code in samples.field_codes {
     match rng.below(5) {
       0 => new_fields.push((code, samples.field_value(edit rng, code)))
-      1 => removed.push(code)
+      1 if not samples.needed_codes(mail.kind).has(code) => removed.push(code)
       else => {}
     }
   }
@@ -62,13 +62,13 @@ test "changed fields and joined bodies give a freshly encoded message" (seed: u6
   expect Message.parse(spliced.bytes) succeeds
 }
 
-// Its fields take 11, 11, 10 and 8 bytes, without their padding.
+// Its fields take 11, 13, 10 and 8 bytes, without their padding.
 fn call() -> List<u8> {
   body: List<Value> = [plain.string("x".repeat(1000)), :number('t', 1)]
   encode_mail(Mail {
     fields: [
       (1, :text('o', "/a")),
-      (7, plain.string(":9")),
+      (7, plain.string(":9.9")),
       (3, plain.string("M")),
       signature_field(body),
     ],
@@ -86,7 +86,7 @@ test "a forged sender is replaced, and the fields around it are copied" {
   source = call()
   spliced = Message.parse(source).splice([:set(:sender, :string(":1.42"))])
   expect Message.parse(spliced.bytes).field(:sender)?.text() == ":1.42"
-  expect not spliced.bytes.contains(":9")
+  expect not spliced.bytes.contains(":9.9")
   expect spliced.handled_bytes == 5 + 14 + 2 + 4 and spliced.stretches == 3
 }
 
@@ -109,7 +109,7 @@ test "changes that would spoil the header are refused" {
     [:set(:other(0), :byte(1))],
     [:set(:signature, :signature("st"))],
     [:remove(:other(8))],
-    [:set(:sender, :string("a")), :set(:other(7), :string("b"))],
+    [:set(:sender, :string("a.a")), :set(:other(7), :string("b.b"))],
   )
   expect Message.parse(source).splice(changes) fails :bad_field(_)
 }

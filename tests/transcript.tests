@@ -34,7 +34,9 @@ fn long_values(edit rng: Rng) -> List<u8> {
   var body =
     [text, path] + [numbers, rows].map(items => Value.array(signature_of(items[..1]), items))
   rng.shuffle(edit body)
-  fields: List<(u8, Value)> = [(1, path), (2, text), signature_field(body)]
+  member = plain.string("x".repeat(rng.between(1, 200)))
+  sender = plain.string(samples.name(edit rng, 7))
+  fields: List<(u8, Value)> = [(1, path), (3, member), (7, sender), signature_field(body)]
   encode_mail(Mail { is_big: rng.chance(0.5), fields, body })
 }
 

@@ -1,5 +1,6 @@
 // A message's header: twelve fixed bytes, and then an array of fields, each a code and a variant.
 
+import ./strings
 import ./walk
 import ./wire { Order, Problem, max_array_size, max_depth }
 
@@ -87,4 +88,27 @@ pub fn check_field(field: [u8]) fails Problem {
   if code == 0 or (code <= field_types.size and type_code != field_types[code - 1]) {
     fail :bad_field(code)
   }
+}
+
+// The codes of the fields that a kind of message needs.
+pub fn needed_codes(kind: u8) -> List<u8> {
+  match kind {
+    1 => [1, 3]
+    2 => [5]
+    3 => [4, 5]
+    4 => [1, 2, 3]
+    else => []
+  }
+}
+
+// Checks the name or the reply serial in the field at the start of the bytes, whose type is right.
+pub fn check_value(field: [u8], order: Order) fails Problem {
+  code = field[0]
+  is_allowed = match code {
+    2 | 3 | 4 | 6 | 7 => strings.is_name(code, field[8..8 + order.load32(field, 4)])
+    5 => order.load32(field, 4) != 0
+    else => true
+  }
+
+  if not is_allowed { fail :bad_field(code) }
 }

@@ -33,6 +33,14 @@ pub fn Message.parse(bytes: [u8]) -> Message fails Problem {
   }
 
   body = Values.parse(signature, bytes, head.body_at, head.order)
+  for code in header.needed_codes(bytes[1]) {
+    if not head.fields.any(span => span.code == code) { fail :bad_field(code) }
+  }
+
+  for span in head.fields.sorted_by(span => span.code) {
+    header.check_value(bytes[span.start..], head.order)
+  }
+
   Message { bytes, body, fields: take head.fields }
 }
 
@@ -69,6 +77,9 @@ pub fn Message.splice(
   @copy_header(edit writer, is_dropped)
   for change in changes {
     if change is :set(field, value) { add_field(edit writer, field, value) }
+    if change is :remove(field) and header.needed_codes(@bytes[1]).has(field.code()) {
+      fail :bad_field(field.code())
+    }
   }
 
   if has_new_signature and not signature.is_empty() {
@@ -127,4 +138,5 @@ fn add_field(edit writer: Writer, field: Field, value: Part) fails Problem {
   writer.bytes.push(field.code())
   parts.add_variant(edit writer, value, 2)  // It's in a struct, which is in an array.
   header.check_field(writer.bytes[start..])
+  header.check_value(writer.bytes[start..], writer.order)
 }

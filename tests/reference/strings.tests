@@ -34,3 +34,16 @@ pub fn is_object_path(path: [u8]) -> Bool {
 
   at > 0 and at == path.size
 }
+
+// Whether the header field with this code can have this name.
+pub fn is_name(code: u8, name: [u8]) -> Bool {
+  has_colon = code >= 6 and name.starts_with(":")
+  var count = 0
+  for element in name[Int(has_colon)..].split('.') {
+    if element.is_empty() or (element[0].is_digit() and not has_colon) { return false }
+    if not element.all(byte => name_bytes.has(byte) or (byte == '-' and code >= 6)) { return false }
+    count += 1
+  }
+
+  name.size <= 255 and (count == 1) == (code == 3)
+}
