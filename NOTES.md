@@ -2,7 +2,6 @@
 
 ## Open questions
 - **Can descriptors clash in a splice that keeps its body?** The ticket on descriptors refuses any splice with two `:values` parts that hold one, and also says that a splice that keeps its body doesn't check descriptors. Those disagree when two new header fields each hold one. Today that's refused, as the safer choice, and renumbering by 0 lets it through.
-- **Should a header get more checks?** Today a splice passes on a misspelled name, a `reply_serial` of 0 and a field 10 that isn't a path, all of which libdbus refuses. It also keeps unknown fields, so a client could forge one that its receiver trusts, unless the broker removes it.
 
 ## Rules that must always hold
 1. The spliced message is byte for byte what encoding the combined values afresh would give.
@@ -13,6 +12,7 @@
 6. The count of bytes that were handled individually is true.
 7. Renumbering changes every descriptor and nothing else.
 8. A body that's spliced in never names a descriptor that its header doesn't declare.
+9. No spliced message has a misspelled name, or lacks a field that its kind needs.
 
 ## Other rules
 - The format is D-Bus, and the limits are its own: 128 MiB for a message, 64 MiB for an array, 255 codes, 32 nested arrays and 32 nested structs for a signature, and 64 containers around a value. An empty array doesn't count as a level. A move that grows an array past its limit is refused.
@@ -23,7 +23,10 @@
 - A spliced message keeps its byte order. `join` writes little-endian unless it's told otherwise.
 - The fields that are kept stay in their order, including unknown ones. Those that are set follow in the order given, and replace every field with the same code. Removing a field that isn't there does nothing. Two changes to one field are refused.
 - The signature field follows the body, and a caller can't change it. If the body's types change it goes last, or is left out for an empty body.
-- A header is refused if its version isn't 1, if its kind, serial or a field's code is 0, or if one of the fields 1 to 9 is repeated or has the wrong type. Which fields a kind of message needs, and how names are spelled, is left to the broker.
+- A header is refused if its version isn't 1, if its kind, serial or a field's code is 0, or if one of the fields 1 to 9 is repeated or has the wrong type.
+- It's also refused if its `reply_serial` is 0, if a name is misspelled, or if it lacks a field that its kind needs. That holds for parsing and for a splice's result, and the problem is `:bad_field` with the field's code. A name that isn't even a string, such as one with a NUL, is `:bad_value` when it's parsed and `:bad_text` when it's set.
+- A name has at most 255 bytes. An element is one or more ASCII letters, digits or underscores, and doesn't begin with a digit. `member` is one element, and `interface` and `error_name` are two or more, joined by dots. So are `destination` and `sender`, which may also hold hyphens. Those two may begin with a colon, and then their elements may begin with digits.
+- A call needs `path` and `member`, a return needs `reply_serial`, an error needs `error_name` and `reply_serial`, and a signal needs `path`, `interface` and `member`. Other kinds need nothing.
 - `:renumbered` takes the same stretches as `:values`. Each descriptor that changes counts as 4 handled bytes, once, even if it's also reversed. A sum above 4,294,967,295 is refused.
 - At most one `:values` part of a join or a splice may hold a descriptor, counting those in new containers and new header fields. An empty array holds none.
 - A new body's descriptors have to be below the result's `unix_fds`, which is 0 if it's absent. A splice never sets that field by itself. Descriptors in header fields, in a body that's kept and in a message that's parsed aren't compared with it.

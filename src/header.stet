@@ -380,15 +380,28 @@ pub inline fn Index.check_values(self, bytes: [u8], order: Order) fails Problem 
   proved require @is_true(bytes, order)
   claim if succeeds { fields.suit_their_kind(bytes, order) }
 
-  var present: u8 = 0
-  for code in 1..8 { present |= u8(@padding_at[code] != 0) << code }
+  present = @present_codes()
+  proof all_indexed(self, bytes, order)
   missing = if bytes[kind_at] < needs.size { needs[bytes[kind_at]] & ~present } else { 0 }
   if missing != 0 { fail :bad_field(u8(missing.trailing_zeros())) }
 
+  prove every code: u8 {
+    if 1 <= code <= 7 and fields.is_needed(bytes[kind_at], code) { has_bit(present, code) }
+  }
+
+  // A path has been checked already.
   var rest = present & 0b1111_1100
   while rest != 0 {
+    invariant rest & present & 0b1111_1100 == rest
+    invariant every code: u8 {
+      if 1 <= code <= 7 and not has_bit(rest, code) {
+        fields.suits(bytes[kind_at], code, fields.value_of(bytes, order, code))
+      }
+    }
+
     code = u8(rest.trailing_zeros())
     rest &= rest - 1
+    proof indexed_value(self, bytes, order, code)
     at = round_up(@padding_at[code], 8) + 4
     number = order.load32(bytes, at)
     is_allowed = if code == 5 {
@@ -399,6 +412,15 @@ pub inline fn Index.check_values(self, bytes: [u8], order: Order) fails Problem 
 
     if not is_allowed { fail :bad_field(code) }
   }
+}
+
+// A bit for each of the codes 1 to 7 that a field has.
+inline fn Index.present_codes(self) -> u8 {
+  claim every code in 1..8 { has_bit(result, code) == (@padding_at[code] != 0) }
+
+  var present: u8 = 0
+  for code in 1..8 { present |= u8(@padding_at[code] != 0) << code }
+  present
 }
 
 // What the index says of a known field that's there.
@@ -426,6 +448,13 @@ pub proof fn indexed_value(index: Index, bytes: [u8], order: Order, code: u8) {
   claim (value is none) == (at == 0)
   claim if value is some(pieces) and required_type(code) == 'u' {
     start + 4 <= bytes.size and fields.number_in(pieces) == reading.uint32_at(bytes, order, start)
+  }
+
+  claim if value is some(pieces) and required_type(code) == 's' {
+    start + 4 <= bytes.size
+      and start + 4 + reading.uint32_at(bytes, order, start) < bytes.size
+      and fields.text_in(pieces)
+        == bytes[start + 4..start + 4 + reading.uint32_at(bytes, order, start)]
   }
 
   indexed_field(index, bytes, order, code)

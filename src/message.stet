@@ -147,6 +147,7 @@ pub inline fn Message.splice(
       and header.takes_string(field.code())
       and names.is_name(field.code(), text) {
     proof one_string(self, changes, field.code(), text)
+    proof changes_suit(self, changes)
     return @set_string(field.code(), text, buffer)
   }
 
@@ -237,11 +238,16 @@ simd fn Message.rebuild(self, changes: [Change], body: [Part]?, take buffer: Lis
   claim if succeeds { edited.copies_whole(result, self, changes, body) }
   claim if succeeds { edited.holders(changes, body) <= 1 }
   claim if succeeds { edited.declares_its_files(self, changes, body) }
+  claim if succeeds {
+    edited.suits_its_kind(self, changes) and edited.are_distinct(changes)
+  }
 
   var dropped = Codes {}, size: Size = @fields.end
   for done, change in changes {
     invariant dropped.are(changed_codes(changes[..done])) and size <= max_message_size
+    invariant edited.are_distinct(changes[..done])
 
+    proof one_more_distinct(changes, done)
     prove changes[..done + 1][..done] == changes[..done]
     code = change.code()
     if code == Field.signature.code() or dropped.has(code) { fail :bad_field(code) }
@@ -269,6 +275,7 @@ simd fn Message.rebuild(self, changes: [Change], body: [Part]?, take buffer: Lis
   @copy_header(edit writer, dropped, proof_only(head))
   spec kept = writer
   add_fields(edit writer, changes, @bytes[header.kind_at])
+  proof changes_suit(self, changes)
   spec changed = writer
   if has_new_signature and not signature.is_empty() { add_signature_field(edit writer, signature) }
 
@@ -433,7 +440,12 @@ inline fn add_fields(edit writer: Writer, changes: [Change], kind: u8) fails Pro
     Int(writer.has_holder) == Int(old writer.has_holder) + edited.holders_in_fields(changes)
   }
 
+  claim if succeeds {
+    every change in changes { is_fair(kind, change) }
+  }
+
   for done, change in changes {
+    invariant every i in 0..done { is_fair(kind, changes[i]) }
     invariant Int(writer.has_holder)
       == Int(old writer.has_holder) + edited.holders_in_fields(changes[..done])
 
@@ -479,6 +491,8 @@ inline fn add_field(edit writer: Writer, code: u8, value: Part) fails Problem {
   claim if succeeds {
     Int(writer.has_holder) == Int(old writer.has_holder) + joined.part_holders(value)
   }
+
+  claim if succeeds { header_fields.is_allowed(code, joined.part_pieces(value)) }
 
   if value is :string(text) and header.takes_string(code) and names.is_name(code, text) {
     proof basic_field(code, "s", format.string(text), at, writer.order)

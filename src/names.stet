@@ -88,6 +88,12 @@ inline fn is_short_name(code: u8, bytes: [u8], start: Size, length: Size) -> Boo
   hyphens = masks.bitmask_x64(k => bytes[base + k] == '-') >> (start - base)
   dots = masks.bitmask_x64(k => bytes[base + k] == '.') >> (start - base)
   has_colon = is_bus_name(code) and bytes[start] == ':'
+  spec text = bytes[start..start + length]
+  prove every k in 0..length { has_bit(letters, k) == is_letter(text[k]) }
+  prove every k in 0..length { has_bit(digits, k) == (text[k] is '0'..='9') }
+  prove every k in 0..length { has_bit(hyphens, k) == (text[k] == '-') }
+  prove every k in 0..length { has_bit(dots, k) == (text[k] == '.') }
+  prove (dots.trailing_zeros() < length) == any k in Int(has_colon)..length { text[k] == '.' }
   fit_a_name(letters, digits, if is_bus_name(code) { hyphens } else { 0 }, dots, has_colon, length)
     and (dots.trailing_zeros() < length) == (code != member_code)
 }
@@ -102,6 +108,16 @@ inline fn fit_a_name(
   length: Size,
 ) -> Bool {
   require length < window
+  claim if result { Int(has_colon) < length and not has_bit(dots, length - 1) }
+  claim every k in 0..64 {
+    if result and Int(has_colon) <= k < length {
+      is_first = k == Int(has_colon) or has_bit(dots, max(k - 1, 0))
+      has_bit(letters, k)
+        or has_bit(hyphens, k)
+        or (has_bit(digits, k) and (has_colon or not is_first))
+        or (has_bit(dots, k) and not is_first)
+    }
+  }
 
   colon = u64(has_colon)
   firsts = ((dots | colon) <<% 1) | (colon ^ 1)

@@ -68,3 +68,14 @@ proof fn walked_field(bytes: [u8], message: [u8], order: Order, at: Int, layout:
 }
 
 proof fn field_is_types() { claim types.are_types("(yv)") }
+
+proof fn all_indexed(index: Index, bytes: [u8], order: Order) {
+  require index.is_true(bytes, order)
+  claim every code: u8 {
+    if 1 <= code <= 7 {
+      (fields.value_of(bytes, order, code) is none) == (index.padding_at[code] == 0)
+    }
+  } by {
+    indexed_value(index, bytes, order, code)
+  }
+}

@@ -338,3 +338,28 @@ proof fn one_string(message: Message, changes: [Change], code: u8, text: [u8]) {
   claim changes_work(changes, 16 + encoding(head.kept_fields(), 16, head.order).size, head.order)
     == Work {}
 }
+
+// Whether the change leaves its field as a message of this kind may have it.
+spec fn is_fair(kind: u8, change: Change) -> Bool {
+  value: List<Piece>? = if change is :set(_, part) { joined.part_pieces(part) } else { none }
+  header_fields.suits(kind, code_of(change), value)
+}
+
+proof fn changes_suit(message: Message, changes: [Change]) {
+  require every change in changes { is_fair(message.bytes[1], change) }
+  claim edited.suits_its_kind(message, changes)
+  decreases changes.size
+
+  if changes.size > 0 { changes_suit(message, changes[..changes.size - 1]) }
+}
+
+proof fn one_more_distinct(changes: [Change], done: Int) {
+  require 0 <= done < changes.size, edited.are_distinct(changes[..done])
+  claim changed_codes(changes[..done]).has(code_of(changes[done]))
+    or edited.are_distinct(changes[..done + 1])
+
+  prove every later in 0..done + 1 {
+    changes[..done + 1][..later] == changes[..later]
+      and changes[..done][..later] == changes[..later]
+  }
+}

@@ -145,9 +145,14 @@ proof fn one_piece(values: Values) {
       and values.pieces() == [format.uint32(reading.uint32_at(bytes, order, start))]
   }
 
+  claim if values.signature == "s" {
+    start + 4 < values.layout.end
+      and values.pieces() == [format.string(bytes[start + 4..values.layout.end - 1])]
+  }
+
   seams.once(Seams { at: start }, bytes, order, values.signature)
-  if values.signature == "u" {
-    prove values.pieces() == reading.read_basic(bytes, order, start, 'u')?.pieces
+  if values.signature == "u" or values.signature == "s" {
+    prove values.pieces() == reading.read_basic(bytes, order, start, values.signature[0])?.pieces
     reading.uint32_is_word(bytes, order, start)
   }
 }
