@@ -121,3 +121,15 @@ test "a new field can't be too deep to read" {
   expect Message.parse(Message.parse(source).splice([:set(:other(10), part)]).bytes) succeeds
   expect Message.parse(source).splice([:set(:other(10), :variant(part))]) fails :too_deep
 }
+
+test "a broker can drop every unknown field that a client sent, and set its own" {
+  (path, member): ((u8, Value), (u8, Value)) = ((1, :text('o', "/a")), (3, plain.string("M")))
+  sender: (u8, Value) = (7, plain.string(":1.42"))
+  fields: List<(u8, Value)> = [path, (77, plain.string("root")), member, (10, :number('u', 1)), (77, plain.string("again"))]
+  source = encode_mail(Mail { fields })
+  message = Message.parse(source)
+  stamp = Change.set(:sender, :string(":1.42"))
+  expect message.splice([:set(:other(77), :string("x")), :remove_unknown, stamp]).bytes
+    == encode_mail(Mail { fields: [path, member, (77, plain.string("x")), sender] })
+  expect message.splice([stamp]).bytes == encode_mail(Mail { fields: fields + [sender] })
+}
