@@ -2,6 +2,7 @@
 
 import ./fields { code_at, next_field }
 import ./format { Piece, aligned, encoding, in_order, piece_encoding, word, zeros }
+import ./header { Field }
 import ./joined { Work, part_pieces, part_types, part_work, pieces_of, types_of, work_for }
 import ./message { Change, Message }
 import ./parts { Part, Spliced }
@@ -52,7 +53,9 @@ pub spec data Header { bytes: List<u8>, order: Order, dropped: List<u8> }
 
 pub spec fn header_for(message: Message, changes: [Change], body: [Part]?) -> Header {
   has_new_signature = new_signature(message, body) != message.body.signature
-  dropped = changed_codes(changes) + if has_new_signature { [8] } else { [] }
+  dropped = changed_codes(changes)
+    + (if has_new_signature { [8] } else { [] })
+    + (if removes_unknown(changes) { codes_from(10) } else { [] })
   Header { bytes: message.bytes, order: message.body.order, dropped }
 }
 
@@ -75,14 +78,27 @@ pub spec fn Header.kept(self, at: Int, end: Int) -> List<Piece> {
 
 pub spec fn changed_codes(changes: [Change]) -> List<u8> {
   if changes.size == 0 { return [] }
-  changed_codes(changes[..changes.size - 1]) + [code_of(changes[changes.size - 1])]
+  changed_codes(changes[..changes.size - 1])
+    + if code_of(changes[changes.size - 1]) is some(code) { [code] } else { [] }
 }
 
-pub spec fn code_of(change: Change) -> u8 {
-  named = match change {
-    :set(named, _) | :remove(named) => named
-  }
+pub spec fn removes_unknown(changes: [Change]) -> Bool {
+  any change in changes { change is :remove_unknown }
+}
 
+pub spec fn codes_from(first: u8) -> List<u8> {
+  claim every code: u8 { result.has(code) == (code >= first) }
+  decreases 255 - first
+
+  if first == 255 { [255] } else { [first] + codes_from(first + 1) }
+}
+
+// The code of the field that a change is to, if it's to any one field.
+pub spec fn code_of(change: Change) -> u8? {
+  if change is :set(named, _) | :remove(named) { field_code(named) } else { none }
+}
+
+pub spec fn field_code(named: Field) -> u8 {
   match named {
     :path => 1
     :interface => 2
@@ -102,7 +118,7 @@ pub spec fn new_fields(changes: [Change]) -> List<Piece> {
   if changes.size == 0 { return [] }
   last = changes[changes.size - 1]
   new_fields(changes[..changes.size - 1])
-    + if last is :set(_, value) { new_field(code_of(last), value) } else { [] }
+    + if last is :set(named, value) { new_field(field_code(named), value) } else { [] }
 }
 
 pub spec fn new_field(code: u8, value: Part) -> List<Piece> {
@@ -144,7 +160,7 @@ pub spec fn suits_its_kind(message: Message, changes: [Change]) -> Bool {
 // Whether no field is changed twice, so that the value from `new_value` is the field's only one.
 pub spec fn are_distinct(changes: [Change]) -> Bool {
   every later in 0..changes.size {
-    not changed_codes(changes[..later]).has(code_of(changes[later]))
+    if code_of(changes[later]) is some(code) { not changed_codes(changes[..later]).has(code) }
   }
 }
 

@@ -18,13 +18,17 @@ import ./wire { Order, Problem, max_array_size, max_message_size, max_signature_
 import ./writer { Writer }
 
 // A change to a header. A field that's set goes after the fields that are kept.
-pub type Change = set(Field, Part) | remove(Field)
+pub type Change =
+  | set(Field, Part)
+  | remove(Field)
+  | remove_unknown  // Drops every field from code 10 up that the message came with.
 
-inline fn Change.code(self) -> u8 {
+inline fn Change.code(self) -> u8? {
   claim result == code_of(self)
 
   match self {
     :set(field, _) | :remove(field) => field.code()
+    :remove_unknown => none
   }
 }
 
@@ -249,7 +253,7 @@ simd fn Message.rebuild(self, changes: [Change], body: [Part]?, take buffer: Lis
 
     proof one_more_distinct(changes, done)
     prove changes[..done + 1][..done] == changes[..done]
-    code = change.code()
+    code = change.code() else continue
     if code == Field.signature.code() or dropped.has(code) { fail :bad_field(code) }
     dropped.add(code)
     if change is :set(_, value) {
@@ -450,11 +454,10 @@ inline fn add_fields(edit writer: Writer, changes: [Change], kind: u8) fails Pro
       == Int(old writer.has_holder) + edited.holders_in_fields(changes[..done])
 
     spec before = writer
-    code = change.code()
-    if change is :set(_, value) {
-      add_field(edit writer, code, value)
-    } else if header.is_needed(kind, code) {
-      fail :bad_field(code)
+    if change is :set(field, value) {
+      add_field(edit writer, field.code(), value)
+    } else if change is :remove(field) and header.is_needed(kind, field.code()) {
+      fail :bad_field(field.code())
     }
 
     proof one_more_change(old writer, before, writer, changes, done)

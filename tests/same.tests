@@ -119,6 +119,12 @@ fn compare_splices(edit rng: Rng, fast: Message, slow: slow_message.Message) {
     slow_changes.push(if is_set { :set(:other(code), part.slow) } else { :remove(:other(code)) })
   }
 
+  if rng.chance(0.2) {
+    at = rng.between(0, fast_changes.size)
+    fast_changes.insert(at, :remove_unknown)
+    slow_changes.insert(at, :remove_unknown)
+  }
+
   expect fast_outcome(() => fast.splice(fast_changes, buffer: rng.bytes(rng.below(40))))
     == slow_outcome(() => slow.splice(slow_changes))
 

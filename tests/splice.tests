@@ -43,6 +43,11 @@ test "changed fields and joined bodies give a freshly encoded message" (seed: u6
   }
 
   var expected = copy mail
+  for _ in 0..rng.below(3) {
+    changes.insert(rng.between(0, changes.size), :remove_unknown)
+    expected.fields.retain(field => field.0 < 10)
+  }
+
   expected.fields.retain(field => not removed.has(field.0))
   expected.fields.retain(field => not new_fields.any(new => new.0 == field.0))
   expected.fields.extend(new_fields)
@@ -125,11 +130,29 @@ test "a new field can't be too deep to read" {
 test "a broker can drop every unknown field that a client sent, and set its own" {
   (path, member): ((u8, Value), (u8, Value)) = ((1, :text('o', "/a")), (3, plain.string("M")))
   sender: (u8, Value) = (7, plain.string(":1.42"))
-  fields: List<(u8, Value)> = [path, (77, plain.string("root")), member, (10, :number('u', 1)), (77, plain.string("again"))]
+  fields: List<(u8, Value)> = [
+    path,
+    (77, plain.string("root")),
+    member,
+    (10, :number('u', 1)),
+    (77, plain.string("again")),
+  ]
   source = encode_mail(Mail { fields })
   message = Message.parse(source)
   stamp = Change.set(:sender, :string(":1.42"))
   expect message.splice([:set(:other(77), :string("x")), :remove_unknown, stamp]).bytes
     == encode_mail(Mail { fields: [path, member, (77, plain.string("x")), sender] })
   expect message.splice([stamp]).bytes == encode_mail(Mail { fields: fields + [sender] })
+}
+
+test "no unknown field survives :remove_unknown, and every known one does" {
+  code = u8(each(10..256))
+  known: List<(u8, Value)> = [(1, :text('o', "/a")), (3, plain.string("M")), (9, :number('u', 0))]
+  for at in 0..=known.size {
+    var fields = copy known
+    fields.insert(at, (code, :number('y', 1)))
+    source = encode_mail(Mail { fields })
+    expect Message.parse(source).splice([:remove_unknown]).bytes
+      == encode_mail(Mail { fields: known })
+  }
 }

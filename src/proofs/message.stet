@@ -188,11 +188,11 @@ proof fn one_more_change(
     new_fields(changes[..done]),
     changes_work(changes[..done], at, order),
   )
-  require if changes[done] is :set(_, value) {
+  require if changes[done] is :set(field, value) {
     parts.has_written(
       last,
       middle,
-      new_field(code_of(changes[done]), value),
+      new_field(edited.field_code(field), value),
       field_work(value, middle.bytes.size, order),
     )
   } else {
@@ -206,10 +206,10 @@ proof fn one_more_change(
     changes_work(changes[..done + 1], at, order),
   )
 
-  if changes[done] is :set(_, value) {
+  if changes[done] is :set(field, value) {
     format.encoding_of_both(
       new_fields(changes[..done]),
-      new_field(code_of(changes[done]), value),
+      new_field(edited.field_code(field), value),
       at,
       order,
     )
@@ -342,7 +342,8 @@ proof fn one_string(message: Message, changes: [Change], code: u8, text: [u8]) {
 // Whether the change leaves its field as a message of this kind may have it.
 spec fn is_fair(kind: u8, change: Change) -> Bool {
   value: List<Piece>? = if change is :set(_, part) { joined.part_pieces(part) } else { none }
-  header_fields.suits(kind, code_of(change), value)
+  code = code_of(change) else return true
+  header_fields.suits(kind, code, value)
 }
 
 proof fn changes_suit(message: Message, changes: [Change]) {
@@ -355,7 +356,7 @@ proof fn changes_suit(message: Message, changes: [Change]) {
 
 proof fn one_more_distinct(changes: [Change], done: Int) {
   require 0 <= done < changes.size, edited.are_distinct(changes[..done])
-  claim changed_codes(changes[..done]).has(code_of(changes[done]))
+  claim (code_of(changes[done]) is some(code) and changed_codes(changes[..done]).has(code))
     or edited.are_distinct(changes[..done + 1])
 
   prove every later in 0..done + 1 {

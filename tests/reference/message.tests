@@ -7,11 +7,15 @@ import ./wire { Order, Problem, max_array_size, max_message_size }
 import ./writer { Writer }
 
 // A change to a header. A field that's set goes after the fields that are kept.
-pub type Change = set(Field, Part) | remove(Field)
+pub type Change =
+  | set(Field, Part)
+  | remove(Field)
+  | remove_unknown  // Drops every field from code 10 up that the message came with.
 
-fn Change.code(self) -> u8 {
+fn Change.code(self) -> u8? {
   match self {
     :set(field, _) | :remove(field) => field.code()
+    :remove_unknown => none
   }
 }
 
@@ -62,7 +66,7 @@ pub fn Message.splice(
 ) -> Spliced fails Problem {
   var is_dropped = [false; 256]
   for change in changes {
-    code = change.code()
+    code = change.code() else continue
     if code == Field.signature.code() or replace(edit is_dropped[code], true) {
       fail :bad_field(code)
     }
