@@ -22,6 +22,7 @@
 - Values in the other byte order take the same stretches as they would in their own. Their numbers and lengths of two or more bytes count as handled, once each. Their text, single bytes and unchanged padding don't.
 - A spliced message keeps its byte order. `join` writes little-endian unless it's told otherwise.
 - The fields that are kept stay in their order, including unknown ones. Those that are set follow in the order given, and replace every field with the same code. Removing a field that isn't there does nothing. Two changes to one field are refused.
+- `:remove_unknown` drops only the fields from code 10 up that the message came with. It isn't a change to any one field, so it can be given twice, and fields that the same splice sets are still added, wherever it is among the changes. Without it, unknown fields are kept, whatever their type.
 - The signature field follows the body, and a caller can't change it. If the body's types change it goes last, or is left out for an empty body.
 - A header is refused if its version isn't 1, if its kind, serial or a field's code is 0, or if one of the fields 1 to 9 is repeated or has the wrong type.
 - It's also refused if its `reply_serial` is 0, if a name is misspelled, or if it lacks a field that its kind needs. That holds for parsing and for a splice's result, and the problem is `:bad_field` with the field's code. A name that isn't even a string, such as one with a NUL, is `:bad_value` when it's parsed and `:bad_text` when it's set.

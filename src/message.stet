@@ -246,20 +246,28 @@ simd fn Message.rebuild(self, changes: [Change], body: [Part]?, take buffer: Lis
     edited.suits_its_kind(self, changes) and edited.are_distinct(changes)
   }
 
-  var dropped = Codes {}, size: Size = @fields.end
+  var dropped = Codes {}, size: Size = @fields.end, drops_unknown = false
   for done, change in changes {
     invariant dropped.are(changed_codes(changes[..done])) and size <= max_message_size
     invariant edited.are_distinct(changes[..done])
+    invariant drops_unknown == edited.removes_unknown(changes[..done])
 
     proof one_more_distinct(changes, done)
     prove changes[..done + 1][..done] == changes[..done]
-    code = change.code() else continue
+    code = change.code() else {
+      drops_unknown = true
+      continue
+    }
+
     if code == Field.signature.code() or dropped.has(code) { fail :bad_field(code) }
     dropped.add(code)
     if change is :set(_, value) {
       size = min(size + parts.likely_part_size(value), max_message_size)
     }
   }
+
+  // This comes afterward, so that it doesn't count as a change to any one field.
+  if drops_unknown { dropped.add_unknown() }
 
   var signature = List<u8>(), has_new_signature = false
   if body is some(list) {
@@ -337,6 +345,15 @@ inline fn Codes.add(edit self, code: u8) {
   claim every other: u8 { @has(other) == (other == code or (old self).has(other)) }
 
   @words[code >> 6] |= 1 << (code & 63)
+}
+
+inline fn Codes.add_unknown(edit self) {
+  claim every code: u8 {
+    @has(code) == (code > last_known_code or (old self).has(code))
+  }
+
+  all = u64.max_value()
+  @words = [@words[0] | (all <<% (last_known_code + 1)), all, all, all]
 }
 
 inline fn Codes.has_unknown(self) -> Bool {

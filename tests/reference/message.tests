@@ -72,6 +72,8 @@ pub fn Message.splice(
     }
   }
 
+  if changes.any(change => change is :remove_unknown) { is_dropped[10..].fill(true) }
+
   signature = if body is some(list) { parts.signature_of(list) } else { copy @body.signature }
   has_new_signature = signature != @body.signature
   is_dropped[Field.signature.code()] = has_new_signature
