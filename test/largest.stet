@@ -88,6 +88,8 @@ fn check_headers() {
   changes: List<splice.Change> = [:set(:reply_serial, :uint32(1))]
   full = Message.parse(many_fields(array_limit - 8)).splice(changes).bytes
   check("a header can grow to the limit", full.size == 16 + array_limit)
+  cleaned = Message.parse(full).splice([:remove_unknown]).bytes
+  check("a header's worth of unknown fields can be dropped", cleaned.size == 16 + 8)
   check_refused("a longer header", :array_too_long, () => {
     Message.parse(full).splice([:set(:unix_fds, :uint32(1))]).bytes.size
   })
@@ -154,10 +156,32 @@ fn check_properties() {
   })
 }
 
+// An `ah` that's as long as an array can be. Its descriptors count up from `first`.
+fn descriptors(first: Size) -> List<u8> {
+  var bytes = List<u8>()
+  bytes.put_le32(array_limit)
+  for i in 0..array_limit / 4 { bytes.put_le32(u32(first + i)) }
+  bytes
+}
+
+fn check_descriptors() {
+  (source, empty) = (descriptors(0), fixed_header(0, 0))
+  body = [Part.renumbered(Values.parse("ah", source), 7)]
+  files = u32(array_limit / 4 + 7)
+  check("a full array is renumbered", join(body).handled_bytes == array_limit)
+
+  spliced = Message.parse(empty).splice([:set(:unix_fds, :uint32(files))], body).bytes
+  check("its files can be declared", Message.parse(spliced).body.bytes() == descriptors(7))
+  check_refused("a file too few", :undeclared_descriptor(files - 1), () => {
+    Message.parse(empty).splice([:set(:unix_fds, :uint32(files - 1))], body).bytes.size
+  })
+}
+
 fn main() {
   check_messages()
   check_headers()
   for order in Order.all { check_growing_arrays(order) }
   check_new_arrays()
   check_properties()
+  check_descriptors()
 }

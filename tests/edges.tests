@@ -113,8 +113,8 @@ test "a long array of structs is too deep exactly when a short one would be" {
 }
 
 // No proof limits how deep the recursion goes, so these try the deepest that input can make it.
-test "the deepest values can be taken out, moved and converted" {
-  var value = Value.number('t', 1)
+test "the deepest values can be taken out, moved, converted and renumbered" {
+  var value = Value.number(each(u8('t'), u8('h')), 1)
   has_arrays = each(true, false)
   for level in 0..64 {
     is_array = has_arrays and level % 2 == 0
@@ -126,6 +126,8 @@ test "the deepest values can be taken out, moved and converted" {
   for order in splice.Order.all {
     expect join([:values(item)], filler(4), order).bytes
       == encode([value], filler(4), order == :big)
+    expect join([:renumbered(item, 1)], filler(4), order).bytes
+      == encode(plain.renumbered([value], 1), filler(4), order == :big)
   }
 }
 
