@@ -6,8 +6,8 @@ part proofs/descriptors
 import ./format { aligned, alignment_for, descriptor_count, encoding, renumbered }
 import ./reading
 import ./renumbering { Pass, Place }
-import ./types { are_types }
 import ./signature as signatures
+import ./types { are_types }
 import ./values as checked { Values }
 import ./wire { Alignment, Order, Problem, alignment_of, round_up }
 import ./writer { FileCount, Writer }
@@ -60,7 +60,8 @@ type Cursor {
   files_needed: FileCount = 0,
 }
 
-// Passes over values of these types until `end`.
+// Passes over values of these types until `end`. It jumps there if the types can hold no
+// descriptor, once the copy is in step with the source.
 // allow(may-not-terminate): that's proved under the `must terminate` in splice.stet.
 fn Cursor.pass_until(edit self, values: Values, end: Size, codes: [u8], edit out: [u8])
     fails Problem {
@@ -69,6 +70,7 @@ fn Cursor.pass_until(edit self, values: Values, end: Size, codes: [u8], edit out
   claim if succeeds { all == @place(out) }
   decreases (values.message.size - @at, 1)
 
+  are_clear = codes.all(code => code is not 'h' | 'v')
   while @at < end {
     invariant all == @place(out).past_until(values.message, values.order, end, codes)
     invariant old @at <= @at and 4 * @count <= @to
@@ -86,17 +88,16 @@ fn Cursor.pass_until(edit self, values: Values, end: Size, codes: [u8], edit out
       )
     }
 
-    if can_jump(codes, @to - @at) { return @pass(end - @at) }
+    if are_clear and keep_their_size(codes, @to - @at) { return @pass(end - @at) }
     @pass_values(values, codes, edit out)
   }
 }
 
-// Whether values of these types hold no descriptor, and keep their size when they're moved this
-// far.
-inline fn can_jump(codes: [u8], distance: Int) -> Bool {
-  claim result == renumbering.are_plain(codes, distance)
+// Whether values of these types keep their size when they're moved this far.
+inline fn keep_their_size(codes: [u8], distance: Int) -> Bool {
+  claim result == every code in codes { distance % alignment_for(code) == 0 }
 
-  codes.all(code => code is not 'h' | 'v' and distance % alignment_of(code) == 0)
+  codes.all(code => distance & (alignment_of(code) - 1) == 0)
 }
 
 // Passes over one value for each of the types.
