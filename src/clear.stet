@@ -134,7 +134,6 @@ pub proof fn next_element(at: Int, bytes: [u8], order: Order, end: Int, codes: [
   claim Clear { at }.over_until(bytes, order, end, codes)
     == Clear { at }.over_values(bytes, order, codes)?.over_until(bytes, order, end, codes)
 
-  reading.values_take_bytes(bytes, order, at, codes)
   if read_values(bytes, order, at, codes) is some(first)
       and read_until(bytes, order, first.end, end, codes) is some(rest) {
     format.descriptors_of_both(first.pieces, rest)
@@ -156,9 +155,6 @@ pub proof fn in_array(at: Int, bytes: [u8], order: Order, element: [u8]) {
 
   if array_bounds(bytes, order, at, alignment_for(element[0])) is some((start, end)) {
     reading.until_in_prefix(bytes[..end], bytes, order, start, end, element)
-    if read_until(bytes, order, start, end, element) is some(items) {
-      format.descriptors_of_one(:array(alignment_for(element[0]), items))
-    }
   }
 }
 
@@ -168,20 +164,6 @@ pub proof fn in_variant(at: Int, bytes: [u8], order: Order) {
     Clear { at }.over_variant(bytes, order)
       == Clear { at: end }.over_values(bytes, order, bytes[at + 1..end - 1])
   }
-
-  if signature_end(bytes, at) is some(end)
-      and read_values(bytes, order, end, bytes[at + 1..end - 1]) is some(inner) {
-    format.descriptors_of_both([:basic(1, [], bytes[at..end])], inner.pieces)
-  }
-}
-
-pub proof fn variant_in_prefix(at: Int, prefix: [u8], bytes: [u8], order: Order) {
-  require prefix.is_prefix_of(bytes), 0 <= at <= prefix.size
-  claim if Clear { at }.over_variant(prefix, order) is some(next) {
-    Clear { at }.over_variant(bytes, order) == next
-  }
-
-  reading.variant_in_prefix(prefix, bytes, order, at)
 }
 
 // The same steps, for a signature that's exactly one type.
@@ -196,16 +178,6 @@ pub proof fn only_type(at: Int, bytes: [u8], order: Order, codes: [u8]) {
   }
 
   claim if is_type(codes) and codes[0] == 'a' { all == here.over_array(bytes, order, codes[1..]) }
-
-  if codes.size == 0 { return }
-  if is_type(codes) { types.type_has_one_end(codes, 0, codes.size) }
-  step(at, bytes, order, codes, 0, codes.size)
-  prove every next in 0..bytes.size + 1 {
-    Clear { at: next }.over_values(bytes, order, codes[codes.size..codes.size])
-      == Clear { at: next }
-  } by {
-    no_values(next, bytes, order, codes[codes.size..codes.size])
-  }
 }
 
 proof fn values_by_types(bytes: [u8], order: Order, at: Int, codes: [u8]) {
@@ -295,12 +267,10 @@ pub proof fn after_key(at: Int, bytes: [u8], order: Order, key_end: Int) {
 
   if are_zeros(bytes, at, start) and basic_end(bytes, order, start, 's') == key_end {
     step(at, bytes, order, `{sv}`, 0, 4)
-    prove Clear { at }.over_basic(bytes, order, '{') == Clear { at: start }
     step(start, bytes, order, `{sv}`, 1, 4)
     step(key_end, bytes, order, `{sv}`, 2, 4)
     if Clear { at: key_end }.over_variant(bytes, order) is some(last) {
       step(last.at, bytes, order, `{sv}`, 3, 4)
-      no_values(last.at, bytes, order, `{sv}`[4..4])
     }
   }
 }
@@ -328,7 +298,6 @@ pub proof fn split(
 
   decreases middle - index
 
-  no_values(at, bytes, order, codes[index..middle])
   if index == middle { return }
   step(at, bytes, order, codes, index, end)
   step(at, bytes, order, codes, index, middle)
@@ -383,12 +352,8 @@ pub proof fn next_item(at: Int, bytes: [u8], order: Order, end: Int, codes: [u8]
       ) is not none
   }
 
-  types.first_type(codes, type_at, codes.size)
   next_element(at, bytes, order, end, codes)
   split(at, bytes, order, codes, type_at, type_at, type_end, codes.size)
-  if Clear { at }.over_values(bytes, order, codes[type_at..type_end]) is some(next) {
-    no_values(next.at, bytes, order, codes[type_end..codes.size])
-  }
 }
 
 // What's in a clear container is clear.
@@ -424,27 +389,15 @@ pub proof fn contents(start: Int, bytes: [u8], order: Order, end: Int, codes: [u
 
   size = codes.size
   next_element(start, bytes, order, end, codes)
-  once(start, bytes, order, codes)
-  prove Clear { at: start }.over_values(bytes, order, codes) == Clear { at: end }
-  only_type(start, bytes, order, codes)
   if codes[0] is '(' | '{' {
     types.struct_is_type(codes, 0, size)
     types.types_of_slice(codes, 1, size - 1)
     step(start, bytes, order, codes, 0, size)
-    prove Clear { at: start }.over_basic(bytes, order, codes[0]) == Clear { at: start }
     split(start, bytes, order, codes, 1, 1, size - 1, size)
     if Clear { at: start }.over_values(bytes, order, codes[1..size - 1]) is some(last) {
       only_type(last.at, bytes, order, codes[size - 1..size])
-      prove last.at == end
     }
-
-    once(start, bytes, order, codes[1..size - 1])
-  } else if codes[0] == 'a' {
-    types.type_in_slice(codes, 0, size, size)
-    in_array(start, bytes, order, codes[1..])
   } else if codes[0] == 'v' {
-    prove types.level(codes, 1) == 0 and size == 1
-    prove read_variant(bytes, order, start)?.end == end
     in_variant(start, bytes, order)
     once(nul_at + 1, bytes, order, bytes[start + 1..nul_at])
   }

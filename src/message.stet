@@ -227,7 +227,6 @@ inline fn Message.end_header(
 
   claim old writer.copied_bytes - 4 <= writer.copied_bytes <= old writer.copied_bytes
 
-  proof reading.uint32_is_word(@bytes, head.order, fields_length_at)
   if writer.bytes.size > max_message_size { fail :message_too_long }
   length = writer.bytes.size - fields_at
   if length > max_array_size { fail :array_too_long }
@@ -466,10 +465,6 @@ inline fn add_fields(edit writer: Writer, changes: [Change], kind: u8) fails Pro
   }
 
   for done, change in changes {
-    invariant every i in 0..done { is_fair(kind, changes[i]) }
-    invariant Int(writer.has_holder)
-      == Int(old writer.has_holder) + edited.holders_in_fields(changes[..done])
-
     spec before = writer
     if change is :set(field, value) {
       add_field(edit writer, field.code(), value)

@@ -89,6 +89,8 @@ inline fn is_short_name(code: u8, bytes: [u8], start: Size, length: Size) -> Boo
   dots = masks.bitmask_x64(k => bytes[base + k] == '.') >> (start - base)
   has_colon = is_bus_name(code) and bytes[start] == ':'
   spec text = bytes[start..start + length]
+
+  // Bit k of each mask is about the text's byte k.
   prove every k in 0..length { has_bit(letters, k) == is_letter(text[k]) }
   prove every k in 0..length { has_bit(digits, k) == (text[k] is '0'..='9') }
   prove every k in 0..length { has_bit(hyphens, k) == (text[k] == '-') }

@@ -195,6 +195,8 @@ pub simd fn add_parts(edit writer: Writer, parts: [Part], depth: Size) fails Pro
   for done, part in parts {
     // Each part is encoded from where the one before it ended.
     invariant has_written_parts(writer, old writer, parts[..done])
+
+    // The writer's record of descriptors covers all the parts so far.
     invariant has_recorded(writer, old writer, pieces_of(parts[..done]), holders_in(parts[..done]))
 
     spec before = writer

@@ -107,8 +107,6 @@ proof fn past_one_descriptor(place: Place, number: Int, end: Int, order: Order) 
   claim if place.past([:descriptor(number)], end, order) is some(next) {
     next.to == start + 4 and next.out == flipped(place.out, start, 4)
   }
-
-  past_one_basic(place, 4, word(number), [], end, order)
 }
 
 proof fn past_one_array(

@@ -253,7 +253,6 @@ internal fn Values.as_string(self) -> [u8]? {
 pub fn Values.uint32(self) -> u32? {
   claim if result is some(number) { @pieces() == [format.uint32(number)] }
 
-  proof if @is_one_value() { one_piece(self) }
   if @is_single() and @signature == "u" { @order.load32(@message, @layout.start) } else { none }
 }
 

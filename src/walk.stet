@@ -239,7 +239,6 @@ inline fn Walker.inline_variant(edit self, bytes: [u8], at: Size, depth: Depth) 
   proof usual_variants(@seams(end), bytes, @order, inner)
   proof clear.in_variant(at, bytes, @order)
   proof clear.only_type(end, bytes, @order, inner)
-  proof quick.shape_of(inner.first() else 0)
   match inner {
     [code] if signatures.is_basic(code) => {
       _ = @enter(depth)
@@ -397,7 +396,6 @@ inline fn Walker.strings(edit self, bytes: [u8], start: Size) fails Problem {
 
   var at = start
   while at < bytes.size {
-    invariant @is_clear() == (old self).is_clear()
     invariant start <= at <= bytes.size and @seams(start) == (old self).seams(start)
     invariant all == @seams(at).over_until(bytes, @order, bytes.size, "s")
 

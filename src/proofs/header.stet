@@ -62,7 +62,6 @@ proof fn walked_field(bytes: [u8], message: [u8], order: Order, at: Int, layout:
   clear.step(start, bytes, order, "(yv)", 0, 4)
   clear.step(start, bytes, order, "(yv)", 1, 4)
   clear.step(start + 1, bytes, order, "(yv)", 2, 4)
-  clear.variant_in_prefix(start + 1, bytes, message, order)
   codes = message[start + 2..start + 2 + message[start + 1]]
   prove types.is_type(codes) and types.level(codes, 1) == types.opening(codes[0])
 }

@@ -258,7 +258,6 @@ proof fn body_is_kept(message: Message, head: Header, all: [Piece], front: [u8])
     body.message, body.order, body.layout.start, body.layout.end, body.signature, front.size,
   )
   reading.uint32_is_word(head.bytes, head.order, 4)
-  message_ends(head, all, body.pieces(), front, front + body.bytes())
 }
 
 spec fn Message.has(self, head: Header) -> Bool {
@@ -358,9 +357,4 @@ proof fn one_more_distinct(changes: [Change], done: Int) {
   require 0 <= done < changes.size, edited.are_distinct(changes[..done])
   claim (code_of(changes[done]) is some(code) and changed_codes(changes[..done]).has(code))
     or edited.are_distinct(changes[..done + 1])
-
-  prove every later in 0..done + 1 {
-    changes[..done + 1][..later] == changes[..later]
-      and changes[..done][..later] == changes[..later]
-  }
 }

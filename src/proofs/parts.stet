@@ -41,7 +41,6 @@ proof fn unchanged(values: Values, offset: Int) {
       and format.files_needed(pieces) == 0
   }
 
-  checked.layout_is_true(values)
   format.renumbered_by_0(pieces)
   if format.descriptor_count(pieces) == 0 { format.without_descriptors(pieces, offset) }
 }
@@ -66,9 +65,6 @@ pub proof fn piece_and_rest(piece: Piece, rest: [Piece], at: Int, order: Order) 
   claim if piece is :basic(_, _, _) {
     format.files_needed([piece] + rest) == format.files_needed(rest)
   }
-
-  format.encoding_of_both([piece], rest, at, order)
-  format.descriptors_of_both([piece], rest)
 }
 
 // Values whose alignment is 1 have no number of several bytes.

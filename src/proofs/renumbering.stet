@@ -26,9 +26,6 @@ pub proof fn basic_step(place: Place, source: [u8], order: Order, codes: [u8], i
   if read_basic(source, order, place.at, codes[index]) is some(first)
       and read_values(source, order, first.end, codes[index + 1..]) is some(rest) {
     after_both(place.pass, first.pieces, rest.pieces)
-    after_one(place.pass, first.pieces[0])
-    prove place.past_basic(source, order, codes[index])
-      == Place { at: first.end, pass: place.pass.after(first.pieces) }
   }
 }
 
@@ -46,13 +43,10 @@ pub proof fn variant_step(place: Place, source: [u8], order: Order, codes: [u8],
         ?.past_values(source, order, codes[index + 1..])
       == all
 
-  prove read_variant(source, order, place.at) is not none
   if signature_end(source, place.at) is some(end)
       and read_values(source, order, end, source[place.at + 1..end - 1]) is some(inner)
       and read_values(source, order, inner.end, codes[index + 1..]) is some(rest) {
     piece = Piece.basic(1, [], source[place.at..end])
-    after_one(place.pass, piece)
-    after_both(place.pass, [piece], inner.pieces)
     after_both(place.pass, [piece] + inner.pieces, rest.pieces)
   }
 }
@@ -82,7 +76,6 @@ pub proof fn array_step(place: Place, source: [u8], order: Order, codes: [u8], i
       and read_until(source, order, start, end, element) is some(items)
       and read_values(source, order, end, codes[type_end..]) is some(rest) {
     after_both(place.pass, [:array(alignment, items)], rest.pieces)
-    after_one(place.pass, :array(alignment, items))
   }
 }
 
