@@ -1,7 +1,8 @@
 # Notes
 
 ## Open questions
-- **Can descriptors clash in a splice that keeps its body?** The ticket on descriptors refuses any splice with two `:values` parts that hold one, and also says that a splice that keeps its body doesn't check descriptors. Those disagree when two new header fields each hold one. Today that's refused, as the safer choice, and renumbering by 0 lets it through.
+- **Can descriptors clash in a splice that keeps its body?** The rules for descriptors refuse any splice with two `:values` parts that hold one, and also say that a splice that keeps its body doesn't check descriptors. Those disagree when two new header fields each hold one. Today that's refused, as the safer choice, and renumbering by 0 lets it through.
+- **May a value be slower to move if it was taken from beside a descriptor?** Descriptors are meant to cost nothing for values that have none. That holds if they were parsed without any. But parsing only records that there's a descriptor somewhere, so a value with variants that `items()`, `inside()` or `field()` takes from beside one is read again when it's moved (README.md has the time). Avoiding that would take a list of positions, and a `Values` owns no memory.
 
 ## Rules that must always hold
 1. The spliced message is byte for byte what encoding the combined values afresh would give.

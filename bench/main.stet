@@ -55,7 +55,8 @@ fn time_small_call() {
 fn time_large_array(element: Str, elements: [Part]) {
   row = join([:array(element, List.filled(1000, copy elements).flatten())])
   inside = Values.parse(row.signature, row.bytes).inside() else panic("it's an array")
-  large = join([:array(element, List.filled(60_000_000 / row.bytes.size, Part.values(inside)))])
+  large =
+    join([:array(element, List.filled(60_000_000 / row.bytes.size, Part.renumbered(inside, 0)))])
   values = Values.parse(large.signature, large.bytes)
 
   var buffer = List<u8>()
@@ -75,6 +76,12 @@ fn time_large_array(element: Str, elements: [Part]) {
         buffer.size
       })
     }
+
+    bench.time("move by 4, and renumber", once, _ => {
+      buffer.truncate(4)
+      buffer = join([:renumbered(values, 1)], replace(edit buffer, [])).bytes
+      buffer.size
+    })
   })
 
   Console.print("An array of {element}, of {large.bytes.size.with_commas()} bytes\n{report.text()}")
@@ -83,6 +90,7 @@ fn time_large_array(element: Str, elements: [Part]) {
 fn main() {
   time_small_call()
   time_large_array("u", [:uint32(1)])
+  time_large_array("h", [:renumbered(Values.parse("h", [0, 0, 0, 0]), 0)])
   time_large_array("s", [:string("org.example.Lamp"), :string("hall")])
   time_large_array("v", [:variant(:uint32(1)), :variant(:structure([:byte(1), :uint32(2)]))])
   time_large_array(`{sv}`, properties())
