@@ -1,8 +1,7 @@
 # Notes
 
 ## Open questions
-- **Can descriptors clash in a splice that keeps its body?** The rules for descriptors refuse any splice with two `:values` parts that hold one, and also say that a splice that keeps its body doesn't check descriptors. Those disagree when two new header fields each hold one. Today that's refused, as the safer choice, and renumbering by 0 lets it through.
-- **May a value be slower to move if it was taken from beside a descriptor?** Descriptors are meant to cost nothing for values that have none. That holds if they were parsed without any. But parsing only records that there's a descriptor somewhere, so a value with variants that `items()`, `inside()` or `field()` takes from beside one is read again when it's moved (README.md has the time). Avoiding that would take a list of positions, and a `Values` owns no memory.
+- **Does a removal that leads nowhere overlap the values that it passes through?** Such a removal is ignored, and an edit inside a value that another replaces or removes is refused. Both could apply to removing `[0, "b"]` and also `[0, "b", 5]`. Today the second is ignored, since it names no value.
 
 ## Rules that must always hold
 1. The spliced message is byte for byte what encoding the combined values afresh would give.
@@ -14,6 +13,8 @@
 7. Renumbering changes every descriptor and nothing else.
 8. A body that's spliced in never names a descriptor that its header doesn't declare.
 9. No spliced message has a misspelled name, or lacks a field that its kind needs.
+10. Edits change what they name and nothing else, and the result is a fresh encoding.
+11. Untouched neighbors are copied together: whole if they land in step, and otherwise in four stretches at most.
 
 ## Other rules
 - The format is D-Bus, and the limits are its own: 128 MiB for a message, 64 MiB for an array, 255 codes, 32 nested arrays and 32 nested structs for a signature, and 64 containers around a value. An empty array doesn't count as a level. A move that grows an array past its limit is refused.
@@ -30,6 +31,16 @@
 - A name has at most 255 bytes. An element is one or more ASCII letters, digits or underscores, and doesn't begin with a digit. `member` is one element, and `interface` and `error_name` are two or more, joined by dots. So are `destination` and `sender`, which may also hold hyphens. Those two may begin with a colon, and then their elements may begin with digits.
 - A call needs `path` and `member`, a return needs `reply_serial`, an error needs `error_name` and `reply_serial`, and a signal needs `path`, `interface` and `member`. Other kinds need nothing.
 - `:renumbered` takes the same stretches as `:values`. Each descriptor that changes counts as 4 handled bytes, once, even if it's also reversed. A sum above 4,294,967,295 is refused.
-- At most one `:values` part of a join or a splice may hold a descriptor, counting those in new containers and new header fields. An empty array holds none.
+- At most one `:values` part of a join or a splice may hold a descriptor, counting those in new containers and new header fields. An empty array holds none. That also holds for a splice that keeps its body. The values that some edits keep count as one such part, unless they're renumbered. A descriptor that's removed or replaced doesn't count, and renumbering leaves the edits' new parts alone.
 - A new body's descriptors have to be below the result's `unix_fds`, which is 0 if it's absent. A splice never sets that field by itself. Descriptors in header fields, in a body that's kept and in a message that's parsed aren't compared with it.
 - A dict entry can be moved only into an array.
+- A position in a path counts from 0, first among the starting values, and then among what the last step's value holds. A dictionary holds entries, an entry its key and value, and a variant one value.
+- A key follows a step to a dictionary, so it can't come first. It's any part that is one valid basic value, and matches the same type and bits in either byte order, before the dictionary is renumbered.
+- A path leads nowhere if a position is too large or a key is absent, and its later steps aren't looked at. It's refused if it steps into a basic value, gives a key where there's no dictionary with that type of key, or gives a key that the dictionary has twice.
+- Replacing at an absent key adds that entry at the dictionary's end, if the key is the last step. Removing at a key removes its whole entry. A removal that leads nowhere is ignored, even in the counts. Any other edit that leads nowhere is refused, as is replacing or removing at an empty path.
+- An insertion goes in a container, or among the starting values if its path is empty, at a position from 0 to their number. Its keys aren't checked for repeats.
+- Every path and position refers to the values before any edit. What's inserted or added at one place keeps the edits' order, and goes before the value that's there or its replacement.
+- Edits are refused if one is at or inside a value that another replaces or removes, however their paths are spelled, or if two add the same key. The problem names the later of the two. If several edits are at fault, it names the first of them in the list, counting from 0.
+- Types follow the edits, but an array keeps its element type. An edit's part may be any number of values. Whatever would be refused in a container built by hand is refused by the join or the splice, and the limits apply only to its result.
+- Each run of untouched neighbors counts as one series of values does, and the containers around an edit count as new ones do.
+- Going deeper along a path doesn't read the values again at each level, and an array or a dictionary isn't read again for each edit. A value that's taken from beside a descriptor may be read again when it's moved.
