@@ -13,10 +13,12 @@ import ./src/header
 import ./src/joined
 import ./src/message
 import ./src/parts as joining
+import ./src/paths
 import ./src/values
 import ./src/wire
 
 pub type Change = message.Change
+pub type Fault = wire.Fault
 pub type Field = header.Field
 pub type Items = values.Items
 pub type Message = message.Message
@@ -24,6 +26,7 @@ pub type Order = wire.Order
 pub type Part = joining.Part
 pub type Problem = wire.Problem
 pub type Spliced = joining.Spliced
+pub type Step = paths.Step
 pub type Values = values.Values
 
 // Encodes the parts one after another, after `onto`, which is the start of their new message. To

@@ -172,3 +172,36 @@ fn pass(
     if open == 0 { return (at, index) }
   }
 }
+
+// Where one value for each of the types ends. This looks for no seams, so it jumps over every
+// array.
+pub fn end_of_values(bytes: [u8], start: Size, codes: [u8], order: Order) -> Size {
+  var at = start, index: Size = 0
+  while index < codes.size {
+    code = codes[index]
+    index += 1
+    if code == 'a' {
+      length_at = round_up(at, 4)
+      at = round_up(length_at + 4, alignment_of(codes[index])) + order.load32(bytes, length_at)
+      index = signatures.type_end(codes, index)
+    } else if code == 'v' {
+      nul_at = at + 1 + Int(bytes[at])
+      at = end_of_values(bytes, nul_at + 1, bytes[at + 1..nul_at], order)
+    } else {
+      at = end_of_basic(bytes, at, code, order)
+    }
+  }
+
+  at
+}
+
+// A bracket has no bytes but its padding.
+pub inline fn end_of_basic(bytes: [u8], at: Size, code: u8, order: Order) -> Size {
+  start = round_up(at, alignment_of(code))
+  match code {
+    '(' | '{' | ')' | '}' => start
+    's' | 'o' => start + 5 + order.load32(bytes, start)
+    'g' => start + 2 + Int(bytes[start])
+    else => start + alignment_of(code)
+  }
+}

@@ -5,6 +5,7 @@ part proofs/values
 import ./clear { Clear }
 import ./format { Piece, aligned, alignment_for }
 import ./layout { Depth, Layout }
+import ./paths { Step }
 import ./reading { basic_end, read_until, read_values, read_variant }
 import ./seams { Seams }
 import ./signature as signatures
@@ -214,15 +215,21 @@ pub fn Values.inside(self) -> Values? {
 
   var layout = survey.series(@message, at, @layout.end, signature, @order)
   layout.may_hold_descriptors = @layout.may_hold_descriptors
-
-  // An empty array adds nothing to the depth.
-  layout.depth = if layout.start == layout.end {
-    0
-  } else {
-    Depth.of(Int(@layout.depth) - 1) else panic("a container counts toward the depth")
-  }
-
+  layout.depth = depth_inside(@layout.depth, layout.start == layout.end)
   Values { message: @message, signature, order: @order, form, layout }
+}
+
+// The depth of what a container holds. An empty array adds nothing to the depth.
+internal inline fn depth_inside(depth: Depth, is_empty: Bool) -> Depth {
+  if is_empty { return 0 }
+  Depth.of(Int(depth) - 1) else panic("a container counts toward the depth")
+}
+
+// The value at a path, or none if the path leads nowhere. An empty path gives these values.
+pub fn Values.lookup(self, path: [Step]) -> Values? fails Problem {
+  from self
+
+  paths.lookup(self, path)
 }
 
 // The contents, if this is exactly one string, object path or signature.
@@ -323,6 +330,17 @@ pub Items is Iterator {
     @type_at = if type_end == @signature.size { 0 } else { type_end }
     Values { message: @message, signature, order: @order, form: :single, layout }
   }
+}
+
+// Values that have been checked as a part of others, and whose layout has been found.
+internal inline fn surveyed(
+  message: [u8],
+  signature: [u8],
+  order: Order,
+  form: Form,
+  layout: Layout,
+) -> Values {
+  Values { message, signature, order, form, layout }
 }
 
 // The basic value from `start` to `end`, which has been checked.

@@ -30,6 +30,12 @@ pub type Problem =
   | descriptor_too_large
   | clashing_descriptors
   | undeclared_descriptor(u32)  // The largest descriptor in the body.
+  | bad_path(Fault)
+
+// Why a path was refused.
+pub table Fault   | reason: Str {
+  not_a_container | "it steps into a basic value"
+}
 
 pub Problem is Shown {
   fn text(self) -> Text {
@@ -48,6 +54,7 @@ pub Problem is Shown {
       :descriptor_too_large => "a renumbered file descriptor would be above {u32.max_value()}"
       :clashing_descriptors => "two parts hold file descriptors, and neither is renumbered"
       :undeclared_descriptor(number) => "the body's file descriptor {number} isn't below unix_fds"
+      :bad_path(fault) => "the path is refused, since {fault.reason}"
     }
   }
 }

@@ -1,0 +1,96 @@
+// Moves through values that have already been checked. Unlike `Values.items` and `Values.inside`,
+// it enters a container without reading what's in it, so going deeper doesn't read anything twice.
+
+import ./layout { Depth }
+import ./signature as signatures
+import ./survey
+import ./values as checked { Form, Values }
+import ./wire { Order, alignment_of, round_up }
+
+// A place among some starting values, or among those that a container holds.
+pub type Cursor {
+  message: [u8],
+  pub readonly order: Order,
+  form: Form,
+  types: [u8],  // Those of the values that are left, or the type of each of an array's elements.
+  at: Size,     // Where the next value's padding starts.
+  end: Size,    // Where an array's elements end. Other values end when their types do.
+  depth: Depth,
+  may_hold_descriptors: Bool,
+}
+
+pub fn Cursor.new(values: Values) -> Cursor {
+  Cursor {
+    message: values.message,
+    order: values.order,
+    form: values.form,
+    types: values.signature,
+    at: values.layout.start,
+    end: values.layout.end,
+    depth: values.layout.depth,
+    may_hold_descriptors: values.layout.may_hold_descriptors,
+  }
+}
+
+pub inline fn Cursor.is_done(self) -> Bool {
+  if @form is :elements { @at == @end } else { @types.is_empty() }
+}
+
+pub inline fn Cursor.next_type(self) -> [u8] {
+  proved require not @is_done()
+
+  if @form is :elements { @types } else { @types[..signatures.type_end(@types, 0)] }
+}
+
+// The next value, ready to be read or moved.
+pub fn Cursor.value(self) -> Values {
+  proved require not @is_done()
+
+  signature = @next_type()
+  var layout = survey.one(@message, @at, signature, 0, @order).0
+  layout.depth = @depth
+  layout.may_hold_descriptors = @may_hold_descriptors
+  checked.surveyed(@message, signature, @order, :single, layout)
+}
+
+// The start of what the next value holds, or none if it's a basic value.
+pub fn Cursor.inside(self) -> Cursor? {
+  proved require not @is_done()
+
+  outer = @next_type()
+  start = round_up(@at, alignment_of(outer[0]))
+  (form, types, at, end): (Form, [u8], Size, Size) = match outer[0] {
+    '(' | '{' => (:series, outer[1..outer.size - 1], start, 0)
+    'a' => {
+      first = round_up(start + 4, alignment_of(outer[1]))
+      (:elements, outer[1..], first, first + @order.load32(@message, start))
+    }
+    'v' => {
+      nul_at = start + 1 + Int(@message[start])
+      (:single, @message[start + 1..nul_at], nul_at + 1, 0)
+    }
+    else => return none
+  }
+
+  depth = checked.depth_inside(@depth, form is :elements and at == end)
+  Cursor { ..self, form, types, at, end, depth }
+}
+
+// Passes over the next value.
+pub inline fn Cursor.step(edit self) {
+  proved require not @is_done()
+
+  codes = @next_type()
+  @at = survey.end_of_values(@message, @at, codes, @order)
+  if @form is not :elements { @types = @types[codes.size..] }
+}
+
+// Passes over this many values, or over all that are left. Returns whether there were enough.
+pub fn Cursor.skip(edit self, count: Size) -> Bool {
+  for _ in 0..count {
+    if @is_done() { return false }
+    @step()
+  }
+
+  true
+}
