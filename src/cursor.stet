@@ -17,6 +17,7 @@ pub type Cursor {
   end: Size,    // Where an array's elements end. Other values end when their types do.
   depth: Depth,
   may_hold_descriptors: Bool,
+  is_in_array: Bool = false,  // The starting values aren't, even if they're an array's elements.
 }
 
 pub fn Cursor.new(values: Values) -> Cursor {
@@ -53,6 +54,19 @@ pub fn Cursor.value(self) -> Values {
   checked.surveyed(@message, signature, @order, :single, layout)
 }
 
+// The type of the keys, if this is in a dictionary.
+pub fn Cursor.key_type(self) -> u8? {
+  if @is_in_array and @types is ['{', code, ..] { code } else { none }
+}
+
+// The encoded key of the next value, which is a dict entry.
+pub inline fn Cursor.next_key(self) -> [u8] {
+  proved require not @is_done() and @key_type() is not none
+
+  start = round_up(@at, 8)
+  @message[start..survey.end_of_basic(@message, start, @types[1], @order)]
+}
+
 // The start of what the next value holds, or none if it's a basic value.
 pub fn Cursor.inside(self) -> Cursor? {
   proved require not @is_done()
@@ -73,7 +87,7 @@ pub fn Cursor.inside(self) -> Cursor? {
   }
 
   depth = checked.depth_inside(@depth, form is :elements and at == end)
-  Cursor { ..self, form, types, at, end, depth }
+  Cursor { ..self, form, types, at, end, depth, is_in_array: form is :elements }
 }
 
 // Passes over the next value.

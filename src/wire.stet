@@ -35,6 +35,9 @@ pub type Problem =
 // Why a path was refused.
 pub table Fault   | reason: Str {
   not_a_container | "it steps into a basic value"
+  bad_key         | "a key isn't one valid basic value"
+  no_dictionary   | "there's no dictionary with that type of key"
+  repeated_key    | "the dictionary has that key twice"
 }
 
 pub Problem is Shown {

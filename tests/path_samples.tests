@@ -1,28 +1,111 @@
 // Makes random paths, and gives them to the package.
 
 import random { Rng }
-import splice
-import ./plain { Value }
+import splice { Order, Part, Values }
+import ./plain { Value, encode, signature_of, string }
 import ./plain_paths { Step, follow, held_at }
+import ./samples { filler }
+
+pub fn property(name: Str, take value: Value) -> Value { :entry([string(name), :variant(value)]) }
+
+pub fn properties() -> Value {
+  :array(`{sv}`, [
+    property("a", :number('u', 1)),
+    property("b", :number('t', 2)),
+    property("c", string("x")),
+  ])
+}
+
+pub fn with_repeated_key() -> Value {
+  pairs = [("k", "1"), ("m", "2"), ("k", "3")]
+  :array(`{ss}`, pairs.map(pair => Value.entry([string(pair.0), string(pair.1)])))
+}
+
+// Returns random values. Dictionaries are rare among those, so some are put in one.
+pub fn values(edit rng: Rng) -> List<Value> {
+  var all = if rng.chance(0.3) {
+    samples.values_with_descriptors(edit rng)
+  } else {
+    samples.values(edit rng)
+  }
+
+  while not all.is_empty() and rng.chance(0.5) {
+    code = "ysqtgh"[rng.below(6)]
+    entries = all.map(value => Value.entry([key(edit rng, code), :variant(value)]))
+    all = [Value.array(signature_of(entries[..1]), entries)] + samples.values(edit rng)
+    rng.shuffle(edit all)
+  }
+
+  all
+}
+
+// Returns one of a few keys of this type.
+fn key(edit rng: Rng, code: u8) -> Value {
+  number = rng.below(if code == 'b' { 2 } else { 8 })
+  match code {
+    's' | 'g' => :text(code, List.filled(number, u8('y')))
+    'o' => :text(code, concat(["/", "y".repeat(number)]))
+    else => :number(code, u64(number))
+  }
+}
 
 // Returns a path that most often leads to a value. A step is wrong with about this chance.
 pub fn path(edit rng: Rng, values: [Value], slip: F64) -> List<Step> {
   var steps = List<Step>()
   while rng.chance(if steps.is_empty() { 0.95 } else { 0.75 }) {
-    held = if follow(values, steps) is :positions(found) { held_at(values, found) } else { none }
-    count = held?.size else 0
+    reached = if follow(values, steps) is :positions(found) { held_at(values, found) } else { none }
+    held = reached else []
     if rng.chance(slip) {
-      steps.push(:at(count + rng.below(2)))
-    } else if count > 0 {
-      steps.push(:at(rng.below(count)))
+      steps.push(match rng.below(4) {
+        0 => :key(key(edit rng, "ysu"[rng.below(3)]))
+        1 => :key(:variant(string("")))
+        else => :at(held.size + rng.below(2))
+      })
+    } else if not held.is_empty() {
+      position = rng.below(held.size)
+      if held[position] is :entry([present, _]) and rng.chance(0.6) {
+        code = signature_of([present])[0]
+        steps.push(:key(if rng.chance(0.7) { present } else { key(edit rng, code) }))
+      } else {
+        steps.push(:at(position))
+      }
     }
   }
 
   steps
 }
 
-pub fn steps_of(path: [Step]) -> List<splice.Step> {
+pub fn keys_in(path: [Step]) -> List<Value> {
+  path.filter_map(step => if step is :key(value) { value } else { none })
+}
+
+// Holds the encodings that parts borrow. Each has a random position and byte order.
+pub type Pool { sources: List<Source> }
+
+type Source { values: List<Value>, signature: Text, bytes: List<u8>, start: Size, order: Order }
+
+pub fn Pool.new(edit rng: Rng, all: [List<Value>]) -> Pool {
+  sources = all.map(values => {
+    (start, order) = (rng.below(8), Order.all[rng.below(2)])
+    bytes = encode(values, filler(start), order == :big)
+    Source { values, signature: signature_of(values), bytes, start, order }
+  })
+
+  Pool { sources }
+}
+
+pub fn Pool.part(self, values: [Value]) -> Part {
+  from self
+
+  source = @sources.first_where(source => source.values == values) else panic("it's in the pool")
+  :values(Values.parse(source.signature, source.bytes, source.start, source.order))
+}
+
+pub fn Pool.steps(self, path: [Step]) -> List<splice.Step> {
+  from self
+
   path.map(step => match step {
     :at(position) => splice.Step.at(position)
+    :key(value) => :key(@part([value]))
   })
 }
