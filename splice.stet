@@ -17,6 +17,8 @@ import ./src/paths
 import ./src/values
 import ./src/wire
 
+pub type Edited = joining.Edited
+
 pub type Change = message.Change
 pub type Fault = wire.Fault
 pub type Field = header.Field

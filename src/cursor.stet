@@ -1,7 +1,7 @@
 // Moves through values that have already been checked. Unlike `Values.items` and `Values.inside`,
 // it enters a container without reading what's in it, so going deeper doesn't read anything twice.
 
-import ./layout { Depth }
+import ./layout { Depth, Layout }
 import ./signature as signatures
 import ./survey
 import ./values as checked { Form, Values }
@@ -48,10 +48,13 @@ pub fn Cursor.value(self) -> Values {
   proved require not @is_done()
 
   signature = @next_type()
-  var layout = survey.one(@message, @at, signature, 0, @order).0
+  @values_with(signature, :single, survey.one(@message, @at, signature, 0, @order).0)
+}
+
+inline fn Cursor.values_with(self, signature: [u8], form: Form, take layout: Layout) -> Values {
   layout.depth = @depth
   layout.may_hold_descriptors = @may_hold_descriptors
-  checked.surveyed(@message, signature, @order, :single, layout)
+  checked.surveyed(@message, signature, @order, form, layout)
 }
 
 // The type of the keys, if this is in a dictionary.
@@ -94,17 +97,48 @@ pub fn Cursor.inside(self) -> Cursor? {
 pub inline fn Cursor.step(edit self) {
   proved require not @is_done()
 
-  codes = @next_type()
-  @at = survey.end_of_values(@message, @at, codes, @order)
-  if @form is not :elements { @types = @types[codes.size..] }
+  @step_to(survey.end_of_values(@message, @at, @next_type(), @order))
+}
+
+// Passes over the container that's next, and reads only what `inside` hasn't passed already.
+pub fn Cursor.leave(edit self, take inside: Cursor) {
+  proved require not @is_done()
+
+  inside.skip_all()
+  @step_to(inside.at)
+}
+
+inline fn Cursor.step_to(edit self, end: Size) {
+  proved require not @is_done()
+
+  if @form is not :elements { @types = @types[@next_type().size..] }
+  @at = end
 }
 
 // Passes over this many values, or over all that are left. Returns whether there were enough.
-pub fn Cursor.skip(edit self, count: Size) -> Bool {
+pub fn Cursor.skip(edit self, count: Int) -> Bool {
   for _ in 0..count {
     if @is_done() { return false }
     @step()
   }
 
   true
+}
+
+fn Cursor.skip_all(edit self) {
+  if @form is :elements {
+    @at = @end
+  } else {
+    @at = survey.end_of_values(@message, @at, @types, @order)
+    @types = @types[@types.size..]
+  }
+}
+
+// Passes over up to this many values, or over all that are left, and returns them if there are any.
+pub fn Cursor.run(edit self, count: Int?) -> Values? {
+  (start, types) = (@at, @types)
+  if count is some(given) { _ = @skip(given) } else { @skip_all() }
+  if @at == start { return none }
+  signature = if @form is :elements { types } else { types[..types.size - @types.size] }
+  @values_with(signature, @form, survey.series(@message, start, @at, signature, @order))
 }

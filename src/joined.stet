@@ -25,6 +25,7 @@ pub spec fn part_pieces(part: Part) -> List<Piece> {
   match part {
     :values(values) => values.pieces()
     :renumbered(values, offset) => format.renumbered(values.pieces(), offset)
+    :edited(edited) => pieces_of(edited.parts)
     :structure(members) | :entry(members) => [:basic(8, [], [])] + pieces_of(members)
     :array(element, items) => [:array(alignment_for(element.first() else 0), pieces_of(items))]
     :variant(inner) => [format.signature(part_types(inner))] + part_pieces(inner)
@@ -50,6 +51,7 @@ pub spec fn part_types(part: Part) -> List<u8> {
     } else {
       values.signature
     }
+    :edited(edited) => types_of(edited.parts)
     :structure(members) => ['('] + types_of(members) + [')']
     :entry(members) => ['{'] + types_of(members) + ['}']
     :array(element, _) => ['a'] + element
@@ -81,6 +83,7 @@ pub spec fn part_holders(part: Part) -> Int {
 
   match part {
     :values(values) => min(format.descriptor_count(values.pieces()), 1)
+    :edited(edited) => holders_in(edited.parts)
     :structure(members) | :entry(members) | :array(_, members) => holders_in(members)
     :variant(inner) => part_holders(inner)
     else => 0
@@ -119,6 +122,7 @@ pub spec fn part_work(part: Part, at: Int, order: Order) -> Work {
   match part {
     :values(values) => values_work(values, 0, at, order)
     :renumbered(values, offset) => values_work(values, offset, at, order)
+    :edited(edited) => work_for(edited.parts, at, order)
     :structure(members) | :entry(members) => work_for(members, aligned(at, 8), order)
     :array(element, items) =>
       work_for(items, aligned(aligned(at, 4) + 4, alignment_for(element.first() else 0)), order)

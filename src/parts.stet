@@ -20,6 +20,7 @@ import ./writer { Writer }
 pub type Part =
   | values(Values)
   | renumbered(Values, u32)  // The values, with this added to every file descriptor in them.
+  | edited(Edited)           // What `Values.edited` gives.
   | structure(List<Part>)
   | array([u8], List<Part>)  // The element type. Each part may be any number of elements.
   | entry(List<Part>)        // A key and a value, which can only be an element of an array.
@@ -29,6 +30,9 @@ pub type Part =
   | string(Str)
   | object_path(Str)
   | signature([u8])
+
+// Some values after their edits: runs of those that are kept, new parts, and rebuilt containers.
+pub type Edited { internal parts: List<Part> }
 
 // The number, if the part is exactly one value of the type `u`.
 internal fn Part.as_uint32(self) -> u32? {
@@ -156,6 +160,7 @@ fn add_types(edit signature: List<u8>, part: Part) fails Problem {
         signature.extend(values.signature)
       }
     }
+    :edited(edited) => for member in edited.parts { add_types(edit signature, member) }
     :structure(members) | :entry(members) => {
       signature.push(if part is :structure(_) { '(' } else { '{' })
       spec opened = signature
@@ -258,10 +263,12 @@ fn add_new(edit writer: Writer, part: Part, depth: Size) fails Problem {
     has_recorded(writer, old writer, part_pieces(part), part_holders(part))
   }
 
+  if part is :edited(edited) { return add_parts(edit writer, edited.parts, depth) }
   if depth > max_depth { fail :too_deep }
   proof if part_pieces(part) is [piece] { format.encoding_of_one(piece, at, writer.order) }
   match part {
     :values(_) | :renumbered(_, _) => never  // `add_part` moves those itself.
+    :edited(_) => never
     :structure(members) | :entry(members) => {
       proof piece_and_rest(:basic(8, [], []), pieces_of(members), at, writer.order)
       writer.pad(8)
@@ -326,11 +333,19 @@ fn check_elements(element: [u8], items: [Part]) fails Problem {
   claim if succeeds { element.size > 0 }
 
   if not signatures.is_element(element) { fail :bad_signature }
+  check_items(element, items)
+}
+
+fn check_items(element: [u8], items: [Part]) fails Problem {
+  require element.size > 0
+
   var types = List<u8>()
   for item in items {
     // Values can stand for more elements than a signature could list.
     if item is :values(values) | :renumbered(values, _) {
       check_repeats(element, values.signature)
+    } else if item is :edited(edited) {
+      check_items(element, edited.parts)
     } else {
       types.clear()
       add_types(edit types, item)
