@@ -8,6 +8,7 @@ must only panic explicitly
 must terminate
 must be proved
 
+import ./src/edits
 import ./src/format
 import ./src/header
 import ./src/joined
@@ -20,6 +21,7 @@ import ./src/wire
 pub type Edited = joining.Edited
 
 pub type Change = message.Change
+pub type Edit = edits.Edit
 pub type Fault = wire.Fault
 pub type Field = header.Field
 pub type Items = values.Items

@@ -3,8 +3,11 @@
 part proofs/values
 
 import ./clear { Clear }
+import ./cuts
+import ./edits as editing { Edit }
 import ./format { Piece, aligned, alignment_for }
 import ./layout { Depth, Layout }
+import ./parts { Part }
 import ./paths { Step }
 import ./reading { basic_end, read_until, read_values, read_variant }
 import ./seams { Seams }
@@ -230,6 +233,12 @@ pub fn Values.lookup(self, path: [Step]) -> Values? fails Problem {
   from self
 
   paths.lookup(self, path)
+}
+
+// These values with some edits, as a part. This checks the edits' paths, and their types and limits
+// are checked when the part is joined or spliced.
+pub fn Values.edited(self, edits: [Edit]) -> Part fails Problem {
+  cuts.apply(self, editing.cuts_for(self, edits))
 }
 
 // The contents, if this is exactly one string, object path or signature.

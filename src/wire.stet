@@ -31,13 +31,18 @@ pub type Problem =
   | clashing_descriptors
   | undeclared_descriptor(u32)  // The largest descriptor in the body.
   | bad_path(Fault)
+  | bad_edit(Size, Fault)  // The edit's index in its list.
 
-// Why a path was refused.
+// Why a path or an edit was refused.
 pub table Fault   | reason: Str {
   not_a_container | "it steps into a basic value"
   bad_key         | "a key isn't one valid basic value"
   no_dictionary   | "there's no dictionary with that type of key"
   repeated_key    | "the dictionary has that key twice"
+  leads_nowhere   | "it leads nowhere"
+  empty_path      | "an empty path names no value to replace or remove"
+  overlap         | "it overlaps an earlier edit, and one of them replaces or removes the value"
+  key_added_twice | "an earlier edit adds the same key"
 }
 
 pub Problem is Shown {
@@ -58,6 +63,7 @@ pub Problem is Shown {
       :clashing_descriptors => "two parts hold file descriptors, and neither is renumbered"
       :undeclared_descriptor(number) => "the body's file descriptor {number} isn't below unix_fds"
       :bad_path(fault) => "the path is refused, since {fault.reason}"
+      :bad_edit(index, fault) => "edit {index} is refused, since {fault.reason}"
     }
   }
 }
