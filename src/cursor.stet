@@ -142,3 +142,20 @@ pub fn Cursor.run(edit self, count: Int?) -> Values? {
   signature = if @form is :elements { types } else { types[..types.size - @types.size] }
   @values_with(signature, @form, survey.series(@message, start, @at, signature, @order))
 }
+
+// Whether any of the values that are left is a descriptor or holds one. It may pass over some.
+pub fn Cursor.finds_descriptor(edit self) -> Bool {
+  if not @may_hold_descriptors or @types.all(code => code is not 'h' | 'v') { return false }
+  while not @is_done() {
+    if @types[0] == 'h' { return true }
+    var inside = @inside() else {
+      @step()
+      continue
+    }
+
+    if inside.finds_descriptor() { return true }
+    @leave(inside)
+  }
+
+  false
+}

@@ -236,9 +236,10 @@ pub fn Values.lookup(self, path: [Step]) -> Values? fails Problem {
 }
 
 // These values with some edits, as a part. This checks the edits' paths, and their types and limits
-// are checked when the part is joined or spliced.
-pub fn Values.edited(self, edits: [Edit]) -> Part fails Problem {
-  cuts.apply(self, editing.cuts_for(self, edits))
+// are checked when the part is joined or spliced. The values that are kept count as one `:values`
+// part, or as a `:renumbered` one if `renumber_by` is given.
+pub fn Values.edited(self, edits: [Edit], renumber_by: u32? = none) -> Part fails Problem {
+  cuts.apply(self, editing.cuts_for(self, edits), renumber_by)
 }
 
 // The contents, if this is exactly one string, object path or signature.

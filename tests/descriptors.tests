@@ -2,7 +2,8 @@
 
 import codec
 import random { Rng }
-import splice { Change, Message, Order, Part, Problem, Values, join }
+import splice { Change, Edit, Message, Order, Part, Problem, Step, Values, join }
+import ./path_samples { property }
 import ./plain {
   Mail, Value, descriptors, encode, encode_mail, signature_field, signature_of, string,
 }
@@ -112,6 +113,39 @@ test "each refusal says what was wrong" {
     "two parts hold file descriptors, and neither is renumbered",
     "the body's file descriptor 5 isn't below unix_fds",
   ]
+}
+
+fn files_and_number(f: u64, n: Value, g: u64) -> List<Value> {
+  [:array(`{sv}`, [property("f", descriptor(f)), property("n", n), property("g", descriptor(g))])]
+}
+
+fn path_to(name: Str) -> List<Step> { [:at(0), :key(:string(name))] }
+
+test "the values that edits keep are one part, and a descriptor that's removed doesn't count" {
+  source = call(files_and_number(0, :number('u', 2), 1), 2)
+  message = Message.parse(source)
+  without_n = message.body.edited([:remove(path_to("n"))])
+  expect message.splice([], [without_n]) succeeds
+  expect join([without_n, without_n]) fails :clashing_descriptors
+
+  one_file: List<Change> = [:set(:unix_fds, :uint32(1))]
+  expect message.splice(one_file, [without_n]) fails :undeclared_descriptor(1)
+  expect message.splice(one_file, [message.body.edited([:remove(path_to("g"))])]) succeeds
+
+  without_any = message.body.edited([:remove(path_to("f")), :remove(path_to("g"))])
+  expect join([without_any, without_n]) succeeds
+}
+
+test "renumbering the values that edits keep leaves the new parts alone" {
+  sources = [call(files_and_number(0, :number('u', 2), 1), 2), call([descriptor(0)], 1)]
+  (message, other) = (Message.parse(sources[0]), Message.parse(sources[1]))
+  edits: List<Edit> = [:replace(path_to("n") + [:at(0)], :values(other.body))]
+  expect message.splice([], [message.body.edited(edits)]) fails :clashing_descriptors
+
+  edited = message.body.edited(edits, renumber_by: 1)
+  spliced = message.splice([:set(:unix_fds, :uint32(3))], [edited])
+  expect decode_mail(spliced.bytes)?.body == files_and_number(1, descriptor(0), 2)
+  expect join([message.body.edited(edits, u32.max_value())]) fails :descriptor_too_large
 }
 
 // Some parts, the values that they stand for, and how many `:values` among them hold a descriptor.
