@@ -40,7 +40,7 @@ pub fn values(edit rng: Rng) -> List<Value> {
 }
 
 // Returns one of a few keys of this type.
-fn key(edit rng: Rng, code: u8) -> Value {
+pub fn key(edit rng: Rng, code: u8) -> Value {
   number = rng.below(if code == 'b' { 2 } else { 8 })
   match code {
     's' | 'g' => :text(code, List.filled(number, u8('y')))
@@ -79,26 +79,46 @@ pub fn keys_in(path: [Step]) -> List<Value> {
   path.filter_map(step => if step is :key(value) { value } else { none })
 }
 
-// Holds the encodings that parts borrow. Each has a random position and byte order.
-pub type Pool { sources: List<Source> }
+// Holds the encodings that parts borrow.
+pub type Pool { sources: List<Source> = [] }
 
 type Source { values: List<Value>, signature: Text, bytes: List<u8>, start: Size, order: Order }
 
+// Each of these gets a random position and byte order.
 pub fn Pool.new(edit rng: Rng, all: [List<Value>]) -> Pool {
-  sources = all.map(values => {
-    (start, order) = (rng.below(8), Order.all[rng.below(2)])
-    bytes = encode(values, filler(start), order == :big)
-    Source { values, signature: signature_of(values), bytes, start, order }
-  })
+  var pool = Pool {}
+  for values in all { pool.add(values, rng.below(8), Order.all[rng.below(2)]) }
+  pool
+}
 
-  Pool { sources }
+pub fn Pool.add(edit self, values: [Value], start: Size, order: Order) {
+  // Dict entries can only be parsed in an array.
+  var outer = copy values
+  if values is [:entry(_), ..] { outer = [:array(signature_of(values[..1]), copy values)] }
+  bytes = encode(outer, filler(start), order == :big)
+  @sources.push(Source { values: copy values, signature: signature_of(outer), bytes, start, order })
+}
+
+fn Source.parse(self) -> Values {
+  parsed = Values.parse(@signature, @bytes, @start, @order)
+  if @values is [:entry(_), ..] { parsed.inside() else panic("it's an array") } else { parsed }
 }
 
 pub fn Pool.part(self, values: [Value]) -> Part {
   from self
 
   source = @sources.first_where(source => source.values == values) else panic("it's in the pool")
-  :values(Values.parse(source.signature, source.bytes, source.start, source.order))
+  :values(source.parse())
+}
+
+pub fn Pool.find(self, values: [Value], start: Size, order: Order) -> Values {
+  from self
+
+  index = @sources.find_where(source => {
+    source.values == values and source.start == start and source.order == order
+  })
+
+  @sources[index else panic("it's in the pool")].parse()
 }
 
 pub fn Pool.steps(self, path: [Step]) -> List<splice.Step> {
