@@ -16,6 +16,11 @@ pub type Fate =
   | dropped
   | entered(List<Cut>)
 
+// Edited values are opened up, so that only containers nest, and their limit bounds the stack.
+pub fn Cut.add(edit self, take part: Part) {
+  if part is :edited(edited) { @added.extend(edited.parts) } else { @added.push(part) }
+}
+
 // The offset, if there is one, is added to the descriptors that are kept.
 pub fn apply(values: Values, cuts: [Cut], offset: u32? = none) -> Part {
   if cuts.is_empty() {

@@ -195,7 +195,9 @@ fn plan_for(edit cursor: Cursor, routes: [Route], edit refusals: Refusals) -> Pl
 
   at_end.sort_by(pair => pair.0)
   if at_end.first() is some((index, _)) {
-    plan.cuts.push(Cut { kept: none, added: at_end.map(pair => pair.1) })
+    var cut = Cut { kept: none }
+    for (_, part) in at_end { cut.add(part) }
+    plan.cuts.push(cut)
     plan.count_edit(index)
   }
 
@@ -213,7 +215,7 @@ fn visit(edit cursor: Cursor, stops: [Stop], kept: Int, edit refusals: Refusals)
   var cut = Cut { kept }, effective = List<Size>(), takers = List<Stop>()
   for stop in stops {
     match stop.goal {
-      :insert(part) => cut.added.push(part)
+      :insert(part) => cut.add(part)
       :replace(_) | :remove => takers.push(stop)
       :enter => continue
     }
@@ -224,7 +226,7 @@ fn visit(edit cursor: Cursor, stops: [Stop], kept: Int, edit refusals: Refusals)
   if takers is [taker, ..] {
     for other in takers[1..] { refusals.add(other.route.index, :overlap) }
     if inner.first_edit is some(other) { refusals.add(max(taker.route.index, other), :overlap) }
-    if taker.goal is :replace(part) { cut.added.push(part) }
+    if taker.goal is :replace(part) { cut.add(part) }
     cut.fate = :dropped
   } else if inner.first_edit is some(index) {
     cut.fate = :entered(inner.cuts)

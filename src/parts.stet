@@ -34,12 +34,23 @@ pub type Part =
 // Some values after their edits: runs of those that are kept, new parts, and rebuilt containers.
 pub type Edited { internal parts: List<Part> }
 
+// The one part that holds any values, if the others are all empty.
+fn Edited.only_part(self) -> read Part? {
+  index = try @parts.find_where(part => not part.is_empty())
+  if @parts[index + 1..].all(part => part.is_empty()) { @parts[index] } else { none }
+}
+
+fn Part.is_empty(self) -> Bool {
+  self is :values(values) | :renumbered(values, _) and values.bytes().is_empty()
+}
+
 // The number, if the part is exactly one value of the type `u`.
 internal fn Part.as_uint32(self) -> u32? {
   claim if result is some(number) { part_pieces(self) == [format.uint32(number)] }
 
   match self {
     :values(values) | :renumbered(values, _) => values.uint32()
+    :edited(edited) => edited.only_part()?.as_uint32()
     :uint32(number) => number
     else => none
   }
@@ -51,6 +62,7 @@ internal fn Part.as_string(self) -> [u8]? {
 
   match self {
     :values(values) | :renumbered(values, _) => values.as_string()
+    :edited(edited) => edited.only_part()?.as_string()
     :string(text) => text.bytes
     else => none
   }

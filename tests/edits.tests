@@ -139,3 +139,50 @@ test "a byte inside 64 variants can be replaced with a string, but not with a va
   expect join([parsed.edited([:replace(path, :string("a"))])]).bytes == encode([expected])
   expect join([parsed.edited([:replace(path, :variant(:byte(1)))])]) fails :too_deep
 }
+
+test "edited values can be a header field, if they're the one value that it needs" {
+  pairs = [encode([string("x"), string(":1.42")]), encode([:number('u', 1), :number('u', 0)])]
+  (names, numbers) = (Values.parse("ss", pairs[0]), Values.parse("uu", pairs[1]))
+  nothing = Part.values(Values.parse("", []))
+  first: List<Edit> =
+    each([:remove(at([1]))], [:insert([], 0, nothing), :replace(at([1]), nothing)])
+  second: List<Edit> = [:remove(at([0]))]
+  source = call([:number('h', 0)])
+  message = Message.parse(source)
+  changes: List<splice.Change> = [
+    :set(:sender, names.edited(second)),
+    :set(:reply_serial, numbers.edited(first)),
+    :set(:unix_fds, numbers.edited(first)),
+  ]
+  spliced = message.splice(changes, [:values(message.body)]).bytes
+  expect Message.parse(spliced).field(:sender)?.text() == ":1.42"
+  expect Message.parse(spliced).field(:reply_serial)?.uint32() == 1
+  expect message.splice([:set(:sender, names.edited(first))]) fails :bad_field(7)
+  expect message.splice([:set(:reply_serial, numbers.edited(second))]) fails :bad_field(5)
+  expect message.splice([:set(:sender, names.edited([:append([], nothing)]))]) fails :bad_signature
+}
+
+test "edited elements can go in an array of their type, however many there are" {
+  source = encode([:array("y", List.filled(300, Value.number('y', 1)))])
+  elements = try Values.parse("ay", source).inside()
+  edited = elements.edited([:remove(at([0])), :append([], :byte(1))])
+  expect join([:array("y", [edited])]).bytes == source
+  expect join([edited]) fails :bad_signature
+  expect join([:array("u", [edited])]) fails :wrong_element_type
+  expect join([:array("y", [elements.edited([:append([], :uint32(1))])])]) fails :wrong_element_type
+}
+
+test "edited values can be a key, or another edit's part" {
+  sources = [encode([properties()]), encode([string("x"), string("c")])]
+  (parsed, texts) = (Values.parse(`a{sv}`, sources[0]), Values.parse("ss", sources[1]))
+  c = texts.edited([:remove(at([0]))])
+  spliced = join([parsed.edited([:replace([:at(0), :key(c), :at(0)], c)])]).bytes
+  expect Values.parse(`a{sv}`, spliced).lookup([:at(0), key("c"), :at(0)])?.text() == "c"
+}
+
+test "a long chain of edits, each with the one before as its part, doesn't fill the stack" {
+  byte = Values.parse("y", [1])
+  var part = Part.byte(2)
+  for _ in 0..100_000 { part = byte.edited([:replace(at([0]), part)]) }
+  expect join([part]).bytes == [2]
+}
