@@ -51,7 +51,8 @@ pub fn Cursor.value(self) -> Values {
   @values_with(signature, :single, survey.one(@message, @at, signature, 0, @order).0)
 }
 
-inline fn Cursor.values_with(self, signature: [u8], form: Form, take layout: Layout) -> Values {
+inline fn Cursor.values_with(self, signature: [u8], form: Form, found: Layout) -> Values {
+  var layout = found
   layout.depth = @depth
   layout.may_hold_descriptors = @may_hold_descriptors
   checked.surveyed(@message, signature, @order, form, layout)

@@ -228,7 +228,7 @@ fn visit(edit cursor: Cursor, stops: [Stop], kept: Int, edit refusals: Refusals)
     if inner.first_edit is some(other) { refusals.add(max(taker.route.index, other), :overlap) }
     if taker.goal is :replace(part) { cut.add(part) }
     cut.fate = :dropped
-  } else if inner.first_edit is some(index) {
+  } else if inner.first_edit is not none {
     cut.fate = :entered(inner.cuts)
   }
 
