@@ -7,6 +7,8 @@ import ./survey
 import ./values as checked { Form, Values }
 import ./wire { Order, alignment_of, round_up }
 
+const number_codes = ascii_set("ybnqiuxtdh")
+
 // A place among some starting values, or among those that a container holds.
 pub type Cursor {
   message: [u8],
@@ -98,6 +100,10 @@ pub fn Cursor.inside(self) -> Cursor? {
 pub inline fn Cursor.step(edit self) {
   proved require not @is_done()
 
+  if @types[0] == 'v' {
+    return @step_to(survey.end_of_variant(@message, @at, @order))
+  }
+
   @step_to(survey.end_of_values(@message, @at, @next_type(), @order))
 }
 
@@ -118,12 +124,22 @@ inline fn Cursor.step_to(edit self, end: Size) {
 
 // Passes over this many values, or over all that are left. Returns whether there were enough.
 pub fn Cursor.skip(edit self, count: Int) -> Bool {
+  if @form is :elements and number_codes.has(@types[0]) { return @skip_numbers(count) }
   for _ in 0..count {
     if @is_done() { return false }
     @step()
   }
 
   true
+}
+
+// Numbers of one type have no padding between them, so they needn't be read.
+fn Cursor.skip_numbers(edit self, count: Int) -> Bool {
+  if count <= 0 { return true }
+  width = alignment_of(@types[0])
+  left = (@end - @at) / width
+  @at += min(count, left) * width
+  count <= left
 }
 
 fn Cursor.skip_all(edit self) {

@@ -185,8 +185,7 @@ pub fn end_of_values(bytes: [u8], start: Size, codes: [u8], order: Order) -> Siz
       at = round_up(length_at + 4, alignment_of(codes[index])) + order.load32(bytes, length_at)
       index = signatures.type_end(codes, index)
     } else if code == 'v' {
-      nul_at = at + 1 + Int(bytes[at])
-      at = end_of_values(bytes, nul_at + 1, bytes[at + 1..nul_at], order)
+      at = end_of_variant(bytes, at, order)
     } else {
       at = end_of_basic(bytes, at, code, order)
     }
@@ -195,13 +194,24 @@ pub fn end_of_values(bytes: [u8], start: Size, codes: [u8], order: Order) -> Siz
   at
 }
 
-// A bracket has no bytes but its padding.
+pub inline fn end_of_variant(bytes: [u8], at: Size, order: Order) -> Size {
+  code = bytes[at + 1]
+  if bytes[at] == 1 and code != 'v' { return end_of_basic(bytes, at + 3, code, order) }
+  nul_at = at + 1 + Int(bytes[at])
+  end_of_values(bytes, nul_at + 1, bytes[at + 1..nul_at], order)
+}
+
+// A bracket has no bytes but its padding. Branching on the code, instead of looking up its
+// alignment, lets the processor run ahead through an array.
 pub inline fn end_of_basic(bytes: [u8], at: Size, code: u8, order: Order) -> Size {
-  start = round_up(at, alignment_of(code))
   match code {
-    '(' | '{' | ')' | '}' => start
-    's' | 'o' => start + 5 + order.load32(bytes, start)
-    'g' => start + 2 + Int(bytes[start])
-    else => start + alignment_of(code)
+    ')' | '}' => at
+    '(' | '{' => round_up(at, 8)
+    'y' => at + 1
+    'n' | 'q' => round_up(at, 2) + 2
+    'x' | 't' | 'd' => round_up(at, 8) + 8
+    's' | 'o' => round_up(at, 4) + 5 + order.load32(bytes, round_up(at, 4))
+    'g' => at + 2 + Int(bytes[at])
+    else => round_up(at, 4) + 4
   }
 }
