@@ -180,7 +180,7 @@ pub proof fn only_type(at: Int, bytes: [u8], order: Order, codes: [u8]) {
   claim if is_type(codes) and codes[0] == 'a' { all == here.over_array(bytes, order, codes[1..]) }
 }
 
-proof fn values_by_types(bytes: [u8], order: Order, at: Int, codes: [u8]) {
+pub proof fn values_by_types(bytes: [u8], order: Order, at: Int, codes: [u8]) {
   require 0 <= at <= bytes.size, are_clear_types(codes)
   claim if read_values(bytes, order, at, codes) is some(found) {
     descriptor_count(found.pieces) == 0
@@ -208,7 +208,7 @@ proof fn values_by_types(bytes: [u8], order: Order, at: Int, codes: [u8]) {
   }
 }
 
-proof fn until_by_types(bytes: [u8], order: Order, at: Int, end: Int, codes: [u8]) {
+pub proof fn until_by_types(bytes: [u8], order: Order, at: Int, end: Int, codes: [u8]) {
   require 0 <= at <= bytes.size, are_clear_types(codes)
   claim if read_until(bytes, order, at, end, codes) is some(pieces) {
     descriptor_count(pieces) == 0
@@ -223,6 +223,15 @@ proof fn until_by_types(bytes: [u8], order: Order, at: Int, end: Int, codes: [u8
       and read_until(bytes, order, first.end, end, codes) is some(rest) {
     until_by_types(bytes, order, first.end, end, codes)
     format.descriptors_of_both(first.pieces, rest)
+  }
+}
+
+// Values that hold no descriptor are clear.
+pub proof fn by_count(at: Int, bytes: [u8], order: Order, end: Int, codes: [u8]) {
+  require 0 <= at <= bytes.size
+  claim if read_until(bytes, order, at, end, codes) is some(pieces)
+      and descriptor_count(pieces) == 0 {
+    Clear { at }.over_until(bytes, order, end, codes) is not none
   }
 }
 

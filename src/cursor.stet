@@ -1,11 +1,15 @@
 // Moves through values that have already been checked. Unlike `Values.items` and `Values.inside`,
 // it enters a container without reading what's in it, so going deeper doesn't read anything twice.
 
+import ./format { aligned, alignment_for, descriptor_count }
 import ./layout { Depth, Layout }
+import ./places { Place }
+import ./seams { Seams }
 import ./signature as signatures
 import ./survey
+import ./types { is_type }
 import ./values as checked { Form, Values }
-import ./wire { Order, alignment_of, round_up }
+import ./wire { Order, alignment_of, max_message_size, max_signature_size, round_up }
 
 const number_codes = ascii_set("ybnqiuxtdh")
 
@@ -17,12 +21,26 @@ pub type Cursor {
   types: [u8],  // Those of the values that are left, or the type of each of an array's elements.
   at: Size,     // Where the next value's padding starts.
   end: Size,    // Where an array's elements end. Other values end when their types do.
-  depth: Depth,
+  pub readonly depth: Depth,
   may_hold_descriptors: Bool,
   is_in_array: Bool = false,  // The starting values aren't, even if they're an array's elements.
 }
+  claim @message.size <= max_message_size and @types.size <= max_signature_size
+  claim @place().is_well_formed()
+  claim @may_hold_descriptors or descriptor_count(@place().pieces()) == 0
+  claim @form is :series or @types.size == 0 or is_type(@types)
+  claim if @is_in_array { @form is :elements }
+  claim if places.holds_numbers(@place()) { @at % alignment_for(@types[0]) == 0 }
+
+pub spec fn Cursor.place(self) -> Place {
+  end: Int? = if @form is :elements { Int(@end) } else { none }
+  Place { bytes: @message, order: @order, at: @at, types: @types, end }
+}
 
 pub fn Cursor.new(values: Values) -> Cursor {
+  claim result.place() == values.place()
+
+  proof checked.place_is_true(values)
   Cursor {
     message: values.message,
     order: values.order,
@@ -36,39 +54,45 @@ pub fn Cursor.new(values: Values) -> Cursor {
 }
 
 pub inline fn Cursor.is_done(self) -> Bool {
+  claim result == @place().is_done()
+
   if @form is :elements { @at == @end } else { @types.is_empty() }
 }
 
 pub inline fn Cursor.next_type(self) -> [u8] {
   proved require not @is_done()
+  claim result == @place().first().types and is_type(result)
 
+  proof places.first_and_next(@place())
   if @form is :elements { @types } else { @types[..signatures.type_end(@types, 0)] }
 }
 
 // The next value, ready to be read or moved.
 pub fn Cursor.value(self) -> Values {
   proved require not @is_done()
+  claim result.are_those_at(@place().first())
 
+  proof places.first_and_next(@place())
+  proof places.without_padding(@place().first())
   signature = @next_type()
-  @values_with(signature, :single, survey.one(@message, @at, signature, 0, @order).0)
-}
-
-inline fn Cursor.values_with(self, signature: [u8], form: Form, found: Layout) -> Values {
-  var layout = found
+  proof types.type_has_one_end(signature, 0, signature.size)
+  var layout = survey.one(@message, @at, signature, 0, @order).0
+  proof seams.once(Seams { at: layout.start }, @message, @order, signature)
   layout.depth = @depth
   layout.may_hold_descriptors = @may_hold_descriptors
-  checked.surveyed(@message, signature, @order, form, layout)
+  checked.surveyed(@message, signature, @order, :single, layout)
 }
 
 // The type of the keys, if this is in a dictionary.
 pub fn Cursor.key_type(self) -> u8? {
-  if @is_in_array and @types is ['{', code, ..] { code } else { none }
+  if @is_in_array and @types is ['{', code, ..] and signatures.is_basic(code) { code } else { none }
 }
 
 // The encoded key of the next value, which is a dict entry.
 pub inline fn Cursor.next_key(self) -> [u8] {
   proved require not @is_done() and @key_type() is not none
 
+  proof places.key_is_first(@place())
   start = round_up(@at, 8)
   @message[start..survey.end_of_basic(@message, start, @types[1], @order)]
 }
@@ -76,7 +100,13 @@ pub inline fn Cursor.next_key(self) -> [u8] {
 // The start of what the next value holds, or none if it's a basic value.
 pub fn Cursor.inside(self) -> Cursor? {
   proved require not @is_done()
+  claim result?.place() == @place().inside()
+  claim if result is some(inside) {
+    inside.place().last().at == @place().next().at and (inside.depth < @depth or inside.is_done())
+  }
 
+  proof places.first_and_next(@place())
+  proof places.contents(@place())
   outer = @next_type()
   start = round_up(@at, alignment_of(outer[0]))
   (form, types, at, end): (Form, [u8], Size, Size) = match outer[0] {
@@ -99,7 +129,11 @@ pub fn Cursor.inside(self) -> Cursor? {
 // Passes over the next value.
 pub inline fn Cursor.step(edit self) {
   proved require not @is_done()
+  claim @place() == (old self).place().next() and @has_moved_on(old self)
+  claim @at > old @at
 
+  proof places.first_and_next(@place())
+  proof places.contents(@place())
   if @types[0] == 'v' {
     return @step_to(survey.end_of_variant(@message, @at, @order))
   }
@@ -107,25 +141,44 @@ pub inline fn Cursor.step(edit self) {
   @step_to(survey.end_of_values(@message, @at, @next_type(), @order))
 }
 
+// Whether this is among the same values as `earlier`, and no further back.
+pub spec fn Cursor.has_moved_on(self, earlier: Cursor) -> Bool {
+  @place().last() == earlier.place().last()
+    and @at >= earlier.at
+    and @depth == earlier.depth
+    and (@is_done() or not earlier.is_done())
+}
+
 // Passes over the container that's next, and reads only what `inside` hasn't passed already.
 pub fn Cursor.leave(edit self, take inside: Cursor) {
-  proved require not @is_done()
+  proved require not @is_done() and inside.place().last().at == @place().next().at
+  claim @place() == (old self).place().next() and @has_moved_on(old self)
+  claim @at > old @at
 
   inside.skip_all()
   @step_to(inside.at)
 }
 
 inline fn Cursor.step_to(edit self, end: Size) {
-  proved require not @is_done()
+  proved require not @is_done() and end == @place().next().at
+  claim @place() == (old self).place().next() and @has_moved_on(old self)
+  claim @at > old @at
 
+  proof places.first_and_next(@place())
+  proof if places.holds_numbers(@place()) { places.numbers(@place(), 1) }
   if @form is not :elements { @types = @types[@next_type().size..] }
   @at = end
 }
 
 // Passes over this many values, or over all that are left. Returns whether there were enough.
 pub fn Cursor.skip(edit self, count: Int) -> Bool {
+  claim @place() == (old self).place().after(count) and @has_moved_on(old self)
+
   if @form is :elements and number_codes.has(@types[0]) { return @skip_numbers(count) }
-  for _ in 0..count {
+  for done in 0..count {
+    invariant @place().after(count - done) == (old self).place().after(count)
+    invariant @has_moved_on(old self)
+
     if @is_done() { return false }
     @step()
   }
@@ -135,7 +188,12 @@ pub fn Cursor.skip(edit self, count: Int) -> Bool {
 
 // Numbers of one type have no padding between them, so they needn't be read.
 fn Cursor.skip_numbers(edit self, count: Int) -> Bool {
+  proved require places.holds_numbers(@place())
+  claim @place() == (old self).place().after(count) and @has_moved_on(old self)
+
   if count <= 0 { return true }
+  proof places.numbers(@place(), count)
+  proof places.run_and_rest(@place(), count)
   width = alignment_of(@types[0])
   left = (@end - @at) / width
   @at += min(count, left) * width
@@ -143,6 +201,10 @@ fn Cursor.skip_numbers(edit self, count: Int) -> Bool {
 }
 
 fn Cursor.skip_all(edit self) {
+  claim @place() == (old self).place().last() and @has_moved_on(old self)
+
+  proof places.all_and_none(@place())
+  proof if places.holds_numbers(@place()) { places.numbers(@place(), 0) }
   if @form is :elements {
     @at = @end
   } else {
@@ -153,17 +215,50 @@ fn Cursor.skip_all(edit self) {
 
 // Passes over up to this many values, or over all that are left, and returns them if there are any.
 pub fn Cursor.run(edit self, count: Int?) -> Values? {
+  spec first = (old self).place()
+  claim @place() == first.past(count) and @has_moved_on(old self)
+  claim if result is some(run) {
+    run.are_those_at(first.run(count)) and not first.run(count).is_done()
+  } else {
+    first.run(count).is_done()
+  }
+
+  // No value is lost or repeated between a run and what follows it.
+  claim first.pieces() == (result?.pieces() else []) + @place().pieces()
+
+  proof if count is some(given) {
+    places.run_and_rest(first, given)
+  } else {
+    places.all_and_none(first)
+  }
+
   (start, types) = (@at, @types)
   if count is some(given) { _ = @skip(given) } else { @skip_all() }
   if @at == start { return none }
   signature = if @form is :elements { types } else { types[..types.size - @types.size] }
-  @values_with(signature, @form, survey.series(@message, start, @at, signature, @order))
+  proof places.without_padding(first.run(count))
+  var layout = survey.series(@message, start, @at, signature, @order)
+  layout.depth = @depth
+  layout.may_hold_descriptors = @may_hold_descriptors
+  checked.surveyed(@message, signature, @order, @form, layout)
 }
 
 // Whether any of the values that are left is a descriptor or holds one. It may pass over some.
+// allow(may-not-terminate): that's proved under the `must terminate` in splice.stet.
 pub fn Cursor.finds_descriptor(edit self) -> Bool {
+  claim result == (descriptor_count((old self).place().pieces()) > 0)
+  claim @has_moved_on(old self)
+  decreases if @is_done() { 0 } else { @depth + 1 }
+
+  proof places.clear_by_types(@place())
   if not @may_hold_descriptors or @types.all(code => code is not 'h' | 'v') { return false }
   while not @is_done() {
+    invariant descriptor_count(@place().pieces()) == descriptor_count((old self).place().pieces())
+    invariant @has_moved_on(old self)
+    decreases @message.size - @at
+
+    proof places.first_and_next(@place())
+    proof places.contents(@place())
     if @types[0] == 'h' { return true }
     var inside = @inside() else {
       @step()

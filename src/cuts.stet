@@ -46,8 +46,12 @@ fn Numbering.part_for(edit self, run: Values) -> Part {
 }
 
 fn parts_for(edit cursor: Cursor, cuts: [Cut], edit numbering: Numbering) -> List<Part> {
+  claim cursor.has_moved_on(old cursor)
+
   var parts = List<Part>()
   for cut in cuts {
+    invariant cursor.has_moved_on(old cursor)
+
     if cursor.run(cut.kept) is some(run) { parts.push(numbering.part_for(run)) }
     parts.extend(cut.added)
     if cut.fate is :stays { continue }
@@ -66,6 +70,7 @@ fn parts_for(edit cursor: Cursor, cuts: [Cut], edit numbering: Numbering) -> Lis
 // Passes over the next value, and returns a new container in its place.
 fn rebuild(edit cursor: Cursor, cuts: [Cut], edit numbering: Numbering) -> Part {
   proved require not cursor.is_done()
+  claim cursor.has_moved_on(old cursor)
 
   outer = cursor.next_type()
   var inside = cursor.inside() else does_not_fit()

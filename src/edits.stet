@@ -77,6 +77,8 @@ fn agenda_for(start: Cursor, routes: [Route], edit refusals: Refusals) -> Agenda
 
   var agenda = Agenda {}, searches = List<Search>()
   for route in routes {
+    invariant searches.is_empty() or start.key_type() is not none
+
     if route.picks_value {
       agenda.stops.push(stop_at(1, Route { ..route, picks_value: false }))
     } else if route.steps is [step, ..] {
@@ -119,6 +121,8 @@ fn Agenda.add_keys(
 ) {
   from searches
 
+  proved require entries.key_type() is not none
+
   var matches = find_keys(entries, searches)
   for search in take searches {
     route = search.route
@@ -145,9 +149,14 @@ fn Agenda.add_keys(
 
 // Looks for all of the keys in one pass. Only those are stored, however large the dictionary is.
 fn find_keys(take entries: Cursor, searches: [Search]) -> Map<List<u8>, Match> {
+  proved require entries.key_type() is not none
+
   var matches = Map<List<u8>, Match>(), position: Size = 0
   for search in searches { matches[search.bytes] = :absent }
   while not entries.is_done() {
+    invariant entries.key_type() is not none and position <= entries.place().at
+    decreases entries.place().bytes.size - entries.place().at
+
     if edit matches.get(entries.next_key()) is some(found) {
       found = if found is :absent { :once(position) } else { :repeated }
     }
@@ -165,12 +174,18 @@ type Plan { cuts: List<Cut> = [], first_edit: Size? = none }
 fn Plan.count_edit(edit self, index: Size) { @first_edit = min(index, @first_edit else index) }
 
 // The cursor starts at the container's first value, and is left wherever the last edit was.
+// allow(may-not-terminate): that's proved under the `must terminate` in splice.stet.
 fn plan_for(edit cursor: Cursor, routes: [Route], edit refusals: Refusals) -> Plan {
   from routes
+
+  claim cursor.has_moved_on(old cursor)
+  decreases if cursor.is_done() { 0 } else { 3 * Int(cursor.depth) + 3 }
 
   var Agenda { stops, at_end } = agenda_for(cursor, routes, edit refusals)
   var plan = Plan {}, passed = 0, run_start = 0
   for group in stops.chunks_by(stop => stop.position) {
+    invariant cursor.has_moved_on(old cursor)
+
     position = group[0].position
     is_reached = cursor.skip(position - passed)
     passed = position
@@ -210,6 +225,8 @@ fn visit(edit cursor: Cursor, stops: [Stop], kept: Int, edit refusals: Refusals)
   from stops
 
   proved require not cursor.is_done()
+  claim cursor.has_moved_on(old cursor)
+  decreases 3 * Int(cursor.depth) + 2
 
   inner = enter(edit cursor, stops, edit refusals)
   var cut = Cut { kept }, effective = List<Size>(), takers = List<Stop>()
@@ -241,6 +258,8 @@ fn enter(edit cursor: Cursor, stops: [Stop], edit refusals: Refusals) -> Plan {
   from stops
 
   proved require not cursor.is_done()
+  claim cursor.has_moved_on(old cursor)
+  decreases 3 * Int(cursor.depth) + 1
 
   routes = stops.filter_map(stop => if stop.goal is :enter { stop.route } else { none })
   var inside = (if routes.is_empty() { none } else { cursor.inside() }) else {

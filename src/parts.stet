@@ -34,13 +34,30 @@ pub type Part =
 // Some values after their edits: runs of those that are kept, new parts, and rebuilt containers.
 pub type Edited { internal parts: List<Part> }
 
-// The one part that holds any values, if the others are all empty.
-fn Edited.only_part(self) -> read Part? {
-  index = try @parts.find_where(part => not part.is_empty())
-  if @parts[index + 1..].all(part => part.is_empty()) { @parts[index] } else { none }
+// The same values as a plain part, if these are edited ones that all come from one.
+fn Part.unwrapped(self) -> read Part {
+  claim part_pieces(result) == part_pieces(self)
+
+  :edited(edited) = self else return self
+  var found: Size? = none
+  for index, part in edited.parts {
+    invariant if found is some(only) {
+      only < index and pieces_of(edited.parts[..index]) == part_pieces(edited.parts[only])
+    } else {
+      pieces_of(edited.parts[..index]) == []
+    }
+
+    if part.is_empty() { continue }
+    if found is not none { return self }
+    found = index
+  }
+
+  if found is some(only) { edited.parts[only] } else { self }
 }
 
 fn Part.is_empty(self) -> Bool {
+  claim if result { part_pieces(self) == [] }
+
   self is :values(values) | :renumbered(values, _) and values.bytes().is_empty()
 }
 
@@ -48,9 +65,8 @@ fn Part.is_empty(self) -> Bool {
 internal fn Part.as_uint32(self) -> u32? {
   claim if result is some(number) { part_pieces(self) == [format.uint32(number)] }
 
-  match self {
+  match @unwrapped() {
     :values(values) | :renumbered(values, _) => values.uint32()
-    :edited(edited) => edited.only_part()?.as_uint32()
     :uint32(number) => number
     else => none
   }
@@ -60,9 +76,8 @@ internal fn Part.as_uint32(self) -> u32? {
 internal fn Part.as_string(self) -> [u8]? {
   claim if result is some(text) { part_pieces(self) == [format.string(text)] }
 
-  match self {
+  match @unwrapped() {
     :values(values) | :renumbered(values, _) => values.as_string()
-    :edited(edited) => edited.only_part()?.as_string()
     :string(text) => text.bytes
     else => none
   }
@@ -172,7 +187,11 @@ fn add_types(edit signature: List<u8>, part: Part) fails Problem {
         signature.extend(values.signature)
       }
     }
-    :edited(edited) => for member in edited.parts { add_types(edit signature, member) }
+    :edited(edited) => for done, member in edited.parts {
+      invariant signature == old signature + types_of(edited.parts[..done])
+
+      add_types(edit signature, member)
+    }
     :structure(members) | :entry(members) => {
       signature.push(if part is :structure(_) { '(' } else { '{' })
       spec opened = signature
@@ -269,6 +288,7 @@ inline fn add_part(edit writer: Writer, part: Part, depth: Size) fails Problem {
 
 fn add_new(edit writer: Writer, part: Part, depth: Size) fails Problem {
   proved require writer.has_counts() and part is not :values(_) | :renumbered(_, _)
+  proved require depth <= max_depth + 1
   spec at = old writer.bytes.size
   claim if succeeds { has_written_part(writer, old writer, part) }
   claim if succeeds {

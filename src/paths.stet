@@ -22,7 +22,11 @@ pub fn lookup(values: Values, path: [Step]) -> Values? fails Problem {
 fn try_path(take cursor: Cursor, path: [Step]) -> Values? fails Fault {
   from cursor
 
+  proved require not path.is_empty()
+
   for index, step in path {
+    invariant index == 0 or not cursor.is_done()
+
     if index > 0 { cursor = cursor.inside() else fail :not_a_container }
     match step {
       :at(position) => _ = cursor.skip(position)
@@ -37,6 +41,8 @@ fn try_path(take cursor: Cursor, path: [Step]) -> Values? fails Fault {
 
 // The bytes that the key would have among these entries, so that they can be compared.
 pub fn encoded_key(part: Part, entries: Cursor) -> List<u8> fails Fault {
+  claim if succeeds { entries.key_type() is not none }
+
   code = entries.key_type() else fail :no_dictionary
   key = parts.join([part], [], entries.order) catch _ { fail :bad_key }
   if key.signature.size != 1 or not signatures.is_basic(key.signature[0]) { fail :bad_key }
@@ -48,8 +54,13 @@ pub fn encoded_key(part: Part, entries: Cursor) -> List<u8> fails Fault {
 fn value_for(key: [u8], take entries: Cursor) -> Cursor? fails Fault {
   from entries
 
+  proved require entries.key_type() is not none
+
   var found: Cursor? = none
   while not entries.is_done() {
+    invariant entries.key_type() is not none
+    decreases entries.place().bytes.size - entries.place().at
+
     if entries.next_key() == key {
       if found is not none { fail :repeated_key }
       found = entries.inside()

@@ -6,6 +6,7 @@ part proofs/survey
 
 import ./format { aligned, alignment_for }
 import ./layout { Layout }
+import ./places
 import ./reading { read_until, read_values }
 import ./seams { Seams, nowhere }
 import ./signature as signatures
@@ -176,8 +177,19 @@ fn pass(
 // Where one value for each of the types ends. This looks for no seams, so it jumps over every
 // array.
 pub fn end_of_values(bytes: [u8], start: Size, codes: [u8], order: Order) -> Size {
+  spec end = read_values(bytes, order, start, codes)?.end
+  proved require start <= bytes.size <= max_message_size and are_types(codes) and end is not none
+  claim end == result
+  decreases (bytes.size - start, 1)
+
   var at = start, index: Size = 0
   while index < codes.size {
+    invariant start <= at <= bytes.size and index <= codes.size
+    invariant end == read_values(bytes, order, at, codes[index..])?.end
+    decreases codes.size - index
+
+    proof if codes[index] == 'a' { types.type_starts(codes, 0, index, codes.size) }
+    proof places.step(bytes, order, at, codes, index, codes.size)
     code = codes[index]
     index += 1
     if code == 'a' {
@@ -195,15 +207,26 @@ pub fn end_of_values(bytes: [u8], start: Size, codes: [u8], order: Order) -> Siz
 }
 
 pub inline fn end_of_variant(bytes: [u8], at: Size, order: Order) -> Size {
+  proved require at <= bytes.size <= max_message_size
+    and reading.read_variant(bytes, order, at) is not none
+  claim reading.read_variant(bytes, order, at)?.end == result
+  decreases (bytes.size - at, 0)
+
   code = bytes[at + 1]
   if bytes[at] == 1 and code != 'v' { return end_of_basic(bytes, at + 3, code, order) }
   nul_at = at + 1 + Int(bytes[at])
+
+  // allow(may-not-terminate): that's proved under the `must terminate` in splice.stet.
   end_of_values(bytes, nul_at + 1, bytes[at + 1..nul_at], order)
 }
 
 // A bracket has no bytes but its padding. Branching on the code, instead of looking up its
 // alignment, lets the processor run ahead through an array.
 pub inline fn end_of_basic(bytes: [u8], at: Size, code: u8, order: Order) -> Size {
+  proved require reading.basic_end(bytes, order, at, code) is not none
+  proved require types.opening(code) != 0 or (types.is_leaf_code(code) and code != 'v')
+  claim reading.basic_end(bytes, order, at, code) == result
+
   match code {
     ')' | '}' => at
     '(' | '{' => round_up(at, 8)

@@ -9,6 +9,7 @@ import ./format { Piece, aligned, alignment_for }
 import ./layout { Depth, Layout }
 import ./parts { Part }
 import ./paths { Step }
+import ./places { Place }
 import ./reading { basic_end, read_until, read_values, read_variant }
 import ./seams { Seams }
 import ./signature as signatures
@@ -56,6 +57,19 @@ pub type Values {
 // What the values are, as they're read from their message by the format's rules.
 internal spec fn Values.pieces(self) -> List<Piece> {
   read_until(@message, @order, @layout.start, @layout.end, @signature) else []
+}
+
+// Where they start, and their types.
+internal spec fn Values.place(self) -> Place {
+  end: Int? = if @form is :elements { Int(@layout.end) } else { none }
+  Place { bytes: @message, order: @order, at: @layout.start, types: @signature, end }
+}
+
+// Whether they're all of the values at this place, which has at least one.
+internal spec fn Values.are_those_at(self, place: Place) -> Bool {
+  place.types.size > 0
+    and @place() == Place { ..place, at: aligned(place.at, alignment_for(place.types[0])) }
+    and @pieces() == place.pieces()
 }
 
 // How many times they go through their signature. For an array's elements, that's their number.
@@ -350,6 +364,18 @@ internal inline fn surveyed(
   form: Form,
   layout: Layout,
 ) -> Values {
+  spec start = Int(layout.start)
+  spec end = Int(layout.end)
+  proved require start < end <= message.size <= max_message_size
+  proved require 0 < signature.size <= max_signature_size and are_types(signature)
+  proved require start % alignment_for(signature[0]) == 0
+  proved require Seams { at: start }.over_until(message, order, end, signature) == layout.seams(end)
+  proved require read_until(message, order, start, end, signature) is some(pieces)
+    and (layout.may_hold_descriptors or format.descriptor_count(pieces) == 0)
+  proved require form is :series or is_type(signature)
+  proved require form is :elements or read_values(message, order, start, signature)?.end == end
+
+  proof clear.by_count(start, message, order, end, signature)
   Values { message, signature, order, form, layout }
 }
 

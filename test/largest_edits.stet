@@ -53,7 +53,7 @@ fn check_full_array() {
   insert = Edit.insert([:at(0)], array_limit, :byte(7))
   check("a byte too many is refused", problem_with(full.edited([insert])) == :array_too_long)
   for position in [0, array_limit - 1] {
-    edited = full.edited([insert, :remove([:at(0), :at(position)])])
+    edited = full.edited([copy insert, :remove([:at(0), :at(position)])])
     check("a removal makes room for it", join([edited]).bytes == source)
   }
 }

@@ -11,6 +11,14 @@ pub proof fn layout_is_true(values: Values) {
   seams.alignment_is_largest(Seams { at: start }, values.pieces())
 }
 
+pub proof fn place_is_true(values: Values) {
+  claim values.place().is_well_formed() and values.place().pieces() == values.pieces()
+  claim values.layout.may_hold_descriptors or format.descriptor_count(values.pieces()) == 0
+
+  layout_is_true(values)
+  seams.once(Seams { at: values.layout.start }, values.message, values.order, values.signature)
+}
+
 // Whether there's one value for each of the types between `at` and `end`, with and without the
 // first one's padding.
 spec fn fills(bytes: [u8], order: Order, at: Int, end: Int, codes: [u8]) -> Bool {
