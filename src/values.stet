@@ -4,8 +4,10 @@ part proofs/values
 
 import ./clear { Clear }
 import ./cuts
+import ./cutting
 import ./edits as editing { Edit }
 import ./format { Piece, aligned, alignment_for }
+import ./joined
 import ./layout { Depth, Layout }
 import ./parts { Part }
 import ./paths { Step }
@@ -253,6 +255,18 @@ pub fn Values.lookup(self, path: [Step]) -> Values? fails Problem {
 // are checked when the part is joined or spliced. The values that are kept count as one `:values`
 // part, or as a `:renumbered` one if `renumber_by` is given.
 pub fn Values.edited(self, edits: [Edit], renumber_by: u32? = none) -> Part fails Problem {
+  // The result has the cuts that the edits' paths lead to, and nothing else is changed. Each run of
+  // untouched neighbors is one part, which a join or a splice copies together.
+  claim if succeeds {
+    cutting.is_cut(result, self, editing.cuts_for(self, edits), renumber_by)
+  }
+
+  // All that's kept counts as one part under the rules for descriptors.
+  claim if succeeds {
+    joined.part_holders(result)
+      == cutting.tally(@place(), editing.cuts_for(self, edits)).all_holders(renumber_by)
+  }
+
   cuts.apply(self, editing.cuts_for(self, edits), renumber_by)
 }
 
