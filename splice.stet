@@ -18,10 +18,9 @@ import ./src/paths
 import ./src/values
 import ./src/wire
 
-pub type Edited = joining.Edited
-
 pub type Change = message.Change
 pub type Edit = edits.Edit
+pub type Edited = joining.Edited
 pub type Fault = wire.Fault
 pub type Field = header.Field
 pub type Items = values.Items

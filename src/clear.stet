@@ -226,15 +226,6 @@ pub proof fn until_by_types(bytes: [u8], order: Order, at: Int, end: Int, codes:
   }
 }
 
-// Values that hold no descriptor are clear.
-pub proof fn by_count(at: Int, bytes: [u8], order: Order, end: Int, codes: [u8]) {
-  require 0 <= at <= bytes.size
-  claim if read_until(bytes, order, at, end, codes) is some(pieces)
-      and descriptor_count(pieces) == 0 {
-    Clear { at }.over_until(bytes, order, end, codes) is not none
-  }
-}
-
 // Well-formed values of such types are clear.
 pub proof fn elements_by_types(found: Seams, bytes: [u8], order: Order, end: Int, codes: [u8]) {
   require 0 <= found.at <= bytes.size

@@ -63,7 +63,6 @@ pub inline fn Cursor.next_type(self) -> [u8] {
   proved require not @is_done()
   claim result == @place().first().types and is_type(result)
 
-  proof places.first_and_next(@place())
   if @form is :elements { @types } else { @types[..signatures.type_end(@types, 0)] }
 }
 
@@ -92,7 +91,6 @@ pub fn Cursor.key_type(self) -> u8? {
 pub inline fn Cursor.next_key(self) -> [u8] {
   proved require not @is_done() and @key_type() is not none
 
-  proof places.key_is_first(@place())
   start = round_up(@at, 8)
   @message[start..survey.end_of_basic(@message, start, @types[1], @order)]
 }
@@ -165,7 +163,6 @@ inline fn Cursor.step_to(edit self, end: Size) {
   claim @at > old @at
 
   proof places.first_and_next(@place())
-  proof if places.holds_numbers(@place()) { places.numbers(@place(), 1) }
   if @form is not :elements { @types = @types[@next_type().size..] }
   @at = end
 }
@@ -177,7 +174,6 @@ pub fn Cursor.skip(edit self, count: Int) -> Bool {
   if @form is :elements and number_codes.has(@types[0]) { return @skip_numbers(count) }
   for done in 0..count {
     invariant @place().after(count - done) == (old self).place().after(count)
-    invariant @has_moved_on(old self)
 
     if @is_done() { return false }
     @step()
@@ -203,7 +199,6 @@ fn Cursor.skip_numbers(edit self, count: Int) -> Bool {
 fn Cursor.skip_all(edit self) {
   claim @place() == (old self).place().last() and @has_moved_on(old self)
 
-  proof places.all_and_none(@place())
   proof if places.holds_numbers(@place()) { places.numbers(@place(), 0) }
   if @form is :elements {
     @at = @end
@@ -254,7 +249,6 @@ pub fn Cursor.finds_descriptor(edit self) -> Bool {
   if not @may_hold_descriptors or @types.all(code => code is not 'h' | 'v') { return false }
   while not @is_done() {
     invariant descriptor_count(@place().pieces()) == descriptor_count((old self).place().pieces())
-    invariant @has_moved_on(old self)
     decreases @message.size - @at
 
     proof places.first_and_next(@place())

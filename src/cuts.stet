@@ -34,7 +34,6 @@ pub fn apply(values: Values, cuts: [Cut], offset: u32? = none) -> Part {
 
   if cuts.is_empty() {
     proof checked.place_is_true(values)
-    proof places.all_and_none(values.place())
     return if offset is some(given) { :renumbered(values, given) } else { :values(values) }
   }
 
@@ -118,7 +117,6 @@ fn rebuild(edit cursor: Cursor, cuts: [Cut], edit numbering: Numbering) -> Part 
   claim place.inside() is some(start)
     and numbering.has_counted(old numbering, part_holders(result), tally(start, cuts))
 
-  proof places.first_and_next(place)
   outer = cursor.next_type()
   var inside = cursor.inside() else does_not_fit()
   members = parts_for(edit inside, cuts, edit numbering)

@@ -154,6 +154,7 @@ fn find_keys(take entries: Cursor, searches: [Search]) -> Map<List<u8>, Match> {
   var matches = Map<List<u8>, Match>(), position: Size = 0
   for search in searches { matches[search.bytes] = :absent }
   while not entries.is_done() {
+    // Every entry takes at least a byte, so the position can't overflow.
     invariant entries.key_type() is not none and position <= entries.place().at
     decreases entries.place().bytes.size - entries.place().at
 
@@ -184,8 +185,6 @@ fn plan_for(edit cursor: Cursor, routes: [Route], edit refusals: Refusals) -> Pl
   var Agenda { stops, at_end } = agenda_for(cursor, routes, edit refusals)
   var plan = Plan {}, passed = 0, run_start = 0
   for group in stops.chunks_by(stop => stop.position) {
-    invariant cursor.has_moved_on(old cursor)
-
     position = group[0].position
     is_reached = cursor.skip(position - passed)
     passed = position

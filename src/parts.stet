@@ -187,11 +187,7 @@ fn add_types(edit signature: List<u8>, part: Part) fails Problem {
         signature.extend(values.signature)
       }
     }
-    :edited(edited) => for done, member in edited.parts {
-      invariant signature == old signature + types_of(edited.parts[..done])
-
-      add_types(edit signature, member)
-    }
+    :edited(edited) => for member in edited.parts { add_types(edit signature, member) }
     :structure(members) | :entry(members) => {
       signature.push(if part is :structure(_) { '(' } else { '{' })
       spec opened = signature

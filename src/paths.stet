@@ -25,8 +25,6 @@ fn try_path(take cursor: Cursor, path: [Step]) -> Values? fails Fault {
   proved require not path.is_empty()
 
   for index, step in path {
-    invariant index == 0 or not cursor.is_done()
-
     if index > 0 { cursor = cursor.inside() else fail :not_a_container }
     match step {
       :at(position) => _ = cursor.skip(position)
@@ -58,6 +56,7 @@ fn value_for(key: [u8], take entries: Cursor) -> Cursor? fails Fault {
 
   var found: Cursor? = none
   while not entries.is_done() {
+    // Passing an entry doesn't leave the dictionary.
     invariant entries.key_type() is not none
     decreases entries.place().bytes.size - entries.place().at
 

@@ -184,7 +184,6 @@ pub fn end_of_values(bytes: [u8], start: Size, codes: [u8], order: Order) -> Siz
 
   var at = start, index: Size = 0
   while index < codes.size {
-    invariant start <= at <= bytes.size and index <= codes.size
     invariant end == read_values(bytes, order, at, codes[index..])?.end
     decreases codes.size - index
 

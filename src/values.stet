@@ -389,7 +389,6 @@ internal inline fn surveyed(
   proved require form is :series or is_type(signature)
   proved require form is :elements or read_values(message, order, start, signature)?.end == end
 
-  proof clear.by_count(start, message, order, end, signature)
   Values { message, signature, order, form, layout }
 }
 

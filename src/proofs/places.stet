@@ -94,7 +94,6 @@ pub proof fn first_and_next(place: Place) {
   codes = place.types
   types.first_type(codes, 0, codes.size)
   type_end = end_of_type(codes, 0)
-  if is_type(codes) { types.type_has_one_end(codes, 0, codes.size) }
   if place.end is none {
     types.types_of_slice(codes, type_end, codes.size)
     split(place.bytes, place.order, place.at, codes, 0, 0, type_end, codes.size)
@@ -224,22 +223,9 @@ pub proof fn numbers(place: Place, count: Int) {
   decreases place.last().at - place.at
 
   if place.is_done() { return }
-  first_and_next(place)
   prove types.level(place.types, 1) == 0 and place.types.size == 1
   prove place.next() == Place { ..place, at: place.at + width }
   numbers(place.next(), max(count - 1, 0))
-}
-
-// A dict entry begins with its key.
-pub proof fn key_is_first(place: Place) {
-  require place.is_well_formed(), not place.is_done(), place.end is not none
-  require place.types.size > 1, place.types[0] == '{', place.types[1] is not 'a' | 'v'
-  claim reading.basic_end(place.bytes, place.order, aligned(place.at, 8), place.types[1])
-    is not none
-
-  first_and_next(place)
-  step(place.bytes, place.order, place.at, place.types, 0, place.types.size)
-  step(place.bytes, place.order, aligned(place.at, 8), place.types, 1, place.types.size)
 }
 
 pub proof fn clear_by_types(place: Place) {
