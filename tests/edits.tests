@@ -186,3 +186,34 @@ test "a long chain of edits, each with the one before as its part, doesn't fill 
   for _ in 0..100_000 { part = byte.edited([:replace(at([0]), part)]) }
   expect join([part]).bytes == [2]
 }
+
+// This is README.md's example.
+fn hide_address(reply: Message, device: Str) -> List<u8> {
+  interface: List<Step> = [:at(0), :key(:object_path(device)), :key(:string("x.Device"))]
+  address = interface + [:key(:string("Address"))]
+  if reply.body.lookup(address) is none { return copy reply.bytes }
+
+  body = reply.body.edited([
+    :replace(address + [:at(0)], :string("hidden")),  // The last step goes into the variant.
+    :remove(interface + [:key(:string("Seen"))]),
+  ])
+  reply.splice([], [body]).bytes
+}
+
+fn devices(all: [(Str, List<Value>)]) -> List<u8> {
+  entries = all.map(device => {
+    interface = Value.entry([string("x.Device"), :array(`{sv}`, device.1)])
+    Value.entry([:text('o', copy device.0.bytes), :array(`{sa{sv}}`, [interface])])
+  })
+
+  call([:array(`{oa{sa{sv}}}`, entries)])
+}
+
+test "one device's address is hidden, and the other's is left alone" {
+  seen: List<Value> = [property("Address", string("00:11")), property("Seen", :number('t', 1))]
+  source = devices([("/a", seen), ("/b", seen)])
+  reply = Message.parse(source)
+  expect hide_address(reply, "/b")
+    == devices([("/a", seen), ("/b", [property("Address", string("hidden"))])])
+  expect hide_address(reply, "/c") == source
+}
