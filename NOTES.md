@@ -1,7 +1,7 @@
 # Notes
 
 ## Open questions
-- **Does a removal that leads nowhere overlap the values that it passes through?** Such a removal is ignored, and an edit inside a value that another replaces or removes is refused. Both could apply to removing `[0, "b"]` and also `[0, "b", 5]`. Today the second is ignored, since it names no value.
+None.
 
 ## Rules that must always hold
 1. The spliced message is byte for byte what encoding the combined values afresh would give.
@@ -15,6 +15,8 @@
 9. No spliced message has a misspelled name, or lacks a field that its kind needs.
 10. Edits change what they name and nothing else, and the result is a fresh encoding.
 11. Untouched neighbors are copied together: whole if they land in step, and otherwise in four stretches at most.
+12. A spliced message has the kind, flags and serial that were set, and otherwise those that it came with.
+13. Setting them changes no other byte of the result.
 
 ## Other rules
 - The format is D-Bus, and the limits are its own: 128 MiB for a message, 64 MiB for an array, 255 codes, 32 nested arrays and 32 nested structs for a signature, and 64 containers around a value. An empty array doesn't count as a level. A move that grows an array past its limit is refused.
@@ -25,6 +27,9 @@
 - A spliced message keeps its byte order. `join` writes little-endian unless it's told otherwise.
 - The fields that are kept stay in their order, including unknown ones. Those that are set follow in the order given, and replace every field with the same code. Removing a field that isn't there does nothing. Two changes to one field are refused.
 - `:remove_unknown` drops only the fields from code 10 up that the message came with. It isn't a change to any one field, so it can be given twice, and fields that the same splice sets are still added, wherever it is among the changes. Without it, unknown fields are kept, whatever their type.
+- A splice can set the kind (1 to 255), the flags (0 to 255) and the serial (1 to 4,294,967,295), anywhere among its changes. New flags replace all of the old ones, and undefined bits are written as given. A kind or a serial of 0 is refused, and so is setting one of the three twice, even to the same number. The problem is `:bad_kind`, `:bad_flags` or `:bad_serial`, for the first such change in the list.
+- Setting them takes no more stretches. A kind or flags that differ from the old count as 1 handled byte each, and a serial that differs counts as 4. One that's set to what it was counts nothing.
+- A message that's given a new kind needs that kind's fields, and no longer the old kind's. No field is added or dropped for it, so the splice is refused with `:bad_field` unless the message has them or the same splice sets them.
 - The signature field follows the body, and a caller can't change it. If the body's types change it goes last, or is left out for an empty body.
 - A header is refused if its version isn't 1, if its kind, serial or a field's code is 0, or if one of the fields 1 to 9 is repeated or has the wrong type.
 - It's also refused if its `reply_serial` is 0, if a name is misspelled, or if it lacks a field that its kind needs. That holds for parsing and for a splice's result, and the problem is `:bad_field` with the field's code. A name that isn't even a string, such as one with a NUL, is `:bad_value` when it's parsed and `:bad_text` when it's set.
@@ -37,7 +42,7 @@
 - A position in a path counts from 0, first among the starting values, and then among what the last step's value holds. A dictionary holds entries, an entry its key and value, and a variant one value.
 - A key follows a step to a dictionary, so it can't come first. It's any part that is one valid basic value, and matches the same type and bits in either byte order, before the dictionary is renumbered.
 - A path leads nowhere if a position is too large or a key is absent, and its later steps aren't looked at. It's refused if it steps into a basic value, gives a key where there's no dictionary with that type of key, or gives a key that the dictionary has twice.
-- Replacing at an absent key adds that entry at the dictionary's end, if the key is the last step. Removing at a key removes its whole entry. A removal that leads nowhere is ignored, even in the counts. Any other edit that leads nowhere is refused, as is replacing or removing at an empty path.
+- Replacing at an absent key adds that entry at the dictionary's end, if the key is the last step. Removing at a key removes its whole entry. A removal that leads nowhere is ignored, even in the counts, and even if its path passes through a value that another edit replaces or removes. Any other edit that leads nowhere is refused, as is replacing or removing at an empty path.
 - An insertion goes in a container, or among the starting values if its path is empty, at a position from 0 to their number. Its keys aren't checked for repeats.
 - Every path and position refers to the values before any edit. What's inserted or added at one place keeps the edits' order, and goes before the value that's there or its replacement.
 - Edits are refused if one is at or inside a value that another replaces or removes, however their paths are spelled, or if two add the same key. The problem names the later of the two. If several edits are at fault, it names the first of them in the list, counting from 0.
