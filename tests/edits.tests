@@ -45,6 +45,15 @@ test "a path or an overlap is refused with its reason and its edit" {
   expect parsed.edited(edits) fails problem and problem == expected
 }
 
+test "a removal that leads nowhere is ignored inside a value that's replaced or removed" {
+  source = encode([properties()])
+  (parsed, b) = (Values.parse(`a{sv}`, source), [Step.at(0), key("b")])
+  (other, nowhere) =
+    (each(Edit.remove(b), :replace(b, :variant(:byte(1)))), Edit.remove(b + at([5])))
+  expect join([parsed.edited(each([other, nowhere], [nowhere, other]))])
+    == join([parsed.edited([other])])
+}
+
 test "a key can't be added twice, but an inserted entry's key isn't checked" {
   (source, spelled) = (encode([properties()]), encode([string("d")], is_big: true))
   parsed = Values.parse(`a{sv}`, source)
