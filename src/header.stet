@@ -17,6 +17,7 @@ import ./walk
 import ./wire { Order, Problem, max_array_size, max_depth, max_message_size, round_up }
 
 pub const kind_at = 1
+pub const flags_at = 2
 pub const body_length_at = 4
 pub const serial_at = 8
 pub const fields_length_at = 12

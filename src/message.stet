@@ -101,6 +101,14 @@ inline fn parse_body(
 
 pub fn Message.order(self) -> Order { @body.order }
 
+// 1 for a call, 2 for a return, 3 for an error and 4 for a signal. It may be any number but 0.
+pub fn Message.kind(self) -> u8 { @bytes[header.kind_at] }
+
+// All eight bits, including those that D-Bus doesn't define.
+pub fn Message.flags(self) -> u8 { @bytes[header.flags_at] }
+
+pub fn Message.serial(self) -> u32 { @order().load32(@bytes, header.serial_at) }
+
 // The value of a header field, or of the first one if it's repeated.
 pub inline fn Message.field(self, field: Field) -> Values? {
   code = field.code()

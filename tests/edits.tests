@@ -1,14 +1,11 @@
-import codec
 import splice { Edit, Message, Order, Part, Problem, Step, Values, join }
 import ./path_samples { properties, property }
 import ./plain { Mail, Value, encode, encode_mail, signature_field, string }
+import ./samples { words }
 
 fn key(text: Str) -> Step { :key(:string(text)) }
 
 fn at(positions: [Size]) -> List<Step> { positions.map(position => Step.at(position)) }
-
-// The bytes in hexadecimal, four to a word.
-fn words(bytes: [u8]) -> Text { bytes.chunks(4).map(word => codec.hex(word)).join(" ") }
 
 fn strings(texts: [Str]) -> Value { :array("s", texts.map(text => string(text))) }
 

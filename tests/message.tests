@@ -8,6 +8,7 @@ test "a message's fields and body can be read, and no shorter part is accepted" 
   mail = samples.mail(edit rng)
   bytes = encode_mail(mail)
   message = Message.parse(bytes)
+  expect (message.kind(), message.flags(), message.serial()) == (mail.kind, mail.flags, mail.serial)
   expect message.body.bytes() == encode(mail.body, [], mail.is_big)
   expect message.body.signature == signature_of(mail.body).bytes
 

@@ -1,5 +1,6 @@
 // Makes random values of every type.
 
+import codec
 import random { Rng }
 import ./plain { Mail, Value, signature_of }
 import ./plain_decoder { faulty_fields }
@@ -24,6 +25,9 @@ const signatures: List<Text> = ["", "i", "as", `a{sv}`]
 
 // Stands for the start of a message. It isn't zero, so it can't be mistaken for padding.
 pub fn filler(size: Size) -> List<u8> { List.filled(size, u8(0xee)) }
+
+// The bytes in hexadecimal, four to a word.
+pub fn words(bytes: [u8]) -> Text { bytes.chunks(4).map(word => codec.hex(word)).join(" ") }
 
 // Returns up to four values, which are nested up to four levels deep.
 pub fn values(edit rng: Rng) -> List<Value> {
