@@ -22,13 +22,32 @@ pub type Change =
   | set(Field, Part)
   | remove(Field)
   | remove_unknown  // Drops every field from code 10 up that the message came with.
+  | set_flags(u8)   // Replaces all of the old flags.
+  | set_serial(u32)
 
 inline fn Change.code(self) -> u8? {
   claim result == code_of(self)
 
   match self {
     :set(field, _) | :remove(field) => field.code()
-    :remove_unknown => none
+    :remove_unknown | :set_flags(_) | :set_serial(_) => none
+  }
+}
+
+// What a splice's changes set in the header's fixed bytes.
+type Settings { flags: u8? = none, serial: u32? = none }
+
+inline fn Settings.add(edit self, change: Change) fails Problem {
+  match change {
+    :set_flags(flags) => {
+      if @flags is not none { fail :bad_flags }
+      @flags = flags
+    }
+    :set_serial(serial) => {
+      if serial == 0 or @serial is not none { fail :bad_serial }
+      @serial = serial
+    }
+    :set(_, _) | :remove(_) | :remove_unknown => {}
   }
 }
 
@@ -124,7 +143,7 @@ fn Message.unknown_field(self, code: u8) -> Values? {
   values.in_variant(@bytes, at + 1, @order(), @fields.may_hold_descriptors)
 }
 
-// Makes a copy of the message with some fields changed, and with a new body if one is given. The
+// Makes a copy of the message with its header changed, and with a new body if one is given. The
 // signature field follows the body. The copy is written over `buffer`, to save allocating one.
 pub inline fn Message.splice(
   self,
@@ -254,6 +273,7 @@ simd fn Message.rebuild(self, changes: [Change], body: [Part]?, take buffer: Lis
   }
 
   var dropped = Codes {}, size: Size = @fields.end, drops_unknown = false
+  var settings = Settings {}
   for done, change in changes {
     invariant dropped.are(changed_codes(changes[..done])) and size <= max_message_size
     invariant edited.are_distinct(changes[..done])
@@ -262,7 +282,7 @@ simd fn Message.rebuild(self, changes: [Change], body: [Part]?, take buffer: Lis
     proof one_more_distinct(changes, done)
     prove changes[..done + 1][..done] == changes[..done]
     code = change.code() else {
-      drops_unknown = true
+      if change is :remove_unknown { drops_unknown = true } else { settings.add(change) }
       continue
     }
 
@@ -320,7 +340,22 @@ simd fn Message.rebuild(self, changes: [Change], body: [Part]?, take buffer: Lis
     writer.copy_stretch(@body.bytes())
   }
 
-  parts.finish(writer, 0, signature)
+  var spliced = parts.finish(writer, 0, signature)
+  @apply_settings(edit spliced, settings)
+  spliced
+}
+
+// The old numbers arrived in the first stretch. This rewrites those that are no longer right.
+inline fn Message.apply_settings(self, edit spliced: Spliced, settings: Settings) {
+  if settings.flags is some(flags) and flags != @flags() {
+    spliced.bytes[header.flags_at] = flags
+    spliced.handled_bytes += 1
+  }
+
+  if settings.serial is some(serial) and serial != @serial() {
+    @order().store32(edit spliced.bytes, header.serial_at, serial)
+    spliced.handled_bytes += 4
+  }
 }
 
 // The `unix_fds` of the changed message, which is 0 if it has none.

@@ -32,6 +32,8 @@ pub type Problem =
   | undeclared_descriptor(u32)  // The largest descriptor in the body.
   | bad_path(Fault)
   | bad_edit(Size, Fault)  // The edit's index in its list.
+  | bad_flags
+  | bad_serial
 
 // Why a path or an edit was refused.
 pub table Fault   | reason: Str {
@@ -64,6 +66,8 @@ pub Problem is Shown {
       :undeclared_descriptor(number) => "the body's file descriptor {number} isn't below unix_fds"
       :bad_path(fault) => "the path is refused, since {fault.reason}"
       :bad_edit(index, fault) => "edit {index} is refused, since {fault.reason}"
+      :bad_flags => "the flags are set twice"
+      :bad_serial => "the serial is set to 0, or is set twice"
     }
   }
 }
