@@ -22,6 +22,7 @@ pub type Change =
   | set(Field, Part)
   | remove(Field)
   | remove_unknown  // Drops every field from code 10 up that the message came with.
+  | set_kind(u8)    // The result has to have the fields that this kind needs.
   | set_flags(u8)   // Replaces all of the old flags.
   | set_serial(u32)
 
@@ -30,15 +31,19 @@ inline fn Change.code(self) -> u8? {
 
   match self {
     :set(field, _) | :remove(field) => field.code()
-    :remove_unknown | :set_flags(_) | :set_serial(_) => none
+    :remove_unknown | :set_kind(_) | :set_flags(_) | :set_serial(_) => none
   }
 }
 
 // What a splice's changes set in the header's fixed bytes.
-type Settings { flags: u8? = none, serial: u32? = none }
+type Settings { kind: u8? = none, flags: u8? = none, serial: u32? = none }
 
 inline fn Settings.add(edit self, change: Change) fails Problem {
   match change {
+    :set_kind(kind) => {
+      if kind == 0 or @kind is not none { fail :bad_kind }
+      @kind = kind
+    }
     :set_flags(flags) => {
       if @flags is not none { fail :bad_flags }
       @flags = flags
@@ -293,6 +298,8 @@ simd fn Message.rebuild(self, changes: [Change], body: [Part]?, take buffer: Lis
     }
   }
 
+  if settings.kind is some(kind) { @check_kept_fields(kind, dropped) }
+
   // This comes afterward, so that it doesn't count as a change to any one field.
   if drops_unknown { dropped.add_unknown() }
 
@@ -313,7 +320,7 @@ simd fn Message.rebuild(self, changes: [Change], body: [Part]?, take buffer: Lis
   spec head = edited.header_for(self, changes, body)
   @copy_header(edit writer, dropped, proof_only(head))
   spec kept = writer
-  add_fields(edit writer, changes, @bytes[header.kind_at])
+  add_fields(edit writer, changes, settings.kind else @kind())
   proof changes_suit(self, changes)
   spec changed = writer
   if has_new_signature and not signature.is_empty() { add_signature_field(edit writer, signature) }
@@ -345,8 +352,24 @@ simd fn Message.rebuild(self, changes: [Change], body: [Part]?, take buffer: Lis
   spliced
 }
 
+// Checks that the message came with each field that a new kind needs, apart from those that are
+// changed, which `add_fields` checks.
+fn Message.check_kept_fields(self, kind: u8, changed: Codes) fails Problem {
+  for number in 1..8 {
+    code = u8(number)
+    if header.is_needed(kind, code) and not changed.has(code) and @fields.find_known(code) is none {
+      fail :bad_field(code)
+    }
+  }
+}
+
 // The old numbers arrived in the first stretch. This rewrites those that are no longer right.
 inline fn Message.apply_settings(self, edit spliced: Spliced, settings: Settings) {
+  if settings.kind is some(kind) and kind != @kind() {
+    spliced.bytes[header.kind_at] = kind
+    spliced.handled_bytes += 1
+  }
+
   if settings.flags is some(flags) and flags != @flags() {
     spliced.bytes[header.flags_at] = flags
     spliced.handled_bytes += 1

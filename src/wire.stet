@@ -32,6 +32,7 @@ pub type Problem =
   | undeclared_descriptor(u32)  // The largest descriptor in the body.
   | bad_path(Fault)
   | bad_edit(Size, Fault)  // The edit's index in its list.
+  | bad_kind
   | bad_flags
   | bad_serial
 
@@ -66,6 +67,7 @@ pub Problem is Shown {
       :undeclared_descriptor(number) => "the body's file descriptor {number} isn't below unix_fds"
       :bad_path(fault) => "the path is refused, since {fault.reason}"
       :bad_edit(index, fault) => "edit {index} is refused, since {fault.reason}"
+      :bad_kind => "the kind is set to 0, or is set twice"
       :bad_flags => "the flags are set twice"
       :bad_serial => "the serial is set to 0, or is set twice"
     }

@@ -1,7 +1,7 @@
 // The kind, the flags and the serial, which are among a header's fixed bytes.
 
 import splice { Change, Message, Problem }
-import ./plain { Mail, encode_mail, string }
+import ./plain { Mail, Value, encode_mail, signature_field, string }
 import ./samples { words }
 
 fn call() -> Mail {
@@ -50,12 +50,14 @@ test "new flags replace all of the old ones" {
 }
 
 test "setting a number to what it was counts nothing" {
-  changes: List<Change> = each([], [:set_flags(0), :set_serial(7)])
+  changes: List<Change> = each([], [:set_kind(1), :set_flags(0), :set_serial(7)])
   expect outcome(call(), changes) == ("6c010001 00000000 07000000 {call_fields}", 6, 1)
 }
 
 test "a 0, or a number that's set twice, is refused by its name" {
   (changes, expected): (List<Change>, Problem) = each(
+    ([:set_kind(0)], :bad_kind),
+    ([:set_kind(1), :set_kind(1)], :bad_kind),
     ([:set_serial(0)], :bad_serial),
     ([:set_serial(8), :set_serial(9)], :bad_serial),
     ([:set_serial(7), :remove_unknown, :set_serial(7)], :bad_serial),
@@ -75,4 +77,53 @@ test "setting a number doesn't drop an unknown field" {
   mail = Mail { ..call(), fields: call().fields + [(77, string("x"))] }
   expect Message.parse(encode_mail(mail)).splice([:set_flags(1), :set_serial(8)]).bytes
     == encode_mail(Mail { ..mail, flags: 1, serial: 8 })
+}
+
+test "a kind and flags that D-Bus doesn't define are written as given" {
+  expect outcome(call(), [:set_kind(200), :set_flags(255)])
+    == ("6cc8ff01 00000000 07000000 {call_fields}", 8, 1)
+}
+
+test "the three numbers and a sender can be set in any order" {
+  stamp = Change.set(:sender, :string(":1.42"))
+  var changes: List<Change> = [stamp]
+  for change in [Change.set_kind(4), :set_flags(1), :set_serial(8)] {
+    changes.insert(each(0..=changes.size), change)
+  }
+
+  fields = "3e000000 01016f00 02000000 2f610000 00000000 02017300 03000000 782e5900 00000000 "
+    + "03017300 01000000 4d000000 00000000 07017300 05000000 3a312e34 32000000"
+  expect outcome(call(), changes) == ("6c040101 00000000 08000000 {fields}", 32, 1)
+  expect outcome(call(), [stamp]) == ("6c010001 00000000 07000000 {fields}", 26, 1)
+}
+
+test "a return that's denied becomes an error" {
+  body: List<Value> = [:number('u', 5)]
+  fields: List<(u8, Value)> = [(5, :number('u', 7)), signature_field(body)]
+  source = encode_mail(Mail { kind: 2, flags: 1, serial: 9, fields, body })
+  expect words(source)
+    == "6c020101 04000000 09000000 0f000000 05017500 07000000 08016700 01750000 05000000"
+
+  changes: List<Change> = [:set_kind(3), :set(:error_name, :string("x.Denied"))]
+  expect words(Message.parse(source).splice(changes, [:string("no")]).bytes)
+    == "6c030101 07000000 09000000 27000000 05017500 07000000 04017300 08000000 782e4465 "
+      + "6e696564 00000000 00000000 08016700 01730000 02000000 6e6f00"
+}
+
+test "a new kind is refused if the result lacks a field that it needs" {
+  (changes, code): (List<Change>, u8) = each(
+    ([:set_kind(2)], 5),
+    ([:set_kind(2), :remove(:reply_serial)], 5),
+    ([:set_kind(3), :set(:reply_serial, :uint32(1))], 4),
+    ([:remove(:interface), :set_kind(4)], 2),
+    ([:set_kind(1), :remove(:member)], 3),
+  )
+  expect outcome(call(), changes) fails :bad_field(missing) and missing == code
+}
+
+test "a field that only the old kind needed can be removed" {
+  source = encode_mail(call())
+  changes: List<Change> = [:remove(:path), :set_kind(2), :set(:reply_serial, :uint32(7))]
+  expect Message.parse(source).splice(changes).bytes
+    == encode_mail(Mail { ..call(), kind: 2, fields: call().fields[1..] + [(5, :number('u', 7))] })
 }
