@@ -43,6 +43,14 @@ fn check_messages() {
   spliced = message.splice([], [:values(message.body)])
   check("the largest message is copied", spliced.bytes == largest and spliced.handled_bytes == 6)
 
+  relabeled = message.splice([:set_kind(6), :set_flags(1), :set_serial(0x102_0304)])
+  check(
+    "its kind, flags and serial can be set",
+    relabeled.bytes[..12] == concat([['l', 6, 1, 1], largest[4..8], [4, 3, 2, 1]])
+      and relabeled.bytes[12..] == largest[12..]
+      and relabeled.handled_bytes == 12,
+  )
+
   changes: List<splice.Change> = [:set(:reply_serial, :uint32(1))]
   check_refused("a field too many", :message_too_long, () => message.splice(changes).bytes.size)
   check_refused("a byte too many", :message_too_long, () => {

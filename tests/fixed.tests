@@ -1,7 +1,9 @@
 // The kind, the flags and the serial, which are among a header's fixed bytes.
 
-import splice { Change, Message, Problem }
+import random
+import splice { Change, Message, Part, Problem }
 import ./plain { Mail, Value, encode_mail, signature_field, string }
+import ./plain_decoder { decode_mail, faulty_fields }
 import ./samples { words }
 
 fn call() -> Mail {
@@ -126,4 +128,56 @@ test "a field that only the old kind needed can be removed" {
   changes: List<Change> = [:remove(:path), :set_kind(2), :set(:reply_serial, :uint32(7))]
   expect Message.parse(source).splice(changes).bytes
     == encode_mail(Mail { ..call(), kind: 2, fields: call().fields[1..] + [(5, :number('u', 7))] })
+}
+
+test "setting the numbers changes only their bytes and counts, if the kind suits" (seed: u64) {
+  var rng = random.new(seed)
+  mail = samples.mail(edit rng)
+  source = encode_mail(mail)
+  message = Message.parse(source)
+  others: List<Change> = [
+    :set(:sender, :string(":1.42")),
+    :set(:error_name, :string("x.Denied")),
+    :set(:reply_serial, :uint32(9)),
+    :remove(:destination),
+    :remove_unknown,
+  ]
+
+  for _ in 0..8 {
+    var changes = others.filter(_ => rng.chance(0.4))
+    body: List<Part>? = if rng.chance(0.5) { [:byte(1), :values(message.body)] } else { none }
+    if body is not none { changes.push(:set(:unix_fds, :uint32(u32.max_value()))) }
+    without = message.splice(changes, body)
+
+    var expected = try decode_mail(without.bytes), numbers = List<Change>()
+    if rng.chance(0.7) {
+      expected.kind = [1, 2, 3, 4, 255, mail.kind][rng.below(6)]
+      numbers.push(:set_kind(expected.kind))
+    }
+
+    if rng.chance(0.7) {
+      if rng.chance(0.7) { expected.flags = u8.wrap(rng.next()) }
+      numbers.push(:set_flags(expected.flags))
+    }
+
+    if rng.chance(0.7) {
+      if rng.chance(0.7) { expected.serial = u32(rng.between(1, u32.max_value())) }
+      numbers.push(:set_serial(expected.serial))
+    }
+
+    for change in numbers { changes.insert(rng.between(0, changes.size), change) }
+    missing = faulty_fields(expected)
+    if not missing.is_empty() {
+      expect message.splice(changes, body) fails :bad_field(code) and missing.has(code)
+      continue
+    }
+
+    spliced = message.splice(changes, body)
+    expect spliced.bytes == encode_mail(expected)
+    expect spliced.signature == without.signature and spliced.stretches == without.stretches
+    expect spliced.handled_bytes - without.handled_bytes
+      == Int(expected.kind != mail.kind)
+        + Int(expected.flags != mail.flags)
+        + 4 * Int(expected.serial != mail.serial)
+  }
 }

@@ -109,6 +109,20 @@ fn field_part(edit rng: Rng, code: u8) -> PartPair {
   }
 }
 
+// Returns a change to the kind, the flags or the serial, which may set it to 0 or to what it was.
+fn number_change(edit rng: Rng, message: Message) -> (Change, slow_message.Change) {
+  from message
+
+  kind = [0, 1, 2, 3, 4, 200, message.kind()][rng.below(7)]
+  flags = [0, 0x81, message.flags()][rng.below(3)]
+  serial = [0, 0x102_0304, message.serial(), message.serial() ^ 0x100][rng.below(4)]
+  match rng.below(3) {
+    0 => (:set_kind(kind), :set_kind(kind))
+    1 => (:set_flags(flags), :set_flags(flags))
+    else => (:set_serial(serial), :set_serial(serial))
+  }
+}
+
 fn compare_splices(edit rng: Rng, fast: Message, slow: slow_message.Message) {
   var fast_changes = List<Change>(), slow_changes = List<slow_message.Change>()
   for _ in 0..rng.below(4) {
@@ -134,6 +148,18 @@ fn compare_splices(edit rng: Rng, fast: Message, slow: slow_message.Message) {
     body.push(if rng.chance(0.3) { field_part(edit rng, 7) } else { wrap(edit rng, values) })
   }
 
+  expect fast_outcome(() => fast.splice(fast_changes, body.map(part => part.fast)))
+    == slow_outcome(() => slow.splice(slow_changes, body.map(part => part.slow)))
+
+  for _ in 0..rng.between(1, 3) {
+    at = rng.between(0, fast_changes.size)
+    (fast_change, slow_change) = number_change(edit rng, fast)
+    fast_changes.insert(at, fast_change)
+    slow_changes.insert(at, slow_change)
+  }
+
+  expect fast_outcome(() => fast.splice(fast_changes))
+    == slow_outcome(() => slow.splice(slow_changes))
   expect fast_outcome(() => fast.splice(fast_changes, body.map(part => part.fast)))
     == slow_outcome(() => slow.splice(slow_changes, body.map(part => part.slow)))
 }

@@ -45,6 +45,7 @@ fn describe(edit rng: Rng, bytes: [u8]) -> Text {
   var line = "accepted: {parsed.field(:interface)?.text()?.size else -1}"
   line.add(outcome(() => parsed.splice([:set(:sender, :string(":1.42"))])))
   line.add(outcome(() => parsed.splice([:remove(:path)], [:byte(1), :values(parsed.body)])))
+  line.add(outcome(() => parsed.splice([:set_serial(0x102_0304), :set_kind(4), :set_flags(1)])))
   for values in [parsed.body] + parsed.body.items().filter_map(item => item.inside()) {
     before = filler(rng.below(8))
     for order in Order.all {

@@ -11,11 +11,14 @@ pub type Change =
   | set(Field, Part)
   | remove(Field)
   | remove_unknown  // Drops every field from code 10 up that the message came with.
+  | set_kind(u8)
+  | set_flags(u8)
+  | set_serial(u32)
 
 fn Change.code(self) -> u8? {
   match self {
     :set(field, _) | :remove(field) => field.code()
-    :remove_unknown => none
+    :remove_unknown | :set_kind(_) | :set_flags(_) | :set_serial(_) => none
   }
 }
 
@@ -56,7 +59,7 @@ pub fn Message.field(self, field: Field) -> Values? {
   values.in_variant(@bytes, span.start + 1, @order())
 }
 
-// Makes a copy of the message with some fields changed, and with a new body if one is given. The
+// Makes a copy of the message with its header changed, and with a new body if one is given. The
 // signature field follows the body. The copy is written over `buffer`, to save allocating one.
 pub fn Message.splice(
   self,
@@ -64,12 +67,18 @@ pub fn Message.splice(
   body: [Part]? = none,
   take buffer: List<u8> = [],
 ) -> Spliced fails Problem {
-  var is_dropped = [false; 256]
-  for change in changes {
+  var is_dropped = [false; 256], kind = @bytes[1]
+  for index, change in changes {
+    check_number(change, changes[..index])
+    if change is :set_kind(new_kind) { kind = new_kind }
     code = change.code() else continue
     if code == Field.signature.code() or replace(edit is_dropped[code], true) {
       fail :bad_field(code)
     }
+  }
+
+  for code in header.needed_codes(kind) {
+    if not is_dropped[code] and not @fields.any(span => span.code == code) { fail :bad_field(code) }
   }
 
   if changes.any(change => change is :remove_unknown) { is_dropped[10..].fill(true) }
@@ -83,7 +92,10 @@ pub fn Message.splice(
   @copy_header(edit writer, is_dropped)
   for change in changes {
     if change is :set(field, value) { add_field(edit writer, field, value) }
-    if change is :remove(field) and header.needed_codes(@bytes[1]).has(field.code()) {
+    if change is :set_kind(byte) { correct_byte(edit writer, 1, byte) }
+    if change is :set_flags(byte) { correct_byte(edit writer, 2, byte) }
+    if change is :set_serial(serial) { writer.correct_length(header.serial_at, serial) }
+    if change is :remove(field) and header.needed_codes(kind).has(field.code()) {
       fail :bad_field(field.code())
     }
   }
@@ -111,6 +123,23 @@ pub fn Message.splice(
 
   writer.correct_length(body_length_at, u32(writer.bytes.size - body_at))
   parts.finish(writer, 0, signature)
+}
+
+// Refuses a kind or a serial of 0, and a kind, flags or serial that an earlier change has set.
+fn check_number(change: Change, earlier: [Change]) fails Problem {
+  match change {
+    :set_kind(kind) if kind == 0 or earlier.any(other => other is :set_kind(_)) => fail :bad_kind
+    :set_flags(_) if earlier.any(other => other is :set_flags(_)) => fail :bad_flags
+    :set_serial(serial) if serial == 0 or earlier.any(other => other is :set_serial(_)) => {
+      fail :bad_serial
+    }
+    else => {}
+  }
+}
+
+// Rewrites a byte that arrived in a stretch, if it's no longer right.
+fn correct_byte(edit writer: Writer, at: Size, byte: u8) {
+  if replace(edit writer.bytes[at], byte) != byte { writer.copied_bytes -= 1 }
 }
 
 // Reads `unix_fds` from a new header, which ends with its last field.

@@ -27,6 +27,9 @@ pub type Problem =
   | descriptor_too_large
   | clashing_descriptors
   | undeclared_descriptor(u32)  // The largest descriptor in the body.
+  | bad_kind
+  | bad_flags
+  | bad_serial
 
 pub Problem is Shown {
   fn text(self) -> Text {
@@ -45,6 +48,9 @@ pub Problem is Shown {
       :descriptor_too_large => "a renumbered file descriptor would be above {u32.max_value()}"
       :clashing_descriptors => "two parts hold file descriptors, and neither is renumbered"
       :undeclared_descriptor(number) => "the body's file descriptor {number} isn't below unix_fds"
+      :bad_kind => "the kind is set to 0, or is set twice"
+      :bad_flags => "the flags are set twice"
+      :bad_serial => "the serial is set to 0, or is set twice"
     }
   }
 }
