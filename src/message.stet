@@ -29,31 +29,7 @@ pub type Change =
 inline fn Change.code(self) -> u8? {
   claim result == code_of(self)
 
-  match self {
-    :set(field, _) | :remove(field) => field.code()
-    :remove_unknown | :set_kind(_) | :set_flags(_) | :set_serial(_) => none
-  }
-}
-
-// What a splice's changes set in the header's fixed bytes.
-type Settings { kind: u8? = none, flags: u8? = none, serial: u32? = none }
-
-inline fn Settings.add(edit self, change: Change) fails Problem {
-  match change {
-    :set_kind(kind) => {
-      if kind == 0 or @kind is not none { fail :bad_kind }
-      @kind = kind
-    }
-    :set_flags(flags) => {
-      if @flags is not none { fail :bad_flags }
-      @flags = flags
-    }
-    :set_serial(serial) => {
-      if serial == 0 or @serial is not none { fail :bad_serial }
-      @serial = serial
-    }
-    :set(_, _) | :remove(_) | :remove_unknown => {}
-  }
+  if self is :set(field, _) | :remove(field) { field.code() } else { none }
 }
 
 // A well-formed message, which borrows its bytes.
@@ -277,8 +253,7 @@ simd fn Message.rebuild(self, changes: [Change], body: [Part]?, take buffer: Lis
     edited.suits_its_kind(self, changes) and edited.are_distinct(changes)
   }
 
-  var dropped = Codes {}, size: Size = @fields.end, drops_unknown = false
-  var settings = Settings {}
+  var dropped = Codes {}, size: Size = @fields.end, drops_unknown = false, sets_numbers = false
   for done, change in changes {
     invariant dropped.are(changed_codes(changes[..done])) and size <= max_message_size
     invariant edited.are_distinct(changes[..done])
@@ -287,7 +262,7 @@ simd fn Message.rebuild(self, changes: [Change], body: [Part]?, take buffer: Lis
     proof one_more_distinct(changes, done)
     prove changes[..done + 1][..done] == changes[..done]
     code = change.code() else {
-      if change is :remove_unknown { drops_unknown = true } else { settings.add(change) }
+      if change is :remove_unknown { drops_unknown = true } else { sets_numbers = true }
       continue
     }
 
@@ -298,7 +273,8 @@ simd fn Message.rebuild(self, changes: [Change], body: [Part]?, take buffer: Lis
     }
   }
 
-  if settings.kind is some(kind) { @check_kept_fields(kind, dropped) }
+  // The kind, flags and serial get passes of their own, so that other splices don't pay for them.
+  kind = if sets_numbers { @check_numbers(changes, dropped) } else { @kind() }
 
   // This comes afterward, so that it doesn't count as a change to any one field.
   if drops_unknown { dropped.add_unknown() }
@@ -320,7 +296,7 @@ simd fn Message.rebuild(self, changes: [Change], body: [Part]?, take buffer: Lis
   spec head = edited.header_for(self, changes, body)
   @copy_header(edit writer, dropped, proof_only(head))
   spec kept = writer
-  add_fields(edit writer, changes, settings.kind else @kind())
+  add_fields(edit writer, changes, kind)
   proof changes_suit(self, changes)
   spec changed = writer
   if has_new_signature and not signature.is_empty() { add_signature_field(edit writer, signature) }
@@ -347,38 +323,55 @@ simd fn Message.rebuild(self, changes: [Change], body: [Part]?, take buffer: Lis
     writer.copy_stretch(@body.bytes())
   }
 
-  var spliced = parts.finish(writer, 0, signature)
-  @apply_settings(edit spliced, settings)
-  spliced
+  if sets_numbers {
+    return @write_numbers(parts.finish(writer, 0, signature), changes)
+  }
+
+  parts.finish(writer, 0, signature)
 }
 
-// Checks that the message came with each field that a new kind needs, apart from those that are
-// changed, which `add_fields` checks.
-fn Message.check_kept_fields(self, kind: u8, changed: Codes) fails Problem {
+// Checks the changes to the kind, the flags and the serial, and returns the result's kind.
+fn Message.check_numbers(self, changes: [Change], changed: Codes) -> u8 fails Problem {
+  var kind = @kind(), has_kind = false, has_flags = false, has_serial = false
+  for change in changes {
+    match change {
+      :set_kind(new_kind) => {
+        if new_kind == 0 or replace(edit has_kind, true) { fail :bad_kind }
+        kind = new_kind
+      }
+      :set_flags(_) => if replace(edit has_flags, true) { fail :bad_flags }
+      :set_serial(serial) => if serial == 0 or replace(edit has_serial, true) { fail :bad_serial }
+      :set(_, _) | :remove(_) | :remove_unknown => {}
+    }
+  }
+
+  // A new kind may need a field that the old one didn't. `add_fields` checks those that change.
   for number in 1..8 {
     code = u8(number)
     if header.is_needed(kind, code) and not changed.has(code) and @fields.find_known(code) is none {
       fail :bad_field(code)
     }
   }
+
+  kind
 }
 
-// The old numbers arrived in the first stretch. This rewrites those that are no longer right.
-inline fn Message.apply_settings(self, edit spliced: Spliced, settings: Settings) {
-  if settings.kind is some(kind) and kind != @kind() {
-    spliced.bytes[header.kind_at] = kind
-    spliced.handled_bytes += 1
+// The old kind, flags and serial arrived in a stretch. This rewrites those that differ.
+fn Message.write_numbers(self, take spliced: Spliced, changes: [Change]) -> Spliced {
+  for change in changes {
+    if change is :set_kind(kind) and kind != @kind() {
+      spliced.bytes[header.kind_at] = kind
+      spliced.handled_bytes += 1
+    } else if change is :set_flags(flags) and flags != @flags() {
+      spliced.bytes[header.flags_at] = flags
+      spliced.handled_bytes += 1
+    } else if change is :set_serial(serial) and serial != @serial() {
+      @order().store32(edit spliced.bytes, header.serial_at, serial)
+      spliced.handled_bytes += 4
+    }
   }
 
-  if settings.flags is some(flags) and flags != @flags() {
-    spliced.bytes[header.flags_at] = flags
-    spliced.handled_bytes += 1
-  }
-
-  if settings.serial is some(serial) and serial != @serial() {
-    @order().store32(edit spliced.bytes, header.serial_at, serial)
-    spliced.handled_bytes += 4
-  }
+  spliced
 }
 
 // The `unix_fds` of the changed message, which is 0 if it has none.

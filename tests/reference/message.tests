@@ -67,14 +67,18 @@ pub fn Message.splice(
   body: [Part]? = none,
   take buffer: List<u8> = [],
 ) -> Spliced fails Problem {
-  var is_dropped = [false; 256], kind = @bytes[1]
-  for index, change in changes {
-    check_number(change, changes[..index])
-    if change is :set_kind(new_kind) { kind = new_kind }
+  var is_dropped = [false; 256]
+  for change in changes {
     code = change.code() else continue
     if code == Field.signature.code() or replace(edit is_dropped[code], true) {
       fail :bad_field(code)
     }
+  }
+
+  var kind = @bytes[1]
+  for index, change in changes {
+    check_number(change, changes[..index])
+    if change is :set_kind(new_kind) { kind = new_kind }
   }
 
   for code in header.needed_codes(kind) {
