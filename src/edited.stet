@@ -1,4 +1,4 @@
-// What the claims mean by a message with some fields changed. None of this is built.
+// What the claims mean by a message with its header changed. None of this is built.
 
 import ./fields { code_at, next_field }
 import ./format { Piece, aligned, encoding, in_order, piece_encoding, word, zeros }
@@ -21,7 +21,8 @@ pub spec fn is_fresh_message(
   all = header_for(message, changes, body).kept_fields()
     + new_fields(changes)
     + signature_field(message, signature)
-  spliced.bytes == message_encoding(message.bytes, message.body.order, all, pieces)
+  fixed = with_numbers(message.bytes, message.body.order, new_numbers(message, changes))
+  spliced.bytes == message_encoding(fixed, message.body.order, all, pieces)
     and spliced.signature == signature
 }
 
@@ -41,6 +42,87 @@ pub spec fn message_encoding(
     + array
     + zeros(12 + array.size, 8)
     + values
+}
+
+// A message's kind, flags and serial.
+pub spec data Numbers { kind: u8, flags: u8, serial: Int }
+
+pub spec fn numbers_in(bytes: [u8], order: Order) -> Numbers {
+  if bytes.size < 12 { return Numbers { kind: 0, flags: 0, serial: 0 } }
+  Numbers { kind: bytes[1], flags: bytes[2], serial: uint32_at(bytes, order, 8) }
+}
+
+// A message's bytes with these numbers, and no other byte changed.
+pub spec fn with_numbers(bytes: [u8], order: Order, numbers: Numbers) -> List<u8> {
+  if bytes.size < 12 { return [] }
+  [bytes[0], numbers.kind, numbers.flags]
+    + bytes[3..8]
+    + in_order(word(numbers.serial), order)
+    + bytes[12..]
+}
+
+// The numbers that the changes set, and otherwise those that the message came with.
+pub spec fn new_numbers(message: Message, changes: [Change]) -> Numbers {
+  if changes.size == 0 { return numbers_in(message.bytes, message.body.order) }
+  before = new_numbers(message, changes[..changes.size - 1])
+  match changes[changes.size - 1] {
+    :set_kind(kind) => Numbers { ..before, kind }
+    :set_flags(flags) => Numbers { ..before, flags }
+    :set_serial(serial) => Numbers { ..before, serial }
+    else => before
+  }
+}
+
+// How many bytes are in the numbers that differ from the old ones.
+pub spec fn rewritten_bytes(message: Message, changes: [Change]) -> Int {
+  (before, after) = (numbers_in(message.bytes, message.body.order), new_numbers(message, changes))
+  Int(after.kind != before.kind)
+    + Int(after.flags != before.flags)
+    + 4 * Int(after.serial != before.serial)
+}
+
+// Whether no kind or serial is set to 0, and none of the three numbers is set twice.
+pub spec fn are_fair_numbers(changes: [Change]) -> Bool {
+  if changes.size == 0 { return true }
+  earlier = changes[..changes.size - 1]
+  are_fair_numbers(earlier) and match changes[changes.size - 1] {
+    :set_kind(kind) => kind != 0 and not sets_kind(earlier)
+    :set_flags(_) => not sets_flags(earlier)
+    :set_serial(serial) => serial != 0 and not sets_serial(earlier)
+    else => true
+  }
+}
+
+pub spec fn sets_kind(changes: [Change]) -> Bool {
+  any change in changes { change is :set_kind(_) }
+}
+
+pub spec fn sets_flags(changes: [Change]) -> Bool {
+  any change in changes { change is :set_flags(_) }
+}
+
+pub spec fn sets_serial(changes: [Change]) -> Bool {
+  any change in changes { change is :set_serial(_) }
+}
+
+// Whether a receiver would read from these bytes every number that was set, wherever that was among
+// the changes, and the message's own for any that wasn't.
+pub spec fn has_its_numbers(bytes: [u8], message: Message, changes: [Change]) -> Bool {
+  order = message.body.order
+  (before, after) = (numbers_in(message.bytes, order), numbers_in(bytes, order))
+  (every change in changes { agrees_with(change, after) })
+    and (sets_kind(changes) or after.kind == before.kind)
+    and (sets_flags(changes) or after.flags == before.flags)
+    and (sets_serial(changes) or after.serial == before.serial)
+}
+
+pub spec fn agrees_with(change: Change, numbers: Numbers) -> Bool {
+  match change {
+    :set_kind(kind) => numbers.kind == kind and kind != 0
+    :set_flags(flags) => numbers.flags == flags
+    :set_serial(serial) => numbers.serial == serial and serial != 0
+    else => true
+  }
 }
 
 // A field is a struct of a code and a variant.
@@ -152,7 +234,7 @@ pub spec fn new_value(message: Message, changes: [Change], code: u8) -> List<Pie
 pub spec fn suits_its_kind(message: Message, changes: [Change]) -> Bool {
   every code: u8 {
     if 1 <= code <= 7 {
-      fields.suits(message.bytes[1], code, new_value(message, changes, code))
+      fields.suits(new_numbers(message, changes).kind, code, new_value(message, changes, code))
     }
   }
 }
@@ -204,8 +286,8 @@ pub spec fn copies_whole(
     Work { copied_bytes: message.body.bytes().size, stretches: 1 }
   }
 
-  // Two lengths in the first 16 bytes may be corrected.
-  work = Work { copied_bytes: 8, stretches: 1 }
+  // Two lengths in the first 16 bytes may be corrected, as well as the numbers that differ.
+  work = Work { copied_bytes: 8 - rewritten_bytes(message, changes), stretches: 1 }
     .plus(header.work(16, header.end()))
     .plus(changes_work(changes, kept_end, order))
     .plus(body_work)

@@ -2,7 +2,10 @@
 
 part proofs/message
 
-import ./edited { Header, changed_codes, changes_work, code_of, field_work, new_field, new_fields }
+import ./edited {
+  Header, changed_codes, changes_work, code_of, field_work, new_field, new_fields, new_numbers,
+  numbers_in, with_numbers,
+}
 import ./fields as header_fields { are_fields, code_at, next_field }
 import ./format { Piece, aligned, encoding, zeros }
 import ./header { Field, Index, body_length_at, fields_at, fields_length_at, last_known_code }
@@ -102,12 +105,24 @@ inline fn parse_body(
 pub fn Message.order(self) -> Order { @body.order }
 
 // 1 for a call, 2 for a return, 3 for an error and 4 for a signal. It may be any number but 0.
-pub fn Message.kind(self) -> u8 { @bytes[header.kind_at] }
+pub fn Message.kind(self) -> u8 {
+  claim result == numbers_in(@bytes, @body.order).kind
+
+  @bytes[header.kind_at]
+}
 
 // All eight bits, including those that D-Bus doesn't define.
-pub fn Message.flags(self) -> u8 { @bytes[header.flags_at] }
+pub fn Message.flags(self) -> u8 {
+  claim result == numbers_in(@bytes, @body.order).flags
 
-pub fn Message.serial(self) -> u32 { @order().load32(@bytes, header.serial_at) }
+  @bytes[header.flags_at]
+}
+
+pub fn Message.serial(self) -> u32 {
+  claim result == numbers_in(@bytes, @body.order).serial
+
+  @order().load32(@bytes, header.serial_at)
+}
 
 // The value of a header field, or of the first one if it's repeated.
 pub inline fn Message.field(self, field: Field) -> Values? {
@@ -153,13 +168,19 @@ pub inline fn Message.splice(
     edited.suits_its_kind(self, changes) and edited.are_distinct(changes)
   }
 
+  // It has the kind, flags and serial that were set, and otherwise those that it came with.
+  claim if succeeds {
+    edited.has_its_numbers(result.bytes, self, changes) and edited.are_fair_numbers(changes)
+  }
+
   // A broker does this to every message, and where it's inlined the compiler can see that it does.
   if body is none
       and changes is [:set(field, :string(text))]
       and header.takes_string(field.code())
       and names.is_name(field.code(), text) {
     proof one_string(self, changes, field.code(), text)
-    proof changes_suit(self, changes)
+    proof numbers_are_kept(self, changes)
+    proof changes_suit(self, changes, @kind())
     return @set_string(field.code(), text, buffer)
   }
 
@@ -253,11 +274,16 @@ simd fn Message.rebuild(self, changes: [Change], body: [Part]?, take buffer: Lis
     edited.suits_its_kind(self, changes) and edited.are_distinct(changes)
   }
 
+  claim if succeeds {
+    edited.has_its_numbers(result.bytes, self, changes) and edited.are_fair_numbers(changes)
+  }
+
   var dropped = Codes {}, size: Size = @fields.end, drops_unknown = false, sets_numbers = false
   for done, change in changes {
     invariant dropped.are(changed_codes(changes[..done])) and size <= max_message_size
     invariant edited.are_distinct(changes[..done])
     invariant drops_unknown == edited.removes_unknown(changes[..done])
+    invariant sets_numbers or sets_no_number(changes[..done])
 
     proof one_more_distinct(changes, done)
     prove changes[..done + 1][..done] == changes[..done]
@@ -275,6 +301,7 @@ simd fn Message.rebuild(self, changes: [Change], body: [Part]?, take buffer: Lis
 
   // The kind, flags and serial get passes of their own, so that other splices don't pay for them.
   kind = if sets_numbers { @check_numbers(changes, dropped) } else { @kind() }
+  proof if not sets_numbers { numbers_are_kept(self, changes) }
 
   // This comes afterward, so that it doesn't count as a change to any one field.
   if drops_unknown { dropped.add_unknown() }
@@ -297,7 +324,7 @@ simd fn Message.rebuild(self, changes: [Change], body: [Part]?, take buffer: Lis
   @copy_header(edit writer, dropped, proof_only(head))
   spec kept = writer
   add_fields(edit writer, changes, kind)
-  proof changes_suit(self, changes)
+  proof changes_suit(self, changes, kind)
   spec changed = writer
   if has_new_signature and not signature.is_empty() { add_signature_field(edit writer, signature) }
 
@@ -323,6 +350,9 @@ simd fn Message.rebuild(self, changes: [Change], body: [Part]?, take buffer: Lis
     writer.copy_stretch(@body.bytes())
   }
 
+  spec pieces = if body is some(list) { joined.pieces_of(list) } else { @body.pieces() }
+  prove writer.bytes == edited.message_encoding(@bytes, head.order, all, pieces)
+  proof numbers_commute(head, all, pieces, new_numbers(self, changes))
   if sets_numbers {
     return @write_numbers(parts.finish(writer, 0, signature), changes)
   }
@@ -332,8 +362,22 @@ simd fn Message.rebuild(self, changes: [Change], body: [Part]?, take buffer: Lis
 
 // Checks the changes to the kind, the flags and the serial, and returns the result's kind.
 fn Message.check_numbers(self, changes: [Change], changed: Codes) -> u8 fails Problem {
+  proved require changed.are(changed_codes(changes))
+  claim if succeeds {
+    edited.are_fair_numbers(changes)
+      and result == new_numbers(self, changes).kind
+      and keeps_needed(self, changes, result)
+  }
+
   var kind = @kind(), has_kind = false, has_flags = false, has_serial = false
-  for change in changes {
+  for done, change in changes {
+    invariant edited.are_fair_numbers(changes[..done])
+      and kind == new_numbers(self, changes[..done]).kind
+    invariant has_kind == edited.sets_kind(changes[..done])
+      and has_flags == edited.sets_flags(changes[..done])
+      and has_serial == edited.sets_serial(changes[..done])
+
+    prove changes[..done + 1][..done] == changes[..done]
     match change {
       :set_kind(new_kind) => {
         if new_kind == 0 or replace(edit has_kind, true) { fail :bad_kind }
@@ -346,6 +390,7 @@ fn Message.check_numbers(self, changes: [Change], changed: Codes) -> u8 fails Pr
   }
 
   // A new kind may need a field that the old one didn't. `add_fields` checks those that change.
+  proof header.all_indexed(@fields, @bytes, @order())
   for number in 1..8 {
     code = u8(number)
     if header.is_needed(kind, code) and not changed.has(code) and @fields.find_known(code) is none {
@@ -358,7 +403,19 @@ fn Message.check_numbers(self, changes: [Change], changed: Codes) -> u8 fails Pr
 
 // The old kind, flags and serial arrived in a stretch. This rewrites those that differ.
 fn Message.write_numbers(self, take spliced: Spliced, changes: [Change]) -> Spliced {
-  for change in changes {
+  proved require edited.are_fair_numbers(changes) and spliced.handled_bytes <= max_message_size
+  proved require has_old_numbers(spliced.bytes, self)
+  claim is_rewritten(result, old spliced, self, changes)
+  claim edited.has_its_numbers(result.bytes, self, changes)
+
+  spec before = spliced
+  proof numbers_are_kept(self, changes[..0])
+  for done, change in changes {
+    invariant is_rewritten(spliced, before, self, changes[..done])
+
+    proof fair_start(changes, done + 1)
+    proof numbers_agree(self, changes[..done])
+    prove changes[..done + 1][..done] == changes[..done]
     if change is :set_kind(kind) and kind != @kind() {
       spliced.bytes[header.kind_at] = kind
       spliced.handled_bytes += 1
@@ -371,6 +428,8 @@ fn Message.write_numbers(self, take spliced: Spliced, changes: [Change]) -> Spli
     }
   }
 
+  proof numbers_agree(self, changes)
+  proof numbers_read_back(before.bytes, @body.order, new_numbers(self, changes))
   spliced
 }
 

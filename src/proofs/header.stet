@@ -68,7 +68,7 @@ proof fn walked_field(bytes: [u8], message: [u8], order: Order, at: Int, layout:
 
 proof fn field_is_types() { claim types.are_types("(yv)") }
 
-proof fn all_indexed(index: Index, bytes: [u8], order: Order) {
+pub proof fn all_indexed(index: Index, bytes: [u8], order: Order) {
   require index.is_true(bytes, order)
   claim every code: u8 {
     if 1 <= code <= 7 {
