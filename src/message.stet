@@ -371,13 +371,13 @@ fn Message.check_numbers(self, changes: [Change], changed: Codes) -> u8 fails Pr
 
   var kind = @kind(), has_kind = false, has_flags = false, has_serial = false
   for done, change in changes {
+    // The changes so far are fair, and the variables say what those have set.
     invariant edited.are_fair_numbers(changes[..done])
       and kind == new_numbers(self, changes[..done]).kind
     invariant has_kind == edited.sets_kind(changes[..done])
       and has_flags == edited.sets_flags(changes[..done])
       and has_serial == edited.sets_serial(changes[..done])
 
-    prove changes[..done + 1][..done] == changes[..done]
     match change {
       :set_kind(new_kind) => {
         if new_kind == 0 or replace(edit has_kind, true) { fail :bad_kind }

@@ -426,7 +426,6 @@ proof fn numbers_are_kept(message: Message, changes: [Change]) {
 
   decreases changes.size
 
-  reading.uint32_is_word(message.bytes, message.body.order, 8)
   if changes.size > 0 { numbers_are_kept(message, changes[..changes.size - 1]) }
 }
 
