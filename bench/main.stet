@@ -42,6 +42,12 @@ fn time_small_call() {
       buffer.size
     })
 
+    bench.time("and the serial", senders, sender => {
+      changes: [splice.Change; 2] = [:set(:sender, :string(sender)), :set_serial(8)]
+      buffer = message.splice(changes, buffer: replace(edit buffer, [])).bytes
+      buffer.size
+    })
+
     bench.time("and join two bodies", senders, sender => {
       body = Part.values(message.body)
       message.splice([:set(:sender, :string(sender))], [body, body]).bytes.size
