@@ -230,7 +230,7 @@ pub spec fn new_value(message: Message, changes: [Change], code: u8) -> List<Pie
 }
 
 // Whether the changed message has the fields that its kind needs, its names are spelled correctly,
-// and its reply serial isn't 0.
+// its path and its interface aren't reserved, and its reply serial isn't 0.
 pub spec fn suits_its_kind(message: Message, changes: [Change]) -> Bool {
   every code: u8 {
     if 1 <= code <= 7 {

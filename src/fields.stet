@@ -71,8 +71,8 @@ pub spec fn number_in(value: [Piece]) -> Int? {
   if number.size == 4 { uint32_at(number, :little, 0) } else { none }
 }
 
-// Whether a message has the fields that its kind needs, its names are spelled correctly, and its
-// reply serial isn't 0.
+// Whether a message has the fields that its kind needs, its names are spelled correctly, its path
+// and its interface aren't reserved, and its reply serial isn't 0.
 pub spec fn suit_their_kind(bytes: [u8], order: Order) -> Bool {
   bytes.size > 1 and every code: u8 {
     if 1 <= code <= 7 { suits(bytes[1], code, value_of(bytes, order, code)) }
@@ -96,7 +96,14 @@ pub spec fn is_needed(kind: u8, code: u8) -> Bool {
 
 pub spec fn is_allowed(code: u8, value: [Piece]) -> Bool {
   if code == 5 { return number_in(value) is some(serial) and serial != 0 }
-  code is not 2 | 3 | 4 | 6 | 7 or (text_in(value) is some(text) and is_name(code, text))
+  if code is not 1 | 2 | 3 | 4 | 6 | 7 { return true }
+  text_in(value) is some(text) and (code == 1 or is_name(code, text)) and not is_reserved(code, text)
+}
+
+// Whether a path (1) or an interface (2) begins with the text that D-Bus reserves.
+pub spec fn is_reserved(code: u8, text: [u8]) -> Bool {
+  (code == 1 and appears_at(text, "/org/freedesktop/DBus/Local", 0))
+    or (code == 2 and appears_at(text, "org.freedesktop.DBus.Local", 0))
 }
 
 // The text in a field's value, without its NUL.

@@ -163,7 +163,8 @@ pub inline fn Message.splice(
   // A new body never names a file that the header doesn't declare.
   claim if succeeds { edited.declares_its_files(self, changes, body) }
 
-  // No name is misspelled, and no field is missing that the message's kind needs.
+  // No name is misspelled, no path or interface is reserved, and no field is missing that the
+  // message's kind needs.
   claim if succeeds {
     edited.suits_its_kind(self, changes) and edited.are_distinct(changes)
   }

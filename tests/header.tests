@@ -1,4 +1,5 @@
-// Receivers refuse a header that has a misspelled name, or lacks a field that its kind needs.
+// Receivers refuse a header that has a misspelled or reserved name, or lacks a field that its kind
+// needs.
 
 import random { Rng }
 import splice { Change, Message, Part, Values }
@@ -135,8 +136,24 @@ test "a name of any size is checked to its end" {
   }
 }
 
+// Returns a reserved path or interface, which may be lengthened, cut short or changed in one
+// letter.
+fn nearly_reserved(edit rng: Rng, is_path: Bool) -> Value {
+  var text =
+    concat([if is_path { "/org/freedesktop/DBus/Local" } else { "org.freedesktop.DBus.Local" }])
+  match rng.below(4) {
+    0 => text.truncate(text.size - rng.between(1, 4))
+    1 => text[rng.between(1, text.size - 1)] = 'x'
+    2 => text.grow_by(rng.between(1, 70), 'x')
+    else => {}
+  }
+
+  :text(if is_path { 'o' } else { 's' }, text)
+}
+
 // Returns a value of the field's type, which may not be one that the field can have.
 fn doubtful_value(edit rng: Rng, code: u8) -> Value {
+  if code != 5 and rng.chance(0.2) { return nearly_reserved(edit rng, code == 1) }
   if code == 1 or rng.chance(0.8) { return samples.field_value(edit rng, code) }
   if code == 5 { return :number('u', 0) }
   name = samples.name(edit rng, name_codes[rng.below(name_codes.size)])

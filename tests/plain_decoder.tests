@@ -41,7 +41,8 @@ pub fn decode_mail(bytes: [u8]) -> Mail? {
   if encode_mail(mail) == bytes and faulty_fields(mail).is_empty() { mail } else { none }
 }
 
-// The codes of the fields that are misspelled, 0 where they can't be, or needed and missing.
+// The codes of the fields that are misspelled, reserved, 0 where they can't be, or needed and
+// missing.
 pub fn faulty_fields(mail: Mail) -> List<u8> {
   needed: List<u8> = match mail.kind {
     1 => [1, 3]
@@ -52,6 +53,8 @@ pub fn faulty_fields(mail: Mail) -> List<u8> {
   }
 
   wrong = mail.fields.filter(field => match field {
+    (1, :text(_, text)) => text.starts_with("/org/freedesktop/DBus/Local")
+    (2, :text(_, text)) if text.starts_with("org.freedesktop.DBus.Local") => true
     (2 | 3 | 4 | 6 | 7, :text(_, text)) => not is_name(field.0, text)
     (5, :number(_, serial)) => serial == 0
     else => false
