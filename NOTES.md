@@ -17,6 +17,7 @@ None.
 11. Untouched neighbors are copied together: whole if they land in step, and otherwise in four stretches at most.
 12. A spliced message has the kind, flags and serial that were set, and otherwise those that it came with.
 13. Setting them changes no other byte of the result.
+14. No message that's parsed or spliced has a reserved path or interface.
 
 ## Other rules
 - The format is D-Bus, and the limits are its own: 128 MiB for a message, 64 MiB for an array, 255 codes, 32 nested arrays and 32 nested structs for a signature, and 64 containers around a value. An empty array doesn't count as a level. A move that grows an array past its limit is refused.
@@ -33,6 +34,7 @@ None.
 - The signature field follows the body, and a caller can't change it. If the body's types change it goes last, or is left out for an empty body.
 - A header is refused if its version isn't 1, if its kind, serial or a field's code is 0, or if one of the fields 1 to 9 is repeated or has the wrong type.
 - It's also refused if its `reply_serial` is 0, if a name is misspelled, or if it lacks a field that its kind needs. That holds for parsing and for a splice's result, and the problem is `:bad_field` with the field's code. A name that isn't even a string, such as one with a NUL, is `:bad_value` when it's parsed and `:bad_text` when it's set.
+- A path is reserved if it begins with `/org/freedesktop/DBus/Local`, and an interface if it begins with `org.freedesktop.DBus.Local`, whatever follows and whatever the message's kind. The problem is `:bad_field` with the code 1 or 2. The same text is allowed in any other field, and in a body.
 - A name has at most 255 bytes. An element is one or more ASCII letters, digits or underscores, and doesn't begin with a digit. `member` is one element, and `interface` and `error_name` are two or more, joined by dots. So are `destination` and `sender`, which may also hold hyphens. Those two may begin with a colon, and then their elements may begin with digits.
 - A call needs `path` and `member`, a return needs `reply_serial`, an error needs `error_name` and `reply_serial`, and a signal needs `path`, `interface` and `member`. Other kinds need nothing.
 - `:renumbered` takes the same stretches as `:values`. Each descriptor that changes counts as 4 handled bytes, once, even if it's also reversed. A sum above 4,294,967,295 is refused.

@@ -97,7 +97,9 @@ pub spec fn is_needed(kind: u8, code: u8) -> Bool {
 pub spec fn is_allowed(code: u8, value: [Piece]) -> Bool {
   if code == 5 { return number_in(value) is some(serial) and serial != 0 }
   if code is not 1 | 2 | 3 | 4 | 6 | 7 { return true }
-  text_in(value) is some(text) and (code == 1 or is_name(code, text)) and not is_reserved(code, text)
+  text_in(value) is some(text)
+    and (code == 1 or is_name(code, text))
+    and not is_reserved(code, text)
 }
 
 // Whether a path (1) or an interface (2) begins with the text that D-Bus reserves.

@@ -376,7 +376,7 @@ pub inline fn is_needed(kind: u8, code: u8) -> Bool {
 const needs: [u8; 5] = [0, 0b1010, 0b10_0000, 0b11_0000, 0b1110]
 
 // Checks that the message has the fields that its kind needs, that its names are spelled correctly,
-// and that its reply serial isn't 0.
+// that its path and its interface aren't reserved, and that its reply serial isn't 0.
 pub inline fn Index.check_values(self, bytes: [u8], order: Order) fails Problem {
   proved require @is_true(bytes, order)
   claim if succeeds { fields.suit_their_kind(bytes, order) }
@@ -390,7 +390,10 @@ pub inline fn Index.check_values(self, bytes: [u8], order: Order) fails Problem 
     if 1 <= code <= 7 and fields.is_needed(bytes[kind_at], code) { has_bit(present, code) }
   }
 
-  // A path has been checked already.
+  @check_unreserved(bytes, order, 1)
+  @check_unreserved(bytes, order, 2)
+
+  // A path's spelling has been checked already.
   var rest = present & 0b1111_1100
   while rest != 0 {
     invariant rest & present & 0b1111_1100 == rest
@@ -413,6 +416,18 @@ pub inline fn Index.check_values(self, bytes: [u8], order: Order) fails Problem 
 
     if not is_allowed { fail :bad_field(code) }
   }
+}
+
+inline fn Index.check_unreserved(self, bytes: [u8], order: Order, code: u8) fails Problem {
+  proved require @is_true(bytes, order) and code is 1 | 2
+  claim if succeeds and fields.value_of(bytes, order, code) is some(value) {
+    fields.text_in(value) is some(text) and not fields.is_reserved(code, text)
+  }
+
+  proof indexed_value(self, bytes, order, code)
+  at = @find_known(code) else return
+  text = bytes[at + 8..at + 8 + order.load32(bytes, at + 4)]
+  if names.is_reserved(code, text) { fail :bad_field(code) }
 }
 
 // A bit for each of the codes 1 to 7 that a field has.
@@ -451,7 +466,7 @@ pub proof fn indexed_value(index: Index, bytes: [u8], order: Order, code: u8) {
     start + 4 <= bytes.size and fields.number_in(pieces) == reading.uint32_at(bytes, order, start)
   }
 
-  claim if value is some(pieces) and required_type(code) == 's' {
+  claim if value is some(pieces) and required_type(code) is 's' | 'o' {
     start + 4 <= bytes.size
       and start + 4 + reading.uint32_at(bytes, order, start) < bytes.size
       and fields.text_in(pieces)

@@ -178,7 +178,7 @@ pub inline fn Message.splice(
   if body is none
       and changes is [:set(field, :string(text))]
       and header.takes_string(field.code())
-      and names.is_name(field.code(), text) {
+      and names.is_allowed(field.code(), text) {
     proof one_string(self, changes, field.code(), text)
     proof numbers_are_kept(self, changes)
     proof changes_suit(self, changes, @kind())
@@ -628,7 +628,7 @@ inline fn add_field(edit writer: Writer, code: u8, value: Part) fails Problem {
 
   claim if succeeds { header_fields.is_allowed(code, joined.part_pieces(value)) }
 
-  if value is :string(text) and header.takes_string(code) and names.is_name(code, text) {
+  if value is :string(text) and header.takes_string(code) and names.is_allowed(code, text) {
     proof basic_field(code, "s", format.string(text), at, writer.order)
     writer.add_string_field(header.tag_of(code), text)
     if writer.bytes.size > max_message_size { fail :message_too_long }
@@ -650,10 +650,15 @@ inline fn add_field(edit writer: Writer, code: u8, value: Part) fails Problem {
   if not is_allowed(code, value) { fail :bad_field(code) }
 }
 
-// Whether a new name is spelled correctly, and a new reply serial isn't 0.
+// Whether a new name is spelled correctly, a new path or interface isn't reserved, and a new reply
+// serial isn't 0.
 fn is_allowed(code: u8, value: Part) -> Bool {
   claim if result { header_fields.is_allowed(code, joined.part_pieces(value)) }
 
   if code == Field.reply_serial.code() { return value.as_uint32() is some(serial) and serial != 0 }
-  not header.takes_string(code) or (value.as_string() is some(text) and names.is_name(code, text))
+  if code == Field.path.code() {
+    return value.as_text() is some(path) and not names.is_reserved(code, path)
+  }
+
+  not header.takes_string(code) or (value.as_text() is some(text) and names.is_allowed(code, text))
 }

@@ -1,4 +1,5 @@
-// How the names in a header are spelled. Each function takes the code of the name's field.
+// How the names in a header are spelled, and which are reserved. Each function takes the code of
+// the name's field.
 
 import masks
 import ./fields { fits_in_name }
@@ -32,7 +33,25 @@ table sort_of(byte: u8) -> u8 {
   else                          => 0
 }
 
-pub inline fn is_name(code: u8, text: [u8]) -> Bool {
+const reserved_path = "/org/freedesktop/DBus/Local"
+const reserved_interface = "org.freedesktop.DBus.Local"
+
+// A receiver hangs up on a path or an interface that begins with the reserved one.
+pub inline fn is_reserved(code: u8, text: [u8]) -> Bool {
+  claim result == fields.is_reserved(code, text)
+
+  (code == 1 and text.starts_with(reserved_path))
+    or (code == 2 and text.starts_with(reserved_interface))
+}
+
+// Whether a field that takes a name may have this one.
+pub inline fn is_allowed(code: u8, text: [u8]) -> Bool {
+  claim result == (fields.is_name(code, text) and not fields.is_reserved(code, text))
+
+  is_name(code, text) and not is_reserved(code, text)
+}
+
+inline fn is_name(code: u8, text: [u8]) -> Bool {
   claim result == fields.is_name(code, text)
 
   if text.is_empty() or text.size > max_name_size { return false }

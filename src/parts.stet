@@ -72,13 +72,13 @@ internal fn Part.as_uint32(self) -> u32? {
   }
 }
 
-// The text, if the part is exactly one string.
-internal fn Part.as_string(self) -> [u8]? {
+// The text, if the part is exactly one string or object path.
+internal fn Part.as_text(self) -> [u8]? {
   claim if result is some(text) { part_pieces(self) == [format.string(text)] }
 
   match @unwrapped() {
-    :values(values) | :renumbered(values, _) => values.as_string()
-    :string(text) => text.bytes
+    :values(values) | :renumbered(values, _) => values.as_text()
+    :string(text) | :object_path(text) => text.bytes
     else => none
   }
 }

@@ -285,11 +285,11 @@ pub inline fn Values.text(self) -> Str? {
   @message[start..start + size].utf8() else never
 }
 
-// The text, if this is exactly one value of the type `s`.
-internal fn Values.as_string(self) -> [u8]? {
+// The text, if this is exactly one value of the type `s` or `o`.
+internal fn Values.as_text(self) -> [u8]? {
   claim if result is some(text) { @pieces() == [format.string(text)] }
 
-  if not (@is_single() and @signature == "s") { return none }
+  if not (@is_single() and (@signature == "s" or @signature == "o")) { return none }
   proof one_piece(self)
   @message[@start() + 4..@layout.end - 1]
 }

@@ -143,7 +143,7 @@ proof fn one_basic(bytes: [u8], order: Order, at: Int, codes: [u8]) {
   }
 }
 
-// What a single number or string is.
+// What a single number, string or path is.
 proof fn one_piece(values: Values) {
   require values.is_one_value()
 
@@ -153,13 +153,13 @@ proof fn one_piece(values: Values) {
       and values.pieces() == [format.uint32(reading.uint32_at(bytes, order, start))]
   }
 
-  claim if values.signature == "s" {
+  claim if values.signature == "s" or values.signature == "o" {
     start + 4 < values.layout.end
       and values.pieces() == [format.string(bytes[start + 4..values.layout.end - 1])]
   }
 
   seams.once(Seams { at: start }, bytes, order, values.signature)
-  if values.signature == "u" or values.signature == "s" {
+  if values.signature == "u" or values.signature == "s" or values.signature == "o" {
     prove values.pieces() == reading.read_basic(bytes, order, start, values.signature[0])?.pieces
     reading.uint32_is_word(bytes, order, start)
   }

@@ -101,10 +101,12 @@ pub fn needed_codes(kind: u8) -> List<u8> {
   }
 }
 
-// Checks the name or the reply serial in the field at the start of the bytes, whose type is right.
+// Checks the text or the reply serial in the field at the start of the bytes, whose type is right.
 pub fn check_value(field: [u8], order: Order) fails Problem {
   code = field[0]
   is_allowed = match code {
+    1 => not field[8..].starts_with("/org/freedesktop/DBus/Local")
+    2 if field[8..].starts_with("org.freedesktop.DBus.Local") => false
     2 | 3 | 4 | 6 | 7 => strings.is_name(code, field[8..8 + order.load32(field, 4)])
     5 => order.load32(field, 4) != 0
     else => true
