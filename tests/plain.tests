@@ -54,6 +54,33 @@ pub fn largest_alignment(values: [Value]) -> Int {
   largest
 }
 
+// The most arrays, structs, dict entries and variants that are around any value, or around any code
+// in the type of an empty array.
+pub fn depth(values: [Value]) -> Int {
+  depths = values.map(value => match value {
+    :array(element, []) => 1 + type_depth(element)
+    else => if contents(value) is some(inner) { 1 + depth(inner) } else { 0 }
+  })
+
+  depths.max() else 0
+}
+
+fn type_depth(codes: [u8]) -> Int {
+  var deepest = 0, around = List<u8>()
+  for code in codes {
+    if `a({`.has(code) {
+      around.push(code)
+      continue
+    }
+
+    if `)}`.has(code) { _ = around.pop() }
+    deepest = max(deepest, around.size)
+    while around.last() == 'a' { _ = around.pop() }
+  }
+
+  deepest
+}
+
 // How many bytes are in numbers and lengths that have a byte order, as a single byte doesn't.
 pub fn ordered_size(values: [Value]) -> Int {
   values.sum(value => match value {
