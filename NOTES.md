@@ -8,7 +8,7 @@ None.
 2. A value that's moved by a multiple of its largest alignment is copied whole, unless its byte order has to change. Each descriptor that's renumbered is then rewritten.
 3. All padding is zero, and every list length is correct, even if the sender's weren't: such input is refused, and never passed on.
 4. No input crashes the broker, and no well-formed input is refused.
-5. A splice never makes a message that's too long or too deep for its receiver to read.
+5. A splice never makes a message that's longer than 128 MiB, or has an array longer than 64 MiB. Nothing that's parsed, joined or spliced is more than 64 levels deep, counting the types of empty arrays.
 6. The count of bytes that were handled individually is true.
 7. Renumbering changes every descriptor and nothing else.
 8. A body that's spliced in never names a descriptor that its header doesn't declare.
@@ -20,7 +20,8 @@ None.
 14. No message that's parsed or spliced has a reserved path or interface.
 
 ## Other rules
-- The format is D-Bus, and the limits are its own: 128 MiB for a message, 64 MiB for an array, 255 codes, 32 nested arrays and 32 nested structs for a signature, and 64 containers around a value. An empty array doesn't count as a level. A move that grows an array past its limit is refused.
+- The format is D-Bus, and the limits are its own: 128 MiB for a message, 64 MiB for an array, 255 codes, 32 nested arrays and 32 nested structs for a signature, and 64 containers around a value. Some receivers have stricter ones. A move that grows an array past its limit is refused.
+- An empty array counts as many levels as its type has arrays, structs and dict entries around any one code. A `v` in that type adds none, so an empty `av` is one level and an empty `a{sv}` is two. A header field's value is inside three levels already.
 - A value's largest alignment includes what's in its variants, and the element type of an empty array.
 - A byte is handled if it was written individually, and didn't just arrive in a copied stretch. Bytes that were only read aren't counted.
 - The padding in front of a moved value isn't part of it. It's written afresh, and counts as handled.

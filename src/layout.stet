@@ -26,7 +26,9 @@ pub type Layout {
   pub readonly lengths_at: [u32; 2] = [0; 2],
   pub readonly length_count: u8 = 0,  // It stops at 3, which stands for any more than two.
   pub readonly all_lengths_at: ProofOnly<List<Int>> = proof_only([]),
-  pub depth: Depth = 0,  // No value has more containers around it than this. It may have fewer.
+  // No value, and no code in an empty array's type, has more containers around it than this. It may
+  // have fewer.
+  pub depth: Depth = 0,
   // If this is false, no value is a descriptor or holds one.
   pub may_hold_descriptors: Bool = false,
 }

@@ -35,7 +35,7 @@ pub fn is_single(signature: [u8]) -> Bool {
 // Whether an array can have elements of this type.
 pub fn is_element(element: [u8]) -> Bool {
   claim if result { element.size > 0 }
-  claim if result { is_type(element) }
+  claim if result { is_type(element) and element.size < max_signature_size }
 
   element.size < max_signature_size and element_end(element, 0, 1, 0) == element.size
 }
@@ -64,6 +64,35 @@ pub fn type_end(signature: [u8], start: Size) -> Size {
   }
 
   panic("a valid signature ends with a complete type")
+}
+
+// The most arrays, structs and dict entries that are around any one code.
+pub fn depth(signature: [u8]) -> Size {
+  proved require are_types(signature) and signature.size <= max_signature_size
+  claim result <= signature.size
+
+  // The depth of the members of each bracket that's open. The first entry is for those in none.
+  var members = [u8(0); max_signature_size + 1], open: Size = 0, current: u8 = 0, deepest: u8 = 0
+  for at, code in signature {
+    invariant open == level(signature, at) and open <= at and current <= at and deepest <= at
+    invariant every outer in members { outer <= at }
+
+    if code is 'a' | '(' | '{' { current += 1 }
+    deepest = max(deepest, current)
+    match code {
+      'a' => continue
+      '(' | '{' => {
+        open += 1
+        members[open] = current
+      }
+      ')' | '}' => open -= 1
+      else => {}
+    }
+
+    current = members[open]
+  }
+
+  deepest
 }
 
 // Returns where the type that starts at `start` ends, or none if it's malformed.

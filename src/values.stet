@@ -238,7 +238,7 @@ pub fn Values.inside(self) -> Values? {
   Values { message: @message, signature, order: @order, form, layout }
 }
 
-// The depth of what a container holds. An empty array adds nothing to the depth.
+// The depth of what a container holds. An empty array holds nothing.
 internal inline fn depth_inside(depth: Depth, is_empty: Bool) -> Depth {
   if is_empty { return 0 }
   Depth.of(Int(depth) - 1) else panic("a container counts toward the depth")

@@ -15,8 +15,8 @@ import ./signature as signatures
 import ./strings
 import ./types { are_types, end_of_type, has_type, has_types, is_leaf_code, is_type, level }
 import ./wire {
-  max_message_size, Alignment, Order, Problem, alignment_of, max_array_size, max_depth, padding,
-  round_up,
+  max_message_size, max_signature_size, Alignment, Order, Problem, alignment_of, max_array_size,
+  max_depth, padding, round_up,
 }
 
 // The layout's depth is exact, and `lengths_at` has all of the lengths that it counts.
@@ -24,6 +24,7 @@ pub type Walker {
   order: Order,
   pub readonly layout: Layout,
   pub readonly lengths_at: List<Size> = [],
+  has_skipped_levels: Bool = false,  // Whether an empty array's elements would be containers.
 }
   claim @lengths_at == @layout.all_lengths_at
 
@@ -53,19 +54,21 @@ pub spec fn is_sequence(
 // bad value may be reported before a bad signature is.
 pub inline fn sequence(bytes: [u8], at: Size, signature: [u8], order: Order) -> Layout {
   require at <= bytes.size
-  proved require bytes.size <= max_message_size
+  proved require bytes.size <= max_message_size and signature.size <= max_signature_size
   claim if succeeds { is_sequence(result, bytes, at, signature, order) }
 
   start = if signature.is_empty() { at } else { skip_zeros(bytes, at, alignment_of(signature[0])) }
   var walker = Walker { order, layout: Layout.at(start) }
   walker.layout.end = u32(walker.members(bytes, start, signature, 0, 0))
+  walker.count_skipped_levels(signature, 0)
   walker.layout
 }
 
-// The same, for a signature that's known to be valid and isn't empty.
+// The same, for a signature that's known to be valid, isn't empty and has no array.
 pub fn trusted_sequence(bytes: [u8], at: Size, signature: [u8], order: Order) -> Layout {
   require at <= bytes.size
   proved require bytes.size <= max_message_size and signature.size > 0 and are_types(signature)
+  proved require not signature.has('a')
   claim if succeeds { is_sequence(result, bytes, at, signature, order) }
 
   start = skip_zeros(bytes, at, alignment_of(signature[0]))
@@ -77,7 +80,7 @@ pub fn trusted_sequence(bytes: [u8], at: Size, signature: [u8], order: Order) ->
 // Walks values that fill the bytes from `start` on, repeating the signature if need be. That has to
 // be a valid one, or a dict entry.
 pub fn repeated(bytes: [u8], start: Size, signature: [u8], order: Order) -> Walker {
-  proved require start <= bytes.size <= max_message_size
+  proved require start <= bytes.size <= max_message_size and signature.size <= max_signature_size
   proved require are_types(signature) and (signature.size > 0 or start == bytes.size)
   spec all = Seams { at: start }.over_until(bytes, order, bytes.size, signature)
   claim if succeeds { all == result.layout.seams(bytes.size) }
@@ -91,6 +94,7 @@ pub fn repeated(bytes: [u8], start: Size, signature: [u8], order: Order) -> Walk
     at = walker.walk(bytes, at, signature, 0)
   }
 
+  walker.count_skipped_levels(signature, 0)
   walker
 }
 
@@ -256,7 +260,10 @@ inline fn Walker.inline_variant(edit self, bytes: [u8], at: Size, depth: Depth) 
     ['a', '{', 's', 'v', '}'] => @properties(bytes, end, @enter(depth))
     else => {
       if not signatures.is_single(inner) { fail :bad_value(at) }
-      @walk(bytes, end, inner, @enter(depth))
+      inner_depth = @enter(depth)
+      value_end = @walk(bytes, end, inner, inner_depth)
+      @count_skipped_levels(inner, inner_depth)
+      value_end
     }
   }
 }
@@ -306,8 +313,12 @@ simd fn Walker.array(
   proof clear.in_array(from, message, @order, element)
   code = element[0]
   (start, end) = @open_array(message, from, alignment_of(code))
-  if start == end { return end }
   depth = @enter(outer_depth)
+  if start == end {
+    @has_skipped_levels |= element.size > 1
+    return end
+  }
+
   bytes = message[..end]
   spec first = @seams(start)
   spec all = first.over_until(bytes, @order, end, element)
@@ -427,8 +438,12 @@ simd fn Walker.properties(edit self, message: [u8], from: Size, outer_depth: Dep
 
   proof clear.in_array(from, message, @order, `{sv}`)
   (start, end) = @open_array(message, from, 8)
-  if start == end { return end }
   depth = @enter(outer_depth)
+  if start == end {
+    _ = @enter(depth)  // The dict entry in its type is a level too.
+    return end
+  }
+
   bytes = message[..end]
   spec first = @seams(start)
   spec all = first.over_until(bytes, @order, end, `{sv}`)
@@ -495,7 +510,7 @@ simd fn Walker.properties(edit self, message: [u8], from: Size, outer_depth: Dep
     } else if (tag == tag_of_array('s') or tag == tag_of_array('y'))
         and bytes.get(nul_at + 4) == 0
         and quick.array_bounds(bytes, nul_at + 5, order) is some((first_item, next)) {
-      @layout.depth = max(@layout.depth, depth + 2 + u8(first_item < next))
+      @layout.depth = max(@layout.depth, depth + 3)
       if tag == tag_of_array('s') { @strings(bytes[..next], first_item) }
       proof array_variant(first.moved_to(nul_at + 1), bytes, order, first_item, next)
       at = next
@@ -589,6 +604,17 @@ inline fn Walker.enter(edit self, depth: Depth) -> Depth fails Problem {
   if depth == max_depth { fail :too_deep }
   @layout.depth = max(@layout.depth, depth + 1)
   depth + 1
+}
+
+// The walk doesn't enter the containers in an empty array's type. This counts them afterward, once
+// for the whole signature, since values have all of the levels that their types do.
+inline fn Walker.count_skipped_levels(edit self, signature: [u8], outer_depth: Depth)
+    fails Problem {
+  proved require are_types(signature) and signature.size <= max_signature_size
+
+  if not @has_skipped_levels { return }
+  depth = Depth.of(outer_depth + signatures.depth(signature)) else fail :too_deep
+  @layout.depth = max(@layout.depth, depth)
 }
 
 pub inline fn skip_zeros(bytes: [u8], at: Size, alignment: Alignment) -> Size fails Problem {

@@ -7,7 +7,8 @@ pub const max_message_size = 1 << 27
 pub const max_array_size = 1 << 26
 pub const max_signature_size = 255
 
-// The most arrays, structs, dict entries and variants that a value may be inside.
+// The most arrays, structs, dict entries and variants that a value may be inside. The same goes for
+// each code in the type of an empty array.
 pub const max_depth = 64
 
 pub type Alignment = Int where it == 1 or it == 2 or it == 4 or it == 8

@@ -115,7 +115,7 @@ test "new text is checked" {
   expect join([:object_path(each("", "a", "/a/", "/a-b"))]) fails :bad_text
 }
 
-test "a splice is too deep exactly when its receiver would say so" {
+test "a splice is too deep exactly when parsing would say so" {
   byte = Value.number('y', 1)
   core = each(byte, :array("y", []), :array("y", [byte]), :structure([byte]))
   (inner_levels, outer_levels) = each((0, 63), (0, 64), (0, 65), (30, 33), (30, 34), (30, 35))

@@ -82,7 +82,7 @@ test "properties are too deep exactly when other values would be" {
   byte = Value.number('y', 1)
   (inner, depth) = each(
     (byte, 3),
-    (Value.array("y", []), 3),
+    (Value.array("y", []), 4),
     (Value.array("y", [byte]), 4),
     (Value.array("s", [string("a")]), 4),
   )

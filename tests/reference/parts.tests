@@ -109,6 +109,7 @@ pub fn add_part(edit writer: Writer, part: Part, depth: Size) fails Problem {
       check_elements(element, items)
       array = writer.open_array(alignment_of(element[0]))
       for item in items { add_part(edit writer, item, depth + 1) }
+      if depth + 1 + signatures.depth(element) > max_depth { fail :too_deep }
       writer.close_array(array)
     }
     :variant(inner) => add_variant(edit writer, inner, depth)

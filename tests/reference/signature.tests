@@ -42,6 +42,19 @@ pub fn type_end(signature: [u8], start: Size) -> Size {
   panic("a valid signature ends with a complete type")
 }
 
+// The most arrays, structs and dict entries that are around any one code of some valid types.
+pub fn depth(types: [u8]) -> Size {
+  if types.is_empty() { return 0 }
+  end = type_end(types, 0)
+  first = match types[0] {
+    'a' => 1 + depth(types[1..end])
+    '(' | '{' => 1 + depth(types[1..end - 1])
+    else => 0
+  }
+
+  max(first, depth(types[end..]))
+}
+
 fn is_leaf(code: u8) -> Bool { basic_codes.has(code) or code == 'v' }
 
 // Returns where the type that starts at `at` ends, or none if it's malformed. It's already inside

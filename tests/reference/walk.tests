@@ -26,7 +26,7 @@ pub data Layout {
   // array's own alignment is 4.
   lengths_at: List<Size> = [],
   descriptors_at: List<Size> = [],
-  depth: Depth = 0,  // The most containers that are around any value.
+  depth: Depth = 0,  // The most containers around any value, or any code of an empty array's type.
 }
 
 // Checks the values that follow `at`. The signature has to be a valid one, or a dict entry.
@@ -94,7 +94,11 @@ fn Layout.array(edit self, bytes: [u8], at: Size, element: [u8], order: Order, d
   start = @align(bytes, length_at + 4, alignment_of(element[0]))
   end = start + length
   if end > bytes.size { fail :overrun(length_at) }
-  if length == 0 { return end }
+  if length == 0 {
+    var inner = depth
+    for _ in 0..=signatures.depth(element) { inner = @enter(inner) }
+    return end
+  }
 
   was_past_seams = @alignment == 8
 
