@@ -1,6 +1,6 @@
 // Checks that empty arrays of a long type take at most three times as long as the same bytes with a
-// short one.
-import ../splice { Message, Part, Problem, Values, join }
+// short one, wherever they are and whatever is done with them.
+import ../splice { Change, Edit, Message, Part, Problem, Values, join }
 
 const mebibyte = 1024 * 1024
 
@@ -17,12 +17,12 @@ fn time_of(work: fn() -> Int fails Problem) -> Duration {
 }
 
 // Other work shares the machine, so the two take turns, and each gets its best time.
-fn keeps_up(
+fn keeps_up<T>(
   what: Str,
   rounds: Int,
-  short: [u8],
-  long: [u8],
-  work: fn([u8]) -> Int fails Problem,
+  short: T,
+  long: T,
+  work: fn(T) -> Int fails Problem,
 ) -> Bool {
   var short_time = 1h, long_time = 1h
   for _ in 0..rounds {
@@ -78,7 +78,7 @@ fn check_large_inputs() -> Bool {
   ] {
     bodies = [short, long].map(element => zeros_in(8 * mebibyte, element, part => with_body(part)))
     are_quick &= keeps_up("editing a{long}", 3, bodies[0], bodies[1], bytes => {
-      last = splice.Edit.remove([:at(0), :at(8 * mebibyte / size - 1)])
+      last = Edit.remove([:at(0), :at(8 * mebibyte / size - 1)])
       join([Message.parse(bytes).body.edited([last])], order: :big).bytes.size
     })
   }
@@ -94,6 +94,120 @@ fn check_large_inputs() -> Bool {
   are_quick & keeps_up("stepping down", 2, nests[0], nests[1], bytes => step_down(bytes))
 }
 
+// Where the empty arrays are, in each element of one larger array.
+type Place =
+  | alone
+  | first_member
+  | last_member
+  | inner_member
+  | two_members
+  | dictionary
+  | beside_variant
+  | in_variant
+  | in_arrays
+  | in_arrays_of_structs
+
+fn in_array(element: Str, take part: Part, count: Size = 1) -> Part {
+  :array(element, List.filled(count, part))
+}
+
+// Returns a message with that larger array as a field, and as its body. The empty arrays' elements
+// would be of the type `inner`. A descriptor follows in the body, so that moves look for others.
+fn sample(place: Place, inner: Str, count: Size) -> List<u8> {
+  (empty, array) = (Part.array(inner, []), "a{inner}")
+  (outer, pair) = ("a{array}", "({array}u)")
+  outer_pair = "(a{pair}u)"
+  in_pair = Part.structure([empty, :uint32(0)])
+  (element, part): (Text, Part) = match place {
+    :alone => (array, empty)
+    :first_member => (pair, in_pair)
+    :last_member => ("({array})", :structure([empty]))
+    :inner_member => ("({pair}y)", :structure([in_pair, :byte(0)]))
+    :two_members => ("({array}{array})", :structure([empty, empty]))
+    :dictionary => ("\{y{array}}", :entry([:byte(0), empty]))
+    :beside_variant => ("({array}v)", :structure([empty, :variant(:array("(yy)", []))]))
+    :in_variant => ("v", :variant(in_array(pair, in_pair, 100)))
+    :in_arrays => ("a{outer}", in_array(outer, in_array(array, empty)))
+    :in_arrays_of_structs =>
+      ("a{outer_pair}", in_array(outer_pair, :structure([in_array(pair, in_pair), :uint32(0)])))
+  }
+
+  all = in_array(element, part, count)
+  descriptor = Part.values(Values.parse("h", [0, 0, 0, 0]))
+  changes: List<Change> = [:set(:other(20), all), :set(:unix_fds, :uint32(1))]
+  Message.parse(empty_message).splice(changes, [all, descriptor]).bytes
+}
+
+// allow(may-not-terminate): no value is more than 64 levels deep.
+fn count_all(values: Values) -> Int {
+  var count = 0
+  for item in values.items() {
+    count += 1 + if item.inside() is some(inside) { count_all(inside) } else { 0 }
+  }
+
+  count
+}
+
+type Job =
+  | parse
+  | find_field
+  | drop_field
+  | count_items
+  | visit_all
+  | look_up
+  | remove_one
+  | remove_many
+  | reverse_numbers
+  | renumber
+  | move_field
+
+fn run(job: Job, message: Message, count: Size) -> Int {
+  body = message.body
+  match job {
+    :parse => Message.parse(message.bytes).body.start()
+    :find_field => message.field(:other(20))?.start() else -1
+    :drop_field => message.splice([:remove_unknown], []).bytes.size
+    :count_items => body.items().first()?.inside()?.items().count() else -1
+    :visit_all => count_all(body)
+    :look_up => body.lookup([:at(0), :at(count - 1)])?.start() else -1
+    :remove_one => join([body.edited([:remove([:at(0), :at(count - 1)])])]).bytes.size
+    :remove_many => {
+      removals = List.filled_by(count / 2, i => Edit.remove([:at(0), :at(2 * i)]))
+      join([body.edited(removals)]).bytes.size
+    }
+    :reverse_numbers => join([:values(body)], order: :big).bytes.size
+    :renumber => join([:renumbered(body, 1)], onto: [0, 0, 0, 0]).bytes.size
+    // A field's value doesn't come with its depth, so it's walked again.
+    :move_field => join([:variant(:values(message.field(:other(20)) else return -1))]).bytes.size
+  }
+}
+
+// The long type is an array of structs, whose members repeat one of these.
+const fillings: List<Text> = ["y", "(y)", `a{yy}`, "((((((((y))))))))", "aaaaaaaaaaaay"]
+
+fn check_every_job(place: Place, filling: Str, last: Str) -> Bool {
+  size = if place is :two_members { 120 } else { 238 }
+  count = if place is :in_variant { 100 } else { 4000 }
+  inner_types: List<Text> = ["a(y{last})", "a({filling.repeat(size / filling.size)}{last})"]
+  sources = inner_types.map(inner => sample(place, inner, count))
+  messages = sources.map(source => Message.parse(source))
+  var are_quick = true
+  for job in Job.all {
+    what = "{job}, for {place} and many of {filling} before {last},"
+    are_quick &= keeps_up(what, 9, messages[0], messages[1], message => run(job, message, count))
+  }
+
+  are_quick
+}
+
 fn main() -> u8 {
-  if check_large_inputs() { 0 } else { 1 }
+  var are_quick = check_large_inputs()
+  for place in Place.all {
+    for filling in fillings {
+      // Whether the type could hold a descriptor is only known at its end.
+      for last in ["h", "u"] { are_quick &= check_every_job(place, filling, last) }
+    }
+  }
+
+  if are_quick { 0 } else { 1 }
 }
