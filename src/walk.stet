@@ -4,6 +4,7 @@
 part proofs/walk
 
 import ./clear { Clear }
+import ./ends { Ends }
 import ./format { aligned, alignment_for }
 import ./layout { Depth, Layout }
 import ./quick
@@ -58,8 +59,8 @@ pub inline fn sequence(bytes: [u8], at: Size, signature: [u8], order: Order) -> 
   claim if succeeds { is_sequence(result, bytes, at, signature, order) }
 
   start = if signature.is_empty() { at } else { skip_zeros(bytes, at, alignment_of(signature[0])) }
-  var walker = Walker { order, layout: Layout.at(start) }
-  walker.layout.end = u32(walker.members(bytes, start, signature, 0, 0))
+  var walker = Walker { order, layout: Layout.at(start) }, ends = Ends(signature, false)
+  walker.layout.end = u32(walker.members(bytes, start, signature, 0, 0, edit ends, 0))
   walker.count_skipped_levels(signature, 0)
   walker.layout
 }
@@ -68,12 +69,12 @@ pub inline fn sequence(bytes: [u8], at: Size, signature: [u8], order: Order) -> 
 pub fn trusted_sequence(bytes: [u8], at: Size, signature: [u8], order: Order) -> Layout {
   require at <= bytes.size
   proved require bytes.size <= max_message_size and signature.size > 0 and are_types(signature)
-  proved require not signature.has('a')
+  proved require signature.size <= max_signature_size and not signature.has('a')
   claim if succeeds { is_sequence(result, bytes, at, signature, order) }
 
   start = skip_zeros(bytes, at, alignment_of(signature[0]))
-  var walker = Walker { order, layout: Layout.at(start) }
-  walker.layout.end = u32(walker.walk(bytes, start, signature, 0))
+  var walker = Walker { order, layout: Layout.at(start) }, ends = Ends(signature, false)
+  walker.layout.end = u32(walker.walk(bytes, start, signature, 0, edit ends, 0))
   walker.layout
 }
 
@@ -86,12 +87,13 @@ pub fn repeated(bytes: [u8], start: Size, signature: [u8], order: Order) -> Walk
   claim if succeeds { all == result.layout.seams(bytes.size) }
 
   var walker = Walker { order, layout: Layout.at(start) }, at = start
+  var ends = Ends(signature, false)
   while at < bytes.size {
     invariant at <= bytes.size and walker.order == order
     invariant all == walker.seams(at).over_until(bytes, order, bytes.size, signature)
 
     proof seams.next_element(walker.seams(at), bytes, order, bytes.size, signature)
-    at = walker.walk(bytes, at, signature, 0)
+    at = walker.walk(bytes, at, signature, 0, edit ends, 0)
   }
 
   walker.count_skipped_levels(signature, 0)
@@ -99,9 +101,18 @@ pub fn repeated(bytes: [u8], start: Size, signature: [u8], order: Order) -> Walk
 }
 
 // Checks one value for each of the types, which are known to be valid, and returns where they end.
-simd fn Walker.walk(edit self, bytes: [u8], start: Size, signature: [u8], depth: Depth) -> Size
-    fails Problem {
+// The types follow `offset` codes in the signature that `ends` is for.
+simd fn Walker.walk(
+  edit self,
+  bytes: [u8],
+  start: Size,
+  signature: [u8],
+  depth: Depth,
+  edit ends: Ends,
+  offset: Size,
+) -> Size fails Problem {
   require start <= bytes.size
+  proved require ends.covers(signature, offset)
   proved require bytes.size <= max_message_size and are_types(signature)
   claim if succeeds { start <= result <= bytes.size }
   claim if succeeds {
@@ -115,7 +126,7 @@ simd fn Walker.walk(edit self, bytes: [u8], start: Size, signature: [u8], depth:
 
   decreases (bytes.size - start, 3)
 
-  @members(bytes, start, signature, signature.size, depth)
+  @members(bytes, start, signature, signature.size, depth, edit ends, offset)
 }
 
 // The same, but only the first `valid_codes` codes are known to be valid. Only arrays and variants
@@ -127,8 +138,11 @@ inline fn Walker.members(
   signature: [u8],
   valid_codes: Size,
   outer_depth: Depth,
+  edit ends: Ends,
+  offset: Size,
 ) -> Size fails Problem {
   require start <= bytes.size
+  proved require ends.covers(signature, offset)
   proved require bytes.size <= max_message_size and has_types(signature, 0, valid_codes)
   spec all = (old self).seams(start).over_values(bytes, old @order, signature)
   claim if succeeds { start <= result <= bytes.size }
@@ -193,8 +207,8 @@ inline fn Walker.members(
       }
       ')' | '}' => depth -= 1
       'a' => {
-        element_end = signatures.type_end(signature, index)
-        at = @array(bytes, at, signature[index..element_end], depth)
+        element_end = ends.element_end(signature, offset, index)
+        at = @array(bytes, at, signature[index..element_end], depth, edit ends, offset + index)
         index = element_end
       }
       'v' => at = @variant(bytes, at, depth)
@@ -256,12 +270,16 @@ inline fn Walker.inline_variant(edit self, bytes: [u8], at: Size, depth: Depth) 
 
       @basic(bytes, end, code)
     }
-    ['a', code] if signatures.is_leaf(code) => @array(bytes, end, inner[1..], @enter(depth))
+    ['a', code] if signatures.is_leaf(code) => {
+      var ends = Ends(inner, true)
+      @array(bytes, end, inner[1..], @enter(depth), edit ends, 1)
+    }
     ['a', '{', 's', 'v', '}'] => @properties(bytes, end, @enter(depth))
     else => {
       if not signatures.is_single(inner) { fail :bad_value(at) }
       inner_depth = @enter(depth)
-      value_end = @walk(bytes, end, inner, inner_depth)
+      var ends = Ends(inner, true)
+      value_end = @walk(bytes, end, inner, inner_depth, edit ends, 0)
       @count_skipped_levels(inner, inner_depth)
       value_end
     }
@@ -295,8 +313,11 @@ simd fn Walker.array(
   from: Size,
   element: [u8],
   outer_depth: Depth,
+  edit ends: Ends,
+  offset: Size,
 ) -> Size fails Problem {
   require from <= message.size, element.size > 0
+  proved require ends.covers(element, offset)
   proved require message.size <= max_message_size and is_type(element)
   claim if succeeds { from < result <= message.size }
   claim if succeeds {
@@ -349,7 +370,7 @@ simd fn Walker.array(
         at = rows.pass(bytes, at, element, @order)
         if at < end {
           proof next_row(@seams(at), bytes, @order, element)
-          at = @walk(bytes, at, element, depth)
+          at = @walk(bytes, at, element, depth, edit ends, offset)
         }
       }
 
@@ -381,7 +402,7 @@ simd fn Walker.array(
 
           proof clear.next_element(at, bytes, @order, end, element)
           proof seams.next_element(@seams(at), bytes, @order, end, element)
-          at = @members(bytes, at, element, element.size, depth)
+          at = @members(bytes, at, element, element.size, depth, edit ends, offset)
         }
       }
 
@@ -461,7 +482,8 @@ simd fn Walker.properties(edit self, message: [u8], from: Size, outer_depth: Dep
 
       proof clear.next_element(at, bytes, @order, end, `{sv}`)
       proof seams.next_element(@seams(at), bytes, @order, end, `{sv}`)
-      at = @walk(bytes, at, `{sv}`, depth)
+      var ends = Ends(`{sv}`, true)
+      at = @walk(bytes, at, `{sv}`, depth, edit ends, 0)
     }
 
     return end
@@ -479,7 +501,8 @@ simd fn Walker.properties(edit self, message: [u8], from: Size, outer_depth: Dep
     proof clear.next_element(at, bytes, order, end, `{sv}`)
     proof seams.next_element(@seams(at), bytes, order, end, `{sv}`)
     nul_at = quick.key(bytes, at, order) else {
-      at = @walk(bytes, at, `{sv}`, depth)
+      var ends = Ends(`{sv}`, true)
+      at = @walk(bytes, at, `{sv}`, depth, edit ends, 0)
       continue
     }
 

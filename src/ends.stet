@@ -1,0 +1,66 @@
+// Remembers where the element types in a signature end. Finding that takes a pass over the type,
+// which may have 254 codes, and an empty array of it takes a stranger only four bytes to send.
+
+import ./signature as signatures
+import ./types { end_of_type, has_type, is_type }
+import ./wire { max_signature_size }
+
+// A type this short is passed over each time, so that the usual signatures allocate nothing.
+const short_size = 16
+
+pub type Ends {
+  signature: ProofOnly<List<u8>>,
+  is_one_type: Bool,
+  sizes: List<u8> = [],  // That of the type at each position, or 0 if it isn't recorded.
+}
+  claim @signature.size <= max_signature_size and (not @is_one_type or is_type(@signature))
+  claim every at in 0..@sizes.size { @sizes[at] == 0 or has_type(@signature, at, at + @sizes[at]) }
+
+// Whether the codes are in the signature, after this many others.
+pub spec fn Ends.covers(self, codes: [u8], offset: Int) -> Bool {
+  0 <= offset
+    and offset + codes.size <= @signature.size
+    and @signature[offset..offset + codes.size] == codes
+}
+
+pub inline fn Ends.new(signature: [u8], is_one_type: Bool) -> Ends {
+  proved require signature.size <= max_signature_size and (not is_one_type or is_type(signature))
+  claim result.covers(signature, 0)
+
+  Ends { signature: proof_only(signature), is_one_type }
+}
+
+// Returns where the element type ends that starts at `start` in the codes, after an `a`.
+pub inline fn Ends.element_end(edit self, codes: [u8], offset: Size, start: Size) -> Size {
+  proved require @covers(codes, offset) and 0 < start < codes.size and codes[start - 1] == 'a'
+  proved require has_type(codes, start, end_of_type(codes, start))
+  claim result == end_of_type(codes, start) and @signature == old @signature
+
+  at = offset + start
+  proof same_type(@signature, codes, offset, start)
+  if at == 1 and @is_one_type { return codes.size }
+  if @sizes.get(at) is some(size) and size > 0 { return start + size }
+
+  end = signatures.type_end(codes, start)
+  if end - start > short_size {
+    @sizes.grow_to(max_signature_size, 0)
+    @sizes[at] = u8(end - start)
+  }
+
+  end
+}
+
+// A type is the same size in some codes as in the signature that they're in.
+proof fn same_type(signature: [u8], codes: [u8], offset: Int, start: Int) {
+  require 0 <= offset, offset + codes.size <= signature.size
+  require signature[offset..offset + codes.size] == codes
+  require 0 <= start < codes.size, has_type(codes, start, end_of_type(codes, start))
+
+  spec end = offset + end_of_type(codes, start)
+  claim has_type(signature, offset + start, end)
+  claim every other: Int {
+    if has_type(signature, offset + start, other) { other == end }
+  }
+
+  types.levels_of_slice(signature, offset, offset + codes.size)
+}
