@@ -4,13 +4,15 @@
 
 part proofs/convert
 
+import ./ends { Ends }
 import ./format { aligned, alignment_for, encoding }
 import ./reading
 import ./reversing { Place, flipped, other }
-import ./signature as signatures
-import ./types { are_types }
+import ./types { are_types, is_type }
 import ./values as checked { Values }
-import ./wire { Alignment, Order, Problem, alignment_of, max_message_size, padding, round_up }
+import ./wire {
+  Alignment, Order, Problem, alignment_of, max_message_size, max_signature_size, padding, round_up,
+}
 import ./writer as writing { Writer, lands_in_step }
 
 pub simd fn add_values(edit writer: Writer, values: Values) fails Problem {
@@ -33,7 +35,9 @@ pub simd fn add_values(edit writer: Writer, values: Values) fails Problem {
   writer.bytes.extend([u8(0); 8])
   proof first_place(values, old writer.bytes, writer.bytes)
   first = Cursor { at: values.start(), to: start }
-  last = first.after_all(values, values.layout.end, values.signature, edit writer.bytes)
+  var ends = Ends(values.signature, values.form is not :series)
+  last =
+    first.after_all(values, values.layout.end, values.signature, edit ends, 0, edit writer.bytes)
   writer.bytes.truncate(size)
 
   // This replaces the move's own count, so that a length that it corrected counts only once.
@@ -44,12 +48,15 @@ pub simd fn add_values(edit writer: Writer, values: Values) fails Problem {
 // padding or reversed numbers.
 type Cursor { at: Size, to: Size, handled_bytes: Int = 0 }
 
-// Converts values of these types until `end`. The cursor is past the first one's padding.
+// Converts values of these types until `end`. The cursor is past the first one's padding. The
+// types follow `offset` codes in the signature that `ends` is for.
 simd fn Cursor.after_all(
   take self,
   values: Values,
   end: Size,
   signature: [u8],
+  edit ends: Ends,
+  offset: Size,
   edit out: [u8],
 ) -> Cursor {
   spec all = (old self).place(old out).past_until(values.message, values.order, end, signature)
@@ -58,6 +65,7 @@ simd fn Cursor.after_all(
     and are_types(signature)
     and signature.size > 0
     and @at < end
+    and ends.covers(signature, offset)
   proved require @at % alignment_for(signature[0]) == 0 and @to % alignment_for(signature[0]) == 0
   claim all == result.place(out) and result.counts_from(old self)
   decreases (values.message.size - @at, 2)
@@ -109,7 +117,7 @@ simd fn Cursor.after_all(
         decreases end - @at
 
         proof reversing.element_step(@place(out), source, order, end, signature)
-        @reverse_members(values, signature, edit out)
+        @reverse_members(values, signature, edit ends, offset, edit out)
       }
     }
   }
@@ -144,18 +152,28 @@ inline fn Cursor.reverse_variant(edit self, values: Values, edit out: [u8]) {
 // Converts one value. Taking a copy of the cursor lets the caller keep its own in registers.
 simd fn Cursor.after_one(take self, values: Values, signature: [u8], edit out: [u8]) -> Cursor {
   spec all = (old self).place(old out).past_values(values.message, values.order, signature)
-  proved require @has_counts() and all is not none and are_types(signature)
+  proved require @has_counts() and all is not none
+  proved require is_type(signature) and signature.size <= max_signature_size
   claim all == result.place(out) and result.counts_from(old self)
   decreases (values.message.size - @at, 2)
 
-  @reverse_members(values, signature, edit out)
+  var ends = Ends(signature, true)
+  @reverse_members(values, signature, edit ends, 0, edit out)
   self
 }
 
 // Converts one value for each of the types.
-inline fn Cursor.reverse_members(edit self, values: Values, signature: [u8], edit out: [u8]) {
+inline fn Cursor.reverse_members(
+  edit self,
+  values: Values,
+  signature: [u8],
+  edit ends: Ends,
+  offset: Size,
+  edit out: [u8],
+) {
   spec all = (old self).place(old out).past_values(values.message, values.order, signature)
   proved require @has_counts() and all is not none and are_types(signature)
+  proved require ends.covers(signature, offset)
   claim all == @place(out) and @counts_from(old self)
   decreases (values.message.size - @at, 1)
 
@@ -177,12 +195,15 @@ inline fn Cursor.reverse_members(edit self, values: Values, signature: [u8], edi
     if shapes[code].width > 0 {
       @reverse_basic(source, values.order, code, edit out)
     } else if code == 'a' {
-      element = signature[index..signatures.type_end(signature, index)]
-      index += element.size
+      element = signature[index..ends.element_end(signature, offset, index)]
       length = @reverse_length(source, values.order, edit out)
       @align(alignment_of(element[0]))
       proof reversing.element_step(@place(out), source, values.order, @at + length, element)
-      if length > 0 { self = @after_all(values, @at + length, element, edit out) }
+      if length > 0 {
+        self = @after_all(values, @at + length, element, edit ends, offset + index, edit out)
+      }
+
+      index += element.size
     } else if code == 'v' {
       @reverse_variant(values, edit out)
     } else if code == 'g' {

@@ -3,6 +3,7 @@
 
 part proofs/descriptors
 
+import ./ends { Ends }
 import ./format { aligned, alignment_for, descriptor_count, encoding, renumbered }
 import ./reading
 import ./renumbering { Pass, Place }
@@ -42,7 +43,8 @@ pub fn renumber(edit writer: Writer, values: Values, start: Size, offset: u32) -
   to = round_up(start, alignment_of(values.signature[0]))
   var cursor = Cursor { offset, order: writer.order, at: values.start(), to }
   proof whole_pass(values, cursor.place(writer.bytes), start)
-  cursor.pass_until(values, values.layout.end, values.signature, edit writer.bytes)
+  var ends = Ends(values.signature, values.form is not :series)
+  cursor.pass_until(values, values.layout.end, values.signature, edit ends, 0, edit writer.bytes)
 
   // A descriptor that was reversed has been counted already.
   if offset > 0 and values.order == writer.order { writer.copied_bytes -= 4 * cursor.count }
@@ -61,16 +63,24 @@ type Cursor {
 }
 
 // Passes over values of these types until `end`. It jumps there if the types can hold no
-// descriptor, once the copy is in step with the source.
+// descriptor, once the copy is in step with the source. The types follow `codes_at` codes in the
+// signature that `ends` is for.
 // allow(may-not-terminate): that's proved under the `must terminate` in splice.stet.
-fn Cursor.pass_until(edit self, values: Values, end: Size, codes: [u8], edit out: [u8])
-    fails Problem {
+fn Cursor.pass_until(
+  edit self,
+  values: Values,
+  end: Size,
+  codes: [u8],
+  edit ends: Ends,
+  codes_at: Size,
+  edit out: [u8],
+) fails Problem {
   spec all = (old self).place(old out).past_until(values.message, values.order, end, codes)
-  proved require @can_reach(all) and are_types(codes)
+  proved require @can_reach(all) and are_types(codes) and ends.covers(codes, codes_at)
   claim if succeeds { all == @place(out) }
   decreases (values.message.size - @at, 1)
 
-  are_clear = codes.all(code => code is not 'h' | 'v')
+  are_clear = @at == end or not signatures.may_hold_descriptors(codes)
   while @at < end {
     invariant all == @place(out).past_until(values.message, values.order, end, codes)
     invariant old @at <= @at and 4 * @count <= @to
@@ -89,7 +99,7 @@ fn Cursor.pass_until(edit self, values: Values, end: Size, codes: [u8], edit out
     }
 
     if are_clear and keep_their_size(codes, @to - @at) { return @pass(end - @at) }
-    @pass_values(values, codes, edit out)
+    @pass_values(values, codes, edit ends, codes_at, edit out)
   }
 }
 
@@ -97,14 +107,21 @@ fn Cursor.pass_until(edit self, values: Values, end: Size, codes: [u8], edit out
 inline fn keep_their_size(codes: [u8], distance: Int) -> Bool {
   claim result == every code in codes { distance % alignment_for(code) == 0 }
 
-  codes.all(code => distance & (alignment_of(code) - 1) == 0)
+  distance & 7 == 0 or codes.all(code => distance & (alignment_of(code) - 1) == 0)
 }
 
 // Passes over one value for each of the types.
 // allow(may-not-terminate): that's proved under the `must terminate` in splice.stet.
-fn Cursor.pass_values(edit self, values: Values, codes: [u8], edit out: [u8]) fails Problem {
+fn Cursor.pass_values(
+  edit self,
+  values: Values,
+  codes: [u8],
+  edit ends: Ends,
+  codes_at: Size,
+  edit out: [u8],
+) fails Problem {
   spec all = (old self).place(old out).past_values(values.message, values.order, codes)
-  proved require @can_reach(all) and are_types(codes)
+  proved require @can_reach(all) and are_types(codes) and ends.covers(codes, codes_at)
   claim if succeeds { all == @place(out) }
   decreases (values.message.size - @at, 0)
 
@@ -118,18 +135,19 @@ fn Cursor.pass_values(edit self, values: Values, codes: [u8], edit out: [u8]) fa
     index += 1
     if code == 'a' {
       proof renumbering.array_step(@place(out), source, values.order, codes, index - 1)
-      element = codes[index..signatures.type_end(codes, index)]
-      index += element.size
+      element = codes[index..ends.element_end(codes, codes_at, index)]
       @align(4)
       length = values.order.load32(source, @at)
       @pass(4)
       @align(alignment_of(element[0]))
-      @pass_until(values, @at + length, element, edit out)
+      @pass_until(values, @at + length, element, edit ends, codes_at + index, edit out)
+      index += element.size
     } else if code == 'v' {
       proof renumbering.variant_step(@place(out), source, values.order, codes, index - 1)
       inner = source[@at + 1..@at + 1 + source[@at]]
       @pass(inner.size + 2)
-      @pass_values(values, inner, edit out)
+      var inner_ends = Ends(inner, true)
+      @pass_values(values, inner, edit inner_ends, 0, edit out)
     } else {
       proof renumbering.basic_step(@place(out), source, values.order, codes, index - 1)
       @pass_basic(source, values.order, code, edit out)

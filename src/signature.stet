@@ -1,5 +1,6 @@
 // Type signatures, such as "sa{sv}": a string, and then a dictionary from strings to variants.
 
+import masks
 import ./types { are_types, end_of_type, has_type, has_types, is_leaf_code, is_type, level }
 import ./wire { Problem, max_signature_size }
 
@@ -104,6 +105,25 @@ pub inline fn checked_end(signature: [u8], start: Size) -> Size? {
   }
 
   checked_type_end(signature, start, 0, 0)
+}
+
+// Whether a value of one of these types could be a descriptor, or hold one.
+pub inline fn may_hold_descriptors(codes: [u8]) -> Bool {
+  claim result == any code in codes { code is 'h' | 'v' }
+
+  if codes.size < 32 { codes.any(code => code is 'h' | 'v') } else { has_descriptor_code(codes) }
+}
+
+simd fn has_descriptor_code(codes: [u8]) -> Bool {
+  require codes.size >= 32
+  claim result == any code in codes { code is 'h' | 'v' }
+
+  for start in 0..codes.size by 32 {
+    at = min(start, codes.size - 32)  // The last block may overlap the one before it.
+    if masks.bitmask_x32(k => codes[at + k] is 'h' | 'v') != 0 { return true }
+  }
+
+  false
 }
 
 pub inline fn is_basic(code: u8) -> Bool {
