@@ -1,6 +1,7 @@
 // Moves through values that have already been checked. Unlike `Values.items` and `Values.inside`,
 // it enters a container without reading what's in it, so going deeper doesn't read anything twice.
 
+import ./ends { Ends }
 import ./format { aligned, alignment_for, descriptor_count }
 import ./layout { Depth, Layout }
 import ./places { Place }
@@ -24,7 +25,9 @@ pub type Cursor {
   pub readonly depth: Depth,
   may_hold_descriptors: Bool,
   is_in_array: Bool = false,  // The starting values aren't, even if they're an array's elements.
+  ends: Ends,  // This is only used for elements, since any other type is passed over once.
 }
+  claim @form is not :elements or @ends.covers(@types, 0)
   claim @message.size <= max_message_size and @types.size <= max_signature_size
   claim @place().is_well_formed()
   claim @may_hold_descriptors or descriptor_count(@place().pieces()) == 0
@@ -50,6 +53,7 @@ pub fn Cursor.new(values: Values) -> Cursor {
     end: values.layout.end,
     depth: values.layout.depth,
     may_hold_descriptors: values.layout.may_hold_descriptors,
+    ends: Ends(values.signature, values.form is not :series),
   }
 }
 
@@ -63,7 +67,7 @@ pub inline fn Cursor.next_type(self) -> [u8] {
   proved require not @is_done()
   claim result == @place().first().types and is_type(result)
 
-  if @form is :elements { @types } else { @types[..signatures.type_end(@types, 0)] }
+  if @form is :series { @types[..signatures.type_end(@types, 0)] } else { @types }
 }
 
 // The next value, ready to be read or moved.
@@ -74,8 +78,7 @@ pub fn Cursor.value(self) -> Values {
   proof places.first_and_next(@place())
   proof places.without_padding(@place().first())
   signature = @next_type()
-  proof types.type_has_one_end(signature, 0, signature.size)
-  var layout = survey.one(@message, @at, signature, 0, @order).0
+  var layout = survey.one(@message, @at, signature, @order)
   proof seams.once(Seams { at: layout.start }, @message, @order, signature)
   layout.depth = @depth
   layout.may_hold_descriptors = @may_hold_descriptors
@@ -121,7 +124,8 @@ pub fn Cursor.inside(self) -> Cursor? {
   }
 
   depth = checked.depth_inside(@depth, form is :elements and at == end)
-  Cursor { ..self, form, types, at, end, depth, is_in_array: form is :elements }
+  ends = Ends(types, form is not :series)
+  Cursor { ..self, form, types, at, end, depth, is_in_array: form is :elements, ends }
 }
 
 // Passes over the next value.
@@ -136,7 +140,9 @@ pub inline fn Cursor.step(edit self) {
     return @step_to(survey.end_of_variant(@message, @at, @order))
   }
 
-  @step_to(survey.end_of_values(@message, @at, @next_type(), @order))
+  next = @next_type()
+  if @form is not :elements { @ends = Ends(next, true) }
+  @step_to(survey.end_of_values(@message, @at, next, edit @ends, @order))
 }
 
 // Whether this is among the same values as `earlier`, and no further back.
@@ -203,7 +209,8 @@ fn Cursor.skip_all(edit self) {
   if @form is :elements {
     @at = @end
   } else {
-    @at = survey.end_of_values(@message, @at, @types, @order)
+    var ends = Ends(@types, false)
+    @at = survey.end_of_values(@message, @at, @types, edit ends, @order)
     @types = @types[@types.size..]
   }
 }
@@ -232,7 +239,7 @@ pub fn Cursor.run(edit self, count: Int?) -> Values? {
   if @at == start { return none }
   signature = if @form is :elements { types } else { types[..types.size - @types.size] }
   proof places.without_padding(first.run(count))
-  var layout = survey.series(@message, start, @at, signature, @order)
+  var layout = survey.series(@message, start, @at, signature, @form is not :series, @order)
   layout.depth = @depth
   layout.may_hold_descriptors = @may_hold_descriptors
   checked.surveyed(@message, signature, @order, @form, layout)
@@ -246,7 +253,10 @@ pub fn Cursor.finds_descriptor(edit self) -> Bool {
   decreases if @is_done() { 0 } else { @depth + 1 }
 
   proof places.clear_by_types(@place())
-  if not @may_hold_descriptors or @types.all(code => code is not 'h' | 'v') { return false }
+  if not @may_hold_descriptors or @is_done() or not signatures.may_hold_descriptors(@types) {
+    return false
+  }
+
   while not @is_done() {
     invariant descriptor_count(@place().pieces()) == descriptor_count((old self).place().pieces())
     decreases @message.size - @at

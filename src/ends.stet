@@ -5,16 +5,24 @@ import ./signature as signatures
 import ./types { end_of_type, has_type, is_type }
 import ./wire { max_signature_size }
 
-// A type this short is passed over each time, so that the usual signatures allocate nothing.
+// A type this short is passed over each time, so that the usual signatures need no table.
 const short_size = 16
+
+// The size of the type that starts at some code, or 0 if it isn't recorded. If these were bare
+// bytes, a slice of a message that came from their holder would count as borrowing them.
+type Entry { size: u8 = 0 }
 
 pub type Ends {
   signature: ProofOnly<List<u8>>,
   is_one_type: Bool,
-  sizes: List<u8> = [],  // That of the type at each position, or 0 if it isn't recorded.
+  entries: [Entry; max_signature_size]? = none,  // One for each code, once any is needed.
 }
   claim @signature.size <= max_signature_size and (not @is_one_type or is_type(@signature))
-  claim every at in 0..@sizes.size { @sizes[at] == 0 or has_type(@signature, at, at + @sizes[at]) }
+  claim if @entries is some(entries) {
+    every at in 0..entries.size {
+      entries[at].size == 0 or has_type(@signature, at, at + entries[at].size)
+    }
+  }
 
 // Whether the codes are in the signature, after this many others.
 pub spec fn Ends.covers(self, codes: [u8], offset: Int) -> Bool {
@@ -39,12 +47,12 @@ pub inline fn Ends.element_end(edit self, codes: [u8], offset: Size, start: Size
   at = offset + start
   proof same_type(@signature, codes, offset, start)
   if at == 1 and @is_one_type { return codes.size }
-  if @sizes.get(at) is some(size) and size > 0 { return start + size }
+  if @entries is some(entries) and entries[at].size > 0 { return start + entries[at].size }
 
   end = signatures.type_end(codes, start)
   if end - start > short_size {
-    @sizes.grow_to(max_signature_size, 0)
-    @sizes[at] = u8(end - start)
+    if @entries is none { @entries = [Entry {}; max_signature_size] }
+    if edit @entries is some(entries) { entries[at].size = u8(end - start) }
   }
 
   end

@@ -206,7 +206,7 @@ pub inline fn field_end(bytes: [u8], at: Size, code: u8, order: Order) -> Size {
 
   proof if code <= last_known_code { fields.known_field(bytes, order, at) }
 
-  if code > last_known_code { return survey.one(bytes, at + 1, "v", 0, order).0.end }
+  if code > last_known_code { return survey.end_of_variant(bytes, at + 1, order) }
   match field_types[code - 1] {
     'u' => at + 8
     'g' => at + 6 + bytes[at + 4]

@@ -4,27 +4,43 @@
 
 part proofs/survey
 
+import ./ends { Ends }
 import ./format { aligned, alignment_for }
 import ./layout { Layout }
 import ./places
 import ./reading { read_until, read_values }
 import ./seams { Seams, nowhere }
-import ./signature as signatures
 import ./types { are_types, end_of_type, has_type, has_types, is_type, level }
-import ./wire { Order, alignment_of, max_message_size, round_up }
+import ./wire { Order, alignment_of, max_message_size, max_signature_size, round_up }
 
-// Surveys the value that follows `at`, whose type starts at `type_at`. Also returns where that type
-// ends.
-pub inline fn one(
+// Surveys the value of this type that follows `at`.
+pub inline fn one(bytes: [u8], at: Size, signature: [u8], order: Order) -> Layout {
+  proved require at <= bytes.size <= max_message_size
+  proved require is_type(signature) and signature.size <= max_signature_size
+  proved require read_values(bytes, order, at, signature) is not none
+  claim result.start == aligned(at, alignment_for(signature[0]))
+  claim read_values(bytes, order, at, signature)?.end == Int(result.end)
+  claim result.start <= bytes.size
+    and Seams { at: result.start }.over_values(bytes, order, signature) == result.seams(result.end)
+
+  proof types.type_has_one_end(signature, 0, signature.size)
+  var ends = Ends(signature, true)
+  item(bytes, at, signature, 0, edit ends, order).0
+}
+
+// The same, for the type that starts at `type_at`. Also returns where that type ends.
+pub inline fn item(
   bytes: [u8],
   at: Size,
   signature: [u8],
   type_at: Size,
+  edit ends: Ends,
   order: Order,
 ) -> (Layout, Size) {
   spec codes = signature[type_at..end_of_type(signature, type_at)]
   proved require at <= bytes.size <= max_message_size and type_at < signature.size
   proved require has_type(signature, type_at, end_of_type(signature, type_at))
+  proved require ends.covers(signature, 0)
   proved require read_values(bytes, order, at, codes) is not none
   claim result.1 == end_of_type(signature, type_at)
   claim result.0.start == aligned(at, alignment_for(signature[type_at]))
@@ -37,16 +53,24 @@ pub inline fn one(
   start = round_up(at, alignment_of(signature[type_at]))
   var layout = Layout.at(start)
   proof seams.values_agree(layout.seams(start), bytes, order, codes)
-  (end, type_end) = pass(edit layout, bytes, start, signature, type_at, order)
+  (end, type_end) = pass(edit layout, bytes, start, signature, type_at, edit ends, order)
   layout.end = u32(end)
   (layout, type_end)
 }
 
 // Surveys the values of these types, which follow `at` and end at `end`. The types repeat if the
 // values are an array's elements.
-pub fn series(bytes: [u8], at: Size, end: Size, signature: [u8], order: Order) -> Layout {
+pub fn series(
+  bytes: [u8],
+  at: Size,
+  end: Size,
+  signature: [u8],
+  is_one_type: Bool,
+  order: Order,
+) -> Layout {
   spec first = aligned(at, alignment_for(signature[0]))
-  proved require signature.size > 0
+  proved require not is_one_type or is_type(signature)
+  proved require 0 < signature.size <= max_signature_size
     and are_types(signature)
     and first <= bytes.size <= max_message_size
   proved require read_until(bytes, order, first, end, signature) is not none
@@ -57,7 +81,7 @@ pub fn series(bytes: [u8], at: Size, end: Size, signature: [u8], order: Order) -
   var layout = Layout.at(start)
   proof seams.until_agrees(layout.seams(start), bytes, order, end, signature)
   layout.end = u32(end)
-  find_seams(edit layout, bytes, start, end, signature, order)
+  find_seams(edit layout, bytes, start, end, signature, is_one_type, order)
   layout
 }
 
@@ -68,15 +92,19 @@ fn find_seams(
   start: Size,
   end: Size,
   signature: [u8],
+  is_one_type: Bool,
   order: Order,
 ) {
   spec all = (old layout).seams(start).over_until(bytes, order, end, signature)
   proved require start <= bytes.size <= max_message_size and layout.seams(start).is_sorted()
-  proved require signature.size > 0 and are_types(signature) and all is not none
+  proved require 0 < signature.size <= max_signature_size
+    and are_types(signature)
+    and all is not none
+  proved require not is_one_type or is_type(signature)
   claim all == layout.seams(end)
   decreases (bytes.size - start, 1)
 
-  var at = start, type_at: Size = 0
+  var at = start, type_at: Size = 0, ends = Ends(signature, is_one_type)
   while at < end and not layout.has(8) {
     invariant start <= at <= end
       and type_at < signature.size
@@ -88,20 +116,22 @@ fn find_seams(
 
     proof next_seams(layout.seams(at), bytes, order, end, signature, type_at)
     if alignment_of(signature[type_at]) == 8 { return layout.note_value(at, 8) }
-    (at, type_at) = pass(edit layout, bytes, at, signature, type_at, order)
+    (at, type_at) = pass(edit layout, bytes, at, signature, type_at, edit ends, order)
     if type_at == signature.size {
-      if not may_hold_seams(signature) { return }
+      if is_one_type and not may_hold_seams(signature) { return }
       type_at = 0
     }
   }
 }
 
 // Whether an element of this type could be more strictly aligned than both an earlier one and the
-// array around them.
+// array around them. A type that has no bracket is some `a`s and one more code.
 inline fn may_hold_seams(element: [u8]) -> Bool {
-  claim result == not is_narrow(element)
+  proved require is_type(element)
+  claim if not result { is_narrow(element) }
 
-  element.any(code => code == 'v' or alignment_of(code) == 8)
+  last = element[element.size - 1]
+  last is 'v' | ')' | '}' or alignment_of(last) == 8
 }
 
 // Passes over one value, and returns where it and its type end.
@@ -112,6 +142,7 @@ fn pass(
   start: Size,
   signature: [u8],
   type_at: Size,
+  edit ends: Ends,
   order: Order,
 ) -> (Size, Size) {
   spec type_end = end_of_type(signature, type_at)
@@ -120,6 +151,7 @@ fn pass(
   proved require type_at < signature.size
     and has_type(signature, type_at, type_end)
     and all is not none
+    and ends.covers(signature, 0)
   claim all == layout.seams(result.0) and result.1 == type_end
   decreases (bytes.size - start, 0)
 
@@ -147,10 +179,12 @@ fn pass(
       'v' => {
         nul_at = at + 1 + Int(bytes[at])
         proof variant_holds(before, bytes, order)
-        at = pass(edit layout, bytes, nul_at + 1, bytes[at + 1..nul_at], 0, order).0
+        inner = bytes[at + 1..nul_at]
+        var inner_ends = Ends(inner, true)
+        at = pass(edit layout, bytes, nul_at + 1, inner, 0, edit inner_ends, order).0
       }
       'a' => {
-        element = signature[index..signatures.type_end(signature, index)]
+        element = signature[index..ends.element_end(signature, 0, index)]
         index += element.size
         length_at = at
         layout.note_value(length_at + 4, alignment_of(element[0]))
@@ -159,8 +193,8 @@ fn pass(
         prove layout.seams(first) == before.opened(alignment_for(element[0]))
         prove layout.seams(first).over_until(bytes, order, at, element) is not none
         proof elements_keep(layout.seams(first), bytes, order, at, element)
-        if not layout.has(8) and may_hold_seams(element) {
-          find_seams(edit layout, bytes, first, at, element, order)
+        if first < at and not layout.has(8) and may_hold_seams(element) {
+          find_seams(edit layout, bytes, first, at, element, true, order)
           if layout.has(8) { layout.note_length(length_at) }
         }
 
@@ -176,9 +210,10 @@ fn pass(
 
 // Where one value for each of the types ends. This looks for no seams, so it jumps over every
 // array.
-pub fn end_of_values(bytes: [u8], start: Size, codes: [u8], order: Order) -> Size {
+pub fn end_of_values(bytes: [u8], start: Size, codes: [u8], edit ends: Ends, order: Order) -> Size {
   spec end = read_values(bytes, order, start, codes)?.end
   proved require start <= bytes.size <= max_message_size and are_types(codes) and end is not none
+  proved require ends.covers(codes, 0)
   claim end == result
   decreases (bytes.size - start, 1)
 
@@ -194,7 +229,7 @@ pub fn end_of_values(bytes: [u8], start: Size, codes: [u8], order: Order) -> Siz
     if code == 'a' {
       length_at = round_up(at, 4)
       at = round_up(length_at + 4, alignment_of(codes[index])) + order.load32(bytes, length_at)
-      index = signatures.type_end(codes, index)
+      index = ends.element_end(codes, 0, index)
     } else if code == 'v' {
       at = end_of_variant(bytes, at, order)
     } else {
@@ -214,9 +249,11 @@ pub inline fn end_of_variant(bytes: [u8], at: Size, order: Order) -> Size {
   code = bytes[at + 1]
   if bytes[at] == 1 and code != 'v' { return end_of_basic(bytes, at + 3, code, order) }
   nul_at = at + 1 + Int(bytes[at])
+  inner = bytes[at + 1..nul_at]
+  var ends = Ends(inner, true)
 
   // allow(may-not-terminate): that's proved under the `must terminate` in splice.stet.
-  end_of_values(bytes, nul_at + 1, bytes[at + 1..nul_at], order)
+  end_of_values(bytes, nul_at + 1, inner, edit ends, order)
 }
 
 // A bracket has no bytes but its padding. Branching on the code, instead of looking up its

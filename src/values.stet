@@ -6,6 +6,7 @@ import ./clear { Clear }
 import ./cuts
 import ./cutting
 import ./edits as editing { Edit }
+import ./ends { Ends }
 import ./format { Piece, aligned, alignment_for }
 import ./joined
 import ./layout { Depth, Layout }
@@ -209,6 +210,7 @@ pub fn Values.items(self) -> Items {
     may_hold_descriptors: @layout.may_hold_descriptors,
     at: @layout.start,
     end: @layout.end,
+    ends: Ends(@signature, @form is not :series),
   }
 }
 
@@ -232,7 +234,7 @@ pub fn Values.inside(self) -> Values? {
     else => return none
   }
 
-  var layout = survey.series(@message, at, @layout.end, signature, @order)
+  var layout = survey.series(@message, at, @layout.end, signature, form is not :series, @order)
   layout.may_hold_descriptors = @layout.may_hold_descriptors
   layout.depth = depth_inside(@layout.depth, layout.start == layout.end)
   Values { message: @message, signature, order: @order, form, layout }
@@ -318,7 +320,7 @@ fn Values.has_one_item(self) -> Bool {
   if @layout.start == @layout.end { return false }
   proof seams.values_agree(Seams { at: @layout.start }, @message, @order, @signature)
   if @form is :series { return signatures.type_end(@signature, 0) == @signature.size }
-  survey.one(@message, @layout.start, @signature, 0, @order).0.end == @layout.end
+  survey.one(@message, @layout.start, @signature, @order).end == @layout.end
 }
 
 pub type Items {
@@ -330,7 +332,9 @@ pub type Items {
   at: Size,
   end: Size,
   type_at: Size = 0,
+  ends: Ends,
 }
+  claim @ends.covers(@signature, 0)
   claim @at <= @end <= @message.size <= max_message_size and @signature.size <= max_signature_size
   claim are_types(@signature)
     and has_types(@signature, @type_at, @signature.size)
@@ -357,7 +361,7 @@ pub Items is Iterator {
     // Every value takes at least a byte, so they run out when the bytes do.
     if @at == @end { return none }
     proof next_item(@message, @order, @at, @end, @signature, @type_at)
-    var (layout, type_end) = survey.one(@message, @at, @signature, @type_at, @order)
+    var (layout, type_end) = survey.item(@message, @at, @signature, @type_at, edit @ends, @order)
     layout.depth = @depth
     layout.may_hold_descriptors = @may_hold_descriptors
     signature = @signature[@type_at..type_end]
@@ -427,8 +431,7 @@ internal fn in_variant(
 
   nul_at = at + 1 + Int(message[at])
   signature = message[at + 1..nul_at]
-  proof types.type_has_one_end(signature, 0, signature.size)
-  var layout = survey.one(message, nul_at + 1, signature, 0, order).0
+  var layout = survey.one(message, nul_at + 1, signature, order)
   layout.depth = max_depth
   layout.may_hold_descriptors = may_hold_descriptors
   proof clear.in_variant(at, message, order)
