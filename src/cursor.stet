@@ -8,7 +8,7 @@ import ./places { Place }
 import ./seams { Seams }
 import ./signature as signatures
 import ./survey
-import ./types { is_type }
+import ./types { are_types, end_of_type, is_type }
 import ./values as checked { Form, Values }
 import ./wire { Order, alignment_of, max_message_size, max_signature_size, round_up }
 
@@ -20,13 +20,15 @@ pub type Cursor {
   pub readonly order: Order,
   form: Form,
   types: [u8],  // Those of the values that are left, or the type of each of an array's elements.
-  at: Size,     // Where the next value's padding starts.
-  end: Size,    // Where an array's elements end. Other values end when their types do.
+  next_size: Size,  // How many of those codes the next value's type has.
+  at: Size,  // Where the next value's padding starts.
+  end: Size,  // Where an array's elements end. Other values end when their types do.
   pub readonly depth: Depth,
   may_hold_descriptors: Bool,
   is_in_array: Bool = false,  // The starting values aren't, even if they're an array's elements.
   ends: Ends,  // This is only used for elements, since any other type is passed over once.
 }
+  claim @next_size == if @types.size == 0 { 0 } else { end_of_type(@types, 0) }
   claim @form is not :elements or @ends.covers(@types, 0)
   claim @message.size <= max_message_size and @types.size <= max_signature_size
   claim @place().is_well_formed()
@@ -49,12 +51,20 @@ pub fn Cursor.new(values: Values) -> Cursor {
     order: values.order,
     form: values.form,
     types: values.signature,
+    next_size: first_size(values.signature, values.form),
     at: values.layout.start,
     end: values.layout.end,
     depth: values.layout.depth,
     may_hold_descriptors: values.layout.may_hold_descriptors,
     ends: Ends(values.signature, values.form is not :series),
   }
+}
+
+inline fn first_size(codes: [u8], form: Form) -> Size {
+  proved require are_types(codes) and (form is :series or codes.size == 0 or is_type(codes))
+  claim result == if codes.size == 0 { 0 } else { end_of_type(codes, 0) }
+
+  if form is :series and not codes.is_empty() { signatures.type_end(codes, 0) } else { codes.size }
 }
 
 pub inline fn Cursor.is_done(self) -> Bool {
@@ -67,7 +77,7 @@ pub inline fn Cursor.next_type(self) -> [u8] {
   proved require not @is_done()
   claim result == @place().first().types and is_type(result)
 
-  if @form is :series { @types[..signatures.type_end(@types, 0)] } else { @types }
+  @types[..@next_size]
 }
 
 // The next value, ready to be read or moved.
@@ -125,7 +135,8 @@ pub fn Cursor.inside(self) -> Cursor? {
 
   depth = checked.depth_inside(@depth, form is :elements and at == end)
   ends = Ends(types, form is not :series)
-  Cursor { ..self, form, types, at, end, depth, is_in_array: form is :elements, ends }
+  next_size = first_size(types, form)
+  Cursor { ..self, form, types, next_size, at, end, depth, is_in_array: form is :elements, ends }
 }
 
 // Passes over the next value.
@@ -169,7 +180,11 @@ inline fn Cursor.step_to(edit self, end: Size) {
   claim @at > old @at
 
   proof places.first_and_next(@place())
-  if @form is not :elements { @types = @types[@next_type().size..] }
+  if @form is not :elements {
+    @types = @types[@next_size..]
+    @next_size = first_size(@types, @form)
+  }
+
   @at = end
 }
 
@@ -211,7 +226,7 @@ fn Cursor.skip_all(edit self) {
   } else {
     var ends = Ends(@types, false)
     @at = survey.end_of_values(@message, @at, @types, edit ends, @order)
-    @types = @types[@types.size..]
+    (@types, @next_size) = (@types[@types.size..], 0)
   }
 }
 
