@@ -49,22 +49,97 @@ pub fn type_end(signature: [u8], start: Size) -> Size {
   claim result == end_of_type(signature, start)
   claim never panics
 
-  var open = 0
-  for at in start..signature.size {
-    invariant at < end_of_type(signature, start)
+  var at = start, open = 0
+  while at < signature.size {
+    invariant start <= at < end_of_type(signature, start)
     invariant open == level(signature, at) - level(signature, start)
+    decreases signature.size - at
 
-    match signature[at] {
+    at += 1
+    match signature[at - 1] {
       'a' => continue
-      '(' | '{' => open += 1
+      '(' | '{' => {
+        open += 1
+        if open == 1 and signature.size - at >= block { (at, open) = pass_blocks(signature, at) }
+      }
       ')' | '}' => open -= 1
       else => {}
     }
 
-    if open == 0 { return at + 1 }
+    if open == 0 { return at }
   }
 
   panic("a valid signature ends with a complete type")
+}
+
+const block = 16
+
+// Passes over codes a block at a time, up to the one that closes the bracket before `start` or
+// until too few are left. Returns where it stopped, and how many are open there, counting that
+// bracket.
+simd fn pass_blocks(codes: [u8], start: Size) -> (Size, Int) {
+  require start <= codes.size
+  claim start <= result.0 <= codes.size
+  claim result.1 == 1 + level(codes, result.0) - level(codes, start)
+    and 0 < result.1 <= 1 + result.0 - start
+  claim every at in start..result.0 + 1 { level(codes, at) >= level(codes, start) }
+
+  var at = start, open = 1
+  while at + block <= codes.size and open <= i8.max_value() {
+    invariant start <= at <= codes.size
+    invariant open == 1 + level(codes, at) - level(codes, start) and open <= 1 + at - start
+    invariant every passed in start..at + 1 { level(codes, passed) >= level(codes, start) }
+
+    changes = level_changes(codes, at)
+    least = i8(1 - open)
+    closed = masks.bitmask_x16(k => changes[k] < least)
+    if closed != 0 { return (at + closed.trailing_zeros(), 1) }
+    open += changes[block - 1]
+    at += block
+  }
+
+  (at, open)
+}
+
+// How many more brackets are open after each code in a block than before the block.
+inline fn level_changes(codes: [u8], at: Size) -> [i8; block] {
+  require at + block <= codes.size
+  claim are_changes(result, codes, at, block)
+
+  // A vector's test gives -1 where it holds.
+  var changes = [i8(0); block]
+  for k in 0..block {
+    code = codes[at + k]
+    changes[k] =
+      (if code is ')' | '}' { i8(-1) } else { 0 }) -% (if code is '(' | '{' { i8(-1) } else { 0 })
+  }
+
+  prove are_changes(changes, codes, at, 1)
+  changes = doubled(changes, 1)
+  prove are_changes(changes, codes, at, 2)
+  changes = doubled(changes, 2)
+  prove are_changes(changes, codes, at, 4)
+  changes = doubled(changes, 4)
+  prove are_changes(changes, codes, at, 8)
+  doubled(changes, 8)
+}
+
+// Turns sums of `width` neighbors into sums of twice as many.
+inline fn doubled(sums: [i8; block], width: Size) -> [i8; block] {
+  var wider = sums
+  for k in 0..block {
+    wider[k] +%= if k >= width { sums[k - width] } else { 0 }
+  }
+
+  wider
+}
+
+// Whether each is the change over the last `width` codes of the block up to its own.
+spec fn are_changes(changes: [i8; block], codes: [u8], at: Int, width: Int) -> Bool {
+  every k in 0..block {
+    -width <= changes[k] <= width
+      and changes[k] == level(codes, at + k + 1) - level(codes, at + max(k + 1 - width, 0))
+  }
 }
 
 // The most arrays, structs and dict entries that are around any one code.

@@ -50,3 +50,12 @@ test "a signature has at most 255 codes, 32 nested arrays and 32 nested structs"
   (open, close) = each(("a", ""), ("(", ")"), ("a(", ")"), (`a{s`, `}`))
   expect is_single(nested(open, close, 32)) and not is_single(nested(open, close, 33))
 }
+
+test "a long type ends at its end, whatever it holds and whatever follows it" {
+  member = each("y", "(y)", `a{sv}`, "((((((y))))))")
+  after = each("", "y", "(y)".repeat(8))
+  for count in 1..=220 / member.size {
+    long = "a({member.repeat(count)})"
+    expect type_end("i{long}{after}", 1) == 1 + long.size
+  }
+}

@@ -157,9 +157,11 @@ type Job =
   | look_up
   | remove_one
   | remove_many
+  | rebuild_many
   | reverse_numbers
   | renumber
   | move_field
+  | move_items
 
 fn run(job: Job, message: Message, count: Size) -> Int {
   body = message.body
@@ -175,6 +177,16 @@ fn run(job: Job, message: Message, count: Size) -> Int {
       removals = List.filled_by(count / 2, i => Edit.remove([:at(0), :at(2 * i)]))
       join([body.edited(removals)]).bytes.size
     }
+    :rebuild_many => {
+      nothing = Part.values(Values.parse("", []))
+      edits = List.filled_by(count / 4, i => Edit.append([:at(0), :at(4 * i)], nothing))
+      join([body.edited(edits)]).bytes.size
+    }
+    :move_items => {
+      elements = body.items().first()?.inside() else return -1
+      parts = elements.items().map(item => Part.renumbered(item, 1))
+      join([:array(elements.signature, parts)], order: :big).bytes.size
+    }
     :reverse_numbers => join([:values(body)], order: :big).bytes.size
     :renumber => join([:renumbered(body, 1)], onto: [0, 0, 0, 0]).bytes.size
     // A field's value doesn't come with its depth, so it's walked again.
@@ -182,18 +194,28 @@ fn run(job: Job, message: Message, count: Size) -> Int {
   }
 }
 
-// The long type is an array of structs, whose members repeat one of these.
-const fillings: List<Text> = ["y", "(y)", `a{yy}`, "((((((((y))))))))", "aaaaaaaaaaaay"]
+// The long type is a struct whose members repeat one of these, inside some arrays.
+const fillings: List<(Size, Text)> = [
+  (1, "y"),
+  (1, "(y)"),
+  (1, `a{yy}`),
+  (1, "((((((((y))))))))"),
+  (1, "aaaaaaaaaaaay"),
+  (28, "y"),
+]
 
-fn check_every_job(place: Place, filling: Str, last: Str) -> Bool {
-  size = if place is :two_members { 120 } else { 238 }
+fn check_every_job(place: Place, arrays: Size, filling: Str, last: Str) -> Bool {
+  size = (if place is :two_members { 121 } else { 239 }) - arrays
   count = if place is :in_variant { 100 } else { 4000 }
-  inner_types: List<Text> = ["a(y{last})", "a({filling.repeat(size / filling.size)}{last})"]
+  inner_types: List<Text> = [
+    "a(y{last})",
+    "{"a".repeat(arrays)}({filling.repeat(size / filling.size)}{last})",
+  ]
   sources = inner_types.map(inner => sample(place, inner, count))
   messages = sources.map(source => Message.parse(source))
   var are_quick = true
   for job in Job.all {
-    what = "{job}, for {place} and many of {filling} before {last},"
+    what = "{job}, for {place} and many of {filling} before {last} in {arrays} arrays,"
     are_quick &= keeps_up(what, 9, messages[0], messages[1], message => run(job, message, count))
   }
 
@@ -203,9 +225,9 @@ fn check_every_job(place: Place, filling: Str, last: Str) -> Bool {
 fn main() -> u8 {
   var are_quick = check_large_inputs()
   for place in Place.all {
-    for filling in fillings {
+    for (arrays, filling) in fillings {
       // Whether the type could hold a descriptor is only known at its end.
-      for last in ["h", "u"] { are_quick &= check_every_job(place, filling, last) }
+      for last in ["h", "u"] { are_quick &= check_every_job(place, arrays, filling, last) }
     }
   }
 
