@@ -1,12 +1,9 @@
 // Remembers where the element types in a signature end. Finding that takes a pass over the type,
 // which may have 254 codes, and an empty array of it takes a stranger only four bytes to send.
 
-import ./signature as signatures
+import ./signature as signatures { short_size }
 import ./types { end_of_type, has_type, is_type }
 import ./wire { max_signature_size }
-
-// A type this short is passed over each time, so that the usual signatures need no table.
-const short_size = 16
 
 // The size of the type that starts at some code, or 0 if it isn't recorded. If these were bare
 // bytes, a slice of a message that came from their holder would count as borrowing them.

@@ -11,7 +11,6 @@ import ./joined {
 import ./reading
 import ./signature as signatures
 import ./strings
-import ./types { is_type }
 import ./values as checked { Values }
 import ./wire { Order, Problem, alignment_of, max_depth, max_message_size, max_signature_size }
 import ./writer { Writer }
@@ -304,11 +303,12 @@ fn add_new(edit writer: Writer, part: Part, depth: Size) fails Problem {
       add_parts(edit writer, members, depth + 1)
     }
     :array(element, items) => {
-      check_elements(element, items)
+      writer.element_types.check(element)
+      check_items(element, items)
       array = writer.open_array(alignment_of(element[0]))
       add_parts(edit writer, items, depth + 1)
       is_empty = writer.bytes.size == array.elements_at
-      if is_empty and depth + 1 + signatures.depth(element) > max_depth { fail :too_deep }
+      if is_empty and depth + 1 + writer.element_types.depth(element) > max_depth { fail :too_deep }
       writer.close_array(array)
     }
     :variant(inner) => add_variant(edit writer, inner, depth)
@@ -359,14 +359,7 @@ pub fn add_variant(edit writer: Writer, inner: Part, depth: Size) fails Problem 
   add_part(edit writer, inner, depth + 1)
 }
 
-// Checks that `element` is a type that an array can hold, and that every item is of that type.
-fn check_elements(element: [u8], items: [Part]) fails Problem {
-  claim if succeeds { is_type(element) and element.size <= max_signature_size }
-
-  if not signatures.is_element(element) { fail :bad_signature }
-  check_items(element, items)
-}
-
+// Checks that every item is of the type `element`.
 fn check_items(element: [u8], items: [Part]) fails Problem {
   require element.size > 0
 

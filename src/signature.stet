@@ -7,6 +7,9 @@ import ./wire { Problem, max_signature_size }
 // A signature may nest this many arrays, and this many structs.
 const max_nesting = 32
 
+// A type this short is passed over each time, since remembering anything about it would cost more.
+pub const short_size = 16
+
 const basic_codes = ascii_set("ybnqiuxtdhsog")
 const leaf_codes = ascii_set("ybnqiuxtdhsogv")
 
