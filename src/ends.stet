@@ -1,6 +1,7 @@
 // Remembers where the element types in a signature end. Finding that takes a pass over the type,
 // which may have 254 codes, and an empty array of it takes a stranger only four bytes to send.
 
+import hint
 import ./signature as signatures { short_size }
 import ./types { end_of_type, has_type, is_type }
 import ./wire { max_signature_size }
@@ -11,10 +12,13 @@ type Entry { size: u8 = 0 }
 
 pub type Ends {
   signature: ProofOnly<List<u8>>,
-  is_one_type: Bool,
-  entries: [Entry; max_signature_size]? = none,  // One for each code, once any is needed.
+  // Where the element type that was last asked about starts and ends. Most loops only have one.
+  latest_start: Size,
+  latest_end: Size,
+  entries: [Entry; max_signature_size]? = none,  // One for each code, once a long type is met.
 }
-  claim @signature.size <= max_signature_size and (not @is_one_type or is_type(@signature))
+  claim @signature.size <= max_signature_size
+  claim @signature.get(@latest_start - 1) != 'a' or has_type(@signature, @latest_start, @latest_end)
   claim if @entries is some(entries) {
     every at in 0..entries.size {
       entries[at].size == 0 or has_type(@signature, at, at + entries[at].size)
@@ -28,11 +32,16 @@ pub spec fn Ends.covers(self, codes: [u8], offset: Int) -> Bool {
     and @signature[offset..offset + codes.size] == codes
 }
 
+// If the signature is one type and that's an array, its element type is all of the rest.
 pub inline fn Ends.new(signature: [u8], is_one_type: Bool) -> Ends {
   proved require signature.size <= max_signature_size and (not is_one_type or is_type(signature))
   claim result.covers(signature, 0)
 
-  Ends { signature: proof_only(signature), is_one_type }
+  Ends {
+    signature: proof_only(signature),
+    latest_start: Int(is_one_type),
+    latest_end: signature.size,
+  }
 }
 
 // Returns where the element type ends that starts at `start` in the codes, after an `a`.
@@ -41,17 +50,29 @@ pub inline fn Ends.element_end(edit self, codes: [u8], offset: Size, start: Size
   proved require has_type(codes, start, end_of_type(codes, start))
   claim result == end_of_type(codes, start) and @signature == old @signature
 
-  at = offset + start
   proof same_type(@signature, codes, offset, start)
-  if at == 1 and @is_one_type { return codes.size }
+  if offset + start == @latest_start { return @latest_end - offset }
+
+  is_short = codes.size - start <= short_size
+  end = if is_short { signatures.type_end(codes, start) } else { @look_up(codes, offset, start) }
+  (@latest_start, @latest_end) = (offset + start, offset + end)
+  end
+}
+
+// The same, by way of the entries.
+fn Ends.look_up(edit self, codes: [u8], offset: Size, start: Size) -> Size {
+  proved require @covers(codes, offset) and start < codes.size
+  proved require has_type(codes, start, end_of_type(codes, start))
+  claim result == end_of_type(codes, start) and @signature == old @signature
+
+  hint.no_inline()
+  proof same_type(@signature, codes, offset, start)
+  at = offset + start
   if @entries is some(entries) and entries[at].size > 0 { return start + entries[at].size }
 
   end = signatures.type_end(codes, start)
-  if end - start > short_size {
-    if @entries is none { @entries = [Entry {}; max_signature_size] }
-    if edit @entries is some(entries) { entries[at].size = u8(end - start) }
-  }
-
+  if @entries is none and end - start > short_size { @entries = [Entry {}; max_signature_size] }
+  if edit @entries is some(entries) { entries[at].size = u8(end - start) }
   end
 }
 

@@ -6,6 +6,7 @@ import ./edited {
   Header, changed_codes, changes_work, code_of, field_work, new_field, new_fields, new_numbers,
   numbers_in, with_numbers,
 }
+import ./elements { ElementTypes }
 import ./fields as header_fields { are_fields, code_at, next_field }
 import ./format { Piece, aligned, encoding, zeros }
 import ./header { Field, Index, body_length_at, fields_at, fields_length_at, last_known_code }
@@ -337,7 +338,8 @@ simd fn Message.rebuild(self, changes: [Change], body: [Part]?, take buffer: Lis
   if body is some(list) {
     body_at = writer.bytes.size
     writer.files_needed = 0  // Only the body's descriptors have to be declared.
-    parts.add_parts(edit writer, list, 0)
+    var element_types = ElementTypes()
+    parts.add_parts(edit writer, list, 0, edit element_types)
     if writer.files_needed > 0 and writer.files_needed > @declared_files(changes) {
       fail :undeclared_descriptor(u32(writer.files_needed - 1))
     }
@@ -645,7 +647,10 @@ inline fn add_field(edit writer: Writer, code: u8, value: Part) fails Problem {
   writer.pad(8)
   start = writer.bytes.size
   writer.bytes.push(code)
-  parts.add_variant(edit writer, value, 2)  // It's in a struct, which is in an array.
+  var element_types = ElementTypes()
+
+  // It's in a struct, which is in an array.
+  parts.add_variant(edit writer, value, 2, edit element_types)
   header.check_field(writer.bytes[start..])
   if not is_allowed(code, value) { fail :bad_field(code) }
 }

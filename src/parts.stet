@@ -4,6 +4,7 @@ part proofs/parts
 
 import ./convert
 import ./descriptors
+import ./elements { ElementTypes }
 import ./format { Piece, encoding }
 import ./joined {
   Work, holders_in, part_holders, part_pieces, part_types, part_work, pieces_of, types_of, work_for,
@@ -103,9 +104,9 @@ pub fn join(parts: [Part], take onto: List<u8>, order: Order) -> Spliced fails P
 
   signature = signature_of(parts)
   start = onto.size
-  var writer = Writer { bytes: onto, order }
+  var writer = Writer { bytes: onto, order }, element_types = ElementTypes()
   writer.reserve(likely_size(parts))
-  add_parts(edit writer, parts, 0)
+  add_parts(edit writer, parts, 0, edit element_types)
   finish(writer, start, signature)
 }
 
@@ -213,7 +214,12 @@ fn add_types(edit signature: List<u8>, part: Part) fails Problem {
 }
 
 // Writes parts that are inside `depth` containers. Their types have been checked.
-pub simd fn add_parts(edit writer: Writer, parts: [Part], depth: Size) fails Problem {
+pub simd fn add_parts(
+  edit writer: Writer,
+  parts: [Part],
+  depth: Size,
+  edit element_types: ElementTypes,
+) fails Problem {
   proved require writer.has_counts() and depth <= max_depth + 1
   claim if succeeds { has_written_parts(writer, old writer, parts) }
   claim if succeeds {
@@ -232,13 +238,14 @@ pub simd fn add_parts(edit writer: Writer, parts: [Part], depth: Size) fails Pro
     invariant has_recorded(writer, old writer, pieces_of(parts[..done]), holders_in(parts[..done]))
 
     spec before = writer
-    add_part(edit writer, part, depth)
+    add_part(edit writer, part, depth, edit element_types)
     proof one_more_part(old writer, before, writer, parts, done)
     proof one_more_record(old writer, before, writer, parts, done)
   }
 }
 
-inline fn add_part(edit writer: Writer, part: Part, depth: Size) fails Problem {
+inline fn add_part(edit writer: Writer, part: Part, depth: Size, edit element_types: ElementTypes)
+    fails Problem {
   proved require writer.has_counts() and depth <= max_depth + 1
   claim if succeeds { has_written_part(writer, old writer, part) }
   claim if succeeds {
@@ -275,14 +282,15 @@ inline fn add_part(edit writer: Writer, part: Part, depth: Size) fails Problem {
       }
     }
   } else {
-    add_new(edit writer, part, depth)
+    add_new(edit writer, part, depth, edit element_types)
   }
 
   // Stopping now keeps many copies of a large value from filling the memory.
   if writer.bytes.size > max_message_size { fail :message_too_long }
 }
 
-fn add_new(edit writer: Writer, part: Part, depth: Size) fails Problem {
+fn add_new(edit writer: Writer, part: Part, depth: Size, edit element_types: ElementTypes)
+    fails Problem {
   proved require writer.has_counts() and part is not :values(_) | :renumbered(_, _)
   proved require depth <= max_depth + 1
   spec at = old writer.bytes.size
@@ -291,7 +299,10 @@ fn add_new(edit writer: Writer, part: Part, depth: Size) fails Problem {
     has_recorded(writer, old writer, part_pieces(part), part_holders(part))
   }
 
-  if part is :edited(edited) { return add_parts(edit writer, edited.parts, depth) }
+  if part is :edited(edited) {
+    return add_parts(edit writer, edited.parts, depth, edit element_types)
+  }
+
   if depth > max_depth { fail :too_deep }
   proof if part_pieces(part) is [piece] { format.encoding_of_one(piece, at, writer.order) }
   match part {
@@ -300,18 +311,18 @@ fn add_new(edit writer: Writer, part: Part, depth: Size) fails Problem {
     :structure(members) | :entry(members) => {
       proof piece_and_rest(:basic(8, [], []), pieces_of(members), at, writer.order)
       writer.pad(8)
-      add_parts(edit writer, members, depth + 1)
+      add_parts(edit writer, members, depth + 1, edit element_types)
     }
     :array(element, items) => {
-      writer.element_types.check(element)
+      element_types.check(element)
       check_items(element, items)
       array = writer.open_array(alignment_of(element[0]))
-      add_parts(edit writer, items, depth + 1)
+      add_parts(edit writer, items, depth + 1, edit element_types)
       is_empty = writer.bytes.size == array.elements_at
-      if is_empty and depth + 1 + writer.element_types.depth(element) > max_depth { fail :too_deep }
+      if is_empty and depth + 1 + element_types.depth(element) > max_depth { fail :too_deep }
       writer.close_array(array)
     }
-    :variant(inner) => add_variant(edit writer, inner, depth)
+    :variant(inner) => add_variant(edit writer, inner, depth, edit element_types)
     :byte(byte) => writer.bytes.push(byte)
     :uint32(number) => writer.add_uint32(number)
     :string(text) => {
@@ -329,7 +340,8 @@ fn add_new(edit writer: Writer, part: Part, depth: Size) fails Problem {
   }
 }
 
-pub fn add_variant(edit writer: Writer, inner: Part, depth: Size) fails Problem {
+pub fn add_variant(edit writer: Writer, inner: Part, depth: Size, edit element_types: ElementTypes)
+    fails Problem {
   proved require writer.has_counts() and depth <= max_depth
   claim if succeeds {
     has_written_part(writer, old writer, :variant(inner)) and part_types(inner).size > 0
@@ -356,7 +368,7 @@ pub fn add_variant(edit writer: Writer, inner: Part, depth: Size) fails Problem 
     writer.add_signature(signature)
   }
 
-  add_part(edit writer, inner, depth + 1)
+  add_part(edit writer, inner, depth + 1, edit element_types)
 }
 
 // Checks that every item is of the type `element`.

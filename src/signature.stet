@@ -52,6 +52,24 @@ pub fn type_end(signature: [u8], start: Size) -> Size {
   claim result == end_of_type(signature, start)
   claim never panics
 
+  if signature.size - start > block { return long_type_end(signature, start) }
+  find_end(signature, start, false)
+}
+
+// This is apart so that the usual types don't pay for a call to vector code.
+simd fn long_type_end(signature: [u8], start: Size) -> Size {
+  require start < signature.size
+  proved require has_type(signature, start, end_of_type(signature, start))
+  claim result == end_of_type(signature, start)
+
+  find_end(signature, start, true)
+}
+
+inline fn find_end(signature: [u8], start: Size, uses_blocks: Bool) -> Size {
+  require start < signature.size
+  proved require has_type(signature, start, end_of_type(signature, start))
+  claim result == end_of_type(signature, start)
+
   var at = start, open = 0
   while at < signature.size {
     invariant start <= at < end_of_type(signature, start)
@@ -63,7 +81,7 @@ pub fn type_end(signature: [u8], start: Size) -> Size {
       'a' => continue
       '(' | '{' => {
         open += 1
-        if open == 1 and signature.size - at >= block { (at, open) = pass_blocks(signature, at) }
+        if uses_blocks and open == 1 { (at, open) = pass_blocks(signature, at) }
       }
       ')' | '}' => open -= 1
       else => {}
@@ -80,7 +98,7 @@ const block = 16
 // Passes over codes a block at a time, up to the one that closes the bracket before `start` or
 // until too few are left. Returns where it stopped, and how many are open there, counting that
 // bracket.
-simd fn pass_blocks(codes: [u8], start: Size) -> (Size, Int) {
+inline fn pass_blocks(codes: [u8], start: Size) -> (Size, Int) {
   require start <= codes.size
   claim start <= result.0 <= codes.size
   claim result.1 == 1 + level(codes, result.0) - level(codes, start)

@@ -2,7 +2,6 @@
 
 part proofs/writer
 
-import ./elements { ElementTypes }
 import ./format { Piece, aligned, alignment_for, encoding, in_order, piece_encoding, word, zeros }
 import ./moving { Move, Progress }
 import ./reading { uint32_at }
@@ -22,7 +21,6 @@ pub data Writer {
   stretches: Int = 0,
   files_needed: FileCount = 0,  // One more than the largest descriptor that has been written.
   has_holder: Bool = false,     // Whether a `:values` part has held one.
-  element_types: ElementTypes = ElementTypes(),
 }
 
 // Whether the counts are no more than the bytes, so that they can't overflow.
