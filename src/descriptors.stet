@@ -146,8 +146,13 @@ fn Cursor.pass_values(
       proof renumbering.variant_step(@place(out), source, values.order, codes, index - 1)
       inner = source[@at + 1..@at + 1 + source[@at]]
       @pass(inner.size + 2)
-      var inner_ends = Ends(inner, true)
-      @pass_values(values, inner, edit inner_ends, 0, edit out)
+      if inner is [basic] and basic != 'v' {
+        proof renumbering.basic_step(@place(out), source, values.order, inner, 0)
+        @pass_basic(source, values.order, basic, edit out)
+      } else {
+        var inner_ends = Ends(inner, true)
+        @pass_values(values, inner, edit inner_ends, 0, edit out)
+      }
     } else {
       proof renumbering.basic_step(@place(out), source, values.order, codes, index - 1)
       @pass_basic(source, values.order, code, edit out)

@@ -425,9 +425,11 @@ inline fn Index.check_unreserved(self, bytes: [u8], order: Order, code: u8) fail
   }
 
   proof indexed_value(self, bytes, order, code)
-  at = @find_known(code) else return
-  text = bytes[at + 8..at + 8 + order.load32(bytes, at + 4)]
-  if names.is_reserved(code, text) { fail :bad_field(code) }
+  at = round_up(@padding_at[code], 8) + 8
+
+  // Looking past the text's end takes no branch on its size, or on whether it's there.
+  if not names.is_reserved(code, bytes[at..]) or @padding_at[code] == 0 { return }
+  if names.is_reserved(code, bytes[at..at + order.load32(bytes, at - 4)]) { fail :bad_field(code) }
 }
 
 // A bit for each of the codes 1 to 7 that a field has.

@@ -180,8 +180,13 @@ fn pass(
         nul_at = at + 1 + Int(bytes[at])
         proof variant_holds(before, bytes, order)
         inner = bytes[at + 1..nul_at]
-        var inner_ends = Ends(inner, true)
-        at = pass(edit layout, bytes, nul_at + 1, inner, 0, edit inner_ends, order).0
+        if inner is [basic] and basic != 'v' {
+          layout.note_value(nul_at + 1, alignment_of(basic))
+          at = end_of_basic(bytes, nul_at + 1, basic, order)
+        } else {
+          var inner_ends = Ends(inner, true)
+          at = pass(edit layout, bytes, nul_at + 1, inner, 0, edit inner_ends, order).0
+        }
       }
       'a' => {
         element = signature[index..ends.element_end(signature, 0, index)]

@@ -199,7 +199,7 @@ internal fn Values.examine(self) -> Walker {
 }
 
 // Each of the values in turn.
-pub fn Values.items(self) -> Items {
+pub inline fn Values.items(self) -> Items {
   claim if @form is :elements { result.are_elements(@rounds()) }
 
   Items {
