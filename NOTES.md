@@ -18,6 +18,7 @@ None.
 12. A spliced message has the kind, flags and serial that were set, and otherwise those that it came with.
 13. Setting them changes no other byte of the result.
 14. No message that's parsed or spliced has a reserved path or interface.
+15. Empty arrays of a long type take at most three times as long as the same bytes with a short one, wherever they are in a value. Stepping inside may read the values again at each level.
 
 ## Other rules
 - The format is D-Bus, and the limits are its own: 128 MiB for a message, 64 MiB for an array, 255 codes, 32 nested arrays and 32 nested structs for a signature, and 64 containers around a value. Some receivers have stricter ones. A move that grows an array past its limit is refused.
