@@ -49,12 +49,45 @@ test "a second body's descriptors follow the first's, if unix_fds has room for t
     == "010000006100000000000000010000006200000001000000"
 }
 
-test "parsing, and a splice that keeps its body, don't check descriptors" {
+test "parsing, and a splice that keeps its body and its unix_fds, don't check descriptors" {
   source = call([descriptor(5)])
   message = Message.parse(source)
   expect message.splice([:set(:sender, :string(":1.42"))]) succeeds
-  expect message.splice([:remove(:unix_fds), :set(:sender, :string(":1.42"))]) succeeds
+  expect message.splice([:remove_unknown, :set_serial(2)]) succeeds
   expect message.splice([], [:values(message.body)]) fails :undeclared_descriptor(5)
+}
+
+test "a splice can't take away a file that the body it keeps needs" {
+  source = call([each(descriptor(1), :variant(descriptor(1)))], 2)
+  message = Message.parse(source)
+  field: splice.Field = each(:unix_fds, :other(9))
+  expect message.splice([:remove(field)]) fails :undeclared_descriptor(1)
+  expect message.splice([:set(field, :uint32(1))]) fails :undeclared_descriptor(1)
+  expect message.splice([:set(field, :uint32(each(2, 3)))]) succeeds
+  expect message.splice([:remove(field)], [:string("no")]) succeeds
+}
+
+test "unix_fds can be removed if the body that's kept is an empty array of descriptors" {
+  body = [Value.array("h", [])]
+  expect Message.parse(call(body, 2)).splice([:remove(:unix_fds)]).bytes == call(body)
+}
+
+test "a body that's kept is checked even if unix_fds ends up as it was" {
+  sources = [call([descriptor(5)]), call([descriptor(5)], 5)]
+  message = Message.parse(sources[each(0, 1)])
+  sender = Change.set(:sender, :string(":1.42"))
+  expect message.splice([:remove(:unix_fds), sender]) fails :undeclared_descriptor(5)
+  expect message.splice([:set(:unix_fds, :uint32(5))]) fails :undeclared_descriptor(5)
+  expect message.splice([:set(:unix_fds, :uint32(6))]).bytes == call([descriptor(5)], 6)
+}
+
+test "a body that's kept doesn't clash with a new field's descriptor, which needn't be declared" {
+  sources = [call([descriptor(0)], 1), call([descriptor(7)])]
+  (message, other) = (Message.parse(sources[0]), Message.parse(sources[1]))
+  expect message.splice([
+    :set(:other(77), :values(other.body)),
+    :set(:unix_fds, :uint32(1)),
+  ]) succeeds
 }
 
 test "an empty array holds no descriptor, and renumbering by 0 says that the numbers are meant" {
