@@ -246,10 +246,15 @@ pub spec fn are_distinct(changes: [Change]) -> Bool {
   }
 }
 
-// Whether every descriptor in a new body is below the changed message's `unix_fds`.
+// Whether the splice has a new body, or sets or removes `unix_fds`.
+pub spec fn touches_files(changes: [Change], body: [Part]?) -> Bool {
+  body is not none or changed_codes(changes).has(9)
+}
+
+// Whether every descriptor in the changed message's body is below its `unix_fds`.
 pub spec fn declares_its_files(message: Message, changes: [Change], body: [Part]?) -> Bool {
-  parts = body else return true
-  needed = format.files_needed(pieces_of(parts))
+  pieces = if body is some(parts) { pieces_of(parts) } else { message.body.pieces() }
+  needed = format.files_needed(pieces)
   needed == 0
     or (new_value(message, changes, 9) is some(value)
       and needed <= (fields.number_in(value) else 0))

@@ -161,8 +161,15 @@ pub inline fn Message.splice(
   // Descriptors from two parts can't be mistaken for each other.
   claim if succeeds { edited.holders(changes, body) <= 1 }
 
-  // A new body never names a file that the header doesn't declare.
-  claim if succeeds { edited.declares_its_files(self, changes, body) }
+  // If the body or `unix_fds` is changed, the body never names a file that isn't declared.
+  claim if succeeds and edited.touches_files(changes, body) {
+    edited.declares_its_files(self, changes, body)
+  }
+
+  // If a message declares every descriptor in its body, so does every splice of it.
+  claim if succeeds and edited.declares_its_files(self, [], none) {
+    edited.declares_its_files(self, changes, body)
+  }
 
   // No name is misspelled, no path or interface is reserved, and no field is missing that the
   // message's kind needs.
@@ -174,6 +181,8 @@ pub inline fn Message.splice(
   claim if succeeds {
     edited.has_its_numbers(result.bytes, self, changes) and edited.are_fair_numbers(changes)
   }
+
+  proof field_is_kept(self, changes, 9)
 
   // A broker does this to every message, and where it's inlined the compiler can see that it does.
   if body is none
@@ -271,7 +280,10 @@ simd fn Message.rebuild(self, changes: [Change], body: [Part]?, take buffer: Lis
   claim if succeeds { edited.is_fresh_message(result, self, changes, body) }
   claim if succeeds { edited.copies_whole(result, self, changes, body) }
   claim if succeeds { edited.holders(changes, body) <= 1 }
-  claim if succeeds { edited.declares_its_files(self, changes, body) }
+  claim if succeeds and edited.touches_files(changes, body) {
+    edited.declares_its_files(self, changes, body)
+  }
+
   claim if succeeds {
     edited.suits_its_kind(self, changes) and edited.are_distinct(changes)
   }

@@ -296,3 +296,28 @@ test "in two calls that are combined, each descriptor still stands for its own c
   expect descriptors(mail.body).map(number => files[Int(number)]) == ["a{first}", "b{second}"]
   expect mail.fields.has((9, :number('u', u64(files.size))))
 }
+
+test "a body that's kept is refused just when a change to unix_fds leaves it a file short" (
+  seed: u64,
+) {
+  var rng = random.new(seed), mail = samples.mail(edit rng)
+  mail.body = samples.values_with_descriptors(edit rng)
+  mail.fields.retain(field => field.0 is not 8 | 9)
+  mail.fields.push(signature_field(mail.body))
+  if rng.chance(0.8) { mail.fields.push((9, :number('u', u64(rng.below(6))))) }
+  source = encode_mail(mail)
+  for files in [u32(0), 1, 2, 3, 4, u32.max_value()] {
+    var expected = copy mail, change = Change.remove(:unix_fds)
+    expected.fields.retain(field => field.0 != 9)
+    if files > 0 or rng.chance(0.5) {
+      change = :set(:unix_fds, :uint32(files))
+      expected.fields.push((9, :number('u', files)))
+    }
+
+    if descriptors(mail.body).max() is some(largest) and largest >= files {
+      expect Message.parse(source).splice([change]) fails :undeclared_descriptor(n) and n == largest
+    } else {
+      expect Message.parse(source).splice([change]).bytes == encode_mail(expected)
+    }
+  }
+}

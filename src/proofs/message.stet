@@ -389,6 +389,14 @@ proof fn field_suits(message: Message, changes: [Change], kind: u8, code: u8) {
   }
 }
 
+proof fn field_is_kept(message: Message, changes: [Change], code: u8) {
+  claim changed_codes(changes).has(code)
+    or edited.new_value(message, changes, code) == edited.new_value(message, [], code)
+  decreases changes.size
+
+  if changes.size > 0 { field_is_kept(message, changes[..changes.size - 1], code) }
+}
+
 proof fn one_more_distinct(changes: [Change], done: Int) {
   require 0 <= done < changes.size, edited.are_distinct(changes[..done])
   claim (code_of(changes[done]) is some(code) and changed_codes(changes[..done]).has(code))
