@@ -11,7 +11,7 @@ None.
 5. A splice never makes a message that's longer than 128 MiB, or has an array longer than 64 MiB. Nothing that's parsed, joined or spliced is more than 64 levels deep, counting the types of empty arrays.
 6. The count of bytes that were handled individually is true.
 7. Renumbering changes every descriptor and nothing else.
-8. A body that's spliced in never names a descriptor that its header doesn't declare.
+8. A body that's spliced in never names a descriptor that its header doesn't declare. If a message declares every descriptor in its body, so does every splice of it.
 9. No spliced message has a misspelled name, or lacks a field that its kind needs.
 10. Edits change what they name and nothing else, and the result is a fresh encoding.
 11. Untouched neighbors are copied together: whole if they land in step, and otherwise in four stretches at most.
@@ -40,8 +40,8 @@ None.
 - A name has at most 255 bytes. An element is one or more ASCII letters, digits or underscores, and doesn't begin with a digit. `member` is one element, and `interface` and `error_name` are two or more, joined by dots. So are `destination` and `sender`, which may also hold hyphens. Those two may begin with a colon, and then their elements may begin with digits.
 - A call needs `path` and `member`, a return needs `reply_serial`, an error needs `error_name` and `reply_serial`, and a signal needs `path`, `interface` and `member`. Other kinds need nothing.
 - `:renumbered` takes the same stretches as `:values`. Each descriptor that changes counts as 4 handled bytes, once, even if it's also reversed. A sum above 4,294,967,295 is refused.
-- At most one `:values` part of a join or a splice may hold a descriptor, counting those in new containers and new header fields. An empty array holds none. That also holds for a splice that keeps its body. The values that some edits keep count as one such part, unless they're renumbered. A descriptor that's removed or replaced doesn't count, and renumbering leaves the edits' new parts alone.
-- A new body's descriptors have to be below the result's `unix_fds`, which is 0 if it's absent. A splice never sets that field by itself. Descriptors in header fields, in a body that's kept and in a message that's parsed aren't compared with it.
+- At most one `:values` part of a join or a splice may hold a descriptor, counting those in new containers and new header fields. An empty array holds none. That also holds for a splice that keeps its body, which isn't such a part. The values that some edits keep count as one such part, unless they're renumbered. A descriptor that's removed or replaced doesn't count, and renumbering leaves the edits' new parts alone.
+- A new body's descriptors have to be below the result's `unix_fds`, which is 0 if it's absent. So do those of a body that's kept, if the splice sets or removes that field, even if it ends up as it was. A splice never sets that field by itself. Descriptors in header fields, in a message that's parsed, and in a body that's kept by any other splice aren't compared with it.
 - A dict entry can be moved only into an array.
 - A position in a path counts from 0, first among the starting values, and then among what the last step's value holds. A dictionary holds entries, an entry its key and value, and a variant one value.
 - A key follows a step to a dictionary, so it can't come first. It's any part that is one valid basic value, and matches the same type and bits in either byte order, before the dictionary is renumbered.

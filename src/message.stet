@@ -2,6 +2,7 @@
 
 part proofs/message
 
+import ./descriptors
 import ./edited {
   Header, changed_codes, changes_work, code_of, field_work, new_field, new_fields, new_numbers,
   numbers_in, with_numbers,
@@ -19,7 +20,7 @@ import ./signature as signatures
 import ./values { Values }
 import ./walk
 import ./wire { Order, Problem, max_array_size, max_message_size, max_signature_size, round_up }
-import ./writer { Writer }
+import ./writer { FileCount, Writer }
 
 // A change to a header. A field that's set goes after the fields that are kept.
 pub type Change =
@@ -352,10 +353,7 @@ simd fn Message.rebuild(self, changes: [Change], body: [Part]?, take buffer: Lis
     writer.files_needed = 0  // Only the body's descriptors have to be declared.
     var element_types = ElementTypes()
     parts.add_parts(edit writer, list, 0, edit element_types)
-    if writer.files_needed > 0 and writer.files_needed > @declared_files(changes) {
-      fail :undeclared_descriptor(u32(writer.files_needed - 1))
-    }
-
+    @check_declared(writer.files_needed, changes)
     proof reading.uint32_is_word(@bytes, head.order, body_length_at)
     prove writer.bytes[4..8] == @bytes[4..8]
     writer.correct_length(body_length_at, @body.bytes().size, u32(writer.bytes.size - body_at))
@@ -363,6 +361,7 @@ simd fn Message.rebuild(self, changes: [Change], body: [Part]?, take buffer: Lis
   } else {
     proof body_is_kept(self, head, all, front)
     writer.copy_stretch(@body.bytes())
+    if dropped.has(Field.unix_fds.code()) { @check_kept_body(edit writer, changes) }
   }
 
   spec pieces = if body is some(list) { joined.pieces_of(list) } else { @body.pieces() }
@@ -446,6 +445,30 @@ fn Message.write_numbers(self, take spliced: Spliced, changes: [Change]) -> Spli
   proof numbers_agree(self, changes)
   proof numbers_read_back(before.bytes, @body.order, new_numbers(self, changes))
   spliced
+}
+
+// Checks the descriptors in the copy of the body that the writer ends with. It changes no byte.
+fn Message.check_kept_body(self, edit writer: Writer, changes: [Change]) fails Problem {
+  spec body_at = old writer.bytes.size - @body.bytes().size
+  proved require writer.has_counts() and writer.order == @body.order
+  proved require body_at >= 0 and body_at % 8 == 0 and writer.bytes[body_at..] == @body.bytes()
+  claim if succeeds { edited.declares_its_files(self, changes, none) }
+  claim if succeeds {
+    writer == Writer { ..old writer, files_needed: writer.files_needed }
+  }
+
+  proof parts.unchanged(@body, 0)
+  if @body.bytes().is_empty() or not @body.layout.may_hold_descriptors { return }
+  proof body_is_in_step(self, body_at)
+  writer.files_needed = 0
+  _ = descriptors.renumber(edit writer, @body, writer.bytes.size - @body.bytes().size, 0)
+  @check_declared(writer.files_needed, changes)
+}
+
+inline fn Message.check_declared(self, files_needed: FileCount, changes: [Change]) fails Problem {
+  if files_needed > 0 and files_needed > @declared_files(changes) {
+    fail :undeclared_descriptor(u32(files_needed - 1))
+  }
 }
 
 // The `unix_fds` of the changed message, which is 0 if it has none.

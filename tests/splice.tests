@@ -51,7 +51,14 @@ test "changed fields and joined bodies give a freshly encoded message" (seed: u6
   expected.fields.retain(field => not removed.has(field.0))
   expected.fields.retain(field => not new_fields.any(new => new.0 == field.0))
   expected.fields.extend(new_fields)
-  expect Message.parse(source).splice(changes).bytes == encode_mail(expected)
+  new_files = new_fields.first_where(field => field.0 == 9)
+  files = if new_files is some((_, :number(_, count))) { count } else { 0 }
+  changes_files = new_files is not none or removed.has(9)
+  if changes_files and plain.descriptors(mail.body).max() is some(largest) and largest >= files {
+    expect Message.parse(source).splice(changes) fails :undeclared_descriptor(n) and n == largest
+  } else {
+    expect Message.parse(source).splice(changes).bytes == encode_mail(expected)
+  }
 
   sources = others.map(other => encode_mail(other))
   body = List.filled_by(others.size, i => part_for(Message.parse(sources[i]).body, others[i].body))

@@ -247,16 +247,23 @@ proof fn message_ends(head: Header, all: [Piece], body: [Piece], front: [u8], by
 }
 
 // A body starts at a multiple of 8, so a fresh encoding of one that's kept is a copy of it.
+proof fn body_is_in_step(message: Message, at: Int) {
+  require at >= 0, at % 8 == 0
+  claim encoding(message.body.pieces(), at, message.body.order) == message.body.bytes()
+
+  body = message.body
+  values.layout_is_true(body)
+  moving.in_step_is_a_copy(
+    body.message, body.order, body.layout.start, body.layout.end, body.signature, at,
+  )
+}
+
 proof fn body_is_kept(message: Message, head: Header, all: [Piece], front: [u8]) {
   require head.bytes == message.bytes, head.order == message.body.order, is_header(front, head, all)
   claim front + message.body.bytes()
     == edited.message_encoding(head.bytes, head.order, all, message.body.pieces())
 
-  body = message.body
-  values.layout_is_true(body)
-  moving.in_step_is_a_copy(
-    body.message, body.order, body.layout.start, body.layout.end, body.signature, front.size,
-  )
+  body_is_in_step(message, front.size)
   reading.uint32_is_word(head.bytes, head.order, 4)
 }
 

@@ -32,7 +32,7 @@ proof fn one_more_record(first: Writer, middle: Writer, last: Writer, parts: [Pa
 }
 
 // Renumbering changes nothing if there's no descriptor, or if it adds 0.
-proof fn unchanged(values: Values, offset: Int) {
+pub proof fn unchanged(values: Values, offset: Int) {
   spec pieces = values.pieces()
   claim format.renumbered(pieces, 0) == pieces
   claim if not values.layout.may_hold_descriptors or values.layout.start == values.layout.end {

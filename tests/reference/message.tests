@@ -114,15 +114,19 @@ pub fn Message.splice(
 
   writer.pad(8)
   body_at = writer.bytes.size
+  writer.descriptors.clear()
   if body is some(list) {
-    writer.descriptors.clear()
     for part in list { parts.add_part(edit writer, part, 0) }
-    if writer.descriptors.max() is some(largest)
-        and largest >= declared_files(writer.bytes[..fields_at + fields_length], @order()) {
-      fail :undeclared_descriptor(largest)
-    }
   } else {
     writer.copy_stretch(@body.bytes())
+    if is_dropped[Field.unix_fds.code()] {
+      writer.descriptors = @body.layout.descriptors_at.map(at => @order().load32(@bytes, at))
+    }
+  }
+
+  if writer.descriptors.max() is some(largest)
+      and largest >= declared_files(writer.bytes[..fields_at + fields_length], @order()) {
+    fail :undeclared_descriptor(largest)
   }
 
   writer.correct_length(body_length_at, u32(writer.bytes.size - body_at))
