@@ -223,3 +223,9 @@ test "one device's address is hidden, and the other's is left alone" {
     == devices([("/a", seen), ("/b", [property("Address", string("hidden"))])])
   expect hide_address(reply, "/c") == source
 }
+
+test "when a device was last seen is dropped even if it has no address" {
+  name = property("Name", string("lamp"))
+  source = devices([("/a", [name, property("Seen", :number('t', 1))])])
+  expect hide_address(Message.parse(source), "/a") == devices([("/a", [name])])
+}
