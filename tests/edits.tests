@@ -1,3 +1,4 @@
+import random
 import splice { Edit, Message, Order, Part, Problem, Step, Values, join }
 import ./path_samples { properties, property }
 import ./plain { Mail, Value, encode, encode_mail, signature_field, string }
@@ -228,4 +229,20 @@ test "when a device was last seen is dropped even if it has no address" {
   name = property("Name", string("lamp"))
   source = devices([("/a", [name, property("Seen", :number('t', 1))])])
   expect hide_address(Message.parse(source), "/a") == devices([("/a", [name])])
+}
+
+test "whichever properties a device has, Seen goes, an address is hidden, and the rest stay" (
+  seed: u64,
+) {
+  var rng = random.new(seed), names: List<Text> = ["Name", "Address", "Seen"]
+  names.retain(_ => rng.chance(0.5))
+  rng.shuffle(edit names)
+  before = names.map(name => property(name, string("secret")))
+  after = names.filter(name => name != "Seen").map(name => {
+    property(name, string(if name == "Address" { "hidden" } else { "secret" }))
+  })
+
+  source = devices([("/a", before), ("/b", before)])
+  expect hide_address(Message.parse(source), "/b") == devices([("/a", before), ("/b", after)])
+  expect hide_address(Message.parse(source), "/c") == source
 }
