@@ -107,7 +107,6 @@ inline fn pass_blocks(codes: [u8], start: Size) -> (Size, Int) {
 
   var at = start, open = 1
   while at + block <= codes.size and open <= i8.max_value() {
-    invariant start <= at <= codes.size
     invariant open == 1 + level(codes, at) - level(codes, start) and open <= 1 + at - start
     invariant every passed in start..at + 1 { level(codes, passed) >= level(codes, start) }
 
@@ -135,6 +134,7 @@ inline fn level_changes(codes: [u8], at: Size) -> [i8; block] {
       (if code is ')' | '}' { i8(-1) } else { 0 }) -% (if code is '(' | '{' { i8(-1) } else { 0 })
   }
 
+  // Each round doubles the number of codes that a sum covers.
   prove are_changes(changes, codes, at, 1)
   changes = doubled(changes, 1)
   prove are_changes(changes, codes, at, 2)

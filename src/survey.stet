@@ -23,7 +23,6 @@ pub inline fn one(bytes: [u8], at: Size, signature: [u8], order: Order) -> Layou
   claim result.start <= bytes.size
     and Seams { at: result.start }.over_values(bytes, order, signature) == result.seams(result.end)
 
-  proof types.type_has_one_end(signature, 0, signature.size)
   var ends = Ends(signature, true)
   item(bytes, at, signature, 0, edit ends, order).0
 }
