@@ -127,7 +127,7 @@ fn find_seams(
 // array around them. A type that has no bracket is some `a`s and one more code.
 inline fn may_hold_seams(element: [u8]) -> Bool {
   proved require is_type(element)
-  claim if not result { is_narrow(element) }
+  claim result == not is_narrow(element)
 
   last = element[element.size - 1]
   last is 'v' | ')' | '}' or alignment_of(last) == 8
@@ -179,9 +179,8 @@ fn pass(
         nul_at = at + 1 + Int(bytes[at])
         proof variant_holds(before, bytes, order)
         inner = bytes[at + 1..nul_at]
-        if inner is [basic] and basic != 'v' {
-          layout.note_value(nul_at + 1, alignment_of(basic))
-          at = end_of_basic(bytes, nul_at + 1, basic, order)
+        if inner.size == 1 and inner[0] != 'v' {
+          at = pass_basic(edit layout, bytes, nul_at + 1, inner, order)
         } else {
           var inner_ends = Ends(inner, true)
           at = pass(edit layout, bytes, nul_at + 1, inner, 0, edit inner_ends, order).0
@@ -197,7 +196,7 @@ fn pass(
         prove layout.seams(first) == before.opened(alignment_for(element[0]))
         prove layout.seams(first).over_until(bytes, order, at, element) is not none
         proof elements_keep(layout.seams(first), bytes, order, at, element)
-        if first < at and not layout.has(8) and may_hold_seams(element) {
+        if not layout.has(8) and may_hold_seams(element) {
           find_seams(edit layout, bytes, first, at, element, true, order)
           if layout.has(8) { layout.note_length(length_at) }
         }
@@ -210,6 +209,17 @@ fn pass(
     prove if code is not 'a' | 'v' { before.over_basic(bytes, order, code) == layout.seams(at) }
     if open == 0 { return (at, index) }
   }
+}
+
+// Passes over one basic value, and returns where it ends.
+inline fn pass_basic(edit layout: Layout, bytes: [u8], at: Size, codes: [u8], order: Order) -> Size {
+  spec all = (old layout).seams(at).over_values(bytes, order, codes)
+  proved require at <= bytes.size <= max_message_size and all is not none
+  proved require is_type(codes) and codes.size == 1 and codes[0] != 'v'
+  claim all == layout.seams(result)
+
+  layout.note_value(at, alignment_of(codes[0]))
+  end_of_basic(bytes, at, codes[0], order)
 }
 
 // Where one value for each of the types ends. This looks for no seams, so it jumps over every
