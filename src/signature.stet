@@ -52,114 +52,103 @@ pub fn type_end(signature: [u8], start: Size) -> Size {
   claim result == end_of_type(signature, start)
   claim never panics
 
-  if signature.size - start > block { return long_type_end(signature, start) }
-  find_end(signature, start, false)
-}
+  if signature.size - start >= block { return long_type_end(signature, start) }
 
-// This is apart so that the usual types don't pay for a call to vector code.
-simd fn long_type_end(signature: [u8], start: Size) -> Size {
-  require start < signature.size
-  proved require has_type(signature, start, end_of_type(signature, start))
-  claim result == end_of_type(signature, start)
-
-  find_end(signature, start, true)
-}
-
-inline fn find_end(signature: [u8], start: Size, uses_blocks: Bool) -> Size {
-  require start < signature.size
-  proved require has_type(signature, start, end_of_type(signature, start))
-  claim result == end_of_type(signature, start)
-
-  var at = start, open = 0
-  while at < signature.size {
-    invariant start <= at < end_of_type(signature, start)
+  var open = 0
+  for at in start..signature.size {
+    invariant at < end_of_type(signature, start)
     invariant open == level(signature, at) - level(signature, start)
-    decreases signature.size - at
 
-    at += 1
-    match signature[at - 1] {
+    match signature[at] {
       'a' => continue
-      '(' | '{' => {
-        open += 1
-        if uses_blocks and open == 1 { (at, open) = pass_blocks(signature, at) }
-      }
+      '(' | '{' => open += 1
       ')' | '}' => open -= 1
       else => {}
     }
 
-    if open == 0 { return at }
+    if open == 0 { return at + 1 }
   }
 
   panic("a valid signature ends with a complete type")
 }
 
-const block = 16
+// Vector code reads this many codes at a time.
+const block = 32
 
-// Passes over codes a block at a time, up to the one that closes the bracket before `start` or
-// until too few are left. Returns where it stopped, and how many are open there, counting that
-// bracket.
-inline fn pass_blocks(codes: [u8], start: Size) -> (Size, Int) {
-  require start <= codes.size
-  claim start <= result.0 <= codes.size
-  claim result.1 == 1 + level(codes, result.0) - level(codes, start)
-    and 0 < result.1 <= 1 + result.0 - start
-  claim every at in start..result.0 + 1 { level(codes, at) >= level(codes, start) }
+simd fn long_type_end(codes: [u8], start: Size) -> Size {
+  require start + block <= codes.size
+  proved require has_type(codes, start, end_of_type(codes, start))
+  claim result == end_of_type(codes, start)
 
-  var at = start, open = 1
-  while at + block <= codes.size and open <= i8.max_value() {
-    invariant open == 1 + level(codes, at) - level(codes, start) and open <= 1 + at - start
-    invariant every passed in start..at + 1 { level(codes, passed) >= level(codes, start) }
+  var at = start, open = 0
+  loop {
+    invariant start <= at < end_of_type(codes, start)
+    invariant open == level(codes, at) - level(codes, start) and 0 <= open <= at - start
+    decreases codes.size - at
 
-    changes = level_changes(codes, at)
-    least = i8(1 - open)
-    closed = masks.bitmask_x16(k => changes[k] < least)
-    if closed != 0 { return (at + closed.trailing_zeros(), 1) }
+    base = min(at, codes.size - block)  // The last block may overlap the one before it.
+    changes = level_changes(codes, base)
+    if base < at { open -= changes[at - base - 1] }
+    least = i8(max(1 - open, -block))
+    ends = masks.bitmask_x32(k => (changes[k] < least) & (codes[base + k] != 'a')) >> (at - base)
+    if ends != 0 { return at + ends.trailing_zeros() + 1 }
     open += changes[block - 1]
-    at += block
+    at = base + block
   }
-
-  (at, open)
 }
+
+// A vector's bytes can be shifted quickly within each half.
+const half = block / 2
 
 // How many more brackets are open after each code in a block than before the block.
 inline fn level_changes(codes: [u8], at: Size) -> [i8; block] {
   require at + block <= codes.size
-  claim are_changes(result, codes, at, block)
+  claim every k in 0..block {
+    -block <= result[k] <= block and result[k] == level(codes, at + k + 1) - level(codes, at)
+  }
 
   // A vector's test gives -1 where it holds.
-  var changes = [i8(0); block]
+  var sums = [i8(0); block]
   for k in 0..block {
     code = codes[at + k]
-    changes[k] =
+    sums[k] =
       (if code is ')' | '}' { i8(-1) } else { 0 }) -% (if code is '(' | '{' { i8(-1) } else { 0 })
   }
 
   // Each round doubles the number of codes that a sum covers.
-  prove are_changes(changes, codes, at, 1)
-  changes = doubled(changes, 1)
-  prove are_changes(changes, codes, at, 2)
-  changes = doubled(changes, 2)
-  prove are_changes(changes, codes, at, 4)
-  changes = doubled(changes, 4)
-  prove are_changes(changes, codes, at, 8)
-  doubled(changes, 8)
+  prove are_sums(sums, codes, at, 1)
+  sums = doubled(sums, 1)
+  prove are_sums(sums, codes, at, 2)
+  sums = doubled(sums, 2)
+  prove are_sums(sums, codes, at, 4)
+  sums = doubled(sums, 4)
+  prove are_sums(sums, codes, at, 8)
+  sums = doubled(sums, 8)
+  prove are_sums(sums, codes, at, half)
+
+  var changes = sums
+  for k in 0..block {
+    changes[k] +%= if k >= half { sums[half - 1] } else { 0 }
+  }
+
+  changes
 }
 
-// Turns sums of `width` neighbors into sums of twice as many.
+// Turns sums of `width` neighbors into sums of twice as many, within each half.
 inline fn doubled(sums: [i8; block], width: Size) -> [i8; block] {
   var wider = sums
   for k in 0..block {
-    wider[k] +%= if k >= width { sums[k - width] } else { 0 }
+    wider[k] +%= if k % half >= width { sums[k - width] } else { 0 }
   }
 
   wider
 }
 
-// Whether each is the change over the last `width` codes of the block up to its own.
-spec fn are_changes(changes: [i8; block], codes: [u8], at: Int, width: Int) -> Bool {
+// Whether each is the change in level over the last `width` codes of its half, up to its own.
+spec fn are_sums(sums: [i8; block], codes: [u8], at: Int, width: Int) -> Bool {
   every k in 0..block {
-    -width <= changes[k] <= width
-      and changes[k] == level(codes, at + k + 1) - level(codes, at + max(k + 1 - width, 0))
+    first = max(k + 1 - width, if k < half { 0 } else { half })
+    -width <= sums[k] <= width and sums[k] == level(codes, at + k + 1) - level(codes, at + first)
   }
 }
 
@@ -207,15 +196,15 @@ pub inline fn checked_end(signature: [u8], start: Size) -> Size? {
 pub inline fn may_hold_descriptors(codes: [u8]) -> Bool {
   claim result == any code in codes { code is 'h' | 'v' }
 
-  if codes.size < 32 { codes.any(code => code is 'h' | 'v') } else { has_descriptor_code(codes) }
+  if codes.size < block { codes.any(code => code is 'h' | 'v') } else { has_descriptor_code(codes) }
 }
 
 simd fn has_descriptor_code(codes: [u8]) -> Bool {
-  require codes.size >= 32
+  require codes.size >= block
   claim result == any code in codes { code is 'h' | 'v' }
 
-  for start in 0..codes.size by 32 {
-    at = min(start, codes.size - 32)  // The last block may overlap the one before it.
+  for start in 0..codes.size by block {
+    at = min(start, codes.size - block)  // The last block may overlap the one before it.
     if masks.bitmask_x32(k => codes[at + k] is 'h' | 'v') != 0 { return true }
   }
 

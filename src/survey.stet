@@ -212,7 +212,13 @@ fn pass(
 }
 
 // Passes over one basic value, and returns where it ends.
-inline fn pass_basic(edit layout: Layout, bytes: [u8], at: Size, codes: [u8], order: Order) -> Size {
+inline fn pass_basic(
+  edit layout: Layout,
+  bytes: [u8],
+  at: Size,
+  codes: [u8],
+  order: Order,
+) -> Size {
   spec all = (old layout).seams(at).over_values(bytes, order, codes)
   proved require at <= bytes.size <= max_message_size and all is not none
   proved require is_type(codes) and codes.size == 1 and codes[0] != 'v'
