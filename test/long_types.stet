@@ -16,7 +16,8 @@ fn time_of(work: fn() -> Int fails Problem) -> Duration {
   Clock.monotonic() - start
 }
 
-// Other work shares the machine, so the two take turns, and each gets its best time.
+// Other work shares the machine, so the two take turns, and each gets its best time. If only the
+// short one may have had a quiet moment so far, they take more turns.
 fn keeps_up<T>(
   what: Str,
   rounds: Int,
@@ -25,17 +26,14 @@ fn keeps_up<T>(
   work: fn(T) -> Int fails Problem,
 ) -> Bool {
   var short_time = 1h, long_time = 1h
-  for _ in 0..rounds {
+  for done in 1..=5 * rounds {
     short_time = min(short_time, time_of(() => work(short)))
     long_time = min(long_time, time_of(() => work(long)))
+    if done >= rounds and long_time <= max(short_time, instant) * 3 { return true }
   }
 
-  is_quick = long_time <= max(short_time, instant) * 3
-  if not is_quick {
-    Console.print("{what} takes {long_time}, against {short_time}")
-  }
-
-  is_quick
+  Console.print("{what} takes {long_time}, against {short_time}")
+  false
 }
 
 fn with_body(part: Part) -> List<u8> { Message.parse(empty_message).splice([], [part]).bytes }

@@ -61,6 +61,13 @@ test "a new array with no parts is as deep as its type" {
   expect join([in_new_variants(array, 63)]) fails :too_deep
 }
 
+test "each new array of one long type is checked at its own depth" {
+  array = Part.array("{"a".repeat(29)}y", [])
+  expect join([array, in_new_variants(array, 34)]) succeeds
+  expect join([array, in_new_variants(array, 35)]) fails :too_deep
+  expect join([array, :variant(:array("{"a".repeat(29)}z", []))]) fails :bad_signature
+}
+
 // Empties some of the arrays in the value.
 fn thinned(edit rng: Rng, value: Value) -> Value {
   match value {
