@@ -428,7 +428,7 @@ inline fn Index.check_unreserved(self, bytes: [u8], order: Order, code: u8) fail
   at = round_up(@padding_at[code], 8) + 8
 
   // Looking past the text's end takes no branch on its size, or on whether it's there.
-  if not names.is_reserved(code, bytes[at..]) or @padding_at[code] == 0 { return }
+  if not names.may_be_reserved(code, bytes, at) or @padding_at[code] == 0 { return }
   if names.is_reserved(code, bytes[at..at + order.load32(bytes, at - 4)]) { fail :bad_field(code) }
 }
 

@@ -44,6 +44,12 @@ pub inline fn is_reserved(code: u8, text: [u8]) -> Bool {
     or (code == 2 and text.starts_with(reserved_interface))
 }
 
+// Whether the text that begins at `start` has the L of "Local" where a reserved one does.
+pub inline fn may_be_reserved(code: u8, bytes: [u8], start: Size) -> Bool {
+  size = if code == 1 { reserved_path.size } else { reserved_interface.size }
+  bytes.get(start + size - "Local".size) == 'L'
+}
+
 // Whether a field that takes a name may have this one.
 pub inline fn is_allowed(code: u8, text: [u8]) -> Bool {
   claim result == (fields.is_name(code, text) and not fields.is_reserved(code, text))
