@@ -183,6 +183,10 @@ fn check_descriptors() {
   check_refused("a file too few", :undeclared_descriptor(files - 1), () => {
     Message.parse(empty).splice([:set(:unix_fds, :uint32(files - 1))], body).bytes.size
   })
+
+  check_refused("taking one from a body that's kept", :undeclared_descriptor(files - 1), () => {
+    Message.parse(spliced).splice([:set(:unix_fds, :uint32(files - 1))]).bytes.size
+  })
 }
 
 fn main() {
