@@ -1,7 +1,6 @@
 // Remembers where the element types in a signature end. Finding that takes a pass over the type,
 // which may have 254 codes, and an empty array of it takes a stranger only four bytes to send.
 
-import hint
 import ./signature as signatures { short_size }
 import ./types { end_of_type, has_type, is_type }
 import ./wire { max_signature_size }
@@ -65,7 +64,6 @@ fn Ends.look_up(edit self, codes: [u8], offset: Size, start: Size) -> Size {
   proved require has_type(codes, start, end_of_type(codes, start))
   claim result == end_of_type(codes, start) and @signature == old @signature
 
-  hint.no_inline()
   proof same_type(@signature, codes, offset, start)
   at = offset + start
   if @entries is some(entries) and entries[at].size > 0 { return start + entries[at].size }

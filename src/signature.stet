@@ -52,7 +52,7 @@ pub fn type_end(signature: [u8], start: Size) -> Size {
   claim result == end_of_type(signature, start)
   claim never panics
 
-  if signature.size - start >= block { return long_type_end(signature, start) }
+  if signature.size - start >= block and long_type_end(signature, start) is some(end) { return end }
 
   var open = 0
   for at in start..signature.size {
@@ -75,13 +75,13 @@ pub fn type_end(signature: [u8], start: Size) -> Size {
 // Vector code reads this many codes at a time.
 const block = 32
 
-simd fn long_type_end(codes: [u8], start: Size) -> Size {
+simd fn long_type_end(codes: [u8], start: Size) -> Size? {
   require start + block <= codes.size
   proved require has_type(codes, start, end_of_type(codes, start))
   claim result == end_of_type(codes, start)
 
   var at = start, open = 0
-  loop {
+  while at < codes.size {
     invariant start <= at < end_of_type(codes, start)
     invariant open == level(codes, at) - level(codes, start) and 0 <= open <= at - start
     decreases codes.size - at
@@ -95,6 +95,8 @@ simd fn long_type_end(codes: [u8], start: Size) -> Size {
     open += changes[block - 1]
     at = base + block
   }
+
+  none
 }
 
 // A vector's bytes can be shifted quickly within each half.

@@ -158,6 +158,7 @@ fn pass(
   loop {
     invariant start <= at <= bytes.size and type_at <= index < type_end
     invariant open == level(signature, index) - level(signature, type_at)
+    invariant open <= index
     invariant layout.seams(at).is_sorted()
     invariant all == layout.seams(at).over_values(bytes, order, signature[index..type_end])
     decreases type_end - index
