@@ -4,21 +4,15 @@
 None.
 
 ## Rules that must always hold
-1. The spliced message is byte for byte what encoding the combined values afresh would give.
-2. A value that's moved by a multiple of its largest alignment is copied whole, unless its byte order has to change. Each descriptor that's renumbered is then rewritten.
-3. All padding is zero, and every list length is correct, even if the sender's weren't: such input is refused, and never passed on.
-4. No input crashes the broker, and no well-formed input is refused.
-5. A splice never makes a message that's longer than 128 MiB, or has an array longer than 64 MiB. Nothing that's parsed, joined or spliced is more than 64 levels deep, counting the types of empty arrays.
-6. The count of bytes that were handled individually is true.
-7. Renumbering changes every descriptor and nothing else.
-8. A body that's spliced in never names a descriptor that its header doesn't declare. If a message declares every descriptor in its body, so does every splice of it.
-9. No spliced message has a misspelled name, or lacks a field that its kind needs.
-10. Edits change what they name and nothing else, and the result is a fresh encoding.
-11. Untouched neighbors are copied together: whole if they land in step, and otherwise in four stretches at most.
-12. A spliced message has the kind, flags and serial that were set, and otherwise those that it came with.
-13. Setting them changes no other byte of the result.
-14. No message that's parsed or spliced has a reserved path or interface.
-15. Empty arrays of a long type take at most three times as long as the same bytes with a short one, wherever they are in a value. Stepping inside may read the values again at each level.
+1. A result is byte for byte what encoding its values afresh would give, so all of its padding is zero and every array's length is correct. Input whose padding or lengths are wrong is refused, and never passed on.
+2. A value that's moved by a multiple of its largest alignment is copied whole, unless its byte order has to change. Any other move takes four stretches at most. Neighbors that edits leave untouched are moved together, as one value is.
+3. Only what was asked for changes. Edits change what they name, renumbering rewrites every descriptor, and setting the kind, flags or serial writes that number. None of them changes anything else.
+4. The count of bytes that were handled individually is true.
+5. No input crashes the broker, and no well-formed input is refused.
+6. A splice never makes a message that's longer than 128 MiB, or has an array longer than 64 MiB. Nothing that's parsed, joined or spliced is more than 64 levels deep, counting the types of empty arrays.
+7. A body that's spliced in never names a descriptor that its header doesn't declare. If a message declares every descriptor in its body, so does every splice of it.
+8. No message that's parsed or spliced has a misspelled name, has a reserved path or interface, or lacks a field that its kind needs.
+9. In an optimized native build, empty arrays of a long type take at most three times as long as the same bytes with a short one, wherever they are in a value. Stepping inside may read the values again at each level.
 
 ## Other rules
 - The format is D-Bus, and the limits are its own: 128 MiB for a message, 64 MiB for an array, 255 codes, 32 nested arrays and 32 nested structs for a signature, and 64 containers around a value. Some receivers have stricter ones. A move that grows an array past its limit is refused.
