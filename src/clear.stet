@@ -7,7 +7,7 @@ import ./reading {
   signature_end,
 }
 import ./seams { Seams }
-import ./types { are_types, end_of_type, has_type, has_types, is_leaf_code, is_type }
+import ./grammar { are_types, end_of_type, has_type, has_types, is_leaf_code, is_type }
 import ./wire { Order }
 
 // A place between two values. The functions below read on from it as those in reading.stet do, and
@@ -107,7 +107,7 @@ pub proof fn step(at: Int, bytes: [u8], order: Order, codes: [u8], index: Int, e
   }
 
   if codes[index] == 'a' and not (has_type(codes, index, type_end) and type_end <= end) { return }
-  if codes[index] == 'a' { types.type_in_slice(codes, index, type_end, end) }
+  if codes[index] == 'a' { grammar.type_in_slice(codes, index, type_end, end) }
   basic_agrees(at, bytes, order, codes[index])
   next = if codes[index] == 'a' { type_end } else { index + 1 }
   one = match codes[index] {
@@ -302,7 +302,7 @@ pub proof fn split(
   step(at, bytes, order, codes, index, end)
   step(at, bytes, order, codes, index, middle)
   if codes[index] == 'a' {
-    types.type_starts(codes, first, index, middle)
+    grammar.type_starts(codes, first, index, middle)
     type_end = end_of_type(codes, index)
     if here.over_array(bytes, order, codes[index + 1..type_end]) is some(next) {
       split(next.at, bytes, order, codes, first, type_end, middle, end)
@@ -390,8 +390,8 @@ pub proof fn contents(start: Int, bytes: [u8], order: Order, end: Int, codes: [u
   size = codes.size
   next_element(start, bytes, order, end, codes)
   if codes[0] is '(' | '{' {
-    types.struct_is_type(codes, 0, size)
-    types.types_of_slice(codes, 1, size - 1)
+    grammar.struct_is_type(codes, 0, size)
+    grammar.types_of_slice(codes, 1, size - 1)
     step(start, bytes, order, codes, 0, size)
     split(start, bytes, order, codes, 1, 1, size - 1, size)
     if Clear { at: start }.over_values(bytes, order, codes[1..size - 1]) is some(last) {

@@ -8,7 +8,7 @@ import ./ends { Ends }
 import ./format { aligned, alignment_for, encoding }
 import ./reading
 import ./reversing { Place, flipped, other }
-import ./types { are_types, is_type }
+import ./grammar { are_types, is_type }
 import ./values as checked { Values }
 import ./wire {
   Alignment, Order, Problem, alignment_of, max_message_size, max_signature_size, padding, round_up,
@@ -140,7 +140,7 @@ inline fn Cursor.reverse_variant(edit self, values: Values, edit out: [u8]) {
   @pass(inner.size + 2)
   proof shape_of(inner[0])
   if shapes[inner[0]].width > 0 {
-    prove types.level(inner, 1) == 0 and inner.size == 1
+    prove grammar.level(inner, 1) == 0 and inner.size == 1
     proof reversing.only_basic(@place(out), values.message, values.order, inner)
     return @reverse_basic(values.message, values.order, inner[0], edit out)
   }
@@ -189,7 +189,7 @@ inline fn Cursor.reverse_members(
     }
 
     proof shape_of(signature[index])
-    prove types.is_in_place(signature, index, signature.size)
+    prove grammar.is_in_place(signature, index, signature.size)
     code = signature[index]
     index += 1
     if shapes[code].width > 0 {

@@ -8,7 +8,7 @@ import ./places { Place }
 import ./seams { Seams }
 import ./signature as signatures
 import ./survey
-import ./types { are_types, end_of_type, is_type }
+import ./grammar { are_types, end_of_type, is_type }
 import ./values as checked { Form, Values }
 import ./wire { Order, alignment_of, max_message_size, max_signature_size, round_up }
 

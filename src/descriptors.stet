@@ -8,7 +8,7 @@ import ./format { aligned, alignment_for, descriptor_count, encoding, renumbered
 import ./reading
 import ./renumbering { Pass, Place }
 import ./signature as signatures
-import ./types { are_types }
+import ./grammar { are_types }
 import ./values as checked { Values }
 import ./wire { Alignment, Order, Problem, alignment_of, round_up }
 import ./writer { FileCount, Writer }

@@ -2,7 +2,7 @@
 // of those is checked once.
 
 import ./signature as signatures { short_size }
-import ./types { is_type }
+import ./grammar { is_type }
 import ./wire { Problem, max_signature_size }
 
 // There's no map until a long type is met, since most joins have none.

@@ -2,7 +2,7 @@
 // which may have 254 codes, and an empty array of it takes a stranger only four bytes to send.
 
 import ./signature as signatures { short_size }
-import ./types { end_of_type, has_type, is_type }
+import ./grammar { end_of_type, has_type, is_type }
 import ./wire { max_signature_size }
 
 // The size of the type that starts at some code, or 0 if it isn't recorded. If these were bare
@@ -86,5 +86,5 @@ proof fn same_type(signature: [u8], codes: [u8], offset: Int, start: Int) {
     if has_type(signature, offset + start, other) { other == end }
   }
 
-  types.levels_of_slice(signature, offset, offset + codes.size)
+  grammar.levels_of_slice(signature, offset, offset + codes.size)
 }

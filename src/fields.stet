@@ -3,7 +3,7 @@
 
 import ./format { Piece, aligned }
 import ./reading { are_zeros, basic_end, read_basic, read_variant, uint32_at }
-import ./types
+import ./grammar
 import ./wire { Order }
 
 // The type of the field with one of the codes 1 to 9.

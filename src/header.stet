@@ -12,7 +12,7 @@ import ./scan
 import ./seams { Seams }
 import ./strings
 import ./survey
-import ./types
+import ./grammar
 import ./walk
 import ./wire { Order, Problem, max_array_size, max_depth, max_message_size, round_up }
 
@@ -239,7 +239,7 @@ pub inline fn Index.try_quickly(edit self, bytes: [u8], order: Order) -> Bool {
   require fields_at <= bytes.size
   proved require self == Index {}
   claim if result { @end <= bytes.size and @signature_in(bytes) is not none }
-  claim if result and @signature_in(bytes) is some(codes) and types.are_types(codes) {
+  claim if result and @signature_in(bytes) is some(codes) and grammar.are_types(codes) {
     @is_true(bytes, order)
   }
 
@@ -250,7 +250,7 @@ pub inline fn Index.try_quickly(edit self, bytes: [u8], order: Order) -> Bool {
   var at: Size = fields_at
   while at < end {
     invariant fields_at <= at <= bytes.size and @signature_in(bytes) is not none
-    invariant if @signature_in(bytes) is some(codes) and types.are_types(codes) {
+    invariant if @signature_in(bytes) is some(codes) and grammar.are_types(codes) {
       is_index(@padding_at, bytes, order, at) and are_clear(bytes, order, at)
     }
 
@@ -287,7 +287,7 @@ pub inline fn Index.try_quickly(edit self, bytes: [u8], order: Order) -> Bool {
     }
 
     at = nul_at + 1
-    prove if type_code != 'g' or types.are_types(bytes[start + 5..nul_at]) {
+    prove if type_code != 'g' or grammar.are_types(bytes[start + 5..nul_at]) {
       next_field(bytes, order, field_at) == at
     }
 

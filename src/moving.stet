@@ -8,7 +8,7 @@ import ./reading {
   are_zeros, array_bounds, read_array, read_basic, read_until, read_values, read_variant, uint32_at,
 }
 import ./seams { Seams, nowhere }
-import ./types { end_of_type }
+import ./grammar { end_of_type }
 import ./wire { Alignment, Order }
 
 // Moves the values that start at `start` in the source to the end of `onto`.

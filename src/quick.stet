@@ -6,7 +6,7 @@ import ./layout { Rank, rank }
 import ./reading { are_zeros, basic_end }
 import ./scan { window }
 import ./strings
-import ./types { is_leaf_code }
+import ./grammar { is_leaf_code }
 import ./wire { Order, alignment_of, max_array_size }
 
 // How to check a value of one type. The word is the four bytes at the next multiple of 4. The next

@@ -11,7 +11,7 @@ import ./reading {
   array_bounds, basic_end, read_array, read_basic, read_until, read_values, read_variant,
   signature_end, uint32_at,
 }
-import ./types { end_of_type, has_type, is_type }
+import ./grammar { end_of_type, has_type, is_type }
 import ./wire { Alignment, Order }
 
 // The bytes that the copy is in, how far the pass has got there, and what it has found.

@@ -6,7 +6,7 @@ import ./reading {
   array_bounds, basic_end, number_size, read_array, read_basic, read_until, read_values,
   read_variant, signature_end,
 }
-import ./types { end_of_type, has_type, is_type }
+import ./grammar { end_of_type, has_type, is_type }
 import ./wire { Alignment, Order }
 
 pub spec fn other(order: Order) -> Order {
@@ -190,7 +190,7 @@ pub proof fn step(place: Place, source: [u8], order: Order, codes: [u8], index: 
 
 // The same, if the code at `index` starts an array.
 pub proof fn array_step(place: Place, source: [u8], order: Order, codes: [u8], index: Int) {
-  require types.are_types(codes), 0 <= index < codes.size, codes[index] == 'a'
+  require grammar.are_types(codes), 0 <= index < codes.size, codes[index] == 'a'
 
   spec all = place.past_values(source, order, codes[index..])
 
@@ -212,8 +212,8 @@ pub proof fn array_step(place: Place, source: [u8], order: Order, codes: [u8], i
       out: flipped(place.out, length_at, 4),
     }.past_until(source, order, end, element)?.past_values(source, order, codes[type_end..]) == all
 
-  types.type_starts(codes, 0, index, codes.size)
-  types.type_in_slice(codes, index, type_end, codes.size)
+  grammar.type_starts(codes, 0, index, codes.size)
+  grammar.type_in_slice(codes, index, type_end, codes.size)
   prove read_array(source, order, place.at, element) is not none
   if array_bounds(source, order, place.at, alignment) is some((start, end))
       and read_until(source, order, start, end, element) is some(items)

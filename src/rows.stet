@@ -7,7 +7,7 @@ import ./format { aligned }
 import ./quick { shapes }
 import ./reading { are_zeros, basic_end, read_until, read_values }
 import ./scan
-import ./types { is_leaf_code, opening }
+import ./grammar { is_leaf_code, opening }
 import ./wire { Order, round_up }
 
 // Whether the bytes from `at` on are all well-formed elements of this type.

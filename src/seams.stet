@@ -8,7 +8,7 @@ import ./reading {
   array_bounds, basic_end, read_array, read_basic, read_until, read_values, read_variant,
   signature_end,
 }
-import ./types { are_types, end_of_type, has_type, has_types, is_type, opening }
+import ./grammar { are_types, end_of_type, has_type, has_types, is_type, opening }
 import ./wire { Alignment, Order }
 
 pub const nowhere = 0xffff_ffff

@@ -1,7 +1,7 @@
 // Type signatures, such as "sa{sv}": a string, and then a dictionary from strings to variants.
 
 import masks
-import ./types { are_types, end_of_type, has_type, has_types, is_leaf_code, is_type, level }
+import ./grammar { are_types, end_of_type, has_type, has_types, is_leaf_code, is_type, level }
 import ./wire { Problem, max_signature_size }
 
 // A signature may nest this many arrays, and this many structs.

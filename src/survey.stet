@@ -10,7 +10,7 @@ import ./layout { Layout }
 import ./places
 import ./reading { read_until, read_values }
 import ./seams { Seams, nowhere }
-import ./types { are_types, end_of_type, has_type, has_types, is_type, level }
+import ./grammar { are_types, end_of_type, has_type, has_types, is_type, level }
 import ./wire { Order, alignment_of, max_message_size, max_signature_size, round_up }
 
 // Surveys the value of this type that follows `at`.
@@ -243,7 +243,7 @@ pub fn end_of_values(bytes: [u8], start: Size, codes: [u8], edit ends: Ends, ord
     invariant end == read_values(bytes, order, at, codes[index..])?.end
     decreases codes.size - index
 
-    proof if codes[index] == 'a' { types.type_starts(codes, 0, index, codes.size) }
+    proof if codes[index] == 'a' { grammar.type_starts(codes, 0, index, codes.size) }
     proof places.step(bytes, order, at, codes, index, codes.size)
     code = codes[index]
     index += 1
@@ -281,7 +281,7 @@ pub inline fn end_of_variant(bytes: [u8], at: Size, order: Order) -> Size {
 // alignment, lets the processor run ahead through an array.
 pub inline fn end_of_basic(bytes: [u8], at: Size, code: u8, order: Order) -> Size {
   proved require reading.basic_end(bytes, order, at, code) is not none
-  proved require types.opening(code) != 0 or (types.is_leaf_code(code) and code != 'v')
+  proved require grammar.opening(code) != 0 or (grammar.is_leaf_code(code) and code != 'v')
   claim reading.basic_end(bytes, order, at, code) == result
 
   match code {

@@ -17,7 +17,7 @@ import ./reading { basic_end, read_until, read_values, read_variant }
 import ./seams { Seams }
 import ./signature as signatures
 import ./survey
-import ./types { are_types, end_of_type, has_types, is_leaf_code, is_type }
+import ./grammar { are_types, end_of_type, has_types, is_leaf_code, is_type }
 import ./walk { Walker }
 import ./wire { Order, Problem, alignment_of, max_depth, max_message_size, max_signature_size }
 

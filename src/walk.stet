@@ -14,7 +14,7 @@ import ./scan
 import ./seams { Seams }
 import ./signature as signatures
 import ./strings
-import ./types { are_types, end_of_type, has_type, has_types, is_leaf_code, is_type, level }
+import ./grammar { are_types, end_of_type, has_type, has_types, is_leaf_code, is_type, level }
 import ./wire {
   max_message_size, max_signature_size, Alignment, Order, Problem, alignment_of, max_array_size,
   max_depth, padding, round_up,
@@ -196,8 +196,8 @@ inline fn Walker.members(
 
     if index > valid_end and not signatures.is_leaf(code) {
       valid_end = signatures.checked_end(signature, index - 1) else fail :bad_signature
-      proof types.types_join(signature, 0, index - 1, valid_end)
-      proof types.type_has_one_end(signature, index - 1, valid_end)
+      proof grammar.types_join(signature, 0, index - 1, valid_end)
+      proof grammar.type_has_one_end(signature, index - 1, valid_end)
     }
 
     match code {

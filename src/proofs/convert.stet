@@ -88,7 +88,7 @@ proof fn property(place: Place, source: [u8], order: Order, codes: [u8]) {
 
 proof fn shape_of(code: u8) {
   spec shape = shapes[code]
-  claim (shape.width > 0) == (types.is_leaf_code(code) and code is not 'g' | 'v')
+  claim (shape.width > 0) == (grammar.is_leaf_code(code) and code is not 'g' | 'v')
   claim if shape.width > 0 {
     shape.width == alignment_for(code)
       and shape.text_mask == (if code is 's' | 'o' { 0xffff_ffff } else { 0 })

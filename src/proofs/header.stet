@@ -44,7 +44,7 @@ proof fn walked_field(bytes: [u8], message: [u8], order: Order, at: Int, layout:
     and start + 4 <= layout.end <= bytes.size
     and reading.are_zeros(message, at, start)
   claim reading.read_variant(message, order, start + 1)?.end == Int(layout.end)
-  claim if types.is_leaf_code(message[start + 2]) { message[start + 1] == 1 }
+  claim if grammar.is_leaf_code(message[start + 2]) { message[start + 1] == 1 }
   claim layout.may_hold_descriptors
     or Clear { at: start + 1 }.over_variant(message, order) is not none
 
@@ -63,10 +63,10 @@ proof fn walked_field(bytes: [u8], message: [u8], order: Order, at: Int, layout:
   clear.step(start, bytes, order, "(yv)", 1, 4)
   clear.step(start + 1, bytes, order, "(yv)", 2, 4)
   codes = message[start + 2..start + 2 + message[start + 1]]
-  prove types.is_type(codes) and types.level(codes, 1) == types.opening(codes[0])
+  prove grammar.is_type(codes) and grammar.level(codes, 1) == grammar.opening(codes[0])
 }
 
-proof fn field_is_types() { claim types.are_types("(yv)") }
+proof fn field_is_types() { claim grammar.are_types("(yv)") }
 
 pub proof fn all_indexed(index: Index, bytes: [u8], order: Order) {
   require index.is_true(bytes, order)

@@ -32,7 +32,7 @@ pub proof fn step(bytes: [u8], order: Order, at: Int, codes: [u8], index: Int, e
   }
 
   if codes[index] == 'a' and has_type(codes, index, type_end) and type_end <= end {
-    types.type_in_slice(codes, index, type_end, end)
+    grammar.type_in_slice(codes, index, type_end, end)
   }
 }
 
@@ -58,7 +58,7 @@ proof fn split(
   step(bytes, order, at, codes, index, end)
   step(bytes, order, at, codes, index, middle)
   if codes[index] == 'a' {
-    types.type_starts(codes, first, index, middle)
+    grammar.type_starts(codes, first, index, middle)
     type_end = end_of_type(codes, index)
     if read_array(bytes, order, at, codes[index + 1..type_end]) is some(one) {
       split(bytes, order, one.end, codes, first, type_end, middle, end)
@@ -92,10 +92,10 @@ pub proof fn first_and_next(place: Place) {
   claim if is_type(place.types) { place.first().types == place.types }
 
   codes = place.types
-  types.first_type(codes, 0, codes.size)
+  grammar.first_type(codes, 0, codes.size)
   type_end = end_of_type(codes, 0)
   if place.end is none {
-    types.types_of_slice(codes, type_end, codes.size)
+    grammar.types_of_slice(codes, type_end, codes.size)
     split(place.bytes, place.order, place.at, codes, 0, 0, type_end, codes.size)
   }
 
@@ -125,10 +125,10 @@ pub proof fn run_and_rest(place: Place, count: Int) {
     codes = place.types
     (type_end, end) = (end_of_type(codes, 0), codes.size - later.types.size)
     prove next.up_to(later).types == codes[type_end..end]
-    types.levels_of_slice(codes, type_end, end)
+    grammar.levels_of_slice(codes, type_end, end)
     prove has_types(codes, type_end, end)
-    types.types_join(codes, 0, type_end, end)
-    types.types_of_slice(codes, 0, end)
+    grammar.types_join(codes, 0, type_end, end)
+    grammar.types_of_slice(codes, 0, end)
     split(place.bytes, place.order, place.at, codes, 0, 0, type_end, end)
   }
 
@@ -163,11 +163,11 @@ pub proof fn contents(place: Place) {
 
   (bytes, order, at, size) = (place.bytes, place.order, place.at, codes.size)
   first_and_next(place)
-  types.type_has_one_end(codes, 0, size)
+  grammar.type_has_one_end(codes, 0, size)
   step(bytes, order, at, codes, 0, size)
   if codes[0] is '(' | '{' {
-    types.struct_is_type(codes, 0, size)
-    types.types_of_slice(codes, 1, size - 1)
+    grammar.struct_is_type(codes, 0, size)
+    grammar.types_of_slice(codes, 1, size - 1)
     split(bytes, order, aligned(at, 8), codes, 1, 1, size - 1, size)
     if read_basic(bytes, order, at, codes[0]) is some(opening)
         and read_values(bytes, order, opening.end, codes[1..size - 1]) is some(members) {
@@ -179,9 +179,9 @@ pub proof fn contents(place: Place) {
       }
     }
   } else if codes[0] == 'a' {
-    types.type_in_slice(codes, 0, size, size)
+    grammar.type_in_slice(codes, 0, size, size)
   } else {
-    prove types.level(codes, 1) == 0 and size == 1
+    prove grammar.level(codes, 1) == 0 and size == 1
     if codes[0] == 'v' and place.inside() is some(inside) {
       format.descriptors_of_both([:basic(1, [], bytes[at..inside.at])], inside.pieces())
     }
@@ -223,7 +223,7 @@ pub proof fn numbers(place: Place, count: Int) {
   decreases place.last().at - place.at
 
   if place.is_done() { return }
-  prove types.level(place.types, 1) == 0 and place.types.size == 1
+  prove grammar.level(place.types, 1) == 0 and place.types.size == 1
   prove place.next() == Place { ..place, at: place.at + width }
   numbers(place.next(), max(count - 1, 0))
 }

@@ -52,7 +52,7 @@ pub proof fn variant_step(place: Place, source: [u8], order: Order, codes: [u8],
 }
 
 pub proof fn array_step(place: Place, source: [u8], order: Order, codes: [u8], index: Int) {
-  require types.are_types(codes), 0 <= index < codes.size, codes[index] == 'a'
+  require grammar.are_types(codes), 0 <= index < codes.size, codes[index] == 'a'
 
   spec all = place.past_values(source, order, codes[index..])
 
@@ -69,8 +69,8 @@ pub proof fn array_step(place: Place, source: [u8], order: Order, codes: [u8], i
       source, order, end, element,
     )?.past_values(source, order, codes[type_end..]) == all
 
-  types.type_starts(codes, 0, index, codes.size)
-  types.type_in_slice(codes, index, type_end, codes.size)
+  grammar.type_starts(codes, 0, index, codes.size)
+  grammar.type_in_slice(codes, index, type_end, codes.size)
   prove read_array(source, order, place.at, element) is not none
   if array_bounds(source, order, place.at, alignment) is some((start, end))
       and read_until(source, order, start, end, element) is some(items)

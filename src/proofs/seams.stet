@@ -140,7 +140,7 @@ pub proof fn step(seams: Seams, bytes: [u8], order: Order, codes: [u8], index: I
   }
 
   if codes[index] == 'a' and has_type(codes, index, type_end) and type_end <= end {
-    types.type_in_slice(codes, index, type_end, end)
+    grammar.type_in_slice(codes, index, type_end, end)
   }
 }
 
@@ -198,7 +198,7 @@ pub proof fn split(
   step(seams, bytes, order, codes, index, end)
   step(seams, bytes, order, codes, index, middle)
   if codes[index] == 'a' {
-    types.type_starts(codes, first, index, middle)
+    grammar.type_starts(codes, first, index, middle)
     type_end = end_of_type(codes, index)
     if seams.over_array(bytes, order, codes[index + 1..type_end]) is some(next) {
       split(next, bytes, order, codes, first, type_end, middle, end)
@@ -235,7 +235,7 @@ pub proof fn next_item(
     and next.over_rest(bytes, order, end, codes, if type_end == codes.size { 0 } else { type_end })
       == seams.over_rest(bytes, order, end, codes, type_at)
 
-  types.first_type(codes, type_at, codes.size)
+  grammar.first_type(codes, type_at, codes.size)
   split(seams, bytes, order, codes, type_at, type_at, type_end, codes.size)
   values_agree(seams, bytes, order, codes[type_at..type_end])
   reading.values_take_bytes(bytes, order, seams.at, codes[type_at..type_end])

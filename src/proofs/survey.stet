@@ -106,9 +106,9 @@ proof fn next_code(codes: [u8], start: Int, index: Int, end: Int) {
   require has_type(codes, start, end), start <= index < end
 
   spec next = if codes[index] == 'a' { end_of_type(codes, index) } else { index + 1 }
-  claim types.is_in_place(codes, index, end)
+  claim grammar.is_in_place(codes, index, end)
   claim if codes[index] == 'a' { has_type(codes, index, next) and next <= end }
-  claim level(codes, next) == level(codes, index) + types.opening(codes[index])
+  claim level(codes, next) == level(codes, index) + grammar.opening(codes[index])
   claim (next == end) == (level(codes, next) == level(codes, start))
 }
 

@@ -71,8 +71,8 @@ proof fn contents(bytes: [u8], order: Order, start: Int, end: Int, codes: [u8]) 
 
   size = codes.size
   if codes[0] is '(' | '{' {
-    types.struct_is_type(codes, 0, size)
-    types.types_of_slice(codes, 1, size - 1)
+    grammar.struct_is_type(codes, 0, size)
+    grammar.types_of_slice(codes, 1, size - 1)
     first = Seams { at: start }.padded(8)
     seams.values_agree(Seams { at: start }, bytes, order, codes)
     prove first.over_values(bytes, order, codes[1..size])?.at == end
@@ -85,9 +85,9 @@ proof fn contents(bytes: [u8], order: Order, start: Int, end: Int, codes: [u8]) 
     seams.values_agree(first, bytes, order, codes[1..size - 1])
     values_fill(bytes, order, start, end, codes[1..size - 1])
   } else if codes[0] == 'a' {
-    types.type_in_slice(codes, 0, size, size)
+    grammar.type_in_slice(codes, 0, size, size)
   } else if codes[0] == 'v' {
-    prove types.level(codes, 1) == 0 and size == 1
+    prove grammar.level(codes, 1) == 0 and size == 1
     prove read_variant(bytes, order, start)?.end == end
     values_fill(
       bytes,
@@ -106,7 +106,7 @@ proof fn next_item(bytes: [u8], order: Order, at: Int, end: Int, codes: [u8], ty
 
   spec type_end = end_of_type(codes, type_at)
   claim type_at < codes.size
-  claim types.has_type(codes, type_at, type_end)
+  claim grammar.has_type(codes, type_at, type_end)
     and has_types(codes, type_end, codes.size)
     and is_type(codes[type_at..type_end])
   claim read_values(bytes, order, at, codes[type_at..type_end]) is some(item)

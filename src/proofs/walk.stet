@@ -5,10 +5,10 @@ proof fn next_code(codes: [u8], index: Int, valid_end: Int) {
   require 0 <= index < codes.size, has_types(codes, 0, max(index, valid_end))
 
   spec type_end = end_of_type(codes, index)
-  claim level(codes, index + 1) == level(codes, index) + types.opening(codes[index])
+  claim level(codes, index + 1) == level(codes, index) + grammar.opening(codes[index])
   claim if is_leaf_code(codes[index]) { has_types(codes, 0, max(index + 1, valid_end)) }
   claim if index < valid_end {
-    types.is_in_place(codes, index, valid_end) and level(codes, index + 1) >= 0
+    grammar.is_in_place(codes, index, valid_end) and level(codes, index + 1) >= 0
   }
 
   claim if index < valid_end and codes[index] == 'a' {
@@ -54,8 +54,8 @@ proof fn element_shapes(element: [u8]) {
   require is_type(element)
   claim if is_leaf_code(element[0]) { element.size == 1 }
   claim if element[0] == 's' { element == "s" }
-  claim if types.opening(element[0]) > 0 {
-    element.size > 2 and types.opening(element[element.size - 1]) < 0
+  claim if grammar.opening(element[0]) > 0 {
+    element.size > 2 and grammar.opening(element[element.size - 1]) < 0
   }
 }
 
