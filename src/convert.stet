@@ -4,11 +4,11 @@
 
 part proofs/convert
 
-import ./ends { Ends }
 import ./format { aligned, alignment_for, encoding }
 import ./reading
 import ./reversing { Place, flipped, other }
-import ./grammar { are_types, is_type }
+import ./grammar { has_types, is_type }
+import ./type_reader { Span, TypeReader }
 import ./values as checked { Values }
 import ./wire {
   Alignment, Order, Problem, alignment_of, max_message_size, max_signature_size, padding, round_up,
@@ -35,9 +35,8 @@ pub simd fn add_values(edit writer: Writer, values: Values) fails Problem {
   writer.bytes.extend([u8(0); 8])
   proof first_place(values, old writer.bytes, writer.bytes)
   first = Cursor { at: values.start(), to: start }
-  var ends = Ends(values.signature, values.form is not :series)
-  last =
-    first.after_all(values, values.layout.end, values.signature, edit ends, 0, edit writer.bytes)
+  var types = TypeReader(values.signature, values.form)
+  last = first.after_all(values, values.layout.end, edit types, types.all(), edit writer.bytes)
   writer.bytes.truncate(size)
 
   // This replaces the move's own count, so that a length that it corrected counts only once.
@@ -48,28 +47,27 @@ pub simd fn add_values(edit writer: Writer, values: Values) fails Problem {
 // padding or reversed numbers.
 type Cursor { at: Size, to: Size, handled_bytes: Int = 0 }
 
-// Converts values of these types until `end`. The cursor is past the first one's padding. The
-// types follow `offset` codes in the signature that `ends` is for.
+// Converts values of the span's types until `end`. The cursor is past the first one's padding.
 simd fn Cursor.after_all(
   take self,
   values: Values,
   end: Size,
-  signature: [u8],
-  edit ends: Ends,
-  offset: Size,
+  edit types: TypeReader,
+  span: Span,
   edit out: [u8],
 ) -> Cursor {
-  spec all = (old self).place(old out).past_until(values.message, values.order, end, signature)
+  require span.start < span.end <= types.codes.size
+  spec codes = (old types).codes_in(span)
+  spec all = (old self).place(old out).past_until(values.message, values.order, end, codes)
   proved require @has_counts()
     and all is not none
-    and are_types(signature)
-    and signature.size > 0
+    and has_types(types.codes, span.start, span.end)
     and @at < end
-    and ends.covers(signature, offset)
-  proved require @at % alignment_for(signature[0]) == 0 and @to % alignment_for(signature[0]) == 0
+  proved require @at % alignment_for(codes[0]) == 0 and @to % alignment_for(codes[0]) == 0
   claim all == result.place(out) and result.counts_from(old self)
   decreases (values.message.size - @at, 2)
 
+  signature = types.codes_in(span)
   proof reversing.element_step(@place(out), values.message, values.order, end, signature)
   source = values.message
   order = values.order
@@ -117,7 +115,7 @@ simd fn Cursor.after_all(
         decreases end - @at
 
         proof reversing.element_step(@place(out), source, order, end, signature)
-        @reverse_members(values, signature, edit ends, offset, edit out)
+        @reverse_members(values, edit types, span, edit out)
       }
     }
   }
@@ -157,53 +155,68 @@ simd fn Cursor.after_one(take self, values: Values, signature: [u8], edit out: [
   claim all == result.place(out) and result.counts_from(old self)
   decreases (values.message.size - @at, 2)
 
-  var ends = Ends(signature, true)
-  @reverse_members(values, signature, edit ends, 0, edit out)
+  var types = TypeReader(signature, :single)
+  @reverse_members(values, edit types, types.all(), edit out)
   self
 }
 
-// Converts one value for each of the types.
+// Converts one value for each type in the span.
 inline fn Cursor.reverse_members(
   edit self,
   values: Values,
-  signature: [u8],
-  edit ends: Ends,
-  offset: Size,
+  edit types: TypeReader,
+  span: Span,
   edit out: [u8],
 ) {
-  spec all = (old self).place(old out).past_values(values.message, values.order, signature)
-  proved require @has_counts() and all is not none and are_types(signature)
-  proved require ends.covers(signature, offset)
+  require span.start <= span.end <= types.codes.size
+  spec all =
+    (old self).place(old out).past_values(values.message, values.order, (old types).codes_in(span))
+  proved require @has_counts() and all is not none and has_types(types.codes, span.start, span.end)
   claim all == @place(out) and @counts_from(old self)
   decreases (values.message.size - @at, 1)
 
   source = values.message
-  var index: Size = 0
-  while index < signature.size {
-    invariant index <= signature.size and old @at <= @at and @counts_from(old self)
-    invariant all == @place(out).past_values(source, values.order, signature[index..])
+  spec signature = types.codes
+  var index = span.start
+  while index < span.end {
+    invariant span.start <= index <= span.end and old @at <= @at and @counts_from(old self)
+    invariant all == @place(out).past_values(source, values.order, signature[index..span.end])
 
-    proof reversing.step(@place(out), source, values.order, signature, index)
+    proof reversing.step(@place(out), source, values.order, signature, index, span.end)
     proof if signature[index] == 'a' {
-      reversing.array_step(@place(out), source, values.order, signature, index)
+      reversing.array_step(
+        @place(out),
+        source,
+        values.order,
+        signature,
+        span.start,
+        index,
+        span.end,
+      )
     }
 
     proof shape_of(signature[index])
-    prove grammar.is_in_place(signature, index, signature.size)
-    code = signature[index]
+    prove grammar.is_in_place(signature, index, span.end)
+    code = types.codes[index]
     index += 1
     if shapes[code].width > 0 {
       @reverse_basic(source, values.order, code, edit out)
     } else if code == 'a' {
-      element = signature[index..ends.element_end(signature, offset, index)]
+      element = types.element_at(index)
       length = @reverse_length(source, values.order, edit out)
-      @align(alignment_of(element[0]))
-      proof reversing.element_step(@place(out), source, values.order, @at + length, element)
+      @align(alignment_of(types.codes[index]))
+      proof reversing.element_step(
+        @place(out),
+        source,
+        values.order,
+        @at + length,
+        types.codes_in(element),
+      )
       if length > 0 {
-        self = @after_all(values, @at + length, element, edit ends, offset + index, edit out)
+        self = @after_all(values, @at + length, edit types, element, edit out)
       }
 
-      index += element.size
+      index = element.end
     } else if code == 'v' {
       @reverse_variant(values, edit out)
     } else if code == 'g' {
@@ -213,7 +226,7 @@ inline fn Cursor.reverse_members(
     }
   }
 
-  proof reversing.step(@place(out), source, values.order, signature, index)
+  proof reversing.step(@place(out), source, values.order, signature, index, span.end)
 }
 
 inline fn Cursor.reverse_string(edit self, source: [u8], order: Order, edit out: [u8]) {

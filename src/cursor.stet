@@ -1,7 +1,6 @@
 // Moves through values that have already been checked. Unlike `Values.items` and `Values.inside`,
 // it enters a container without reading what's in it, so going deeper doesn't read anything twice.
 
-import ./ends { Ends }
 import ./format { aligned, alignment_for, descriptor_count }
 import ./layout { Depth, Layout }
 import ./places { Place }
@@ -9,7 +8,8 @@ import ./seams { Seams }
 import ./signature as signatures
 import ./survey
 import ./grammar { are_types, end_of_type, is_type }
-import ./values as checked { Form, Values }
+import ./type_reader { Form, TypeReader }
+import ./values as checked { Values }
 import ./wire { Order, alignment_of, max_message_size, max_signature_size, round_up }
 
 const number_codes = ascii_set("ybnqiuxtdh")
@@ -19,27 +19,26 @@ pub type Cursor {
   message: [u8],
   pub readonly order: Order,
   form: Form,
-  types: [u8],  // Those of the values that are left, or the type of each of an array's elements.
+  // Those of the values that are left, or the type of each of an array's elements.
+  types: TypeReader,
   next_size: Size,  // How many of those codes the next value's type has.
-  at: Size,  // Where the next value's padding starts.
-  end: Size,  // Where an array's elements end. Other values end when their types do.
+  at: Size,         // Where the next value's padding starts.
+  end: Size,        // Where an array's elements end. Other values end when their types do.
   pub readonly depth: Depth,
   may_hold_descriptors: Bool,
   is_in_array: Bool = false,  // The starting values aren't, even if they're an array's elements.
-  ends: Ends,  // This is only used for elements, since any other type is passed over once.
 }
-  claim @next_size == if @types.size == 0 { 0 } else { end_of_type(@types, 0) }
-  claim @form is not :elements or @ends.covers(@types, 0)
-  claim @message.size <= max_message_size and @types.size <= max_signature_size
+  claim @next_size == if @types.codes.size == 0 { 0 } else { end_of_type(@types.codes, 0) }
+  claim @message.size <= max_message_size and @types.codes.size <= max_signature_size
   claim @place().is_well_formed()
   claim @may_hold_descriptors or descriptor_count(@place().pieces()) == 0
-  claim @form is :series or @types.size == 0 or is_type(@types)
+  claim @form is :series or @types.codes.size == 0 or is_type(@types.codes)
   claim if @is_in_array { @form is :elements }
-  claim if places.holds_numbers(@place()) { @at % alignment_for(@types[0]) == 0 }
+  claim if places.holds_numbers(@place()) { @at % alignment_for(@types.codes[0]) == 0 }
 
 pub spec fn Cursor.place(self) -> Place {
   end: Int? = if @form is :elements { Int(@end) } else { none }
-  Place { bytes: @message, order: @order, at: @at, types: @types, end }
+  Place { bytes: @message, order: @order, at: @at, types: @types.codes, end }
 }
 
 pub fn Cursor.new(values: Values) -> Cursor {
@@ -50,13 +49,12 @@ pub fn Cursor.new(values: Values) -> Cursor {
     message: values.message,
     order: values.order,
     form: values.form,
-    types: values.signature,
+    types: TypeReader(values.signature, values.form),
     next_size: first_size(values.signature, values.form),
     at: values.layout.start,
     end: values.layout.end,
     depth: values.layout.depth,
     may_hold_descriptors: values.layout.may_hold_descriptors,
-    ends: Ends(values.signature, values.form is not :series),
   }
 }
 
@@ -70,14 +68,14 @@ inline fn first_size(codes: [u8], form: Form) -> Size {
 pub inline fn Cursor.is_done(self) -> Bool {
   claim result == @place().is_done()
 
-  if @form is :elements { @at == @end } else { @types.is_empty() }
+  if @form is :elements { @at == @end } else { @types.codes.is_empty() }
 }
 
 pub inline fn Cursor.next_type(self) -> [u8] {
   proved require not @is_done()
   claim result == @place().first().types and is_type(result)
 
-  @types[..@next_size]
+  @types.codes[..@next_size]
 }
 
 // The next value, ready to be read or moved.
@@ -97,7 +95,11 @@ pub fn Cursor.value(self) -> Values {
 
 // The type of the keys, if this is in a dictionary.
 pub fn Cursor.key_type(self) -> u8? {
-  if @is_in_array and @types is ['{', code, ..] and signatures.is_basic(code) { code } else { none }
+  if @is_in_array and @types.codes is ['{', code, ..] and signatures.is_basic(code) {
+    code
+  } else {
+    none
+  }
 }
 
 // The encoded key of the next value, which is a dict entry.
@@ -105,7 +107,7 @@ pub inline fn Cursor.next_key(self) -> [u8] {
   proved require not @is_done() and @key_type() is not none
 
   start = round_up(@at, 8)
-  @message[start..survey.end_of_basic(@message, start, @types[1], @order)]
+  @message[start..survey.end_of_basic(@message, start, @types.codes[1], @order)]
 }
 
 // The start of what the next value holds, or none if it's a basic value.
@@ -120,7 +122,7 @@ pub fn Cursor.inside(self) -> Cursor? {
   proof places.contents(@place())
   outer = @next_type()
   start = round_up(@at, alignment_of(outer[0]))
-  (form, types, at, end): (Form, [u8], Size, Size) = match outer[0] {
+  (form, codes, at, end): (Form, [u8], Size, Size) = match outer[0] {
     '(' | '{' => (:series, outer[1..outer.size - 1], start, 0)
     'a' => {
       first = round_up(start + 4, alignment_of(outer[1]))
@@ -134,9 +136,8 @@ pub fn Cursor.inside(self) -> Cursor? {
   }
 
   depth = checked.depth_inside(@depth, form is :elements and at == end)
-  ends = Ends(types, form is not :series)
-  next_size = first_size(types, form)
-  Cursor { ..self, form, types, next_size, at, end, depth, is_in_array: form is :elements, ends }
+  (types, next_size) = (TypeReader(codes, form), first_size(codes, form))
+  Cursor { ..self, form, types, next_size, at, end, depth, is_in_array: form is :elements }
 }
 
 // Passes over the next value.
@@ -147,13 +148,17 @@ pub inline fn Cursor.step(edit self) {
 
   proof places.first_and_next(@place())
   proof places.contents(@place())
-  if @types[0] == 'v' {
+  if @types.codes[0] == 'v' {
     return @step_to(survey.end_of_variant(@message, @at, @order))
   }
 
-  next = @next_type()
-  if @form is not :elements { @ends = Ends(next, true) }
-  @step_to(survey.end_of_values(@message, @at, next, edit @ends, @order))
+  // Elements all have one type, so what's remembered about it serves the next one too.
+  if @form is :elements {
+    return @step_to(survey.end_of_values(@message, @at, edit @types, @order))
+  }
+
+  var next = TypeReader(@next_type(), :single)
+  @step_to(survey.end_of_values(@message, @at, edit next, @order))
 }
 
 // Whether this is among the same values as `earlier`, and no further back.
@@ -181,8 +186,8 @@ inline fn Cursor.step_to(edit self, end: Size) {
 
   proof places.first_and_next(@place())
   if @form is not :elements {
-    @types = @types[@next_size..]
-    @next_size = first_size(@types, @form)
+    @types = TypeReader(@types.codes[@next_size..], :series)
+    @next_size = first_size(@types.codes, @form)
   }
 
   @at = end
@@ -192,7 +197,7 @@ inline fn Cursor.step_to(edit self, end: Size) {
 pub fn Cursor.skip(edit self, count: Int) -> Bool {
   claim @place() == (old self).place().after(count) and @has_moved_on(old self)
 
-  if @form is :elements and number_codes.has(@types[0]) { return @skip_numbers(count) }
+  if @form is :elements and number_codes.has(@types.codes[0]) { return @skip_numbers(count) }
   for done in 0..count {
     invariant @place().after(count - done) == (old self).place().after(count)
 
@@ -211,7 +216,7 @@ fn Cursor.skip_numbers(edit self, count: Int) -> Bool {
   if count <= 0 { return true }
   proof places.numbers(@place(), count)
   proof places.run_and_rest(@place(), count)
-  width = alignment_of(@types[0])
+  width = alignment_of(@types.codes[0])
   left = (@end - @at) / width
   @at += min(count, left) * width
   count <= left
@@ -224,9 +229,9 @@ fn Cursor.skip_all(edit self) {
   if @form is :elements {
     @at = @end
   } else {
-    var ends = Ends(@types, false)
-    @at = survey.end_of_values(@message, @at, @types, edit ends, @order)
-    (@types, @next_size) = (@types[@types.size..], 0)
+    @at = survey.end_of_values(@message, @at, edit @types, @order)
+    @types = TypeReader(@types.codes[@types.codes.size..], :series)
+    @next_size = 0
   }
 }
 
@@ -249,12 +254,12 @@ pub fn Cursor.run(edit self, count: Int?) -> Values? {
     places.all_and_none(first)
   }
 
-  (start, types) = (@at, @types)
+  (start, types) = (@at, @types.codes)
   if count is some(given) { _ = @skip(given) } else { @skip_all() }
   if @at == start { return none }
-  signature = if @form is :elements { types } else { types[..types.size - @types.size] }
+  signature = if @form is :elements { types } else { types[..types.size - @types.codes.size] }
   proof places.without_padding(first.run(count))
-  var layout = survey.series(@message, start, @at, signature, @form is not :series, @order)
+  var layout = survey.series(@message, start, @at, signature, @form, @order)
   layout.depth = @depth
   layout.may_hold_descriptors = @may_hold_descriptors
   checked.surveyed(@message, signature, @order, @form, layout)
@@ -268,7 +273,7 @@ pub fn Cursor.finds_descriptor(edit self) -> Bool {
   decreases if @is_done() { 0 } else { @depth + 1 }
 
   proof places.clear_by_types(@place())
-  if not @may_hold_descriptors or @is_done() or not signatures.may_hold_descriptors(@types) {
+  if not @may_hold_descriptors or @is_done() or not signatures.may_hold_descriptors(@types.codes) {
     return false
   }
 
@@ -278,7 +283,7 @@ pub fn Cursor.finds_descriptor(edit self) -> Bool {
 
     proof places.first_and_next(@place())
     proof places.contents(@place())
-    if @types[0] == 'h' { return true }
+    if @types.codes[0] == 'h' { return true }
     var inside = @inside() else {
       @step()
       continue

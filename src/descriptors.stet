@@ -3,12 +3,12 @@
 
 part proofs/descriptors
 
-import ./ends { Ends }
 import ./format { aligned, alignment_for, descriptor_count, encoding, renumbered }
 import ./reading
 import ./renumbering { Pass, Place }
 import ./signature as signatures
-import ./grammar { are_types }
+import ./grammar { has_types }
+import ./type_reader { Span, TypeReader }
 import ./values as checked { Values }
 import ./wire { Alignment, Order, Problem, alignment_of, round_up }
 import ./writer { FileCount, Writer }
@@ -43,8 +43,8 @@ pub fn renumber(edit writer: Writer, values: Values, start: Size, offset: u32) -
   to = round_up(start, alignment_of(values.signature[0]))
   var cursor = Cursor { offset, order: writer.order, at: values.start(), to }
   proof whole_pass(values, cursor.place(writer.bytes), start)
-  var ends = Ends(values.signature, values.form is not :series)
-  cursor.pass_until(values, values.layout.end, values.signature, edit ends, 0, edit writer.bytes)
+  var types = TypeReader(values.signature, values.form)
+  cursor.pass_until(values, values.layout.end, edit types, types.all(), edit writer.bytes)
 
   // A descriptor that was reversed has been counted already.
   if offset > 0 and values.order == writer.order { writer.copied_bytes -= 4 * cursor.count }
@@ -62,24 +62,25 @@ type Cursor {
   files_needed: FileCount = 0,
 }
 
-// Passes over values of these types until `end`. It jumps there if the types can hold no
-// descriptor, once the copy is in step with the source. The types follow `codes_at` codes in the
-// signature that `ends` is for.
+// Passes over values of the span's types until `end`. It jumps there if the types can hold no
+// descriptor, once the copy is in step with the source.
 // allow(may-not-terminate): that's proved under the `must terminate` in splice.stet.
 fn Cursor.pass_until(
   edit self,
   values: Values,
   end: Size,
-  codes: [u8],
-  edit ends: Ends,
-  codes_at: Size,
+  edit types: TypeReader,
+  span: Span,
   edit out: [u8],
 ) fails Problem {
-  spec all = (old self).place(old out).past_until(values.message, values.order, end, codes)
-  proved require @can_reach(all) and are_types(codes) and ends.covers(codes, codes_at)
+  require span.start <= span.end <= types.codes.size
+  spec all = (old self).place(old out)
+    .past_until(values.message, values.order, end, (old types).codes_in(span))
+  proved require @can_reach(all) and has_types(types.codes, span.start, span.end)
   claim if succeeds { all == @place(out) }
   decreases (values.message.size - @at, 1)
 
+  codes = types.codes_in(span)
   are_clear = @at == end or not signatures.may_hold_descriptors(codes)
   while @at < end {
     invariant all == @place(out).past_until(values.message, values.order, end, codes)
@@ -99,7 +100,7 @@ fn Cursor.pass_until(
     }
 
     if are_clear and keep_their_size(codes, @to - @at) { return @pass(end - @at) }
-    @pass_values(values, codes, edit ends, codes_at, edit out)
+    @pass_values(values, edit types, span, edit out)
   }
 }
 
@@ -110,51 +111,55 @@ inline fn keep_their_size(codes: [u8], distance: Int) -> Bool {
   distance & 7 == 0 or codes.all(code => distance & (alignment_of(code) - 1) == 0)
 }
 
-// Passes over one value for each of the types.
+// Passes over one value for each type in the span.
 // allow(may-not-terminate): that's proved under the `must terminate` in splice.stet.
-fn Cursor.pass_values(
-  edit self,
-  values: Values,
-  codes: [u8],
-  edit ends: Ends,
-  codes_at: Size,
-  edit out: [u8],
-) fails Problem {
-  spec all = (old self).place(old out).past_values(values.message, values.order, codes)
-  proved require @can_reach(all) and are_types(codes) and ends.covers(codes, codes_at)
+fn Cursor.pass_values(edit self, values: Values, edit types: TypeReader, span: Span, edit out: [u8])
+    fails Problem {
+  require span.start <= span.end <= types.codes.size
+  spec all =
+    (old self).place(old out).past_values(values.message, values.order, (old types).codes_in(span))
+  proved require @can_reach(all) and has_types(types.codes, span.start, span.end)
   claim if succeeds { all == @place(out) }
   decreases (values.message.size - @at, 0)
 
-  source = values.message
-  var index: Size = 0
-  while index < codes.size {
-    invariant index <= codes.size and old @at <= @at and 4 * @count <= @to
-    invariant all == @place(out).past_values(source, values.order, codes[index..])
+  (source, codes) = (values.message, types.codes)
+  var index = span.start
+  while index < span.end {
+    invariant span.start <= index <= span.end and old @at <= @at and 4 * @count <= @to
+    invariant all == @place(out).past_values(source, values.order, codes[index..span.end])
 
     code = codes[index]
     index += 1
     if code == 'a' {
-      proof renumbering.array_step(@place(out), source, values.order, codes, index - 1)
-      element = codes[index..ends.element_end(codes, codes_at, index)]
+      proof renumbering.array_step(
+        @place(out),
+        source,
+        values.order,
+        codes,
+        span.start,
+        index - 1,
+        span.end,
+      )
+      element = types.element_at(index)
       @align(4)
       length = values.order.load32(source, @at)
       @pass(4)
-      @align(alignment_of(element[0]))
-      @pass_until(values, @at + length, element, edit ends, codes_at + index, edit out)
-      index += element.size
+      @align(alignment_of(codes[index]))
+      @pass_until(values, @at + length, edit types, element, edit out)
+      index = element.end
     } else if code == 'v' {
-      proof renumbering.variant_step(@place(out), source, values.order, codes, index - 1)
+      proof renumbering.variant_step(@place(out), source, values.order, codes, index - 1, span.end)
       inner = source[@at + 1..@at + 1 + source[@at]]
       @pass(inner.size + 2)
       if inner is [basic] and basic != 'v' {
-        proof renumbering.basic_step(@place(out), source, values.order, inner, 0)
+        proof renumbering.basic_step(@place(out), source, values.order, inner, 0, 1)
         @pass_basic(source, values.order, basic, edit out)
       } else {
-        var inner_ends = Ends(inner, true)
-        @pass_values(values, inner, edit inner_ends, 0, edit out)
+        var inner_types = TypeReader(inner, :single)
+        @pass_values(values, edit inner_types, inner_types.all(), edit out)
       }
     } else {
-      proof renumbering.basic_step(@place(out), source, values.order, codes, index - 1)
+      proof renumbering.basic_step(@place(out), source, values.order, codes, index - 1, span.end)
       @pass_basic(source, values.order, code, edit out)
     }
   }

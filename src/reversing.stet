@@ -149,24 +149,25 @@ proof fn past_one_array(
 }
 
 // One step through the codes from `index` on.
-pub proof fn step(place: Place, source: [u8], order: Order, codes: [u8], index: Int) {
-  require 0 <= index <= codes.size
+pub proof fn step(place: Place, source: [u8], order: Order, codes: [u8], index: Int, last: Int) {
+  require 0 <= index <= last <= codes.size
 
-  spec all = place.past_values(source, order, codes[index..])
+  spec all = place.past_values(source, order, codes[index..last])
 
   require all is not none
 
-  claim if index == codes.size { all == place }
-  claim if index < codes.size and codes[index] is not 'a' | 'v' {
-    place.past_basic(source, order, codes[index])?.past_values(source, order, codes[index + 1..])
+  claim if index == last { all == place }
+  claim if index < last and codes[index] is not 'a' | 'v' {
+    place.past_basic(source, order, codes[index])
+        ?.past_values(source, order, codes[index + 1..last])
       == all
   }
 
-  claim if index < codes.size and codes[index] == 'v' {
-    place.past_variant(source, order)?.past_values(source, order, codes[index + 1..]) == all
+  claim if index < last and codes[index] == 'v' {
+    place.past_variant(source, order)?.past_values(source, order, codes[index + 1..last]) == all
   }
 
-  if index == codes.size { return }
+  if index == last { return }
 
   if codes[index] == 'a' { return }
   one = if codes[index] == 'v' {
@@ -176,7 +177,7 @@ pub proof fn step(place: Place, source: [u8], order: Order, codes: [u8], index: 
   }
 
   if one is some(first)
-      and read_values(source, order, first.end, codes[index + 1..]) is some(rest) {
+      and read_values(source, order, first.end, codes[index + 1..last]) is some(rest) {
     past_both(place, first.pieces, first.end, rest.pieces, rest.end, order)
     if codes[index] != 'v' and first.pieces[0] is :basic(alignment, number, text) {
       past_one_basic(place, alignment, number, text, first.end, order)
@@ -189,10 +190,18 @@ pub proof fn step(place: Place, source: [u8], order: Order, codes: [u8], index: 
 }
 
 // The same, if the code at `index` starts an array.
-pub proof fn array_step(place: Place, source: [u8], order: Order, codes: [u8], index: Int) {
-  require grammar.are_types(codes), 0 <= index < codes.size, codes[index] == 'a'
+pub proof fn array_step(
+  place: Place,
+  source: [u8],
+  order: Order,
+  codes: [u8],
+  first: Int,
+  index: Int,
+  last: Int,
+) {
+  require grammar.has_types(codes, first, last), first <= index < last, codes[index] == 'a'
 
-  spec all = place.past_values(source, order, codes[index..])
+  spec all = place.past_values(source, order, codes[index..last])
 
   require all is not none
 
@@ -202,6 +211,7 @@ pub proof fn array_step(place: Place, source: [u8], order: Order, codes: [u8], i
   spec length_at = aligned(place.to, 4)
   claim has_type(codes, index + 1, type_end)
     and end_of_type(codes, index + 1) == type_end
+    and type_end <= last
     and is_type(element)
   claim 0 <= length_at
     and length_at + 4 <= place.out.size
@@ -210,14 +220,15 @@ pub proof fn array_step(place: Place, source: [u8], order: Order, codes: [u8], i
       at: start,
       to: aligned(length_at + 4, alignment),
       out: flipped(place.out, length_at, 4),
-    }.past_until(source, order, end, element)?.past_values(source, order, codes[type_end..]) == all
+    }.past_until(source, order, end, element)?.past_values(source, order, codes[type_end..last])
+      == all
 
-  grammar.type_starts(codes, 0, index, codes.size)
-  grammar.type_in_slice(codes, index, type_end, codes.size)
+  grammar.type_starts(codes, first, index, last)
+  grammar.type_in_slice(codes, index, type_end, last)
   prove read_array(source, order, place.at, element) is not none
   if array_bounds(source, order, place.at, alignment) is some((start, end))
       and read_until(source, order, start, end, element) is some(items)
-      and read_values(source, order, end, codes[type_end..]) is some(rest) {
+      and read_values(source, order, end, codes[type_end..last]) is some(rest) {
     past_both(place, [:array(alignment, items)], end, rest.pieces, rest.end, order)
     past_one_array(place, alignment, items, start, end, order)
   }
@@ -270,5 +281,5 @@ pub proof fn only_basic(place: Place, source: [u8], order: Order, codes: [u8]) {
     place.past_basic(source, order, codes[0]) == last
   }
 
-  if place.past_values(source, order, codes) is not none { step(place, source, order, codes, 0) }
+  if place.past_values(source, order, codes) is not none { step(place, source, order, codes, 0, 1) }
 }

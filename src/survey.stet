@@ -4,13 +4,13 @@
 
 part proofs/survey
 
-import ./ends { Ends }
 import ./format { aligned, alignment_for }
 import ./layout { Layout }
 import ./places
 import ./reading { read_until, read_values }
 import ./seams { Seams, nowhere }
 import ./grammar { are_types, end_of_type, has_type, has_types, is_type, level }
+import ./type_reader { Form, TypeReader }
 import ./wire { Order, alignment_of, max_message_size, max_signature_size, round_up }
 
 // Surveys the value of this type that follows `at`.
@@ -23,23 +23,22 @@ pub inline fn one(bytes: [u8], at: Size, signature: [u8], order: Order) -> Layou
   claim result.start <= bytes.size
     and Seams { at: result.start }.over_values(bytes, order, signature) == result.seams(result.end)
 
-  var ends = Ends(signature, true)
-  item(bytes, at, signature, 0, edit ends, order).0
+  var types = TypeReader(signature, :single)
+  item(bytes, at, edit types, 0, order).0
 }
 
 // The same, for the type that starts at `type_at`. Also returns where that type ends.
 pub inline fn item(
   bytes: [u8],
   at: Size,
-  signature: [u8],
+  edit types: TypeReader,
   type_at: Size,
-  edit ends: Ends,
   order: Order,
 ) -> (Layout, Size) {
+  spec signature = old types.codes
   spec codes = signature[type_at..end_of_type(signature, type_at)]
   proved require at <= bytes.size <= max_message_size and type_at < signature.size
   proved require has_type(signature, type_at, end_of_type(signature, type_at))
-  proved require ends.covers(signature, 0)
   proved require read_values(bytes, order, at, codes) is not none
   claim result.1 == end_of_type(signature, type_at)
   claim result.0.start == aligned(at, alignment_for(signature[type_at]))
@@ -49,10 +48,10 @@ pub inline fn item(
       == result.0.seams(result.0.end)
 
   proof reading.after_padding(bytes, order, at, codes)
-  start = round_up(at, alignment_of(signature[type_at]))
+  start = round_up(at, alignment_of(types.codes[type_at]))
   var layout = Layout.at(start)
   proof seams.values_agree(layout.seams(start), bytes, order, codes)
-  (end, type_end) = pass(edit layout, bytes, start, signature, type_at, edit ends, order)
+  (end, type_end) = pass(edit layout, bytes, start, edit types, type_at, order)
   layout.end = u32(end)
   (layout, type_end)
 }
@@ -64,11 +63,11 @@ pub fn series(
   at: Size,
   end: Size,
   signature: [u8],
-  is_one_type: Bool,
+  form: Form,
   order: Order,
 ) -> Layout {
   spec first = aligned(at, alignment_for(signature[0]))
-  proved require not is_one_type or is_type(signature)
+  proved require form is :series or is_type(signature)
   proved require 0 < signature.size <= max_signature_size
     and are_types(signature)
     and first <= bytes.size <= max_message_size
@@ -80,7 +79,7 @@ pub fn series(
   var layout = Layout.at(start)
   proof seams.until_agrees(layout.seams(start), bytes, order, end, signature)
   layout.end = u32(end)
-  find_seams(edit layout, bytes, start, end, signature, is_one_type, order)
+  find_seams(edit layout, bytes, start, end, signature, form, order)
   layout
 }
 
@@ -91,7 +90,7 @@ fn find_seams(
   start: Size,
   end: Size,
   signature: [u8],
-  is_one_type: Bool,
+  form: Form,
   order: Order,
 ) {
   spec all = (old layout).seams(start).over_until(bytes, order, end, signature)
@@ -99,11 +98,11 @@ fn find_seams(
   proved require 0 < signature.size <= max_signature_size
     and are_types(signature)
     and all is not none
-  proved require not is_one_type or is_type(signature)
+  proved require form is :series or is_type(signature)
   claim all == layout.seams(end)
   decreases (bytes.size - start, 1)
 
-  var at = start, type_at: Size = 0, ends = Ends(signature, is_one_type)
+  var at = start, type_at: Size = 0, types = TypeReader(signature, form)
   while at < end and not layout.has(8) {
     invariant start <= at <= end
       and type_at < signature.size
@@ -115,9 +114,9 @@ fn find_seams(
 
     proof next_seams(layout.seams(at), bytes, order, end, signature, type_at)
     if alignment_of(signature[type_at]) == 8 { return layout.note_value(at, 8) }
-    (at, type_at) = pass(edit layout, bytes, at, signature, type_at, edit ends, order)
+    (at, type_at) = pass(edit layout, bytes, at, edit types, type_at, order)
     if type_at == signature.size {
-      if is_one_type and not may_hold_seams(signature) { return }
+      if form is not :series and not may_hold_seams(signature) { return }
       type_at = 0
     }
   }
@@ -139,21 +138,21 @@ fn pass(
   edit layout: Layout,
   bytes: [u8],
   start: Size,
-  signature: [u8],
+  edit types: TypeReader,
   type_at: Size,
-  edit ends: Ends,
   order: Order,
 ) -> (Size, Size) {
-  spec type_end = end_of_type(signature, type_at)
-  spec all = (old layout).seams(start).over_values(bytes, order, signature[type_at..type_end])
+  spec type_end = end_of_type(old types.codes, type_at)
+  spec all =
+    (old layout).seams(start).over_values(bytes, order, (old types.codes)[type_at..type_end])
   proved require start <= bytes.size <= max_message_size and layout.seams(start).is_sorted()
-  proved require type_at < signature.size
-    and has_type(signature, type_at, type_end)
+  proved require type_at < types.codes.size
+    and has_type(types.codes, type_at, type_end)
     and all is not none
-    and ends.covers(signature, 0)
   claim all == layout.seams(result.0) and result.1 == type_end
   decreases (bytes.size - start, 0)
 
+  signature = types.codes
   var at = start, index = type_at, open = 0
   loop {
     invariant start <= at <= bytes.size and type_at <= index < type_end
@@ -183,12 +182,12 @@ fn pass(
         if inner.size == 1 and inner[0] != 'v' {
           at = pass_basic(edit layout, bytes, nul_at + 1, inner, order)
         } else {
-          var inner_ends = Ends(inner, true)
-          at = pass(edit layout, bytes, nul_at + 1, inner, 0, edit inner_ends, order).0
+          var inner_types = TypeReader(inner, :single)
+          at = pass(edit layout, bytes, nul_at + 1, edit inner_types, 0, order).0
         }
       }
       'a' => {
-        element = signature[index..ends.element_end(signature, 0, index)]
+        element = types.codes_in(types.element_at(index))
         index += element.size
         length_at = at
         layout.note_value(length_at + 4, alignment_of(element[0]))
@@ -198,7 +197,7 @@ fn pass(
         prove layout.seams(first).over_until(bytes, order, at, element) is not none
         proof elements_keep(layout.seams(first), bytes, order, at, element)
         if not layout.has(8) and may_hold_seams(element) {
-          find_seams(edit layout, bytes, first, at, element, true, order)
+          find_seams(edit layout, bytes, first, at, element, :elements, order)
           if layout.has(8) { layout.note_length(length_at) }
         }
 
@@ -231,26 +230,28 @@ inline fn pass_basic(
 
 // Where one value for each of the types ends. This looks for no seams, so it jumps over every
 // array.
-pub fn end_of_values(bytes: [u8], start: Size, codes: [u8], edit ends: Ends, order: Order) -> Size {
-  spec end = read_values(bytes, order, start, codes)?.end
-  proved require start <= bytes.size <= max_message_size and are_types(codes) and end is not none
-  proved require ends.covers(codes, 0)
+pub fn end_of_values(bytes: [u8], start: Size, edit types: TypeReader, order: Order) -> Size {
+  spec end = read_values(bytes, order, start, old types.codes)?.end
+  proved require start <= bytes.size <= max_message_size and are_types(types.codes)
+  proved require end is not none
   claim end == result
   decreases (bytes.size - start, 1)
 
+  spec codes = types.codes
   var at = start, index: Size = 0
-  while index < codes.size {
+  while index < types.codes.size {
     invariant end == read_values(bytes, order, at, codes[index..])?.end
     decreases codes.size - index
 
     proof if codes[index] == 'a' { grammar.type_starts(codes, 0, index, codes.size) }
     proof places.step(bytes, order, at, codes, index, codes.size)
-    code = codes[index]
+    code = types.codes[index]
     index += 1
     if code == 'a' {
       length_at = round_up(at, 4)
-      at = round_up(length_at + 4, alignment_of(codes[index])) + order.load32(bytes, length_at)
-      index = ends.element_end(codes, 0, index)
+      at = round_up(length_at + 4, alignment_of(types.codes[index]))
+        + order.load32(bytes, length_at)
+      index = types.element_at(index).end
     } else if code == 'v' {
       at = end_of_variant(bytes, at, order)
     } else {
@@ -271,10 +272,10 @@ pub inline fn end_of_variant(bytes: [u8], at: Size, order: Order) -> Size {
   if bytes[at] == 1 and code != 'v' { return end_of_basic(bytes, at + 3, code, order) }
   nul_at = at + 1 + Int(bytes[at])
   inner = bytes[at + 1..nul_at]
-  var ends = Ends(inner, true)
+  var types = TypeReader(inner, :single)
 
   // allow(may-not-terminate): that's proved under the `must terminate` in splice.stet.
-  end_of_values(bytes, nul_at + 1, inner, edit ends, order)
+  end_of_values(bytes, nul_at + 1, edit types, order)
 }
 
 // A bracket has no bytes but its padding. Branching on the code, instead of looking up its

@@ -6,7 +6,6 @@ import ./clear { Clear }
 import ./cuts
 import ./cutting
 import ./edits as editing { Edit }
-import ./ends { Ends }
 import ./format { Piece, aligned, alignment_for }
 import ./joined
 import ./layout { Depth, Layout }
@@ -18,12 +17,9 @@ import ./seams { Seams }
 import ./signature as signatures
 import ./survey
 import ./grammar { are_types, end_of_type, has_types, is_leaf_code, is_type }
+import ./type_reader { Form, TypeReader }
 import ./walk { Walker }
 import ./wire { Order, Problem, alignment_of, max_depth, max_message_size, max_signature_size }
-
-// How the values relate to their signature. A `series` has one value for each of its types, and
-// `elements` have any number of its one type.
-pub type Form = single | series | elements
 
 const signature_span = 8
 
@@ -204,13 +200,12 @@ pub inline fn Values.items(self) -> Items {
 
   Items {
     message: @message,
-    signature: @signature,
+    types: TypeReader(@signature, @form),
     order: @order,
     depth: @layout.depth,
     may_hold_descriptors: @layout.may_hold_descriptors,
     at: @layout.start,
     end: @layout.end,
-    ends: Ends(@signature, @form is not :series),
   }
 }
 
@@ -234,7 +229,7 @@ pub fn Values.inside(self) -> Values? {
     else => return none
   }
 
-  var layout = survey.series(@message, at, @layout.end, signature, form is not :series, @order)
+  var layout = survey.series(@message, at, @layout.end, signature, form, @order)
   layout.may_hold_descriptors = @layout.may_hold_descriptors
   layout.depth = depth_inside(@layout.depth, layout.start == layout.end)
   Values { message: @message, signature, order: @order, form, layout }
@@ -325,51 +320,49 @@ fn Values.has_one_item(self) -> Bool {
 
 pub type Items {
   message: [u8],
-  signature: [u8],
+  types: TypeReader,
   order: Order,
   depth: Depth,
   may_hold_descriptors: Bool,
   at: Size,
   end: Size,
   type_at: Size = 0,
-  ends: Ends,
 }
-  claim @ends.covers(@signature, 0)
-  claim @at <= @end <= @message.size <= max_message_size and @signature.size <= max_signature_size
-  claim are_types(@signature)
-    and has_types(@signature, @type_at, @signature.size)
-    and (@type_at == 0 or @type_at < @signature.size)
-  claim Seams { at: @at }.over_rest(@message, @order, @end, @signature, @type_at) is not none
+  claim @at <= @end <= @message.size <= max_message_size and @types.codes.size <= max_signature_size
+  claim are_types(@types.codes)
+    and has_types(@types.codes, @type_at, @types.codes.size)
+    and (@type_at == 0 or @type_at < @types.codes.size)
+  claim Seams { at: @at }.over_rest(@message, @order, @end, @types.codes, @type_at) is not none
   claim @may_hold_descriptors
-    or Clear { at: @at }.over_rest(@message, @order, @end, @signature, @type_at) is not none
+    or Clear { at: @at }.over_rest(@message, @order, @end, @types.codes, @type_at) is not none
 
 // Whether these are so many values of one type.
 internal spec fn Items.are_elements(self, count: Int) -> Bool {
-  is_type(@signature)
+  is_type(@types.codes)
     and @type_at == 0
-    and count == reading.count_until(@message, @order, @at, @end, @signature)
+    and count == reading.count_until(@message, @order, @at, @end, @types.codes)
 }
 
 pub Items is Iterator {
   fn next(edit self) -> Values? {
     claim if result is not none { @end - @at < (old self).end - (old self).at }
-    spec left = reading.count_until(old @message, old @order, old @at, old @end, old @signature)
+    spec left = reading.count_until(old @message, old @order, old @at, old @end, old @types.codes)
     claim if (old self).are_elements(left) {
       if result is none { left == 0 } else { left > 0 and @are_elements(left - 1) }
     }
 
     // Every value takes at least a byte, so they run out when the bytes do.
     if @at == @end { return none }
-    proof next_item(@message, @order, @at, @end, @signature, @type_at)
-    var (layout, type_end) = survey.item(@message, @at, @signature, @type_at, edit @ends, @order)
+    proof next_item(@message, @order, @at, @end, @types.codes, @type_at)
+    var (layout, type_end) = survey.item(@message, @at, edit @types, @type_at, @order)
     layout.depth = @depth
     layout.may_hold_descriptors = @may_hold_descriptors
-    signature = @signature[@type_at..type_end]
+    signature = @types.codes[@type_at..type_end]
     proof seams.once(Seams { at: layout.start }, @message, @order, signature)
-    proof clear.next_item(@at, @message, @order, @end, @signature, @type_at)
+    proof clear.next_item(@at, @message, @order, @end, @types.codes, @type_at)
     proof clear.once(@at, @message, @order, signature)
     @at = layout.end
-    @type_at = if type_end == @signature.size { 0 } else { type_end }
+    @type_at = if type_end == @types.codes.size { 0 } else { type_end }
     Values { message: @message, signature, order: @order, form: :single, layout }
   }
 }

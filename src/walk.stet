@@ -4,7 +4,6 @@
 part proofs/walk
 
 import ./clear { Clear }
-import ./ends { Ends }
 import ./format { aligned, alignment_for }
 import ./layout { Depth, Layout }
 import ./quick
@@ -15,6 +14,7 @@ import ./seams { Seams }
 import ./signature as signatures
 import ./strings
 import ./grammar { are_types, end_of_type, has_type, has_types, is_leaf_code, is_type, level }
+import ./type_reader { Span, TypeReader }
 import ./wire {
   max_message_size, max_signature_size, Alignment, Order, Problem, alignment_of, max_array_size,
   max_depth, padding, round_up,
@@ -59,8 +59,8 @@ pub inline fn sequence(bytes: [u8], at: Size, signature: [u8], order: Order) -> 
   claim if succeeds { is_sequence(result, bytes, at, signature, order) }
 
   start = if signature.is_empty() { at } else { skip_zeros(bytes, at, alignment_of(signature[0])) }
-  var walker = Walker { order, layout: Layout.at(start) }, ends = Ends(signature, false)
-  walker.layout.end = u32(walker.members(bytes, start, signature, 0, 0, edit ends, 0))
+  var walker = Walker { order, layout: Layout.at(start) }, types = TypeReader(signature, :series)
+  walker.layout.end = u32(walker.members(bytes, start, edit types, types.all(), 0, 0))
   walker.count_skipped_levels(signature, 0)
   walker.layout
 }
@@ -73,8 +73,8 @@ pub fn trusted_sequence(bytes: [u8], at: Size, signature: [u8], order: Order) ->
   claim if succeeds { is_sequence(result, bytes, at, signature, order) }
 
   start = skip_zeros(bytes, at, alignment_of(signature[0]))
-  var walker = Walker { order, layout: Layout.at(start) }, ends = Ends(signature, false)
-  walker.layout.end = u32(walker.walk(bytes, start, signature, 0, edit ends, 0))
+  var walker = Walker { order, layout: Layout.at(start) }, types = TypeReader(signature, :series)
+  walker.layout.end = u32(walker.walk(bytes, start, edit types, types.all(), 0))
   walker.layout
 }
 
@@ -87,33 +87,32 @@ pub fn repeated(bytes: [u8], start: Size, signature: [u8], order: Order) -> Walk
   claim if succeeds { all == result.layout.seams(bytes.size) }
 
   var walker = Walker { order, layout: Layout.at(start) }, at = start
-  var ends = Ends(signature, false)
+  var types = TypeReader(signature, :series)
   while at < bytes.size {
     invariant at <= bytes.size and walker.order == order
     invariant all == walker.seams(at).over_until(bytes, order, bytes.size, signature)
 
     proof seams.next_element(walker.seams(at), bytes, order, bytes.size, signature)
-    at = walker.walk(bytes, at, signature, 0, edit ends, 0)
+    at = walker.walk(bytes, at, edit types, types.all(), 0)
   }
 
   walker.count_skipped_levels(signature, 0)
   walker
 }
 
-// Checks one value for each of the types, which are known to be valid, and returns where they end.
-// The types follow `offset` codes in the signature that `ends` is for.
+// Checks one value for each type in the span, and returns where they end. The types are known to be
+// valid.
 simd fn Walker.walk(
   edit self,
   bytes: [u8],
   start: Size,
-  signature: [u8],
+  edit types: TypeReader,
+  span: Span,
   depth: Depth,
-  edit ends: Ends,
-  offset: Size,
 ) -> Size fails Problem {
-  require start <= bytes.size
-  proved require ends.covers(signature, offset)
-  proved require bytes.size <= max_message_size and are_types(signature)
+  require start <= bytes.size, span.start <= span.end <= types.codes.size
+  proved require bytes.size <= max_message_size and has_types(types.codes, span.start, span.end)
+  spec signature = (old types).codes_in(span)
   claim if succeeds { start <= result <= bytes.size }
   claim if succeeds {
     (old self).seams(start).over_values(bytes, @order, signature) == @seams(result)
@@ -126,45 +125,50 @@ simd fn Walker.walk(
 
   decreases (bytes.size - start, 3)
 
-  @members(bytes, start, signature, signature.size, depth, edit ends, offset)
+  @members(bytes, start, edit types, span, span.end, depth)
 }
 
-// The same, but only the first `valid_codes` codes are known to be valid. Only arrays and variants
+// The same, but only the codes before `valid_codes` are known to be valid. Only arrays and variants
 // recurse, as a struct is just its members.
 inline fn Walker.members(
   edit self,
   bytes: [u8],
   start: Size,
-  signature: [u8],
+  edit types: TypeReader,
+  span: Span,
   valid_codes: Size,
   outer_depth: Depth,
-  edit ends: Ends,
-  offset: Size,
 ) -> Size fails Problem {
-  require start <= bytes.size
-  proved require ends.covers(signature, offset)
-  proved require bytes.size <= max_message_size and has_types(signature, 0, valid_codes)
-  spec all = (old self).seams(start).over_values(bytes, old @order, signature)
+  require start <= bytes.size, span.start <= span.end <= types.codes.size
+  proved require bytes.size <= max_message_size and has_types(types.codes, span.start, valid_codes)
+  proved require valid_codes == span.end or span.end == types.codes.size
+  spec all = (old self).seams(start).over_values(bytes, old @order, (old types).codes_in(span))
   claim if succeeds { start <= result <= bytes.size }
-  claim if succeeds { are_types(signature) and all == @seams(result) }
-  spec all_clear = Clear { at: start }.over_values(bytes, old @order, signature)
+  claim if succeeds {
+    has_types(types.codes, span.start, span.end) and all == @seams(result)
+  }
+
+  spec all_clear = Clear { at: start }.over_values(bytes, old @order, (old types).codes_in(span))
   claim if succeeds and @is_clear() { (old self).is_clear() and all_clear == Clear { at: result } }
 
   decreases (bytes.size - start, 2)
 
-  var at = start, depth = outer_depth, index: Size = 0, valid_end = valid_codes
-  while index < signature.size {
-    invariant has_types(signature, 0, max(index, valid_end))
-    invariant depth == outer_depth + level(signature, index)
-    invariant all == @seams(at).over_values(bytes, @order, signature[index..])
+  signature = types.codes
+  var at = start, depth = outer_depth, index = span.start, valid_end = valid_codes
+  while index < span.end {
+    invariant has_types(signature, span.start, max(index, valid_end))
+    invariant span.start <= index and max(index, valid_end) <= span.end
+    invariant valid_end == span.end or span.end == signature.size
+    invariant depth == outer_depth + level(signature, index) - level(signature, span.start)
+    invariant all == @seams(at).over_values(bytes, @order, signature[index..span.end])
     invariant if @is_clear() {
       (old self).is_clear()
-        and all_clear == Clear { at }.over_values(bytes, @order, signature[index..])
+        and all_clear == Clear { at }.over_values(bytes, @order, signature[index..span.end])
     }
 
-    proof clear.step(at, bytes, @order, signature, index, signature.size)
-    proof next_code(signature, index, valid_end)
-    proof seams.step(@seams(at), bytes, @order, signature, index, signature.size)
+    proof clear.step(at, bytes, @order, signature, index, span.end)
+    proof next_code(signature, span.start, index, valid_end)
+    proof seams.step(@seams(at), bytes, @order, signature, index, span.end)
     proof quick.shape_of(signature[index])
     code = signature[index]
     index += 1
@@ -177,8 +181,8 @@ inline fn Walker.members(
       continue
     }
 
-    if code == 'a' and signature[index..].starts_with(`{sv}`) {
-      proof properties_are_a_type(signature, index - 1, valid_end)
+    if code == 'a' and signature[index..span.end].starts_with(`{sv}`) {
+      proof properties_are_a_type(signature, span.start, index - 1, valid_end)
 
       // allow(deep-input): `enter` fails once the walk is inside 64 containers.
       at = @properties(bytes, at, depth)
@@ -196,7 +200,7 @@ inline fn Walker.members(
 
     if index > valid_end and not signatures.is_leaf(code) {
       valid_end = signatures.checked_end(signature, index - 1) else fail :bad_signature
-      proof grammar.types_join(signature, 0, index - 1, valid_end)
+      proof grammar.types_join(signature, span.start, index - 1, valid_end)
       proof grammar.type_has_one_end(signature, index - 1, valid_end)
     }
 
@@ -207,16 +211,16 @@ inline fn Walker.members(
       }
       ')' | '}' => depth -= 1
       'a' => {
-        element_end = ends.element_end(signature, offset, index)
-        at = @array(bytes, at, signature[index..element_end], depth, edit ends, offset + index)
-        index = element_end
+        element = types.element_at(index)
+        at = @array(bytes, at, edit types, element, depth)
+        index = element.end
       }
       'v' => at = @variant(bytes, at, depth)
       else => at = @basic(bytes, at, code)
     }
   }
 
-  proof clear.no_values(at, bytes, @order, signature[index..])
+  proof clear.no_values(at, bytes, @order, signature[index..span.end])
   at
 }
 
@@ -271,15 +275,15 @@ inline fn Walker.inline_variant(edit self, bytes: [u8], at: Size, depth: Depth) 
       @basic(bytes, end, code)
     }
     ['a', code] if signatures.is_leaf(code) => {
-      var ends = Ends(inner, true)
-      @array(bytes, end, inner[1..], @enter(depth), edit ends, 1)
+      var types = TypeReader(inner[1..], :elements)
+      @array(bytes, end, edit types, types.all(), @enter(depth))
     }
     ['a', '{', 's', 'v', '}'] => @properties(bytes, end, @enter(depth))
     else => {
       if not signatures.is_single(inner) { fail :bad_value(at) }
       inner_depth = @enter(depth)
-      var ends = Ends(inner, true)
-      value_end = @walk(bytes, end, inner, inner_depth, edit ends, 0)
+      var types = TypeReader(inner, :single)
+      value_end = @walk(bytes, end, edit types, types.all(), inner_depth)
       @count_skipped_levels(inner, inner_depth)
       value_end
     }
@@ -307,44 +311,70 @@ inline fn Walker.open_array(edit self, bytes: [u8], at: Size, alignment: Alignme
 // In a shorter array, it isn't worth studying the members first.
 const min_rows_size = 128
 
-simd fn Walker.array(
+// Checks an array whose element type is the span. It's inline, so that an empty one takes no call.
+inline fn Walker.array(
   edit self,
   message: [u8],
   from: Size,
-  element: [u8],
+  edit types: TypeReader,
+  span: Span,
   outer_depth: Depth,
-  edit ends: Ends,
-  offset: Size,
 ) -> Size fails Problem {
-  require from <= message.size, element.size > 0
-  proved require ends.covers(element, offset)
-  proved require message.size <= max_message_size and is_type(element)
+  require from <= message.size, span.start < span.end <= types.codes.size
+  proved require message.size <= max_message_size and has_type(types.codes, span.start, span.end)
   claim if succeeds { from < result <= message.size }
   claim if succeeds {
-    (old self).seams(from).over_array(message, @order, element) == @seams(result)
+    (old self).seams(from).over_array(message, @order, types.codes_in(span)) == @seams(result)
   }
 
   claim if succeeds and @is_clear() {
     (old self).is_clear()
-      and Clear { at: from }.over_array(message, @order, element) == Clear { at: result }
+      and Clear { at: from }.over_array(message, @order, types.codes_in(span))
+        == Clear { at: result }
   }
 
   decreases (message.size - from, 1)
 
+  proof grammar.types_of_slice(types.codes, span.start, span.end)
+  spec element = types.codes_in(span)
   proof clear.in_array(from, message, @order, element)
-  code = element[0]
-  (start, end) = @open_array(message, from, alignment_of(code))
+  (start, end) = @open_array(message, from, alignment_of(types.codes[span.start]))
   depth = @enter(outer_depth)
   if start == end {
-    @has_skipped_levels |= element.size > 1
+    @has_skipped_levels |= span.end - span.start > 1
     return end
   }
 
-  bytes = message[..end]
-  spec first = @seams(start)
-  spec all = first.over_until(bytes, @order, end, element)
-  proof seams.until_in_prefix(first, bytes, message, @order, end, element)
-  spec all_clear = Clear { at: start }.over_until(bytes, @order, end, element)
+  proof seams.until_in_prefix(@seams(start), message[..end], message, @order, end, element)
+  @elements(message[..end], start, edit types, span, depth)
+  end
+}
+
+// Checks an array's elements, which fill the bytes from `start` on.
+simd fn Walker.elements(
+  edit self,
+  bytes: [u8],
+  start: Size,
+  edit types: TypeReader,
+  span: Span,
+  depth: Depth,
+) fails Problem {
+  require 4 <= start < bytes.size, span.start < span.end <= types.codes.size
+  proved require bytes.size <= max_message_size and has_type(types.codes, span.start, span.end)
+  spec element = (old types).codes_in(span)
+  spec first = (old self).seams(start)
+  proved require first.four <= start and first.padded(alignment_for(element[0])) == first
+  spec all = first.over_until(bytes, old @order, bytes.size, element)
+  claim if succeeds { all?.closed(first) == @seams(bytes.size) }
+  spec all_clear = Clear { at: start }.over_until(bytes, old @order, bytes.size, element)
+  claim if succeeds and @is_clear() {
+    (old self).is_clear() and all_clear == Clear { at: bytes.size }
+  }
+
+  decreases (bytes.size - start, 4)
+
+  proof grammar.types_of_slice(types.codes, span.start, span.end)
+  (code, end) = (types.codes[span.start], bytes.size)
   proof clear.elements_by_types(first, bytes, @order, end, element)
   proof element_shapes(element)
   match code {
@@ -357,9 +387,9 @@ simd fn Walker.array(
       if code == 'h' { @layout.may_hold_descriptors = true }
       proof numbers_fill(first, bytes, @order, element)
     }
-    '(' | '{' if end - start >= min_rows_size and rows.are_flat(element) => {
+    '(' | '{' if end - start >= min_rows_size and rows.are_flat(types.codes_in(span)) => {
       _ = @enter(depth)
-      var at = rows.pass_fixed(bytes, start, element, @order)
+      var at = rows.pass_fixed(bytes, start, types.codes_in(span), @order)
       while at < end {
         invariant start <= at <= end and @seams(start) == first
         invariant (old self).is_clear() or not @is_clear()
@@ -367,10 +397,10 @@ simd fn Walker.array(
           rows.are_rows(bytes, @order, start, element)
         }
 
-        at = rows.pass(bytes, at, element, @order)
+        at = rows.pass(bytes, at, types.codes_in(span), @order)
         if at < end {
           proof next_row(@seams(at), bytes, @order, element)
-          at = @walk(bytes, at, element, depth, edit ends, offset)
+          at = @walk(bytes, at, edit types, span, depth)
         }
       }
 
@@ -402,7 +432,7 @@ simd fn Walker.array(
 
           proof clear.next_element(at, bytes, @order, end, element)
           proof seams.next_element(@seams(at), bytes, @order, end, element)
-          at = @members(bytes, at, element, element.size, depth, edit ends, offset)
+          at = @members(bytes, at, edit types, span, span.end, depth)
         }
       }
 
@@ -412,8 +442,6 @@ simd fn Walker.array(
       }
     }
   }
-
-  end
 }
 
 // Checks strings up to the end of the bytes.
@@ -482,8 +510,8 @@ simd fn Walker.properties(edit self, message: [u8], from: Size, outer_depth: Dep
 
       proof clear.next_element(at, bytes, @order, end, `{sv}`)
       proof seams.next_element(@seams(at), bytes, @order, end, `{sv}`)
-      var ends = Ends(`{sv}`, true)
-      at = @walk(bytes, at, `{sv}`, depth, edit ends, 0)
+      var entry = TypeReader(`{sv}`, :single)
+      at = @walk(bytes, at, edit entry, entry.all(), depth)
     }
 
     return end
@@ -501,8 +529,8 @@ simd fn Walker.properties(edit self, message: [u8], from: Size, outer_depth: Dep
     proof clear.next_element(at, bytes, order, end, `{sv}`)
     proof seams.next_element(@seams(at), bytes, order, end, `{sv}`)
     nul_at = quick.key(bytes, at, order) else {
-      var ends = Ends(`{sv}`, true)
-      at = @walk(bytes, at, `{sv}`, depth, edit ends, 0)
+      var entry = TypeReader(`{sv}`, :single)
+      at = @walk(bytes, at, edit entry, entry.all(), depth)
       continue
     }
 

@@ -74,14 +74,14 @@ proof fn property(place: Place, source: [u8], order: Order, codes: [u8]) {
   claim key.past_basic(source, order, 's')?.past_variant(source, order)
     == place.past_values(source, order, codes)
 
-  reversing.step(place, source, order, codes, 0)
-  reversing.step(key, source, order, codes, 1)
+  reversing.step(place, source, order, codes, 0, 4)
+  reversing.step(key, source, order, codes, 1, 4)
   if key.past_basic(source, order, 's') is some(value) {
-    reversing.step(value, source, order, codes, 2)
+    reversing.step(value, source, order, codes, 2, 4)
     if value.past_variant(source, order) is some(last) {
-      reversing.step(last, source, order, codes, 3)
+      reversing.step(last, source, order, codes, 3, 4)
       prove last.past_basic(source, order, '}') == last
-      reversing.step(last, source, order, codes, 4)
+      reversing.step(last, source, order, codes, 4, 4)
     }
   }
 }

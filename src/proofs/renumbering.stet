@@ -12,27 +12,41 @@ proof fn after_one(pass: Pass, piece: Piece) {
 }
 
 // One step through the codes from `index` on, if that isn't an array or a variant.
-pub proof fn basic_step(place: Place, source: [u8], order: Order, codes: [u8], index: Int) {
-  require 0 <= index < codes.size, codes[index] is not 'a' | 'v'
+pub proof fn basic_step(
+  place: Place,
+  source: [u8],
+  order: Order,
+  codes: [u8],
+  index: Int,
+  last: Int,
+) {
+  require 0 <= index < last <= codes.size, codes[index] is not 'a' | 'v'
 
-  spec all = place.past_values(source, order, codes[index..])
+  spec all = place.past_values(source, order, codes[index..last])
 
   require all is not none
 
   claim place.past_basic(source, order, codes[index])
-      ?.past_values(source, order, codes[index + 1..])
+      ?.past_values(source, order, codes[index + 1..last])
     == all
 
   if read_basic(source, order, place.at, codes[index]) is some(first)
-      and read_values(source, order, first.end, codes[index + 1..]) is some(rest) {
+      and read_values(source, order, first.end, codes[index + 1..last]) is some(rest) {
     after_both(place.pass, first.pieces, rest.pieces)
   }
 }
 
-pub proof fn variant_step(place: Place, source: [u8], order: Order, codes: [u8], index: Int) {
-  require 0 <= index < codes.size, codes[index] == 'v'
+pub proof fn variant_step(
+  place: Place,
+  source: [u8],
+  order: Order,
+  codes: [u8],
+  index: Int,
+  last: Int,
+) {
+  require 0 <= index < last <= codes.size, codes[index] == 'v'
 
-  spec all = place.past_values(source, order, codes[index..])
+  spec all = place.past_values(source, order, codes[index..last])
 
   require all is not none
 
@@ -40,21 +54,29 @@ pub proof fn variant_step(place: Place, source: [u8], order: Order, codes: [u8],
     and is_type(source[place.at + 1..end - 1])
     and Place { at: end, pass: place.pass.skip(1, end - place.at) }
         .past_values(source, order, source[place.at + 1..end - 1])
-        ?.past_values(source, order, codes[index + 1..])
+        ?.past_values(source, order, codes[index + 1..last])
       == all
 
   if signature_end(source, place.at) is some(end)
       and read_values(source, order, end, source[place.at + 1..end - 1]) is some(inner)
-      and read_values(source, order, inner.end, codes[index + 1..]) is some(rest) {
+      and read_values(source, order, inner.end, codes[index + 1..last]) is some(rest) {
     piece = Piece.basic(1, [], source[place.at..end])
     after_both(place.pass, [piece] + inner.pieces, rest.pieces)
   }
 }
 
-pub proof fn array_step(place: Place, source: [u8], order: Order, codes: [u8], index: Int) {
-  require grammar.are_types(codes), 0 <= index < codes.size, codes[index] == 'a'
+pub proof fn array_step(
+  place: Place,
+  source: [u8],
+  order: Order,
+  codes: [u8],
+  first: Int,
+  index: Int,
+  last: Int,
+) {
+  require grammar.has_types(codes, first, last), first <= index < last, codes[index] == 'a'
 
-  spec all = place.past_values(source, order, codes[index..])
+  spec all = place.past_values(source, order, codes[index..last])
 
   require all is not none
 
@@ -63,18 +85,19 @@ pub proof fn array_step(place: Place, source: [u8], order: Order, codes: [u8], i
   spec alignment = alignment_for(codes[index + 1])
   claim has_type(codes, index + 1, type_end)
     and end_of_type(codes, index + 1) == type_end
+    and type_end <= last
     and is_type(element)
   claim array_bounds(source, order, place.at, alignment) is some((start, end))
     and Place { at: start, pass: place.pass.skip(4, 4).skip(alignment, 0) }.past_until(
       source, order, end, element,
-    )?.past_values(source, order, codes[type_end..]) == all
+    )?.past_values(source, order, codes[type_end..last]) == all
 
-  grammar.type_starts(codes, 0, index, codes.size)
-  grammar.type_in_slice(codes, index, type_end, codes.size)
+  grammar.type_starts(codes, first, index, last)
+  grammar.type_in_slice(codes, index, type_end, last)
   prove read_array(source, order, place.at, element) is not none
   if array_bounds(source, order, place.at, alignment) is some((start, end))
       and read_until(source, order, start, end, element) is some(items)
-      and read_values(source, order, end, codes[type_end..]) is some(rest) {
+      and read_values(source, order, end, codes[type_end..last]) is some(rest) {
     after_both(place.pass, [:array(alignment, items)], rest.pieces)
   }
 }

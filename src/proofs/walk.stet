@@ -1,14 +1,15 @@
 part of walk
 
-// What's known of the code at `index`, if the types are valid up to there or to `valid_end`.
-proof fn next_code(codes: [u8], index: Int, valid_end: Int) {
-  require 0 <= index < codes.size, has_types(codes, 0, max(index, valid_end))
+// What's known of the code at `index`, if the types from `first` are valid up to there or to
+// `valid_end`.
+proof fn next_code(codes: [u8], first: Int, index: Int, valid_end: Int) {
+  require first <= index < codes.size, has_types(codes, first, max(index, valid_end))
 
   spec type_end = end_of_type(codes, index)
   claim level(codes, index + 1) == level(codes, index) + grammar.opening(codes[index])
-  claim if is_leaf_code(codes[index]) { has_types(codes, 0, max(index + 1, valid_end)) }
+  claim if is_leaf_code(codes[index]) { has_types(codes, first, max(index + 1, valid_end)) }
   claim if index < valid_end {
-    grammar.is_in_place(codes, index, valid_end) and level(codes, index + 1) >= 0
+    grammar.is_in_place(codes, index, valid_end) and level(codes, index + 1) >= level(codes, first)
   }
 
   claim if index < valid_end and codes[index] == 'a' {
@@ -18,12 +19,12 @@ proof fn next_code(codes: [u8], index: Int, valid_end: Int) {
 
 proof fn property_is_a_type() { claim is_type(`{sv}`) and is_type(`a{sv}`) }
 
-proof fn properties_are_a_type(codes: [u8], index: Int, valid_end: Int) {
-  require 0 <= index < codes.size, has_types(codes, 0, max(index, valid_end))
+proof fn properties_are_a_type(codes: [u8], first: Int, index: Int, valid_end: Int) {
+  require first <= index < codes.size, has_types(codes, first, max(index, valid_end))
   require codes[index] == 'a', appears_at(codes, `{sv}`, index + 1)
   claim has_type(codes, index, index + 5) and end_of_type(codes, index) == index + 5
   claim codes[index + 1..index + 5] == `{sv}`
-  claim has_types(codes, 0, max(index + 5, valid_end))
+  claim has_types(codes, first, max(index + 5, valid_end))
 }
 
 // The types that have their own code, when they're the whole signature.
