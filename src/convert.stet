@@ -4,6 +4,7 @@
 
 part proofs/convert
 
+import ./containers
 import ./format { aligned, alignment_for, encoding }
 import ./reading
 import ./reversing { Place, flipped, other }
@@ -134,7 +135,7 @@ inline fn Cursor.reverse_variant(edit self, values: Values, edit out: [u8]) {
   decreases (values.message.size - @at, 0)
 
   proof reversing.variant_step(@place(out), values.message, values.order)
-  inner = values.message[@at + 1..@at + 1 + values.message[@at]]
+  inner = containers.in_variant(values.message, @at).codes
   @pass(inner.size + 2)
   proof shape_of(inner[0])
   if shapes[inner[0]].width > 0 {

@@ -1,6 +1,7 @@
 // Moves through values that have already been checked. Unlike `Values.items` and `Values.inside`,
 // it enters a container without reading what's in it, so going deeper doesn't read anything twice.
 
+import ./containers
 import ./format { aligned, alignment_for, descriptor_count }
 import ./layout { Depth, Layout }
 import ./places { Place }
@@ -120,24 +121,21 @@ pub fn Cursor.inside(self) -> Cursor? {
 
   proof places.first_and_next(@place())
   proof places.contents(@place())
+  proof places.without_padding(@place().first())
   outer = @next_type()
   start = round_up(@at, alignment_of(outer[0]))
-  (form, codes, at, end): (Form, [u8], Size, Size) = match outer[0] {
-    '(' | '{' => (:series, outer[1..outer.size - 1], start, 0)
-    'a' => {
-      first = round_up(start + 4, alignment_of(outer[1]))
-      (:elements, outer[1..], first, first + @order.load32(@message, start))
-    }
-    'v' => {
-      nul_at = start + 1 + Int(@message[start])
-      (:single, @message[start + 1..nul_at], nul_at + 1, 0)
-    }
-    else => return none
+  inner = try containers.contents_of(@message, start, outer, @order)
+  is_in_array = inner.form is :elements
+  Cursor {
+    ..self,
+    form: inner.form,
+    types: TypeReader(inner.codes, inner.form),
+    next_size: first_size(inner.codes, inner.form),
+    at: inner.at,
+    end: inner.end,
+    depth: checked.depth_inside(@depth, is_in_array and inner.at == inner.end),
+    is_in_array,
   }
-
-  depth = checked.depth_inside(@depth, form is :elements and at == end)
-  (types, next_size) = (TypeReader(codes, form), first_size(codes, form))
-  Cursor { ..self, form, types, next_size, at, end, depth, is_in_array: form is :elements }
 }
 
 // Passes over the next value.

@@ -3,6 +3,7 @@
 
 part proofs/descriptors
 
+import ./containers
 import ./format { aligned, alignment_for, descriptor_count, encoding, renumbered }
 import ./reading
 import ./renumbering { Pass, Place }
@@ -149,13 +150,15 @@ fn Cursor.pass_values(edit self, values: Values, edit types: TypeReader, span: S
       index = element.end
     } else if code == 'v' {
       proof renumbering.variant_step(@place(out), source, values.order, codes, index - 1, span.end)
-      inner = source[@at + 1..@at + 1 + source[@at]]
-      @pass(inner.size + 2)
-      if inner is [basic] and basic != 'v' {
+      if containers.basic_in_variant(source, @at) is some((basic, value_at)) {
+        spec inner = source[@at + 1..@at + 2]
+        @pass(value_at - @at)
         proof renumbering.basic_step(@place(out), source, values.order, inner, 0, 1)
         @pass_basic(source, values.order, basic, edit out)
       } else {
-        var inner_types = TypeReader(inner, :single)
+        inner = containers.in_variant(source, @at)
+        @pass(inner.at - @at)
+        var inner_types = TypeReader(inner.codes, :single)
         @pass_values(values, edit inner_types, inner_types.all(), edit out)
       }
     } else {

@@ -4,6 +4,7 @@
 
 part proofs/survey
 
+import ./containers
 import ./format { aligned, alignment_for }
 import ./layout { Layout }
 import ./places
@@ -176,14 +177,13 @@ fn pass(
       's' | 'o' => at += 5 + order.load32(bytes, at)
       'g' => at += 2 + Int(bytes[at])
       'v' => {
-        nul_at = at + 1 + Int(bytes[at])
         proof variant_holds(before, bytes, order)
-        inner = bytes[at + 1..nul_at]
-        if inner.size == 1 and inner[0] != 'v' {
-          at = pass_basic(edit layout, bytes, nul_at + 1, inner, order)
+        if containers.basic_in_variant(bytes, at) is some((basic, value_at)) {
+          at = pass_basic(edit layout, bytes, value_at, basic, order)
         } else {
-          var inner_types = TypeReader(inner, :single)
-          at = pass(edit layout, bytes, nul_at + 1, edit inner_types, 0, order).0
+          inner = containers.in_variant(bytes, at)
+          var inner_types = TypeReader(inner.codes, :single)
+          at = pass(edit layout, bytes, inner.at, edit inner_types, 0, order).0
         }
       }
       'a' => {
@@ -212,20 +212,14 @@ fn pass(
 }
 
 // Passes over one basic value, and returns where it ends.
-inline fn pass_basic(
-  edit layout: Layout,
-  bytes: [u8],
-  at: Size,
-  codes: [u8],
-  order: Order,
-) -> Size {
-  spec all = (old layout).seams(at).over_values(bytes, order, codes)
+inline fn pass_basic(edit layout: Layout, bytes: [u8], at: Size, code: u8, order: Order) -> Size {
+  spec all = (old layout).seams(at).over_basic(bytes, order, code)
   proved require at <= bytes.size <= max_message_size and all is not none
-  proved require is_type(codes) and codes.size == 1 and codes[0] != 'v'
+  proved require grammar.is_leaf_code(code) and code != 'v'
   claim all == layout.seams(result)
 
-  layout.note_value(at, alignment_of(codes[0]))
-  end_of_basic(bytes, at, codes[0], order)
+  layout.note_value(at, alignment_of(code))
+  end_of_basic(bytes, at, code, order)
 }
 
 // Where one value for each of the types ends. This looks for no seams, so it jumps over every
@@ -268,14 +262,15 @@ pub inline fn end_of_variant(bytes: [u8], at: Size, order: Order) -> Size {
   claim reading.read_variant(bytes, order, at)?.end == result
   decreases (bytes.size - at, 0)
 
-  code = bytes[at + 1]
-  if bytes[at] == 1 and code != 'v' { return end_of_basic(bytes, at + 3, code, order) }
-  nul_at = at + 1 + Int(bytes[at])
-  inner = bytes[at + 1..nul_at]
-  var types = TypeReader(inner, :single)
+  if containers.basic_in_variant(bytes, at) is some((code, value_at)) {
+    return end_of_basic(bytes, value_at, code, order)
+  }
+
+  inner = containers.in_variant(bytes, at)
+  var types = TypeReader(inner.codes, :single)
 
   // allow(may-not-terminate): that's proved under the `must terminate` in splice.stet.
-  end_of_values(bytes, nul_at + 1, edit types, order)
+  end_of_values(bytes, inner.at, edit types, order)
 }
 
 // A bracket has no bytes but its padding. Branching on the code, instead of looking up its

@@ -3,6 +3,7 @@
 part proofs/values
 
 import ./clear { Clear }
+import ./containers
 import ./cuts
 import ./cutting
 import ./edits as editing { Edit }
@@ -219,20 +220,11 @@ pub fn Values.inside(self) -> Values? {
     clear.contents(start, @message, @order, @layout.end, @signature)
   }
 
-  (at, signature, form): (Size, [u8], Form) = match @signature[0] {
-    '(' | '{' => (start, @signature[1..@signature.size - 1], :series)
-    'a' => (start + 4, @signature[1..], :elements)
-    'v' => {
-      nul_at = start + 1 + Int(@message[start])
-      (nul_at + 1, @message[start + 1..nul_at], :single)
-    }
-    else => return none
-  }
-
-  var layout = survey.series(@message, at, @layout.end, signature, form, @order)
+  inner = try containers.contents_of(@message, start, @signature, @order)
+  var layout = survey.series(@message, inner.at, @layout.end, inner.codes, inner.form, @order)
   layout.may_hold_descriptors = @layout.may_hold_descriptors
   layout.depth = depth_inside(@layout.depth, layout.start == layout.end)
-  Values { message: @message, signature, order: @order, form, layout }
+  Values { message: @message, signature: inner.codes, order: @order, form: inner.form, layout }
 }
 
 // The depth of what a container holds. An empty array holds nothing.
@@ -422,13 +414,12 @@ internal fn in_variant(
     and read_variant(message, order, at) is not none
   proved require may_hold_descriptors or Clear { at }.over_variant(message, order) is not none
 
-  nul_at = at + 1 + Int(message[at])
-  signature = message[at + 1..nul_at]
-  var layout = survey.one(message, nul_at + 1, signature, order)
+  inner = containers.in_variant(message, at)
+  var layout = survey.one(message, inner.at, inner.codes, order)
   layout.depth = max_depth
   layout.may_hold_descriptors = may_hold_descriptors
   proof clear.in_variant(at, message, order)
-  proof clear.once(nul_at + 1, message, order, signature)
-  proof seams.once(Seams { at: layout.start }, message, order, signature)
-  Values { message, signature, order, form: :single, layout }
+  proof clear.once(inner.at, message, order, inner.codes)
+  proof seams.once(Seams { at: layout.start }, message, order, inner.codes)
+  Values { message, signature: inner.codes, order, form: :single, layout }
 }

@@ -123,4 +123,8 @@ proof fn variant_holds(found: Seams, bytes: [u8], order: Order) {
     and end_of_type(codes, 0) == codes.size
   claim found.over_variant(bytes, order)
     == found.moved_to(nul_at + 1).over_values(bytes, order, codes[0..codes.size])
+  claim if codes.size == 1 and codes[0] != 'v' {
+    found.over_variant(bytes, order)
+      == found.moved_to(nul_at + 1).over_basic(bytes, order, codes[0])
+  }
 }
