@@ -3,7 +3,7 @@
 
 import ./containers
 import ./format { aligned, alignment_for, descriptor_count }
-import ./layout { Depth, Layout }
+import ./layout { Ceiling }
 import ./places { Place }
 import ./seams { Seams }
 import ./signature as signatures
@@ -25,14 +25,13 @@ pub type Cursor {
   next_size: Size,  // How many of those codes the next value's type has.
   at: Size,         // Where the next value's padding starts.
   end: Size,        // Where an array's elements end. Other values end when their types do.
-  pub readonly depth: Depth,
-  may_hold_descriptors: Bool,
+  pub readonly ceiling: Ceiling,
   is_in_array: Bool = false,  // The starting values aren't, even if they're an array's elements.
 }
   claim @next_size == if @types.codes.size == 0 { 0 } else { end_of_type(@types.codes, 0) }
   claim @message.size <= max_message_size and @types.codes.size <= max_signature_size
   claim @place().is_well_formed()
-  claim @may_hold_descriptors or descriptor_count(@place().pieces()) == 0
+  claim @ceiling.may_hold_descriptors or descriptor_count(@place().pieces()) == 0
   claim @form is :series or @types.codes.size == 0 or is_type(@types.codes)
   claim if @is_in_array { @form is :elements }
   claim if places.holds_numbers(@place()) { @at % alignment_for(@types.codes[0]) == 0 }
@@ -54,8 +53,7 @@ pub fn Cursor.new(values: Values) -> Cursor {
     next_size: first_size(values.signature, values.form),
     at: values.layout.start,
     end: values.layout.end,
-    depth: values.layout.depth,
-    may_hold_descriptors: values.layout.may_hold_descriptors,
+    ceiling: values.layout.ceiling,
   }
 }
 
@@ -87,10 +85,8 @@ pub fn Cursor.value(self) -> Values {
   proof places.first_and_next(@place())
   proof places.without_padding(@place().first())
   signature = @next_type()
-  var layout = survey.one(@message, @at, signature, @order)
+  layout = survey.one(@message, @at, signature, @order, @ceiling)
   proof seams.once(Seams { at: layout.start }, @message, @order, signature)
-  layout.depth = @depth
-  layout.may_hold_descriptors = @may_hold_descriptors
   checked.surveyed(@message, signature, @order, :single, layout)
 }
 
@@ -116,7 +112,8 @@ pub fn Cursor.inside(self) -> Cursor? {
   proved require not @is_done()
   claim result?.place() == @place().inside()
   claim if result is some(inside) {
-    inside.place().last().at == @place().next().at and (inside.depth < @depth or inside.is_done())
+    inside.place().last().at == @place().next().at
+      and (inside.ceiling.depth < @ceiling.depth or inside.is_done())
   }
 
   proof places.first_and_next(@place())
@@ -133,7 +130,7 @@ pub fn Cursor.inside(self) -> Cursor? {
     next_size: first_size(inner.codes, inner.form),
     at: inner.at,
     end: inner.end,
-    depth: checked.depth_inside(@depth, is_in_array and inner.at == inner.end),
+    ceiling: @ceiling.inside(is_empty: is_in_array and inner.at == inner.end),
     is_in_array,
   }
 }
@@ -163,7 +160,7 @@ pub inline fn Cursor.step(edit self) {
 pub spec fn Cursor.has_moved_on(self, earlier: Cursor) -> Bool {
   @place().last() == earlier.place().last()
     and @at >= earlier.at
-    and @depth == earlier.depth
+    and @ceiling.depth == earlier.ceiling.depth
     and (@is_done() or not earlier.is_done())
 }
 
@@ -257,9 +254,7 @@ pub fn Cursor.run(edit self, count: Int?) -> Values? {
   if @at == start { return none }
   signature = if @form is :elements { types } else { types[..types.size - @types.codes.size] }
   proof places.without_padding(first.run(count))
-  var layout = survey.series(@message, start, @at, signature, @form, @order)
-  layout.depth = @depth
-  layout.may_hold_descriptors = @may_hold_descriptors
+  layout = survey.series(@message, start, @at, signature, @form, @order, @ceiling)
   checked.surveyed(@message, signature, @order, @form, layout)
 }
 
@@ -268,10 +263,12 @@ pub fn Cursor.run(edit self, count: Int?) -> Values? {
 pub fn Cursor.finds_descriptor(edit self) -> Bool {
   claim result == (descriptor_count((old self).place().pieces()) > 0)
   claim @has_moved_on(old self)
-  decreases if @is_done() { 0 } else { @depth + 1 }
+  decreases if @is_done() { 0 } else { @ceiling.depth + 1 }
 
   proof places.clear_by_types(@place())
-  if not @may_hold_descriptors or @is_done() or not signatures.may_hold_descriptors(@types.codes) {
+  if not @ceiling.may_hold_descriptors
+      or @is_done()
+      or not signatures.may_hold_descriptors(@types.codes) {
     return false
   }
 

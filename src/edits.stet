@@ -180,7 +180,7 @@ fn plan_for(edit cursor: Cursor, routes: [Route], edit refusals: Refusals) -> Pl
   from routes
 
   claim cursor.has_moved_on(old cursor)
-  decreases if cursor.is_done() { 0 } else { 3 * Int(cursor.depth) + 3 }
+  decreases if cursor.is_done() { 0 } else { 3 * Int(cursor.ceiling.depth) + 3 }
 
   var Agenda { stops, at_end } = agenda_for(cursor, routes, edit refusals)
   var plan = Plan {}, passed = 0, run_start = 0
@@ -225,7 +225,7 @@ fn visit(edit cursor: Cursor, stops: [Stop], kept: Int, edit refusals: Refusals)
 
   proved require not cursor.is_done()
   claim cursor.has_moved_on(old cursor)
-  decreases 3 * Int(cursor.depth) + 2
+  decreases 3 * Int(cursor.ceiling.depth) + 2
 
   inner = enter(edit cursor, stops, edit refusals)
   var cut = Cut { kept }, effective = List<Size>(), takers = List<Stop>()
@@ -258,7 +258,7 @@ fn enter(edit cursor: Cursor, stops: [Stop], edit refusals: Refusals) -> Plan {
 
   proved require not cursor.is_done()
   claim cursor.has_moved_on(old cursor)
-  decreases 3 * Int(cursor.depth) + 1
+  decreases 3 * Int(cursor.ceiling.depth) + 1
 
   routes = stops.filter_map(stop => if stop.goal is :enter { stop.route } else { none })
   var inside = (if routes.is_empty() { none } else { cursor.inside() }) else {

@@ -336,7 +336,9 @@ pub fn parse_fields(message: [u8], order: Order) -> Index fails Problem {
     proof field_is_types()
     layout = walk.trusted_sequence(bytes, at, "(yv)", order)
     proof walked_field(bytes, message, order, at, layout)
-    if layout.depth == max_depth { fail :too_deep }  // The array of fields is one more level.
+
+    // The array of fields is one more level.
+    if layout.ceiling.depth == max_depth { fail :too_deep }
     check_field(bytes[layout.start..])
 
     code = bytes[layout.start]
@@ -346,7 +348,7 @@ pub fn parse_fields(message: [u8], order: Order) -> Index fails Problem {
 
     prove next_field(message, order, at) == Int(layout.end)
     proof index_grows(before, index.padding_at, message, order, at)
-    index.may_hold_descriptors |= layout.may_hold_descriptors
+    index.may_hold_descriptors |= layout.ceiling.may_hold_descriptors
     at = layout.end
   }
 

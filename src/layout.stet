@@ -12,6 +12,23 @@ import ./wire { Alignment, max_depth }
 
 pub type Depth = u8 where it <= max_depth
 
+// The most that some values may hold. It's also a ceiling for any one of them, so values that are
+// taken out of others needn't be read to find one.
+pub data Ceiling {
+  // No value, and no code in an empty array's type, has more containers around it than this. It may
+  // have fewer.
+  depth: Depth = 0,
+  // If this is false, no value is a descriptor or holds one.
+  may_hold_descriptors: Bool = false,
+}
+
+// The ceiling for what a container holds. An empty array holds nothing.
+pub inline fn Ceiling.inside(self, is_empty: Bool) -> Ceiling {
+  if is_empty { return Ceiling { ..self, depth: 0 } }
+  depth = Depth.of(Int(@depth) - 1) else panic("a container counts toward the depth")
+  Ceiling { ..self, depth }
+}
+
 const nowhere = u32.max_value()
 
 // Positions are counted from the start of the message. This owns no memory, so it's cheap to copy.
@@ -26,11 +43,7 @@ pub type Layout {
   pub readonly lengths_at: [u32; 2] = [0; 2],
   pub readonly length_count: u8 = 0,  // It stops at 3, which stands for any more than two.
   pub readonly all_lengths_at: ProofOnly<List<Int>> = proof_only([]),
-  // No value, and no code in an empty array's type, has more containers around it than this. It may
-  // have fewer.
-  pub depth: Depth = 0,
-  // If this is false, no value is a descriptor or holds one.
-  pub may_hold_descriptors: Bool = false,
+  pub ceiling: Ceiling = Ceiling {},
 }
   claim @length_count == min(@all_lengths_at.size, 3)
   claim every i in 0..min(@all_lengths_at.size, 2) { @lengths_at[i] == @all_lengths_at[i] }
@@ -42,11 +55,12 @@ pub spec fn Layout.seams(self, at: Int) -> Seams {
   Seams { at, two: min(Int(@firsts[1]), four), four, eight, lengths: @all_lengths_at }
 }
 
-pub inline fn Layout.at(start: Size) -> Layout {
+pub inline fn Layout.at(start: Size, ceiling: Ceiling = Ceiling {}) -> Layout {
   proved require start < nowhere
   claim result.start == start and result.end == start and result.seams(start) == Seams { at: start }
+  claim result.ceiling == ceiling
 
-  Layout { start: u32(start), end: u32(start) }
+  Layout { start: u32(start), end: u32(start), ceiling }
 }
 
 // The largest alignment of any of the values.

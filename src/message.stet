@@ -12,6 +12,7 @@ import ./fields as header_fields { are_fields, code_at, next_field }
 import ./format { Piece, aligned, encoding, zeros }
 import ./header { Field, Index, body_length_at, fields_at, fields_length_at, last_known_code }
 import ./joined { Work }
+import ./layout { Ceiling }
 import ./moving
 import ./names
 import ./parts { Part, Spliced }
@@ -19,7 +20,9 @@ import ./reading { are_zeros, uint32_at }
 import ./signature as signatures
 import ./values { Values }
 import ./walk
-import ./wire { Order, Problem, max_array_size, max_message_size, max_signature_size, round_up }
+import ./wire {
+  Order, Problem, max_array_size, max_depth, max_message_size, max_signature_size, round_up,
+}
 import ./writer { FileCount, Writer }
 
 // A change to a header. A field that's set goes after the fields that are kept.
@@ -138,7 +141,10 @@ pub inline fn Message.field(self, field: Field) -> Values? {
 
 fn Message.unknown_field(self, code: u8) -> Values? {
   at = try @fields.search(@bytes, code, @order())
-  values.in_variant(@bytes, at + 1, @order(), @fields.may_hold_descriptors)
+
+  // Parsing doesn't record how deep a field is.
+  ceiling = Ceiling { depth: max_depth, may_hold_descriptors: @fields.may_hold_descriptors }
+  values.in_variant(@bytes, at + 1, @order(), ceiling)
 }
 
 // Makes a copy of the message with its header changed, and with a new body if one is given. The
@@ -458,7 +464,7 @@ fn Message.check_kept_body(self, edit writer: Writer, changes: [Change]) fails P
   }
 
   proof parts.unchanged(@body, 0)
-  if @body.bytes().is_empty() or not @body.layout.may_hold_descriptors { return }
+  if @body.bytes().is_empty() or not @body.layout.ceiling.may_hold_descriptors { return }
   proof body_is_in_step(self, body_at)
   writer.files_needed = 0
   _ = descriptors.renumber(edit writer, @body, writer.bytes.size - @body.bytes().size, 0)

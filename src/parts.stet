@@ -260,8 +260,8 @@ inline fn add_part(edit writer: Writer, part: Part, depth: Size, edit element_ty
     proof in_either_order(values, writer.bytes.size)
     proof unchanged(values, if part is :renumbered(_, given) { given } else { 0 })
     if values.bytes().is_empty() { return }
-    if depth + values.layout.depth > max_depth
-        and depth + values.examine().layout.depth > max_depth {
+    if depth + values.layout.ceiling.depth > max_depth
+        and depth + values.examine().layout.ceiling.depth > max_depth {
       fail :too_deep
     }
 
@@ -272,7 +272,7 @@ inline fn add_part(edit writer: Writer, part: Part, depth: Size, edit element_ty
       convert.add_values(edit writer, values)
     }
 
-    if values.layout.may_hold_descriptors {
+    if values.layout.ceiling.may_hold_descriptors {
       offset = if part is :renumbered(_, given) { given } else { 0 }
       holds_any = descriptors.renumber(edit writer, values, start, offset)
 

@@ -1,12 +1,12 @@
 // Finds the layout of values that have already been checked. It jumps over an array by its length,
-// unless there could be a seam inside. It doesn't find their depth, or whether they hold
-// descriptors.
+// unless there could be a seam inside. That doesn't show their depth, or whether they hold
+// descriptors, so the caller gives their ceiling.
 
 part proofs/survey
 
 import ./containers
 import ./format { aligned, alignment_for }
-import ./layout { Layout }
+import ./layout { Ceiling, Layout }
 import ./places
 import ./reading { read_until, read_values }
 import ./seams { Seams, nowhere }
@@ -15,17 +15,23 @@ import ./type_reader { Form, TypeReader }
 import ./wire { Order, alignment_of, max_message_size, max_signature_size, round_up }
 
 // Surveys the value of this type that follows `at`.
-pub inline fn one(bytes: [u8], at: Size, signature: [u8], order: Order) -> Layout {
+pub inline fn one(
+  bytes: [u8],
+  at: Size,
+  signature: [u8],
+  order: Order,
+  ceiling: Ceiling,
+) -> Layout {
   proved require at <= bytes.size <= max_message_size
   proved require is_type(signature) and signature.size <= max_signature_size
   proved require read_values(bytes, order, at, signature) is not none
-  claim result.start == aligned(at, alignment_for(signature[0]))
+  claim result.start == aligned(at, alignment_for(signature[0])) and result.ceiling == ceiling
   claim read_values(bytes, order, at, signature)?.end == Int(result.end)
   claim result.start <= bytes.size
     and Seams { at: result.start }.over_values(bytes, order, signature) == result.seams(result.end)
 
   var types = TypeReader(signature, :single)
-  item(bytes, at, edit types, 0, order).0
+  item(bytes, at, edit types, 0, order, ceiling).0
 }
 
 // The same, for the type that starts at `type_at`. Also returns where that type ends.
@@ -35,6 +41,7 @@ pub inline fn item(
   edit types: TypeReader,
   type_at: Size,
   order: Order,
+  ceiling: Ceiling,
 ) -> (Layout, Size) {
   spec signature = old types.codes
   spec codes = signature[type_at..end_of_type(signature, type_at)]
@@ -43,6 +50,7 @@ pub inline fn item(
   proved require read_values(bytes, order, at, codes) is not none
   claim result.1 == end_of_type(signature, type_at)
   claim result.0.start == aligned(at, alignment_for(signature[type_at]))
+    and result.0.ceiling == ceiling
   claim read_values(bytes, order, at, codes)?.end == Int(result.0.end)
   claim result.0.start <= bytes.size
     and Seams { at: result.0.start }.over_values(bytes, order, codes)
@@ -50,7 +58,7 @@ pub inline fn item(
 
   proof reading.after_padding(bytes, order, at, codes)
   start = round_up(at, alignment_of(types.codes[type_at]))
-  var layout = Layout.at(start)
+  var layout = Layout.at(start, ceiling)
   proof seams.values_agree(layout.seams(start), bytes, order, codes)
   (end, type_end) = pass(edit layout, bytes, start, edit types, type_at, order)
   layout.end = u32(end)
@@ -66,6 +74,7 @@ pub fn series(
   signature: [u8],
   form: Form,
   order: Order,
+  ceiling: Ceiling,
 ) -> Layout {
   spec first = aligned(at, alignment_for(signature[0]))
   proved require form is :series or is_type(signature)
@@ -73,11 +82,11 @@ pub fn series(
     and are_types(signature)
     and first <= bytes.size <= max_message_size
   proved require read_until(bytes, order, first, end, signature) is not none
-  claim result.start == first and result.end == end
+  claim result.start == first and result.end == end and result.ceiling == ceiling
   claim Seams { at: first }.over_until(bytes, order, end, signature) == result.seams(end)
 
   start = round_up(at, alignment_of(signature[0]))
-  var layout = Layout.at(start)
+  var layout = Layout.at(start, ceiling)
   proof seams.until_agrees(layout.seams(start), bytes, order, end, signature)
   layout.end = u32(end)
   find_seams(edit layout, bytes, start, end, signature, form, order)
@@ -153,7 +162,7 @@ fn pass(
   claim all == layout.seams(result.0) and result.1 == type_end
   decreases (bytes.size - start, 0)
 
-  signature = types.codes
+  spec signature = types.codes
   var at = start, index = type_at, open = 0
   loop {
     invariant start <= at <= bytes.size and type_at <= index < type_end
@@ -166,7 +175,7 @@ fn pass(
     proof next_code(signature, type_at, index, type_end)
     proof seams.step(layout.seams(at), bytes, order, signature, index, type_end)
     spec before = layout.seams(at)
-    code = signature[index]
+    code = types.codes[index]
     index += 1
     alignment = alignment_of(code)
     layout.note_value(at, alignment)
@@ -187,17 +196,18 @@ fn pass(
         }
       }
       'a' => {
-        element = types.codes_in(types.element_at(index))
-        index += element.size
-        length_at = at
-        layout.note_value(length_at + 4, alignment_of(element[0]))
-        first = round_up(length_at + 4, alignment_of(element[0]))
+        span = types.element_at(index)
+        spec element = types.codes_in(span)
+        (length_at, element_alignment) = (at, alignment_of(types.codes[index]))
+        index = span.end
+        layout.note_value(length_at + 4, element_alignment)
+        first = round_up(length_at + 4, element_alignment)
         at = first + order.load32(bytes, length_at)
         prove layout.seams(first) == before.opened(alignment_for(element[0]))
         prove layout.seams(first).over_until(bytes, order, at, element) is not none
         proof elements_keep(layout.seams(first), bytes, order, at, element)
-        if not layout.has(8) and may_hold_seams(element) {
-          find_seams(edit layout, bytes, first, at, element, :elements, order)
+        if not layout.has(8) and may_hold_seams(types.codes_in(span)) {
+          find_seams(edit layout, bytes, first, at, types.codes_in(span), :elements, order)
           if layout.has(8) { layout.note_length(length_at) }
         }
 

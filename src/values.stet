@@ -9,7 +9,7 @@ import ./cutting
 import ./edits as editing { Edit }
 import ./format { Piece, aligned, alignment_for }
 import ./joined
-import ./layout { Depth, Layout }
+import ./layout { Ceiling, Layout }
 import ./parts { Part }
 import ./paths { Step }
 import ./places { Place }
@@ -44,7 +44,7 @@ pub type Values {
     and (@signature.size == 0 or @layout.start % alignment_for(@signature[0]) == 0)
   claim Seams { at: @layout.start }.over_until(@message, @order, @layout.end, @signature)
     == @layout.seams(@layout.end)
-  claim @layout.may_hold_descriptors
+  claim @layout.ceiling.may_hold_descriptors
     or Clear { at: @layout.start }.over_until(@message, @order, @layout.end, @signature) is not none
   claim @form is :series or is_type(@signature)
   claim @form is :elements
@@ -203,8 +203,7 @@ pub inline fn Values.items(self) -> Items {
     message: @message,
     types: TypeReader(@signature, @form),
     order: @order,
-    depth: @layout.depth,
-    may_hold_descriptors: @layout.may_hold_descriptors,
+    ceiling: @layout.ceiling,
     at: @layout.start,
     end: @layout.end,
   }
@@ -216,21 +215,14 @@ pub fn Values.inside(self) -> Values? {
   if not @is_single() { return none }
   start = Int(@layout.start)
   proof contents(@message, @order, start, @layout.end, @signature)
-  proof if not @layout.may_hold_descriptors {
+  proof if not @layout.ceiling.may_hold_descriptors {
     clear.contents(start, @message, @order, @layout.end, @signature)
   }
 
   inner = try containers.contents_of(@message, start, @signature, @order)
-  var layout = survey.series(@message, inner.at, @layout.end, inner.codes, inner.form, @order)
-  layout.may_hold_descriptors = @layout.may_hold_descriptors
-  layout.depth = depth_inside(@layout.depth, layout.start == layout.end)
+  ceiling = @layout.ceiling.inside(is_empty: inner.at == @layout.end)
+  layout = survey.series(@message, inner.at, @layout.end, inner.codes, inner.form, @order, ceiling)
   Values { message: @message, signature: inner.codes, order: @order, form: inner.form, layout }
-}
-
-// The depth of what a container holds. An empty array holds nothing.
-internal inline fn depth_inside(depth: Depth, is_empty: Bool) -> Depth {
-  if is_empty { return 0 }
-  Depth.of(Int(depth) - 1) else panic("a container counts toward the depth")
 }
 
 // The value at a path, or none if the path leads nowhere. An empty path gives these values.
@@ -307,15 +299,14 @@ fn Values.has_one_item(self) -> Bool {
   if @layout.start == @layout.end { return false }
   proof seams.values_agree(Seams { at: @layout.start }, @message, @order, @signature)
   if @form is :series { return signatures.type_end(@signature, 0) == @signature.size }
-  survey.one(@message, @layout.start, @signature, @order).end == @layout.end
+  survey.one(@message, @layout.start, @signature, @order, @layout.ceiling).end == @layout.end
 }
 
 pub type Items {
   message: [u8],
   types: TypeReader,
   order: Order,
-  depth: Depth,
-  may_hold_descriptors: Bool,
+  ceiling: Ceiling,
   at: Size,
   end: Size,
   type_at: Size = 0,
@@ -325,7 +316,7 @@ pub type Items {
     and has_types(@types.codes, @type_at, @types.codes.size)
     and (@type_at == 0 or @type_at < @types.codes.size)
   claim Seams { at: @at }.over_rest(@message, @order, @end, @types.codes, @type_at) is not none
-  claim @may_hold_descriptors
+  claim @ceiling.may_hold_descriptors
     or Clear { at: @at }.over_rest(@message, @order, @end, @types.codes, @type_at) is not none
 
 // Whether these are so many values of one type.
@@ -346,9 +337,7 @@ pub Items is Iterator {
     // Every value takes at least a byte, so they run out when the bytes do.
     if @at == @end { return none }
     proof next_item(@message, @order, @at, @end, @types.codes, @type_at)
-    var (layout, type_end) = survey.item(@message, @at, edit @types, @type_at, @order)
-    layout.depth = @depth
-    layout.may_hold_descriptors = @may_hold_descriptors
+    (layout, type_end) = survey.item(@message, @at, edit @types, @type_at, @order, @ceiling)
     signature = @types.codes[@type_at..type_end]
     proof seams.once(Seams { at: layout.start }, @message, @order, signature)
     proof clear.next_item(@at, @message, @order, @end, @types.codes, @type_at)
@@ -374,7 +363,7 @@ internal inline fn surveyed(
   proved require start % alignment_for(signature[0]) == 0
   proved require Seams { at: start }.over_until(message, order, end, signature) == layout.seams(end)
   proved require read_until(message, order, start, end, signature) is some(pieces)
-    and (layout.may_hold_descriptors or format.descriptor_count(pieces) == 0)
+    and (layout.ceiling.may_hold_descriptors or format.descriptor_count(pieces) == 0)
   proved require form is :series or is_type(signature)
   proved require form is :elements or read_values(message, order, start, signature)?.end == end
 
@@ -404,20 +393,14 @@ internal inline fn basic(
 }
 
 // The value in the variant at `at`, which has been checked.
-internal fn in_variant(
-  message: [u8],
-  at: Size,
-  order: Order,
-  may_hold_descriptors: Bool,
-) -> Values {
+internal fn in_variant(message: [u8], at: Size, order: Order, ceiling: Ceiling) -> Values {
   proved require at <= message.size <= max_message_size
     and read_variant(message, order, at) is not none
-  proved require may_hold_descriptors or Clear { at }.over_variant(message, order) is not none
+  proved require ceiling.may_hold_descriptors
+    or Clear { at }.over_variant(message, order) is not none
 
   inner = containers.in_variant(message, at)
-  var layout = survey.one(message, inner.at, inner.codes, order)
-  layout.depth = max_depth
-  layout.may_hold_descriptors = may_hold_descriptors
+  layout = survey.one(message, inner.at, inner.codes, order, ceiling)
   proof clear.in_variant(at, message, order)
   proof clear.once(inner.at, message, order, inner.codes)
   proof seams.once(Seams { at: layout.start }, message, order, inner.codes)

@@ -32,7 +32,7 @@ pub type Walker {
 spec fn Walker.seams(self, at: Int) -> Seams { @layout.seams(at) }
 
 // Whether no descriptor has been met.
-spec fn Walker.is_clear(self) -> Bool { not @layout.may_hold_descriptors }
+spec fn Walker.is_clear(self) -> Bool { not @layout.ceiling.may_hold_descriptors }
 
 // Whether the layout is that of one value for each of the types, which follow `at`.
 pub spec fn is_sequence(
@@ -47,7 +47,7 @@ pub spec fn is_sequence(
     and are_zeros(bytes, at, start)
     and are_types(signature)
     and Seams { at: start }.over_values(bytes, order, signature) == layout.seams(layout.end)
-    and (layout.may_hold_descriptors
+    and (layout.ceiling.may_hold_descriptors
       or Clear { at: start }.over_values(bytes, order, signature) == Clear { at: layout.end })
 }
 
@@ -384,7 +384,7 @@ simd fn Walker.elements(
     'y' | 'n' | 'q' | 'i' | 'u' | 'h' | 'x' | 't' | 'd' => {
       spare = (end - start) & (alignment_of(code) - 1)
       if spare != 0 { fail :overrun(end - spare) }
-      if code == 'h' { @layout.may_hold_descriptors = true }
+      if code == 'h' { @layout.ceiling.may_hold_descriptors = true }
       proof numbers_fill(first, bytes, @order, element)
     }
     '(' | '{' if end - start >= min_rows_size and rows.are_flat(types.codes_in(span)) => {
@@ -517,7 +517,7 @@ simd fn Walker.properties(edit self, message: [u8], from: Size, outer_depth: Dep
     return end
   }
 
-  @layout.depth = max(@layout.depth, depth + 2)
+  @layout.ceiling.depth = max(@layout.ceiling.depth, depth + 2)
   order = @order
   while at < end {
     invariant start <= at <= end and @seams(start) == first
@@ -561,7 +561,7 @@ simd fn Walker.properties(edit self, message: [u8], from: Size, outer_depth: Dep
     } else if (tag == tag_of_array('s') or tag == tag_of_array('y'))
         and bytes.get(nul_at + 4) == 0
         and quick.array_bounds(bytes, nul_at + 5, order) is some((first_item, next)) {
-      @layout.depth = max(@layout.depth, depth + 3)
+      @layout.ceiling.depth = max(@layout.ceiling.depth, depth + 3)
       if tag == tag_of_array('s') { @strings(bytes[..next], first_item) }
       proof array_variant(first.moved_to(nul_at + 1), bytes, order, first_item, next)
       at = next
@@ -613,7 +613,7 @@ simd fn Walker.basic(edit self, bytes: [u8], at: Size, code: u8) -> Size fails P
       end
     }
     'h' => {
-      @layout.may_hold_descriptors = true
+      @layout.ceiling.may_hold_descriptors = true
       @number(bytes, at, 4)
     }
     else => @number(bytes, at, alignment_of(code))
@@ -653,7 +653,7 @@ inline fn Walker.align(edit self, bytes: [u8], at: Size, alignment: Alignment) -
 // Returns the depth of the values inside a container.
 inline fn Walker.enter(edit self, depth: Depth) -> Depth fails Problem {
   if depth == max_depth { fail :too_deep }
-  @layout.depth = max(@layout.depth, depth + 1)
+  @layout.ceiling.depth = max(@layout.ceiling.depth, depth + 1)
   depth + 1
 }
 
@@ -665,7 +665,7 @@ inline fn Walker.count_skipped_levels(edit self, signature: [u8], outer_depth: D
 
   if not @has_skipped_levels { return }
   depth = Depth.of(outer_depth + signatures.depth(signature)) else fail :too_deep
-  @layout.depth = max(@layout.depth, depth)
+  @layout.ceiling.depth = max(@layout.ceiling.depth, depth)
 }
 
 pub inline fn skip_zeros(bytes: [u8], at: Size, alignment: Alignment) -> Size fails Problem {

@@ -45,7 +45,7 @@ proof fn walked_field(bytes: [u8], message: [u8], order: Order, at: Int, layout:
     and reading.are_zeros(message, at, start)
   claim reading.read_variant(message, order, start + 1)?.end == Int(layout.end)
   claim if grammar.is_leaf_code(message[start + 2]) { message[start + 1] == 1 }
-  claim layout.may_hold_descriptors
+  claim layout.ceiling.may_hold_descriptors
     or Clear { at: start + 1 }.over_variant(message, order) is not none
 
   first = Seams { at: start }

@@ -35,7 +35,8 @@ proof fn one_more_record(first: Writer, middle: Writer, last: Writer, parts: [Pa
 pub proof fn unchanged(values: Values, offset: Int) {
   spec pieces = values.pieces()
   claim format.renumbered(pieces, 0) == pieces
-  claim if not values.layout.may_hold_descriptors or values.layout.start == values.layout.end {
+  claim if not values.layout.ceiling.may_hold_descriptors
+      or values.layout.start == values.layout.end {
     format.renumbered(pieces, offset) == pieces
       and format.descriptor_count(pieces) == 0
       and format.files_needed(pieces) == 0

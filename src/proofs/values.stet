@@ -5,7 +5,7 @@ pub proof fn layout_is_true(values: Values) {
   claim read_until(values.message, values.order, start, end, values.signature) == values.pieces()
   claim Seams { at: start }.after(values.pieces()) == values.layout.seams(end)
   claim values.layout.seams(end).alignment() == format.largest_alignment(values.pieces())
-  claim values.layout.may_hold_descriptors or format.descriptor_count(values.pieces()) == 0
+  claim values.layout.ceiling.may_hold_descriptors or format.descriptor_count(values.pieces()) == 0
 
   seams.until_agrees(Seams { at: start }, values.message, values.order, end, values.signature)
   seams.alignment_is_largest(Seams { at: start }, values.pieces())
@@ -13,7 +13,7 @@ pub proof fn layout_is_true(values: Values) {
 
 pub proof fn place_is_true(values: Values) {
   claim values.place().is_well_formed() and values.place().pieces() == values.pieces()
-  claim values.layout.may_hold_descriptors or format.descriptor_count(values.pieces()) == 0
+  claim values.layout.ceiling.may_hold_descriptors or format.descriptor_count(values.pieces()) == 0
 
   layout_is_true(values)
   seams.once(Seams { at: values.layout.start }, values.message, values.order, values.signature)
