@@ -35,7 +35,7 @@ pub simd fn add_values(edit writer: Writer, values: Values) fails Problem {
   size = writer.bytes.size
   writer.bytes.extend([u8(0); 8])
   proof first_place(values, old writer.bytes, writer.bytes)
-  first = Cursor { at: values.start(), to: start }
+  first = Reverser { at: values.start(), to: start }
   var types = TypeReader(values.signature, values.form)
   last = first.after_all(values, values.layout.end, edit types, types.all(), edit writer.bytes)
   writer.bytes.truncate(size)
@@ -46,17 +46,17 @@ pub simd fn add_values(edit writer: Writer, values: Values) fails Problem {
 
 // The same place in the source and in its copy, and how many of the copy's bytes so far are new
 // padding or reversed numbers.
-type Cursor { at: Size, to: Size, handled_bytes: Int = 0 }
+type Reverser { at: Size, to: Size, handled_bytes: Int = 0 }
 
-// Converts values of the span's types until `end`. The cursor is past the first one's padding.
-simd fn Cursor.after_all(
+// Converts values of the span's types until `end`. It starts past the first one's padding.
+simd fn Reverser.after_all(
   take self,
   values: Values,
   end: Size,
   edit types: TypeReader,
   span: Span,
   edit out: [u8],
-) -> Cursor {
+) -> Reverser {
   require span.start < span.end <= types.codes.size
   spec codes = (old types).codes_in(span)
   spec all = (old self).place(old out).past_until(values.message, values.order, end, codes)
@@ -128,7 +128,7 @@ simd fn Cursor.after_all(
   self
 }
 
-inline fn Cursor.reverse_variant(edit self, values: Values, edit out: [u8]) {
+inline fn Reverser.reverse_variant(edit self, values: Values, edit out: [u8]) {
   spec all = (old self).place(old out).past_variant(values.message, values.order)
   proved require @has_counts() and all is not none
   claim all == @place(out) and @counts_from(old self)
@@ -137,8 +137,8 @@ inline fn Cursor.reverse_variant(edit self, values: Values, edit out: [u8]) {
   proof reversing.variant_step(@place(out), values.message, values.order)
   inner = containers.in_variant(values.message, @at).codes
   @pass(inner.size + 2)
-  proof shape_of(inner[0])
-  if shapes[inner[0]].width > 0 {
+  proof reversal_of(inner[0])
+  if reversals[inner[0]].width > 0 {
     prove grammar.level(inner, 1) == 0 and inner.size == 1
     proof reversing.only_basic(@place(out), values.message, values.order, inner)
     return @reverse_basic(values.message, values.order, inner[0], edit out)
@@ -148,8 +148,8 @@ inline fn Cursor.reverse_variant(edit self, values: Values, edit out: [u8]) {
   self = @after_one(values, inner, edit out)
 }
 
-// Converts one value. Taking a copy of the cursor lets the caller keep its own in registers.
-simd fn Cursor.after_one(take self, values: Values, signature: [u8], edit out: [u8]) -> Cursor {
+// Converts one value. Taking a copy of the reverser lets the caller keep its own in registers.
+simd fn Reverser.after_one(take self, values: Values, signature: [u8], edit out: [u8]) -> Reverser {
   spec all = (old self).place(old out).past_values(values.message, values.order, signature)
   proved require @has_counts() and all is not none
   proved require is_type(signature) and signature.size <= max_signature_size
@@ -162,7 +162,7 @@ simd fn Cursor.after_one(take self, values: Values, signature: [u8], edit out: [
 }
 
 // Converts one value for each type in the span.
-inline fn Cursor.reverse_members(
+inline fn Reverser.reverse_members(
   edit self,
   values: Values,
   edit types: TypeReader,
@@ -196,11 +196,11 @@ inline fn Cursor.reverse_members(
       )
     }
 
-    proof shape_of(signature[index])
+    proof reversal_of(signature[index])
     prove grammar.is_in_place(signature, index, span.end)
     code = types.codes[index]
     index += 1
-    if shapes[code].width > 0 {
+    if reversals[code].width > 0 {
       @reverse_basic(source, values.order, code, edit out)
     } else if code == 'a' {
       element = types.element_at(index)
@@ -230,7 +230,7 @@ inline fn Cursor.reverse_members(
   proof reversing.step(@place(out), source, values.order, signature, index, span.end)
 }
 
-inline fn Cursor.reverse_string(edit self, source: [u8], order: Order, edit out: [u8]) {
+inline fn Reverser.reverse_string(edit self, source: [u8], order: Order, edit out: [u8]) {
   spec place = (old self).place(old out)
   spec all = place.past_basic(source, order, 's') else place.past_basic(source, order, 'o')
   proved require @has_counts() and all is not none
@@ -240,7 +240,7 @@ inline fn Cursor.reverse_string(edit self, source: [u8], order: Order, edit out:
 }
 
 // Converts the length of a string or an array, and returns it.
-inline fn Cursor.reverse_length(edit self, source: [u8], order: Order, edit out: [u8]) -> u32 {
+inline fn Reverser.reverse_length(edit self, source: [u8], order: Order, edit out: [u8]) -> u32 {
   spec at = aligned(old @at, 4)
   spec to = aligned(old @to, 4)
   proved require at + 4 <= source.size and to + 4 <= out.size
@@ -255,17 +255,18 @@ inline fn Cursor.reverse_length(edit self, source: [u8], order: Order, edit out:
   length
 }
 
-// A number, or a string or path, which starts with one. The width is 0 for every other type.
-type Shape { width: Width = 0, text_mask: u32 = 0, other_bytes: u64 = 0 }
+// How to reverse a number, or the one that a string or a path starts with. The width is 0 for every
+// other type.
+type Reversal { width: Width = 0, text_mask: u32 = 0, other_bytes: u64 = 0 }
 type Width = u8 where it <= 8
 
-const shapes: [Shape; 256] = all_shapes()
+const reversals: [Reversal; 256] = all_reversals()
 
-fn all_shapes() -> [Shape; 256] {
-  var all = [Shape {}; 256]
+fn all_reversals() -> [Reversal; 256] {
+  var all = [Reversal {}; 256]
   for code in "ybnqiuxtdhso".bytes {
     width = alignment_of(code)
-    all[code] = Shape {
+    all[code] = Reversal {
       width: u8(width),
       text_mask: if code is 's' | 'o' { u32.max_value() } else { 0 },
       other_bytes: ~(u64.max_value() >> (64 - 8 * width)),
@@ -276,62 +277,64 @@ fn all_shapes() -> [Shape; 256] {
 }
 
 // Converts a number, a string or a path, without branching on which it is.
-inline fn Cursor.reverse_basic(edit self, source: [u8], order: Order, code: u8, edit out: [u8]) {
-  require shapes[code].width > 0
+inline fn Reverser.reverse_basic(edit self, source: [u8], order: Order, code: u8, edit out: [u8]) {
+  require reversals[code].width > 0
   spec all = (old self).place(old out).past_basic(source, order, code)
   proved require @has_counts() and all is not none and source.size <= max_message_size
   claim all == @place(out) and @counts_from(old self)
 
-  proof shape_of(code)
-  shape = shapes[code]
-  width = Int(shape.width)
+  proof reversal_of(code)
+  reversal = reversals[code]
+  width = Int(reversal.width)
   @pass_padding(-@at & (width - 1), -@to & (width - 1))
   prove @at == aligned(old @at, alignment_for(code))
     and @to == aligned(old @to, alignment_for(code))
-  reverse_number(edit out, @to, shape)
+  reverse_number(edit out, @to, reversal)
 
   length = if @at + 4 <= source.size { order.load32(source, @at) } else { 0 }
-  text_size = (Int(length) + 1) & shape.text_mask
+  text_size = (Int(length) + 1) & reversal.text_mask
   @pass(width + text_size)
   @handled_bytes += width & ~1  // A single byte has no order.
 }
 
 // Reverses a number as a part of eight bytes, and leaves the others as they were.
-inline fn reverse_number(edit out: [u8], at: Size, shape: Shape) {
-  require shape.width > 0
-  proved require at + 8 <= out.size and shape.other_bytes == (1 << 64) - (1 << (8 * shape.width))
-  proved require shape.width is 1 | 2 | 4 | 8
-  claim out == flipped(old out, at, shape.width)
+inline fn reverse_number(edit out: [u8], at: Size, reversal: Reversal) {
+  require reversal.width > 0
+  proved require at + 8 <= out.size
+    and reversal.other_bytes == (1 << 64) - (1 << (8 * reversal.width))
+  proved require reversal.width is 1 | 2 | 4 | 8
+  claim out == flipped(old out, at, reversal.width)
 
   word = out.load_le64(at)
-  reversed = (word.swap_bytes() >> (64 - 8 * Int(shape.width))) | (word & shape.other_bytes)
+  reversed = (word.swap_bytes() >> (64 - 8 * Int(reversal.width))) | (word & reversal.other_bytes)
   out.store_le64(at, reversed)
   proof {
     loaded_word_has_bytes(old out, at)
     loaded_word_has_bytes(out, at)
     prove every k in 0..8 {
-      byte_of(reversed, k) == byte_of(word, if k < shape.width { shape.width - 1 - k } else { k })
+      byte_of(reversed, k)
+        == byte_of(word, if k < reversal.width { reversal.width - 1 - k } else { k })
     }
   }
 }
 
-inline fn Cursor.align(edit self, alignment: Alignment) {
+inline fn Reverser.align(edit self, alignment: Alignment) {
   @pass_padding(padding(@at, alignment), padding(@to, alignment))
 }
 
 // A move writes a padding afresh only if its size changes.
-inline fn Cursor.pass_padding(edit self, old_size: Size, size: Size) {
+inline fn Reverser.pass_padding(edit self, old_size: Size, size: Size) {
   @at += old_size
   @to += size
   @handled_bytes += if size == old_size { 0 } else { size }
 }
 
-inline fn Cursor.pass(edit self, size: Size) {
+inline fn Reverser.pass(edit self, size: Size) {
   @at += size
   @to += size
 }
 
-inline fn Cursor.pass_reversed(edit self, size: Size) {
+inline fn Reverser.pass_reversed(edit self, size: Size) {
   @pass(size)
   @handled_bytes += size
 }

@@ -42,19 +42,19 @@ pub fn renumber(edit writer: Writer, values: Values, start: Size, offset: u32) -
   }
 
   to = round_up(start, alignment_of(values.signature[0]))
-  var cursor = Cursor { offset, order: writer.order, at: values.start(), to }
-  proof whole_pass(values, cursor.place(writer.bytes), start)
+  var renumberer = Renumberer { offset, order: writer.order, at: values.start(), to }
+  proof whole_pass(values, renumberer.place(writer.bytes), start)
   var types = TypeReader(values.signature, values.form)
-  cursor.pass_until(values, values.layout.end, edit types, types.all(), edit writer.bytes)
+  renumberer.pass_until(values, values.layout.end, edit types, types.all(), edit writer.bytes)
 
   // A descriptor that was reversed has been counted already.
-  if offset > 0 and values.order == writer.order { writer.copied_bytes -= 4 * cursor.count }
-  writer.files_needed = max(writer.files_needed, cursor.files_needed)
-  cursor.count > 0
+  if offset > 0 and values.order == writer.order { writer.copied_bytes -= 4 * renumberer.count }
+  writer.files_needed = max(writer.files_needed, renumberer.files_needed)
+  renumberer.count > 0
 }
 
 // The same place in the source and in its copy, and the descriptors that come before it.
-type Cursor {
+type Renumberer {
   offset: u32,
   order: Order,
   at: Size,
@@ -66,7 +66,7 @@ type Cursor {
 // Passes over values of the span's types until `end`. It jumps there if the types can hold no
 // descriptor, once the copy is in step with the source.
 // allow(may-not-terminate): that's proved under the `must terminate` in splice.stet.
-fn Cursor.pass_until(
+fn Renumberer.pass_until(
   edit self,
   values: Values,
   end: Size,
@@ -114,8 +114,13 @@ inline fn keep_their_size(codes: [u8], distance: Int) -> Bool {
 
 // Passes over one value for each type in the span.
 // allow(may-not-terminate): that's proved under the `must terminate` in splice.stet.
-fn Cursor.pass_values(edit self, values: Values, edit types: TypeReader, span: Span, edit out: [u8])
-    fails Problem {
+fn Renumberer.pass_values(
+  edit self,
+  values: Values,
+  edit types: TypeReader,
+  span: Span,
+  edit out: [u8],
+) fails Problem {
   require span.start <= span.end <= types.codes.size
   spec all =
     (old self).place(old out).past_values(values.message, values.order, (old types).codes_in(span))
@@ -168,7 +173,7 @@ fn Cursor.pass_values(edit self, values: Values, edit types: TypeReader, span: S
   }
 }
 
-inline fn Cursor.pass_basic(edit self, source: [u8], order: Order, code: u8, edit out: [u8])
+inline fn Renumberer.pass_basic(edit self, source: [u8], order: Order, code: u8, edit out: [u8])
     fails Problem {
   spec all = (old self).place(old out).past_basic(source, order, code)
   proved require @can_reach(all)
@@ -190,12 +195,12 @@ inline fn Cursor.pass_basic(edit self, source: [u8], order: Order, code: u8, edi
   }
 }
 
-inline fn Cursor.align(edit self, alignment: Alignment) {
+inline fn Renumberer.align(edit self, alignment: Alignment) {
   @at = round_up(@at, alignment)
   @to = round_up(@to, alignment)
 }
 
-inline fn Cursor.pass(edit self, size: Size) {
+inline fn Renumberer.pass(edit self, size: Size) {
   @at += size
   @to += size
 }

@@ -1,11 +1,11 @@
 part of convert
 
-spec fn Cursor.place(self, out: [u8]) -> Place { Place { at: @at, to: @to, out } }
+spec fn Reverser.place(self, out: [u8]) -> Place { Place { at: @at, to: @to, out } }
 
-spec fn Cursor.has_counts(self) -> Bool { 0 <= @handled_bytes <= @to }
+spec fn Reverser.has_counts(self) -> Bool { 0 <= @handled_bytes <= @to }
 
 // Whether no more has been counted as handled since `before` than has been passed over.
-spec fn Cursor.counts_from(self, before: Cursor) -> Bool {
+spec fn Reverser.counts_from(self, before: Reverser) -> Bool {
   0 <= @handled_bytes - before.handled_bytes <= @to - before.to
 }
 
@@ -86,13 +86,13 @@ proof fn property(place: Place, source: [u8], order: Order, codes: [u8]) {
   }
 }
 
-proof fn shape_of(code: u8) {
-  spec shape = shapes[code]
-  claim (shape.width > 0) == (grammar.is_leaf_code(code) and code is not 'g' | 'v')
-  claim if shape.width > 0 {
-    shape.width == alignment_for(code)
-      and shape.text_mask == (if code is 's' | 'o' { 0xffff_ffff } else { 0 })
-      and shape.other_bytes == (1 << 64) - (1 << (8 * shape.width))
+proof fn reversal_of(code: u8) {
+  spec reversal = reversals[code]
+  claim (reversal.width > 0) == (grammar.is_leaf_code(code) and code is not 'g' | 'v')
+  claim if reversal.width > 0 {
+    reversal.width == alignment_for(code)
+      and reversal.text_mask == (if code is 's' | 'o' { 0xffff_ffff } else { 0 })
+      and reversal.other_bytes == (1 << 64) - (1 << (8 * reversal.width))
   }
 }
 

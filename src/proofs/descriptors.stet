@@ -1,6 +1,6 @@
 part of descriptors
 
-spec fn Cursor.place(self, out: [u8]) -> Place {
+spec fn Renumberer.place(self, out: [u8]) -> Place {
   Place {
     at: @at,
     pass: Pass {
@@ -14,8 +14,8 @@ spec fn Cursor.place(self, out: [u8]) -> Place {
   }
 }
 
-// Whether the cursor can get to this place without leaving the copy.
-spec fn Cursor.can_reach(self, goal: Place?) -> Bool {
+// Whether the renumberer can get to this place without leaving the copy.
+spec fn Renumberer.can_reach(self, goal: Place?) -> Bool {
   4 * @count <= @to and goal is some(last) and last.pass.to <= last.pass.out.size
 }
 
