@@ -20,7 +20,7 @@ pub type TypeReader {
   latest_start: Size,
   latest_end: Size,
   entries: [Entry; max_signature_size]? = none,  // One for each code, once a long type is met.
-}
+} where latest_start < latest_end or codes.size <= latest_start
   claim @codes.size <= max_signature_size
   claim @codes.get(@latest_start - 1) != 'a' or has_type(@codes, @latest_start, @latest_end)
   claim if @entries is some(entries) {
@@ -59,6 +59,7 @@ pub inline fn TypeReader.element_at(edit self, start: Size) -> Span {
   require start < @codes.size
   proved require 0 < start and @codes[start - 1] == 'a'
   proved require has_type(@codes, start, end_of_type(@codes, start))
+  claim start < result.end  // An importer sees from this that the passes' loops end.
   claim result == Span { start, end: end_of_type(@codes, start) }
 
   if start == @latest_start { return Span { start, end: @latest_end } }
@@ -73,6 +74,7 @@ pub inline fn TypeReader.element_at(edit self, start: Size) -> Span {
 // Returns where it ends, by way of the entries.
 fn TypeReader.look_up(edit self, start: Size) -> Size {
   proved require start < @codes.size and has_type(@codes, start, end_of_type(@codes, start))
+  claim start < result
   claim result == end_of_type(@codes, start)
 
   if @entries is some(entries) and entries[start].size > 0 { return start + entries[start].size }
