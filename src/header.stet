@@ -6,7 +6,6 @@ import ./clear { Clear }
 import ./fields { are_fields, code_at, next_field, required_type }
 import ./format { aligned }
 import ./layout { Layout }
-import ./names
 import ./reading
 import ./scan
 import ./seams { Seams }
@@ -367,75 +366,8 @@ pub fn check_field(field: [u8]) fails Problem {
   }
 }
 
-// Whether a message of this kind has to have the field.
-pub inline fn is_needed(kind: u8, code: u8) -> Bool {
-  claim result == fields.is_needed(kind, code)
-
-  code < 8 and kind < needs.size and (needs[kind] >> code) & 1 == 1
-}
-
-// For a call, a return, an error and a signal, a bit for the code of each field that's needed.
-const needs: [u8; 5] = [0, 0b1010, 0b10_0000, 0b11_0000, 0b1110]
-
-// Checks that the message has the fields that its kind needs, that its names are spelled correctly,
-// that its path and its interface aren't reserved, and that its reply serial isn't 0.
-pub inline fn Index.check_values(self, bytes: [u8], order: Order) fails Problem {
-  proved require @is_true(bytes, order)
-  claim if succeeds { fields.suit_their_kind(bytes, order) }
-
-  present = @present_codes()
-  proof all_indexed(self, bytes, order)
-  missing = if bytes[kind_at] < needs.size { needs[bytes[kind_at]] & ~present } else { 0 }
-  if missing != 0 { fail :bad_field(u8(missing.trailing_zeros())) }
-
-  prove every code: u8 {
-    if 1 <= code <= 7 and fields.is_needed(bytes[kind_at], code) { has_bit(present, code) }
-  }
-
-  @check_unreserved(bytes, order, 1)
-  @check_unreserved(bytes, order, 2)
-
-  // A path's spelling has been checked already.
-  var rest = present & 0b1111_1100
-  while rest != 0 {
-    invariant rest & present & 0b1111_1100 == rest
-    invariant every code: u8 {
-      if 1 <= code <= 7 and not has_bit(rest, code) {
-        fields.suits(bytes[kind_at], code, fields.value_of(bytes, order, code))
-      }
-    }
-
-    code = u8(rest.trailing_zeros())
-    rest &= rest - 1
-    proof indexed_value(self, bytes, order, code)
-    at = round_up(@padding_at[code], 8) + 4
-    number = order.load32(bytes, at)
-    is_allowed = if code == 5 {
-      number != 0
-    } else {
-      names.has_name(code, bytes, at + 4, at + 4 + number)
-    }
-
-    if not is_allowed { fail :bad_field(code) }
-  }
-}
-
-inline fn Index.check_unreserved(self, bytes: [u8], order: Order, code: u8) fails Problem {
-  proved require @is_true(bytes, order) and code is 1 | 2
-  claim if succeeds and fields.value_of(bytes, order, code) is some(value) {
-    fields.text_in(value) is some(text) and not fields.is_reserved(code, text)
-  }
-
-  proof indexed_value(self, bytes, order, code)
-  at = round_up(@padding_at[code], 8) + 8
-
-  // Looking past the text's end takes no branch on its size, or on whether it's there.
-  if not names.may_be_reserved(code, bytes, at) or @padding_at[code] == 0 { return }
-  if names.is_reserved(code, bytes[at..at + order.load32(bytes, at - 4)]) { fail :bad_field(code) }
-}
-
 // A bit for each of the codes 1 to 7 that a field has.
-inline fn Index.present_codes(self) -> u8 {
+pub inline fn Index.present_codes(self) -> u8 {
   claim every code in 1..8 { has_bit(result, code) == (@padding_at[code] != 0) }
 
   var present: u8 = 0

@@ -8,6 +8,7 @@ import ./edited {
   numbers_in, with_numbers,
 }
 import ./elements { ElementTypes }
+import ./field_rules
 import ./fields as header_fields { are_fields, code_at, next_field }
 import ./format { Piece, aligned, encoding, zeros }
 import ./header { Field, Index, body_length_at, fields_at, fields_length_at, last_known_code }
@@ -76,7 +77,7 @@ pub simd fn Message.parse(bytes: [u8]) -> Message fails Problem {
     fail problem
   }
 
-  fields.check_values(bytes, order)
+  field_rules.check_parsed(fields, bytes, order)
   Message { bytes, body, fields }
 }
 
@@ -194,8 +195,7 @@ pub inline fn Message.splice(
   // A broker does this to every message, and where it's inlined the compiler can see that it does.
   if body is none
       and changes is [:set(field, :string(text))]
-      and header.takes_string(field.code())
-      and names.is_allowed(field.code(), text) {
+      and field_rules.allows_name(field.code(), text) {
     proof one_string(self, changes, field.code(), text)
     proof numbers_are_kept(self, changes)
     proof changes_suit(self, changes, @kind())
@@ -411,13 +411,7 @@ fn Message.check_numbers(self, changes: [Change], changed: Codes) -> u8 fails Pr
 
   // A new kind may need a field that the old one didn't. `add_fields` checks those that change.
   proof header.all_indexed(@fields, @bytes, @order())
-  for number in 1..8 {
-    code = u8(number)
-    if header.is_needed(kind, code) and not changed.has(code) and @fields.find_known(code) is none {
-      fail :bad_field(code)
-    }
-  }
-
+  field_rules.check_needed(kind, @fields.present_codes() | u8.wrap(changed.words[0]))
   kind
 }
 
@@ -630,7 +624,7 @@ inline fn add_fields(edit writer: Writer, changes: [Change], kind: u8) fails Pro
     spec before = writer
     if change is :set(field, value) {
       add_field(edit writer, field.code(), value)
-    } else if change is :remove(field) and header.is_needed(kind, field.code()) {
+    } else if change is :remove(field) and field_rules.is_needed(kind, field.code()) {
       fail :bad_field(field.code())
     }
 
@@ -671,7 +665,7 @@ inline fn add_field(edit writer: Writer, code: u8, value: Part) fails Problem {
 
   claim if succeeds { header_fields.is_allowed(code, joined.part_pieces(value)) }
 
-  if value is :string(text) and header.takes_string(code) and names.is_allowed(code, text) {
+  if value is :string(text) and field_rules.allows_name(code, text) {
     proof basic_field(code, "s", format.string(text), at, writer.order)
     writer.add_string_field(header.tag_of(code), text)
     if writer.bytes.size > max_message_size { fail :message_too_long }
@@ -693,18 +687,5 @@ inline fn add_field(edit writer: Writer, code: u8, value: Part) fails Problem {
   // It's in a struct, which is in an array.
   parts.add_variant(edit writer, value, 2, edit element_types)
   header.check_field(writer.bytes[start..])
-  if not is_allowed(code, value) { fail :bad_field(code) }
-}
-
-// Whether a new name is spelled correctly, a new path or interface isn't reserved, and a new reply
-// serial isn't 0.
-fn is_allowed(code: u8, value: Part) -> Bool {
-  claim if result { header_fields.is_allowed(code, joined.part_pieces(value)) }
-
-  if code == Field.reply_serial.code() { return value.as_uint32() is some(serial) and serial != 0 }
-  if code == Field.path.code() {
-    return value.as_text() is some(path) and not names.is_reserved(code, path)
-  }
-
-  not header.takes_string(code) or (value.as_text() is some(text) and names.is_allowed(code, text))
+  if not field_rules.allows(code, value) { fail :bad_field(code) }
 }

@@ -1,15 +1,16 @@
-// How the names in a header are spelled, and which are reserved. Each function takes the code of
-// the name's field.
+// How the names in a header are spelled. Each function takes the code of the name's field.
 
 import masks
 import ./fields { fits_in_name }
+import ./header { Field }
 import ./scan { window }
 
 pub const max_name_size = 255
-const member_code = 3
+const member_code = Field.member.code()
 
-// A destination or a sender.
-inline fn is_bus_name(code: u8) -> Bool { code is 6 | 7 }
+inline fn is_bus_name(code: u8) -> Bool {
+  code == Field.destination.code() or code == Field.sender.code()
+}
 
 // The sorts of byte that a name may have, as bits.
 const letter: u8 = 1
@@ -33,31 +34,7 @@ table sort_of(byte: u8) -> u8 {
   else                          => 0
 }
 
-const reserved_path = "/org/freedesktop/DBus/Local"
-const reserved_interface = "org.freedesktop.DBus.Local"
-
-// A receiver hangs up on a path or an interface that begins with the reserved one.
-pub inline fn is_reserved(code: u8, text: [u8]) -> Bool {
-  claim result == fields.is_reserved(code, text)
-
-  (code == 1 and text.starts_with(reserved_path))
-    or (code == 2 and text.starts_with(reserved_interface))
-}
-
-// Whether the text that begins at `start` has the L of "Local" where a reserved one does.
-pub inline fn may_be_reserved(code: u8, bytes: [u8], start: Size) -> Bool {
-  size = if code == 1 { reserved_path.size } else { reserved_interface.size }
-  bytes.get(start + size - "Local".size) == 'L'
-}
-
-// Whether a field that takes a name may have this one.
-pub inline fn is_allowed(code: u8, text: [u8]) -> Bool {
-  claim result == (fields.is_name(code, text) and not fields.is_reserved(code, text))
-
-  is_name(code, text) and not is_reserved(code, text)
-}
-
-inline fn is_name(code: u8, text: [u8]) -> Bool {
+pub inline fn is_name(code: u8, text: [u8]) -> Bool {
   claim result == fields.is_name(code, text)
 
   if text.is_empty() or text.size > max_name_size { return false }
