@@ -8,6 +8,7 @@ must only panic explicitly
 must terminate
 must be proved
 
+import ./src/changes
 import ./src/edits
 import ./src/format
 import ./src/header
@@ -18,7 +19,7 @@ import ./src/paths
 import ./src/values
 import ./src/wire
 
-pub type Change = message.Change
+pub type Change = changes.Change
 pub type Edit = edits.Edit
 pub type Edited = joining.Edited
 pub type Fault = wire.Fault

@@ -2,7 +2,8 @@
 
 part proofs/message
 
-import ./descriptors
+import ./changes { Change, Codes, Plan, changes_suit, field_is_kept, is_fair }
+import ./declared
 import ./edited {
   Header, changed_codes, changes_work, code_of, field_work, new_field, new_fields, new_numbers,
   numbers_in, with_numbers,
@@ -16,6 +17,7 @@ import ./joined { Work }
 import ./layout { Ceiling }
 import ./moving
 import ./names
+import ./numbers
 import ./parts { Part, Spliced }
 import ./reading { are_zeros, uint32_at }
 import ./signature as signatures
@@ -26,23 +28,12 @@ import ./wire {
 }
 import ./writer { FileCount, Writer }
 
-// A change to a header. A field that's set goes after the fields that are kept.
-pub type Change =
-  | set(Field, Part)
-  | remove(Field)
-  | remove_unknown  // Drops every field from code 10 up that the message came with.
-  | set_kind(u8)    // The result has to have the fields that this kind needs.
-  | set_flags(u8)   // Replaces all of the old flags.
-  | set_serial(u32)
-
-inline fn Change.code(self) -> u8? {
-  claim result == code_of(self)
-
-  if self is :set(field, _) | :remove(field) { field.code() } else { none }
-}
-
 // A well-formed message, which borrows its bytes.
-pub type Message { pub readonly bytes: [u8], pub readonly body: Values, fields: Index }
+pub type Message {
+  pub readonly bytes: [u8],
+  pub readonly body: Values,
+  internal readonly fields: Index,
+}
   claim @bytes.size <= max_message_size and @fields.is_true(@bytes, @body.order)
 
   // The body starts after the header and its zero padding, and fills the rest of the bytes.
@@ -197,7 +188,7 @@ pub inline fn Message.splice(
       and changes is [:set(field, :string(text))]
       and field_rules.allows_name(field.code(), text) {
     proof one_string(self, changes, field.code(), text)
-    proof numbers_are_kept(self, changes)
+    proof numbers.are_kept(self, changes)
     proof changes_suit(self, changes, @kind())
     return @set_string(field.code(), text, buffer)
   }
@@ -299,53 +290,26 @@ simd fn Message.rebuild(self, changes: [Change], body: [Part]?, take buffer: Lis
     edited.has_its_numbers(result.bytes, self, changes) and edited.are_fair_numbers(changes)
   }
 
-  var dropped = Codes {}, size: Size = @fields.end, drops_unknown = false, sets_numbers = false
-  for done, change in changes {
-    invariant dropped.are(changed_codes(changes[..done])) and size <= max_message_size
-    invariant edited.are_distinct(changes[..done])
-    invariant drops_unknown == edited.removes_unknown(changes[..done])
-    invariant sets_numbers or sets_no_number(changes[..done])
-
-    proof one_more_distinct(changes, done)
-    prove changes[..done + 1][..done] == changes[..done]
-    code = change.code() else {
-      if change is :remove_unknown { drops_unknown = true } else { sets_numbers = true }
-      continue
-    }
-
-    if code == Field.signature.code() or dropped.has(code) { fail :bad_field(code) }
-    dropped.add(code)
-    if change is :set(_, value) {
-      size = min(size + parts.likely_part_size(value), max_message_size)
-    }
-  }
-
-  // The kind, flags and serial get passes of their own, so that other splices don't pay for them.
-  kind = if sets_numbers { @check_numbers(changes, dropped) } else { @kind() }
-  proof if not sets_numbers { numbers_are_kept(self, changes) }
-
-  // This comes afterward, so that it doesn't count as a change to any one field.
-  if drops_unknown { dropped.add_unknown() }
-
+  var plan = Plan(self, changes)
   var signature = List<u8>(), has_new_signature = false
   if body is some(list) {
     signature = parts.signature_of(list)
     has_new_signature = signature != @body.signature
-    if has_new_signature { dropped.add(Field.signature.code()) }
-    size += signature.size + 16 + parts.likely_size(list)
+    if has_new_signature { plan.dropped.add(Field.signature.code()) }
+    plan.size += signature.size + 16 + parts.likely_size(list)
   } else {
     signature = @copy_signature()
-    size += @body.bytes().size + 8
+    plan.size += @body.bytes().size + 8
   }
 
   buffer.clear()
   var writer = Writer { bytes: buffer, order: @order() }
-  writer.reserve(min(size, max_message_size))
+  writer.reserve(min(plan.size, max_message_size))
   spec head = edited.header_for(self, changes, body)
-  @copy_header(edit writer, dropped, proof_only(head))
+  @copy_header(edit writer, plan.dropped, proof_only(head))
   spec kept = writer
-  add_fields(edit writer, changes, kind)
-  proof changes_suit(self, changes, kind)
+  add_fields(edit writer, changes, plan.kind)
+  proof changes_suit(self, changes, plan.kind)
   spec changed = writer
   if has_new_signature and not signature.is_empty() { add_signature_field(edit writer, signature) }
 
@@ -359,7 +323,7 @@ simd fn Message.rebuild(self, changes: [Change], body: [Part]?, take buffer: Lis
     writer.files_needed = 0  // Only the body's descriptors have to be declared.
     var element_types = ElementTypes()
     parts.add_parts(edit writer, list, 0, edit element_types)
-    @check_declared(writer.files_needed, changes)
+    declared.check(self, writer.files_needed, changes)
     proof reading.uint32_is_word(@bytes, head.order, body_length_at)
     prove writer.bytes[4..8] == @bytes[4..8]
     writer.correct_length(body_length_at, @body.bytes().size, u32(writer.bytes.size - body_at))
@@ -367,156 +331,19 @@ simd fn Message.rebuild(self, changes: [Change], body: [Part]?, take buffer: Lis
   } else {
     proof body_is_kept(self, head, all, front)
     writer.copy_stretch(@body.bytes())
-    if dropped.has(Field.unix_fds.code()) { @check_kept_body(edit writer, changes) }
+    if plan.dropped.has(Field.unix_fds.code()) {
+      declared.check_kept_body(self, edit writer, changes)
+    }
   }
 
   spec pieces = if body is some(list) { joined.pieces_of(list) } else { @body.pieces() }
   prove writer.bytes == edited.message_encoding(@bytes, head.order, all, pieces)
-  proof numbers_commute(head, all, pieces, new_numbers(self, changes))
-  if sets_numbers {
-    return @write_numbers(parts.finish(writer, 0, signature), changes)
+  proof numbers.commute(head, all, pieces, new_numbers(self, changes))
+  if plan.sets_numbers {
+    return numbers.write(self, parts.finish(writer, 0, signature), changes)
   }
 
   parts.finish(writer, 0, signature)
-}
-
-// Checks the changes to the kind, the flags and the serial, and returns the result's kind.
-fn Message.check_numbers(self, changes: [Change], changed: Codes) -> u8 fails Problem {
-  proved require changed.are(changed_codes(changes))
-  claim if succeeds {
-    edited.are_fair_numbers(changes)
-      and result == new_numbers(self, changes).kind
-      and keeps_needed(self, changes, result)
-  }
-
-  var kind = @kind(), has_kind = false, has_flags = false, has_serial = false
-  for done, change in changes {
-    // The changes so far are fair, and the variables say what those have set.
-    invariant edited.are_fair_numbers(changes[..done])
-      and kind == new_numbers(self, changes[..done]).kind
-    invariant has_kind == edited.sets_kind(changes[..done])
-      and has_flags == edited.sets_flags(changes[..done])
-      and has_serial == edited.sets_serial(changes[..done])
-
-    match change {
-      :set_kind(new_kind) => {
-        if new_kind == 0 or replace(edit has_kind, true) { fail :bad_kind }
-        kind = new_kind
-      }
-      :set_flags(_) => if replace(edit has_flags, true) { fail :bad_flags }
-      :set_serial(serial) => if serial == 0 or replace(edit has_serial, true) { fail :bad_serial }
-      :set(_, _) | :remove(_) | :remove_unknown => {}
-    }
-  }
-
-  // A new kind may need a field that the old one didn't. `add_fields` checks those that change.
-  proof header.all_indexed(@fields, @bytes, @order())
-  field_rules.check_needed(kind, @fields.present_codes() | u8.wrap(changed.words[0]))
-  kind
-}
-
-// The old kind, flags and serial arrived in a stretch. This rewrites those that differ.
-fn Message.write_numbers(self, take spliced: Spliced, changes: [Change]) -> Spliced {
-  proved require edited.are_fair_numbers(changes) and spliced.handled_bytes <= max_message_size
-  proved require has_old_numbers(spliced.bytes, self)
-  claim is_rewritten(result, old spliced, self, changes)
-  claim edited.has_its_numbers(result.bytes, self, changes)
-
-  spec before = spliced
-  proof numbers_are_kept(self, changes[..0])
-  for done, change in changes {
-    invariant is_rewritten(spliced, before, self, changes[..done])
-
-    proof fair_start(changes, done + 1)
-    proof numbers_agree(self, changes[..done])
-    prove changes[..done + 1][..done] == changes[..done]
-    if change is :set_kind(kind) and kind != @kind() {
-      spliced.bytes[header.kind_at] = kind
-      spliced.handled_bytes += 1
-    } else if change is :set_flags(flags) and flags != @flags() {
-      spliced.bytes[header.flags_at] = flags
-      spliced.handled_bytes += 1
-    } else if change is :set_serial(serial) and serial != @serial() {
-      @order().store32(edit spliced.bytes, header.serial_at, serial)
-      spliced.handled_bytes += 4
-    }
-  }
-
-  proof numbers_agree(self, changes)
-  proof numbers_read_back(before.bytes, @body.order, new_numbers(self, changes))
-  spliced
-}
-
-// Checks the descriptors in the copy of the body that the writer ends with. It changes no byte.
-fn Message.check_kept_body(self, edit writer: Writer, changes: [Change]) fails Problem {
-  spec body_at = old writer.bytes.size - @body.bytes().size
-  proved require writer.has_counts() and writer.order == @body.order
-  proved require body_at >= 0 and body_at % 8 == 0 and writer.bytes[body_at..] == @body.bytes()
-  claim if succeeds { edited.declares_its_files(self, changes, none) }
-  claim if succeeds {
-    writer == Writer { ..old writer, files_needed: writer.files_needed }
-  }
-
-  proof parts.unchanged(@body, 0)
-  if @body.bytes().is_empty() or not @body.layout.ceiling.may_hold_descriptors { return }
-  proof body_is_in_step(self, body_at)
-  writer.files_needed = 0
-  _ = descriptors.renumber(edit writer, @body, writer.bytes.size - @body.bytes().size, 0)
-  @check_declared(writer.files_needed, changes)
-}
-
-inline fn Message.check_declared(self, files_needed: FileCount, changes: [Change]) fails Problem {
-  if files_needed > 0 and files_needed > @declared_files(changes) {
-    fail :undeclared_descriptor(u32(files_needed - 1))
-  }
-}
-
-// The `unix_fds` of the changed message, which is 0 if it has none.
-fn Message.declared_files(self, changes: [Change]) -> u32 fails Problem {
-  claim if succeeds and result > 0 {
-    edited.new_value(self, changes, 9) is some(value) and header_fields.number_in(value) == result
-  }
-
-  code = Field.unix_fds.code()
-  for at, change in reverse changes {
-    invariant edited.new_value(self, changes, 9) == edited.new_value(self, changes[..at], 9)
-
-    if change.code() != code { continue }
-    :set(_, value) = change else return 0
-    return value.as_uint32() else fail :bad_field(code)
-  }
-
-  proof header.indexed_value(@fields, @bytes, @order(), code)
-  at = @fields.find_known(code) else return 0
-  @order().load32(@bytes, at + 4)
-}
-
-// A set of fields' codes.
-type Codes { words: [u64; 4] = [0; 4] }
-
-inline fn Codes.has(self, code: u8) -> Bool { (@words[code >> 6] >> (code & 63)) & 1 == 1 }
-
-inline fn Codes.add(edit self, code: u8) {
-  claim every other: u8 { @has(other) == (other == code or (old self).has(other)) }
-
-  @words[code >> 6] |= 1 << (code & 63)
-}
-
-inline fn Codes.add_unknown(edit self) {
-  claim every code: u8 {
-    @has(code) == (code > last_known_code or (old self).has(code))
-  }
-
-  all = u64.max_value()
-  @words = [@words[0] | (all <<% (last_known_code + 1)), all, all, all]
-}
-
-inline fn Codes.has_unknown(self) -> Bool {
-  claim result
-    or (@words[0] < 1 << 10
-      and every code: u8 { @has(code) == (code < 10 and has_bit(@words[0], code)) })
-
-  (@words[0] >> (last_known_code + 1)) | @words[1] | @words[2] | @words[3] != 0
 }
 
 // Copies the fixed bytes and the fields that are kept. Every field is aligned to 8, so they're all
@@ -539,7 +366,7 @@ inline fn Message.copy_header(self, edit writer: Writer, dropped: Codes, head: P
       at = @end_of_field(at)
     }
   } else {
-    while @fields.first_from(rest, dropped.words[0]) is some(at) {
+    while @fields.first_from(rest, dropped.low_bits()) is some(at) {
       invariant has_header(writer, head, rest, 0) and (rest == 0 or is_boundary(head, rest))
       decreases @fields.end - rest
 

@@ -247,7 +247,7 @@ proof fn message_ends(head: Header, all: [Piece], body: [Piece], front: [u8], by
 }
 
 // A body starts at a multiple of 8, so a fresh encoding of one that's kept is a copy of it.
-proof fn body_is_in_step(message: Message, at: Int) {
+pub proof fn body_is_in_step(message: Message, at: Int) {
   require at >= 0, at % 8 == 0
   claim encoding(message.body.pieces(), at, message.body.order) == message.body.bytes()
 
@@ -269,10 +269,6 @@ proof fn body_is_kept(message: Message, head: Header, all: [Piece], front: [u8])
 
 spec fn Message.has(self, head: Header) -> Bool {
   head.bytes == @bytes and head.order == @body.order
-}
-
-spec fn Codes.are(self, codes: [u8]) -> Bool {
-  every code: u8 { @has(code) == codes.has(code) }
 }
 
 proof fn all_fields(
@@ -343,142 +339,4 @@ proof fn one_string(message: Message, changes: [Change], code: u8, text: [u8]) {
     == head.kept_fields() + string_field(code, text)
   claim changes_work(changes, 16 + encoding(head.kept_fields(), 16, head.order).size, head.order)
     == Work {}
-}
-
-// Whether the change leaves its field as a message of this kind may have it.
-spec fn is_fair(kind: u8, change: Change) -> Bool {
-  value: List<Piece>? = if change is :set(_, part) { joined.part_pieces(part) } else { none }
-  code = code_of(change) else return true
-  header_fields.suits(kind, code, value)
-}
-
-// Whether each field that isn't changed is as a message of this kind may have it.
-spec fn keeps_needed(message: Message, changes: [Change], kind: u8) -> Bool {
-  every code: u8 {
-    if 1 <= code <= 7 and not changed_codes(changes).has(code) {
-      header_fields.suits(
-        kind,
-        code,
-        header_fields.value_of(message.bytes, message.body.order, code),
-      )
-    }
-  }
-}
-
-proof fn changes_suit(message: Message, changes: [Change], kind: u8) {
-  require every change in changes { is_fair(kind, change) }
-  require kind == new_numbers(message, changes).kind, keeps_needed(message, changes, kind)
-  claim edited.suits_its_kind(message, changes)
-
-  prove every code: u8 {
-    if 1 <= code <= 7 {
-      header_fields.suits(kind, code, edited.new_value(message, changes, code))
-    }
-  } by {
-    field_suits(message, changes, kind, code)
-  }
-}
-
-proof fn field_suits(message: Message, changes: [Change], kind: u8, code: u8) {
-  require every change in changes { is_fair(kind, change) }
-
-  spec value = edited.new_value(message, changes, code)
-  claim if changed_codes(changes).has(code) {
-    header_fields.suits(kind, code, value)
-  } else {
-    value == header_fields.value_of(message.bytes, message.body.order, code)
-  }
-
-  decreases changes.size
-
-  if changes.size > 0 {
-    field_suits(message, changes[..changes.size - 1], kind, code)
-  }
-}
-
-proof fn field_is_kept(message: Message, changes: [Change], code: u8) {
-  claim changed_codes(changes).has(code)
-    or edited.new_value(message, changes, code) == edited.new_value(message, [], code)
-  decreases changes.size
-
-  if changes.size > 0 { field_is_kept(message, changes[..changes.size - 1], code) }
-}
-
-proof fn one_more_distinct(changes: [Change], done: Int) {
-  require 0 <= done < changes.size, edited.are_distinct(changes[..done])
-  claim (code_of(changes[done]) is some(code) and changed_codes(changes[..done]).has(code))
-    or edited.are_distinct(changes[..done + 1])
-}
-
-spec fn sets_no_number(changes: [Change]) -> Bool {
-  every change in changes { change is :set(_, _) | :remove(_) | :remove_unknown }
-}
-
-// Whether the bytes have the message's own kind, flags and serial.
-spec fn has_old_numbers(bytes: [u8], message: Message) -> Bool {
-  12 <= bytes.size and bytes[..4] == message.bytes[..4] and bytes[8..12] == message.bytes[8..12]
-}
-
-// Whether this is `before` with the numbers that the changes set, and with their bytes counted.
-spec fn is_rewritten(
-  spliced: Spliced,
-  before: Spliced,
-  message: Message,
-  changes: [Change],
-) -> Bool {
-  spliced.bytes == with_numbers(before.bytes, message.body.order, new_numbers(message, changes))
-    and spliced.handled_bytes == before.handled_bytes + edited.rewritten_bytes(message, changes)
-    and spliced.stretches == before.stretches
-    and spliced.signature == before.signature
-}
-
-proof fn numbers_are_kept(message: Message, changes: [Change]) {
-  require sets_no_number(changes)
-
-  spec numbers = numbers_in(message.bytes, message.body.order)
-  claim edited.are_fair_numbers(changes) and new_numbers(message, changes) == numbers
-  claim with_numbers(message.bytes, message.body.order, numbers) == message.bytes
-
-  decreases changes.size
-
-  if changes.size > 0 { numbers_are_kept(message, changes[..changes.size - 1]) }
-}
-
-proof fn fair_start(changes: [Change], count: Int) {
-  require 0 <= count <= changes.size, edited.are_fair_numbers(changes)
-  claim edited.are_fair_numbers(changes[..count])
-  decreases changes.size
-
-  if count < changes.size { fair_start(changes[..changes.size - 1], count) }
-}
-
-proof fn numbers_agree(message: Message, changes: [Change]) {
-  spec (before, after) =
-    (numbers_in(message.bytes, message.body.order), new_numbers(message, changes))
-  claim 0 <= after.serial < 1 << 32
-  claim edited.sets_kind(changes) or after.kind == before.kind
-  claim edited.sets_flags(changes) or after.flags == before.flags
-  claim edited.sets_serial(changes) or after.serial == before.serial
-  claim if edited.are_fair_numbers(changes) {
-    every change in changes { edited.agrees_with(change, after) }
-  }
-
-  decreases changes.size
-
-  if changes.size > 0 { numbers_agree(message, changes[..changes.size - 1]) }
-}
-
-proof fn numbers_read_back(bytes: [u8], order: Order, numbers: edited.Numbers) {
-  require 12 <= bytes.size, 0 <= numbers.serial < 1 << 32
-  claim numbers_in(with_numbers(bytes, order, numbers), order) == numbers
-}
-
-// Setting the numbers after a message is encoded is the same as setting them before.
-proof fn numbers_commute(head: Header, all: [Piece], body: [Piece], numbers: edited.Numbers) {
-  require 12 <= head.bytes.size
-  claim with_numbers(
-    edited.message_encoding(head.bytes, head.order, all, body),
-    head.order,
-    numbers,
-  ) == edited.message_encoding(with_numbers(head.bytes, head.order, numbers), head.order, all, body)
 }
