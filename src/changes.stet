@@ -10,7 +10,7 @@ import ./joined
 import ./message { Message }
 import ./numbers { sets_no_number }
 import ./parts { Part }
-import ./wire { Problem, max_message_size }
+import ./wire { Problem, max_message_size, max_signature_size }
 
 // A change to a header. A field that's set goes after the fields that are kept.
 pub type Change =
@@ -27,9 +27,11 @@ pub inline fn Change.code(self) -> u8? {
   if self is :set(field, _) | :remove(field) { field.code() } else { none }
 }
 
-// What a list of changes comes to, for one message.
+// What some changes and a new body come to, for one message.
 pub data Plan {
   dropped: Codes,  // The old fields that are left out.
+  signature: List<u8>,
+  has_new_signature: Bool,
   kind: u8,
   sets_numbers: Bool,  // Whether the kind, the flags or the serial is set.
   size: Size,          // About how many bytes the result will take.
@@ -37,11 +39,17 @@ pub data Plan {
 
 // Refuses a change to the signature, a second change to anything, and a kind or a serial that the
 // message can't have. The fields' new values are checked later, as they're written.
-pub inline fn Plan.new(message: Message, changes: [Change]) -> Plan fails Problem {
+pub inline fn Plan.new(message: Message, changes: [Change], body: [Part]?) -> Plan fails Problem {
   claim if succeeds {
-    result.dropped.are(edited.header_for(message, changes, none).dropped)
+    result.dropped.are(edited.header_for(message, changes, body).dropped)
       and edited.are_distinct(changes)
       and result.size <= max_message_size
+  }
+
+  claim if succeeds {
+    result.signature == edited.new_signature(message, body)
+      and result.signature.size <= max_signature_size
+      and result.has_new_signature == (result.signature != message.body.signature)
   }
 
   claim if succeeds {
@@ -82,7 +90,19 @@ pub inline fn Plan.new(message: Message, changes: [Change]) -> Plan fails Proble
   // This comes afterward, so that it doesn't count as a change to any one field.
   if drops_unknown { dropped.add_unknown() }
 
-  Plan { dropped, kind, sets_numbers, size }
+  var signature = List<u8>(), has_new_signature = false
+  if body is some(list) {
+    signature = parts.signature_of(list)
+    has_new_signature = signature != message.body.signature
+    if has_new_signature { dropped.add(Field.signature.code()) }
+    size += signature.size + 16 + parts.likely_size(list)
+  } else {
+    signature = message.copy_signature()
+    size += message.body.bytes().size + 8
+  }
+
+  size = min(size, max_message_size)
+  Plan { dropped, signature, has_new_signature, kind, sets_numbers, size }
 }
 
 // A set of fields' codes.
@@ -90,7 +110,7 @@ pub type Codes { words: [u64; 4] = [0; 4] }
 
 pub inline fn Codes.has(self, code: u8) -> Bool { (@words[code >> 6] >> (code & 63)) & 1 == 1 }
 
-pub inline fn Codes.add(edit self, code: u8) {
+inline fn Codes.add(edit self, code: u8) {
   claim every other: u8 { @has(other) == (other == code or (old self).has(other)) }
 
   @words[code >> 6] |= 1 << (code & 63)

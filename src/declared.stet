@@ -5,8 +5,9 @@ import ./descriptors
 import ./edited
 import ./fields
 import ./header { Field }
-import ./message as messages { Message }
+import ./message { Message }
 import ./parts
+import ./rebuild
 import ./wire { Problem }
 import ./writer { FileCount, Writer }
 
@@ -29,21 +30,14 @@ pub fn check_kept_body(message: Message, edit writer: Writer, changes: [Change])
     writer == Writer { ..old writer, files_needed: writer.files_needed }
   }
 
-  proof parts.unchanged(message.body, 0)
-  if message.body.bytes().is_empty() or not message.body.layout.ceiling.may_hold_descriptors {
-    return
-  }
-
-  proof messages.body_is_in_step(message, body_at)
+  body = message.body
+  proof parts.unchanged(body, 0)
+  if body.bytes().is_empty() or not body.layout.ceiling.may_hold_descriptors { return }
+  proof rebuild.body_is_in_step(message, body_at)
 
   // Renumbering by 0 leaves every descriptor as it is, and records the largest in `files_needed`.
   writer.files_needed = 0
-  _ = descriptors.renumber(
-    edit writer,
-    message.body,
-    writer.bytes.size - message.body.bytes().size,
-    0,
-  )
+  _ = descriptors.renumber(edit writer, body, writer.bytes.size - body.bytes().size, 0)
   check(message, writer.files_needed, changes)
 }
 

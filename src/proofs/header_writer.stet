@@ -1,4 +1,4 @@
-part of message
+part of header_writer
 
 // Whether the header's fields are well formed.
 spec fn is_whole(head: Header) -> Bool {
@@ -97,7 +97,7 @@ proof fn kept_run(head: Header, start: Int, end: Int, at: Int) {
     and head.work(start, end).copied_bytes <= end - aligned(start, 8)
   decreases end - start
 
-  header_fields.step(head.bytes, head.order, 16, start, end)
+  fields.step(head.bytes, head.order, 16, start, end)
   if next_field(head.bytes, head.order, start) is some(next) {
     kept_field(head, start, next, at)
     if next < end {
@@ -116,7 +116,7 @@ proof fn run_fits(head: Header, start: Int, end: Int) {
     start <= end
   claim start == end or aligned(start, 8) < end
 
-  if 0 < start < end { header_fields.step(head.bytes, head.order, 16, start, end) }
+  if 0 < start < end { fields.step(head.bytes, head.order, 16, start, end) }
 }
 
 proof fn run_copied(head: Header, before: Writer, writer: Writer, start: Int, end: Int) {
@@ -143,7 +143,7 @@ proof fn field_dropped(head: Header, writer: Writer, at: Int) {
     and is_boundary(head, next)
     and has_header(writer, head, next, 0)
 
-  header_fields.step(head.bytes, head.order, 16, at, head.end())
+  fields.step(head.bytes, head.order, 16, at, head.end())
   if next_field(head.bytes, head.order, at) is some(next) { kept_both(head, 16, at, next) }
 }
 
@@ -225,50 +225,29 @@ proof fn basic_field(code: u8, codes: [u8], value: Piece, at: Int, order: Order)
       + format.piece_encoding(value, aligned(at, 8) + 4, order)
 }
 
-spec fn string_field(code: u8, text: [u8]) -> List<Piece> {
+pub spec fn string_field(code: u8, text: [u8]) -> List<Piece> {
   edited.field(code, [format.signature("s")] + [format.string(text)])
 }
 
 // Whether the bytes are a header with these fields, up to the body. Its length is still the
 // original's.
-spec fn is_header(bytes: [u8], head: Header, all: [Piece]) -> Bool {
+pub spec fn is_header(bytes: [u8], head: Header, all: [Piece]) -> Bool {
   array = format.piece_encoding(:array(8, all), 12, head.order)
   12 <= head.bytes.size and bytes == head.bytes[..12] + array + zeros(12 + array.size, 8)
 }
 
-proof fn message_ends(head: Header, all: [Piece], body: [Piece], front: [u8], bytes: [u8]) {
-  spec values = encoding(body, front.size, head.order)
-
-  require is_header(front, head, all)
-  require bytes
-    == front[..4] + format.in_order(format.word(values.size), head.order) + front[8..] + values
-
-  claim bytes == edited.message_encoding(head.bytes, head.order, all, body)
+// Whether the writer holds a header with these fields, up to the body, and has copied what it
+// should. One length in it may have been corrected.
+pub spec fn has_whole_header(writer: Writer, head: Header, all: [Piece], work: Work) -> Bool {
+  is_header(writer.bytes, head, all)
+    and writer.order == head.order
+    and writer.bytes.size <= max_message_size
+    and 12 + max(work.copied_bytes, 0) <= writer.copied_bytes <= writer.bytes.size
+    and 0 <= writer.stretches <= min(work.stretches + 1, writer.bytes.size)
 }
 
-// A body starts at a multiple of 8, so a fresh encoding of one that's kept is a copy of it.
-pub proof fn body_is_in_step(message: Message, at: Int) {
-  require at >= 0, at % 8 == 0
-  claim encoding(message.body.pieces(), at, message.body.order) == message.body.bytes()
-
-  body = message.body
-  values.layout_is_true(body)
-  moving.in_step_is_a_copy(
-    body.message, body.order, body.layout.start, body.layout.end, body.signature, at,
-  )
-}
-
-proof fn body_is_kept(message: Message, head: Header, all: [Piece], front: [u8]) {
-  require head.bytes == message.bytes, head.order == message.body.order, is_header(front, head, all)
-  claim front + message.body.bytes()
-    == edited.message_encoding(head.bytes, head.order, all, message.body.pieces())
-
-  body_is_in_step(message, front.size)
-  reading.uint32_is_word(head.bytes, head.order, 4)
-}
-
-spec fn Message.has(self, head: Header) -> Bool {
-  head.bytes == @bytes and head.order == @body.order
+pub spec fn is_of(head: Header, message: Message) -> Bool {
+  head.bytes == message.bytes and head.order == message.body.order
 }
 
 proof fn all_fields(
@@ -309,34 +288,4 @@ proof fn all_fields(
     work,
   )
   format.encoding_of_both(new_fields(changes), last, kept.bytes.size, head.order)
-}
-
-// What `splice` claims, for one new field that isn't moved from anywhere and the same body.
-spec fn is_stamped(spliced: Spliced, message: Message, head: Header, added: [Piece]) -> Bool {
-  work = head.work(16, head.end())
-  spliced.bytes == edited.message_encoding(
-    message.bytes,
-    head.order,
-    head.kept_fields() + added,
-    message.body.pieces(),
-  )
-    and spliced.signature == message.body.signature
-    and spliced.handled_bytes
-      <= spliced.bytes.size - 8 - work.copied_bytes - message.body.bytes().size
-    and spliced.stretches <= 2 + work.stretches
-}
-
-proof fn one_string(message: Message, changes: [Change], code: u8, text: [u8]) {
-  require changes.size == 1,
-    code_of(changes[0]) == code,
-    changes[0] is :set(_, :string(given)) and given == text
-
-  spec head = Header { bytes: message.bytes, order: message.body.order, dropped: [code] }
-  claim edited.header_for(message, changes, none) == head
-  claim head.kept_fields()
-      + new_fields(changes)
-      + edited.signature_field(message, message.body.signature)
-    == head.kept_fields() + string_field(code, text)
-  claim changes_work(changes, 16 + encoding(head.kept_fields(), 16, head.order).size, head.order)
-    == Work {}
 }
