@@ -9,10 +9,10 @@ must terminate
 must be proved
 
 import ./src/changes
+import ./src/definitions/format
+import ./src/definitions/joined
 import ./src/edits
-import ./src/format
 import ./src/header
-import ./src/joined
 import ./src/message
 import ./src/parts as joining
 import ./src/paths

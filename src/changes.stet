@@ -2,15 +2,15 @@
 
 part proofs/changes
 
-import ./edited { changed_codes, code_of, new_numbers }
-import ./fields
-import ./format { Piece }
 import ./header { Field, last_known_code }
-import ./joined
 import ./message { Message }
 import ./numbers { sets_no_number }
 import ./parts { Part }
 import ./wire { Problem, max_message_size, max_signature_size }
+import ./definitions/fields
+import ./definitions/format { Piece }
+import ./definitions/header_changes { changed_codes, code_of, new_numbers }
+import ./definitions/joined
 
 // A change to a header. A field that's set goes after the fields that are kept.
 pub type Change =
@@ -41,19 +41,19 @@ pub data Plan {
 // message can't have. The fields' new values are checked later, as they're written.
 pub inline fn Plan.new(message: Message, changes: [Change], body: [Part]?) -> Plan fails Problem {
   claim if succeeds {
-    result.dropped.are(edited.header_for(message, changes, body).dropped)
-      and edited.are_distinct(changes)
+    result.dropped.are(header_changes.header_for(message, changes, body).dropped)
+      and header_changes.are_distinct(changes)
       and result.size <= max_message_size
   }
 
   claim if succeeds {
-    result.signature == edited.new_signature(message, body)
+    result.signature == header_changes.new_signature(message, body)
       and result.signature.size <= max_signature_size
       and result.has_new_signature == (result.signature != message.body.signature)
   }
 
   claim if succeeds {
-    edited.are_fair_numbers(changes)
+    header_changes.are_fair_numbers(changes)
       and result.kind == new_numbers(message, changes).kind
       and keeps_needed(message, changes, result.kind)
       and (result.sets_numbers or sets_no_number(changes))
@@ -65,8 +65,8 @@ pub inline fn Plan.new(message: Message, changes: [Change], body: [Part]?) -> Pl
   var sets_numbers = false
   for done, change in changes {
     invariant dropped.are(changed_codes(changes[..done])) and size <= max_message_size
-    invariant edited.are_distinct(changes[..done])
-    invariant drops_unknown == edited.removes_unknown(changes[..done])
+    invariant header_changes.are_distinct(changes[..done])
+    invariant drops_unknown == header_changes.removes_unknown(changes[..done])
     invariant sets_numbers or sets_no_number(changes[..done])
 
     proof one_more_distinct(changes, done)

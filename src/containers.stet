@@ -1,10 +1,10 @@
 // Steps into a container that has already been checked, without reading what it holds.
 
-import ./format { alignment_for }
-import ./grammar { is_type }
-import ./reading { read_values, signature_end }
 import ./type_reader { Form }
 import ./wire { Order, alignment_of, max_message_size, round_up }
+import ./definitions/format { alignment_for }
+import ./definitions/grammar { is_type }
+import ./definitions/reading { read_values, signature_end }
 
 pub data Contents {
   form: Form,

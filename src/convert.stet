@@ -5,16 +5,17 @@
 part proofs/convert
 
 import ./containers
-import ./format { aligned, alignment_for, encoding }
-import ./reading
-import ./reversing { Place, flipped, other }
-import ./grammar { has_types, is_type }
 import ./type_reader { Span, TypeReader }
 import ./values as checked { Values }
 import ./wire {
   Alignment, Order, Problem, alignment_of, max_message_size, max_signature_size, padding, round_up,
 }
-import ./writer as writing { Writer, lands_in_step }
+import ./writer as writing { Writer }
+import ./definitions/format { aligned, alignment_for, encoding }
+import ./definitions/grammar { has_types, is_type }
+import ./definitions/joined { lands_in_step }
+import ./definitions/reading
+import ./proofs/reversing { Place, flipped, other }
 
 pub simd fn add_values(edit writer: Writer, values: Values) fails Problem {
   require values.order != writer.order

@@ -1,17 +1,19 @@
 // Moves through values that have already been checked. Unlike `Values.items` and `Values.inside`,
 // it enters a container without reading what's in it, so going deeper doesn't read anything twice.
 
+part proofs/cursor
+
 import ./containers
-import ./format { aligned, alignment_for, descriptor_count }
 import ./layout { Ceiling }
-import ./places { Place }
-import ./seams { Seams }
 import ./signature as signatures
 import ./survey
-import ./grammar { are_types, end_of_type, is_type }
 import ./type_reader { Form, TypeReader }
 import ./values as checked { Values }
 import ./wire { Order, alignment_of, max_message_size, max_signature_size, round_up }
+import ./definitions/format { aligned, alignment_for, descriptor_count }
+import ./definitions/grammar { are_types, end_of_type, is_type }
+import ./definitions/places { Place }
+import ./proofs/seams { Seams }
 
 const number_codes = ascii_set("ybnqiuxtdh")
 
@@ -35,11 +37,6 @@ pub type Cursor {
   claim @form is :series or @types.codes.size == 0 or is_type(@types.codes)
   claim if @is_in_array { @form is :elements }
   claim if places.holds_numbers(@place()) { @at % alignment_for(@types.codes[0]) == 0 }
-
-pub spec fn Cursor.place(self) -> Place {
-  end: Int? = if @form is :elements { Int(@end) } else { none }
-  Place { bytes: @message, order: @order, at: @at, types: @types.codes, end }
-}
 
 pub fn Cursor.new(values: Values) -> Cursor {
   claim result.place() == values.place()
@@ -154,14 +151,6 @@ pub inline fn Cursor.step(edit self) {
 
   var next = TypeReader(@next_type(), :single)
   @step_to(survey.end_of_values(@message, @at, edit next, @order))
-}
-
-// Whether this is among the same values as `earlier`, and no further back.
-pub spec fn Cursor.has_moved_on(self, earlier: Cursor) -> Bool {
-  @place().last() == earlier.place().last()
-    and @at >= earlier.at
-    and @ceiling.depth == earlier.ceiling.depth
-    and (@is_done() or not earlier.is_done())
 }
 
 // Passes over the container that's next, and reads only what `inside` hasn't passed already.

@@ -3,12 +3,12 @@
 part proofs/cuts
 
 import ./cursor { Cursor }
-import ./cutting { Tally, tally }
-import ./format
-import ./joined { holders_in, part_holders }
 import ./parts { Edited, Part }
-import ./places
 import ./values as checked { Values }
+import ./definitions/cutting { Tally, tally }
+import ./definitions/format
+import ./definitions/joined { holders_in, part_holders }
+import ./definitions/places
 
 // A change among some neighboring values. Whatever follows the last one is kept.
 pub data Cut {

@@ -2,14 +2,14 @@
 
 import ./changes { Change }
 import ./descriptors
-import ./edited
-import ./fields
 import ./header { Field }
 import ./message { Message }
 import ./parts
 import ./rebuild
 import ./wire { Problem }
 import ./writer { FileCount, Writer }
+import ./definitions/fields
+import ./definitions/header_changes
 
 // `files_needed` is one more than the largest descriptor in the body, or 0 if it has none.
 pub inline fn check(message: Message, files_needed: FileCount, changes: [Change]) fails Problem {
@@ -25,7 +25,7 @@ pub fn check_kept_body(message: Message, edit writer: Writer, changes: [Change])
   proved require body_at >= 0
     and body_at % 8 == 0
     and writer.bytes[body_at..] == message.body.bytes()
-  claim if succeeds { edited.declares_its_files(message, changes, none) }
+  claim if succeeds { header_changes.declares_its_files(message, changes, none) }
   claim if succeeds {
     writer == Writer { ..old writer, files_needed: writer.files_needed }
   }
@@ -44,12 +44,14 @@ pub fn check_kept_body(message: Message, edit writer: Writer, changes: [Change])
 // The `unix_fds` of the changed message, which is 0 if it has none.
 fn unix_fds(message: Message, changes: [Change]) -> u32 fails Problem {
   claim if succeeds and result > 0 {
-    edited.new_value(message, changes, 9) is some(value) and fields.number_in(value) == result
+    header_changes.new_value(message, changes, 9) is some(value)
+      and fields.number_in(value) == result
   }
 
   code = Field.unix_fds.code()
   for at, change in reverse changes {
-    invariant edited.new_value(message, changes, 9) == edited.new_value(message, changes[..at], 9)
+    invariant header_changes.new_value(message, changes, 9)
+      == header_changes.new_value(message, changes[..at], 9)
 
     if change.code() != code { continue }
     :set(_, value) = change else return 0

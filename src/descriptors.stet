@@ -4,15 +4,15 @@
 part proofs/descriptors
 
 import ./containers
-import ./format { aligned, alignment_for, descriptor_count, encoding, renumbered }
-import ./reading
-import ./renumbering { Pass, Place }
 import ./signature as signatures
-import ./grammar { has_types }
 import ./type_reader { Span, TypeReader }
 import ./values as checked { Values }
 import ./wire { Alignment, Order, Problem, alignment_of, round_up }
 import ./writer { FileCount, Writer }
+import ./definitions/format { aligned, alignment_for, descriptor_count, encoding, renumbered }
+import ./definitions/grammar { has_types }
+import ./definitions/reading
+import ./proofs/renumbering { Pass, Place }
 
 // Adds `offset` to each descriptor in the copy of the values whose padding starts at `start`.
 // Returns whether there are any.

@@ -2,8 +2,8 @@
 // of those is checked once.
 
 import ./signature as signatures { short_size }
-import ./grammar { is_type }
 import ./wire { Problem, max_signature_size }
+import ./definitions/grammar { is_type }
 
 // There's no map until a long type is met, since most joins have none.
 pub type ElementTypes { depths: Map<List<u8>, Size>? = none }

@@ -1,12 +1,12 @@
 // What the header fields with known codes may hold, and which of them each kind of message needs.
 // Parsing and splicing both go by these rules. A field's type is checked first, in header.stet.
 
-import ./fields
 import ./header { Field, Index, kind_at }
-import ./joined
 import ./names
 import ./parts { Part }
 import ./wire { Order, Problem, round_up }
+import ./definitions/fields
+import ./definitions/joined
 
 const path = Field.path.code()
 const interface = Field.interface.code()

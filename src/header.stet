@@ -1,19 +1,19 @@
 // A message's header: twelve fixed bytes, and then an array of fields, each a code and a variant.
 
-part proofs/header
+part definitions/header, proofs/header
 
-import ./clear { Clear }
-import ./fields { are_fields, code_at, next_field, required_type }
-import ./format { aligned }
 import ./layout { Layout }
-import ./reading
 import ./scan
-import ./seams { Seams }
 import ./strings
 import ./survey
-import ./grammar
 import ./walk
 import ./wire { Order, Problem, max_array_size, max_depth, max_message_size, round_up }
+import ./definitions/fields { are_fields, code_at, next_field, required_type }
+import ./definitions/format { aligned }
+import ./definitions/grammar
+import ./definitions/reading
+import ./proofs/clear { Clear }
+import ./proofs/seams { Seams }
 
 pub const kind_at = 1
 pub const flags_at = 2
@@ -85,51 +85,6 @@ pub data Index {
   padding_at: [u32; last_known_code + 1] = [0; last_known_code + 1],
   end: u32 = 0,                        // Where the last field ends.
   may_hold_descriptors: Bool = false,  // Only a field with an unknown code can hold one.
-}
-
-// Whether the fields up to `end` are well formed, and those with known codes are where this says.
-// So none of those is repeated.
-pub spec fn is_index(padding_at: [u32; 10], bytes: [u8], order: Order, end: Int) -> Bool {
-  are_fields(bytes, order, fields_at, end)
-    and padding_at[0] == 0
-    and (every code in 1..10 {
-      padding_at[code] == 0
-        or (fields_at <= padding_at[code] < end
-          and are_fields(bytes, order, fields_at, padding_at[code])
-          and code_at(bytes, padding_at[code]) == code)
-    })
-    and (every at in fields_at..end {
-      if are_fields(bytes, order, fields_at, at) and code_at(bytes, at) <= 9 {
-        padding_at[code_at(bytes, at)] == at
-      }
-    })
-}
-
-pub spec fn Index.is_true(self, bytes: [u8], order: Order) -> Bool {
-  fields_at <= @end <= min(bytes.size, fields_at + max_array_size)
-    and @end == fields_at + reading.uint32_at(bytes, order, fields_length_at)
-    and is_index(@padding_at, bytes, order, @end)
-    and (@may_hold_descriptors or are_clear(bytes, order, @end))
-}
-
-// Whether the fields up to `end` whose codes are unknown hold no descriptor.
-spec fn are_clear(bytes: [u8], order: Order, end: Int) -> Bool {
-  every at in fields_at..end {
-    if are_fields(bytes, order, fields_at, at) and code_at(bytes, at) > last_known_code {
-      Clear { at: aligned(at, 8) + 1 }.over_variant(bytes, order) is not none
-    }
-  }
-}
-
-// The codes in the signature field, or none if that runs past the bytes.
-pub spec fn Index.signature_in(self, bytes: [u8]) -> [u8]? {
-  if @padding_at[8] == 0 { return bytes[..0] }
-  at = aligned(@padding_at[8], 8) + 5
-  if at <= bytes.size and at + bytes[at - 1] <= bytes.size {
-    bytes[at..at + bytes[at - 1]]
-  } else {
-    none
-  }
 }
 
 // Where the field with one of the codes 1 to 9 starts. Every field starts at a multiple of 8.
@@ -373,42 +328,4 @@ pub inline fn Index.present_codes(self) -> u8 {
   var present: u8 = 0
   for code in 1..8 { present |= u8(@padding_at[code] != 0) << code }
   present
-}
-
-// What the index says of a known field that's there.
-pub proof fn indexed_field(index: Index, bytes: [u8], order: Order, code: u8) {
-  require index.is_true(bytes, order), code <= last_known_code
-
-  spec (at, start) = (Int(index.padding_at[code]), aligned(index.padding_at[code], 8))
-  claim if at != 0 {
-    code > 0
-      and code_at(bytes, start) == code
-      and next_field(bytes, order, start) is some(end)
-      and end <= index.end
-      and reading.basic_end(bytes, order, start + 4, required_type(code)) == end
-  }
-
-  if at != 0 { fields.step(bytes, order, fields_at, at, index.end) }
-}
-
-// The value that it leads to is the field's.
-pub proof fn indexed_value(index: Index, bytes: [u8], order: Order, code: u8) {
-  require index.is_true(bytes, order), 1 <= code <= last_known_code
-
-  spec (at, start) = (Int(index.padding_at[code]), aligned(index.padding_at[code], 8) + 4)
-  spec value = fields.value_of(bytes, order, code)
-  claim (value is none) == (at == 0)
-  claim if value is some(pieces) and required_type(code) == 'u' {
-    start + 4 <= bytes.size and fields.number_in(pieces) == reading.uint32_at(bytes, order, start)
-  }
-
-  claim if value is some(pieces) and required_type(code) is 's' | 'o' {
-    start + 4 <= bytes.size
-      and start + 4 + reading.uint32_at(bytes, order, start) < bytes.size
-      and fields.text_in(pieces)
-        == bytes[start + 4..start + 4 + reading.uint32_at(bytes, order, start)]
-  }
-
-  indexed_field(index, bytes, order, code)
-  prove fields.find(bytes, order, code, index.end) == if at == 0 { none } else { at }
 }

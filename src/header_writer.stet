@@ -3,20 +3,20 @@
 part proofs/header_writer
 
 import ./changes { Change, Codes, Plan, is_fair }
-import ./edited { Header, changes_work, field_work, new_field, new_fields }
 import ./elements { ElementTypes }
 import ./field_rules
-import ./fields { are_fields, code_at, next_field }
-import ./format { Piece, aligned, encoding, zeros }
 import ./header { Field, fields_at, fields_length_at, last_known_code }
-import ./joined { Work }
 import ./message { Message }
-import ./moving
 import ./names
 import ./parts { Part }
-import ./reading
 import ./wire { Order, Problem, max_array_size, max_message_size, max_signature_size, round_up }
 import ./writer { Writer }
+import ./definitions/fields { are_fields, code_at, next_field }
+import ./definitions/format { Piece, aligned, encoding, zeros }
+import ./definitions/header_changes { Header, changes_work, field_work, new_field, new_fields }
+import ./definitions/joined { Work }
+import ./definitions/reading
+import ./proofs/moving
 
 // Writes the header with one field set to a name that has been checked.
 pub inline fn write_with_name(message: Message, edit writer: Writer, code: u8, text: [u8])
@@ -66,7 +66,7 @@ pub inline fn write(
   proved require plan.signature.size <= max_signature_size
     and plan.has_new_signature == (plan.signature != message.body.signature)
   proved require writer == Writer { bytes: [], order: head.order }
-  spec last = edited.signature_field(message, plan.signature)
+  spec last = header_changes.signature_field(message, plan.signature)
   spec all = head.kept_fields() + new_fields(changes) + last
   spec kept_end = 16 + encoding(head.kept_fields(), 16, head.order).size
   spec work = head.work(16, head.end()).plus(changes_work(changes, kept_end, head.order))
@@ -76,7 +76,10 @@ pub inline fn write(
       == aligned(kept_end + encoding(new_fields(changes) + last, kept_end, head.order).size, 8)
   }
 
-  claim if succeeds { Int(writer.has_holder) == edited.holders_in_fields(changes) }
+  claim if succeeds {
+    Int(writer.has_holder) == header_changes.holders_in_fields(changes)
+  }
+
   claim if succeeds {
     every change in changes { is_fair(plan.kind, change) }
   }
@@ -199,7 +202,7 @@ inline fn add_fields(edit writer: Writer, changes: [Change], kind: u8) fails Pro
   }
 
   claim if succeeds {
-    Int(writer.has_holder) == Int(old writer.has_holder) + edited.holders_in_fields(changes)
+    Int(writer.has_holder) == Int(old writer.has_holder) + header_changes.holders_in_fields(changes)
   }
 
   claim if succeeds {
@@ -266,7 +269,7 @@ inline fn add_signature_field(edit writer: Writer, signature: [u8]) {
   claim parts.has_written(
     writer,
     old writer,
-    edited.field(8, [format.signature("g")] + [format.signature(signature)]),
+    header_changes.field(8, [format.signature("g")] + [format.signature(signature)]),
     Work {},
   )
 

@@ -6,9 +6,11 @@
 // those before a value that's more strictly aligned than all the earlier ones. These are the seams,
 // and there are at most three, for the alignments 2, 4 and 8.
 
-import ./format
-import ./seams { Seams }
+part proofs/layout
+
 import ./wire { Alignment, max_depth }
+import ./definitions/format
+import ./proofs/seams { Seams }
 
 pub type Depth = u8 where it <= max_depth
 
@@ -47,13 +49,6 @@ pub type Layout {
 }
   claim @length_count == min(@all_lengths_at.size, 3)
   claim every i in 0..min(@all_lengths_at.size, 2) { @lengths_at[i] == @all_lengths_at[i] }
-
-// What this has recorded, if the values have been read up to `at`.
-pub spec fn Layout.seams(self, at: Int) -> Seams {
-  eight = Int(@firsts[3])
-  four = min(Int(@firsts[2]), eight)
-  Seams { at, two: min(Int(@firsts[1]), four), four, eight, lengths: @all_lengths_at }
-}
 
 pub inline fn Layout.at(start: Size, ceiling: Ceiling = Ceiling {}) -> Layout {
   proved require start < nowhere

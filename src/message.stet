@@ -1,20 +1,20 @@
 // Whole messages: a header of routing fields, and then a body.
 
 import ./changes { Change, changes_suit, field_is_kept }
-import ./edited { numbers_in }
 import ./field_rules
-import ./fields as header_fields
-import ./format { aligned }
 import ./header { Field, Index, body_length_at, fields_at, last_known_code }
 import ./layout { Ceiling }
 import ./numbers
 import ./parts { Part, Spliced }
-import ./reading { are_zeros, uint32_at }
 import ./rebuild
 import ./signature as signatures
 import ./values { Values }
 import ./walk
 import ./wire { Order, Problem, max_depth, max_message_size, max_signature_size }
+import ./definitions/fields as header_fields
+import ./definitions/format { aligned }
+import ./definitions/header_changes { numbers_in }
+import ./definitions/reading { are_zeros, uint32_at }
 
 // A well-formed message, which borrows its bytes.
 pub type Message {
@@ -139,34 +139,35 @@ pub inline fn Message.splice(
 
   // The result is what encoding the changed message afresh would give, so its padding is zero and
   // its lengths are correct.
-  claim if succeeds { edited.is_fresh_message(result, self, changes, body) }
+  claim if succeeds { header_changes.is_fresh_message(result, self, changes, body) }
 
   // What's kept, and any values that are moved by a multiple of their largest alignment, are copied
   // whole.
-  claim if succeeds { edited.copies_whole(result, self, changes, body) }
+  claim if succeeds { header_changes.copies_whole(result, self, changes, body) }
 
   // Descriptors from two parts can't be mistaken for each other.
-  claim if succeeds { edited.holders(changes, body) <= 1 }
+  claim if succeeds { header_changes.holders(changes, body) <= 1 }
 
   // If the body or `unix_fds` is changed, the body never names a file that isn't declared.
-  claim if succeeds and edited.touches_files(changes, body) {
-    edited.declares_its_files(self, changes, body)
+  claim if succeeds and header_changes.touches_files(changes, body) {
+    header_changes.declares_its_files(self, changes, body)
   }
 
   // If a message declares every descriptor in its body, so does every splice of it.
-  claim if succeeds and edited.declares_its_files(self, [], none) {
-    edited.declares_its_files(self, changes, body)
+  claim if succeeds and header_changes.declares_its_files(self, [], none) {
+    header_changes.declares_its_files(self, changes, body)
   }
 
   // No name is misspelled, no path or interface is reserved, and no field is missing that the
   // message's kind needs.
   claim if succeeds {
-    edited.suits_its_kind(self, changes) and edited.are_distinct(changes)
+    header_changes.suits_its_kind(self, changes) and header_changes.are_distinct(changes)
   }
 
   // It has the kind, flags and serial that were set, and otherwise those that it came with.
   claim if succeeds {
-    edited.has_its_numbers(result.bytes, self, changes) and edited.are_fair_numbers(changes)
+    header_changes.has_its_numbers(result.bytes, self, changes)
+      and header_changes.are_fair_numbers(changes)
   }
 
   proof field_is_kept(self, changes, 9)

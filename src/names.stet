@@ -1,9 +1,9 @@
 // How the names in a header are spelled. Each function takes the code of the name's field.
 
 import masks
-import ./fields { fits_in_name }
 import ./header { Field }
 import ./scan { window }
+import ./definitions/fields { fits_in_name }
 
 pub const max_name_size = 255
 const member_code = Field.member.code()

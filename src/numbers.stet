@@ -3,19 +3,19 @@
 part proofs/numbers
 
 import ./changes { Change, Codes, keeps_needed }
-import ./edited { Header, changed_codes, new_numbers, numbers_in, with_numbers }
 import ./field_rules
-import ./format { Piece }
 import ./header
 import ./message { Message }
 import ./parts { Spliced }
 import ./wire { Order, Problem, max_message_size }
+import ./definitions/format { Piece }
+import ./definitions/header_changes { Header, changed_codes, new_numbers, numbers_in, with_numbers }
 
 // Checks the changes to the kind, the flags and the serial, and returns the result's kind.
 pub fn check(message: Message, changes: [Change], changed: Codes) -> u8 fails Problem {
   proved require changed.are(changed_codes(changes))
   claim if succeeds {
-    edited.are_fair_numbers(changes)
+    header_changes.are_fair_numbers(changes)
       and result == new_numbers(message, changes).kind
       and keeps_needed(message, changes, result)
   }
@@ -23,11 +23,11 @@ pub fn check(message: Message, changes: [Change], changed: Codes) -> u8 fails Pr
   var kind = message.kind(), has_kind = false, has_flags = false, has_serial = false
   for done, change in changes {
     // The changes so far are fair, and the variables say what those have set.
-    invariant edited.are_fair_numbers(changes[..done])
+    invariant header_changes.are_fair_numbers(changes[..done])
       and kind == new_numbers(message, changes[..done]).kind
-    invariant has_kind == edited.sets_kind(changes[..done])
-      and has_flags == edited.sets_flags(changes[..done])
-      and has_serial == edited.sets_serial(changes[..done])
+    invariant has_kind == header_changes.sets_kind(changes[..done])
+      and has_flags == header_changes.sets_flags(changes[..done])
+      and has_serial == header_changes.sets_serial(changes[..done])
 
     match change {
       :set_kind(new_kind) => {
@@ -48,10 +48,11 @@ pub fn check(message: Message, changes: [Change], changed: Codes) -> u8 fails Pr
 
 // The old kind, flags and serial arrived in a stretch. This rewrites those that differ.
 pub fn write(message: Message, take spliced: Spliced, changes: [Change]) -> Spliced {
-  proved require edited.are_fair_numbers(changes) and spliced.handled_bytes <= max_message_size
+  proved require header_changes.are_fair_numbers(changes)
+    and spliced.handled_bytes <= max_message_size
   proved require has_old_numbers(spliced.bytes, message)
   claim is_rewritten(result, old spliced, message, changes)
-  claim edited.has_its_numbers(result.bytes, message, changes)
+  claim header_changes.has_its_numbers(result.bytes, message, changes)
 
   spec before = spliced
   proof are_kept(message, changes[..0])

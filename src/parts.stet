@@ -5,16 +5,16 @@ part proofs/parts
 import ./convert
 import ./descriptors
 import ./elements { ElementTypes }
-import ./format { Piece, encoding }
-import ./joined {
-  Work, holders_in, part_holders, part_pieces, part_types, part_work, pieces_of, types_of, work_for,
-}
-import ./reading
 import ./signature as signatures
 import ./strings
 import ./values as checked { Values }
 import ./wire { Order, Problem, alignment_of, max_depth, max_message_size, max_signature_size }
 import ./writer { Writer }
+import ./definitions/format { Piece, encoding }
+import ./definitions/joined {
+  Work, holders_in, part_holders, part_pieces, part_types, part_work, pieces_of, types_of, work_for,
+}
+import ./definitions/reading
 
 // Something to put in a message: values from another message, a new container, or a new value of
 // one of the types that routing fields have.

@@ -1,13 +1,15 @@
 // Checks the most common values with as few branches as possible. Each function returns none if it
 // isn't sure that the value is well formed, and the caller then looks closer.
 
-import ./format { aligned, alignment_for }
+part proofs/quick
+
 import ./layout { Rank, rank }
-import ./reading { are_zeros, basic_end }
 import ./scan { window }
 import ./strings
-import ./grammar { is_leaf_code }
 import ./wire { Order, alignment_of, max_array_size }
+import ./definitions/format { aligned, alignment_for }
+import ./definitions/grammar { is_leaf_code }
+import ./definitions/reading { are_zeros, basic_end }
 
 // How to check a value of one type. The word is the four bytes at the next multiple of 4. The next
 // value's position waits for this to be looked up, which is quickest while it's eight bytes long.
@@ -36,19 +38,6 @@ fn all_shapes() -> [Shape; 256] {
   all['s'].string_mask = -1
   all['s'].size = 5
   all
-}
-
-// What the table holds.
-pub proof fn shape_of(code: u8) {
-  spec shape = shapes[code]
-  claim (shape.size > 0) == (is_leaf_code(code) and code is not 'h' | 'o' | 'g' | 'v')
-  claim if shape.size > 0 {
-    shape.slack + 1 == alignment_for(code)
-      and shape.rank == rank(alignment_for(code))
-      and shape.size == (if code == 's' { 5 } else { alignment_for(code) })
-      and shape.string_mask == (if code == 's' { -1 } else { 0 })
-      and shape.forbidden_bits == (if code == 'b' { 0xffff_fffe } else { 0 })
-  }
 }
 
 // Whether the bytes are long enough to be read around `at`.

@@ -4,21 +4,21 @@ part proofs/rebuild
 
 import ./changes { Change, Plan, changes_suit }
 import ./declared
-import ./edited { Header, changes_work, code_of, new_fields, new_numbers }
 import ./elements { ElementTypes }
-import ./format { Piece, encoding }
 import ./header { Field, body_length_at, last_known_code }
 import ./header_writer { is_header, is_of, string_field }
-import ./joined { Work }
 import ./message { Message }
-import ./moving
 import ./names
 import ./numbers
 import ./parts { Part, Spliced }
-import ./reading
 import ./values
 import ./wire { Problem, max_message_size }
 import ./writer { Writer }
+import ./definitions/format { Piece, encoding }
+import ./definitions/header_changes { Header, changes_work, code_of, new_fields, new_numbers }
+import ./definitions/joined { Work }
+import ./definitions/reading
+import ./proofs/moving
 
 // Sets one name that has been checked, and keeps the body.
 pub simd fn with_name(message: Message, code: u8, text: [u8], take buffer: List<u8>) -> Spliced
@@ -45,28 +45,33 @@ pub simd fn with_changes(
   take buffer: List<u8>,
 ) -> Spliced fails Problem {
   claim if succeeds { result.bytes.size <= max_message_size }
-  claim if succeeds { edited.is_fresh_message(result, message, changes, body) }
-  claim if succeeds { edited.copies_whole(result, message, changes, body) }
-  claim if succeeds { edited.holders(changes, body) <= 1 }
-  claim if succeeds and edited.touches_files(changes, body) {
-    edited.declares_its_files(message, changes, body)
+  claim if succeeds {
+    header_changes.is_fresh_message(result, message, changes, body)
+  }
+
+  claim if succeeds { header_changes.copies_whole(result, message, changes, body) }
+  claim if succeeds { header_changes.holders(changes, body) <= 1 }
+  claim if succeeds and header_changes.touches_files(changes, body) {
+    header_changes.declares_its_files(message, changes, body)
   }
 
   claim if succeeds {
-    edited.suits_its_kind(message, changes) and edited.are_distinct(changes)
+    header_changes.suits_its_kind(message, changes) and header_changes.are_distinct(changes)
   }
 
   claim if succeeds {
-    edited.has_its_numbers(result.bytes, message, changes) and edited.are_fair_numbers(changes)
+    header_changes.has_its_numbers(result.bytes, message, changes)
+      and header_changes.are_fair_numbers(changes)
   }
 
   plan = Plan(message, changes, body)
   buffer.clear()
   var writer = Writer { bytes: buffer, order: message.order() }
   writer.reserve(plan.size)
-  spec head = edited.header_for(message, changes, body)
-  spec all =
-    head.kept_fields() + new_fields(changes) + edited.signature_field(message, plan.signature)
+  spec head = header_changes.header_for(message, changes, body)
+  spec all = head.kept_fields()
+    + new_fields(changes)
+    + header_changes.signature_field(message, plan.signature)
   header_writer.write(message, edit writer, changes, plan, proof_only(head))
   proof changes_suit(message, changes, plan.kind)
   if body is some(list) {
@@ -80,7 +85,7 @@ pub simd fn with_changes(
   }
 
   spec pieces = if body is some(list) { joined.pieces_of(list) } else { message.body.pieces() }
-  prove writer.bytes == edited.message_encoding(message.bytes, head.order, all, pieces)
+  prove writer.bytes == header_changes.message_encoding(message.bytes, head.order, all, pieces)
   proof numbers.commute(head, all, pieces, new_numbers(message, changes))
   if plan.sets_numbers {
     return numbers.write(message, parts.finish(writer, 0, take plan.signature), changes)
@@ -105,7 +110,8 @@ inline fn add_new_body(
     and writer.bytes.size <= max_message_size
   spec work = joined.work_for(body, old writer.bytes.size, head.order)
   claim if succeeds {
-    writer.bytes == edited.message_encoding(head.bytes, head.order, all, joined.pieces_of(body))
+    writer.bytes
+      == header_changes.message_encoding(head.bytes, head.order, all, joined.pieces_of(body))
   }
 
   claim if succeeds {
@@ -117,7 +123,7 @@ inline fn add_new_body(
 
   claim if succeeds {
     Int(old writer.has_holder) + joined.holders_in(body) <= 1
-      and edited.declares_its_files(message, changes, body)
+      and header_changes.declares_its_files(message, changes, body)
   }
 
   body_at = writer.bytes.size

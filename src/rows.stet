@@ -3,26 +3,12 @@
 
 part proofs/rows
 
-import ./format { aligned }
 import ./quick { shapes }
-import ./reading { are_zeros, basic_end, read_until, read_values }
 import ./scan
-import ./grammar { is_leaf_code, opening }
 import ./wire { Order, round_up }
-
-// Whether the bytes from `at` on are all well-formed elements of this type.
-pub spec fn are_rows(bytes: [u8], order: Order, at: Int, element: [u8]) -> Bool {
-  0 <= at <= bytes.size and read_until(bytes, order, at, bytes.size, element) is not none
-}
-
-pub spec fn is_flat(element: [u8]) -> Bool {
-  element.size > 2
-    and opening(element[0]) > 0
-    and opening(element[element.size - 1]) < 0
-    and every i in 1..element.size - 1 {
-      is_leaf_code(element[i]) and element[i] is not 'h' | 'g' | 'v'
-    }
-}
+import ./definitions/format { aligned }
+import ./definitions/grammar { is_leaf_code, opening }
+import ./definitions/reading { are_zeros, basic_end, read_until, read_values }
 
 // Passes over rows of this type, and returns where the next one's padding starts. It stops at
 // the end of the bytes, or at a row that it isn't sure of.

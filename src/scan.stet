@@ -5,7 +5,7 @@
 
 import masks
 import cpu/simd512
-import ./reading { is_path }
+import ./definitions/reading { is_path }
 
 // Text is read this many bytes at a time, so the bytes have to be at least this long.
 pub const window = 64

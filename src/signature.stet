@@ -1,8 +1,12 @@
 // Type signatures, such as "sa{sv}": a string, and then a dictionary from strings to variants.
 
+part proofs/signature
+
 import masks
-import ./grammar { are_types, end_of_type, has_type, has_types, is_leaf_code, is_type, level }
 import ./wire { Problem, max_signature_size }
+import ./definitions/grammar {
+  are_types, end_of_type, has_type, has_types, is_leaf_code, is_type, level,
+}
 
 // A signature may nest this many arrays, and this many structs.
 const max_nesting = 32
@@ -144,14 +148,6 @@ inline fn doubled(sums: [i8; block], width: Size) -> [i8; block] {
   }
 
   wider
-}
-
-// Whether each is the change in level over the last `width` codes of its half, up to its own.
-spec fn are_sums(sums: [i8; block], codes: [u8], at: Int, width: Int) -> Bool {
-  every k in 0..block {
-    first = max(k + 1 - width, if k < half { 0 } else { half })
-    -width <= sums[k] <= width and sums[k] == level(codes, at + k + 1) - level(codes, at + first)
-  }
 }
 
 // The most arrays, structs and dict entries that are around any one code.

@@ -1,7 +1,9 @@
 // What strings and object paths may contain.
 
-import ./reading { is_path }
+part proofs/strings
+
 import ./scan { window }
+import ./definitions/reading { is_path }
 
 const low_bits: u64 = 0x0101_0101_0101_0101
 const high_bits: u64 = 0x8080_8080_8080_8080
@@ -102,10 +104,4 @@ pub fn is_object_path(path: [u8]) -> Bool {
   }
 
   at > 0 and at == path.size
-}
-
-proof fn ascii_before(bytes: [u8], start: Int, middle: Int, end: Int) {
-  require 0 <= start <= middle <= end <= bytes.size
-  require every i in start..middle { 0 < bytes[i] < 128 }
-  claim if reading.is_string(bytes[middle..end]) { reading.is_string(bytes[start..end]) }
 }

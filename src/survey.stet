@@ -5,14 +5,14 @@
 part proofs/survey
 
 import ./containers
-import ./format { aligned, alignment_for }
 import ./layout { Ceiling, Layout }
-import ./places
-import ./reading { read_until, read_values }
-import ./seams { Seams, nowhere }
-import ./grammar { are_types, end_of_type, has_type, has_types, is_type, level }
 import ./type_reader { Form, TypeReader }
 import ./wire { Order, alignment_of, max_message_size, max_signature_size, round_up }
+import ./definitions/format { aligned, alignment_for }
+import ./definitions/grammar { are_types, end_of_type, has_type, has_types, is_type, level }
+import ./definitions/places
+import ./definitions/reading { read_until, read_values }
+import ./proofs/seams { Seams, nowhere }
 
 // Surveys the value of this type that follows `at`.
 pub inline fn one(

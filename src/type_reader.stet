@@ -2,9 +2,9 @@
 // ends takes a pass over that type, which may have 254 codes, and an empty array of it takes a
 // stranger only four bytes to send. So those ends are remembered.
 
-import ./grammar { end_of_type, has_type, is_type }
 import ./signature as signatures { short_size }
 import ./wire { max_signature_size }
+import ./definitions/grammar { end_of_type, has_type, is_type }
 
 // How some values relate to their signature. A `series` has one value for each of its types. The
 // others have one type, of which `elements` have any number of values.

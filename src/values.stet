@@ -1,26 +1,26 @@
 // Encoded values that have been checked, and are ready to be moved.
 
-part proofs/values
+part definitions/values, proofs/values
 
-import ./clear { Clear }
 import ./containers
 import ./cuts
-import ./cutting
 import ./edits as editing { Edit }
-import ./format { Piece, aligned, alignment_for }
-import ./joined
 import ./layout { Ceiling, Layout }
 import ./parts { Part }
 import ./paths { Step }
-import ./places { Place }
-import ./reading { basic_end, read_until, read_values, read_variant }
-import ./seams { Seams }
 import ./signature as signatures
 import ./survey
-import ./grammar { are_types, end_of_type, has_types, is_leaf_code, is_type }
 import ./type_reader { Form, TypeReader }
 import ./walk { Walker }
 import ./wire { Order, Problem, alignment_of, max_depth, max_message_size, max_signature_size }
+import ./definitions/cutting
+import ./definitions/format { Piece, aligned, alignment_for }
+import ./definitions/grammar { are_types, end_of_type, has_types, is_leaf_code, is_type }
+import ./definitions/joined
+import ./definitions/places { Place }
+import ./definitions/reading { basic_end, read_until, read_values, read_variant }
+import ./proofs/clear { Clear }
+import ./proofs/seams { Seams }
 
 const signature_span = 8
 
@@ -54,29 +54,6 @@ pub type Values {
       and @signature_at + signature_span <= @message.size
       and appears_at(@message, @signature, @signature_at))
 
-// What the values are, as they're read from their message by the format's rules.
-internal spec fn Values.pieces(self) -> List<Piece> {
-  read_until(@message, @order, @layout.start, @layout.end, @signature) else []
-}
-
-// Where they start, and their types.
-internal spec fn Values.place(self) -> Place {
-  end: Int? = if @form is :elements { Int(@layout.end) } else { none }
-  Place { bytes: @message, order: @order, at: @layout.start, types: @signature, end }
-}
-
-// Whether they're all of the values at this place, which has at least one.
-internal spec fn Values.are_those_at(self, place: Place) -> Bool {
-  place.types.size > 0
-    and @place() == Place { ..place, at: aligned(place.at, alignment_for(place.types[0])) }
-    and @pieces() == place.pieces()
-}
-
-// How many times they go through their signature. For an array's elements, that's their number.
-internal spec fn Values.rounds(self) -> Int {
-  reading.count_until(@message, @order, @layout.start, @layout.end, @signature)
-}
-
 // Checks the values that fill `message` from `start` to its end. Their alignment is counted from
 // the start of `message`, and the bytes before `start` are ignored.
 pub simd fn Values.parse(
@@ -91,26 +68,6 @@ pub simd fn Values.parse(
   if start > message.size { fail :overrun(start) }
   if not signatures.is_valid(signature) { fail :bad_signature }
   checked(signature, 0, message, start, order)
-}
-
-// Whether these are one value for each of the types, which fill `message` from `start` to its end.
-internal spec fn Values.are_all_of(
-  self,
-  signature: [u8],
-  message: [u8],
-  start: Int,
-  order: Order,
-) -> Bool {
-  0 <= start <= message.size
-    and @signature == signature
-    and @order == order
-    and @message == message
-    and @form is :series
-    and @layout.end == message.size
-    and @layout.start
-      == (if signature.size == 0 { start } else { aligned(start, alignment_for(signature[0])) })
-    and read_values(message, order, start, signature)
-      == reading.Reading { pieces: @pieces(), end: message.size }
 }
 
 // Checks the values, and the types in the signature as it reaches them. If the signature is a part
@@ -288,11 +245,6 @@ inline fn Values.is_single(self) -> Bool {
   @form is :single or @has_one_item()
 }
 
-spec fn Values.is_one_value(self) -> Bool {
-  is_type(@signature)
-    and read_values(@message, @order, @layout.start, @signature)?.end == Int(@layout.end)
-}
-
 fn Values.has_one_item(self) -> Bool {
   claim if result { @is_one_value() }
 
@@ -318,13 +270,6 @@ pub type Items {
   claim Seams { at: @at }.over_rest(@message, @order, @end, @types.codes, @type_at) is not none
   claim @ceiling.may_hold_descriptors
     or Clear { at: @at }.over_rest(@message, @order, @end, @types.codes, @type_at) is not none
-
-// Whether these are so many values of one type.
-internal spec fn Items.are_elements(self, count: Int) -> Bool {
-  is_type(@types.codes)
-    and @type_at == 0
-    and count == reading.count_until(@message, @order, @at, @end, @types.codes)
-}
 
 pub Items is Iterator {
   fn next(edit self) -> Values? {

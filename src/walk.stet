@@ -3,22 +3,24 @@
 
 part proofs/walk
 
-import ./clear { Clear }
-import ./format { aligned, alignment_for }
 import ./layout { Depth, Layout }
 import ./quick
-import ./reading { are_zeros, basic_end }
 import ./rows
 import ./scan
-import ./seams { Seams }
 import ./signature as signatures
 import ./strings
-import ./grammar { are_types, end_of_type, has_type, has_types, is_leaf_code, is_type, level }
 import ./type_reader { Span, TypeReader }
 import ./wire {
   max_message_size, max_signature_size, Alignment, Order, Problem, alignment_of, max_array_size,
   max_depth, padding, round_up,
 }
+import ./definitions/format { aligned, alignment_for }
+import ./definitions/grammar {
+  are_types, end_of_type, has_type, has_types, is_leaf_code, is_type, level,
+}
+import ./definitions/reading { are_zeros, basic_end }
+import ./proofs/clear { Clear }
+import ./proofs/seams { Seams }
 
 // The layout's depth is exact, and `lengths_at` has all of the lengths that it counts.
 pub type Walker {
@@ -28,28 +30,6 @@ pub type Walker {
   has_skipped_levels: Bool = false,  // Whether an empty array's elements would be containers.
 }
   claim @lengths_at == @layout.all_lengths_at
-
-spec fn Walker.seams(self, at: Int) -> Seams { @layout.seams(at) }
-
-// Whether no descriptor has been met.
-spec fn Walker.is_clear(self) -> Bool { not @layout.ceiling.may_hold_descriptors }
-
-// Whether the layout is that of one value for each of the types, which follow `at`.
-pub spec fn is_sequence(
-  layout: Layout,
-  bytes: [u8],
-  at: Int,
-  signature: [u8],
-  order: Order,
-) -> Bool {
-  start = if signature.size == 0 { at } else { aligned(at, alignment_for(signature[0])) }
-  layout.start == start
-    and are_zeros(bytes, at, start)
-    and are_types(signature)
-    and Seams { at: start }.over_values(bytes, order, signature) == layout.seams(layout.end)
-    and (layout.ceiling.may_hold_descriptors
-      or Clear { at: start }.over_values(bytes, order, signature) == Clear { at: layout.end })
-}
 
 // Checks the values that follow `at`. It checks each of the signature's types on reaching it, so a
 // bad value may be reported before a bad signature is.

@@ -1,7 +1,7 @@
 // The D-Bus wire format's limits, byte orders and alignments, and the ways to break its rules.
 
-import ./format { aligned, alignment_for, in_order, word }
-import ./reading { uint32_at }
+import ./definitions/format { aligned, alignment_for, in_order, word }
+import ./definitions/reading { uint32_at }
 
 pub const max_message_size = 1 << 27
 pub const max_array_size = 1 << 26

@@ -2,15 +2,18 @@
 
 part proofs/writer
 
-import ./format { Piece, aligned, alignment_for, encoding, in_order, piece_encoding, word, zeros }
-import ./moving { Move, Progress }
-import ./reading { uint32_at }
-import ./seams
 import ./values as checked { Values }
 import ./wire {
   Alignment, Order, Problem, alignment_of, max_array_size, max_message_size, max_signature_size,
   padding, round_up,
 }
+import ./definitions/format {
+  Piece, aligned, alignment_for, encoding, in_order, piece_encoding, word, zeros,
+}
+import ./definitions/joined { lands_in_step }
+import ./definitions/reading { uint32_at }
+import ./proofs/moving { Move, Progress }
+import ./proofs/seams
 
 pub type FileCount = Int where 0 <= it <= 1 << 32
 
@@ -21,31 +24,6 @@ pub data Writer {
   stretches: Int = 0,
   files_needed: FileCount = 0,  // One more than the largest descriptor that has been written.
   has_holder: Bool = false,     // Whether a `:values` part has held one.
-}
-
-// Whether the counts are no more than the bytes, so that they can't overflow.
-pub spec fn Writer.has_counts(self) -> Bool {
-  0 <= @copied_bytes <= @bytes.size and 0 <= @stretches <= @bytes.size
-}
-
-// Whether this is `before` with these bytes added. No more was counted as copied than was added.
-pub spec fn Writer.has_added(self, before: Writer, added: [u8]) -> Bool {
-  @bytes == before.bytes + added
-    and @order == before.order
-    and 0 <= @copied_bytes - before.copied_bytes <= added.size
-    and 0 <= @stretches - before.stretches <= added.size
-}
-
-// Whether the values would be moved by a multiple of their largest alignment, if their padding
-// started at `at`.
-pub spec fn lands_in_step(values: Values, at: Int) -> Bool {
-  start = if values.signature.size == 0 {
-    at
-  } else {
-    aligned(at, alignment_for(values.signature[0]))
-  }
-
-  (start - values.start()) % format.largest_alignment(values.pieces()) == 0
 }
 
 // Makes room for this many more bytes, and for the few that are written and taken back.

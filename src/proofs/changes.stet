@@ -23,11 +23,11 @@ pub spec fn keeps_needed(message: Message, changes: [Change], kind: u8) -> Bool 
 pub proof fn changes_suit(message: Message, changes: [Change], kind: u8) {
   require every change in changes { is_fair(kind, change) }
   require kind == new_numbers(message, changes).kind, keeps_needed(message, changes, kind)
-  claim edited.suits_its_kind(message, changes)
+  claim header_changes.suits_its_kind(message, changes)
 
   prove every code: u8 {
     if 1 <= code <= 7 {
-      fields.suits(kind, code, edited.new_value(message, changes, code))
+      fields.suits(kind, code, header_changes.new_value(message, changes, code))
     }
   } by {
     field_suits(message, changes, kind, code)
@@ -37,7 +37,7 @@ pub proof fn changes_suit(message: Message, changes: [Change], kind: u8) {
 proof fn field_suits(message: Message, changes: [Change], kind: u8, code: u8) {
   require every change in changes { is_fair(kind, change) }
 
-  spec value = edited.new_value(message, changes, code)
+  spec value = header_changes.new_value(message, changes, code)
   claim if changed_codes(changes).has(code) {
     fields.suits(kind, code, value)
   } else {
@@ -53,14 +53,15 @@ proof fn field_suits(message: Message, changes: [Change], kind: u8, code: u8) {
 
 pub proof fn field_is_kept(message: Message, changes: [Change], code: u8) {
   claim changed_codes(changes).has(code)
-    or edited.new_value(message, changes, code) == edited.new_value(message, [], code)
+    or header_changes.new_value(message, changes, code)
+      == header_changes.new_value(message, [], code)
   decreases changes.size
 
   if changes.size > 0 { field_is_kept(message, changes[..changes.size - 1], code) }
 }
 
 proof fn one_more_distinct(changes: [Change], done: Int) {
-  require 0 <= done < changes.size, edited.are_distinct(changes[..done])
+  require 0 <= done < changes.size, header_changes.are_distinct(changes[..done])
   claim (code_of(changes[done]) is some(code) and changed_codes(changes[..done]).has(code))
-    or edited.are_distinct(changes[..done + 1])
+    or header_changes.are_distinct(changes[..done + 1])
 }

@@ -78,3 +78,41 @@ pub proof fn all_indexed(index: Index, bytes: [u8], order: Order) {
     indexed_value(index, bytes, order, code)
   }
 }
+
+// What the index says of a known field that's there.
+pub proof fn indexed_field(index: Index, bytes: [u8], order: Order, code: u8) {
+  require index.is_true(bytes, order), code <= last_known_code
+
+  spec (at, start) = (Int(index.padding_at[code]), aligned(index.padding_at[code], 8))
+  claim if at != 0 {
+    code > 0
+      and code_at(bytes, start) == code
+      and next_field(bytes, order, start) is some(end)
+      and end <= index.end
+      and reading.basic_end(bytes, order, start + 4, required_type(code)) == end
+  }
+
+  if at != 0 { fields.step(bytes, order, fields_at, at, index.end) }
+}
+
+// The value that it leads to is the field's.
+pub proof fn indexed_value(index: Index, bytes: [u8], order: Order, code: u8) {
+  require index.is_true(bytes, order), 1 <= code <= last_known_code
+
+  spec (at, start) = (Int(index.padding_at[code]), aligned(index.padding_at[code], 8) + 4)
+  spec value = fields.value_of(bytes, order, code)
+  claim (value is none) == (at == 0)
+  claim if value is some(pieces) and required_type(code) == 'u' {
+    start + 4 <= bytes.size and fields.number_in(pieces) == reading.uint32_at(bytes, order, start)
+  }
+
+  claim if value is some(pieces) and required_type(code) is 's' | 'o' {
+    start + 4 <= bytes.size
+      and start + 4 + reading.uint32_at(bytes, order, start) < bytes.size
+      and fields.text_in(pieces)
+        == bytes[start + 4..start + 4 + reading.uint32_at(bytes, order, start)]
+  }
+
+  indexed_field(index, bytes, order, code)
+  prove fields.find(bytes, order, code, index.end) == if at == 0 { none } else { at }
+}

@@ -55,7 +55,7 @@ proof fn kept_both(head: Header, start: Int, middle: Int, end: Int) {
 }
 
 proof fn field_encoding(code: u8, variant: [Piece], at: Int, order: Order) {
-  claim encoding(edited.field(code, variant), at, order)
+  claim encoding(header_changes.field(code, variant), at, order)
     == zeros(at, 8) + [code] + encoding(variant, aligned(at, 8) + 1, order)
 
   rest = [Piece.basic(1, [code], [])] + variant
@@ -192,7 +192,7 @@ proof fn one_more_change(
     parts.has_written(
       last,
       middle,
-      new_field(edited.field_code(field), value),
+      new_field(header_changes.field_code(field), value),
       field_work(value, middle.bytes.size, order),
     )
   } else {
@@ -209,7 +209,7 @@ proof fn one_more_change(
   if changes[done] is :set(field, value) {
     format.encoding_of_both(
       new_fields(changes[..done]),
-      new_field(edited.field_code(field), value),
+      new_field(header_changes.field_code(field), value),
       at,
       order,
     )
@@ -219,14 +219,14 @@ proof fn one_more_change(
 // The bytes of a field whose variant holds one piece of a basic type.
 proof fn basic_field(code: u8, codes: [u8], value: Piece, at: Int, order: Order) {
   require codes.size == 1
-  claim encoding(edited.field(code, [format.signature(codes)] + [value]), at, order)
+  claim encoding(header_changes.field(code, [format.signature(codes)] + [value]), at, order)
     == zeros(at, 8)
       + [code, 1, codes[0], 0]
       + format.piece_encoding(value, aligned(at, 8) + 4, order)
 }
 
 pub spec fn string_field(code: u8, text: [u8]) -> List<Piece> {
-  edited.field(code, [format.signature("s")] + [format.string(text)])
+  header_changes.field(code, [format.signature("s")] + [format.string(text)])
 }
 
 // Whether the bytes are a header with these fields, up to the body. Its length is still the

@@ -17,7 +17,8 @@ pub spec fn is_rewritten(
   changes: [Change],
 ) -> Bool {
   spliced.bytes == with_numbers(before.bytes, message.body.order, new_numbers(message, changes))
-    and spliced.handled_bytes == before.handled_bytes + edited.rewritten_bytes(message, changes)
+    and spliced.handled_bytes
+      == before.handled_bytes + header_changes.rewritten_bytes(message, changes)
     and spliced.stretches == before.stretches
     and spliced.signature == before.signature
 }
@@ -26,7 +27,7 @@ pub proof fn are_kept(message: Message, changes: [Change]) {
   require sets_no_number(changes)
 
   spec numbers = numbers_in(message.bytes, message.body.order)
-  claim edited.are_fair_numbers(changes) and new_numbers(message, changes) == numbers
+  claim header_changes.are_fair_numbers(changes) and new_numbers(message, changes) == numbers
   claim with_numbers(message.bytes, message.body.order, numbers) == message.bytes
 
   decreases changes.size
@@ -35,8 +36,8 @@ pub proof fn are_kept(message: Message, changes: [Change]) {
 }
 
 proof fn fair_start(changes: [Change], count: Int) {
-  require 0 <= count <= changes.size, edited.are_fair_numbers(changes)
-  claim edited.are_fair_numbers(changes[..count])
+  require 0 <= count <= changes.size, header_changes.are_fair_numbers(changes)
+  claim header_changes.are_fair_numbers(changes[..count])
   decreases changes.size
 
   if count < changes.size { fair_start(changes[..changes.size - 1], count) }
@@ -46,11 +47,11 @@ proof fn numbers_agree(message: Message, changes: [Change]) {
   spec (before, after) =
     (numbers_in(message.bytes, message.body.order), new_numbers(message, changes))
   claim 0 <= after.serial < 1 << 32
-  claim edited.sets_kind(changes) or after.kind == before.kind
-  claim edited.sets_flags(changes) or after.flags == before.flags
-  claim edited.sets_serial(changes) or after.serial == before.serial
-  claim if edited.are_fair_numbers(changes) {
-    every change in changes { edited.agrees_with(change, after) }
+  claim header_changes.sets_kind(changes) or after.kind == before.kind
+  claim header_changes.sets_flags(changes) or after.flags == before.flags
+  claim header_changes.sets_serial(changes) or after.serial == before.serial
+  claim if header_changes.are_fair_numbers(changes) {
+    every change in changes { header_changes.agrees_with(change, after) }
   }
 
   decreases changes.size
@@ -58,17 +59,23 @@ proof fn numbers_agree(message: Message, changes: [Change]) {
   if changes.size > 0 { numbers_agree(message, changes[..changes.size - 1]) }
 }
 
-proof fn numbers_read_back(bytes: [u8], order: Order, numbers: edited.Numbers) {
+proof fn numbers_read_back(bytes: [u8], order: Order, numbers: header_changes.Numbers) {
   require 12 <= bytes.size, 0 <= numbers.serial < 1 << 32
   claim numbers_in(with_numbers(bytes, order, numbers), order) == numbers
 }
 
 // Setting the numbers after a message is encoded is the same as setting them before.
-pub proof fn commute(head: Header, all: [Piece], body: [Piece], numbers: edited.Numbers) {
+pub proof fn commute(head: Header, all: [Piece], body: [Piece], numbers: header_changes.Numbers) {
   require 12 <= head.bytes.size
   claim with_numbers(
-    edited.message_encoding(head.bytes, head.order, all, body),
+    header_changes.message_encoding(head.bytes, head.order, all, body),
     head.order,
     numbers,
-  ) == edited.message_encoding(with_numbers(head.bytes, head.order, numbers), head.order, all, body)
+  )
+    == header_changes.message_encoding(
+      with_numbers(head.bytes, head.order, numbers),
+      head.order,
+      all,
+      body,
+    )
 }

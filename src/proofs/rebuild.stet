@@ -7,7 +7,7 @@ proof fn message_ends(head: Header, all: [Piece], body: [Piece], front: [u8], by
   require bytes
     == front[..4] + format.in_order(format.word(values.size), head.order) + front[8..] + values
 
-  claim bytes == edited.message_encoding(head.bytes, head.order, all, body)
+  claim bytes == header_changes.message_encoding(head.bytes, head.order, all, body)
 }
 
 // A body starts at a multiple of 8, so a fresh encoding of one that's kept is a copy of it.
@@ -25,7 +25,7 @@ pub proof fn body_is_in_step(message: Message, at: Int) {
 proof fn body_is_kept(message: Message, head: Header, all: [Piece], front: [u8]) {
   require head.bytes == message.bytes, head.order == message.body.order, is_header(front, head, all)
   claim front + message.body.bytes()
-    == edited.message_encoding(head.bytes, head.order, all, message.body.pieces())
+    == header_changes.message_encoding(head.bytes, head.order, all, message.body.pieces())
 
   body_is_in_step(message, front.size)
   reading.uint32_is_word(head.bytes, head.order, 4)
@@ -34,7 +34,7 @@ proof fn body_is_kept(message: Message, head: Header, all: [Piece], front: [u8])
 // What `splice` claims, for one new field that isn't moved from anywhere and the same body.
 pub spec fn is_stamped(spliced: Spliced, message: Message, head: Header, added: [Piece]) -> Bool {
   work = head.work(16, head.end())
-  spliced.bytes == edited.message_encoding(
+  spliced.bytes == header_changes.message_encoding(
     message.bytes,
     head.order,
     head.kept_fields() + added,
@@ -52,10 +52,10 @@ pub proof fn one_string(message: Message, changes: [Change], code: u8, text: [u8
     changes[0] is :set(_, :string(given)) and given == text
 
   spec head = Header { bytes: message.bytes, order: message.body.order, dropped: [code] }
-  claim edited.header_for(message, changes, none) == head
+  claim header_changes.header_for(message, changes, none) == head
   claim head.kept_fields()
       + new_fields(changes)
-      + edited.signature_field(message, message.body.signature)
+      + header_changes.signature_field(message, message.body.signature)
     == head.kept_fields() + string_field(code, text)
   claim changes_work(changes, 16 + encoding(head.kept_fields(), 16, head.order).size, head.order)
     == Work {}

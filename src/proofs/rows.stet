@@ -169,3 +169,17 @@ proof fn next_column(word: Int, stride: Int) {
   claim every i in 8 * word..8 * word + 8 { i % stride == column + i - 8 * word }
   claim 8 * (word + 1) % stride == if column + 8 == stride { 0 } else { column + 8 }
 }
+
+// Whether the bytes from `at` on are all well-formed elements of this type.
+pub spec fn are_rows(bytes: [u8], order: Order, at: Int, element: [u8]) -> Bool {
+  0 <= at <= bytes.size and read_until(bytes, order, at, bytes.size, element) is not none
+}
+
+pub spec fn is_flat(element: [u8]) -> Bool {
+  element.size > 2
+    and opening(element[0]) > 0
+    and opening(element[element.size - 1]) < 0
+    and every i in 1..element.size - 1 {
+      is_leaf_code(element[i]) and element[i] is not 'h' | 'g' | 'v'
+    }
+}

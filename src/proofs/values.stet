@@ -164,3 +164,15 @@ proof fn one_piece(values: Values) {
     reading.uint32_is_word(bytes, order, start)
   }
 }
+
+spec fn Values.is_one_value(self) -> Bool {
+  is_type(@signature)
+    and read_values(@message, @order, @layout.start, @signature)?.end == Int(@layout.end)
+}
+
+// Whether these are so many values of one type.
+internal spec fn Items.are_elements(self, count: Int) -> Bool {
+  is_type(@types.codes)
+    and @type_at == 0
+    and count == reading.count_until(@message, @order, @at, @end, @types.codes)
+}

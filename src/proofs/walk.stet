@@ -151,3 +151,25 @@ proof fn array_variant(before: Seams, bytes: [u8], order: Order, start: Int, end
   if element[0] == 'y' { numbers_fill(first, bytes[..end], order, element) }
   seams.until_in_prefix(first, bytes[..end], bytes, order, end, element)
 }
+
+spec fn Walker.seams(self, at: Int) -> Seams { @layout.seams(at) }
+
+// Whether no descriptor has been met.
+spec fn Walker.is_clear(self) -> Bool { not @layout.ceiling.may_hold_descriptors }
+
+// Whether the layout is that of one value for each of the types, which follow `at`.
+pub spec fn is_sequence(
+  layout: Layout,
+  bytes: [u8],
+  at: Int,
+  signature: [u8],
+  order: Order,
+) -> Bool {
+  start = if signature.size == 0 { at } else { aligned(at, alignment_for(signature[0])) }
+  layout.start == start
+    and are_zeros(bytes, at, start)
+    and are_types(signature)
+    and Seams { at: start }.over_values(bytes, order, signature) == layout.seams(layout.end)
+    and (layout.ceiling.may_hold_descriptors
+      or Clear { at: start }.over_values(bytes, order, signature) == Clear { at: layout.end })
+}

@@ -69,3 +69,16 @@ proof fn descriptors_are_not_mended(values: Values) {
   checked.layout_is_true(values)
   seams.room_for_descriptors(seams.Seams { at: values.layout.start }, values.pieces())
 }
+
+// Whether the counts are no more than the bytes, so that they can't overflow.
+pub spec fn Writer.has_counts(self) -> Bool {
+  0 <= @copied_bytes <= @bytes.size and 0 <= @stretches <= @bytes.size
+}
+
+// Whether this is `before` with these bytes added. No more was counted as copied than was added.
+pub spec fn Writer.has_added(self, before: Writer, added: [u8]) -> Bool {
+  @bytes == before.bytes + added
+    and @order == before.order
+    and 0 <= @copied_bytes - before.copied_bytes <= added.size
+    and 0 <= @stretches - before.stretches <= added.size
+}

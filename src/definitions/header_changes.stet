@@ -1,14 +1,14 @@
 // What the claims mean by a message with its header changed. None of this is built.
 
-import ./changes { Change }
 import ./fields { code_at, next_field }
 import ./format { Piece, aligned, encoding, in_order, piece_encoding, word, zeros }
-import ./header { Field }
 import ./joined { Work, part_pieces, part_types, part_work, pieces_of, types_of, work_for }
-import ./message { Message }
-import ./parts { Part, Spliced }
 import ./reading { read_variant, uint32_at }
-import ./wire { Order }
+import ../changes { Change }
+import ../header { Field }
+import ../message { Message }
+import ../parts { Part, Spliced }
+import ../wire { Order }
 
 // Whether this is what encoding the changed message afresh would give.
 pub spec fn is_fresh_message(

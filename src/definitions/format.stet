@@ -3,7 +3,7 @@
 
 part proofs/format
 
-import ./wire { Alignment, Order }
+import ../wire { Alignment, Order }
 
 // Values, without their position or byte order. A struct is a piece that only has an alignment,
 // followed by its members. A variant is its signature, followed by its value.

@@ -7,7 +7,7 @@ import ./format { Piece, aligned, alignment_for, in_order }
 import ./grammar {
   are_types, end_of_type, has_type, has_types, is_in_place, is_type, level, opening,
 }
-import ./wire { Alignment, Order }
+import ../wire { Alignment, Order }
 
 pub spec data Reading { pieces: List<Piece>, end: Int }
 

@@ -1,14 +1,14 @@
 // What it means for values to be clear of descriptors, and the steps by which the walk shows that
 // they are. None of this is built.
 
-import ./format { Piece, aligned, alignment_for, descriptor_count }
-import ./reading {
+import ./seams { Seams }
+import ../definitions/format { Piece, aligned, alignment_for, descriptor_count }
+import ../definitions/grammar { are_types, end_of_type, has_type, has_types, is_leaf_code, is_type }
+import ../definitions/reading {
   are_zeros, array_bounds, basic_end, read_array, read_basic, read_until, read_values, read_variant,
   signature_end,
 }
-import ./seams { Seams }
-import ./grammar { are_types, end_of_type, has_type, has_types, is_leaf_code, is_type }
-import ./wire { Order }
+import ../wire { Order }
 
 // A place between two values. The functions below read on from it as those in reading.stet do, and
 // return none if the values are malformed or hold a descriptor.

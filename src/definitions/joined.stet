@@ -2,10 +2,9 @@
 // joining them may take. None of this is built.
 
 import ./format { Piece, aligned, alignment_for, encoding }
-import ./parts { Part, Spliced }
-import ./values { Values }
-import ./wire { Order }
-import ./writer { lands_in_step }
+import ../parts { Part, Spliced }
+import ../values { Values }
+import ../wire { Order }
 
 // Whether this is `onto`, and then what encoding the parts' values afresh would give.
 pub spec fn is_fresh_encoding(spliced: Spliced, parts: [Part], onto: [u8], order: Order) -> Bool {
@@ -95,6 +94,18 @@ pub spec data Work { copied_bytes: Int = 0, stretches: Int = 0 }
 
 pub spec fn Work.plus(self, more: Work) -> Work {
   Work { copied_bytes: @copied_bytes + more.copied_bytes, stretches: @stretches + more.stretches }
+}
+
+// Whether the values would be moved by a multiple of their largest alignment, if their padding
+// started at `at`.
+pub spec fn lands_in_step(values: Values, at: Int) -> Bool {
+  start = if values.signature.size == 0 {
+    at
+  } else {
+    aligned(at, alignment_for(values.signature[0]))
+  }
+
+  (start - values.start()) % format.largest_alignment(values.pieces()) == 0
 }
 
 // Values that are moved by a multiple of their largest alignment are copied in one stretch, and any

@@ -1,11 +1,11 @@
 // What the claims mean by some values with cuts made in them. None of this is built.
 
-import ./cuts { Cut }
 import ./format { descriptor_count }
 import ./joined { holders_in }
-import ./parts { Part }
 import ./places { Place }
-import ./values { Values }
+import ../cuts { Cut }
+import ../parts { Part }
+import ../values { Values }
 
 // Whether the part is the values with exactly these cuts. The offset, if there is one, renumbers
 // those that are kept.

@@ -3,11 +3,11 @@
 
 part proofs/places
 
-import ./clear
 import ./format { Piece, aligned, alignment_for, descriptor_count }
-import ./reading { Reading, read_array, read_basic, read_until, read_values, read_variant }
 import ./grammar { are_types, end_of_type, has_type, has_types, is_type }
-import ./wire { Order }
+import ./reading { Reading, read_array, read_basic, read_until, read_values, read_variant }
+import ../proofs/clear
+import ../wire { Order }
 
 // The values whose padding starts at `at`. If there's an `end`, they're elements of one type that
 // repeat until there. Otherwise there's one for each of the types.
