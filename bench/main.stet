@@ -1,6 +1,7 @@
 // Times checking and splicing, beside a bare copy of the same bytes.
 import extra/timing
 import ../splice { Message, Part, Values, join }
+import ./shapes { property }
 
 // This is the shortest call. It has the path "/" and the member "M", and no body.
 const shortest_call: List<u8> = concat([
@@ -8,8 +9,6 @@ const shortest_call: List<u8> = concat([
   "\x01\x01o\0\x01\0\0\0/\0\0\0\0\0\0\0",
   "\x03\x01s\0\x01\0\0\0M\0\0\0\0\0\0\0",
 ])
-
-fn property(name: Str, take value: Part) -> Part { :entry([:string(name), :variant(value)]) }
 
 fn properties() -> List<Part> {
   [

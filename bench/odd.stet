@@ -1,9 +1,7 @@
 // Times tiny and unusual inputs, which the broker's traffic doesn't have.
 import extra/timing
 import ../splice { Change, Message, Part, Values, join }
-
-// Its kind, 5, needs no fields.
-const empty_message: [u8; 16] = ['l', 5, 0, 1, 0, 0, 0, 0, 1, 0, 0, 0, 0, 0, 0, 0]
+import ./shapes { empty_message }
 
 fn message(changes: [Change], body: [Part] = []) -> List<u8> {
   Message.parse(empty_message).splice(changes, body).bytes

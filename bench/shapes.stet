@@ -1,5 +1,8 @@
-// Large values to look into and to edit.
+// Messages and large values that the benchmarks and the scripts in test/ share.
 import ../splice { Edit, Part, Spliced, Step, Values, join }
+
+// Its kind, 5, needs no fields.
+pub const empty_message: [u8; 16] = ['l', 5, 0, 1, 0, 0, 0, 0, 1, 0, 0, 0, 0, 0, 0, 0]
 
 pub fn property(name: Str, take value: Part) -> Part { :entry([:string(name), :variant(value)]) }
 

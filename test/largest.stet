@@ -1,12 +1,8 @@
 // Splices the largest arrays and messages that the format allows, and some that are just too large.
 import ../splice { Message, Order, Part, Problem, Values, join }
+import ./support/checks { array_limit, check }
 
-const array_limit = 64 * 1024 * 1024
 const message_limit = 128 * 1024 * 1024
-
-fn check(what: Str, holds: Bool) {
-  if not holds { panic("it isn't true that {what}") }
-}
 
 fn check_refused(what: Str, expected: Problem, attempt: fn() -> Size fails Problem) {
   size = attempt() catch problem {

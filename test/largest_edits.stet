@@ -2,28 +2,11 @@
 // multiply the time.
 import ../bench/shapes
 import ../splice { Edit, Part, Problem, Step, Values, join }
-
-const array_limit = 64 * 1024 * 1024
-
-fn check(what: Str, holds: Bool) {
-  if not holds { panic("it isn't true that {what}") }
-}
+import ./support/checks { array_limit, check, time_of }
 
 fn problem_with(part: Part) -> Problem? {
   _ = join([part]) catch problem { return problem }
   none
-}
-
-// The best of a few times, since other work shares the machine.
-fn time_of(work: fn() -> Size fails Problem) -> Duration {
-  var best = 1h
-  for _ in 0..3 {
-    start = Clock.monotonic()
-    check("there's a result", work() > 0)
-    best = min(best, Clock.monotonic() - start)
-  }
-
-  best
 }
 
 fn check_devices() {

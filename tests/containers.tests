@@ -1,5 +1,6 @@
 import random { Rng }
 import splice { Order, Part, Values, join }
+import ./helpers { in_new_variants, in_variants }
 import ./plain { Value, encode, signature_of }
 import ./samples { filler }
 
@@ -119,19 +120,14 @@ test "a splice is too deep exactly when parsing would say so" {
   byte = Value.number('y', 1)
   core = each(byte, :array("y", []), :array("y", [byte]), :structure([byte]))
   (inner_levels, outer_levels) = each((0, 63), (0, 64), (0, 65), (30, 33), (30, 34), (30, 35))
-  var value = core
-  for _ in 0..inner_levels { value = :variant(value) }
-  signature = signature_of([value])
-  source = encode([value])
+  inner = in_variants(core, inner_levels)
+  signature = signature_of([inner])
+  source = encode([inner])
   parsed = Values.parse(signature, source)
 
   var rng = random.new(each(1, 2, 3))
-  var part = rebuild(edit rng, parsed)
-  for _ in 0..outer_levels {
-    value = :variant(value)
-    part = :variant(part)
-  }
-
+  part = in_new_variants(rebuild(edit rng, parsed), outer_levels)
+  value = in_variants(inner, outer_levels)
   if Values.parse("v", encode([value])) succeeds {
     expect join([part]).bytes == encode([value])
   } else {

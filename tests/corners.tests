@@ -1,11 +1,9 @@
 // Exact answers where two rules meet, or where a receiver is stricter than the format.
 
 import splice { Change, Edit, Message, Part, Problem, Step, Values, join }
+import ./helpers { member, path }
 import ./plain { Mail, Value, encode, encode_mail, signature_field, string }
 import ./samples { words }
-
-const path: (u8, Value) = (1, :text('o', "/a"))
-const member: (u8, Value) = (3, :text('s', "M"))
 
 // It has 48 bytes, and no body.
 const bare_call: List<u8> = encode_mail(Mail { fields: [path, member] })

@@ -2,19 +2,10 @@
 
 import random { Rng }
 import splice { Message, Part, Problem, Step, Values, join }
+import ./helpers { in_new_variants, in_variants }
 import ./path_samples
 import ./plain { Mail, Value, encode, encode_mail, signature_field, signature_of }
 import ./samples { filler }
-
-fn in_variants(take value: Value, count: Int) -> Value {
-  for _ in 0..count { value = :variant(value) }
-  value
-}
-
-fn in_new_variants(take part: Part, count: Int) -> Part {
-  for _ in 0..count { part = :variant(part) }
-  part
-}
 
 fn with_body(take value: Value) -> List<u8> {
   encode_mail(Mail { kind: 5, fields: [signature_field([value])], body: [value] })

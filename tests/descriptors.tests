@@ -3,20 +3,13 @@
 import codec
 import random { Rng }
 import splice { Change, Edit, Message, Order, Part, Problem, Step, Values, join }
+import ./helpers { call, descriptor }
 import ./path_samples { property }
 import ./plain {
   Mail, Value, descriptors, encode, encode_mail, signature_field, signature_of, string,
 }
 import ./plain_decoder { decode_mail }
 import ./samples
-
-fn descriptor(number: u64) -> Value { :number('h', number) }
-
-fn call(take body: List<Value>, files: u64? = none) -> List<u8> {
-  var fields: List<(u8, Value)> = [(1, :text('o', "/a")), (3, string("M")), signature_field(body)]
-  if files is some(count) { fields.push((9, :number('u', count))) }
-  encode_mail(Mail { fields, body })
-}
 
 test "two bodies that each hold descriptor 0 can't be combined as they are" {
   sources = ["a", "b"].map(text => call([string(text), descriptor(0)], 1))

@@ -1,6 +1,7 @@
 // Tries the sizes at which the quick checks hand over to the careful ones.
 
 import splice { Message, Values, join }
+import ./helpers { in_new_variants, in_variants }
 import ./plain { Mail, Value, encode, encode_mail, signature_field, signature_of, string }
 import ./samples { filler }
 
@@ -86,10 +87,10 @@ test "properties are too deep exactly when other values would be" {
     (Value.array("y", [byte]), 4),
     (Value.array("s", [string("a")]), 4),
   )
-  var value = properties(string("k"), inner)
-  source = encode([value], filler(64))
-  var part = splice.Part.values(Values.parse(`a{sv}`, source, 64))
-  for _ in depth..64 { (value, part) = (:variant(value), :variant(part)) }
+  dictionary = properties(string("k"), inner)
+  source = encode([dictionary], filler(64))
+  value = in_variants(dictionary, 64 - depth)
+  part = in_new_variants(:values(Values.parse(`a{sv}`, source, 64)), 64 - depth)
   expect Values.parse("v", encode([value])) succeeds
   expect Values.parse("v", encode([:variant(value)])) fails :too_deep
   expect join([part]).bytes == encode([value])
@@ -106,8 +107,8 @@ test "a signature of any size is kept, wherever it is in the header" {
 }
 
 test "a long array of structs is too deep exactly when a short one would be" {
-  var value = Value.array("(y)", List.filled(each(1, 40), Value.structure([:number('y', 1)])))
-  for _ in 2..64 { value = :variant(value) }
+  rows = Value.array("(y)", List.filled(each(1, 40), Value.structure([:number('y', 1)])))
+  value = in_variants(rows, 62)
   expect Values.parse("v", encode([value])) succeeds
   expect Values.parse("v", encode([:variant(value)])) fails :too_deep
 }

@@ -1,10 +1,9 @@
 import random
 import splice { Edit, Message, Order, Part, Problem, Step, Values, join }
+import ./helpers { call, in_variants, key }
 import ./path_samples { properties, property }
 import ./plain { Mail, Value, encode, encode_mail, signature_field, string }
 import ./samples { words }
-
-fn key(text: Str) -> Step { :key(:string(text)) }
 
 fn at(positions: [Size]) -> List<Step> { positions.map(position => Step.at(position)) }
 
@@ -92,11 +91,6 @@ test "an array's untouched elements are moved as any values are" {
     == "1c000000 01730000 01000000 61000174 00000000 00000000 02000000 00000000"
 }
 
-fn call(take body: List<Value>) -> List<u8> {
-  fields: List<(u8, Value)> = [(1, :text('o', "/a")), (3, string("M")), signature_field(body)]
-  encode_mail(Mail { fields, body })
-}
-
 test "a variant's signature and the message's follow the edits" {
   pair = Value.structure([string("a"), :number('u', 1)])
   source = call([pair, :array("(su)", [pair]), :variant(pair)])
@@ -139,8 +133,7 @@ test "what's inserted at one place keeps the edits' order, and goes before the v
 }
 
 test "a byte inside 64 variants can be replaced with a string, but not with a variant" {
-  var value = Value.number('y', 9), expected = string("a")
-  for _ in 0..64 { (value, expected) = (:variant(value), :variant(expected)) }
+  (value, expected) = (in_variants(:number('y', 9), 64), in_variants(string("a"), 64))
   source = encode([value])
   (parsed, path) = (Values.parse("v", source), List.filled(65, Step.at(0)))
   expect join([parsed.edited([:replace(path, :string("a"))])]).bytes == encode([expected])

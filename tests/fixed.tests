@@ -2,15 +2,12 @@
 
 import random
 import splice { Change, Message, Part, Problem }
+import ./helpers { interface_call }
 import ./plain { Mail, Value, encode_mail, signature_field, string }
 import ./plain_decoder { decode_mail, faulty_fields }
 import ./samples { words }
 
-fn call() -> Mail {
-  Mail { serial: 7, fields: [(1, :text('o', "/a")), (2, string("x.Y")), (3, string("M"))] }
-}
-
-// That call's bytes, from the length of its fields on.
+// The bytes of `interface_call`, from the length of its fields on.
 const call_fields = "2a000000 01016f00 02000000 2f610000 00000000 02017300 03000000 782e5900 "
   + "00000000 03017300 01000000 4d000000 00000000"
 
@@ -20,11 +17,11 @@ fn numbers_in(bytes: [u8]) -> (u8, u8, u32) {
 }
 
 test "a message gives its kind, flags and serial, in either byte order" {
-  source = encode_mail(call())
+  source = encode_mail(interface_call)
   expect words(source) == "6c010001 00000000 07000000 {call_fields}"
   expect numbers_in(source) == (1, 0, 7)
 
-  signal = encode_mail(Mail { ..call(), is_big: true, kind: 4, flags: 129, serial: 258 })
+  signal = encode_mail(Mail { ..interface_call, is_big: true, kind: 4, flags: 129, serial: 258 })
   expect words(signal[..12]) == "42048101 00000000 00000102"
   expect numbers_in(signal) == (4, 129, 258)
 }
@@ -36,24 +33,24 @@ fn outcome(mail: Mail, changes: [Change]) -> (Text, Size, Size) {
 }
 
 test "a new serial is written in the message's byte order, and counts as 4 handled bytes" {
-  expect outcome(call(), [:set_serial(16_909_060)])
+  expect outcome(interface_call, [:set_serial(16_909_060)])
     == ("6c010001 00000000 04030201 {call_fields}", 10, 1)
-  expect outcome(call(), [:set_serial(4_294_967_295)])
+  expect outcome(interface_call, [:set_serial(4_294_967_295)])
     == ("6c010001 00000000 ffffffff {call_fields}", 10, 1)
 
-  big = Mail { ..call(), is_big: true }
+  big = Mail { ..interface_call, is_big: true }
   expect outcome(big, [:set_serial(16_909_060)])
     == ("42010001 00000000 01020304 {words(encode_mail(big)[12..])}", 10, 1)
 }
 
 test "new flags replace all of the old ones" {
-  expect outcome(Mail { ..call(), flags: 3 }, [:set_flags(4)])
+  expect outcome(Mail { ..interface_call, flags: 3 }, [:set_flags(4)])
     == ("6c010401 00000000 07000000 {call_fields}", 7, 1)
 }
 
 test "setting a number to what it was counts nothing" {
   changes: List<Change> = each([], [:set_kind(1), :set_flags(0), :set_serial(7)])
-  expect outcome(call(), changes) == ("6c010001 00000000 07000000 {call_fields}", 6, 1)
+  expect outcome(interface_call, changes) == ("6c010001 00000000 07000000 {call_fields}", 6, 1)
 }
 
 test "a 0, or a number that's set twice, is refused by its name" {
@@ -66,23 +63,27 @@ test "a 0, or a number that's set twice, is refused by its name" {
     ([:set_flags(1), :set_flags(1)], :bad_flags),
     ([:set_flags(0), :set_serial(8), :set_flags(0)], :bad_flags),
   )
-  expect outcome(call(), changes) fails problem and problem == expected
+  expect outcome(interface_call, changes) fails problem and problem == expected
 }
 
 test "the serial and the reply serial can be set together" {
-  source = encode_mail(call())
+  source = encode_mail(interface_call)
   expect Message.parse(source).splice([:set_serial(8), :set(:reply_serial, :uint32(9))]).bytes
-    == encode_mail(Mail { ..call(), serial: 8, fields: call().fields + [(5, :number('u', 9))] })
+    == encode_mail(Mail {
+      ..interface_call,
+      serial: 8,
+      fields: interface_call.fields + [(5, :number('u', 9))],
+    })
 }
 
 test "setting a number doesn't drop an unknown field" {
-  mail = Mail { ..call(), fields: call().fields + [(77, string("x"))] }
+  mail = Mail { ..interface_call, fields: interface_call.fields + [(77, string("x"))] }
   expect Message.parse(encode_mail(mail)).splice([:set_flags(1), :set_serial(8)]).bytes
     == encode_mail(Mail { ..mail, flags: 1, serial: 8 })
 }
 
 test "a kind and flags that D-Bus doesn't define are written as given" {
-  expect outcome(call(), [:set_kind(200), :set_flags(255)])
+  expect outcome(interface_call, [:set_kind(200), :set_flags(255)])
     == ("6cc8ff01 00000000 07000000 {call_fields}", 8, 1)
 }
 
@@ -95,8 +96,8 @@ test "the three numbers and a sender can be set in any order" {
 
   fields = "3e000000 01016f00 02000000 2f610000 00000000 02017300 03000000 782e5900 00000000 "
     + "03017300 01000000 4d000000 00000000 07017300 05000000 3a312e34 32000000"
-  expect outcome(call(), changes) == ("6c040101 00000000 08000000 {fields}", 32, 1)
-  expect outcome(call(), [stamp]) == ("6c010001 00000000 07000000 {fields}", 26, 1)
+  expect outcome(interface_call, changes) == ("6c040101 00000000 08000000 {fields}", 32, 1)
+  expect outcome(interface_call, [stamp]) == ("6c010001 00000000 07000000 {fields}", 26, 1)
 }
 
 test "a return that's denied becomes an error" {
@@ -120,14 +121,17 @@ test "a new kind is refused if the result lacks a field that it needs" {
     ([:remove(:interface), :set_kind(4)], 2),
     ([:set_kind(1), :remove(:member)], 3),
   )
-  expect outcome(call(), changes) fails :bad_field(missing) and missing == code
+  expect outcome(interface_call, changes) fails :bad_field(missing) and missing == code
 }
 
 test "a field that only the old kind needed can be removed" {
-  source = encode_mail(call())
+  source = encode_mail(interface_call)
   changes: List<Change> = [:remove(:path), :set_kind(2), :set(:reply_serial, :uint32(7))]
-  expect Message.parse(source).splice(changes).bytes
-    == encode_mail(Mail { ..call(), kind: 2, fields: call().fields[1..] + [(5, :number('u', 7))] })
+  expect Message.parse(source).splice(changes).bytes == encode_mail(Mail {
+    ..interface_call,
+    kind: 2,
+    fields: interface_call.fields[1..] + [(5, :number('u', 7))],
+  })
 }
 
 test "setting the numbers changes only their bytes and counts, if the kind suits" (seed: u64) {
@@ -195,10 +199,13 @@ fn deny(reply: Message) -> List<u8> {
 }
 
 test "a forwarded call has its new serial" {
-  forwarded = forward(Message.parse(encode_mail(call())), ":1.42", 258)
+  forwarded = forward(Message.parse(encode_mail(interface_call)), ":1.42", 258)
   expect words(forwarded[..12]) == "6c010001 00000000 02010000"
-  expect forwarded
-    == encode_mail(Mail { ..call(), serial: 258, fields: call().fields + [(7, string(":1.42"))] })
+  expect forwarded == encode_mail(Mail {
+    ..interface_call,
+    serial: 258,
+    fields: interface_call.fields + [(7, string(":1.42"))],
+  })
 }
 
 test "a denied reply keeps none of its body or its files" {

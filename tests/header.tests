@@ -3,12 +3,10 @@
 
 import random { Rng }
 import splice { Change, Message, Part, Values }
+import ./helpers { member, path }
 import ./plain { Mail, Value, encode, encode_mail, string }
 import ./plain_decoder { faulty_fields }
 import ./samples
-
-const path: (u8, Value) = (1, :text('o', "/a"))
-const member: (u8, Value) = (3, :text('s', "M"))
 
 test "a call with a dotted member or none, and a reply to serial 0, aren't passed on" {
   (mail, code): (Mail, u8) = each(

@@ -1,5 +1,6 @@
 import random
 import splice { Order, Part, Step, Values, join }
+import ./helpers { in_new_variants, in_variants, key }
 import ./path_samples { Pool, keys_in }
 import ./plain { Value, encode, signature_of, string }
 import ./plain_paths { follow, value_at }
@@ -53,19 +54,15 @@ test "a path can start from an array's elements, or from a value that was looked
 }
 
 test "a byte inside 64 variants can be looked up, and has only its own depth" {
-  var value = Value.number('y', 9)
-  for _ in 0..64 { value = :variant(value) }
-  source = encode([value])
+  source = encode([in_variants(:number('y', 9), 64)])
   parsed = Values.parse("v", source)
   levels = each(1, 30, 64)
-  var part = Part.values(try parsed.lookup(List.filled(1 + levels, Step.at(0))))
-  for _ in 0..levels { part = :variant(part) }
+  found = try parsed.lookup(List.filled(1 + levels, Step.at(0)))
+  part = in_new_variants(:values(found), levels)
   expect join([part]).bytes == source
   expect join([:variant(part)]) fails :too_deep
   expect parsed.lookup(List.filled(1000, Step.at(0))) fails :bad_path(:not_a_container)
 }
-
-fn key(text: Str) -> Step { :key(:string(text)) }
 
 test "properties are found by key or by position" (order: Order) {
   source = encode([path_samples.properties()], is_big: order == :big)

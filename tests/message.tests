@@ -1,5 +1,6 @@
 import random
 import splice { Field, Message, join }
+import ./helpers { in_variants }
 import ./plain { Mail, Value, encode, encode_mail, signature_of }
 import ./samples
 
@@ -76,8 +77,7 @@ test "the padding before the body has to be zero" {
 }
 
 test "a field's value is already inside three containers" {
-  var value = Value.number('y', 1)
-  for _ in 0..61 { value = :variant(value) }
+  value = in_variants(:number('y', 1), 61)
   expect Message.parse(encode_mail(Mail { kind: 5, fields: [(10, value)] })) succeeds
   expect Message.parse(encode_mail(Mail {
     kind: 5,

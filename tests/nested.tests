@@ -1,5 +1,6 @@
 import random
 import splice { Values, join }
+import ./helpers { in_new_variants, in_variants }
 import ./plain { Value, contents, encode, signature_of }
 import ./samples { filler }
 
@@ -75,11 +76,10 @@ test "an array's elements can be joined only while their signature fits" {
 }
 
 test "a value that's taken from beside a deep one has only its own depth" {
-  var deep = Value.number('y', 1)
-  for _ in 0..62 { deep = :variant(deep) }
+  deep = in_variants(:number('y', 1), 62)
   source = encode([:structure([deep, :array("y", [:number('y', 1)])])])
-  var part = splice.Part.values(try Values.parse("(vay)", source).inside()?.items().last())
-  for _ in 0..63 { part = :variant(part) }
+  array = try Values.parse("(vay)", source).inside()?.items().last()
+  part = in_new_variants(:values(array), 63)
   expect join([part]) succeeds
   expect join([:variant(part)]) fails :too_deep
 }

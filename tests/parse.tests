@@ -1,5 +1,6 @@
 import random
 import splice { Values }
+import ./helpers { in_variants }
 import ./plain { Value, encode, signature_of }
 import ./samples
 
@@ -55,8 +56,7 @@ test "a value may be inside 64 containers, and no more" {
     :structure([:number('y', 1)]),
     :array("y", [:number('y', 1)]),
   )
-  var value = inner
-  for _ in 0..63 { value = :variant(value) }
+  value = in_variants(inner, 63)
   expect Values.parse("v", encode([value])) succeeds
   expect Values.parse("v", encode([:variant(value)])) fails :too_deep
 }

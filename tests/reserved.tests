@@ -2,6 +2,7 @@
 // closes its connection, and one also does for anything that begins with them.
 
 import splice { Change, Message, Order, Part, Values }
+import ./helpers { interface_call }
 import ./plain { Mail, Value, encode, encode_mail, signature_field, string }
 
 const local_path = "/org/freedesktop/DBus/Local"
@@ -9,11 +10,6 @@ const local_interface = "org.freedesktop.DBus.Local"
 
 fn text_for(code: u8, text: Str) -> Value {
   :text(if code == 1 { 'o' } else { 's' }, copy text.bytes)
-}
-
-fn call(kind: u8, order: Order) -> Mail {
-  fields: List<(u8, Value)> = [(1, text_for(1, "/a")), (2, string("x.Y")), (3, string("M"))]
-  Mail { kind, is_big: order == :big, fields }
 }
 
 fn with_field(take mail: Mail, code: u8, text: Str) -> Mail {
@@ -40,7 +36,7 @@ test "a path or an interface that begins with the reserved text is refused" {
     (2, local_interface),
     (2, "{local_interface}e"),
   )
-  mail = call(each(1, 4, 9), each(Order.all))
+  mail = Mail { ..interface_call, kind: each(1, 4, 9), is_big: each(false, true) }
   expect Message.parse(encode_mail(with_field(mail, code, text))) fails :bad_field(bad)
     and bad == code
   expect spliced(mail, code, text) fails :bad_field(bad) and bad == code
@@ -57,14 +53,14 @@ test "a text that falls short of the reserved one, or is in another field, is al
     (7, local_interface),
     (20, local_interface),
   )
-  mail = call(1, each(Order.all))
+  mail = Mail { ..interface_call, is_big: each(false, true) }
   expected = encode_mail(with_field(mail, code, text))
   expect Message.parse(expected).splice([]).bytes == expected
   expect spliced(mail, code, text) == expected
 }
 
 test "the reserved texts are allowed in a body" {
-  var mail = call(1, :little)
+  var mail = interface_call
   source = encode_mail(mail)
   mail.body = [text_for(1, local_path), string(local_interface)]
   mail.fields.push(signature_field(mail.body))

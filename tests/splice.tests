@@ -1,5 +1,6 @@
 import random
 import splice { Change, Message, Part, Values }
+import ./helpers { in_new_variants, member, path }
 import ./plain { Mail, Value, encode, encode_mail, signature_field, signature_of }
 import ./samples
 
@@ -75,27 +76,20 @@ test "changed fields and joined bodies give a freshly encoded message" (seed: u6
 }
 
 // Its fields take 11, 13, 10 and 8 bytes, without their padding.
-fn call() -> List<u8> {
+fn with_forged_sender() -> List<u8> {
   body: List<Value> = [plain.string("x".repeat(1000)), :number('t', 1)]
-  encode_mail(Mail {
-    fields: [
-      (1, :text('o', "/a")),
-      (7, plain.string(":9.9")),
-      (3, plain.string("M")),
-      signature_field(body),
-    ],
-    body,
-  })
+  fields: List<(u8, Value)> = [path, (7, plain.string(":9.9")), member, signature_field(body)]
+  encode_mail(Mail { fields, body })
 }
 
 test "adding a field handles that field, its padding and one length" {
-  source = call()
+  source = with_forged_sender()
   spliced = Message.parse(source).splice([:set(:destination, :string(":1.42"))])
   expect spliced.handled_bytes == 14 + 2 + 4 and spliced.stretches == 2
 }
 
 test "a forged sender is replaced, and the fields around it are copied" {
-  source = call()
+  source = with_forged_sender()
   spliced = Message.parse(source).splice([:set(:sender, :string(":1.42"))])
   expect Message.parse(spliced.bytes).field(:sender)?.text() == ":1.42"
   expect not spliced.bytes.contains(":9.9")
@@ -114,7 +108,7 @@ test "a splice that changes nothing gives the same message" (seed: u64) {
 }
 
 test "changes that would spoil the header are refused" {
-  source = call()
+  source = with_forged_sender()
   changes: List<Change> = each(
     [:set(:sender, :uint32(1))],
     [:set(:path, :string("/a"))],
@@ -127,15 +121,13 @@ test "changes that would spoil the header are refused" {
 }
 
 test "a new field can't be too deep to read" {
-  source = call()
-  var part = Part.byte(1)
-  for _ in 0..61 { part = :variant(part) }
+  source = with_forged_sender()
+  part = in_new_variants(:byte(1), 61)
   expect Message.parse(Message.parse(source).splice([:set(:other(10), part)]).bytes) succeeds
   expect Message.parse(source).splice([:set(:other(10), :variant(part))]) fails :too_deep
 }
 
 test "a broker can drop every unknown field that a client sent, and set its own" {
-  (path, member): ((u8, Value), (u8, Value)) = ((1, :text('o', "/a")), (3, plain.string("M")))
   sender: (u8, Value) = (7, plain.string(":1.42"))
   fields: List<(u8, Value)> = [
     path,
@@ -154,7 +146,7 @@ test "a broker can drop every unknown field that a client sent, and set its own"
 
 test "no unknown field survives :remove_unknown, and every known one does" {
   code = u8(each(10..256))
-  known: List<(u8, Value)> = [(1, :text('o', "/a")), (3, plain.string("M")), (9, :number('u', 0))]
+  known: List<(u8, Value)> = [path, member, (9, :number('u', 0))]
   for at in 0..=known.size {
     var fields = copy known
     fields.insert(at, (code, :number('y', 1)))

@@ -1,20 +1,14 @@
 // Checks that empty arrays of a long type take at most three times as long as the same bytes with a
-// short one, wherever they are and whatever is done with them.
-import ../splice { Change, Edit, Message, Part, Problem, Values, join }
+// short one, wherever they are and whatever is done with them. test/long_types.sh builds and runs
+// it.
+import ../../bench/shapes { empty_message }
+import ../../splice { Change, Edit, Message, Part, Problem, Values, join }
+import ./checks { time_of }
 
 const mebibyte = 1024 * 1024
 
-// Its kind, 5, needs no fields.
-const empty_message: [u8; 16] = ['l', 5, 0, 1, 0, 0, 0, 0, 1, 0, 0, 0, 0, 0, 0, 0]
-
 // A time that's too short to compare.
 const instant = 20us
-
-fn time_of(work: fn() -> Int fails Problem) -> Duration {
-  start = Clock.monotonic()
-  if work() < 0 { panic("the work has no result") }
-  Clock.monotonic() - start
-}
 
 // Other work shares the machine, so the two take turns, and each gets its best time. If only the
 // short one may have had a quiet moment so far, they take more turns.
@@ -27,8 +21,8 @@ fn keeps_up<T>(
 ) -> Bool {
   var short_time = 1h, long_time = 1h
   for done in 1..=5 * rounds {
-    short_time = min(short_time, time_of(() => work(short)))
-    long_time = min(long_time, time_of(() => work(long)))
+    short_time = min(short_time, time_of(() => work(short), rounds: 1, least: 0))
+    long_time = min(long_time, time_of(() => work(long), rounds: 1, least: 0))
     if done >= rounds and long_time <= max(short_time, instant) * 3 { return true }
   }
 
