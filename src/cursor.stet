@@ -10,7 +10,7 @@ import ./survey
 import ./type_reader { Form, TypeReader }
 import ./values as checked { Values }
 import ./wire { Order, alignment_of, max_message_size, max_signature_size, round_up }
-import ./definitions/format { aligned, alignment_for, descriptor_count }
+import ./definitions/format { alignment_for, descriptor_count }
 import ./definitions/grammar { are_types, end_of_type, is_type }
 import ./definitions/places { Place }
 import ./proofs/seams { Seams }

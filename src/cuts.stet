@@ -8,7 +8,6 @@ import ./values as checked { Values }
 import ./definitions/cutting { Tally, tally }
 import ./definitions/format
 import ./definitions/joined { holders_in, part_holders }
-import ./definitions/places
 
 // A change among some neighboring values. Whatever follows the last one is kept.
 pub data Cut {

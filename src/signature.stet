@@ -3,7 +3,7 @@
 part proofs/signature
 
 import masks
-import ./wire { Problem, max_signature_size }
+import ./wire { max_signature_size }
 import ./definitions/grammar {
   are_types, end_of_type, has_type, has_types, is_leaf_code, is_type, level,
 }

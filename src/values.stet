@@ -12,7 +12,7 @@ import ./signature as signatures
 import ./survey
 import ./type_reader { Form, TypeReader }
 import ./walk { Walker }
-import ./wire { Order, Problem, alignment_of, max_depth, max_message_size, max_signature_size }
+import ./wire { Order, Problem, alignment_of, max_message_size, max_signature_size }
 import ./definitions/cutting
 import ./definitions/format { Piece, aligned, alignment_for }
 import ./definitions/grammar { are_types, end_of_type, has_types, is_leaf_code, is_type }

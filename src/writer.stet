@@ -8,7 +8,7 @@ import ./wire {
   padding, round_up,
 }
 import ./definitions/format {
-  Piece, aligned, alignment_for, encoding, in_order, piece_encoding, word, zeros,
+  aligned, alignment_for, encoding, in_order, piece_encoding, word, zeros,
 }
 import ./definitions/joined { lands_in_step }
 import ./definitions/reading { uint32_at }

@@ -5,15 +5,10 @@ set -eu
 # Prints the function of this name in a file, without any line that only logs.
 function_in() { sed -n "/^fn $1(/,/^}/p" "$2" | grep -v '^ *Log\.line('; }
 
-check() {
-  shown=$(function_in "$1" README.md)
-  if [ "$shown" != "$(function_in "$1" "$2")" ]; then
-    echo "README.md's $1 isn't the one that $2 tests."
+for name in forward deny combine hide_address; do
+  shown=$(function_in "$name" README.md)
+  if [ -z "$shown" ] || [ "$shown" != "$(function_in "$name" tests/readme.tests)" ]; then
+    echo "README.md's $name isn't the one that tests/readme.tests tests."
     exit 1
   fi
-}
-
-check combine tests/descriptors.tests
-check forward tests/fixed.tests
-check deny tests/fixed.tests
-check hide_address tests/edits.tests
+done

@@ -1,6 +1,6 @@
 // Exact answers where two rules meet, or where a receiver is stricter than the format.
 
-import splice { Change, Edit, Message, Part, Problem, Step, Values, join }
+import splice { Change, Message, Part, Problem, Step, Values, join }
 import ./helpers { member, path }
 import ./plain { Mail, Value, encode, encode_mail, signature_field, string }
 import ./samples { words }

@@ -2,12 +2,10 @@
 
 import codec
 import random { Rng }
-import splice { Change, Edit, Message, Order, Part, Problem, Step, Values, join }
+import splice { Change, Edit, Message, Order, Part, Step, Values, join }
 import ./helpers { call, descriptor }
 import ./path_samples { property }
-import ./plain {
-  Mail, Value, descriptors, encode, encode_mail, signature_field, signature_of, string,
-}
+import ./plain { Value, descriptors, encode, encode_mail, signature_field, signature_of, string }
 import ./plain_decoder { decode_mail }
 import ./samples
 
@@ -253,41 +251,6 @@ test "parts are refused just when their descriptors clash or aren't declared" (s
       expect decode_mail(message.splice(changes, all.parts).bytes)?.body == all.values
     }
   }
-}
-
-// This is README.md's example.
-fn combine(first_bytes: [u8], second_bytes: [u8]) -> List<u8> {
-  first = Message.parse(first_bytes)
-  second = Message.parse(second_bytes)
-
-  // This fails if the first call names a file that it didn't bring, which would be the second's.
-  _ = first.splice([], [:values(first.body)])
-
-  // Send the first call's files with the result, and then the second's.
-  first_files = first.field(:unix_fds)?.uint32() else 0
-  second_files = second.field(:unix_fds)?.uint32() else 0
-  files = first_files.checked_add(second_files) else fail Problem.descriptor_too_large
-  spliced = first.splice(
-    [:remove_unknown, :set(:sender, :string(":1.42")), :set(:unix_fds, :uint32(files))],
-    [:values(first.body), :renumbered(second.body, first_files)],
-  )
-  spliced.bytes
-}
-
-test "in two calls that are combined, each descriptor still stands for its own call's file" {
-  (first_files, second_files) = (each(0..3), each(0..3))
-  (first, second) = (each(0..3), each(0..3))
-  a = call([descriptor(u64(first))], u64(first_files))
-  b = call([:variant(descriptor(u64(second)))], u64(second_files))
-  if first >= first_files or second >= second_files {
-    expect combine(a, b) fails :undeclared_descriptor(_)
-    return
-  }
-
-  files = List.filled_by(first_files, i => "a{i}") + List.filled_by(second_files, i => "b{i}")
-  mail = try decode_mail(combine(a, b))
-  expect descriptors(mail.body).map(number => files[Int(number)]) == ["a{first}", "b{second}"]
-  expect mail.fields.has((9, :number('u', u64(files.size))))
 }
 
 test "a body that's kept is refused just when a change to unix_fds leaves it a file short" (

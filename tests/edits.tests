@@ -1,8 +1,7 @@
-import random
 import splice { Edit, Message, Order, Part, Problem, Step, Values, join }
 import ./helpers { call, in_variants, key }
 import ./path_samples { properties, property }
-import ./plain { Mail, Value, encode, encode_mail, signature_field, string }
+import ./plain { Value, encode, string }
 import ./samples { words }
 
 fn at(positions: [Size]) -> List<Step> { positions.map(position => Step.at(position)) }
@@ -185,61 +184,4 @@ test "a long chain of edits, each with the one before as its part, doesn't fill 
   var part = Part.byte(2)
   for _ in 0..100_000 { part = byte.edited([:replace(at([0]), part)]) }
   expect join([part]).bytes == [2]
-}
-
-// This is README.md's example.
-fn hide_address(reply: Message, device: Str) -> List<u8> {
-  interface: List<Step> = [:at(0), :key(:object_path(device)), :key(:string("x.Device"))]
-  address = interface + [:key(:string("Address"))]
-  seen = interface + [:key(:string("Seen"))]
-
-  // A device may have either property without the other.
-  var edits = List<splice.Edit>()
-  if reply.body.lookup(address) is not none {
-    edits.push(:replace(address + [:at(0)], :string("hidden")))  // That goes into the variant.
-  }
-
-  if reply.body.lookup(seen) is not none { edits.push(:remove(seen)) }
-  if edits.is_empty() { return copy reply.bytes }
-  reply.splice([], [reply.body.edited(edits)]).bytes
-}
-
-fn devices(all: [(Str, List<Value>)]) -> List<u8> {
-  entries = all.map(device => {
-    interface = Value.entry([string("x.Device"), :array(`{sv}`, device.1)])
-    Value.entry([:text('o', copy device.0.bytes), :array(`{sa{sv}}`, [interface])])
-  })
-
-  call([:array(`{oa{sa{sv}}}`, entries)])
-}
-
-test "one device's address is hidden, and the other's is left alone" {
-  seen: List<Value> = [property("Address", string("00:11")), property("Seen", :number('t', 1))]
-  source = devices([("/a", seen), ("/b", seen)])
-  reply = Message.parse(source)
-  expect hide_address(reply, "/b")
-    == devices([("/a", seen), ("/b", [property("Address", string("hidden"))])])
-  expect hide_address(reply, "/c") == source
-}
-
-test "when a device was last seen is dropped even if it has no address" {
-  name = property("Name", string("lamp"))
-  source = devices([("/a", [name, property("Seen", :number('t', 1))])])
-  expect hide_address(Message.parse(source), "/a") == devices([("/a", [name])])
-}
-
-test "whichever properties a device has, Seen goes, an address is hidden, and the rest stay" (
-  seed: u64,
-) {
-  var rng = random.new(seed), names: List<Text> = ["Name", "Address", "Seen"]
-  names.retain(_ => rng.chance(0.5))
-  rng.shuffle(edit names)
-  before = names.map(name => property(name, string("secret")))
-  after = names.filter(name => name != "Seen").map(name => {
-    property(name, string(if name == "Address" { "hidden" } else { "secret" }))
-  })
-
-  source = devices([("/a", before), ("/b", before)])
-  expect hide_address(Message.parse(source), "/b") == devices([("/a", before), ("/b", after)])
-  expect hide_address(Message.parse(source), "/c") == source
 }

@@ -1,7 +1,7 @@
 // D-Bus reserves a path and an interface for a connection's own use. A receiver that's sent either
 // closes its connection, and one also does for anything that begins with them.
 
-import splice { Change, Message, Order, Part, Values }
+import splice { Change, Message, Part, Values }
 import ./helpers { interface_call }
 import ./plain { Mail, Value, encode, encode_mail, signature_field, string }
 

@@ -4,7 +4,6 @@
 part proofs/fields
 
 import ./format { Piece, aligned }
-import ./grammar
 import ./reading { are_zeros, basic_end, read_basic, read_variant, uint32_at }
 import ../wire { Order }
 

@@ -4,9 +4,7 @@
 part proofs/reading
 
 import ./format { Piece, aligned, alignment_for, in_order }
-import ./grammar {
-  are_types, end_of_type, has_type, has_types, is_in_place, is_type, level, opening,
-}
+import ./grammar { are_types, end_of_type, is_in_place, is_type, opening }
 import ../wire { Alignment, Order }
 
 pub spec data Reading { pieces: List<Piece>, end: Int }

@@ -2,8 +2,8 @@
 // they are. None of this is built.
 
 import ./seams { Seams }
-import ../definitions/format { Piece, aligned, alignment_for, descriptor_count }
-import ../definitions/grammar { are_types, end_of_type, has_type, has_types, is_leaf_code, is_type }
+import ../definitions/format { aligned, alignment_for, descriptor_count }
+import ../definitions/grammar { are_types, end_of_type, has_type, has_types, is_type }
 import ../definitions/reading {
   are_zeros, array_bounds, basic_end, read_array, read_basic, read_until, read_values, read_variant,
   signature_end,

@@ -7,8 +7,8 @@ import ../definitions/format {
 }
 import ../definitions/grammar { end_of_type, has_type, is_type }
 import ../definitions/reading {
-  array_bounds, basic_end, read_array, read_basic, read_until, read_values, read_variant,
-  signature_end, uint32_at,
+  array_bounds, basic_end, read_array, read_basic, read_until, read_values, signature_end,
+  uint32_at,
 }
 import ../wire { Alignment, Order }
 

@@ -1,9 +1,7 @@
 // What it means to convert values to the other byte order in place, and the steps by which the code
 // gets there. None of this is built.
 
-import ../definitions/format {
-  Piece, aligned, alignment_for, encoding, in_order, piece_encoding, word, zeros,
-}
+import ../definitions/format { Piece, aligned, alignment_for, encoding, in_order, word, zeros }
 import ../definitions/grammar { end_of_type, has_type, is_type }
 import ../definitions/reading {
   array_bounds, basic_end, number_size, read_array, read_basic, read_until, read_values,

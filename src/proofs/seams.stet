@@ -1,8 +1,8 @@
 // What a true layout is. This finds every seam of some values in the plainest way, and the walk and
 // the survey are each proved to record the same. It's never built.
 
-import ../definitions/format { Piece, aligned, alignment_for, encoding }
-import ../definitions/grammar { are_types, end_of_type, has_type, has_types, is_type, opening }
+import ../definitions/format { Piece, aligned, alignment_for }
+import ../definitions/grammar { are_types, end_of_type, has_type, has_types, is_type }
 import ../definitions/reading {
   array_bounds, basic_end, read_array, read_basic, read_until, read_values, read_variant,
   signature_end,

@@ -185,34 +185,3 @@ test "setting the numbers changes only their bytes and counts, if the kind suits
         + 4 * Int(expected.serial != mail.serial)
   }
 }
-
-// These two are README.md's examples.
-fn forward(call: Message, sender: Str, serial: u32) -> List<u8> {
-  call.splice([:remove_unknown, :set(:sender, :string(sender)), :set_serial(serial)]).bytes
-}
-
-fn deny(reply: Message) -> List<u8> {
-  reply.splice(
-    [:set_kind(3), :set(:error_name, :string("x.Denied")), :remove(:unix_fds)],
-    [:string("no")],
-  ).bytes
-}
-
-test "a forwarded call has its new serial" {
-  forwarded = forward(Message.parse(encode_mail(interface_call)), ":1.42", 258)
-  expect words(forwarded[..12]) == "6c010001 00000000 02010000"
-  expect forwarded == encode_mail(Mail {
-    ..interface_call,
-    serial: 258,
-    fields: interface_call.fields + [(7, string(":1.42"))],
-  })
-}
-
-test "a denied reply keeps none of its body or its files" {
-  (body, no): (List<Value>, List<Value>) = ([:number('h', 0)], [string("no")])
-  answered: (u8, Value) = (5, :number('u', 7))
-  fields: List<(u8, Value)> = [answered, (9, :number('u', 1)), signature_field(body)]
-  error_fields: List<(u8, Value)> = [answered, (4, string("x.Denied")), signature_field(no)]
-  expect deny(Message.parse(encode_mail(Mail { kind: 2, fields, body })))
-    == encode_mail(Mail { kind: 3, fields: error_fields, body: no })
-}
