@@ -5,5 +5,5 @@ set -eu
 work=$(mktemp -d)
 trap 'rm -rf "$work"' EXIT
 
-stet build tests/long_types.stet -o "$work/long_types"
+stet build test/support/long_types.stet -o "$work/long_types"
 "$work/long_types"

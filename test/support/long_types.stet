@@ -1,9 +1,9 @@
 // Checks that empty arrays of a long type take at most three times as long as the same bytes with a
 // short one, wherever they are and whatever is done with them. test/long_types.sh builds and runs
 // it.
-import ../bench/shapes { empty_message }
-import ../splice { Change, Edit, Message, Part, Problem, Values, join }
-import ../test/support/checks { time_of }
+import ../../bench/shapes { empty_message }
+import ../../splice { Change, Edit, Message, Part, Problem, Values, join }
+import ./checks { time_of }
 
 const mebibyte = 1024 * 1024
 
