@@ -288,7 +288,7 @@ pub fn parse_fields(message: [u8], order: Order) -> Index fails Problem {
 
     spec before = index.padding_at
     proof field_is_types()
-    layout = walk.trusted_sequence(bytes, at, "(yv)", order)
+    layout = walk.sequence(bytes, at, "(yv)", order, is_valid: true)
     proof walked_field(bytes, message, order, at, layout)
 
     // The array of fields is one more level.

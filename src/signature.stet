@@ -42,7 +42,6 @@ pub fn is_single(signature: [u8]) -> Bool {
 
 // Whether an array can have elements of this type.
 pub fn is_element(element: [u8]) -> Bool {
-  claim if result { element.size > 0 }
   claim if result { is_type(element) and element.size < max_signature_size }
 
   element.size < max_signature_size and element_end(element, 0, 1, 0) == element.size

@@ -6,7 +6,6 @@ part proofs/walk
 import ./layout { Depth, Layout }
 import ./quick
 import ./rows
-import ./scan
 import ./signature as signatures
 import ./strings
 import ./type_reader { Span, TypeReader }
@@ -21,6 +20,7 @@ import ./definitions/grammar {
 import ./definitions/reading { are_zeros, basic_end }
 import ./proofs/clear { Clear }
 import ./proofs/seams { Seams }
+import ./scan
 
 // The layout's depth is exact, and `lengths_at` has all of the lengths that it counts.
 pub type Walker {
@@ -31,30 +31,25 @@ pub type Walker {
 }
   claim @lengths_at == @layout.all_lengths_at
 
-// Checks the values that follow `at`. It checks each of the signature's types on reaching it, so a
-// bad value may be reported before a bad signature is.
-pub inline fn sequence(bytes: [u8], at: Size, signature: [u8], order: Order) -> Layout {
+// Checks the values that follow `at`. Unless the signature is known to be valid, it checks each
+// type on reaching it, so a bad value may be reported before a bad signature is.
+pub inline fn sequence(
+  bytes: [u8],
+  at: Size,
+  signature: [u8],
+  order: Order,
+  is_valid: Bool = false,
+) -> Layout {
   require at <= bytes.size
+  proved require not is_valid or are_types(signature)
   proved require bytes.size <= max_message_size and signature.size <= max_signature_size
   claim if succeeds { is_sequence(result, bytes, at, signature, order) }
 
   start = if signature.is_empty() { at } else { skip_zeros(bytes, at, alignment_of(signature[0])) }
   var walker = Walker { order, layout: Layout.at(start) }, types = TypeReader(signature, :series)
-  walker.layout.end = u32(walker.members(bytes, start, edit types, types.all(), 0, 0))
+  valid_codes = if is_valid { signature.size } else { 0 }
+  walker.layout.end = u32(walker.members(bytes, start, edit types, types.all(), valid_codes, 0))
   walker.count_skipped_levels(signature, 0)
-  walker.layout
-}
-
-// The same, for a signature that's known to be valid, isn't empty and has no array.
-pub fn trusted_sequence(bytes: [u8], at: Size, signature: [u8], order: Order) -> Layout {
-  require at <= bytes.size
-  proved require bytes.size <= max_message_size and signature.size > 0 and are_types(signature)
-  proved require signature.size <= max_signature_size and not signature.has('a')
-  claim if succeeds { is_sequence(result, bytes, at, signature, order) }
-
-  start = skip_zeros(bytes, at, alignment_of(signature[0]))
-  var walker = Walker { order, layout: Layout.at(start) }, types = TypeReader(signature, :series)
-  walker.layout.end = u32(walker.walk(bytes, start, edit types, types.all(), 0))
   walker.layout
 }
 
@@ -480,6 +475,8 @@ simd fn Walker.properties(edit self, message: [u8], from: Size, outer_depth: Dep
   spec all_clear = Clear { at: start }.over_until(bytes, @order, end, `{sv}`)
   proof property_is_a_type()
   var at = start
+
+  // The quick checks read around each value, and go up to three levels deeper without counting.
   if not quick.has_room(bytes, at) or depth + 3 > max_depth {
     while at < end {
       invariant start <= at <= end and @seams(start) == first
@@ -490,8 +487,7 @@ simd fn Walker.properties(edit self, message: [u8], from: Size, outer_depth: Dep
 
       proof clear.next_element(at, bytes, @order, end, `{sv}`)
       proof seams.next_element(@seams(at), bytes, @order, end, `{sv}`)
-      var entry = TypeReader(`{sv}`, :single)
-      at = @walk(bytes, at, edit entry, entry.all(), depth)
+      at = @property(bytes, at, depth)
     }
 
     return end
@@ -509,8 +505,7 @@ simd fn Walker.properties(edit self, message: [u8], from: Size, outer_depth: Dep
     proof clear.next_element(at, bytes, order, end, `{sv}`)
     proof seams.next_element(@seams(at), bytes, order, end, `{sv}`)
     nul_at = quick.key(bytes, at, order) else {
-      var entry = TypeReader(`{sv}`, :single)
-      at = @walk(bytes, at, edit entry, entry.all(), depth)
+      at = @property(bytes, at, depth)
       continue
     }
 
@@ -553,6 +548,27 @@ simd fn Walker.properties(edit self, message: [u8], from: Size, outer_depth: Dep
   }
 
   end
+}
+
+// Checks one entry of an `a{sv}` carefully, as any other value is checked.
+inline fn Walker.property(edit self, bytes: [u8], at: Size, depth: Depth) -> Size fails Problem {
+  require at < bytes.size
+  proved require bytes.size <= max_message_size
+  claim if succeeds {
+    at < result <= bytes.size
+      and (old self).seams(at).over_values(bytes, @order, `{sv}`) == @seams(result)
+  }
+
+  claim if succeeds and @is_clear() {
+    (old self).is_clear()
+      and Clear { at }.over_values(bytes, @order, `{sv}`) == Clear { at: result }
+  }
+
+  decreases (bytes.size - at, 4)
+
+  proof property_is_a_type()
+  var entry = TypeReader(`{sv}`, :single)
+  @walk(bytes, at, edit entry, entry.all(), depth)
 }
 
 inline fn tag_of_array(element: u8) -> u32 { (2 << 8) | (u32('a') << 16) | (u32(element) << 24) }

@@ -129,9 +129,3 @@ pub inline fn round_up(at: Size, alignment: Alignment) -> Size {
 
   (at + alignment - 1) & -alignment
 }
-
-// This is why a stretch can be copied whole once its source and destination are in step.
-pub proof fn padding_survives_a_move(source: Size, destination: Size, alignment: Alignment) {
-  claim (padding(source, alignment) == padding(destination, alignment))
-    == ((destination - source) % alignment == 0)
-}

@@ -31,16 +31,6 @@ pub proof fn types_join(codes: [u8], start: Int, middle: Int, end: Int) {
   claim has_types(codes, start, end)
 }
 
-pub proof fn leaf_is_type(codes: [u8], at: Int) {
-  require 0 <= at < codes.size, is_leaf_code(codes[at])
-  claim has_type(codes, at, at + 1)
-}
-
-pub proof fn array_is_type(codes: [u8], at: Int, end: Int) {
-  require 0 <= at < codes.size, codes[at] == 'a'
-  claim has_type(codes, at, end) == has_type(codes, at + 1, end)
-}
-
 pub proof fn struct_is_type(codes: [u8], at: Int, end: Int) {
   require 0 <= at < end <= codes.size, opening(codes[at]) > 0
   claim has_type(codes, at, end)
@@ -58,11 +48,6 @@ pub proof fn type_in_slice(codes: [u8], start: Int, type_end: Int, end: Int) {
   levels_of_slice(codes, start, end)
   types_of_slice(codes, start, type_end)
   if codes[start] == 'a' { types_of_slice(codes, start + 1, type_end) }
-}
-
-pub proof fn first_code(codes: [u8]) {
-  require are_types(codes), codes.size > 0
-  claim opening(codes[0]) >= 0
 }
 
 pub proof fn first_type(codes: [u8], start: Int, end: Int) {

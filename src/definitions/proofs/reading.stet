@@ -75,17 +75,6 @@ pub proof fn variant_in_prefix(prefix: [u8], bytes: [u8], order: Order, at: Int)
   }
 }
 
-pub proof fn basic_in_prefix(prefix: [u8], bytes: [u8], order: Order, at: Int, code: u8) {
-  require prefix.is_prefix_of(bytes), 0 <= at
-  claim if basic_end(prefix, order, at, code) is some(end) {
-    basic_end(bytes, order, at, code) == end
-  }
-
-  claim if read_basic(prefix, order, at, code) is some(found) {
-    read_basic(bytes, order, at, code) == found
-  }
-}
-
 // Every value takes at least a byte.
 pub proof fn values_take_bytes(bytes: [u8], order: Order, at: Int, codes: [u8]) {
   require 0 <= at <= bytes.size, codes.size > 0, opening(codes[0]) >= 0
