@@ -158,8 +158,6 @@ pub inline fn field_end(bytes: [u8], at: Size, code: u8, order: Order) -> Size {
   proved require next_field(bytes, order, at) is not none and code == code_at(bytes, at)
   claim next_field(bytes, order, at) == result
 
-  proof if code <= last_known_code { fields.known_field(bytes, order, at) }
-
   if code > last_known_code { return survey.end_of_variant(bytes, at + 1, order) }
   match field_types[code - 1] {
     'u' => at + 8

@@ -113,7 +113,6 @@ inline fn copy_header(
   if dropped.has_unknown() {
     var at: Size = fields_at
     while at < message.fields.end {
-      invariant rest <= at and is_boundary(head, at) and (rest == 0 or is_boundary(head, rest))
       invariant has_header(writer, head, rest, 0) and keeps_all(head, rest, at)
       decreases message.fields.end - at
 

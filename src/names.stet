@@ -95,8 +95,6 @@ inline fn is_short_name(code: u8, bytes: [u8], start: Size, length: Size) -> Boo
   // Bit k of each mask is about the text's byte k.
   prove every k in 0..length { has_bit(letters, k) == is_letter(text[k]) }
   prove every k in 0..length { has_bit(digits, k) == (text[k] is '0'..='9') }
-  prove every k in 0..length { has_bit(hyphens, k) == (text[k] == '-') }
-  prove every k in 0..length { has_bit(dots, k) == (text[k] == '.') }
   prove (dots.trailing_zeros() < length) == any k in Int(has_colon)..length { text[k] == '.' }
   fit_a_name(letters, digits, if is_bus_name(code) { hyphens } else { 0 }, dots, has_colon, length)
     and (dots.trailing_zeros() < length) == (code != member_code)

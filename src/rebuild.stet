@@ -11,7 +11,6 @@ import ./message { Message }
 import ./names
 import ./numbers
 import ./parts { Part, Spliced }
-import ./values
 import ./wire { Problem, max_message_size }
 import ./writer { Writer }
 import ./definitions/format { Piece, encoding }

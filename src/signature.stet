@@ -129,7 +129,6 @@ inline fn level_changes(codes: [u8], at: Size) -> [i8; block] {
   sums = doubled(sums, 4)
   prove are_sums(sums, codes, at, 8)
   sums = doubled(sums, 8)
-  prove are_sums(sums, codes, at, half)
 
   var changes = sums
   for k in 0..block {

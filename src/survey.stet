@@ -119,7 +119,6 @@ fn find_seams(
       and has_types(signature, type_at, signature.size)
     invariant layout.seams(at).is_sorted() and (type_at == 0 or at < end)
     invariant all == layout.seams(at).over_rest(bytes, order, end, signature, type_at)
-    invariant if is_narrow(signature) { covers(layout.seams(at), signature[..type_at]) }
     decreases end - at
 
     proof next_seams(layout.seams(at), bytes, order, end, signature, type_at)

@@ -310,7 +310,6 @@ inline fn Walker.array(
 
   decreases (message.size - from, 1)
 
-  proof grammar.types_of_slice(types.codes, span.start, span.end)
   spec element = types.codes_in(span)
   proof clear.in_array(from, message, @order, element)
   (start, end) = @open_array(message, from, alignment_of(types.codes[span.start]))
@@ -566,7 +565,6 @@ inline fn Walker.property(edit self, bytes: [u8], at: Size, depth: Depth) -> Siz
 
   decreases (bytes.size - at, 4)
 
-  proof property_is_a_type()
   var entry = TypeReader(`{sv}`, :single)
   @walk(bytes, at, edit entry, entry.all(), depth)
 }

@@ -113,6 +113,5 @@ proof fn first_place(values: Values, before: [u8], out: [u8]) {
   checked.layout_is_true(values)
   writing.first_padding(values, before.size)
   reversing.same_size(values.pieces(), to)
-  prove out[..to] == before + format.zeros(before.size, alignment_for(values.signature[0]))
   prove out[to..out.size - 8] == encoding(values.pieces(), to, values.order)
 }

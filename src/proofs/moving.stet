@@ -110,7 +110,6 @@ pub proof fn gives_a_fresh_encoding(move: Move, end: Int, codes: [u8]) {
         == move.onto + encoding(pieces, move.onto.size, move.order)
   }
 
-  prove move.result(first) == move.onto
   until_moved(move, first, end, codes)
 }
 
@@ -379,8 +378,6 @@ proof fn closes(move: Move, first: Seams, last: Seams, length_at: Int) {
   } else {
     prove last.seam(2) == first.seam(2) and last.seam(4) == first.seam(4)
     prove move.past_four(last) == move.past_eight(first)
-    prove next.lengths == last.lengths + [length_at]
-    prove move.has_lengths(next)
     corrected_ignores_later(
       move,
       move.repadded(last),

@@ -16,7 +16,6 @@ pub proof fn body_is_in_step(message: Message, at: Int) {
   claim encoding(message.body.pieces(), at, message.body.order) == message.body.bytes()
 
   body = message.body
-  values.layout_is_true(body)
   moving.in_step_is_a_copy(
     body.message, body.order, body.layout.start, body.layout.end, body.signature, at,
   )

@@ -223,7 +223,6 @@ pub proof fn array_step(
     }.past_until(source, order, end, element)?.past_values(source, order, codes[type_end..last])
       == all
 
-  grammar.type_starts(codes, first, index, last)
   grammar.type_in_slice(codes, index, type_end, last)
   prove read_array(source, order, place.at, element) is not none
   if array_bounds(source, order, place.at, alignment) is some((start, end))

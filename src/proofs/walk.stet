@@ -114,7 +114,6 @@ proof fn after_key(before: Seams, bytes: [u8], order: Order, key_end: Int) {
   }
 
   if are_zeros(bytes, before.at, start) and basic_end(bytes, order, start, 's') == key_end {
-    seams.step(before, bytes, order, `{sv}`, 0, 4)
     prove before.over_basic(bytes, order, '{') == before.moved_to(start)
     seams.step(before.moved_to(start), bytes, order, `{sv}`, 1, 4)
     prove before.moved_to(start).over_basic(bytes, order, 's') == before.moved_to(key_end)

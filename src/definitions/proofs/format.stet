@@ -55,8 +55,6 @@ pub proof fn leading_padding(pieces: [Piece], at: Int, order: Order) {
 
   start = aligned(at, alignment)
   prove pieces == [pieces[0]] + pieces[1..] and aligned(start, alignment) == start
-  encoding_of_one(pieces[0], at, order)
-  encoding_of_one(pieces[0], start, order)
   prove piece_encoding(pieces[0], at, order)
     == zeros(at, alignment) + piece_encoding(pieces[0], start, order)
 }

@@ -223,7 +223,6 @@ pub proof fn numbers(place: Place, count: Int) {
   decreases place.last().at - place.at
 
   if place.is_done() { return }
-  prove grammar.level(place.types, 1) == 0 and place.types.size == 1
   prove place.next() == Place { ..place, at: place.at + width }
   numbers(place.next(), max(count - 1, 0))
 }
