@@ -1,9 +1,14 @@
 #!/bin/sh
-# Callers copy README.md's examples, so each has to be the very code that a test runs.
+# Callers copy README.md's code. So its program has to print what it shows, and each example has to
+# be the very code that a test runs.
 set -eu
 
-# Prints the function of this name in a file, without any line that only logs.
-function_in() { sed -n "/^fn $1(/,/^}/p" "$2" | grep -v '^ *Log\.line('; }
+package=$(pwd)
+work=$(mktemp -d)
+trap 'rm -rf "$work"' EXIT
+
+# Prints the function of this name in a file.
+function_in() { sed -n "/^fn $1(/,/^}/p" "$2"; }
 
 for name in forward deny combine hide_address; do
   shown=$(function_in "$name" README.md)
@@ -12,3 +17,17 @@ for name in forward deny combine hide_address; do
     exit 1
   fi
 done
+
+# Prints README.md's first block of code in this language.
+first_block() {
+  awk -v fence="\`\`\`$1" 'inside && /^```/ { exit } inside; $0 == fence { inside = 1 }' \
+    "$package/README.md"
+}
+
+mkdir "$work/program"
+cd "$work/program"
+stet new . tool empty
+stet add "$package" broker/splice
+first_block stet > src/main.stet
+stet run > "$work/printed"
+first_block text | diff - "$work/printed"

@@ -49,11 +49,10 @@ fn combine(first_bytes: [u8], second_bytes: [u8]) -> List<u8> {
   first_files = first.field(:unix_fds)?.uint32() else 0
   second_files = second.field(:unix_fds)?.uint32() else 0
   files = first_files.checked_add(second_files) else fail Problem.descriptor_too_large
-  spliced = first.splice(
+  first.splice(
     [:remove_unknown, :set(:sender, :string(":1.42")), :set(:unix_fds, :uint32(files))],
     [:values(first.body), :renumbered(second.body, first_files)],
-  )
-  spliced.bytes
+  ).bytes
 }
 
 test "in two calls that are combined, each descriptor still stands for its own call's file" {
