@@ -286,7 +286,8 @@ inline fn Walker.open_array(edit self, bytes: [u8], at: Size, alignment: Alignme
 // In a shorter array, it isn't worth studying the members first.
 const min_rows_size = 128
 
-// Checks an array whose element type is the span. It's inline, so that an empty one takes no call.
+// Checks an array whose element type is the span. It's inline, so that one that's empty or holds
+// numbers takes no call.
 inline fn Walker.array(
   edit self,
   message: [u8],
@@ -320,6 +321,19 @@ inline fn Walker.array(
   }
 
   proof seams.until_in_prefix(@seams(start), message[..end], message, @order, end, element)
+  code = types.codes[span.start]
+  if code is 'y' | 'n' | 'q' | 'i' | 'u' | 'h' | 'x' | 't' | 'd' {
+    // Any bits make a number, and numbers have no padding between them.
+    spare = (end - start) & (alignment_of(code) - 1)
+    if spare != 0 { fail :overrun(end - spare) }
+    if code == 'h' { @layout.ceiling.may_hold_descriptors = true }
+    proof grammar.types_of_slice(types.codes, span.start, span.end)
+    proof clear.elements_by_types(@seams(start), message[..end], @order, end, element)
+    proof element_shapes(element)
+    proof numbers_fill(@seams(start), message[..end], @order, element)
+    return end
+  }
+
   @elements(message[..end], start, edit types, span, depth)
   end
 }
@@ -353,14 +367,6 @@ simd fn Walker.elements(
   proof element_shapes(element)
   match code {
     's' => @strings(bytes, start)
-
-    // Any bits make a number, and numbers have no padding between them.
-    'y' | 'n' | 'q' | 'i' | 'u' | 'h' | 'x' | 't' | 'd' => {
-      spare = (end - start) & (alignment_of(code) - 1)
-      if spare != 0 { fail :overrun(end - spare) }
-      if code == 'h' { @layout.ceiling.may_hold_descriptors = true }
-      proof numbers_fill(first, bytes, @order, element)
-    }
     '(' | '{' if end - start >= min_rows_size and rows.are_flat(types.codes_in(span)) => {
       _ = @enter(depth)
       var at = rows.pass_fixed(bytes, start, types.codes_in(span), @order)
