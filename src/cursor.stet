@@ -22,13 +22,13 @@ pub type Cursor {
   message: [u8],
   pub readonly order: Order,
   form: Form,
-  // Those of the values that are left, or the type of each of an array's elements.
-  types: TypeReader,
-  next_size: Size,  // How many of those codes the next value's type has.
+  next_size: Size,  // How many codes the next value's type has.
   at: Size,         // Where the next value's padding starts.
   end: Size,        // Where an array's elements end. Other values end when their types do.
   pub readonly ceiling: Ceiling,
   is_in_array: Bool = false,  // The starting values aren't, even if they're an array's elements.
+  // Those of the values that are left, or the type of each of an array's elements.
+  types: TypeReader,
 }
   claim @next_size == if @types.codes.size == 0 { 0 } else { end_of_type(@types.codes, 0) }
   claim @message.size <= max_message_size and @types.codes.size <= max_signature_size

@@ -256,12 +256,12 @@ fn Values.has_one_item(self) -> Bool {
 
 pub type Items {
   message: [u8],
-  types: TypeReader,
   order: Order,
   ceiling: Ceiling,
   at: Size,
   end: Size,
   type_at: Size = 0,
+  types: TypeReader,  // It's large, and the other fields are quicker to reach if it's last.
 }
   claim @at <= @end <= @message.size <= max_message_size and @types.codes.size <= max_signature_size
   claim are_types(@types.codes)
