@@ -113,6 +113,7 @@ inline fn copy_header(
   if dropped.has_unknown() {
     var at: Size = fields_at
     while at < message.fields.end {
+      // The header has been written up to `rest`, and the fields from there to `at` are all kept.
       invariant has_header(writer, head, rest, 0) and keeps_all(head, rest, at)
       decreases message.fields.end - at
 
@@ -123,6 +124,7 @@ inline fn copy_header(
     }
   } else {
     while message.fields.first_from(rest, dropped.low_bits()) is some(at) {
+      // The header has been written up to `rest`, which is where the last dropped field ended.
       invariant has_header(writer, head, rest, 0) and (rest == 0 or is_boundary(head, rest))
       decreases message.fields.end - rest
 

@@ -114,9 +114,6 @@ fn find_seams(
 
   var at = start, type_at: Size = 0, types = TypeReader(signature, form)
   while at < end and not layout.has(8) {
-    invariant start <= at <= end
-      and type_at < signature.size
-      and has_types(signature, type_at, signature.size)
     invariant layout.seams(at).is_sorted() and (type_at == 0 or at < end)
     invariant all == layout.seams(at).over_rest(bytes, order, end, signature, type_at)
     decreases end - at

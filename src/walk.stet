@@ -327,7 +327,6 @@ inline fn Walker.array(
     spare = (end - start) & (alignment_of(code) - 1)
     if spare != 0 { fail :overrun(end - spare) }
     if code == 'h' { @layout.ceiling.may_hold_descriptors = true }
-    proof grammar.types_of_slice(types.codes, span.start, span.end)
     proof clear.elements_by_types(@seams(start), message[..end], @order, end, element)
     proof element_shapes(element)
     proof numbers_fill(@seams(start), message[..end], @order, element)
